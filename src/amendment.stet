@@ -1,0 +1,48 @@
+// Finds the place that an amendment names in some wording, and makes the change there.
+import ./words { Word }
+
+pub type Ordinal = Int where it >= 1
+
+// Words that an amendment quotes. If they appear more than once, `which` has to choose.
+pub data Quote { words: List<Word>, which: Ordinal? = none }
+
+// The place as the mover names it.
+pub type Place = instead_of(Quote) | after(Quote) | before(Quote) | at_end | whole
+
+// The place once it's found: the words that give way, which may be none, and where they begin.
+pub data Span { at: Size, struck: List<Word> }
+
+// The quoted words don't pick out one place. They appear `count` times.
+pub data Unplaced { quote: Quote, count: Size }
+
+pub fn Span.fits(self, wording: [Word]) -> Bool {
+  @at + @struck.size <= wording.size and wording[@at..@at + @struck.size] == @struck
+}
+
+pub fn Span.replace(self, wording: [Word], inserted: [Word]) -> List<Word> {
+  require @fits(wording)
+
+  wording[..@at] + inserted + wording[@at + @struck.size..]
+}
+
+pub fn Place.find(self, wording: [Word]) -> Span {
+  match self {
+    :instead_of(quote) => {
+      at = quote.find(wording)
+      Span { at, struck: wording[at..at + quote.words.size] }
+    }
+    :after(quote) => Span { at: quote.find(wording) + quote.words.size, struck: [] }
+    :before(quote) => Span { at: quote.find(wording), struck: [] }
+    :at_end => Span { at: wording.size, struck: [] }
+    :whole => Span { at: 0, struck: wording }
+  }
+}
+
+fn Quote.find(self, wording: [Word]) -> Size {
+  found = words.positions(wording, @words)
+  match @which {
+    some(which) if which <= found.size => found[which - 1]
+    none if found.size == 1 => found[0]
+    else => fail Unplaced { quote: self, count: found.size }
+  }
+}

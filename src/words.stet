@@ -1,0 +1,68 @@
+// Wording is kept as a list of words, so that an amendment can never cut one in half: "£500" isn't
+// found in "£5000" or "£500,000". Punctuation at either end of a word counts as a word of its own.
+
+pub type Spacing = apart | joins_previous | joins_next
+pub data Word { text: Text, spacing: Spacing }
+
+fn is_opening_mark(c: Char) -> Bool { c is '(' | '[' | '"' | '“' | '«' }
+
+fn is_closing_mark(c: Char) -> Bool {
+  c is '.' | ',' | ';' | ':' | '!' | '?' | ')' | ']' | '"' | '”' | '»'
+}
+
+pub fn split(text: Str) -> List<Word> {
+  var words = List<Word>()
+  runs = text.words().list()
+  for index, run in runs {
+    words.append(split_run(run.char_list(), index == 0, index == runs.size - 1))
+  }
+
+  words
+}
+
+// Splits characters that have no space among them into opening marks, a word and closing marks.
+fn split_run(run: [Char], is_first: Bool, is_last: Bool) -> List<Word> {
+  var start = 0, end = run.size
+  while end - start > 1 and is_opening_mark(run[start]) { start += 1 }
+  while end - start > 1 and is_closing_mark(run[end - 1]) { end -= 1 }
+
+  // A phrase such as ", and the pier" has to join the word that it's inserted after.
+  spacing: Spacing = match run[start..end] {
+    [mark] if is_first and is_closing_mark(mark) and not is_opening_mark(mark) => :joins_previous
+    [mark] if is_last and is_opening_mark(mark) and not is_closing_mark(mark) => :joins_next
+    else => :apart
+  }
+
+  var text = ""
+  for c in run[start..end] { text.push_char(c) }
+  run[..start].map(mark => Word { text: "{mark}", spacing: :joins_next })
+    + [Word { text, spacing }]
+    + run[end..].map(mark => Word { text: "{mark}", spacing: :joins_previous })
+}
+
+pub fn join(words: [Word]) -> Text {
+  var text = "", needs_space = false
+  for word in words {
+    if needs_space and word.spacing is not :joins_previous { text.push(' ') }
+    text.add(word.text)
+    needs_space = word.spacing is not :joins_next
+  }
+
+  text
+}
+
+// Whether the phrase stands at this position, letter for letter, however it's spaced.
+pub fn stands_at(words: [Word], phrase: [Word], at: Int) -> Bool {
+  0 <= at <= words.size - phrase.size
+    and every i in 0..phrase.size { words[at + i].text == phrase[i].text }
+}
+
+// Every position at which the phrase stands, in order, including those that overlap.
+pub fn positions(words: [Word], phrase: [Word]) -> List<Size> {
+  var found = List<Size>()
+  for at in 0..words.size {
+    if stands_at(words, phrase, at) { found.push(at) }
+  }
+
+  found
+}

@@ -1,0 +1,32 @@
+fn found(text: Str, phrase: Str) -> List<Size> { positions(split(text), split(phrase)) }
+
+test "only whole words are found" {
+  expect found("grant £5000 or £500,000 or £500.", "£500") == [5]
+  expect found("the Harbour", "harbour").is_empty()
+  expect found("the members' room", "members").is_empty()
+  expect found("(the quay)", "the quay") == [1]
+  expect found("very very very", "very very") == [0, 1]
+  expect found("short", "short of words").is_empty()
+}
+
+test "a phrase that begins or ends with a mark joins its neighbor" {
+  expect join(split("the quay") + split(", the pier (") + split("north") + split(")"))
+    == "the quay, the pier (north)"
+}
+
+table Piece | text: Str {
+  word      | "quay"
+  money     | "£5"
+  space     | " "
+  tab       | "\t"
+  comma     | ","
+  open      | "("
+  close     | ")"
+  quote     | "\""
+  curly     | "”"
+}
+
+test "wording reads back as it was written, with single spaces" (pieces: List<Piece>) {
+  text = pieces.map(piece => piece.text).join("")
+  expect join(split(text)) == text.words().list().join(" ")
+}
