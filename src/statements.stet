@@ -1,0 +1,171 @@
+// Splits a file into statements, which both the standing orders and the record are made of.
+//
+// A statement is a line of bare words and quotations. Commas only separate them, but one at the end
+// of a line carries the statement on to the next. A quotation may run on to lines that are indented
+// further than its statement, so that a missing quotation mark is found where it's missing.
+import scan
+
+// Something in a file that the clerk has to correct.
+pub data Mistake { line: Int, message: Text }
+
+type Token = bare(Text) | quoted(Text)
+
+// A statement is read from left to right, and `next` is the first token that hasn't been read.
+pub type Statement { pub readonly line: Int, tokens: List<Token>, next: Size = 0 }
+
+const blanks = ascii_set(" \t")
+const separators = ascii_set(" \t,\"")
+const quotation_stops = ascii_set("\"\\")
+
+pub fn split(file: [u8]) -> List<Statement> {
+  lines = decode_lines(file)
+  var statements = List<Statement>(), at = 0
+  while at < lines.size {
+    line = at + 1
+    tokens = read_tokens(lines, edit at)
+    if not tokens.is_empty() { statements.push(Statement { line, tokens }) }
+  }
+
+  statements
+}
+
+fn decode_lines(file: [u8]) -> List<Str> {
+  var lines = List<Str>()
+  for bytes in (file.strip_prefix("\u{feff}") else file).split('\n') {
+    line = lines.size + 1
+    text = (bytes.strip_suffix("\r") else bytes).utf8()
+      else fail Mistake { line, message: "this line isn't UTF-8 text" }
+    if text.char_list().any(c => c != '\t' and c.is_unsafe_to_print()) {
+      fail Mistake { line, message: "this line has a control character in it" }
+    }
+
+    lines.push(text)
+  }
+
+  lines
+}
+
+// Reads the statement that begins on line `at`, and leaves `at` on the line after it.
+fn read_tokens(lines: [Str], edit at: Int) -> List<Token> {
+  margin = indent(lines[at])
+  var tokens = List<Token>(), scanner = scan.new(lines[at]), follows_comma = false
+  loop {
+    scanner.skip_while(blanks)
+    if scanner.is_at_end() or scanner.eat("#") {
+      at += 1
+      if not follows_comma or at == lines.size { return tokens }
+      scanner = scan.new(lines[at])
+      follows_comma = false
+      continue
+    }
+
+    follows_comma = scanner.eat(",")
+    if follows_comma { continue }
+    if not scanner.eat("\"") {
+      tokens.push(:bare(scanner.eat_until_one_of(separators)))
+      continue
+    }
+
+    line = at + 1
+    var text = ""
+    while not read_quotation(edit scanner, edit text) {
+      at += 1
+      if at == lines.size or indent(lines[at]) <= margin {
+        fail Mistake {
+          line,
+          message: "this quotation isn't closed, or its next line isn't indented",
+        }
+      }
+
+      scanner = scan.new(lines[at])
+      text.push(' ')
+    }
+
+    tokens.push(:quoted(text.words().list().join(" ")))
+  }
+}
+
+fn indent(line: Str) -> Int { line.size - line.trim_start().size }
+
+// Adds what this line has of a quotation to `text`, and returns whether the quotation closed.
+fn read_quotation(edit scanner: scan.Scanner, edit text: Text) -> Bool {
+  loop {
+    text.add(scanner.eat_until_one_of(quotation_stops))
+    if scanner.eat("\"") { return true }
+    if not scanner.eat("\\") { return false }
+    text.add(
+      if scanner.eat("\"") {
+        "\""
+      } else {
+        _ = scanner.eat("\\")
+        "\\"
+      }
+    )
+  }
+}
+
+pub fn Statement.is_finished(self) -> Bool { @next == @tokens.size }
+
+pub fn Statement.mistake(self, message: Str) -> Mistake { Mistake { line: @line, message } }
+
+pub fn Statement.expected(self, wanted: Str) -> Mistake {
+  @mistake(match @tokens.get(@next) {
+    some(:bare(text)) => "expected {wanted}, but found `{text}`"
+    some(:quoted(text)) => "expected {wanted}, but found \"{text}\""
+    none => "expected {wanted}, but the line ends"
+  })
+}
+
+// Reads these keywords if all of them come next, and otherwise reads nothing.
+pub fn Statement.eat(edit self, keywords: Str) -> Bool {
+  var at = @next
+  for keyword in keywords.words() {
+    if not (@tokens.get(at) is some(:bare(text)) and text == keyword) { return false }
+    at += 1
+  }
+
+  @next = at
+  true
+}
+
+pub fn Statement.keyword(edit self, keywords: Str) {
+  if not @eat(keywords) { fail @expected("`{keywords}`") }
+}
+
+// Reads the next token if it's a bare word that `parse` accepts.
+pub fn Statement.eat_parsed<T: Owned>(edit self, parse: fn(Str) -> T?) -> T? {
+  some(:bare(text)) = @tokens.get(@next) else return none
+  value = try parse(text)
+  @next += 1
+  value
+}
+
+pub fn Statement.word(edit self, wanted: Str) -> Text {
+  @eat_parsed<Text>(text => some(text)) else fail @expected(wanted)
+}
+
+pub fn Statement.count(edit self, wanted: Str) -> Size {
+  @eat_parsed(text => Size.of(try text.parse_digits(10))) else fail @expected(wanted)
+}
+
+pub fn Statement.eat_quotation(edit self) -> Text? {
+  some(:quoted(text)) = @tokens.get(@next) else return none
+  if text.is_empty() {
+    fail @mistake("there are no words between the quotation marks")
+  }
+
+  @next += 1
+  text
+}
+
+pub fn Statement.quotation(edit self, wanted: Str) -> Text {
+  @eat_quotation() else fail @expected("{wanted} in quotation marks")
+}
+
+pub fn Statement.word_or_quotation(edit self, wanted: Str) -> Text {
+  @eat_quotation() else @word(wanted)
+}
+
+pub fn Statement.finish(self) {
+  if not @is_finished() { fail @expected("the end of the line") }
+}

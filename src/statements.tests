@@ -1,0 +1,44 @@
+fn shown(file: [u8]) -> List<Text> {
+  split(file).map(statement => {
+    tokens = statement.tokens.map(token => match token {
+      :bare(text) => copy text
+      :quoted(text) => "<{text}>"
+    })
+
+    "{statement.line}: {tokens.join(" ")}"
+  })
+}
+
+test "comments, blank lines and commas only separate" {
+  expect shown("\u{feff}# note\r\n\r\na, b  \"c # d\" # e\r\nf") == ["3: a b <c # d>", "4: f"]
+}
+
+test "a comma at the end of a line carries the statement on" {
+  expect shown("a, # why\n  b,\nc\nd,\n\ne,") == ["1: a b c", "4: d", "6: e"]
+}
+
+test "a quotation runs on to indented lines" {
+  expect shown(" a \"b\n   c \" d\n e") == ["1: a <b c> d", "3: e"]
+  expect shown("a\nb \"c\nd \"e\"") fails Mistake { line: 2, .. }
+  expect shown("a \"b") fails Mistake { line: 1, .. }
+}
+
+test "a backslash escapes a quotation mark or itself" {
+  expect shown(`"the \"Gull\" a\b \\"`) == [`1: <the "Gull" a\b \>`]
+}
+
+test "what isn't plain text is refused" {
+  expect shown([10, 255]) fails Mistake { line: 2, .. }
+  expect shown("a\n\nb \u{1b}[2J") fails Mistake { line: 3, .. }
+}
+
+test "a statement is read from left to right" {
+  var statement = split("ties go 12 \"x\" -1").remove(0)
+  expect not statement.eat("ties are")
+  expect statement.eat("ties go")
+  expect statement.count("a count") == 12
+  expect statement.word("a name") fails Mistake { message: "expected a name, but found \"x\"", .. }
+  expect statement.quotation("words") == "x"
+  expect statement.count("a count") fails Mistake { .. }
+  expect statement.finish() fails Mistake { .. }
+}
