@@ -1,0 +1,52 @@
+// Decides a vote by a threshold, such as "at least 2/3 of those present". Nothing is rounded.
+
+pub table Bound | phrase: Str {
+  more_than     | "more than"
+  at_least      | "at least"
+}
+
+pub table Base | phrase: Str {
+  votes        | "the votes cast"
+  present      | "those present"
+  seats        | "the seats"
+}
+
+pub data Fraction { numerator: Size, denominator: Size } where 1 <= numerator <= denominator
+pub data Threshold { bound: Bound, share: Fraction, base: Base }
+pub data House { present: Size, seats: Size }
+pub type Side = aye | no
+
+// `casting` is the chair's casting vote, which isn't among the ayes or the noes.
+pub data Tally { ayes: Size, noes: Size, abstentions: Size = 0, casting: Side? = none }
+
+pub fn Threshold.text(self) -> Text {
+  "{@bound.phrase} {@share.numerator}/{@share.denominator} of {@base.phrase}"
+}
+
+// The fewest ayes that meet the threshold when its base is this many. That's never 0.
+pub fn Threshold.ayes_needed(self, out_of: Int) -> Int {
+  require out_of >= 0
+
+  product = i128(out_of) * @share.numerator
+  Int(match @bound {
+    :more_than => product / @share.denominator + 1
+    :at_least => max((product + @share.denominator - 1) / @share.denominator, 1)
+  })
+}
+
+pub fn Threshold.is_met(self, tally: Tally, house: House) -> Bool {
+  out_of = match @base {
+    :votes => tally.ayes + tally.noes
+    :present => house.present
+    :seats => house.seats
+  }
+
+  tally.ayes >= @ayes_needed(out_of)
+}
+
+// A tie only leaves a question open if it takes a simple majority of the votes cast.
+pub fn Threshold.is_simple_majority(self) -> Bool {
+  @bound is :more_than and @base is :votes and 2 * @share.numerator == @share.denominator
+}
+
+pub fn Tally.is_tied(self) -> Bool { @ayes == @noes and @ayes > 0 }
