@@ -1,0 +1,45 @@
+// A chamber's standing orders. Each rule keeps the number of the order that lays it down, so that a
+// ruling can cite it.
+import ./voting { Threshold }
+
+// Such as "12" or "4(b)".
+pub type OrderNumber = Text
+
+pub data Order { title: Text, says: Text? = none }
+pub data Cited<T> { value: T, order: OrderNumber }
+
+// What a motion does when it's carried.
+pub type Effect = resolve | amend | nothing
+
+// The part of a question that the mover supplies, and that amendments can change.
+pub const blank = "___"
+
+// A kind of motion. A field that holds an optional order is a rule that applies if it's there.
+pub data Motion {
+  name: Text,
+  title: Text,
+  question: Text,
+  effect: Cited<Effect>,
+  rank: Cited<Size>,
+  threshold: Cited<Threshold>,
+  applies_to: Cited<List<Text>>?,  // Without this, the motion is business of its own.
+  max_degree: Cited<Size>?,
+  needs_seconder: OrderNumber?,
+  needs_no_quorum: OrderNumber?,
+  has_casting_vote: OrderNumber?,
+  bars_debate: OrderNumber?,
+}
+
+pub data StandingOrders {
+  chamber: Text,
+  seats: Size,
+  quorum: Cited<Size>?,
+  orders: Map<OrderNumber, Order>,
+  motions: Map<Text, Frozen<Motion>>,
+}
+
+pub fn Motion.takes_words(self) -> Bool { @question.contains(blank) }
+
+pub fn Motion.can_apply_to(self, other: Motion) -> Bool {
+  @applies_to is some(names) and names.value.has(other.name)
+}
