@@ -70,7 +70,7 @@ fn eat_either(edit clause: Statement, yes: Str, no: Str) -> Bool? {
   if clause.eat(yes) { true } else if clause.eat(no) { false } else { none }
 }
 
-fn read_names(edit clause: Statement) -> List<Text> {
+pub fn read_names(edit clause: Statement) -> List<Text> {
   var names: List<Text> = [clause.word("a motion's name")]
   while not clause.is_finished() { names.push(clause.word("a motion's name")) }
   names

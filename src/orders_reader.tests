@@ -1,0 +1,55 @@
+const skerry: [u8] = embed "../examples/skerry.orders"
+
+const preamble = """
+  chamber "Test"
+  order 1 "Rules"
+  seats 5
+  every motion
+  carried by more than 1/2 of the votes cast
+  motion main
+  effect resolve
+  rank 1
+  """
+
+// The added lines begin at line 9.
+fn complaint(added: Str) -> Text {
+  _ = read("{preamble}\n{added}") catch mistake { return "{mistake.line}: {mistake.message}" }
+  "nothing"
+}
+
+test "a motion's rules may be spread over several orders" {
+  standing = read(skerry)
+  expect standing.seats == 9 and standing.quorum == Cited { value: 5, order: "1" }
+  amend = standing.motions["amend"]
+  expect amend.effect.order == "6" and amend.max_degree == Cited { value: 2, order: "6(a)" }
+  expect amend.needs_seconder == "2" and amend.has_casting_vote == "4"
+}
+
+test "one clause may be about several motions" {
+  standing = read("{preamble}\nmotion a, b\neffect resolve\nrank 2")
+  expect standing.motions["a"].rank.value == 2 and standing.motions["b"].rank.value == 2
+}
+
+test "mistakes in the layout" {
+  expect read("") fails Mistake { line: 1, .. }
+  expect read("chamber \"A\"\nseats 3") fails Mistake { line: 2, .. }
+  expect read("chamber \"A\"\norder 1 \"B\"") fails Mistake { line: 1, .. }
+  expect complaint("order 1 \"Again\"") == "9: there's already an order 1"
+  expect complaint("order 2 \"B\"\nrank 2").starts_with("10: expected `says`")
+  expect complaint("every motion\nrank 2").starts_with("10: expected a clause that suits")
+  expect complaint("not debatable at all") == "9: expected the end of the line, but found `at`"
+  expect complaint("says \"a\"\nsays \"b\"") == "10: this order already has its text"
+  expect complaint("quorum 6") == "9: the quorum is more than the number of seats"
+}
+
+test "motions that a sitting couldn't apply" {
+  amend = "motion amend\neffect amend\nrank 2"
+  expect complaint("{amend}\napplies to main") == "nothing"
+  expect complaint(amend) == "9: `amend` has to say what it `applies to`"
+  expect complaint("{amend}\napplies to mian").contains("there's no such motion")
+  expect complaint("{amend}\napplies to main\nup to degree 0").contains("degrees start at 1")
+  expect complaint("question \"That.\"\n{amend}\napplies to main").contains("no blank to amend")
+  expect complaint("question \"___ and ___\"").contains("more than one blank")
+  expect complaint("up to degree 1").contains("isn't an amendment")
+  expect complaint("applies to main").contains("business of its own")
+}
