@@ -3,6 +3,18 @@ import ./words { Word }
 
 pub type Ordinal = Int where it >= 1
 
+pub fn ordinal_text(number: Ordinal) -> Text {
+  suffix = match (number % 100, number % 10) {
+    (11..=13, _) => "th"
+    (_, 1) => "st"
+    (_, 2) => "nd"
+    (_, 3) => "rd"
+    else => "th"
+  }
+
+  "{number}{suffix}"
+}
+
 // Words that an amendment quotes. If they appear more than once, `which` has to choose.
 pub data Quote { words: List<Word>, which: Ordinal? = none }
 

@@ -27,3 +27,6 @@ test "words that appear twice have to be chosen between" {
 test "words that aren't there have no place" {
   expect amended(:after(quote("repair")), "soon") fails Unplaced { count: 0, .. }
 }
+
+expect [1, 2, 3, 4, 11, 12, 21, 113].map(n => ordinal_text(n)).join(" ")
+  == "1st 2nd 3rd 4th 11th 12th 21st 113th"

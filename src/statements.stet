@@ -144,9 +144,11 @@ pub fn Statement.word(edit self, wanted: Str) -> Text {
   @eat_parsed<Text>(text => some(text)) else fail @expected(wanted)
 }
 
-pub fn Statement.count(edit self, wanted: Str) -> Size {
-  @eat_parsed(text => Size.of(try text.parse_digits(10))) else fail @expected(wanted)
+pub fn Statement.eat_count(edit self) -> Size? {
+  @eat_parsed(text => Size.of(try text.parse_digits(10)))
 }
+
+pub fn Statement.count(edit self, wanted: Str) -> Size { @eat_count() else fail @expected(wanted) }
 
 pub fn Statement.eat_quotation(edit self) -> Text? {
   some(:quoted(text)) = @tokens.get(@next) else return none
