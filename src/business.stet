@@ -1,0 +1,56 @@
+// One item of business: the motion that began it, and the motions that have been stacked on that.
+import ./amendment { Place, Span }
+import ./orders { Motion }
+import ./record { Member }
+import ./words { Word }
+
+// The question that a motion applies to: where it is in the stack, and its number in the minutes.
+pub data Subject { position: Size, number: Size }
+
+pub data Change { place: Place, span: Span }
+
+// A motion that's before the chamber. `words` is the part that an amendment can change, which for
+// an amendment is what it would put into its subject.
+pub data Question {
+  number: Size,
+  motion: Frozen<Motion>,
+  mover: Member,
+  seconder: Member?,
+  words: List<Word>,
+  subject: Subject? = none,
+  change: Change? = none,
+}
+
+// The last of the questions is the one that's decided first.
+pub type Business { pub readonly questions: List<Question> }
+
+pub fn Business.new(take question: Question) -> Business { Business { questions: [question] } }
+
+pub fn Business.root(self) -> read Question { @questions[0] }
+
+pub fn Business.top(self) -> read Question { @questions[@questions.size - 1] }
+
+// The position of the latest question that this motion can apply to.
+pub fn Business.find_subject(self, motion: Motion) -> Size? {
+  @questions.find_last_where(question => motion.can_apply_to(question.motion))
+}
+
+// How many amendments deep a question is: 1 for an amendment, 2 for an amendment to that.
+pub fn Business.degree(self, position: Size) -> Int {
+  var degree = 0, at = position
+  while @questions[at].change is not none and @questions[at].subject is some(subject) {
+    degree += 1
+    at = subject.position
+  }
+
+  degree
+}
+
+// If this is an amendment, returns its subject as that would be with `inserted` as its words.
+pub fn Business.as_amended(self, question: Question, inserted: [Word]) -> Question? {
+  change = try question.change
+  subject = @questions[(try question.subject).position]
+  Question { ..subject, words: change.span.replace(subject.words, inserted) }
+}
+
+pub fn Business.push(edit self, take question: Question) { @questions.push(question) }

@@ -1,0 +1,118 @@
+// The state of the chamber, and what each event does to it.
+import time { Date }
+import ./business { Business, Question }
+import ./orders { StandingOrders }
+import ./record { Event, Member, Proposal }
+import ./rulings
+
+// Something for the minutes.
+pub type Entry =
+  | opened(Date, List<Member>)
+  | closed
+  | arrived(Member)
+  | left(Member)
+  | admitted(Question)
+  | spoke(Member, on: Size)
+
+// The record says something that can't have happened, so there's nothing for the chair to rule on.
+pub data Impossible { message: Text }
+
+pub type Chamber {
+  pub readonly date: Date? = none,  // This is the latest sitting's, even once that has closed.
+  pub readonly is_sitting: Bool = false,
+  pub readonly present: Set<Member> = Set(),
+  pub readonly floor: List<Business> = [],  // Each item has interrupted the one before it.
+  pub readonly motions_admitted: Size = 0,
+}
+
+pub fn Chamber.new() -> Chamber { Chamber {} }
+
+pub fn Chamber.pending(self) -> read Question? { (try @floor.last()).top() }
+
+// Fails with a Refusal if the event is out of order.
+pub fn Chamber.apply(edit self, standing: StandingOrders, event: Event) -> List<Entry> {
+  if not @is_sitting and event is not :opens(_, _) {
+    fail Impossible { message: "no sitting is open" }
+  }
+
+  match event {
+    :opens(date, present) => @open(standing, date, present)
+    :closes => @close()
+    :arrives(member) => @arrive(standing, member)
+    :leaves(member) => @leave(member)
+    :moves(proposal) => @move(standing, proposal)
+    :speaks(member) => @speak(standing, member)
+    :votes(_) => fail Impossible { message: "votes aren't counted yet" }
+  }
+}
+
+fn Chamber.open(edit self, standing: StandingOrders, date: Date, present: [Member]) -> List<Entry> {
+  if @is_sitting {
+    fail Impossible { message: "the last sitting hasn't closed" }
+  }
+
+  if @date is some(last) and date.is_before(last) {
+    fail Impossible { message: "this sitting is dated before the last one, on {last}" }
+  }
+
+  var roll = Set<Member>()
+  for member in present {
+    check_can_enter(roll, member, standing)
+    roll.add(member)
+  }
+
+  @date = date
+  @is_sitting = true
+  @present = roll
+  [:opened(date, present)]
+}
+
+fn check_can_enter(present: Set<Member>, member: Str, standing: StandingOrders) {
+  if present.has(member) { fail Impossible { message: "{member} is already present" } }
+  if present.size >= standing.seats {
+    fail Impossible { message: "there's no seat for {member}: all {standing.seats} are taken" }
+  }
+}
+
+fn Chamber.check_present(self, member: Str) {
+  if not @present.has(member) { fail Impossible { message: "{member} isn't present" } }
+}
+
+fn Chamber.close(edit self) -> List<Entry> {
+  @is_sitting = false
+  @present = Set()
+  [:closed]
+}
+
+fn Chamber.arrive(edit self, standing: StandingOrders, member: Str) -> List<Entry> {
+  check_can_enter(@present, member, standing)
+  @present.add(member)
+  [:arrived(member)]
+}
+
+fn Chamber.leave(edit self, member: Str) -> List<Entry> {
+  @check_present(member)
+  _ = @present.swap_remove(member)
+  [:left(member)]
+}
+
+fn Chamber.move(edit self, standing: StandingOrders, proposal: Proposal) -> List<Entry> {
+  @check_present(proposal.mover)
+  if proposal.seconder is some(seconder) { @check_present(seconder) }
+  question = rulings.admit(self, standing, proposal)
+  if question.subject is none {
+    @floor.push(Business.new(question))
+  } else {
+    @floor[@floor.size - 1].push(question)
+  }
+
+  @motions_admitted = question.number
+  [:admitted(question)]
+}
+
+fn Chamber.speak(self, standing: StandingOrders, member: Str) -> List<Entry> {
+  @check_present(member)
+  question = @pending() else fail Impossible { message: "there's no question to speak on" }
+  rulings.check_debate(self, standing, question)
+  [:spoke(member, question.number)]
+}

@@ -1,0 +1,152 @@
+// Rules on whether a motion or a speech is in order. Nothing here can change the state of the
+// sitting.
+import ./amendment { Place, Unplaced }
+import ./business { Business, Change, Question, Subject }
+import ./chamber { Chamber }
+import ./orders { Motion, OrderNumber, StandingOrders }
+import ./record { Proposal }
+
+// A Size here is a motion's number, unless it's labeled.
+pub type Reason =
+  | no_quorum(present: Size, needed: Size)
+  | outranked(Question)
+  | nothing_to_apply_to(pending: Question?)
+  | already_being_amended(Size)
+  | too_deep(max_degree: Size)
+  | unplaced(Size, Unplaced)
+  | changes_nothing(Size)
+  | leaves_no_words(Size)
+  | no_seconder
+  | seconded_by_mover
+  | not_debatable(Size)
+
+pub type Authority = List<OrderNumber> where it.size > 0
+pub data Refusal { reason: Reason, authority: Authority }
+
+pub fn refusal(take reason: Reason, order: Str) -> Refusal {
+  Refusal { reason, authority: [order] }
+}
+
+// The orders under which a motion of this kind is admitted.
+pub fn authority_for(motion: Motion) -> Authority {
+  var cited: Authority = [motion.effect.order, motion.rank.order]
+  if motion.applies_to is some(names) { cited.push(names.order) }
+  cited
+}
+
+// Returns the question that the proposal puts before the chamber, or fails with a Refusal.
+pub fn admit(house: Chamber, standing: StandingOrders, proposal: Proposal) -> Question {
+  motion = proposal.motion
+  check_quorum(house, standing, motion)
+  subject = find_subject(house.floor, motion)
+  if obstacle(house.floor, subject, motion.rank.value) is some(pending) {
+    fail Refusal {
+      reason: :outranked(pending),
+      authority: [motion.rank.order, pending.motion.rank.order],
+    }
+  }
+
+  var question = Question {
+    number: house.motions_admitted + 1,
+    motion,
+    mover: proposal.mover,
+    seconder: proposal.seconder,
+    words: proposal.words,
+    subject,
+  }
+
+  if proposal.place is some(place) {
+    (some(item), some(target)) = (house.floor.last(), subject)
+      else panic("the orders' reader gives every amendment something to apply to")
+    question.change = place_amendment(item, target, motion, place)
+    check_result(item, question)
+  }
+
+  // This comes last, so that the chair only calls for a seconder if the motion is otherwise good.
+  check_seconder(proposal)
+  question
+}
+
+pub fn check_quorum(house: Chamber, standing: StandingOrders, motion: Motion) {
+  some(quorum) = standing.quorum else return
+  if house.present.size < quorum.value and motion.needs_no_quorum is none {
+    fail refusal(:no_quorum(house.present.size, quorum.value), quorum.order)
+  }
+}
+
+pub fn check_debate(house: Chamber, standing: StandingOrders, question: Question) {
+  check_quorum(house, standing, question.motion)
+  if question.motion.bars_debate is some(order) {
+    fail refusal(:not_debatable(question.number), order)
+  }
+}
+
+fn check_seconder(proposal: Proposal) {
+  some(order) = proposal.motion.needs_seconder else return
+  seconder = proposal.seconder else fail refusal(:no_seconder, order)
+  if seconder == proposal.mover { fail refusal(:seconded_by_mover, order) }
+}
+
+// A motion can only apply to a question in the business that's being dealt with, and not to
+// business which that has interrupted.
+pub fn find_subject(floor: [Business], motion: Motion) -> Subject? {
+  names = try motion.applies_to
+  item = floor.last() else fail refusal(:nothing_to_apply_to(none), names.order)
+  position =
+    item.find_subject(motion) else fail refusal(:nothing_to_apply_to(item.top()), names.order)
+  Subject { position, number: item.questions[position].number }
+}
+
+// Finds a pending question that a motion would interrupt and doesn't outrank. A motion with a
+// subject interrupts the questions above its subject, and any other interrupts them all.
+pub fn obstacle(floor: [Business], subject: Subject?, rank: Size) -> Question? {
+  if subject is some(target) {
+    above = floor[floor.size - 1].questions[target.position + 1..]
+    return above.last_where(question => question.motion.rank.value >= rank)
+  }
+
+  for item in reverse floor {
+    if item.questions.last_where(question => question.motion.rank.value >= rank) is some(found) {
+      return found
+    }
+  }
+
+  none
+}
+
+pub fn check_amendable(item: Business, subject: Subject, motion: Motion) {
+  // Carrying a second amendment to the same words would move them from under the first.
+  if item.questions[subject.position + 1..].last_where(each => each.change is not none)
+      is some(rival) {
+    fail refusal(:already_being_amended(rival.number), motion.effect.order)
+  }
+
+  if motion.max_degree is some(limit) and item.degree(subject.position) >= limit.value {
+    fail refusal(:too_deep(limit.value), limit.order)
+  }
+}
+
+fn place_amendment(item: Business, subject: Subject, motion: Motion, place: Place) -> Change {
+  check_amendable(item, subject, motion)
+  span = place.find(item.questions[subject.position].words) catch unplaced {
+    fail refusal(:unplaced(subject.number, unplaced), motion.effect.order)
+  }
+
+  Change { place, span }
+}
+
+// Follows an amendment down through the amendments beneath it, as if all were carried. Each has to
+// go on making a difference, and the motion at the bottom has to be left with words.
+fn check_result(item: Business, amendment: Question) {
+  order = amendment.motion.effect.order
+  var current = copy amendment
+  while item.as_amended(current, current.words) is some(amended) {
+    if current.change is some(change) and change.span.struck == current.words {
+      fail refusal(:changes_nothing(amended.number), order)
+    }
+
+    current = amended
+  }
+
+  if current.words.is_empty() { fail refusal(:leaves_no_words(current.number), order) }
+}

@@ -1,0 +1,72 @@
+import ./trial { Trial }
+
+fn with_main_motion(added_orders: Str = "") -> Trial {
+  var sitting = Trial(added_orders)
+  sitting.move(`main "Pay £500 for the quay and the pier."`)
+  sitting
+}
+
+test "a motion interrupts only what it outranks" {
+  var sitting = with_main_motion()
+  expect sitting.refuse_motion(`main "Sell it."`) is (:outranked(pending), "5 5")
+    and pending.number == 1
+  sitting.move(`recess "ten minutes"`)
+  sitting.move(`amend strike "ten", insert "five"`)
+
+  // It outranks the amendment, but not the recess beneath that.
+  expect sitting.refuse_motion(`privilege "Stop it."`) is (:outranked(recess), "12 13")
+    and recess.number == 2
+  expect sitting.stack() == ["1 Pay £500 for the quay and the pier.", "2 ten minutes", "3 five"]
+}
+
+test "an amendment needs something to amend" {
+  var sitting = Trial()
+  expect sitting.refuse_motion(`amend add "Soon."`) is (:nothing_to_apply_to(none), "6")
+}
+
+test "an amendment may be amended, but only as deep as the orders allow" {
+  var sitting = with_main_motion()
+  sitting.move(`amend strike "£500", insert "£700 a year"`)
+
+  // Those words are in the main motion, and not in the amendment.
+  expect sitting.refuse_motion(`amend strike "quay"`) is (:unplaced(2, _), "6")
+  expect sitting.refuse_motion(`amend substitute "£500"`) is (:changes_nothing(1), "6")
+  sitting.move(`amend strike "year", insert "month"`)
+  expect sitting.refuse_motion(`amend substitute "week"`) is (:too_deep(2), "6(a)")
+}
+
+test "an amendment has to make one definite change, and leave a motion" {
+  var sitting = with_main_motion()
+  expect sitting.refuse_motion(`amend strike "the"`)
+    is (:unplaced(1, Unplaced { count: 2, .. }), "6")
+  expect sitting.refuse_motion(`amend strike "quay", insert "quay"`) is (:changes_nothing(1), "6")
+  expect sitting.refuse_motion(`amend strike "Pay £500 for the quay and the pier."`)
+    is (:leaves_no_words(1), "6")
+}
+
+test "two amendments to the same words can't be pending, whatever their ranks" {
+  var sitting =
+    with_main_motion("order X \"X\"\nmotion alter\neffect amend\nrank 4\napplies to main")
+  sitting.move(`amend strike "and the pier"`)
+  expect sitting.refuse_motion(`alter strike "Pay"`) is (:already_being_amended(2), "X")
+}
+
+test "a motion needs another member to second it" {
+  var sitting = Trial()
+  expect sitting.refuse(`Ada moves main "Go."`) is (:no_seconder, "2")
+  expect sitting.refuse(`Ada moves main "Go.", seconded by Ada`) is (:seconded_by_mover, "2")
+}
+
+test "nothing is moved or debated without a quorum" {
+  var sitting = with_main_motion()
+  sitting.play("Gus leaves\nFlo leaves\nAda speaks\nEd leaves")
+  expect sitting.refuse("Ada speaks") is (:no_quorum(4, 5), "1")
+  expect sitting.refuse_motion(`amend add "Soon."`) is (:no_quorum(4, 5), "1")
+  sitting.play("Hal arrives\nAda speaks")
+}
+
+test "some questions aren't debated" {
+  var sitting = Trial()
+  sitting.move(`recess "an hour"`)
+  expect sitting.refuse("Cy speaks") is (:not_debatable(1), "13")
+}
