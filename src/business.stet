@@ -54,3 +54,19 @@ pub fn Business.as_amended(self, question: Question, inserted: [Word]) -> Questi
 }
 
 pub fn Business.push(edit self, take question: Question) { @questions.push(question) }
+
+// Removes the questions from this position up. The first can only go with the whole business.
+pub fn Business.remove_from(edit self, position: Size) {
+  require position >= 1
+
+  @questions.truncate(position)
+}
+
+// Makes the change that the top question proposes, and removes that question. Returns its subject.
+pub fn Business.adopt_amendment(edit self) -> Question {
+  top = @questions.remove(@questions.size - 1)
+  (some(subject), some(change)) = (top.subject, top.change) else panic("it isn't an amendment")
+  edit wording = @questions[subject.position].words
+  wording = change.span.replace(wording, top.words)
+  @questions[subject.position]
+}

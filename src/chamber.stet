@@ -2,8 +2,12 @@
 import time { Date }
 import ./business { Business, Question }
 import ./orders { StandingOrders }
-import ./record { Event, Member, Proposal }
+import ./record { Event, Member, Proposal, Vote }
 import ./rulings
+import ./voting { House, Tally }
+
+// The question exactly as it was put. With no tally, nobody objected to it.
+pub data Decision { question: Question, tally: Tally?, house: House, is_carried: Bool }
 
 // Something for the minutes.
 pub type Entry =
@@ -13,6 +17,9 @@ pub type Entry =
   | left(Member)
   | admitted(Question)
   | spoke(Member, on: Size)
+  | decided(Decision)
+  | amended(Question)
+  | resolved(Question)
 
 // The record says something that can't have happened, so there's nothing for the chair to rule on.
 pub data Impossible { message: Text }
@@ -42,7 +49,7 @@ pub fn Chamber.apply(edit self, standing: StandingOrders, event: Event) -> List<
     :leaves(member) => @leave(member)
     :moves(proposal) => @move(standing, proposal)
     :speaks(member) => @speak(standing, member)
-    :votes(_) => fail Impossible { message: "votes aren't counted yet" }
+    :votes(vote) => @vote(standing, vote)
   }
 }
 
@@ -115,4 +122,53 @@ fn Chamber.speak(self, standing: StandingOrders, member: Str) -> List<Entry> {
   question = @pending() else fail Impossible { message: "there's no question to speak on" }
   rulings.check_debate(self, standing, question)
   [:spoke(member, question.number)]
+}
+
+fn Chamber.vote(edit self, standing: StandingOrders, vote: Vote) -> List<Entry> {
+  decision = @count(standing, vote)
+  [:decided(decision)] + @dispose(decision.is_carried)
+}
+
+fn Chamber.count(self, standing: StandingOrders, vote: Vote) -> Decision {
+  question = @pending() else fail Impossible { message: "there's no question to vote on" }
+  if vote.on is some(number) and number != question.number {
+    fail Impossible { message: "the question is on motion {question.number}, not motion {number}" }
+  }
+
+  house = House { present: @present.size, seats: standing.seats }
+  tally = vote.tally else Tally { ayes: house.present, noes: 0 }
+  counted = tally.ayes + tally.noes + tally.abstentions
+  if counted > house.present {
+    fail Impossible { message: "{counted} are counted, but only {house.present} are present" }
+  }
+
+  rulings.check_quorum(self, standing, question.motion)
+  is_carried = rulings.is_carried(question.motion, tally, house)
+  Decision { question, tally: vote.tally, house, is_carried }
+}
+
+// Removes the pending question, and gives it its effect if it was carried.
+fn Chamber.dispose(edit self, is_carried: Bool) -> List<Entry> {
+  question = copy @pending() else panic("a question was put")
+  if not is_carried {
+    @remove_pending()
+    return []
+  }
+
+  match question.motion.effect.value {
+    :amend => [:amended(@floor[@floor.size - 1].adopt_amendment())]
+    :resolve => {
+      @remove_pending()
+      [:resolved(question)]
+    }
+    :nothing => {
+      @remove_pending()
+      []
+    }
+  }
+}
+
+fn Chamber.remove_pending(edit self) {
+  edit item = @floor[@floor.size - 1]
+  if item.questions.size > 1 { item.remove_from(item.questions.size - 1) } else { @floor.pop() }
 }

@@ -1,4 +1,5 @@
 import ./trial { Trial }
+import ./words
 
 test "what can't have happened is a mistake in the record" {
   var sitting = Trial()
@@ -12,4 +13,74 @@ test "what can't have happened is a mistake in the record" {
   expect sitting.reject("sitting closes\nAda leaves") == "no sitting is open"
   expect sitting.reject("sitting 2027-01-08, present Ada").contains("dated before")
   expect sitting.reject("sitting 2027-01-09, present Ada, Ada") == "Ada is already present"
+}
+
+fn with_amended_amendment() -> Trial {
+  var sitting = Trial()
+  sitting.move(`main "Pay £500 for the quay."`)
+  sitting.move(`amend strike "£500", insert "£700 a year"`)
+  sitting.move(`amend strike "year", insert "month"`)
+  sitting
+}
+
+fn decision(entries: [Entry]) -> Decision {
+  :decided(found) = entries[0] else panic("nothing was decided")
+  found
+}
+
+test "each vote is on the wording that the votes before it left" {
+  var sitting = with_amended_amendment()
+  inner = each(true, false)
+  outer = each(true, false)
+  sitting.play(if inner { "vote 4 for, 3 against" } else { "vote 3 for, 4 against" })
+  inserted = if inner { "£700 a month" } else { "£700 a year" }
+  expect sitting.stack() == ["1 Pay £500 for the quay.", "2 {inserted}"]
+
+  sitting.play(if outer { "vote 4 for, 3 against" } else { "vote 3 for, 4 against" })
+  final = if outer { "Pay {inserted} for the quay." } else { "Pay £500 for the quay." }
+  expect sitting.play("vote on 1 without objection") is [:decided(put), :resolved(adopted)]
+    and words.join(put.question.words) == final
+    and adopted == put.question
+  expect sitting.stack().is_empty()
+}
+
+test "interrupted business is where it was when the interruption ends" {
+  var sitting = with_amended_amendment()
+  before = copy sitting.house.floor
+  sitting.move(`privilege "Clear the gallery."`)
+  sitting.move(`amend add "Lock it."`)
+  sitting.play("vote without objection")
+
+  // This needs five of the nine seats.
+  expect not decision(sitting.play("vote 4 for, 0 against")).is_carried
+  expect sitting.house.floor == before
+}
+
+test "a tie waits for the chair, who has no vote otherwise" {
+  var sitting = with_amended_amendment()
+  expect sitting.refuse("vote 3 for, 3 against") is (:needs_casting_vote, "4")
+  expect sitting.refuse("vote 3 for, 4 against, chair for") is (:no_casting_vote, "4")
+  expect sitting.refuse("vote 0 for, 0 against, chair for") is (:no_casting_vote, "4")
+  expect decision(sitting.play("vote 3 for, 3 against, chair for")).is_carried
+  expect not decision(sitting.play("vote 3 for, 3 against, chair against")).is_carried
+  sitting.move(`privilege "Clear the gallery."`)
+  expect sitting.refuse("vote 3 for, 3 against, chair for") is (:no_casting_vote, "12")
+}
+
+test "without a casting vote, a tie is lost" {
+  var sitting = Trial("order X \"X\"\nmotion main\nno casting vote")
+  sitting.move(`main "Go."`)
+  expect not decision(sitting.play("vote 3 for, 3 against")).is_carried
+}
+
+test "a vote has to be on the pending question, and among those present" {
+  var sitting = with_amended_amendment()
+  expect sitting.reject("vote on 2 without objection")
+    == "the question is on motion 3, not motion 2"
+  expect sitting.reject("vote 4 for, 3 against, 1 abstaining")
+    == "8 are counted, but only 7 are present"
+  sitting.play("Ed leaves\nFlo leaves\nGus leaves")
+  expect sitting.refuse("vote without objection") is (:no_quorum(4, 5), "1")
+  var empty = Trial()
+  expect empty.reject("vote without objection") == "there's no question to vote on"
 }

@@ -1,10 +1,11 @@
-// Rules on whether a motion or a speech is in order. Nothing here can change the state of the
-// sitting.
+// Rules on whether a motion, a speech or a vote is in order. Nothing here can change the state of
+// the sitting.
 import ./amendment { Place, Unplaced }
 import ./business { Business, Change, Question, Subject }
 import ./chamber { Chamber }
 import ./orders { Motion, OrderNumber, StandingOrders }
 import ./record { Proposal }
+import ./voting { House, Tally }
 
 // A Size here is a motion's number, unless it's labeled.
 pub type Reason =
@@ -19,6 +20,8 @@ pub type Reason =
   | no_seconder
   | seconded_by_mover
   | not_debatable(Size)
+  | needs_casting_vote
+  | no_casting_vote
 
 pub type Authority = List<OrderNumber> where it.size > 0
 pub data Refusal { reason: Reason, authority: Authority }
@@ -149,4 +152,20 @@ fn check_result(item: Business, amendment: Question) {
   }
 
   if current.words.is_empty() { fail refusal(:leaves_no_words(current.number), order) }
+}
+
+// Says whether the tally carries the motion, or fails with a Refusal if it can't decide it.
+pub fn is_carried(motion: Motion, tally: Tally, house: House) -> Bool {
+  threshold = motion.threshold
+  if motion.has_casting_vote is some(order) and threshold.value.is_simple_majority() {
+    if tally.is_tied() {
+      side = tally.casting else fail refusal(:needs_casting_vote, order)
+      return side is :aye
+    }
+
+    if tally.casting is not none { fail refusal(:no_casting_vote, order) }
+  }
+
+  if tally.casting is not none { fail refusal(:no_casting_vote, threshold.order) }
+  threshold.value.is_met(tally, house)
 }
