@@ -1,0 +1,86 @@
+// Puts questions and rulings into English.
+import ./amendment { Place, Quote, Unplaced }
+import ./business { Question }
+import ./orders { Motion }
+import ./record { Proposal }
+import ./rulings { Reason }
+import ./voting { Tally }
+import ./words { Word }
+
+pub fn label(question: Question) -> Text { "{question.number} ({question.motion.title})" }
+
+// The question as the chair puts it.
+pub fn question(question: Question) -> Text {
+  if question.change is some(change) and question.subject is some(subject) {
+    return "That motion {subject.number} be amended by {edit_phrase(change.place, question.words)}."
+  }
+
+  filled(question.motion, question.words)
+}
+
+pub fn proposal(proposal: Proposal) -> Text {
+  some(place) = proposal.place else return filled(proposal.motion, proposal.words)
+  "That the wording be amended by {edit_phrase(place, proposal.words)}."
+}
+
+fn filled(motion: Motion, wording: [Word]) -> Text {
+  motion.question.replace(orders.blank, words.join(wording))
+}
+
+fn edit_phrase(place: Place, inserted: [Word]) -> Text {
+  new = quoted(inserted)
+  match place {
+    :instead_of(quote) if inserted.is_empty() => "striking {chosen(quote)}"
+    :instead_of(quote) => "striking {chosen(quote)} and inserting {new}"
+    :after(quote) => "inserting {new} after {chosen(quote)}"
+    :before(quote) => "inserting {new} before {chosen(quote)}"
+    :at_end => "adding {new} at the end"
+    :whole => "substituting {new}"
+  }
+}
+
+fn quoted(wording: [Word]) -> Text { "“{words.join(wording)}”" }
+
+fn chosen(quote: Quote) -> Text {
+  some(which) = quote.which else return quoted(quote.words)
+  "the {amendment.ordinal_text(which)} {quoted(quote.words)}"
+}
+
+pub fn tally(tally: Tally?) -> Text {
+  some(count) = tally else return "no objection"
+  var text = "{count.ayes} for, {count.noes} against"
+  if count.abstentions > 0 { text.add(", {count.abstentions} abstaining") }
+  if count.casting is some(side) {
+    text.add(", and the chair's casting vote {if side is :aye { "for" } else { "against" }}")
+  }
+
+  text
+}
+
+pub fn reason(reason: Reason) -> Text {
+  match reason {
+    :no_quorum(present, needed) => "a quorum is {needed}, and the number present is {present}"
+    :outranked(pending) => "it doesn't outrank motion {label(pending)}, which is pending"
+    :nothing_to_apply_to(none) => "no question is pending for it to apply to"
+    :nothing_to_apply_to(some(pending)) => "it doesn't apply to motion {label(pending)}"
+    :already_being_amended(number) => "motion {number}, an amendment, has to be decided first"
+    :too_deep(degree) => "amendments may only be stacked {degree} deep"
+    :unplaced(number, missing) => unplaced(number, missing)
+    :changes_nothing(number) => "the result would be no change to motion {number}"
+    :leaves_no_words(number) => "it would leave motion {number} with no words"
+    :no_seconder => "it has no seconder"
+    :seconded_by_mover => "a member can't second their own motion"
+    :not_debatable(number) => "motion {number} is decided without debate"
+    :needs_casting_vote => "the votes are equal, so the chair has to give a casting vote"
+    :no_casting_vote => "the chair has no casting vote on this count"
+  }
+}
+
+fn unplaced(number: Size, missing: Unplaced) -> Text {
+  wording = "the words of motion {number} that are open to amendment"
+  if missing.quote.which is none and missing.count > 1 {
+    return "{wording} have {quoted(missing.quote.words)} {missing.count} times, and it doesn't say which"
+  }
+
+  "{chosen(missing.quote)} isn't in {wording}"
+}
