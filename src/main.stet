@@ -1,16 +1,25 @@
 import cli
 import io
 import system
+import ./minutes
 import ./orders { StandingOrders }
 import ./orders_reader
+import ./page { Page }
 import ./precedence_chart
+import ./proceedings { Proceedings }
 import ./statements { Mistake }
 
 // Runs a chamber's sittings under its own standing orders.
 type Command =
+  | minutes(orders: cli.File, record: cli.FileOrDash, MinutesOptions)  // print draft minutes
   | check(orders: cli.File)  // check the standing orders, and print their table of precedence
 
+data MinutesOptions {
+  latest: Bool,  // leave out all but the last sitting
+}
+
 Command is cli.Cli
+MinutesOptions is cli.Cli
 
 data FileMistake { file: Text, mistake: Mistake }
 
@@ -20,8 +29,24 @@ fn load_orders(file: cli.File) -> StandingOrders {
   }
 }
 
+fn load_record(standing: StandingOrders, file: cli.FileOrDash) -> Proceedings {
+  input = io.reader_or_stdin(file.path())
+  proceedings.run(standing, input.read_all()) catch Mistake(mistake) {
+    fail FileMistake { file: file.text(), mistake }
+  }
+}
+
 fn run(command: Command) -> Text {
   match command {
+    :minutes(orders_file, record_file, options) => {
+      standing = load_orders(orders_file)
+      history = load_record(standing, record_file)
+      var page = Page()
+      steps = if options.latest { history.latest_sitting() } else { history.steps[..] }
+      minutes.write(edit page, standing, steps)
+      page.quote_cited_orders(standing)
+      page.text
+    }
     :check(orders_file) => precedence_chart.chart(load_orders(orders_file))
   }
 }

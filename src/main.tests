@@ -16,6 +16,56 @@ test "check lists the motions by rank" with scenarios {
   })
 }
 
+const two_sittings = """
+  sitting 2027-01-09, present Ada, Ben, Cy, Di, Ed
+  Ada moves main "That £500 be paid.", seconded by Ben
+  Cy moves amend, strike "£500", insert "£700", seconded by Di
+  sitting closes
+  sitting 2027-01-16, present Ada, Ben, Cy, Di, Ed
+  Ed moves main "That it rain.", seconded by Di
+  vote 2 for, 2 against, 1 abstaining, chair for
+  """
+
+test "minutes give each ruling with its order, and then quote the orders" with scenarios {
+  with_tool(() => {
+    latest = run_command("minutes orders - --latest", input: two_sittings).stdout
+    expect latest.starts_with("""
+      Assembly of Skerry Island: draft minutes of 2027-01-16
+      ======================================================
+      Present: Ada, Ben, Cy, Di, Ed.
+
+      Ed sought to move (main motion):
+            That it rain.
+        Out of order: it doesn't outrank motion 2 (amendment), which is pending.
+        [Orders 5, 6]
+
+      The question was put on motion 2 (amendment):
+            That motion 1 be amended by striking “£500” and inserting “£700”.
+        Carried: 2 for, 2 against, 1 abstaining, and the chair's casting vote for. It
+        needed more than 1/2 of the votes cast. [Orders 3, 4]
+        Motion 1 now reads:
+            That £700 be paid.
+      """)
+    expect latest.lines().filter_map(line => line.strip_prefix("Order "))
+      == ["3: Voting", "4: Casting vote", "5: Main motions", "6: Amendments"]
+    expect run_command("minutes orders -", input: two_sittings).stdout.count("draft minutes") == 2
+  })
+}
+
+test "a mistake in the record prints no minutes, and points to a refusal before it" with scenarios {
+  input = """
+    sitting 2027-01-09, present Ada, Ben, Cy, Di, Ed
+    Ada moves main "Go."
+    vote without objection
+    """
+  with_tool(() => {
+    expect run_command("minutes orders -", input: input) == CommandResult {
+      exit_code: 1,
+      stderr: "motions: -:3: there's no question to vote on (line 2 was out of order: it has no seconder)\n",
+    }
+  })
+}
+
 test "each way of failing has its exit code" with scenarios {
   with_tool(() => {
     scenarios.write_file("bad", "chamber \"A\"\n\norder 1\n")

@@ -9,14 +9,18 @@ pub type Page { pub readonly text: Text = "", cited: Set<OrderNumber> = Set() }
 
 pub fn Page.new() -> Page { Page {} }
 
-pub fn Page.gap(edit self) {
+fn Page.gap(edit self) {
   if not @text.is_empty() { @text.push('\n') }
 }
 
 pub fn Page.heading(edit self, title: Str) {
-  @gap()
-  @line(title)
+  @paragraph(title)
   @line("=".repeat(min(unicode.display_width(title), columns)))
+}
+
+pub fn Page.paragraph(edit self, text: Str) {
+  @gap()
+  @line(text)
 }
 
 pub fn Page.line(edit self, text: Str) { @write(0, text) }

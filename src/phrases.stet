@@ -4,7 +4,7 @@ import ./business { Question }
 import ./orders { Motion }
 import ./record { Proposal }
 import ./rulings { Reason }
-import ./voting { Tally }
+import ./voting { House, Tally, Threshold }
 import ./words { Word }
 
 pub fn label(question: Question) -> Text { "{question.number} ({question.motion.title})" }
@@ -55,6 +55,16 @@ pub fn tally(tally: Tally?) -> Text {
   }
 
   text
+}
+
+pub fn requirement(threshold: Threshold, house: House) -> Text {
+  out_of = match threshold.base {
+    :votes => return threshold.text()
+    :present => house.present
+    :seats => house.seats
+  }
+
+  "{threshold.text()}, which is {threshold.ayes_needed(out_of)} of {out_of}"
 }
 
 pub fn reason(reason: Reason) -> Text {

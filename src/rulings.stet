@@ -59,8 +59,8 @@ pub fn admit(house: Chamber, standing: StandingOrders, proposal: Proposal) -> Qu
   }
 
   if proposal.place is some(place) {
-    (some(item), some(target)) = (house.floor.last(), subject)
-      else panic("the orders' reader gives every amendment something to apply to")
+    target = subject else panic("the orders' reader gives every amendment something to apply to")
+    item = house.floor[house.floor.size - 1]
     question.change = place_amendment(item, target, motion, place)
     check_result(item, question)
   }

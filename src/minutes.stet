@@ -1,0 +1,82 @@
+// Writes the draft minutes.
+import ./business { Question }
+import ./chamber { Decision, Entry }
+import ./orders { OrderNumber, StandingOrders }
+import ./page { Page }
+import ./phrases
+import ./proceedings { Step }
+import ./record { Event }
+import ./rulings { Refusal }
+
+pub fn write(edit page: Page, standing: StandingOrders, steps: [Step]) {
+  for step in steps {
+    match step {
+      :allowed(entries) => for entry in entries { write_entry(edit page, standing, entry) }
+      :refused(event, refusal, _) => write_refusal(edit page, event, refusal)
+    }
+  }
+}
+
+fn write_entry(edit page: Page, standing: StandingOrders, entry: Entry) {
+  match entry {
+    :opened(date, present) => {
+      page.heading("{standing.chamber}: draft minutes of {date}")
+      page.line("Present: {if present.is_empty() { "nobody" } else { present.join(", ") }}.")
+    }
+    :closed => page.paragraph("The sitting closed.")
+    :arrived(member) => page.paragraph("{member} arrived.")
+    :left(member) => page.paragraph("{member} left.")
+    :admitted(question) => write_motion(edit page, question)
+    :spoke(member, number) => page.paragraph("{member} spoke on motion {number}.")
+    :decided(decision) => write_decision(edit page, decision)
+    :amended(question) => {
+      page.detail("Motion {question.number} now reads:")
+      page.wording(phrases.question(question))
+    }
+    :resolved(question) => page.ruling(
+      "Motion {question.number} was adopted as a resolution, in the words put.",
+      [question.motion.effect.order],
+    )
+  }
+}
+
+fn write_motion(edit page: Page, question: Question) {
+  on = if question.subject is some(subject) { " on motion {subject.number}" } else { "" }
+  seconded = if question.seconder is some(member) { ", seconded by {member}" } else { "" }
+  page.paragraph("{question.mover} moved motion {phrases.label(question)}{on}{seconded}:")
+  page.wording(phrases.question(question))
+  page.ruling("In order.", rulings.authority_for(question.motion))
+}
+
+fn write_decision(edit page: Page, decision: Decision) {
+  motion = decision.question.motion
+  page.paragraph("The question was put on motion {phrases.label(decision.question)}:")
+  page.wording(phrases.question(decision.question))
+
+  var authority: List<OrderNumber> = [motion.threshold.order]
+  if decision.tally?.casting is not none and motion.has_casting_vote is some(order) {
+    authority.push(order)
+  }
+
+  verdict = if decision.is_carried { "Carried" } else { "Lost" }
+  needed = phrases.requirement(motion.threshold.value, decision.house)
+  page.ruling("{verdict}: {phrases.tally(decision.tally)}. It needed {needed}.", authority)
+}
+
+fn write_refusal(edit page: Page, event: Event, refusal: Refusal) {
+  var verdict = "Out of order"
+  match event {
+    :moves(proposal) => {
+      page.paragraph("{proposal.mover} sought to move ({proposal.motion.title}):")
+      page.wording(phrases.proposal(proposal))
+    }
+    :speaks(member) => page.paragraph("{member} sought to speak.")
+    :votes(vote) => {
+      page.paragraph("A vote was reported: {phrases.tally(vote.tally)}.")
+      verdict = "The question stays undecided"
+    }
+    :opens(_, _) | :closes | :arrives(_) | :leaves(_) => panic("attendance isn't ruled on")
+  }
+
+  page.ruling("{verdict}: {phrases.reason(refusal.reason)}.", refusal.authority)
+}

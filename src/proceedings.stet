@@ -1,0 +1,37 @@
+// Runs a whole record through the chamber, and keeps what came of each event.
+import ./chamber { Chamber, Entry, Impossible }
+import ./orders { StandingOrders }
+import ./phrases
+import ./record { Event }
+import ./rulings { Refusal }
+import ./statements { Mistake }
+
+pub type Step = allowed(List<Entry>) | refused(Event, Refusal, line: Int)
+
+pub data Proceedings { steps: List<Step>, house: Chamber }
+
+pub fn run(standing: StandingOrders, file: [u8]) -> Proceedings {
+  var house = Chamber.new(), steps = List<Step>()
+  for statement in statements.split(file) {
+    event = record.read_event(statement, standing)
+    steps.push(Step.allowed(house.apply(standing, event)) catch e {
+      match e {
+        Refusal(refusal) => :refused(event, refusal, statement.line)
+        Impossible { message } => fail statement.mistake(message + hint(steps.last()))
+      }
+    })
+  }
+
+  Proceedings { steps, house }
+}
+
+// A record often goes wrong because the clerk expected the event before to be in order.
+fn hint(previous: read Step?) -> Text {
+  some(:refused(_, refusal, line)) = previous else return ""
+  " (line {line} was out of order: {phrases.reason(refusal.reason)})"
+}
+
+// The steps from the opening of the last sitting on.
+pub fn Proceedings.latest_sitting(self) -> [Step] {
+  @steps[@steps.find_last_where(step => step is :allowed([:opened(_, _), ..])) else 0..]
+}
