@@ -32,12 +32,52 @@ order 6 "Amendments"
     called "amendment"
     effect amend
     rank 3
-    applies to main, amend, privilege, recess
+    applies to main, amend, refer, postpone, privilege, recess
 
 order 6(a) "Amendments to amendments"
   says "An amendment may be amended, but an amendment to an amendment may not."
   motion amend
     up to degree 2
+
+order 7 "Committees"
+  says "Business may be referred to a committee, and returns when its report is received."
+  motion refer
+    called "motion to refer"
+    question "That the business be referred to ___."
+    effect set aside
+    rank 4
+    applies to main, privilege
+  motion report
+    called "motion to receive a report"
+    question "That the committee's report on motion ___ be received."
+    effect take up from refer
+    rank 1
+    needs no seconder
+
+order 8 "Postponement"
+  says "Business may be postponed to a later date. It returns then, with any pending amendments."
+  motion postpone
+    called "motion to postpone"
+    question "That the business be postponed until ___."
+    effect postpone to a date
+    rank 5
+    applies to main, privilege
+
+order 10 "The table"
+  says "Business may be laid on the table, and taken from it, without debate."
+  motion table
+    called "motion to table"
+    question "That the business lie on the table."
+    effect set aside
+    rank 7
+    applies to main
+  motion take-up
+    called "motion to take from the table"
+    question "That motion ___ be taken from the table."
+    effect take up from table
+    rank 1
+  motion table, take-up
+    not debatable
 
 order 12 "Privilege"
   says "A motion on the rights of the Assembly interrupts other business. It needs a majority of all

@@ -46,11 +46,11 @@ pub fn Business.degree(self, position: Size) -> Int {
   degree
 }
 
-// If this is an amendment, returns its subject as that would be with `inserted` as its words.
-pub fn Business.as_amended(self, question: Question, inserted: [Word]) -> Question? {
+// If this is an amendment, returns its subject as that would be if it were carried.
+pub fn Business.as_amended(self, question: Question) -> Question? {
   change = try question.change
   subject = @questions[(try question.subject).position]
-  Question { ..subject, words: change.span.replace(subject.words, inserted) }
+  Question { ..subject, words: change.span.replace(subject.words, question.words) }
 }
 
 pub fn Business.push(edit self, take question: Question) { @questions.push(question) }

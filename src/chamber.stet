@@ -1,9 +1,10 @@
 // The state of the chamber, and what each event does to it.
 import time { Date }
 import ./business { Business, Question }
-import ./orders { StandingOrders }
+import ./orders { OrderNumber, StandingOrders, Until }
 import ./record { Event, Member, Proposal, Vote }
 import ./rulings
+import ./shelf { Return, Shelved }
 import ./voting { House, Tally }
 
 // The question exactly as it was put. With no tally, nobody objected to it.
@@ -20,6 +21,8 @@ pub type Entry =
   | decided(Decision)
   | amended(Question)
   | resolved(Question)
+  | shelved(Shelved)
+  | returned(Business, OrderNumber)
 
 // The record says something that can't have happened, so there's nothing for the chair to rule on.
 pub data Impossible { message: Text }
@@ -29,6 +32,8 @@ pub type Chamber {
   pub readonly is_sitting: Bool = false,
   pub readonly present: Set<Member> = Set(),
   pub readonly floor: List<Business> = [],  // Each item has interrupted the one before it.
+  pub readonly shelf: List<Shelved> = [],   // This is in the order that it was set aside.
+  pub readonly sittings_opened: Size = 0,
   pub readonly motions_admitted: Size = 0,
 }
 
@@ -36,13 +41,19 @@ pub fn Chamber.new() -> Chamber { Chamber {} }
 
 pub fn Chamber.pending(self) -> read Question? { (try @floor.last()).top() }
 
+pub fn Chamber.today(self) -> Date { @date else panic("a sitting has opened") }
+
+pub fn Chamber.has_quorum(self, standing: StandingOrders) -> Bool {
+  @present.size >= (standing.quorum?.value else 0)
+}
+
 // Fails with a Refusal if the event is out of order.
 pub fn Chamber.apply(edit self, standing: StandingOrders, event: Event) -> List<Entry> {
   if not @is_sitting and event is not :opens(_, _) {
     fail Impossible { message: "no sitting is open" }
   }
 
-  match event {
+  entries = match event {
     :opens(date, present) => @open(standing, date, present)
     :closes => @close()
     :arrives(member) => @arrive(standing, member)
@@ -51,6 +62,22 @@ pub fn Chamber.apply(edit self, standing: StandingOrders, event: Event) -> List<
     :speaks(member) => @speak(standing, member)
     :votes(vote) => @vote(standing, vote)
   }
+
+  entries + @call_due_business(standing)
+}
+
+// Postponed business comes back by itself, as soon as the chamber is free to deal with it.
+fn Chamber.call_due_business(edit self, standing: StandingOrders) -> List<Entry> {
+  if not (@is_sitting and @floor.is_empty() and @has_quorum(standing)) { return [] }
+  today = @today()
+  position = @shelf.find_where(each => each.is_due(today, @sittings_opened)) else return []
+  [@bring_back(position, @shelf[position].by.motion.effect.order)]
+}
+
+fn Chamber.bring_back(edit self, position: Size, take order: OrderNumber) -> Entry {
+  item = @shelf.remove(position).business
+  @floor.push(item)
+  :returned(item, order)
 }
 
 fn Chamber.open(edit self, standing: StandingOrders, date: Date, present: [Member]) -> List<Entry> {
@@ -70,6 +97,7 @@ fn Chamber.open(edit self, standing: StandingOrders, date: Date, present: [Membe
 
   @date = date
   @is_sitting = true
+  @sittings_opened += 1
   @present = roll
   [:opened(date, present)]
 }
@@ -161,6 +189,16 @@ fn Chamber.dispose(edit self, is_carried: Bool) -> List<Entry> {
       @remove_pending()
       [:resolved(question)]
     }
+    :set_aside(until) => {
+      @remove_pending()
+      [@set_aside(question, until)]
+    }
+    :take_up(set_aside_by) => {
+      @remove_pending()
+      position = shelf.find(@shelf, question.words, set_aside_by)
+        else panic("business stays set aside while a motion to take it up is pending")
+      [@bring_back(position, question.motion.effect.order)]
+    }
     :nothing => {
       @remove_pending()
       []
@@ -171,4 +209,16 @@ fn Chamber.dispose(edit self, is_carried: Bool) -> List<Entry> {
 fn Chamber.remove_pending(edit self) {
   edit item = @floor[@floor.size - 1]
   if item.questions.size > 1 { item.remove_from(item.questions.size - 1) } else { @floor.pop() }
+}
+
+fn Chamber.set_aside(edit self, by: Question, until: Until) -> Entry {
+  returns: Return = match until {
+    :date => :on_date(shelf.date_in(by.words) else panic("other words are ruled out of order"))
+    :next_sitting => :after_sitting(@sittings_opened)
+    :taken_up => :when_taken_up
+  }
+
+  shelved = Shelved { business: @floor.remove(@floor.size - 1), by, returns }
+  @shelf.push(shelved)
+  :shelved(shelved)
 }

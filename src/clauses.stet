@@ -79,8 +79,15 @@ pub fn read_names(edit clause: Statement) -> List<Text> {
 fn read_effect(edit clause: Statement) -> Effect {
   if clause.eat("resolve") { return :resolve }
   if clause.eat("amend") { return :amend }
+  if clause.eat("postpone to a date") { return :set_aside(:date) }
+  if clause.eat("postpone to the next sitting") { return :set_aside(:next_sitting) }
+  if clause.eat("set aside") { return :set_aside(:taken_up) }
+  if clause.eat("take up from") { return :take_up(read_names(edit clause)) }
   if clause.eat("none") { return :nothing }
-  fail clause.expected("`resolve`, `amend` or `none`")
+  fail clause.expected(
+    "`resolve`, `amend`, `postpone to a date`, `postpone to the next sitting`, `set aside`, "
+      + "`take up from` or `none`"
+  )
 }
 
 fn read_threshold(edit clause: Statement) -> Threshold {

@@ -37,6 +37,18 @@ fn write_entry(edit page: Page, standing: StandingOrders, entry: Entry) {
       "Motion {question.number} was adopted as a resolution, in the words put.",
       [question.motion.effect.order],
     )
+    :shelved(shelved) => page.ruling(
+      "{phrases.item(shelved.business)} was {phrases.until(shelved)}.",
+      [shelved.by.motion.effect.order],
+    )
+    :returned(item, order) => {
+      page.paragraph("Business was resumed.")
+      page.ruling("{phrases.item(item)} returned as it was left.", [order])
+      for question in item.questions {
+        page.detail("Motion {question.number} reads:")
+        page.wording(phrases.question(question))
+      }
+    }
   }
 }
 

@@ -9,7 +9,9 @@ pub data Order { title: Text, says: Text? = none }
 pub data Cited<T> { value: T, order: OrderNumber }
 
 // What a motion does when it's carried.
-pub type Effect = resolve | amend | nothing
+pub type Effect = resolve | amend | set_aside(Until) | take_up(set_aside_by: List<Text>) | nothing
+
+pub type Until = date | next_sitting | taken_up
 
 // The part of a question that the mover supplies, and that amendments can change.
 pub const blank = "___"

@@ -119,15 +119,43 @@ fn defect(motion: Motion, motions: Map<Text, Frozen<Motion>>) -> Text? {
     if degree.value == 0 { return "could never be moved: degrees start at 1" }
   }
 
-  some(names) = motion.applies_to else {
-    return if motion.effect.value is :amend { "has to say what it `applies to`" } else { none }
+  if motion.effect.value is :set_aside(:date) | :take_up(_) and not motion.takes_words() {
+    return "needs a blank, {orders.blank}, in its question"
   }
 
-  if motion.effect.value is :resolve { return "is business of its own, and can't apply to another" }
+  if motion.effect.value is :take_up(names) {
+    for name in names {
+      if not (motions.get(name) is some(other) and other.effect.value is :set_aside(_)) {
+        return "takes up from `{name}`, but no such motion sets business aside"
+      }
+    }
+  }
+
+  subjects_defect(motion, motions)
+}
+
+fn subjects_defect(motion: Motion, motions: Map<Text, Frozen<Motion>>) -> Text? {
+  effect = motion.effect.value
+  some(names) = motion.applies_to else {
+    return if effect is :amend | :set_aside(_) { "has to say what it `applies to`" } else { none }
+  }
+
+  if effect is :resolve | :take_up(_) {
+    return "is business of its own, and can't apply to another"
+  }
+
   for name in names.value {
     subject = motions.get(name) else return "applies to `{name}`, but there's no such motion"
-    if motion.effect.value is :amend and not subject.takes_words() {
+    if effect is :amend and not subject.takes_words() {
       return "applies to `{name}`, which has no blank to amend"
+    }
+
+    if effect is :amend and subject.effect.value is :take_up(_) {
+      return "applies to `{name}`, but a motion to take up business can't be amended"
+    }
+
+    if effect is :set_aside(_) and subject.effect.value is not :resolve {
+      return "applies to `{name}`, but only a motion whose effect is `resolve` can be set aside"
     }
   }
 

@@ -53,3 +53,14 @@ test "motions that a sitting couldn't apply" {
   expect complaint("up to degree 1").contains("isn't an amendment")
   expect complaint("applies to main").contains("business of its own")
 }
+
+test "motions that would strand business, or part an amendment from it" {
+  table = "motion table\neffect set aside\nrank 2\nquestion \"Table it.\"\napplies to main"
+  take_up = "motion take-up\nrank 1\nquestion \"Take up ___.\"\neffect take up from"
+  amend = "motion amend\neffect amend\nrank 2\napplies to main"
+  expect complaint("{table}\n{take_up} table") == "nothing"
+  expect complaint("{table}\n{take_up} main").contains("no such motion sets business aside")
+  expect complaint("{table}, amend\n{amend}").contains("can be set aside")
+  expect complaint("{table}\n{take_up} table\n{amend}, take-up").contains("can't be amended")
+  expect complaint(table.replace("set aside", "postpone to a date")).contains("needs a blank")
+}

@@ -1,9 +1,10 @@
 // Puts questions and rulings into English.
 import ./amendment { Place, Quote, Unplaced }
-import ./business { Question }
+import ./business { Business, Question }
 import ./orders { Motion }
 import ./record { Proposal }
 import ./rulings { Reason }
+import ./shelf { Shelved }
 import ./voting { House, Tally, Threshold }
 import ./words { Word }
 
@@ -46,6 +47,21 @@ fn chosen(quote: Quote) -> Text {
   "the {amendment.ordinal_text(which)} {quoted(quote.words)}"
 }
 
+// Such as "Motion 1 (main motion), with motion 2 (amendment) pending,".
+pub fn item(item: Business) -> Text {
+  root = "Motion {label(item.root())}"
+  if item.questions.size == 1 { return root }
+  "{root}, with {item.questions[1..].map(each => "motion {label(each)}").join(" and ")} pending,"
+}
+
+pub fn until(shelved: Shelved) -> Text {
+  match shelved.returns {
+    :on_date(date) => "postponed until {date}"
+    :after_sitting(_) => "postponed to the next sitting"
+    :when_taken_up => "set aside by motion {label(shelved.by)} until it's taken up"
+  }
+}
+
 pub fn tally(tally: Tally?) -> Text {
   some(count) = tally else return "no objection"
   var text = "{count.ayes} for, {count.noes} against"
@@ -78,6 +94,9 @@ pub fn reason(reason: Reason) -> Text {
     :unplaced(number, missing) => unplaced(number, missing)
     :changes_nothing(number) => "the result would be no change to motion {number}"
     :leaves_no_words(number) => "it would leave motion {number} with no words"
+    :no_later_date => "a postponement has to name a later date than today, written as YYYY-MM-DD"
+    :business_pending(pending) => "motion {label(pending)} has to be disposed of first"
+    :not_set_aside(by) => "it names no business that's set aside by `{by.join("` or `")}`"
     :no_seconder => "it has no seconder"
     :seconded_by_mover => "a member can't second their own motion"
     :not_debatable(number) => "motion {number} is decided without debate"

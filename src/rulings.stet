@@ -5,6 +5,7 @@ import ./business { Business, Change, Question, Subject }
 import ./chamber { Chamber }
 import ./orders { Motion, OrderNumber, StandingOrders }
 import ./record { Proposal }
+import ./shelf
 import ./voting { House, Tally }
 
 // A Size here is a motion's number, unless it's labeled.
@@ -17,6 +18,9 @@ pub type Reason =
   | unplaced(Size, Unplaced)
   | changes_nothing(Size)
   | leaves_no_words(Size)
+  | no_later_date
+  | business_pending(Question)
+  | not_set_aside(by: List<Text>)
   | no_seconder
   | seconded_by_mover
   | not_debatable(Size)
@@ -62,7 +66,9 @@ pub fn admit(house: Chamber, standing: StandingOrders, proposal: Proposal) -> Qu
     target = subject else panic("the orders' reader gives every amendment something to apply to")
     item = house.floor[house.floor.size - 1]
     question.change = place_amendment(item, target, motion, place)
-    check_result(item, question)
+    check_words(house, amended_to_the_end(item, question), motion.effect.order)
+  } else {
+    check_words(house, question, motion.effect.order)
   }
 
   // This comes last, so that the chair only calls for a seconder if the motion is otherwise good.
@@ -72,7 +78,7 @@ pub fn admit(house: Chamber, standing: StandingOrders, proposal: Proposal) -> Qu
 
 pub fn check_quorum(house: Chamber, standing: StandingOrders, motion: Motion) {
   some(quorum) = standing.quorum else return
-  if house.present.size < quorum.value and motion.needs_no_quorum is none {
+  if not house.has_quorum(standing) and motion.needs_no_quorum is none {
     fail refusal(:no_quorum(house.present.size, quorum.value), quorum.order)
   }
 }
@@ -138,20 +144,41 @@ fn place_amendment(item: Business, subject: Subject, motion: Motion, place: Plac
   Change { place, span }
 }
 
-// Follows an amendment down through the amendments beneath it, as if all were carried. Each has to
-// go on making a difference, and the motion at the bottom has to be left with words.
-fn check_result(item: Business, amendment: Question) {
-  order = amendment.motion.effect.order
+// Follows an amendment down through the amendments beneath it, as if all were carried, and returns
+// the motion at the bottom as they would leave it. Each of them has to go on making a difference.
+fn amended_to_the_end(item: Business, amendment: Question) -> Question {
   var current = copy amendment
-  while item.as_amended(current, current.words) is some(amended) {
+  while item.as_amended(current) is some(amended) {
     if current.change is some(change) and change.span.struck == current.words {
-      fail refusal(:changes_nothing(amended.number), order)
+      fail refusal(:changes_nothing(amended.number), amendment.motion.effect.order)
     }
 
     current = amended
   }
 
-  if current.words.is_empty() { fail refusal(:leaves_no_words(current.number), order) }
+  current
+}
+
+// Checks that a motion could take effect with these words, whether they were moved or amended so.
+fn check_words(house: Chamber, question: Question, order: Str) {
+  if question.motion.takes_words() and question.words.is_empty() {
+    fail refusal(:leaves_no_words(question.number), order)
+  }
+
+  effect = question.motion.effect
+  if effect.value is :set_aside(:date) {
+    if not (shelf.date_in(question.words) is some(date) and date.is_after(house.today())) {
+      fail Refusal { reason: :no_later_date, authority: [order, effect.order] }
+    }
+  }
+
+  if effect.value is :take_up(set_aside_by) {
+    // With the floor clear, nothing else can bring the business back while this is pending.
+    if house.pending() is some(pending) { fail refusal(:business_pending(pending), order) }
+    if shelf.find(house.shelf, question.words, set_aside_by) is none {
+      fail refusal(:not_set_aside(set_aside_by), order)
+    }
+  }
 }
 
 // Says whether the tally carries the motion, or fails with a Refusal if it can't decide it.

@@ -1,0 +1,33 @@
+// Business that has been set aside, and when it comes back.
+import time { Date }
+import ./business { Business, Question }
+import ./words { Word }
+
+// Sittings are counted from 1.
+pub type Return = on_date(Date) | after_sitting(Size) | when_taken_up
+
+// `by` is the motion that set it aside.
+pub data Shelved { business: Business, by: Question, returns: Return }
+
+pub fn Shelved.is_due(self, today: Date, sitting: Size) -> Bool {
+  match @returns {
+    :on_date(date) => not today.is_before(date)
+    :after_sitting(earlier) => sitting > earlier
+    :when_taken_up => false
+  }
+}
+
+// The date that the words of a postponement name.
+pub fn date_in(wording: [Word]) -> Date? {
+  [word] = wording else return none
+  Date.parse(word.text)
+}
+
+// Finds the business that the words name by its number, if one of these motions set it aside.
+pub fn find(shelf: [Shelved], wording: [Word], set_aside_by: [Text]) -> Size? {
+  [word] = wording else return none
+  number = try word.text.to_int()
+  shelf.find_where(each => {
+    each.business.root().number == number and set_aside_by.has(each.by.motion.name)
+  })
+}
