@@ -63,6 +63,20 @@ order 8 "Postponement"
     rank 5
     applies to main, privilege
 
+order 9 "Closure"
+  says "Two thirds of the votes cast may close debate on the pending question. It's then put, and
+    can't be amended, referred or postponed."
+  motion close
+    called "closure motion"
+    question "That the question be now put."
+    effect close debate
+    rank 6
+    applies to main, amend, drop, refer, report, postpone, privilege
+    carried by at least 2/3 of the votes cast
+    not debatable
+  motion amend, refer, postpone, close, drop
+    barred by closure
+
 order 10 "The table"
   says "Business may be laid on the table, and taken from it, without debate."
   motion table
@@ -77,6 +91,26 @@ order 10 "The table"
     effect take up from table
     rank 1
   motion table, take-up
+    not debatable
+
+order 11 "Dropping a motion"
+  says "The Assembly may decline to decide a main motion. Any motion may be withdrawn if nobody
+    votes against that."
+  motion drop
+    called "motion to drop"
+    question "That the Assembly pass to the next business."
+    effect drop
+    rank 2
+    applies to main
+  motion withdraw
+    called "request to withdraw"
+    question "That leave be given to withdraw the motion."
+    effect drop
+    rank 10
+    applies to main, amend, drop, refer, report, postpone, close, table, take-up, privilege, recess,
+      adjourn
+    carried by at least 1/1 of the votes cast
+    needs no seconder
     not debatable
 
 order 12 "Privilege"
@@ -95,4 +129,14 @@ order 13 "Recess"
     question "That the Assembly stand in recess for ___."
     effect none
     rank 9
+    not debatable
+
+order 14 "Adjournment"
+  says "Adjournment may be moved at any time, even without a quorum, and is decided without debate."
+  motion adjourn
+    called "motion to adjourn"
+    question "That the Assembly do now adjourn."
+    effect adjourn
+    rank 11
+    needs no quorum
     not debatable

@@ -1,6 +1,6 @@
 // One item of business: the motion that began it, and the motions that have been stacked on that.
 import ./amendment { Place, Span }
-import ./orders { Motion }
+import ./orders { Motion, OrderNumber }
 import ./record { Member }
 import ./words { Word }
 
@@ -19,6 +19,7 @@ pub data Question {
   words: List<Word>,
   subject: Subject? = none,
   change: Change? = none,
+  debate_closed_by: OrderNumber? = none,
 }
 
 // The last of the questions is the one that's decided first.
@@ -29,6 +30,8 @@ pub fn Business.new(take question: Question) -> Business { Business { questions:
 pub fn Business.root(self) -> read Question { @questions[0] }
 
 pub fn Business.top(self) -> read Question { @questions[@questions.size - 1] }
+
+pub fn Business.is_substantive(self) -> Bool { @root().motion.effect.value is :resolve }
 
 // The position of the latest question that this motion can apply to.
 pub fn Business.find_subject(self, motion: Motion) -> Size? {
@@ -60,6 +63,10 @@ pub fn Business.remove_from(edit self, position: Size) {
   require position >= 1
 
   @questions.truncate(position)
+}
+
+pub fn Business.close_debate_from(edit self, position: Size, order: Str) {
+  for at in position..@questions.size { @questions[at].debate_closed_by = order }
 }
 
 // Makes the change that the top question proposes, and removes that question. Returns its subject.

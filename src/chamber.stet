@@ -13,7 +13,7 @@ pub data Decision { question: Question, tally: Tally?, house: House, is_carried:
 // Something for the minutes.
 pub type Entry =
   | opened(Date, List<Member>)
-  | closed
+  | closed(unfinished: List<Business>, lapsed: List<Business>)
   | arrived(Member)
   | left(Member)
   | admitted(Question)
@@ -23,6 +23,8 @@ pub type Entry =
   | resolved(Question)
   | shelved(Shelved)
   | returned(Business, OrderNumber)
+  | debate_closed(List<Question>, OrderNumber)
+  | dropped(List<Question>, OrderNumber)
 
 // The record says something that can't have happened, so there's nothing for the chair to rule on.
 pub data Impossible { message: Text }
@@ -113,10 +115,14 @@ fn Chamber.check_present(self, member: Str) {
   if not @present.has(member) { fail Impossible { message: "{member} isn't present" } }
 }
 
+// Motions that would be resolutions stay pending. The rest, such as a recess, were about this
+// sitting.
 fn Chamber.close(edit self) -> List<Entry> {
+  lapsed = @floor.filter(item => not item.is_substantive())
+  @floor.retain(item => item.is_substantive())
   @is_sitting = false
   @present = Set()
-  [:closed]
+  [:closed(@floor, lapsed)]
 }
 
 fn Chamber.arrive(edit self, standing: StandingOrders, member: Str) -> List<Entry> {
@@ -177,38 +183,46 @@ fn Chamber.count(self, standing: StandingOrders, vote: Vote) -> Decision {
 
 // Removes the pending question, and gives it its effect if it was carried.
 fn Chamber.dispose(edit self, is_carried: Bool) -> List<Entry> {
-  question = copy @pending() else panic("a question was put")
-  if not is_carried {
-    @remove_pending()
-    return []
-  }
+  top = @floor.size - 1
+  question = copy @floor[top].top()
+  order = question.motion.effect.order
+  if is_carried and question.change is not none { return [:amended(@floor[top].adopt_amendment())] }
+  @remove_from(@floor[top].questions.size - 1)
+  if not is_carried { return [] }
 
   match question.motion.effect.value {
-    :amend => [:amended(@floor[@floor.size - 1].adopt_amendment())]
-    :resolve => {
-      @remove_pending()
-      [:resolved(question)]
-    }
-    :set_aside(until) => {
-      @remove_pending()
-      [@set_aside(question, until)]
-    }
+    :amend => panic("every amendment has a change to make")
+    :resolve => [:resolved(question)]
+    :set_aside(until) => [@set_aside(question, until)]
     :take_up(set_aside_by) => {
-      @remove_pending()
       position = shelf.find(@shelf, question.words, set_aside_by)
         else panic("business stays set aside while a motion to take it up is pending")
-      [@bring_back(position, question.motion.effect.order)]
+      [@bring_back(position, order)]
     }
-    :nothing => {
-      @remove_pending()
-      []
+    :close_debate => {
+      position = subject_position(question)
+      @floor[top].close_debate_from(position, order)
+      [:debate_closed(@floor[top].questions[position..], order)]
     }
+    :drop => {
+      position = subject_position(question)
+      dropped = copy @floor[top].questions[position..]
+      @remove_from(position)
+      [:dropped(dropped, order)]
+    }
+    :adjourn => @close()
+    :nothing => []
   }
 }
 
-fn Chamber.remove_pending(edit self) {
-  edit item = @floor[@floor.size - 1]
-  if item.questions.size > 1 { item.remove_from(item.questions.size - 1) } else { @floor.pop() }
+fn subject_position(question: Question) -> Size {
+  question.subject?.position
+    else panic("the orders' reader gives this motion something to apply to")
+}
+
+// Removes the questions from this position up, in the business that's being dealt with.
+fn Chamber.remove_from(edit self, position: Size) {
+  if position == 0 { @floor.pop() } else { @floor[@floor.size - 1].remove_from(position) }
 }
 
 fn Chamber.set_aside(edit self, by: Question, until: Until) -> Entry {

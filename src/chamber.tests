@@ -15,8 +15,8 @@ test "what can't have happened is a mistake in the record" {
   expect sitting.reject("sitting 2027-01-09, present Ada, Ada") == "Ada is already present"
 }
 
-fn with_amended_amendment() -> Trial {
-  var sitting = Trial()
+fn with_amended_amendment(added_orders: Str = "") -> Trial {
+  var sitting = Trial(added_orders)
   sitting.move(`main "Pay £500 for the quay."`)
   sitting.move(`amend strike "£500", insert "£700 a year"`)
   sitting.move(`amend strike "year", insert "month"`)
@@ -83,4 +83,61 @@ test "a vote has to be on the pending question, and among those present" {
   expect sitting.refuse("vote without objection") is (:no_quorum(4, 5), "1")
   var empty = Trial()
   expect empty.reject("vote without objection") == "there's no question to vote on"
+}
+
+test "closure ends debate and amendment on its subject, and not on what's beneath" {
+  var sitting = Trial()
+  sitting.move(`main "Pay £500."`)
+  sitting.move(`amend add "Pay today."`)
+  sitting.move("close")
+  sitting.play("vote 4 for, 3 against\nCy speaks")
+  sitting.carry("close")
+  expect sitting.refuse("Cy speaks") is (:debate_closed(2), "9")
+  expect sitting.refuse_motion(each(`amend strike "today"`, "postpone 2027-02-06", "close"))
+    is (:debate_closed(2), "9")
+
+  // Tabling is still in order, and the closure comes back with the business.
+  sitting.carry("table")
+  sitting.carry("take-up 1")
+  expect sitting.refuse("Cy speaks") is (:debate_closed(2), "9")
+  sitting.play("vote without objection\nCy speaks")
+}
+
+test "a closure that applies to the main motion covers its amendments" {
+  var sitting = with_amended_amendment("""
+    order X "X"
+    motion guillotine
+    question "That every question be now put."
+    effect close debate
+    rank 6
+    applies to main
+    """)
+  expect sitting.carry("guillotine") is [_, :debate_closed([_, _, _], "X")]
+}
+
+test "withdrawal removes only the pending question" {
+  var sitting = with_amended_amendment()
+  sitting.move("withdraw")
+  expect not decision(sitting.play("vote 6 for, 1 against")).is_carried
+  sitting.carry("withdraw")
+  expect sitting.stack() == ["1 Pay £500 for the quay.", "2 £700 a year"]
+}
+
+test "an amendment reaches past a motion that it outranks" {
+  var sitting = Trial()
+  sitting.move(`main "Pay £500."`)
+  sitting.move("drop")
+  sitting.carry(`amend strike "£500", insert "£5"`)
+  expect sitting.stack() == ["1 Pay £5.", "2 "]
+  expect sitting.play("vote without objection") is [_, :dropped([_], "11")]
+  expect sitting.stack().is_empty()
+}
+
+test "adjournment needs no quorum, keeps unfinished business and lets a recess lapse" {
+  var sitting = with_amended_amendment()
+  before = copy sitting.house.floor
+  sitting.move(`recess "an hour"`)
+  sitting.play("Ed leaves\nFlo leaves\nGus leaves")
+  expect sitting.carry("adjourn") is [_, :closed([_], [_])]
+  expect not sitting.house.is_sitting and sitting.house.floor == before
 }

@@ -16,6 +16,7 @@ pub type Clauses {
   needs_no_quorum: Cited<Bool>? = none,
   has_casting_vote: Cited<Bool>? = none,
   bars_debate: Cited<Bool>? = none,
+  barred_by_closure: Cited<Bool>? = none,
 }
 
 pub fn Clauses.new() -> Clauses { Clauses {} }
@@ -32,6 +33,8 @@ pub fn Clauses.read_general(edit self, edit clause: Statement, order: OrderNumbe
     settle(edit @has_casting_vote, answer, clause, order)
   } else if eat_either(edit clause, "not debatable", "debatable") is some(answer) {
     settle(edit @bars_debate, answer, clause, order)
+  } else if eat_either(edit clause, "barred by closure", "survives closure") is some(answer) {
+    settle(edit @barred_by_closure, answer, clause, order)
   } else {
     return false
   }
@@ -83,10 +86,13 @@ fn read_effect(edit clause: Statement) -> Effect {
   if clause.eat("postpone to the next sitting") { return :set_aside(:next_sitting) }
   if clause.eat("set aside") { return :set_aside(:taken_up) }
   if clause.eat("take up from") { return :take_up(read_names(edit clause)) }
+  if clause.eat("close debate") { return :close_debate }
+  if clause.eat("drop") { return :drop }
+  if clause.eat("adjourn") { return :adjourn }
   if clause.eat("none") { return :nothing }
   fail clause.expected(
     "`resolve`, `amend`, `postpone to a date`, `postpone to the next sitting`, `set aside`, "
-      + "`take up from` or `none`"
+      + "`take up from`, `close debate`, `drop`, `adjourn` or `none`"
   )
 }
 
@@ -139,6 +145,7 @@ pub fn Clauses.motion(self, name: Str, line: Int, general: Clauses) -> Motion {
     needs_no_quorum: order_if_true(@needs_no_quorum else general.needs_no_quorum),
     has_casting_vote: order_if_true(@has_casting_vote else general.has_casting_vote),
     bars_debate: order_if_true(@bars_debate else general.bars_debate),
+    barred_by_closure: order_if_true(@barred_by_closure else general.barred_by_closure),
   }
 }
 

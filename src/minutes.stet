@@ -23,7 +23,14 @@ fn write_entry(edit page: Page, standing: StandingOrders, entry: Entry) {
       page.heading("{standing.chamber}: draft minutes of {date}")
       page.line("Present: {if present.is_empty() { "nobody" } else { present.join(", ") }}.")
     }
-    :closed => page.paragraph("The sitting closed.")
+    :closed(unfinished, lapsed) => {
+      page.paragraph("The sitting closed.")
+      for item in unfinished {
+        page.detail("{phrases.item(item)} stands over as unfinished business.")
+      }
+
+      for item in lapsed { page.detail("{phrases.item(item)} lapsed.") }
+    }
     :arrived(member) => page.paragraph("{member} arrived.")
     :left(member) => page.paragraph("{member} left.")
     :admitted(question) => write_motion(edit page, question)
@@ -41,6 +48,10 @@ fn write_entry(edit page: Page, standing: StandingOrders, entry: Entry) {
       "{phrases.item(shelved.business)} was {phrases.until(shelved)}.",
       [shelved.by.motion.effect.order],
     )
+    :debate_closed(questions, order) =>
+      page.ruling("Debate was closed on {phrases.list(questions)}.", [order])
+    :dropped(questions, order) =>
+      page.ruling("No decision will be taken on {phrases.list(questions)}.", [order])
     :returned(item, order) => {
       page.paragraph("Business was resumed.")
       page.ruling("{phrases.item(item)} returned as it was left.", [order])

@@ -9,7 +9,15 @@ pub data Order { title: Text, says: Text? = none }
 pub data Cited<T> { value: T, order: OrderNumber }
 
 // What a motion does when it's carried.
-pub type Effect = resolve | amend | set_aside(Until) | take_up(set_aside_by: List<Text>) | nothing
+pub type Effect =
+  | resolve
+  | amend
+  | set_aside(Until)
+  | take_up(set_aside_by: List<Text>)
+  | close_debate
+  | drop
+  | adjourn
+  | nothing
 
 pub type Until = date | next_sitting | taken_up
 
@@ -30,6 +38,7 @@ pub data Motion {
   needs_no_quorum: OrderNumber?,
   has_casting_vote: OrderNumber?,
   bars_debate: OrderNumber?,
+  barred_by_closure: OrderNumber?,
 }
 
 pub data StandingOrders {

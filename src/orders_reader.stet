@@ -137,7 +137,8 @@ fn defect(motion: Motion, motions: Map<Text, Frozen<Motion>>) -> Text? {
 fn subjects_defect(motion: Motion, motions: Map<Text, Frozen<Motion>>) -> Text? {
   effect = motion.effect.value
   some(names) = motion.applies_to else {
-    return if effect is :amend | :set_aside(_) { "has to say what it `applies to`" } else { none }
+    needs_subject = effect is :amend | :set_aside(_) | :close_debate | :drop
+    return if needs_subject { "has to say what it `applies to`" } else { none }
   }
 
   if effect is :resolve | :take_up(_) {

@@ -47,11 +47,15 @@ fn chosen(quote: Quote) -> Text {
   "the {amendment.ordinal_text(which)} {quoted(quote.words)}"
 }
 
+pub fn list(questions: [Question]) -> Text {
+  questions.map(each => "motion {label(each)}").join(" and ")
+}
+
 // Such as "Motion 1 (main motion), with motion 2 (amendment) pending,".
 pub fn item(item: Business) -> Text {
   root = "Motion {label(item.root())}"
   if item.questions.size == 1 { return root }
-  "{root}, with {item.questions[1..].map(each => "motion {label(each)}").join(" and ")} pending,"
+  "{root}, with {list(item.questions[1..])} pending,"
 }
 
 pub fn until(shelved: Shelved) -> Text {
@@ -100,6 +104,7 @@ pub fn reason(reason: Reason) -> Text {
     :no_seconder => "it has no seconder"
     :seconded_by_mover => "a member can't second their own motion"
     :not_debatable(number) => "motion {number} is decided without debate"
+    :debate_closed(number) => "debate on motion {number} has been closed"
     :needs_casting_vote => "the votes are equal, so the chair has to give a casting vote"
     :no_casting_vote => "the chair has no casting vote on this count"
   }

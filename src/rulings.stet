@@ -24,6 +24,7 @@ pub type Reason =
   | no_seconder
   | seconded_by_mover
   | not_debatable(Size)
+  | debate_closed(Size)
   | needs_casting_vote
   | no_casting_vote
 
@@ -51,6 +52,10 @@ pub fn admit(house: Chamber, standing: StandingOrders, proposal: Proposal) -> Qu
       reason: :outranked(pending),
       authority: [motion.rank.order, pending.motion.rank.order],
     }
+  }
+
+  if subject is some(target) {
+    check_closure(house.floor[house.floor.size - 1], target, motion)
   }
 
   var question = Question {
@@ -87,6 +92,19 @@ pub fn check_debate(house: Chamber, standing: StandingOrders, question: Question
   check_quorum(house, standing, question.motion)
   if question.motion.bars_debate is some(order) {
     fail refusal(:not_debatable(question.number), order)
+  }
+
+  if question.debate_closed_by is some(order) {
+    fail refusal(:debate_closed(question.number), order)
+  }
+}
+
+fn check_closure(item: Business, subject: Subject, motion: Motion) {
+  some(order) = motion.barred_by_closure else return
+  for question in reverse item.questions[subject.position..] {
+    if question.debate_closed_by is not none {
+      fail refusal(:debate_closed(question.number), order)
+    }
   }
 }
 

@@ -8,11 +8,6 @@ fn with_amendments(added_orders: Str = "") -> Trial {
   sitting
 }
 
-fn Trial.carry(edit self, motion: Str) {
-  @move(motion)
-  @play("vote without objection")
-}
-
 fn Trial.meet(edit self, date: Str, present: Str = "Ada, Ben, Cy, Di, Ed") {
   @play("sitting closes\nsitting {date}, present {present}")
 }

@@ -30,6 +30,11 @@ pub fn Trial.play(edit self, text: Str) -> ignorable List<Entry> {
 
 pub fn Trial.move(edit self, motion: Str) { @play("Ada moves {motion}, seconded by Ben") }
 
+pub fn Trial.carry(edit self, motion: Str) -> ignorable List<Entry> {
+  @move(motion)
+  @play("vote without objection")
+}
+
 // Expects a line to be refused and to change nothing. Returns why, and under which orders.
 pub fn Trial.refuse(edit self, text: Str) -> (Reason, Text) {
   before = copy @house
