@@ -68,6 +68,15 @@ pub fn Chamber.apply(edit self, standing: StandingOrders, event: Event) -> List<
   entries + @call_due_business(standing)
 }
 
+// The chamber as it would be once the pending question was decided, and what that would do.
+pub fn Chamber.foresee(self, standing: StandingOrders, is_carried: Bool) -> (Chamber, List<Entry>) {
+  require not @floor.is_empty()
+
+  var future = copy self
+  entries = future.dispose(is_carried) + future.call_due_business(standing)
+  (future, entries)
+}
+
 // Postponed business comes back by itself, as soon as the chamber is free to deal with it.
 fn Chamber.call_due_business(edit self, standing: StandingOrders) -> List<Entry> {
   if not (@is_sitting and @floor.is_empty() and @has_quorum(standing)) { return [] }

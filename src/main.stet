@@ -1,17 +1,20 @@
 import cli
 import io
 import system
+import ./briefing
+import ./chamber { Chamber }
 import ./minutes
 import ./orders { StandingOrders }
 import ./orders_reader
 import ./page { Page }
 import ./precedence_chart
-import ./proceedings { Proceedings }
+import ./proceedings { Proceedings, Step }
 import ./statements { Mistake }
 
 // Runs a chamber's sittings under its own standing orders.
 type Command =
   | minutes(orders: cli.File, record: cli.FileOrDash, MinutesOptions)  // print draft minutes
+  | next(orders: cli.File, record: cli.FileOrDash)  // print the last ruling, and what happens next
   | check(orders: cli.File)  // check the standing orders, and print their table of precedence
 
 data MinutesOptions {
@@ -36,16 +39,27 @@ fn load_record(standing: StandingOrders, file: cli.FileOrDash) -> Proceedings {
   }
 }
 
+// Gives the minutes of the chosen steps, the question now pending, and the orders that they cite.
+fn report_on(standing: StandingOrders, steps: [Step], house: Chamber) -> Text {
+  var page = Page()
+  minutes.write(edit page, standing, steps)
+  briefing.write(edit page, standing, house)
+  page.quote_cited_orders(standing)
+  page.text
+}
+
 fn run(command: Command) -> Text {
   match command {
     :minutes(orders_file, record_file, options) => {
       standing = load_orders(orders_file)
       history = load_record(standing, record_file)
-      var page = Page()
       steps = if options.latest { history.latest_sitting() } else { history.steps[..] }
-      minutes.write(edit page, standing, steps)
-      page.quote_cited_orders(standing)
-      page.text
+      report_on(standing, steps, history.house)
+    }
+    :next(orders_file, record_file) => {
+      standing = load_orders(orders_file)
+      history = load_record(standing, record_file)
+      report_on(standing, history.steps.last_items(1), history.house)
     }
     :check(orders_file) => precedence_chart.chart(load_orders(orders_file))
   }
@@ -55,15 +69,15 @@ fn main() -> u8 {
   command = cli.read<Command>("motions") catch e { return cli.report(e) }
   output = run(command) catch e {
     return match e {
-      FileMistake { file, mistake } => report(1, "{file}:{mistake.line}: {mistake.message}")
-      io.Error(reason) => report(2, "{reason}")
+      FileMistake { file, mistake } => complain(1, "{file}:{mistake.line}: {mistake.message}")
+      io.Error(reason) => complain(2, "{reason}")
     }
   }
 
-  io.with_stdout(add => add(output)) catch e { return report(3, "the output is incomplete: {e}") }
+  io.with_stdout(add => add(output)) catch e { return complain(3, "the output is incomplete: {e}") }
   0
 }
 
-fn report(exit_code: u8, message: Str) -> u8 {
+fn complain(exit_code: u8, message: Str) -> u8 {
   io.report(exit_code, "motions: {system.unquoted_line(message)}")
 }

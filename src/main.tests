@@ -52,6 +52,15 @@ test "minutes give each ruling with its order, and then quote the orders" with s
   })
 }
 
+test "next gives only the last event, and then the pending question" with scenarios {
+  with_tool(() => {
+    output = run_command("next orders -", input: two_sittings).stdout
+    expect output.starts_with("The question was put on motion 2")
+    expect output.contains("Motion 1 (main motion), moved by Ada:\n      That £700 be paid.\n")
+    expect run_command("next orders -", input: "").stdout.ends_with("None. No sitting is open.\n")
+  })
+}
+
 test "a mistake in the record prints no minutes, and points to a refusal before it" with scenarios {
   input = """
     sitting 2027-01-09, present Ada, Ben, Cy, Di, Ed

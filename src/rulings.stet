@@ -45,19 +45,7 @@ pub fn authority_for(motion: Motion) -> Authority {
 // Returns the question that the proposal puts before the chamber, or fails with a Refusal.
 pub fn admit(house: Chamber, standing: StandingOrders, proposal: Proposal) -> Question {
   motion = proposal.motion
-  check_quorum(house, standing, motion)
-  subject = find_subject(house.floor, motion)
-  if obstacle(house.floor, subject, motion.rank.value) is some(pending) {
-    fail Refusal {
-      reason: :outranked(pending),
-      authority: [motion.rank.order, pending.motion.rank.order],
-    }
-  }
-
-  if subject is some(target) {
-    check_closure(house.floor[house.floor.size - 1], target, motion)
-  }
-
+  subject = check_opening(house, standing, motion)
   var question = Question {
     number: house.motions_admitted + 1,
     motion,
@@ -79,6 +67,36 @@ pub fn admit(house: Chamber, standing: StandingOrders, proposal: Proposal) -> Qu
   // This comes last, so that the chair only calls for a seconder if the motion is otherwise good.
   check_seconder(proposal)
   question
+}
+
+// Makes the checks that don't depend on a motion's words, and returns the question it applies to.
+pub fn check_opening(house: Chamber, standing: StandingOrders, motion: Motion) -> Subject? {
+  check_quorum(house, standing, motion)
+  subject = find_subject(house.floor, motion)
+  if obstacle(house.floor, subject, motion.rank.value) is some(pending) {
+    fail Refusal {
+      reason: :outranked(pending),
+      authority: [motion.rank.order, pending.motion.rank.order],
+    }
+  }
+
+  if subject is some(target) {
+    item = house.floor[house.floor.size - 1]
+    check_closure(item, target, motion)
+    if motion.effect.value is :amend { check_amendable(item, target, motion) }
+  }
+
+  if motion.effect.value is :take_up(set_aside_by) {
+    order = motion.effect.order
+
+    // With the floor clear, nothing else can bring the business back while this is pending.
+    if house.pending() is some(pending) { fail refusal(:business_pending(pending), order) }
+    if not house.shelf.any(each => set_aside_by.has(each.by.motion.name)) {
+      fail refusal(:not_set_aside(set_aside_by), order)
+    }
+  }
+
+  subject
 }
 
 pub fn check_quorum(house: Chamber, standing: StandingOrders, motion: Motion) {
@@ -116,7 +134,7 @@ fn check_seconder(proposal: Proposal) {
 
 // A motion can only apply to a question in the business that's being dealt with, and not to
 // business which that has interrupted.
-pub fn find_subject(floor: [Business], motion: Motion) -> Subject? {
+fn find_subject(floor: [Business], motion: Motion) -> Subject? {
   names = try motion.applies_to
   item = floor.last() else fail refusal(:nothing_to_apply_to(none), names.order)
   position =
@@ -126,7 +144,7 @@ pub fn find_subject(floor: [Business], motion: Motion) -> Subject? {
 
 // Finds a pending question that a motion would interrupt and doesn't outrank. A motion with a
 // subject interrupts the questions above its subject, and any other interrupts them all.
-pub fn obstacle(floor: [Business], subject: Subject?, rank: Size) -> Question? {
+fn obstacle(floor: [Business], subject: Subject?, rank: Size) -> Question? {
   if subject is some(target) {
     above = floor[floor.size - 1].questions[target.position + 1..]
     return above.last_where(question => question.motion.rank.value >= rank)
@@ -141,7 +159,7 @@ pub fn obstacle(floor: [Business], subject: Subject?, rank: Size) -> Question? {
   none
 }
 
-pub fn check_amendable(item: Business, subject: Subject, motion: Motion) {
+fn check_amendable(item: Business, subject: Subject, motion: Motion) {
   // Carrying a second amendment to the same words would move them from under the first.
   if item.questions[subject.position + 1..].last_where(each => each.change is not none)
       is some(rival) {
@@ -154,7 +172,6 @@ pub fn check_amendable(item: Business, subject: Subject, motion: Motion) {
 }
 
 fn place_amendment(item: Business, subject: Subject, motion: Motion, place: Place) -> Change {
-  check_amendable(item, subject, motion)
   span = place.find(item.questions[subject.position].words) catch unplaced {
     fail refusal(:unplaced(subject.number, unplaced), motion.effect.order)
   }
@@ -191,8 +208,6 @@ fn check_words(house: Chamber, question: Question, order: Str) {
   }
 
   if effect.value is :take_up(set_aside_by) {
-    // With the floor clear, nothing else can bring the business back while this is pending.
-    if house.pending() is some(pending) { fail refusal(:business_pending(pending), order) }
     if shelf.find(house.shelf, question.words, set_aside_by) is none {
       fail refusal(:not_set_aside(set_aside_by), order)
     }
