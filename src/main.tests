@@ -34,7 +34,7 @@ test "minutes give each ruling with its order, and then quote the orders" with s
       ======================================================
       Present: Ada, Ben, Cy, Di, Ed.
 
-      Ed sought to move (main motion):
+      Ed offered the following main motion:
             That it rain.
         Out of order: it doesn't outrank motion 2 (amendment), which is pending.
         [Orders 5, 6]

@@ -90,7 +90,7 @@ fn write_refusal(edit page: Page, event: Event, refusal: Refusal) {
   var verdict = "Out of order"
   match event {
     :moves(proposal) => {
-      page.paragraph("{proposal.mover} sought to move ({proposal.motion.title}):")
+      page.paragraph("{proposal.mover} offered the following {proposal.motion.title}:")
       page.wording(phrases.proposal(proposal))
     }
     :speaks(member) => page.paragraph("{member} sought to speak.")

@@ -4,6 +4,8 @@ import unicode/wrapping
 import ./orders { OrderNumber, StandingOrders }
 
 const columns = 80
+const detail_indent = 2
+const wording_indent = 6
 
 pub type Page { pub readonly text: Text = "", cited: Set<OrderNumber> = Set() }
 
@@ -25,15 +27,26 @@ pub fn Page.paragraph(edit self, text: Str) {
 
 pub fn Page.line(edit self, text: Str) { @write(0, text) }
 
-pub fn Page.detail(edit self, text: Str) { @write(2, text) }
+pub fn Page.detail(edit self, text: Str) { @write(detail_indent, text) }
 
 // The exact words of a question stand by themselves, with nothing added.
-pub fn Page.wording(edit self, text: Str) { @write(6, text) }
+pub fn Page.wording(edit self, text: Str) { @write(wording_indent, text) }
 
 pub fn Page.ruling(edit self, text: Str, authority: [OrderNumber]) {
   numbers = Set.of(authority).keys()
   @cited.extend(numbers)
-  @detail("{text} [{if numbers.size == 1 { "Order" } else { "Orders" }} {numbers.join(", ")}]")
+  citation = "[{if numbers.size == 1 { "Order" } else { "Orders" }} {numbers.join(", ")}]"
+
+  // The citation is kept in one piece, so it may need a line of its own.
+  var lines = wrap(text, columns - detail_indent)
+  last = lines.pop() else ""
+  for line in lines { @detail(line) }
+  if unicode.display_width("{last} {citation}") <= columns - detail_indent {
+    @detail("{last} {citation}")
+  } else {
+    @detail(last)
+    @detail(citation)
+  }
 }
 
 pub fn Page.quote_cited_orders(edit self, standing: StandingOrders) {
@@ -48,11 +61,9 @@ pub fn Page.quote_cited_orders(edit self, standing: StandingOrders) {
 
 fn Page.write(edit self, indent: Size, text: Str) {
   margin = " ".repeat(indent)
-  for line in wrapping.at_spaces(
-    text,
-    F64(columns - indent),
-    part => F64(unicode.display_width(part)),
-  ) {
-    @text.add("{margin}{line}\n")
-  }
+  for line in wrap(text, columns - indent) { @text.add("{margin}{line}\n") }
+}
+
+fn wrap(text: Str, width: Int) -> List<Text> {
+  wrapping.at_spaces(text, F64(width), part => F64(unicode.display_width(part)))
 }

@@ -12,3 +12,9 @@ test "an order is cited once in a ruling" {
   page.ruling("Lost.", ["3", "4", "3"])
   expect page.text == "  In order. [Order 5]\n  Lost. [Orders 3, 4]\n"
 }
+
+test "a citation isn't split between lines" {
+  var page = Page()
+  page.ruling("x".repeat(70), ["3"])
+  expect page.text.lines()[1] == "  [Order 3]"
+}
