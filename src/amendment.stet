@@ -38,6 +38,22 @@ pub fn Span.replace(self, wording: [Word], inserted: [Word]) -> List<Word> {
 }
 
 pub fn Place.find(self, wording: [Word]) -> Span {
+  claim if succeeds { result.fits(wording) }
+
+  // What gives way is just what the mover named, and an insertion is beside the words she quoted.
+  claim if succeeds {
+    match self {
+      :instead_of(quote) =>
+        result.struck.size == quote.words.size and words.stands_at(wording, quote.words, result.at)
+      :after(quote) => result.struck.is_empty()
+        and words.stands_at(wording, quote.words, result.at - quote.words.size)
+      :before(quote) =>
+        result.struck.is_empty() and words.stands_at(wording, quote.words, result.at)
+      :at_end => result.struck.is_empty() and result.at == wording.size
+      :whole => result.struck == wording
+    }
+  }
+
   match self {
     :instead_of(quote) => {
       at = quote.find(wording)

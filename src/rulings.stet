@@ -214,8 +214,29 @@ fn check_words(house: Chamber, question: Question, order: Str) {
   }
 }
 
+// The chair only decides an even vote, where the orders say so and a simple majority would do.
+pub spec fn is_rightly_decided(motion: Motion, tally: Tally, house: House, carried: Bool) -> Bool {
+  rule = motion.threshold.value
+  is_for_chair = motion.has_casting_vote is not none
+    and tally.ayes == tally.noes
+    and tally.ayes > 0
+    and rule.bound is :more_than
+    and rule.base is :votes
+    and rule.share.denominator == 2 * rule.share.numerator
+  match tally.casting {
+    some(side) => is_for_chair and carried == (side is :aye)
+    none => not is_for_chair and carried == voting.meets(rule, tally, house)
+  }
+}
+
 // Says whether the tally carries the motion, or fails with a Refusal if it can't decide it.
 pub fn is_carried(motion: Motion, tally: Tally, house: House) -> Bool {
+  claim if succeeds { is_rightly_decided(motion, tally, house, result) }
+  claim if fails {
+    not is_rightly_decided(motion, tally, house, true)
+      and not is_rightly_decided(motion, tally, house, false)
+  }
+
   threshold = motion.threshold
   if motion.has_casting_vote is some(order) and threshold.value.is_simple_majority() {
     if tally.is_tied() {

@@ -23,9 +23,24 @@ pub fn Threshold.text(self) -> Text {
   "{@bound.phrase} {@share.numerator}/{@share.denominator} of {@base.phrase}"
 }
 
+spec fn reaches(threshold: Threshold, ayes: Int, out_of: Int) -> Bool {
+  got = ayes * threshold.share.denominator
+  asked = out_of * threshold.share.numerator
+  ayes > 0 and (got > asked or (got == asked and threshold.bound is :at_least))
+}
+
+pub spec fn meets(threshold: Threshold, tally: Tally, house: House) -> Bool {
+  match threshold.base {
+    :votes => reaches(threshold, tally.ayes, tally.ayes + tally.noes)
+    :present => reaches(threshold, tally.ayes, house.present)
+    :seats => reaches(threshold, tally.ayes, house.seats)
+  }
+}
+
 // The fewest ayes that meet the threshold when its base is this many. That's never 0.
 pub fn Threshold.ayes_needed(self, out_of: Int) -> Int {
   require out_of >= 0
+  claim every ayes: Int { (ayes >= result) == reaches(self, ayes, out_of) }
 
   product = i128(out_of) * @share.numerator
   Int(match @bound {
@@ -35,6 +50,8 @@ pub fn Threshold.ayes_needed(self, out_of: Int) -> Int {
 }
 
 pub fn Threshold.is_met(self, tally: Tally, house: House) -> Bool {
+  claim result == meets(self, tally, house)
+
   out_of = match @base {
     :votes => tally.ayes + tally.noes
     :present => house.present
@@ -42,6 +59,12 @@ pub fn Threshold.is_met(self, tally: Tally, house: House) -> Bool {
   }
 
   tally.ayes >= @ayes_needed(out_of)
+}
+
+// A member can't defeat a motion by coming over to its side.
+pub proof fn support_never_hurts(threshold: Threshold, was: Tally, now: Tally, house: House) {
+  require now.ayes >= was.ayes and now.noes <= was.noes
+  claim if threshold.is_met(was, house) { threshold.is_met(now, house) }
 }
 
 // A tie only leaves a question open if it takes a simple majority of the votes cast.

@@ -59,6 +59,8 @@ pub fn stands_at(words: [Word], phrase: [Word], at: Int) -> Bool {
 
 // Every position at which the phrase stands, in order, including those that overlap.
 pub fn positions(words: [Word], phrase: [Word]) -> List<Size> {
+  claim every at in result { stands_at(words, phrase, at) }
+
   var found = List<Size>()
   for at in 0..words.size {
     if stands_at(words, phrase, at) { found.push(at) }
