@@ -24,8 +24,44 @@ pub data Question {
 
 // The last of the questions is the one that's decided first.
 pub type Business { pub readonly questions: List<Question> }
+  claim @questions.size > 0
 
-pub fn Business.new(take question: Question) -> Business { Business { questions: [question] } }
+  // However the business has been interrupted, every amendment still matches the words it would
+  // change.
+  claim every at in 0..@questions.size { can_stand(@questions[at], @questions, at) }
+
+// Whether the question can stand at this position. If it's an amendment, the words that it strikes
+// have to be in its subject, and no other amendment may come between the two.
+pub spec fn can_stand(question: Question, stack: [Question], at: Int) -> Bool {
+  some(change) = question.change else return true
+  some(subject) = question.subject else return false
+  subject.position < at <= stack.size
+    and change.span.fits(stack[subject.position].words)
+    and every between in subject.position + 1..at { stack[between].change is none }
+}
+
+// The amendment on top of `was` is gone, and its words are in place of those that it struck. Every
+// other word and every other question is as it was.
+pub spec fn is_amended(was: [Question], now: [Question]) -> Bool {
+  top = was.last() else return false
+  some(subject) = top.subject else return false
+  some(change) = top.change else return false
+  if not (subject.position < now.size and now.size == was.size - 1) { return false }
+  wording = was[subject.position].words
+  end = change.span.at + change.span.struck.size
+  end <= wording.size
+    and wording[change.span.at..end] == change.span.struck
+    and now[subject.position].words == wording[..change.span.at] + top.words + wording[end..]
+    and now[subject.position]
+      == Question { ..was[subject.position], words: now[subject.position].words }
+    and every at in 0..now.size { at == subject.position or now[at] == was[at] }
+}
+
+pub fn Business.new(take question: Question) -> Business {
+  proved require question.change is none
+
+  Business { questions: [question] }
+}
 
 pub fn Business.root(self) -> read Question { @questions[0] }
 
@@ -56,7 +92,11 @@ pub fn Business.as_amended(self, question: Question) -> Question? {
   Question { ..subject, words: change.span.replace(subject.words, question.words) }
 }
 
-pub fn Business.push(edit self, take question: Question) { @questions.push(question) }
+pub fn Business.push(edit self, take question: Question) {
+  proved require can_stand(question, @questions, @questions.size)
+
+  @questions.push(question)
+}
 
 // Removes the questions from this position up. The first can only go with the whole business.
 pub fn Business.remove_from(edit self, position: Size) {
@@ -71,6 +111,8 @@ pub fn Business.close_debate_from(edit self, position: Size, order: Str) {
 
 // Makes the change that the top question proposes, and removes that question. Returns its subject.
 pub fn Business.adopt_amendment(edit self) -> Question {
+  claim is_amended(old @questions, @questions)
+
   top = @questions.remove(@questions.size - 1)
   (some(subject), some(change)) = (top.subject, top.change) else panic("it isn't an amendment")
   edit wording = @questions[subject.position].words

@@ -42,8 +42,40 @@ pub fn authority_for(motion: Motion) -> Authority {
   cited
 }
 
+// A motion with a subject is one that can apply to it, and outranks every question above it. Any
+// other motion outranks every question that's pending.
+pub spec fn has_precedence(motion: Motion, subject: Subject?, floor: [Business]) -> Bool {
+  some(target) = subject
+    else return motion.applies_to is none and every item in floor {
+      every pending in item.questions { pending.motion.rank.value < motion.rank.value }
+    }
+
+  item = floor.last() else return false
+  stack = item.questions
+  target.position < stack.size
+    and motion.applies_to is some(names)
+    and names.value.has(stack[target.position].motion.name)
+    and every at in target.position + 1..stack.size {
+      stack[at].motion.rank.value < motion.rank.value
+    }
+}
+
 // Returns the question that the proposal puts before the chamber, or fails with a Refusal.
 pub fn admit(house: Chamber, standing: StandingOrders, proposal: Proposal) -> Question {
+  require (proposal.place is not none) == (proposal.motion.effect.value is :amend)
+  claim if succeeds {
+    result.motion == proposal.motion and result.words == proposal.words
+  }
+
+  claim if succeeds { has_precedence(result.motion, result.subject, house.floor) }
+  claim if succeeds {
+    match house.floor.last() {
+      some(item) if result.subject is not none =>
+        business.can_stand(result, item.questions, item.questions.size)
+      else => result.change is none
+    }
+  }
+
   motion = proposal.motion
   subject = check_opening(house, standing, motion)
   var question = Question {
@@ -71,6 +103,8 @@ pub fn admit(house: Chamber, standing: StandingOrders, proposal: Proposal) -> Qu
 
 // Makes the checks that don't depend on a motion's words, and returns the question it applies to.
 pub fn check_opening(house: Chamber, standing: StandingOrders, motion: Motion) -> Subject? {
+  claim if succeeds { has_precedence(motion, result, house.floor) }
+
   check_quorum(house, standing, motion)
   subject = find_subject(house.floor, motion)
   if obstacle(house.floor, subject, motion.rank.value) is some(pending) {
