@@ -2,6 +2,7 @@
 import time { Date }
 import ./business { Business, Question }
 import ./orders { OrderNumber, StandingOrders, Until }
+import ./promises
 import ./record { Event, Member, Proposal, Vote }
 import ./rulings
 import ./shelf { Return, Shelved }
@@ -51,6 +52,36 @@ pub fn Chamber.has_quorum(self, standing: StandingOrders) -> Bool {
 
 // Fails with a Refusal if the event is out of order.
 pub fn Chamber.apply(edit self, standing: StandingOrders, event: Event) -> List<Entry> {
+  // An event that's ruled out of order changes nothing.
+  claim if fails { identical(self, old self) }
+
+  // A motion is only admitted if it has precedence.
+  claim if succeeds and event is :moves(proposal) {
+    promises.is_rightly_admitted(old self, self, proposal)
+  }
+
+  // A vote is on the exact wording then pending, and is decided by that motion's threshold.
+  claim if succeeds and event is :votes(vote) {
+    result.first() is some(:decided(put)) and promises.is_rightly_put(old self, standing, vote, put)
+  }
+
+  // A defeat changes no wording, an amendment only what it names, and a postponement none.
+  claim if succeeds and event is :votes(_) and result.first() is some(:decided(put)) {
+    if not put.is_carried {
+      promises.is_untouched_by_defeat(old self, self)
+    } else if put.question.change is not none {
+      promises.is_amended(old self, self)
+    } else if put.question.motion.effect.value is :set_aside(_) {
+      promises.is_set_aside_whole(old self, self)
+    } else {
+      true
+    }
+  }
+
+  // Business that's set aside is never lost or altered, and comes back when it's due.
+  claim promises.keeps_shelf(old self, self)
+  claim if succeeds { promises.leaves_nothing_due(self, standing) }
+
   if not @is_sitting and event is not :opens(_, _) {
     fail Impossible { message: "no sitting is open" }
   }
@@ -202,7 +233,7 @@ fn Chamber.dispose(edit self, is_carried: Bool) -> List<Entry> {
   match question.motion.effect.value {
     :amend => panic("every amendment has a change to make")
     :resolve => [:resolved(question)]
-    :set_aside(until) => [@set_aside(question, until)]
+    :set_aside(until) => [@set_aside(top, question, until)]
     :take_up(set_aside_by) => {
       position = shelf.find(@shelf, question.words, set_aside_by)
         else panic("business stays set aside while a motion to take it up is pending")
@@ -234,14 +265,17 @@ fn Chamber.remove_from(edit self, position: Size) {
   if position == 0 { @floor.pop() } else { @floor[@floor.size - 1].remove_from(position) }
 }
 
-fn Chamber.set_aside(edit self, by: Question, until: Until) -> Entry {
+fn Chamber.set_aside(edit self, position: Size, by: Question, until: Until) -> Entry {
+  // A motion to set business aside always has that business beneath it, so some of it is left.
+  require position == @floor.size - 1
+
   returns: Return = match until {
     :date => :on_date(shelf.date_in(by.words) else panic("other words are ruled out of order"))
     :next_sitting => :after_sitting(@sittings_opened)
     :taken_up => :when_taken_up
   }
 
-  shelved = Shelved { business: @floor.remove(@floor.size - 1), by, returns }
+  shelved = Shelved { business: @floor.remove(position), by, returns }
   @shelf.push(shelved)
   :shelved(shelved)
 }

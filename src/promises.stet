@@ -1,0 +1,91 @@
+// The terms in which `Chamber.apply` states the rules. `was` is the chamber before an event, and
+// `now` is the chamber after it.
+import ./business { Business, Question }
+import ./chamber { Chamber, Decision }
+import ./orders { StandingOrders }
+import ./record { Proposal, Vote }
+import ./rulings
+import ./voting { House, Tally }
+
+// The motion had precedence, and is now the pending question, in the words that were moved.
+pub spec fn is_rightly_admitted(was: Chamber, now: Chamber, proposal: Proposal) -> Bool {
+  question = now.pending() else return false
+  question.motion == proposal.motion
+    and question.words == proposal.words
+    and rulings.has_precedence(question.motion, question.subject, was.floor)
+}
+
+// The vote was on the pending question just as it stood, and its own threshold decided it.
+pub spec fn is_rightly_put(
+  was: Chamber,
+  standing: StandingOrders,
+  vote: Vote,
+  put: Decision,
+) -> Bool {
+  item = was.floor.last() else return false
+  house = House { present: was.present.size, seats: standing.seats }
+  tally = vote.tally else Tally { ayes: was.present.size, noes: 0 }
+  item.questions.last() == put.question
+    and (vote.on is none or vote.on == put.question.number)
+    and rulings.is_rightly_decided(put.question.motion, tally, house, put.is_carried)
+}
+
+// The business that the current item interrupted is as it was.
+pub spec fn keeps_interrupted(was: Chamber, now: Chamber) -> Bool {
+  was.floor.size <= now.floor.size + 1
+    and every at in 0..was.floor.size - 1 { now.floor[at] == was.floor[at] }
+}
+
+// `now` is `was` without its top question, and with not a word changed.
+pub spec fn lacks_only_top(was: Business, now: Business) -> Bool {
+  now.questions == was.questions[..was.questions.size - 1]
+}
+
+pub spec fn is_untouched_by_defeat(was: Chamber, now: Chamber) -> Bool {
+  item = was.floor.last() else return false
+  if not keeps_interrupted(was, now) { return false }
+
+  // If that clears the floor, postponed business may take its place.
+  if item.questions.size == 1 {
+    return was.floor.size == 1 or now.floor.size == was.floor.size - 1
+  }
+
+  now.floor.size == was.floor.size and lacks_only_top(item, now.floor[now.floor.size - 1])
+}
+
+pub spec fn is_amended(was: Chamber, now: Chamber) -> Bool {
+  before = was.floor.last() else return false
+  after = now.floor.last() else return false
+  now.floor.size == was.floor.size
+    and keeps_interrupted(was, now)
+    and business.is_amended(before.questions, after.questions)
+}
+
+// All of the business is on the shelf, less the motion that put it there. If its date has already
+// passed, it may be straight back on the floor.
+pub spec fn is_set_aside_whole(was: Chamber, now: Chamber) -> Bool {
+  item = was.floor.last() else return false
+  (now.shelf.last() is some(shelved) and lacks_only_top(item, shelved.business))
+    or (now.floor.last() is some(returned) and lacks_only_top(item, returned))
+}
+
+// What was set aside either still is, or is now the business before the chamber, unchanged.
+pub spec fn keeps_shelf(was: Chamber, now: Chamber) -> Bool {
+  every shelved in was.shelf {
+    now.shelf.has(shelved) or now.floor.last() == shelved.business
+  }
+}
+
+// A chamber that's sitting with a quorum is never idle while postponed business is due.
+pub spec fn leaves_nothing_due(now: Chamber, standing: StandingOrders) -> Bool {
+  today = now.date else return true
+  if not now.is_sitting or now.floor.size > 0 { return true }
+  if standing.quorum is some(quorum) and now.present.size < quorum.value { return true }
+  every shelved in now.shelf {
+    match shelved.returns {
+      :on_date(date) => today.is_before(date)
+      :after_sitting(sitting) => now.sittings_opened <= sitting
+      :when_taken_up => true
+    }
+  }
+}
