@@ -50,7 +50,15 @@ fn read_sitting(edit line: Statement) -> Event {
     else fail line.expected("`closes` or a date such as 2027-01-31")
   line.keyword("present")
   var present = List<Member>()
-  while not line.is_finished() { present.push(read_member(edit line)) }
+  while not line.is_finished() {
+    // Otherwise "Ada Orr" would count as two members toward the quorum.
+    if not present.is_empty() and not line.is_at_comma() {
+      fail line.expected("a comma (a name with spaces goes in quotation marks)")
+    }
+
+    present.push(read_member(edit line))
+  }
+
   :opens(date, present)
 }
 

@@ -57,6 +57,7 @@ test "mistakes" {
   expect complaint("Ada moves amend strike {each("0th", "2st", "2")} \"a\"")
     .starts_with("expected words in quotation marks")
   expect complaint("sitting 2027-02-30, present Ada").contains("a date such as")
+  expect complaint("sitting 2027-01-09, present Ada Orr, Ben").starts_with("expected a comma")
   expect complaint("vote 3 against, 4 for") == "expected `for`, but found `against`"
   expect complaint("vote 99999999999999999999 for, 0 against").contains("the number of votes for")
 }

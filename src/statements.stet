@@ -1,8 +1,8 @@
 // Splits a file into statements, which both the standing orders and the record are made of.
 //
-// A statement is a line of bare words and quotations. Commas only separate them, but one at the end
-// of a line carries the statement on to the next. A quotation may run on to lines that are indented
-// further than its statement, so that a missing quotation mark is found where it's missing.
+// A statement is a line of bare words and quotations, with commas between them wherever they help.
+// After a comma, or inside a quotation, it may run on to lines that are indented further than its
+// first. That way a stray comma or quotation mark can't swallow the next statement.
 import scan
 
 // Something in a file that the clerk has to correct.
@@ -11,7 +11,12 @@ pub data Mistake { line: Int, message: Text }
 type Token = bare(Text) | quoted(Text)
 
 // A statement is read from left to right, and `next` is the first token that hasn't been read.
-pub type Statement { pub readonly line: Int, tokens: List<Token>, next: Size = 0 }
+pub type Statement {
+  pub readonly line: Int,
+  tokens: List<Token>,
+  commas: Set<Size>,  // These are the positions of the tokens that follow a comma.
+  next: Size = 0,
+}
 
 const blanks = ascii_set(" \t")
 const separators = ascii_set(" \t,\"")
@@ -21,9 +26,8 @@ pub fn split(file: [u8]) -> List<Statement> {
   lines = decode_lines(file)
   var statements = List<Statement>(), at = 0
   while at < lines.size {
-    line = at + 1
-    tokens = read_tokens(lines, edit at)
-    if not tokens.is_empty() { statements.push(Statement { line, tokens }) }
+    statement = read_statement(lines, edit at)
+    if not statement.is_finished() { statements.push(statement) }
   }
 
   statements
@@ -46,23 +50,27 @@ fn decode_lines(file: [u8]) -> List<Str> {
 }
 
 // Reads the statement that begins on line `at`, and leaves `at` on the line after it.
-fn read_tokens(lines: [Str], edit at: Int) -> List<Token> {
+fn read_statement(lines: [Str], edit at: Int) -> Statement {
   margin = indent(lines[at])
-  var tokens = List<Token>(), scanner = scan.new(lines[at]), follows_comma = false
+  var statement = Statement { line: at + 1, tokens: [], commas: Set() }
+  var scanner = scan.new(lines[at])
   loop {
     scanner.skip_while(blanks)
     if scanner.is_at_end() or scanner.eat("#") {
       at += 1
-      if not follows_comma or at == lines.size { return tokens }
+      ends_with_comma = statement.commas.has(statement.tokens.size)
+      if not ends_with_comma or at == lines.size or indent(lines[at]) <= margin { return statement }
       scanner = scan.new(lines[at])
-      follows_comma = false
       continue
     }
 
-    follows_comma = scanner.eat(",")
-    if follows_comma { continue }
+    if scanner.eat(",") {
+      statement.commas.add(statement.tokens.size)
+      continue
+    }
+
     if not scanner.eat("\"") {
-      tokens.push(:bare(scanner.eat_until_one_of(separators)))
+      statement.tokens.push(:bare(scanner.eat_until_one_of(separators)))
       continue
     }
 
@@ -81,7 +89,7 @@ fn read_tokens(lines: [Str], edit at: Int) -> List<Token> {
       text.push(' ')
     }
 
-    tokens.push(:quoted(text.words().list().join(" ")))
+    statement.tokens.push(:quoted(text.words().list().join(" ")))
   }
 }
 
@@ -105,6 +113,8 @@ fn read_quotation(edit scanner: scan.Scanner, edit text: Text) -> Bool {
 }
 
 pub fn Statement.is_finished(self) -> Bool { @next == @tokens.size }
+
+pub fn Statement.is_at_comma(self) -> Bool { @commas.has(@next) }
 
 pub fn Statement.mistake(self, message: Str) -> Mistake { Mistake { line: @line, message } }
 

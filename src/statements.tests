@@ -13,8 +13,9 @@ test "comments, blank lines and commas only separate" {
   expect shown("\u{feff}# note\r\n\r\na, b  \"c # d\" # e\r\nf") == ["3: a b <c # d>", "4: f"]
 }
 
-test "a comma at the end of a line carries the statement on" {
-  expect shown("a, # why\n  b,\nc\nd,\n\ne,") == ["1: a b c", "4: d", "6: e"]
+test "a comma at the end of a line carries the statement on to an indented line" {
+  expect shown("a, # why\n  b,\n c\nd,\n\ne,") == ["1: a b c", "4: d", "6: e"]
+  expect shown("a,\nb\n  c") == ["1: a", "2: b", "3: c"]
 }
 
 test "a quotation runs on to indented lines" {
