@@ -61,6 +61,16 @@ test "next gives only the last event, and then the pending question" with scenar
   })
 }
 
+const quay_record: [u8] = embed "../examples/quay.record"
+const quay_minutes: [u8] = embed "../examples/quay.minutes"
+
+test "the example: an amendment is amended, postponed and resumed" with scenarios {
+  with_tool(() => {
+    expect run_command("minutes orders -", input: quay_record.utf8_lossy())
+      == CommandResult { stdout: quay_minutes.utf8_lossy() }
+  })
+}
+
 test "a mistake in the record prints no minutes, and points to a refusal before it" with scenarios {
   input = """
     sitting 2027-01-09, present Ada, Ben, Cy, Di, Ed

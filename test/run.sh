@@ -23,6 +23,13 @@ examples=$(dirname "$0")/../examples
 expect_exit 0 "$PROGRAM" check "$examples/skerry.orders"
 expect_text out '9 seats, a quorum of 5'
 
+expect_exit 0 "$PROGRAM" minutes "$examples/skerry.orders" "$examples/quay.record"
+diff "$examples/quay.minutes" out
+
+echo 'Ada speaks' > early
+expect_exit 1 "$PROGRAM" next "$examples/skerry.orders" - < early
+expect_text err '1: no sitting is open'
+
 expect_exit 2 "$PROGRAM" check missing
 expect_text err 'no such file or folder'
 
