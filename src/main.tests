@@ -11,8 +11,8 @@ test "check lists the motions by rank" with scenarios {
   with_tool(() => {
     lines = run_command("check orders").stdout.lines().map(line => line.words().list().join(" "))
     expect lines[0] == "Assembly of Skerry Island: 9 seats, a quorum of 5"
-    expect lines.has("9 recess - yes no more than 1/2 of the votes cast")
-    expect lines.last() == "1 take-up - yes no more than 1/2 of the votes cast"
+    expect lines.has("9 recess yes no more than 1/2 of the votes cast -")
+    expect lines.last() == "1 take-up yes no more than 1/2 of the votes cast -"
   })
 }
 

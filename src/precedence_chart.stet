@@ -4,16 +4,16 @@ import ./orders { StandingOrders }
 
 pub fn chart(standing: StandingOrders) -> Text {
   var rows: List<List<Text>> = [
-    ["Rank", "Motion", "Applies to", "Seconder", "Debate", "Carried by"],
+    ["Rank", "Motion", "Seconder", "Debate", "Carried by", "Applies to"],
   ]
   for motion in standing.motions.values().sorted_by(each => -each.rank.value) {
     rows.push([
       "{motion.rank.value}",
       motion.name,
-      if motion.applies_to is some(names) { names.value.join(", ") } else { "-" },
       yes_or_no(motion.needs_seconder is not none),
       yes_or_no(motion.bars_debate is none),
       motion.threshold.value.text(),
+      if motion.applies_to is some(names) { names.value.join(", ") } else { "-" },
     ])
   }
 
