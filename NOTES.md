@@ -2,7 +2,11 @@
 
 ## Open questions about the spec
 - Which procedures does the chamber have? The brief names none but amendment and postponement, so
-  the language offers a fixed set of effects, and the clerk builds her motions from those.
+  the language offers a fixed set of effects, and the clerk builds her motions from those. None of
+  them reverses a ruling or a vote, suspends an order, divides a question or bars a defeated motion
+  from being moved again. An appeal can be minuted with `effect none`.
+- Do the standing orders change over time? The whole record is run under the orders as they are
+  today, so changing them may change the rulings in earlier sittings.
 
 ## Rules that must always hold
 1. A motion that's ruled out of order changes nothing.
@@ -13,3 +17,30 @@
 5. No motion interrupts a question that it doesn't outrank.
 6. Nothing is carried without the votes that the standing orders ask for.
 7. Every ruling names the standing order that supports it.
+
+## Other rules
+- What can't have happened is a mistake in the record, and no minutes are printed: an absent member
+  acting, more votes than members, more members than seats, a vote or a speech with nothing pending,
+  or a sitting that opens before the last has closed or is dated before it.
+- A refused motion takes no number, so a vote after it with no `on` goes to the question that was
+  already pending.
+- The seconder is checked last, so "it has no seconder" means that the motion is otherwise in order.
+- Case and punctuation count in quoted words, and spacing doesn't. Punctuation at either end of a
+  word, apart from an apostrophe, can be struck by itself.
+- An amendment to an amendment acts on the words that the first would insert. To spare words from a
+  plain `strike`, `add` them to it.
+- An amendment is out of order if it would change nothing, would make an amendment beneath it change
+  nothing, would leave a motion with no words, or would leave a postponement without a later date.
+- Two amendments to the same question can't be pending together, whatever their ranks.
+- Only a `resolve` motion can be set aside. Business is only taken up when nothing is pending, and a
+  motion to take it up can't be amended.
+- Postponed business returns at the first sitting on or after its date, once there's a quorum and
+  nothing is pending. If several items are due, the one that was set aside first returns first.
+- A closure stays with its question, even through a postponement or an adjournment.
+- When a sitting closes, `resolve` motions stay pending with all that's on them, and the next sitting
+  begins there. Other business, such as a motion to recess, lapses.
+- Nothing is carried with no vote for it, and 0 to 0 isn't a tie. `without objection` counts everyone
+  present as for. Abstentions count only toward a threshold of those present or of the seats.
+- A tie that needs a casting vote, or a casting vote that isn't due, leaves the question undecided.
+- The casting vote is extra to the members' votes. List the chair as present if she counts toward
+  the quorum.
