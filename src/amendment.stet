@@ -37,22 +37,41 @@ pub fn Span.replace(self, wording: [Word], inserted: [Word]) -> List<Word> {
   wording[..@at] + inserted + wording[@at + @struck.size..]
 }
 
-pub fn Place.find(self, wording: [Word]) -> Span {
-  claim if succeeds { result.fits(wording) }
-
-  // What gives way is just what the mover named, and an insertion is beside the words she quoted.
-  claim if succeeds {
-    match self {
-      :instead_of(quote) =>
-        result.struck.size == quote.words.size and words.stands_at(wording, quote.words, result.at)
-      :after(quote) => result.struck.is_empty()
-        and words.stands_at(wording, quote.words, result.at - quote.words.size)
-      :before(quote) =>
-        result.struck.is_empty() and words.stands_at(wording, quote.words, result.at)
-      :at_end => result.struck.is_empty() and result.at == wording.size
-      :whole => result.struck == wording
-    }
+// The quoted words are here, and this is either their only appearance or the one that was chosen.
+spec fn Quote.is_at(self, wording: [Word], at: Int) -> Bool {
+  words.is_at(wording, @words, at) and match @which {
+    some(which) => words.times_before(wording, @words, at) == which - 1
+    none => words.times_before(wording, @words, wording.size) == 1
   }
+}
+
+// What gives way is just what the mover named, and an insertion is beside the words she quoted.
+pub spec fn Place.names(self, span: Span, wording: [Word]) -> Bool {
+  match self {
+    :instead_of(quote) => span.struck.size == quote.words.size and quote.is_at(wording, span.at)
+    :after(quote) => span.struck.is_empty() and quote.is_at(wording, span.at - quote.words.size)
+    :before(quote) => span.struck.is_empty() and quote.is_at(wording, span.at)
+    :at_end => span.struck.is_empty() and span.at == wording.size
+    :whole => span.at == 0 and span.struck == wording
+  }
+}
+
+// Whether the quoted words appear just once, or often enough for the one that was chosen.
+spec fn Quote.is_in(self, wording: [Word]) -> Bool {
+  times = words.times_before(wording, @words, wording.size)
+  if @which is some(which) { times >= which } else { times == 1 }
+}
+
+pub spec fn Place.is_in(self, wording: [Word]) -> Bool {
+  match self {
+    :instead_of(quote) | :after(quote) | :before(quote) => quote.is_in(wording)
+    :at_end | :whole => true
+  }
+}
+
+pub fn Place.find(self, wording: [Word]) -> Span {
+  claim succeeds == @is_in(wording)
+  claim if succeeds { result.fits(wording) and @names(result, wording) }
 
   match self {
     :instead_of(quote) => {

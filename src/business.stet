@@ -26,17 +26,20 @@ pub data Question {
 pub type Business { pub readonly questions: List<Question> }
   claim @questions.size > 0
 
-  // However the business has been interrupted, every amendment still matches the words it would
-  // change.
+  // However the business has been interrupted, every amendment would still change just the words
+  // that it names.
   claim every at in 0..@questions.size { can_stand(@questions[at], @questions, at) }
 
 // Whether the question can stand at this position. If it's an amendment, the words that it strikes
-// have to be in its subject, and no other amendment may come between the two.
+// have to be at the place that it names in its subject, and no other amendment may come between
+// the two.
 pub spec fn can_stand(question: Question, stack: [Question], at: Int) -> Bool {
   some(change) = question.change else return true
   some(subject) = question.subject else return false
   subject.position < at <= stack.size
+    and subject.number == stack[subject.position].number
     and change.span.fits(stack[subject.position].words)
+    and change.place.names(change.span, stack[subject.position].words)
     and every between in subject.position + 1..at { stack[between].change is none }
 }
 

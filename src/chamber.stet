@@ -55,7 +55,7 @@ pub fn Chamber.apply(edit self, standing: StandingOrders, event: Event) -> List<
   // An event that's ruled out of order changes nothing.
   claim if fails { identical(self, old self) }
 
-  // A motion is only admitted if it has precedence.
+  // A motion is only admitted if it has precedence, and then it's pending just as it was moved.
   claim if succeeds and event is :moves(proposal) {
     promises.is_rightly_admitted(old self, self, proposal)
   }

@@ -7,11 +7,11 @@ import ./record { Proposal, Vote }
 import ./rulings
 import ./voting { House, Tally }
 
-// The motion had precedence, and is now the pending question, in the words that were moved.
+// The motion had precedence, and is now the pending question, in the words that were moved. If
+// it's an amendment, it strikes just the words that its mover named, in the question it applies to.
 pub spec fn is_rightly_admitted(was: Chamber, now: Chamber, proposal: Proposal) -> Bool {
   question = now.pending() else return false
-  question.motion == proposal.motion
-    and question.words == proposal.words
+  rulings.is_as_moved(question, proposal, was)
     and rulings.has_precedence(question.motion, question.subject, was.floor)
 }
 

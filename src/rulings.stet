@@ -60,13 +60,39 @@ pub spec fn has_precedence(motion: Motion, subject: Subject?, floor: [Business])
     }
 }
 
+// The motion is on the latest question that it can apply to.
+spec fn is_latest_subject(motion: Motion, subject: Subject, stack: [Question]) -> Bool {
+  some(names) = motion.applies_to else return false
+  subject.position < stack.size
+    and subject.number == stack[subject.position].number
+    and every at in subject.position + 1..stack.size { not names.value.has(stack[at].motion.name) }
+}
+
+// The question is what its mover proposed, under the next number.
+pub spec fn is_as_moved(question: Question, proposal: Proposal, house: Chamber) -> Bool {
+  question.number == house.motions_admitted + 1
+    and question.motion == proposal.motion
+    and question.mover == proposal.mover
+    and question.seconder == proposal.seconder
+    and question.words == proposal.words
+    and question.debate_closed_by is none
+    and is_placed_as_moved(question, proposal, house.floor)
+}
+
+spec fn is_placed_as_moved(question: Question, proposal: Proposal, floor: [Business]) -> Bool {
+  some(subject) = question.subject else return question.change is none and proposal.place is none
+  item = floor.last() else return false
+  if not is_latest_subject(proposal.motion, subject, item.questions) { return false }
+  some(place) = proposal.place else return question.change is none
+  question.change is some(change)
+    and change.place == place
+    and place.names(change.span, item.questions[subject.position].words)
+}
+
 // Returns the question that the proposal puts before the chamber, or fails with a Refusal.
 pub fn admit(house: Chamber, standing: StandingOrders, proposal: Proposal) -> Question {
   require (proposal.place is not none) == (proposal.motion.effect.value is :amend)
-  claim if succeeds {
-    result.motion == proposal.motion and result.words == proposal.words
-  }
-
+  claim if succeeds { is_as_moved(result, proposal, house) }
   claim if succeeds { has_precedence(result.motion, result.subject, house.floor) }
   claim if succeeds {
     match house.floor.last() {
@@ -104,6 +130,9 @@ pub fn admit(house: Chamber, standing: StandingOrders, proposal: Proposal) -> Qu
 // Makes the checks that don't depend on a motion's words, and returns the question it applies to.
 pub fn check_opening(house: Chamber, standing: StandingOrders, motion: Motion) -> Subject? {
   claim if succeeds { has_precedence(motion, result, house.floor) }
+  claim if succeeds and result is some(subject) {
+    house.floor.last() is some(item) and is_latest_subject(motion, subject, item.questions)
+  }
 
   check_quorum(house, standing, motion)
   subject = find_subject(house.floor, motion)

@@ -51,18 +51,39 @@ pub fn join(words: [Word]) -> Text {
   text
 }
 
-// Whether the phrase stands at this position, letter for letter, however it's spaced.
-pub fn stands_at(words: [Word], phrase: [Word], at: Int) -> Bool {
+// Whether the phrase is at this position, letter for letter, however it's spaced.
+pub spec fn is_at(words: [Word], phrase: [Word], at: Int) -> Bool {
+  at >= 0
+    and at + phrase.size <= words.size
+    and every i, word in phrase { words[at + i].text == word.text }
+}
+
+// How many times the phrase begins before this position.
+pub spec fn times_before(words: [Word], phrase: [Word], end: Int) -> Int {
+  range_list(0, end).count(at => is_at(words, phrase, at))
+}
+
+fn stands_at(words: [Word], phrase: [Word], at: Int) -> Bool {
+  claim result == is_at(words, phrase, at)
+
   0 <= at <= words.size - phrase.size
     and every i in 0..phrase.size { words[at + i].text == phrase[i].text }
 }
 
 // Every position at which the phrase stands, in order, including those that overlap.
 pub fn positions(words: [Word], phrase: [Word]) -> List<Size> {
-  claim every at in result { stands_at(words, phrase, at) }
+  claim result.size == times_before(words, phrase, words.size)
+  claim every i, at in result {
+    is_at(words, phrase, at) and times_before(words, phrase, at) == i
+  }
 
   var found = List<Size>()
   for at in 0..words.size {
+    invariant found.size == times_before(words, phrase, at)
+    invariant every i, earlier in found {
+      is_at(words, phrase, earlier) and times_before(words, phrase, earlier) == i
+    }
+
     if stands_at(words, phrase, at) { found.push(at) }
   }
 
