@@ -58,7 +58,15 @@ pub fn Chamber.apply(edit self, standing: StandingOrders, event: Event) -> List<
   // A motion is only admitted if it has precedence, and then it's pending just as it was moved.
   claim if succeeds and event is :moves(proposal) {
     promises.is_rightly_admitted(old self, self, proposal)
+      and promises.only_adds_question(old self, self)
   }
+
+  // Comings, goings and speeches change no business, and nor does the opening of a sitting.
+  claim if succeeds and event is :opens(_, _) | :arrives(_) | :leaves(_) | :speaks(_) {
+    promises.is_left_with(self, standing, old @floor, old @shelf)
+  }
+
+  claim if succeeds and event is :closes { promises.only_lapses(old self, self) }
 
   // A vote is on the exact wording then pending, and is decided by that motion's threshold.
   claim if succeeds and event is :votes(vote) {

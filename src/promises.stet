@@ -5,6 +5,7 @@ import ./chamber { Chamber, Decision }
 import ./orders { StandingOrders }
 import ./record { Proposal, Vote }
 import ./rulings
+import ./shelf { Shelved }
 import ./voting { House, Tally }
 
 // The motion had precedence, and is now the pending question, in the words that were moved. If
@@ -13,6 +14,20 @@ pub spec fn is_rightly_admitted(was: Chamber, now: Chamber, proposal: Proposal) 
   question = now.pending() else return false
   rulings.is_as_moved(question, proposal, was)
     and rulings.has_precedence(question.motion, question.subject, was.floor)
+}
+
+// The new question is on top of its subject's business, or is business of its own. Nothing else
+// that's pending or set aside has changed.
+pub spec fn only_adds_question(was: Chamber, now: Chamber) -> Bool {
+  item = now.floor.last() else return false
+  question = item.questions.last() else return false
+  if now.shelf != was.shelf { return false }
+  if question.subject is none {
+    return item.questions.size == 1 and now.floor == was.floor + [item]
+  }
+
+  before = was.floor.last() else return false
+  replaces_current(was, now) and lacks_only_top(item, before)
 }
 
 // The vote was on the pending question just as it stood, and its own threshold decided it.
@@ -34,6 +49,11 @@ pub spec fn is_rightly_put(
 pub spec fn keeps_interrupted(was: Chamber, now: Chamber) -> Bool {
   was.floor.size <= now.floor.size + 1
     and every at in 0..was.floor.size - 1 { now.floor[at] == was.floor[at] }
+}
+
+// Only the business that's being dealt with may differ.
+spec fn replaces_current(was: Chamber, now: Chamber) -> Bool {
+  now.floor.size == was.floor.size and keeps_interrupted(was, now) and now.shelf == was.shelf
 }
 
 // `now` is `was` without its top question, and with not a word changed.
@@ -67,6 +87,44 @@ pub spec fn is_set_aside_whole(was: Chamber, now: Chamber) -> Bool {
   item = was.floor.last() else return false
   (now.shelf.last() is some(shelved) and lacks_only_top(item, shelved.business))
     or (now.floor.last() is some(returned) and lacks_only_top(item, returned))
+}
+
+spec fn is_due(shelved: Shelved, now: Chamber) -> Bool {
+  match shelved.returns {
+    :on_date(date) => now.date is some(today) and not today.is_before(date)
+    :after_sitting(sitting) => now.sittings_opened > sitting
+    :when_taken_up => false
+  }
+}
+
+spec fn has_quorum(now: Chamber, standing: StandingOrders) -> Bool {
+  some(quorum) = standing.quorum else return true
+  now.present.size >= quorum.value
+}
+
+// The chamber has just this business pending and set aside. But if it would be sitting idle with a
+// quorum, the first item that's due has come back.
+pub spec fn is_left_with(
+  now: Chamber,
+  standing: StandingOrders,
+  floor: [Business],
+  shelf: [Shelved],
+) -> Bool {
+  is_idle = floor.size == 0 and now.is_sitting and has_quorum(now, standing)
+  if is_idle and shelf.find_where(each => is_due(each, now)) is some(at) {
+    return now.floor == [shelf[at].business] and now.shelf == shelf.without(at)
+  }
+
+  now.floor == floor and now.shelf == shelf
+}
+
+spec fn stands_over(item: Business) -> Bool {
+  item.questions.first() is some(root) and root.motion.effect.value is :resolve
+}
+
+// What would be a resolution stands over with all that's on it, and the rest of the floor lapses.
+pub spec fn only_lapses(was: Chamber, now: Chamber) -> Bool {
+  now.floor == was.floor.filter(item => stands_over(item)) and now.shelf == was.shelf
 }
 
 // What was set aside either still is, or is now the business before the chamber, unchanged.
