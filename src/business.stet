@@ -30,15 +30,15 @@ pub type Business { pub readonly questions: List<Question> }
   // that it names.
   claim every at in 0..@questions.size { can_stand(@questions[at], @questions, at) }
 
-// Whether the question can stand at this position. If it's an amendment, the words that it strikes
-// have to be at the place that it names in its subject, and no other amendment may come between
-// the two.
+// Whether the question can stand at this position, which has to be above its subject. If it's an
+// amendment, the words that it strikes have to be at the place that it names in its subject, and no
+// other amendment may come between the two.
 pub spec fn can_stand(question: Question, stack: [Question], at: Int) -> Bool {
+  some(subject) = question.subject else return question.change is none
+  if not (subject.position < at <= stack.size) { return false }
+  if subject.number != stack[subject.position].number { return false }
   some(change) = question.change else return true
-  some(subject) = question.subject else return false
-  subject.position < at <= stack.size
-    and subject.number == stack[subject.position].number
-    and change.span.fits(stack[subject.position].words)
+  change.span.fits(stack[subject.position].words)
     and change.place.names(change.span, stack[subject.position].words)
     and every between in subject.position + 1..at { stack[between].change is none }
 }
@@ -61,7 +61,7 @@ pub spec fn is_amended(was: [Question], now: [Question]) -> Bool {
 }
 
 pub fn Business.new(take question: Question) -> Business {
-  proved require question.change is none
+  proved require question.subject is none and question.change is none
 
   Business { questions: [question] }
 }
@@ -109,6 +109,11 @@ pub fn Business.remove_from(edit self, position: Size) {
 }
 
 pub fn Business.close_debate_from(edit self, position: Size, order: Str) {
+  claim @questions.size == (old @questions).size and every at, question in @questions {
+    was = (old @questions)[at]
+    question == if at < position { was } else { Question { ..was, debate_closed_by: order } }
+  }
+
   for at in position..@questions.size { @questions[at].debate_closed_by = order }
 }
 

@@ -73,6 +73,11 @@ pub fn Chamber.apply(edit self, standing: StandingOrders, event: Event) -> List<
     result.first() is some(:decided(put)) and promises.is_rightly_put(old self, standing, vote, put)
   }
 
+  // A vote has the effect that the orders give its motion, and no other.
+  claim if succeeds and event is :votes(_) and result.first() is some(:decided(put)) {
+    promises.is_rightly_disposed_of(old self, self, standing, put.is_carried, result[1..])
+  }
+
   // A defeat changes no wording, an amendment only what it names, and a postponement none.
   claim if succeeds and event is :votes(_) and result.first() is some(:decided(put)) {
     if not put.is_carried {
@@ -166,6 +171,8 @@ fn Chamber.check_present(self, member: Str) {
 // Motions that would be resolutions stay pending. The rest, such as a recess, were about this
 // sitting.
 fn Chamber.close(edit self) -> List<Entry> {
+  claim promises.only_lapses(old self, self)
+
   lapsed = @floor.filter(item => not item.is_substantive())
   @floor.retain(item => item.is_substantive())
   @is_sitting = false

@@ -1,8 +1,8 @@
 // The terms in which `Chamber.apply` states the rules. `was` is the chamber before an event, and
 // `now` is the chamber after it.
 import ./business { Business, Question }
-import ./chamber { Chamber, Decision }
-import ./orders { StandingOrders }
+import ./chamber { Chamber, Decision, Entry }
+import ./orders { OrderNumber, StandingOrders }
 import ./record { Proposal, Vote }
 import ./rulings
 import ./shelf { Shelved }
@@ -125,6 +125,87 @@ spec fn stands_over(item: Business) -> Bool {
 // What would be a resolution stands over with all that's on it, and the rest of the floor lapses.
 pub spec fn only_lapses(was: Chamber, now: Chamber) -> Bool {
   now.floor == was.floor.filter(item => stands_over(item)) and now.shelf == was.shelf
+}
+
+// `now` is the floor `was`, less the current business's questions from this position up.
+spec fn is_cut_at(was: [Business], now: [Business], position: Int) -> Bool {
+  item = was.last() else return false
+  beneath = was[..was.size - 1]
+  if position == 0 { return now == beneath }
+  rest = now.last() else return false
+  0 < position < item.questions.size
+    and now[..now.size - 1] == beneath
+    and rest.questions == item.questions[..position]
+}
+
+spec fn only_removes_from(
+  was: Chamber,
+  now: Chamber,
+  standing: StandingOrders,
+  position: Int,
+) -> Bool {
+  if was.floor.size == 0 { return false }
+  if position == 0 {
+    return is_left_with(now, standing, was.floor[..was.floor.size - 1], was.shelf)
+  }
+
+  is_cut_at(was.floor, now.floor, position) and now.shelf == was.shelf
+}
+
+spec fn only_closes_debate(was: Business, now: Business, from: Int, order: OrderNumber) -> Bool {
+  now.questions.size == was.questions.size - 1 and every at, question in now.questions {
+    before = was.questions[at]
+    question == if at < from { before } else { Question { ..before, debate_closed_by: order } }
+  }
+}
+
+spec fn only_adjourns(was: Chamber, now: Chamber) -> Bool {
+  item = was.floor.last() else return false
+  beneath = was.floor[..was.floor.size - 1].filter(each => stands_over(each))
+  if now.shelf != was.shelf { return false }
+  if item.questions.size == 1 or not stands_over(item) { return now.floor == beneath }
+  rest = now.floor.last() else return false
+  now.floor == beneath + [rest] and lacks_only_top(item, rest)
+}
+
+// The pending question is gone, and if it was carried it has had its effect. All other business,
+// whether it's pending or set aside, is as it was. `entries` is what's minuted after the vote.
+pub spec fn is_rightly_disposed_of(
+  was: Chamber,
+  now: Chamber,
+  standing: StandingOrders,
+  is_carried: Bool,
+  entries: [Entry],
+) -> Bool {
+  item = was.floor.last() else return false
+  question = item.questions.last() else return false
+  top = item.questions.size - 1
+  if not is_carried { return only_removes_from(was, now, standing, top) }
+  if question.change is not none { return is_amended(was, now) and now.shelf == was.shelf }
+
+  match question.motion.effect.value {
+    :amend => false
+    :resolve => entries.first() is some(:resolved(adopted))
+      and adopted == question
+      and only_removes_from(was, now, standing, top)
+    :nothing => only_removes_from(was, now, standing, top)
+    :drop =>
+      question.subject is some(subject) and only_removes_from(was, now, standing, subject.position)
+    :close_debate => question.subject is some(subject)
+      and replaces_current(was, now)
+      and now.floor.last() is some(rest)
+      and only_closes_debate(item, rest, subject.position, question.motion.effect.order)
+    :adjourn => only_adjourns(was, now)
+    :set_aside(_) => entries.first() is some(:shelved(shelved))
+      and lacks_only_top(item, shelved.business)
+      and shelved.by == question
+      and is_left_with(now, standing, was.floor[..was.floor.size - 1], was.shelf + [shelved])
+    :take_up(_) => now.floor.last() is some(returned)
+      and is_cut_at(was.floor, now.floor[..now.floor.size - 1], top)
+      and any at, shelved in was.shelf {
+        shelved.business == returned and now.shelf == was.shelf.without(at)
+      }
+  }
 }
 
 // What was set aside either still is, or is now the business before the chamber, unchanged.
