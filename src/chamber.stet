@@ -91,9 +91,11 @@ pub fn Chamber.apply(edit self, standing: StandingOrders, event: Event) -> List<
     }
   }
 
-  // Business that's set aside is never lost or altered, and comes back when it's due.
+  // Business that's set aside is never lost or altered, and comes back when it's due and no sooner.
   claim promises.keeps_shelf(old self, self)
   claim if succeeds { promises.leaves_nothing_due(self, standing) }
+  claim if succeeds { promises.returns_nothing_early(old self, self, result) }
+  claim if succeeds { promises.keeps_calendar(old self, self, event) }
 
   if not @is_sitting and event is not :opens(_, _) {
     fail Impossible { message: "no sitting is open" }

@@ -1,9 +1,10 @@
 // The terms in which `Chamber.apply` states the rules. `was` is the chamber before an event, and
 // `now` is the chamber after it.
+import time { Date }
 import ./business { Business, Question }
 import ./chamber { Chamber, Decision, Entry }
-import ./orders { OrderNumber, StandingOrders }
-import ./record { Proposal, Vote }
+import ./orders { OrderNumber, StandingOrders, Until }
+import ./record { Event, Proposal, Vote }
 import ./rulings
 import ./shelf { Shelved }
 import ./voting { House, Tally }
@@ -168,6 +169,25 @@ spec fn only_adjourns(was: Chamber, now: Chamber) -> Bool {
   now.floor == beneath + [rest] and lacks_only_top(item, rest)
 }
 
+// A postponement is until the date in the words that were carried, or until this sitting is over.
+spec fn returns_as_moved(shelved: Shelved, until: Until, was: Chamber) -> Bool {
+  match (until, shelved.returns) {
+    (:date, :on_date(date)) => shelved.by.words is [word] and Date.parse(word.text) == date
+    (:next_sitting, :after_sitting(sitting)) => sitting == was.sittings_opened
+    (:taken_up, :when_taken_up) => true
+    else => false
+  }
+}
+
+// The question names this business, and is the kind of motion that can bring it back.
+pub spec fn takes_up(question: Question, shelved: Shelved) -> Bool {
+  question.motion.effect.value is :take_up(set_aside_by)
+    and set_aside_by.has(shelved.by.motion.name)
+    and question.words is [word]
+    and shelved.business.questions.first() is some(root)
+    and word.text.to_int() == root.number
+}
+
 // The pending question is gone, and if it was carried it has had its effect. All other business,
 // whether it's pending or set aside, is as it was. `entries` is what's minuted after the vote.
 pub spec fn is_rightly_disposed_of(
@@ -196,14 +216,17 @@ pub spec fn is_rightly_disposed_of(
       and now.floor.last() is some(rest)
       and only_closes_debate(item, rest, subject.position, question.motion.effect.order)
     :adjourn => only_adjourns(was, now)
-    :set_aside(_) => entries.first() is some(:shelved(shelved))
+    :set_aside(until) => entries.first() is some(:shelved(shelved))
       and lacks_only_top(item, shelved.business)
       and shelved.by == question
+      and returns_as_moved(shelved, until, was)
       and is_left_with(now, standing, was.floor[..was.floor.size - 1], was.shelf + [shelved])
     :take_up(_) => now.floor.last() is some(returned)
       and is_cut_at(was.floor, now.floor[..now.floor.size - 1], top)
       and any at, shelved in was.shelf {
-        shelved.business == returned and now.shelf == was.shelf.without(at)
+        takes_up(question, shelved)
+          and shelved.business == returned
+          and now.shelf == was.shelf.without(at)
       }
   }
 }
@@ -213,6 +236,24 @@ pub spec fn keeps_shelf(was: Chamber, now: Chamber) -> Bool {
   every shelved in was.shelf {
     now.shelf.has(shelved) or now.floor.last() == shelved.business
   }
+}
+
+// Nothing leaves the shelf before it's due, unless a motion to take it up has just been carried.
+pub spec fn returns_nothing_early(was: Chamber, now: Chamber, entries: [Entry]) -> Bool {
+  every shelved in was.shelf {
+    now.shelf.has(shelved)
+      or is_due(shelved, now)
+      or (entries.first() is some(:decided(put))
+        and put.is_carried
+        and takes_up(put.question, shelved))
+  }
+}
+
+// What's due depends on the date and the count of sittings, so only an opening may move those on.
+pub spec fn keeps_calendar(was: Chamber, now: Chamber, event: Event) -> Bool {
+  :opens(date, _) =
+    event else return now.date == was.date and now.sittings_opened == was.sittings_opened
+  not was.is_sitting and now.date == date and now.sittings_opened == was.sittings_opened + 1
 }
 
 // A chamber that's sitting with a quorum is never idle while postponed business is due.
