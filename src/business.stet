@@ -34,6 +34,7 @@ pub type Business { pub readonly questions: List<Question> }
 // amendment, the words that it strikes have to be at the place that it names in its subject, and no
 // other amendment may come between the two.
 pub spec fn can_stand(question: Question, stack: [Question], at: Int) -> Bool {
+  if (question.change is not none) != (question.motion.effect.value is :amend) { return false }
   some(subject) = question.subject else return question.change is none
   if not (subject.position < at <= stack.size) { return false }
   if subject.number != stack[subject.position].number { return false }
@@ -61,7 +62,7 @@ pub spec fn is_amended(was: [Question], now: [Question]) -> Bool {
 }
 
 pub fn Business.new(take question: Question) -> Business {
-  proved require question.subject is none and question.change is none
+  proved require can_stand(question, [], 0)
 
   Business { questions: [question] }
 }

@@ -73,9 +73,19 @@ pub fn Chamber.apply(edit self, standing: StandingOrders, event: Event) -> List<
     result.first() is some(:decided(put)) and promises.is_rightly_put(old self, standing, vote, put)
   }
 
+  // Quorums and thresholds are worked out from a true roll.
+  claim if succeeds { promises.keeps_roll(old self, self, event) }
+
   // A vote has the effect that the orders give its motion, and no other.
   claim if succeeds and event is :votes(_) and result.first() is some(:decided(put)) {
     promises.is_rightly_disposed_of(old self, self, standing, put.is_carried, result[1..])
+  }
+
+  // What the chair is told will follow a vote is what does follow.
+  claim if succeeds and event is :votes(_) and result.first() is some(:decided(put)) {
+    if (old self).foresee(standing, put.is_carried) returns (future, foreseen) {
+      identical(future, self) and foreseen == result[1..]
+    }
   }
 
   // A defeat changes no wording, an amendment only what it names, and a postponement none.

@@ -14,6 +14,7 @@ import ./voting { House, Tally }
 pub spec fn is_rightly_admitted(was: Chamber, now: Chamber, proposal: Proposal) -> Bool {
   question = now.pending() else return false
   rulings.is_as_moved(question, proposal, was)
+    and now.motions_admitted == question.number
     and rulings.has_precedence(question.motion, question.subject, was.floor)
 }
 
@@ -31,7 +32,8 @@ pub spec fn only_adds_question(was: Chamber, now: Chamber) -> Bool {
   replaces_current(was, now) and lacks_only_top(item, before)
 }
 
-// The vote was on the pending question just as it stood, and its own threshold decided it.
+// The vote was on the pending question just as it stood, among those present, and its own threshold
+// decided it.
 pub spec fn is_rightly_put(
   was: Chamber,
   standing: StandingOrders,
@@ -43,7 +45,34 @@ pub spec fn is_rightly_put(
   tally = vote.tally else Tally { ayes: was.present.size, noes: 0 }
   item.questions.last() == put.question
     and (vote.on is none or vote.on == put.question.number)
+    and put.tally == vote.tally
+    and put.house == house
+    and tally.ayes + tally.noes + tally.abstentions <= house.present
+    and (has_quorum(was, standing) or put.question.motion.needs_no_quorum is not none)
     and rulings.is_rightly_decided(put.question.motion, tally, house, put.is_carried)
+}
+
+// Those present are just those whom the record has brought in, and hasn't sent away.
+pub spec fn keeps_roll(was: Chamber, now: Chamber, event: Event) -> Bool {
+  before = was.present.size
+  match event {
+    :opens(_, members) => now.is_sitting
+      and now.present.size == members.size
+      and every member: Text { now.present.has(member) == members.has(member) }
+    :closes => not now.is_sitting and now.present.size == 0
+    :arrives(member) => now.is_sitting and now.present.size == before + 1 and every other: Text {
+      now.present.has(other) == (other == member or was.present.has(other))
+    }
+    :leaves(member) => now.is_sitting and now.present.size == before - 1 and every other: Text {
+      now.present.has(other) == (other != member and was.present.has(other))
+    }
+    :moves(_) | :speaks(_) => now.is_sitting and identical(now.present, was.present)
+    :votes(_) => if now.is_sitting {
+      identical(now.present, was.present)
+    } else {
+      now.present.size == 0
+    }
+  }
 }
 
 // The business that the current item interrupted is as it was.
@@ -200,11 +229,12 @@ pub spec fn is_rightly_disposed_of(
   item = was.floor.last() else return false
   question = item.questions.last() else return false
   top = item.questions.size - 1
+  is_adjourned = is_carried and question.motion.effect.value is :adjourn
+  if now.is_sitting == is_adjourned { return false }
   if not is_carried { return only_removes_from(was, now, standing, top) }
-  if question.change is not none { return is_amended(was, now) and now.shelf == was.shelf }
 
   match question.motion.effect.value {
-    :amend => false
+    :amend => is_amended(was, now) and now.shelf == was.shelf
     :resolve => entries.first() is some(:resolved(adopted))
       and adopted == question
       and only_removes_from(was, now, standing, top)

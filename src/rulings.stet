@@ -98,7 +98,7 @@ pub fn admit(house: Chamber, standing: StandingOrders, proposal: Proposal) -> Qu
     match house.floor.last() {
       some(item) if result.subject is not none =>
         business.can_stand(result, item.questions, item.questions.size)
-      else => result.change is none
+      else => business.can_stand(result, [], 0)
     }
   }
 
