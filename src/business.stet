@@ -61,6 +61,31 @@ pub spec fn is_amended(was: [Question], now: [Question]) -> Bool {
     and every at in 0..now.size { at == subject.position or now[at] == was[at] }
 }
 
+// The text on either side of the amended place is printed as it was, to the last mark and space.
+spec fn prints_the_rest_alike(was: [Question], now: [Question]) -> Bool {
+  top = was.last() else return false
+  (some(subject), some(change)) = (top.subject, top.change) else return false
+  if not (subject.position < now.size < was.size) { return false }
+  wording = was[subject.position].words
+  end = change.span.at + change.span.struck.size
+  if end > wording.size { return false }
+  (before, after) = (wording[..change.span.at], wording[end..])
+  words.is_printed_as(wording, before, change.span.struck, after)
+    and words.is_printed_as(now[subject.position].words, before, top.words, after)
+}
+
+pub proof fn amending_spares_the_printed_text(was: [Question], now: [Question]) {
+  require is_amended(was, now)
+  claim prints_the_rest_alike(was, now)
+
+  top = was.last() else return
+  (some(subject), some(change)) = (top.subject, top.change) else return
+  wording = was[subject.position].words
+  (before, after) = (wording[..change.span.at], wording[change.span.at + change.span.struck.size..])
+  words.prints_in_three(wording, before, change.span.struck, after)
+  words.prints_in_three(now[subject.position].words, before, top.words, after)
+}
+
 pub fn Business.new(take question: Question) -> Business {
   proved require can_stand(question, [], 0)
 

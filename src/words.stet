@@ -40,9 +40,48 @@ fn split_run(run: [Char], is_first: Bool, is_last: Bool) -> List<Word> {
     + run[end..].map(mark => Word { text: "{mark}", spacing: :joins_previous })
 }
 
+// What's printed between two phrases, which is one space or nothing.
+spec fn gap(before: [Word], after: [Word]) -> [u8] {
+  left = before.last() else return []
+  right = after.first() else return []
+  if left.spacing is :joins_next or right.spacing is :joins_previous { [] } else { [' '] }
+}
+
+pub spec fn printed(words: [Word]) -> [u8] {
+  last = words.last() else return []
+  before = words[..words.size - 1]
+  printed(before) + gap(before, [last]) + last.text.bytes
+}
+
+// A phrase is printed in the same way, whatever stands beside it.
+proof fn prints_in_two(before: [Word], after: [Word]) {
+  claim printed(before + after) == printed(before) + gap(before, after) + printed(after)
+}
+
+// Whether the wording is printed as these three phrases, with at most a space between each two.
+pub spec fn is_printed_as(wording: [Word], before: [Word], middle: [Word], after: [Word]) -> Bool {
+  rest = printed(middle) + gap(middle, after) + printed(after)
+  printed(wording) == printed(before) + gap(before, middle + after) + rest
+}
+
+pub proof fn prints_in_three(wording: [Word], before: [Word], middle: [Word], after: [Word]) {
+  require wording == before + middle + after
+  claim is_printed_as(wording, before, middle, after)
+
+  prove identical(wording, before + (middle + after))
+
+  prints_in_two(before, middle + after)
+  prints_in_two(middle, after)
+}
+
 pub fn join(words: [Word]) -> Text {
+  claim result.bytes == printed(words)
+
   var text = "", needs_space = false
-  for word in words {
+  for at, word in words {
+    invariant text.bytes == printed(words[..at])
+    invariant needs_space == (at > 0 and words[at - 1].spacing is not :joins_next)
+
     if needs_space and word.spacing is not :joins_previous { text.push(' ') }
     text.add(word.text)
     needs_space = word.spacing is not :joins_next
