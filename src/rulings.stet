@@ -7,6 +7,7 @@ import ./orders { Motion, OrderNumber, StandingOrders }
 import ./record { Proposal }
 import ./shelf
 import ./voting { House, Tally }
+import ./words
 
 // A Size here is a motion's number, unless it's labeled.
 pub type Reason =
@@ -247,7 +248,8 @@ fn place_amendment(item: Business, subject: Subject, motion: Motion, place: Plac
 fn amended_to_the_end(item: Business, amendment: Question) -> Question {
   var current = copy amendment
   while item.as_amended(current) is some(amended) {
-    if current.change is some(change) and change.span.struck == current.words {
+    subject = current.subject else panic("every amendment has a subject")
+    if words.reads_alike(amended.words, item.questions[subject.position].words) {
       fail refusal(:changes_nothing(amended.number), amendment.motion.effect.order)
     }
 

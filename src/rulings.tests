@@ -44,6 +44,15 @@ test "an amendment has to make one definite change, and leave a motion" {
     is (:leaves_no_words(1), "6")
 }
 
+test "an amendment has to change the text that's read out" {
+  var sitting = Trial()
+  sitting.move(`main "Pay (today) for [...] the quay."`)
+  expect sitting.refuse_motion(`amend strike "...", insert "..."`) is (:changes_nothing(1), "6")
+  sitting.carry(`amend strike "today"`)
+  expect sitting.refuse_motion(`amend substitute "Pay () for [...] the quay."`)
+    is (:changes_nothing(1), "6")
+}
+
 test "two amendments to the same words can't be pending, whatever their ranks" {
   var sitting =
     with_main_motion("order X \"X\"\nmotion alter\neffect amend\nrank 4\napplies to main")

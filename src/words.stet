@@ -90,6 +90,12 @@ pub fn join(words: [Word]) -> Text {
   text
 }
 
+// Whether two wordings are printed alike, as they may be though their marks were joined on from
+// different sides.
+pub fn reads_alike(first: [Word], second: [Word]) -> Bool {
+  first.size == second.size and join(first) == join(second)
+}
+
 // Whether the phrase is at this position, letter for letter, however it's spaced.
 pub spec fn is_at(words: [Word], phrase: [Word], at: Int) -> Bool {
   at >= 0

@@ -1,0 +1,108 @@
+// The clerk reads out printed text, so these tests follow wording from the record to the page.
+import random { Rng }
+import ./amendment
+import ./trial { Trial }
+import ./words
+
+const word_pieces = "the|the|quay|quay|harbourmaster|£5|£5,000|4(b)|members'|___|#|—|\\|a\u{a0}b"
+const mark_pieces = `, |. |,|.|...|;|?| (|(|)|[|]|"| "|“|”`
+
+fn draw_piece(edit rng: Rng) -> Text {
+  choices = [word_pieces, mark_pieces, " "][rng.below(3)].split('|').list()
+  choices[rng.below(choices.size)]
+}
+
+fn draw_text(edit rng: Rng, max_pieces: Int) -> Text {
+  drawn = List.filled_by(rng.between(1, max_pieces), _ => draw_piece(edit rng)).join("")
+  if drawn.is_blank() { "quay" } else { drawn.words().list().join(" ") }
+}
+
+fn in_quotes(text: Str) -> Text { "\"{text.replace("\\", "\\\\").replace("\"", "\\\"")}\"" }
+
+// Plays an event, and returns the last wording in its minutes, with the lines run together.
+fn read_out(edit sitting: Trial, event: Str) -> Text {
+  entries = sitting.play(event)
+  var page = Page()
+  write(edit page, sitting.standing, [Step.allowed(entries)])
+  blocks = page.text.lines().chunks_by(line => line.starts_with("      "))
+  block = blocks.last_where(lines => lines[0].starts_with("      ")) else panic("none is set out")
+  block.map(line => line.trim_prefix("      ")).join(" ")
+}
+
+// Some words of a text as a member would quote them, and where they are in that text.
+data Passage { quote: Text, start: Int, end: Int }
+
+fn draw_passage(edit rng: Rng, text: Str) -> Passage {
+  parts = words.split(text).map(word => word.text)
+  var starts = List<Int>(), at = 0
+  for part in parts {
+    if text[at] == ' ' { at += 1 }
+    starts.push(at)
+    at += part.size
+  }
+
+  first = rng.below(parts.size)
+  size = rng.between(1, min(3, parts.size - first))
+  var which = 1
+  for earlier in 0..first {
+    if parts[earlier..earlier + size] == parts[first..first + size] { which += 1 }
+  }
+
+  (start, end) = (starts[first], starts[first + size - 1] + parts[first + size - 1].size)
+  Passage { quote: "{amendment.ordinal_text(which)} {in_quotes(text[start..end])}", start, end }
+}
+
+// An amendment, and the text that should stand before, in and after its place if it's carried.
+data Edit { moved: Text, before: Text, inserted: Text, after: Text }
+
+fn draw_edit(edit rng: Rng, text: Str) -> Edit {
+  Passage { quote, start, end } = draw_passage(edit rng, text)
+  inserted = if rng.below(4) == 0 { copy text[start..end] } else { draw_text(edit rng, 3) }
+  new = in_quotes(inserted)
+  (moved, from, to) = match rng.below(5) {
+    0 => return Edit {
+      moved: "strike {quote}",
+      before: text[..start].trim(),
+      inserted: "",
+      after: text[end..].trim(),
+    }
+    1 => ("strike {quote}, insert {new}", start, end)
+    2 => ("insert {new} before {quote}", start, start)
+    3 => ("insert {new} after {quote}", end, end)
+    else => ("add {new}", text.size, text.size)
+  }
+
+  Edit { moved, before: text[..from].trim(), inserted, after: text[to..].trim() }
+}
+
+// The edited text, with a space or none on each side of the place.
+fn Edit.outcomes(self) -> List<Text> {
+  [("", ""), ("", " "), (" ", ""), (" ", " ")]
+    .map(((left, right)) => "{@before}{left}{@inserted}{right}{@after}")
+    .filter(text => text == text.trim() and not text.contains("  "))
+}
+
+test "the text that's read out only changes at the amended place" (seed: u64) {
+  var sitting = Trial(), rng = random.new(seed)
+  var text = draw_text(edit rng, 80)
+  expect read_out(edit sitting, "Ada moves main {in_quotes(text)}, seconded by Ben") == text
+  for _ in 0..12 {
+    change = draw_edit(edit rng, text)
+    sitting.move("amend {change.moved}") catch Refusal { reason, .. } {
+      expect change.outcomes().has(if reason is :changes_nothing(1) { text[..] } else { "" })
+      continue
+    }
+
+    if rng.below(4) == 0 {
+      sitting.play("vote 3 for, 4 against")
+      continue
+    }
+
+    amended = read_out(edit sitting, "vote without objection")
+    expect change.outcomes().has(amended)
+    expect amended != text
+    text = amended
+  }
+
+  expect read_out(edit sitting, "vote on 1 without objection") == text
+}
