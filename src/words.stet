@@ -10,6 +10,14 @@ fn is_closing_mark(c: Char) -> Bool {
   c is '.' | ',' | ';' | ':' | '!' | '?' | ')' | ']' | '"' | '”' | '»'
 }
 
+// A straight quotation mark may open or close. It closes if it only has marks such as a full stop
+// or a comma after it, unless they're an ellipsis.
+fn closes_quotation(run: [Char]) -> Bool {
+  run is ['"', _, ..]
+    and run is not [_, '.', '.', ..]
+    and run[1..].all(c => is_closing_mark(c) and not is_opening_mark(c))
+}
+
 pub fn split(text: Str) -> List<Word> {
   var words = List<Word>()
   runs = text.words().list()
@@ -22,6 +30,10 @@ pub fn split(text: Str) -> List<Word> {
 
 // Splits characters that have no space among them into opening marks, a word and closing marks.
 fn split_run(run: [Char], is_first: Bool, is_last: Bool) -> List<Word> {
+  if is_first and closes_quotation(run) {
+    return run.map(mark => Word { text: "{mark}", spacing: :joins_previous })
+  }
+
   var start = 0, end = run.size
   while end - start > 1 and is_opening_mark(run[start]) { start += 1 }
   while end - start > 1 and is_closing_mark(run[end - 1]) { end -= 1 }

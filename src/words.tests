@@ -14,6 +14,13 @@ test "a phrase that begins or ends with a mark joins its neighbor" {
     == "the quay, the pier (north)"
 }
 
+test "a phrase may begin by closing a quotation, or by opening one" {
+  closing = each(`".`, `"!`, `", and "the pier"`, `").`)
+  expect join(split(`the "quay`) + split(closing)) == `the "quay` + closing
+  opening = each(`"the pier"`, `"... and the pier"`, `"?"`)
+  expect join(split("say") + split(opening)) == "say {opening}"
+}
+
 table Piece | text: Str {
   word      | "quay"
   money     | "£5"
