@@ -70,6 +70,7 @@ test "a tie waits for the chair, who has no vote otherwise" {
 test "without a casting vote, a tie is lost" {
   var sitting = Trial("order X \"X\"\nmotion main\nno casting vote")
   sitting.move(`main "Go."`)
+  expect sitting.refuse("vote 3 for, 3 against, chair for") is (:no_casting_vote, "X")
   expect not decision(sitting.play("vote 3 for, 3 against")).is_carried
 }
 

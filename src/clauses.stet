@@ -143,7 +143,7 @@ pub fn Clauses.motion(self, name: Str, line: Int, general: Clauses) -> Motion {
     max_degree: @max_degree,
     needs_seconder: order_if_true(@needs_seconder else general.needs_seconder),
     needs_no_quorum: order_if_true(@needs_no_quorum else general.needs_no_quorum),
-    has_casting_vote: order_if_true(@has_casting_vote else general.has_casting_vote),
+    has_casting_vote: @has_casting_vote else general.has_casting_vote,
     bars_debate: order_if_true(@bars_debate else general.bars_debate),
     barred_by_closure: order_if_true(@barred_by_closure else general.barred_by_closure),
   }

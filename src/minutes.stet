@@ -77,8 +77,8 @@ fn write_decision(edit page: Page, decision: Decision) {
   page.wording(phrases.question(decision.question))
 
   var authority: List<OrderNumber> = [motion.threshold.order]
-  if decision.tally?.casting is not none and motion.has_casting_vote is some(order) {
-    authority.push(order)
+  if decision.tally?.casting is not none and motion.has_casting_vote is some(rule) {
+    authority.push(rule.order)
   }
 
   verdict = if decision.is_carried { "Carried" } else { "Lost" }

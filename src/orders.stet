@@ -36,7 +36,7 @@ pub data Motion {
   max_degree: Cited<Size>?,
   needs_seconder: OrderNumber?,
   needs_no_quorum: OrderNumber?,
-  has_casting_vote: OrderNumber?,
+  has_casting_vote: Cited<Bool>?,  // A ruling may also rest on an order that denies it.
   bars_debate: OrderNumber?,
   barred_by_closure: OrderNumber?,
 }

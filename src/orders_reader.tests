@@ -1,3 +1,6 @@
+import random
+import ./rulebook
+
 const skerry: [u8] = embed "../examples/skerry.orders"
 
 const preamble = """
@@ -22,12 +25,32 @@ test "a motion's rules may be spread over several orders" {
   expect standing.seats == 9 and standing.quorum == Cited { value: 5, order: "1" }
   amend = standing.motions["amend"]
   expect amend.effect.order == "6" and amend.max_degree == Cited { value: 2, order: "6(a)" }
-  expect amend.needs_seconder == "2" and amend.has_casting_vote == "4"
+  expect amend.needs_seconder == "2" and amend.has_casting_vote == Cited { value: true, order: "4" }
 }
 
 test "one clause may be about several motions" {
   standing = read("{preamble}\nmotion a, b\neffect resolve\nrank 2")
   expect standing.motions["a"].rank.value == 2 and standing.motions["b"].rank.value == 2
+}
+
+test "good orders are accepted, and each rule keeps the order that lays it down" (seed: u64) {
+  var rng = random.new(seed)
+  book = rulebook.draw_rulebook(edit rng)
+  standing = read(book.text(edit rng))
+  expect standing.seats == book.seats and standing.quorum?.value == book.quorum
+  for kind in book.kinds {
+    motion = standing.motions[kind.name]
+    expect motion.effect.order == "{kind.name}.effect"
+    expect motion.rank.value == kind.rank and motion.rank.order == "{kind.name}.rank"
+    (majority, order) = book.majority(kind)
+    expect motion.threshold.value.text() == majority.text() and motion.threshold.order == order
+    expect motion.needs_seconder == book.order_for(kind, :seconder)
+    expect motion.needs_no_quorum == book.order_for(kind, :no_quorum)
+    casting = motion.has_casting_vote
+    expect (casting?.value else false, casting?.order) == book.setting(kind, :casting)
+    expect motion.bars_debate == book.order_for(kind, :no_debate)
+    expect motion.barred_by_closure == book.order_for(kind, :closure)
+  }
 }
 
 test "mistakes in the layout" {

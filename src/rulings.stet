@@ -282,7 +282,7 @@ fn check_words(house: Chamber, question: Question, order: Str) {
 // The chair only decides an even vote, where the orders say so and a simple majority would do.
 pub spec fn is_rightly_decided(motion: Motion, tally: Tally, house: House, carried: Bool) -> Bool {
   rule = motion.threshold.value
-  is_for_chair = motion.has_casting_vote is not none
+  is_for_chair = motion.has_casting_vote?.value == true
     and tally.ayes == tally.noes
     and tally.ayes > 0
     and rule.bound is :more_than
@@ -303,13 +303,13 @@ pub fn is_carried(motion: Motion, tally: Tally, house: House) -> Bool {
   }
 
   threshold = motion.threshold
-  if motion.has_casting_vote is some(order) and threshold.value.is_simple_majority() {
-    if tally.is_tied() {
-      side = tally.casting else fail refusal(:needs_casting_vote, order)
+  if motion.has_casting_vote is some(rule) and threshold.value.is_simple_majority() {
+    if rule.value and tally.is_tied() {
+      side = tally.casting else fail refusal(:needs_casting_vote, rule.order)
       return side is :aye
     }
 
-    if tally.casting is not none { fail refusal(:no_casting_vote, order) }
+    if tally.casting is not none { fail refusal(:no_casting_vote, rule.order) }
   }
 
   if tally.casting is not none { fail refusal(:no_casting_vote, threshold.order) }
