@@ -1,0 +1,190 @@
+// Holds long random sittings under drawn orders, in both the program and the model.
+import random { Rng }
+import ./business { Business }
+import ./chamber { Chamber, Impossible }
+import ./model { Act, Change, Count, Form, Model, Pending, date, spell }
+import ./orders_reader
+import ./phrases
+import ./rulebook { Kind, pick }
+import ./rulings { Refusal }
+import ./trial { Trial }
+import ./words
+
+const members: List<Text> = ["Ada", "Ben", "Cy", "Di", "Ed", "Flo", "Gus"]
+
+// This is nearly always someone who's present.
+fn draw_member(edit rng: Rng, state: Model) -> Text {
+  pick(
+    edit rng,
+    if state.present.is_empty() or rng.below(40) == 0 { members } else { state.present },
+  )
+}
+
+fn draw_phrase(edit rng: Rng, max_parts: Int) -> List<Text> {
+  parts: List<Text> = ["a", "a", "b", "b", "A", "ab", "a ,", "b .", "( a )", "( b ) ,"]
+  List
+    .filled_by(rng.between(1, max_parts), _ => pick(edit rng, parts))
+    .flat_map(part => part.words().map(word => copy word))
+}
+
+// Words that usually suit this kind of motion.
+fn draw_wording(edit rng: Rng, state: Model, kind: Kind, max_parts: Int) -> List<Text> {
+  if rng.below(10) == 0 { return draw_phrase(edit rng, max_parts) }
+  if kind.does is :postpone { return [date(state.year + rng.below(4))] }
+  if kind.does is :take_up and not state.shelf.is_empty() {
+    return ["{pick(edit rng, pick(edit rng, state.shelf).stack.first_items(2)).number}"]
+  }
+
+  draw_phrase(edit rng, max_parts)
+}
+
+fn draw_amendment(edit rng: Rng, state: Model, kind: Kind) -> Pending {
+  subject = state.subject_for(kind) else Pending { kind, words: [] }
+  is_quoted = not subject.words.is_empty() and rng.below(8) > 0
+  source = if is_quoted { copy subject.words } else { draw_phrase(edit rng, 1) }
+  quote = copy source[rng.below(source.size)..].first_items(rng.between(1, 3))
+  form = pick(edit rng, Form.all[..] + [Form.strike, :strike])
+  which: Int? = if rng.below(2) == 0 { none } else { pick(edit rng, [1, 1, 2, 2, 3]) }
+  new: List<Text> = match rng.below(6) {
+    0 if form is :strike => []
+    1 => [","] + draw_phrase(edit rng, 1)
+    else => draw_wording(edit rng, state, subject.kind, 2)
+  }
+
+  Pending { kind, words: new, change: Change { form, quote, which } }
+}
+
+fn draw_motion(edit rng: Rng, state: Model) -> Act {
+  // Most are of a kind that has a chance, or little would ever be stacked up.
+  likely = state.book.kinds.filter(kind => match state.stack.is_empty() {
+    true => kind.does is :resolve | :take_up
+    false => state.subject_for(kind) is not none and (kind.does is :amend or state.motions % 2 == 0)
+  })
+
+  kind =
+    pick(edit rng, if likely.is_empty() or rng.below(3) == 0 { state.book.kinds } else { likely })
+  motion = if kind.does is :amend {
+    draw_amendment(edit rng, state, kind)
+  } else {
+    Pending {
+      kind,
+      words: if kind.has_blank { draw_wording(edit rng, state, kind, 5) } else { [] },
+    }
+  }
+
+  mover = draw_member(edit rng, state)
+  :moves(motion, mover, if rng.below(10) == 0 { none } else { draw_member(edit rng, state) })
+}
+
+fn draw_vote(edit rng: Rng, state: Model) -> Act {
+  on: Int? = if rng.below(4) > 0 { none } else { state.motions - min(state.motions, rng.below(2)) }
+  if rng.below(3) == 0 { return :votes(none, on) }
+  ayes = rng.between(0, state.present.size)
+  others = state.present.size - ayes
+  noes = if rng.below(3) == 0 { min(ayes, others) } else { rng.between(0, others) }
+  has_chair = rng.below(if ayes == noes { 2 } else { 12 }) == 0
+  is_chair_for: Bool? = if has_chair { rng.below(2) == 0 } else { none }
+  :votes(Count { ayes, noes, abstaining: rng.below(5) / 4, is_chair_for }, on)
+}
+
+fn draw_act(edit rng: Rng, state: Model) -> Act {
+  choice = rng.below(60)
+  if choice == 0 or (not state.is_open and choice < 50) {
+    present = rng.sample(members, pick(edit rng, [0, 1, 2, 3, 3, 4, 4, 5, 6, 7]))
+    return :opens(state.year + pick(edit rng, [-1, 0, 0, 1, 1, 1, 2]), present)
+  }
+
+  match choice {
+    1..=2 => :closes
+    3..=4 => :leaves(draw_member(edit rng, state))
+    5..=10 => :arrives(pick(edit rng, members))
+    11..=14 => :speaks(draw_member(edit rng, state))
+    15..=28 => draw_vote(edit rng, state)
+    else => draw_motion(edit rng, state)
+  }
+}
+
+fn chosen(change: Change) -> Text {
+  if change.which is some(which) { ["1st ", "2nd ", "3rd "][which - 1] } else { "" }
+}
+
+fn details(motion: Pending) -> Text {
+  new = if motion.words.is_empty() { "" } else { "\"{spell(motion.words)}\"" }
+  change = motion.change else return new
+  quote = "{chosen(change)}\"{spell(change.quote)}\""
+  match change.form {
+    :strike => "strike {quote}{if new.is_empty() { "" } else { ", insert {new}" }}"
+    :before | :after => "insert {new} {change.form.name} {quote}"
+    :add | :substitute => "{change.form.name} {new}"
+  }
+}
+
+fn count_text(count: Count) -> Text {
+  chair = match count.is_chair_for {
+    some(is_for) => if is_for { ", chair for" } else { ", chair against" }
+    none => ""
+  }
+
+  "{count.ayes} for, {count.noes} against, {count.abstaining} abstaining{chair}"
+}
+
+// The line that the clerk would add to her record.
+fn record_line(act: Act) -> Text {
+  match act {
+    :opens(year, present) => "sitting {date(year)}, present {present.join(", ")}"
+    :closes => "sitting closes"
+    :arrives(member) => "{member} arrives"
+    :leaves(member) => "{member} leaves"
+    :speaks(member) => "{member} speaks"
+    :moves(motion, mover, seconder) => "{mover} moves {motion.kind.name} {details(motion)}"
+      + (seconder.map(member => ", seconded by {member}") else "")
+    :votes(count, on) => "vote {on.map(number => "on {number}, ") else ""}"
+      + (count.map(each => count_text(each)) else "without objection")
+  }
+}
+
+// A question's number and words, and the order that has closed its debate.
+type Summary = List<(Int, Text, Text?)>
+
+fn summary(items: [Business]) -> Summary {
+  items
+    .flat_map(item => copy item.questions)
+    .map(each => (Int(each.number), words.join(each.words), each.debate_closed_by))
+}
+
+fn model_summary(stack: [Pending]) -> Summary {
+  stack.map(each => (each.number, spell(each.words), each.closed_by))
+}
+
+fn play_in_both(edit sitting: Trial, edit state: Model, act: Act) {
+  line = record_line(act)
+  expected = state.play(act)
+  sitting.play(line) catch e {
+    match e {
+      Refusal { reason, authority } => {
+        said = "{phrases.reason(reason)}."
+        expect expected is :refused(grounds)
+          and grounds.any(ground => said.contains(ground.says) and authority == ground.cites)
+      }
+      Impossible(_) => expect expected is :impossible
+      else => panic("couldn't read {line}")
+    }
+
+    return
+  }
+
+  expect expected is :allowed
+}
+
+test "under any orders, long sittings agree with the model" (seed: u64) {
+  var rng = random.new(seed)
+  var state = Model { book: rulebook.draw_rulebook(edit rng) }
+  var sitting = Trial { standing: orders_reader.read(state.book.text(edit rng)), house: Chamber() }
+  for _ in 0..300 {
+    play_in_both(edit sitting, edit state, draw_act(edit rng, state))
+    house = sitting.house
+    expect summary(house.floor) == model_summary(state.stack)
+    expect house.shelf.map(each => summary([each.business]))
+      == state.shelf.map(each => model_summary(each.stack))
+  }
+}

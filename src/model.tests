@@ -1,0 +1,310 @@
+// A plain model of a sitting under any rulebook, which calls none of the program's code. It has one
+// flat stack, and only looks for an amendment's place when it needs it.
+import ./rulebook { Kind, Rulebook }
+
+pub type Form = strike | before | after | add | substitute
+pub data Change { form: Form, quote: List<Text>, which: Int? }
+
+// `of` is the number of the motion that it applies to.
+pub data Pending {
+  kind: Kind,
+  words: List<Text>,
+  change: Change? = none,
+  number: Int = 0,
+  of: Int? = none,
+  closed_by: Text? = none,
+}
+
+pub data SetAside { stack: List<Pending>, by: Pending, sitting: Int }
+pub data Count { ayes: Int, noes: Int, abstaining: Int = 0, is_chair_for: Bool? = none }
+
+pub type Act =
+  | opens(year: Int, present: List<Text>)
+  | closes
+  | arrives(Text)
+  | leaves(Text)
+  | speaks(Text)
+  | moves(Pending, mover: Text, seconder: Text?)
+  | votes(Count?, on: Int?)
+
+// Some words of a ruling, and the orders that it cites.
+pub data Ruling { says: Text, cites: List<Text> }
+
+// A refusal lists every ground that the chair could give.
+pub type Outcome = impossible | refused(List<Ruling>) | allowed
+
+pub data Model {
+  book: Rulebook,
+  stack: List<Pending> = [],
+  shelf: List<SetAside> = [],
+  present: List<Text> = [],
+  is_open: Bool = false,
+  year: Int = 2027,
+  sittings: Int = 0,
+  motions: Int = 0,
+}
+
+pub fn spell(words: [Text]) -> Text {
+  var text = words.join(" ").replace("( ", "(")
+  for mark in [",", ".", ")"] { text = text.replace(" {mark}", mark) }
+  text
+}
+
+// Every sitting is on the 9th of January.
+pub fn date(year: Int) -> Text { "{year}-01-09" }
+
+fn year_in(words: [Text]) -> Int? {
+  [word] = words else return none
+  (try word.strip_suffix("-01-09")).to_int()
+}
+
+fn ruling(says: Str, order: Str) -> Ruling { Ruling { says, cites: [order] } }
+
+fn amended(words: [Text], change: Change, new: [Text]) -> List<Text>? {
+  if change.form is :add { return words + new }
+  if change.form is :substitute { return new }
+  size = change.quote.size
+  var found = List<Int>()
+  for at in 0..words.size {
+    if words[at..].first_items(size) == change.quote { found.push(at) }
+  }
+
+  if change.which is none and found.size > 1 { return none }
+  at = try found.get((change.which else 1) - 1)
+  middle = match change.form {
+    :before => new + change.quote
+    :after => change.quote + new
+    else => copy new
+  }
+
+  words[..at] + middle + words[at + size..]
+}
+
+fn Model.at(self, number: Int?) -> Int {
+  @stack.find_where(each => each.number == number) else panic("it's pending")
+}
+
+// Where the business that's being dealt with begins.
+fn Model.start(self) -> Int { @stack.find_last_where(each => each.of is none) else 0 }
+
+pub fn Model.subject_for(self, kind: Kind) -> Pending? {
+  @stack[@start()..].last_where(each => kind.applies_to.has(each.kind.name))
+}
+
+fn Model.has_quorum(self) -> Bool { @present.size >= (@book.quorum else 0) }
+
+fn Model.quorum_grounds(self, kind: Kind) -> List<Ruling> {
+  if @has_quorum() or @book.order_for(kind, :no_quorum) is not none { return [] }
+  [ruling("the number present is {@present.size}", "quorum")]
+}
+
+fn Model.degree(self, motion: Pending) -> Int {
+  if motion.change is none { 0 } else { 1 + @degree(@stack[@at(motion.of)]) }
+}
+
+fn Model.find_shelved(self, motion: Pending) -> Int? {
+  @shelf.find_where(each => {
+    motion.words == ["{each.stack[0].number}"] and motion.kind.takes_from.has(each.by.kind.name)
+  })
+}
+
+// What's wrong with a motion's words, or with those that it would leave beneath it.
+fn Model.wording_grounds(self, motion: Pending, order: Str) -> List<Ruling> {
+  if motion.change is some(change) {
+    subject = @stack[@at(motion.of)]
+    words = amended(subject.words, change, motion.words)
+      else return [ruling("of motion {subject.number} that are open to amendment", order)]
+    if words == subject.words {
+      return [ruling("no change to motion {subject.number}.", order)]
+    }
+
+    return @wording_grounds(Pending { ..subject, words }, order)
+  }
+
+  if motion.kind.has_blank and motion.words.is_empty() {
+    return [ruling("leave motion {motion.number} with no words", order)]
+  }
+
+  if motion.kind.does is :postpone and (year_in(motion.words) else 0) <= @year {
+    return [Ruling { says: "a later date", cites: [order, "{motion.kind.name}.effect"] }]
+  }
+
+  if motion.kind.does is :take_up and @find_shelved(motion) is none {
+    return [ruling("names no business that's set aside", order)]
+  }
+
+  []
+}
+
+// What stands in a motion's way, among the questions that are pending.
+fn Model.pending_grounds(self, motion: Pending) -> List<Ruling> {
+  kind = motion.kind
+  subject_at = if motion.of is none { -1 } else { @at(motion.of) }
+  var grounds = List<Ruling>()
+  for at, other in @stack {
+    if at > subject_at and other.kind.rank >= kind.rank {
+      cites: List<Text> = ["{kind.name}.rank", "{other.kind.name}.rank"]
+      grounds.push(Ruling { says: "doesn't outrank motion {other.number} ", cites })
+    }
+
+    if kind.does is :amend and at > subject_at and other.change is not none {
+      grounds.push(ruling("motion {other.number}, an amendment, has to", "{kind.name}.effect"))
+    }
+
+    if kind.does is :take_up {
+      grounds.push(ruling("has to be disposed of first", "{kind.name}.effect"))
+    }
+
+    is_closed = 0 <= subject_at <= at and other.closed_by is not none
+    if is_closed and @book.order_for(kind, :closure) is some(order) {
+      grounds.push(ruling("debate on motion {other.number} has been closed", order))
+    }
+  }
+
+  if kind.max_degree is some(limit) and @degree(motion) > limit {
+    grounds.push(ruling("stacked {limit} deep", "{kind.name}.degree"))
+  }
+
+  grounds
+}
+
+fn Model.move(edit self, moved: Pending, mover: Str, seconder: Text?) -> Outcome {
+  if not [mover, seconder else mover].all(member => @present.has(member)) { return :impossible }
+  kind = moved.kind
+  motion = Pending { ..moved, number: @motions + 1, of: @subject_for(kind)?.number }
+  var grounds = @quorum_grounds(kind)
+  if motion.of is none and not kind.applies_to.is_empty() {
+    says = if @stack.is_empty() { "no question is pending" } else { "it doesn't apply to" }
+    return :refused(grounds + [ruling(says, "{kind.name}.applies")])
+  }
+
+  grounds += @pending_grounds(motion) + @wording_grounds(motion, "{kind.name}.effect")
+  if not grounds.is_empty() { return :refused(grounds) }
+  if @book.order_for(kind, :seconder) is some(order) {
+    if seconder is none { return :refused([ruling("it has no seconder", order)]) }
+    if seconder == mover { return :refused([ruling("second their own motion", order)]) }
+  }
+
+  @motions += 1
+  @stack.push(motion)
+  :allowed
+}
+
+fn Model.speak(self, member: Str) -> Outcome {
+  top = @stack.last() else return :impossible
+  if not @present.has(member) { return :impossible }
+  var grounds = @quorum_grounds(top.kind)
+  if @book.order_for(top.kind, :no_debate) is some(order) {
+    grounds.push(ruling("motion {top.number} is decided without debate", order))
+  }
+
+  if top.closed_by is some(order) {
+    grounds.push(ruling("debate on motion {top.number} has been closed", order))
+  }
+
+  if grounds.is_empty() { :allowed } else { :refused(grounds) }
+}
+
+fn Model.vote(edit self, counted: Count?, on: Int?) -> Outcome {
+  top = copy @stack.last() else return :impossible
+  count = counted else Count { ayes: @present.size, noes: 0 }
+  if (on else top.number) != top.number { return :impossible }
+  if count.ayes + count.noes + count.abstaining > @present.size { return :impossible }
+
+  (majority, majority_order) = @book.majority(top.kind)
+  is_simple =
+    ["more than 1/2 of the votes cast", "more than 2/4 of the votes cast"].has(majority.text())
+  (has_casting_vote, order) = @book.setting(top.kind, :casting)
+  casting_order = (if is_simple { order } else { none }) else majority_order
+  is_for_chair = is_simple and has_casting_vote and count.ayes == count.noes and count.ayes > 0
+  var grounds = @quorum_grounds(top.kind)
+  if is_for_chair != (count.is_chair_for is not none) {
+    says = if is_for_chair { "has to give a casting vote" } else { "has no casting vote" }
+    grounds.push(ruling(says, casting_order))
+  }
+
+  if not grounds.is_empty() { return :refused(grounds) }
+  whole = match majority.base {
+    "the seats" => @book.seats
+    "those present" => @present.size
+    else => count.ayes + count.noes
+  }
+
+  margin = count.ayes * majority.denominator - whole * majority.numerator
+  has_majority = count.ayes > 0 and (margin > 0 or (margin == 0 and majority.bound == "at least"))
+  @stack.pop()
+  if count.is_chair_for else has_majority { @carry_out(top) }
+  :allowed
+}
+
+fn Model.carry_out(edit self, motion: Pending) {
+  match motion.kind.does {
+    :resolve | :nothing => {}
+    :amend => {
+      at = @at(motion.of)
+      change = motion.change else panic("every amendment has one")
+      @stack[at].words = amended(@stack[at].words, change, motion.words) else panic("it's lost")
+    }
+    :postpone | :defer | :shelve =>
+      @shelf.push(SetAside { stack: @stack.split_off(@start()), by: motion, sitting: @sittings })
+    :take_up => @bring_back(@find_shelved(motion) else panic("it's still set aside"))
+    :close => for edit each in @stack[@at(motion.of)..] {
+      each.closed_by = "{motion.kind.name}.effect"
+    }
+    :drop => @stack.truncate(@at(motion.of))
+    :adjourn => @close()
+  }
+}
+
+fn Model.bring_back(edit self, at: Int) { @stack.append(@shelf.remove(at).stack) }
+
+fn Model.close(edit self) {
+  var kept = List<Pending>(), is_kept = false
+  for motion in @stack {
+    if motion.of is none { is_kept = motion.kind.does is :resolve }
+    if is_kept { kept.push(motion) }
+  }
+
+  @stack = kept
+  @present = []
+  @is_open = false
+}
+
+fn Model.is_due(self, item: SetAside) -> Bool {
+  match item.by.kind.does {
+    :postpone => year_in(item.by.words) is some(year) and year <= @year
+    :defer => item.sitting < @sittings
+    else => false
+  }
+}
+
+fn Model.decide(edit self, act: Act) -> Outcome {
+  if @is_open == (act is :opens(_, _)) { return :impossible }
+  match act {
+    :opens(year, present) => {
+      if year < @year and @sittings > 0 { return :impossible }
+      if present.size > @book.seats or Set.of(present).size < present.size { return :impossible }
+      self = Model { ..self, year, present, is_open: true, sittings: @sittings + 1 }
+    }
+    :closes => @close()
+    :arrives(member) => {
+      if @present.has(member) or @present.size == @book.seats { return :impossible }
+      @present.push(member)
+    }
+    :leaves(member) => @present.remove(@present.find(member) else return :impossible)
+    :speaks(member) => return @speak(member)
+    :moves(motion, mover, seconder) => return @move(motion, mover, seconder)
+    :votes(count, on) => return @vote(count, on)
+  }
+
+  :allowed
+}
+
+pub fn Model.play(edit self, act: Act) -> Outcome {
+  outcome = @decide(act)
+  if @is_open and @stack.is_empty() and @has_quorum() {
+    if @shelf.find_where(each => @is_due(each)) is some(at) { @bring_back(at) }
+  }
+
+  outcome
+}

@@ -1,0 +1,185 @@
+// Draws good standing orders as plain values, and writes them out. Each clause has an order to
+// itself, numbered as in `m3.rank` or `every.seconder`, so a citation shows which clause it means.
+import random { Rng }
+
+pub table Does | clause: Str {
+  resolve      | "resolve"
+  amend        | "amend"
+  postpone     | "postpone to a date"
+  defer        | "postpone to the next sitting"
+  shelve       | "set aside"
+  take_up      | "take up from"
+  close        | "close debate"
+  drop         | "drop"
+  adjourn      | "adjourn"
+  nothing      | "none"
+}
+
+pub table Switch | on: Str                | off: Str {
+  seconder       | "needs a seconder"     | "needs no seconder"
+  no_quorum      | "needs no quorum"      | "needs a quorum"
+  casting        | "ties go to the chair" | "no casting vote"
+  no_debate      | "not debatable"        | "debatable"
+  closure        | "barred by closure"    | "survives closure"
+}
+
+pub data Majority { bound: Text, numerator: Int, denominator: Int, base: Text }
+
+pub fn Majority.text(self) -> Text { "{@bound} {@numerator}/{@denominator} of {@base}" }
+
+// The clauses that may be given for one motion, or for every motion.
+pub data Terms { majority: Majority?, switches: Map<Switch, Bool> }
+
+pub data Kind {
+  name: Text,
+  does: Does,
+  rank: Int,
+  has_blank: Bool,
+  terms: Terms,
+  applies_to: List<Text> = [],
+  takes_from: List<Text> = [],
+  max_degree: Int? = none,
+}
+
+pub data Rulebook { seats: Int, quorum: Int?, general: Terms, kinds: List<Kind> }
+
+// Whether the switch is on for this kind of motion, and the order that says so, if any does.
+pub fn Rulebook.setting(self, kind: Kind, switch: Switch) -> (Bool, Text?) {
+  if kind.terms.switches.get(switch) is some(is_on) { return (is_on, "{kind.name}.{switch.name}") }
+  if @general.switches.get(switch) is some(is_on) { return (is_on, "every.{switch.name}") }
+  (false, none)
+}
+
+// The order that turns the switch on for this kind of motion.
+pub fn Rulebook.order_for(self, kind: Kind, switch: Switch) -> Text? {
+  (is_on, order) = @setting(kind, switch)
+  if is_on { order } else { none }
+}
+
+pub fn Rulebook.majority(self, kind: Kind) -> (Majority, Text) {
+  if kind.terms.majority is some(own) { return (own, "{kind.name}.majority") }
+  (@general.majority else panic("one is always drawn"), "every.majority")
+}
+
+pub fn pick<T: Copy>(edit rng: Rng, choices: [T]) -> T { choices[rng.below(choices.size)] }
+
+fn draw_majority(edit rng: Rng) -> Majority {
+  (numerator, denominator) = pick(edit rng, [(1, 2), (1, 2), (2, 4), (1, 3), (2, 3), (1, 1)])
+  Majority {
+    bound: if numerator < denominator and rng.below(3) > 0 { "more than" } else { "at least" },
+    numerator,
+    denominator,
+    base: pick(edit rng, ["the votes cast", "the votes cast", "those present", "the seats"]),
+  }
+}
+
+fn draw_switches(edit rng: Rng) -> Map<Switch, Bool> {
+  var switches = Map<Switch, Bool>()
+  for switch in Switch.all {
+    if rng.below(2) == 0 { switches[switch] = rng.below(2) == 0 }
+  }
+
+  switches
+}
+
+fn draw_kind(edit rng: Rng, name: Str, does: Does) -> Kind {
+  majority: Majority? = if rng.below(3) == 0 { draw_majority(edit rng) } else { none }
+  Kind {
+    name,
+    does,
+    rank: rng.below(7),
+    has_blank: name == "m0" or does is :amend | :postpone | :take_up or rng.below(2) == 0,
+    terms: Terms { majority, switches: draw_switches(edit rng) },
+    max_degree: if does is :amend and rng.below(2) == 0 { rng.between(1, 3) } else { none },
+  }
+}
+
+fn can_apply(does: Does, to: Kind) -> Bool {
+  match does {
+    :resolve | :take_up => false
+    :amend => to.has_blank and to.does is not :take_up
+    :postpone | :defer | :shelve => to.does is :resolve
+    :close | :drop | :adjourn | :nothing => true
+  }
+}
+
+// Most of these motions' names, and at least one if there are any.
+fn draw_names(edit rng: Rng, kinds: [Kind]) -> List<Text> {
+  var names = List<Text>()
+  for kind in kinds {
+    if names.is_empty() or rng.below(3) > 0 { names.push(kind.name) }
+  }
+
+  names
+}
+
+// There's a motion with each effect, and a few more.
+pub fn draw_rulebook(edit rng: Rng) -> Rulebook {
+  var kinds = List<Kind>()
+  for at, does in Does.all[..] + [Does.resolve, :amend, pick(edit rng, Does.all)] {
+    kinds.push(draw_kind(edit rng, "m{at}", does))
+  }
+
+  drawn = copy kinds
+  for edit kind in kinds {
+    if kind.does is :take_up {
+      sources = drawn.filter(each => each.does is :postpone | :defer | :shelve)
+      kind.takes_from = draw_names(edit rng, sources.reversed())
+    } else if kind.does is not :adjourn | :nothing or rng.below(2) == 0 {
+      kind.applies_to = draw_names(edit rng, drawn.filter(each => can_apply(kind.does, each)))
+    }
+  }
+
+  seats = rng.between(3, 6)
+  Rulebook {
+    seats,
+    quorum: if rng.below(4) > 0 { rng.between(2, seats - 1) } else { none },
+    general: Terms { majority: draw_majority(edit rng), switches: draw_switches(edit rng) },
+    kinds,
+  }
+}
+
+// Each clause, with the last part of its order's number.
+fn Terms.clauses(self) -> List<(Text, Text)> {
+  var clauses = List<(Text, Text)>()
+  if @majority is some(majority) { clauses.push(("majority", "carried by {majority.text()}")) }
+  for switch, is_on in @switches {
+    clauses.push((switch.name, if is_on { switch.on } else { switch.off }))
+  }
+
+  clauses
+}
+
+fn Kind.clauses(self) -> List<(Text, Text)> {
+  var clauses = @terms.clauses()
+  clauses.push(("effect", "effect {@does.clause} {@takes_from.join(", ")}"))
+  clauses.push(("rank", "rank {@rank}"))
+  if @does is not :amend {
+    clauses.push(("question", "question \"Do {@name}{if @has_blank { ": ___" } else { "" }}!\""))
+  }
+
+  if not @applies_to.is_empty() {
+    clauses.push(("applies", "applies to {@applies_to.join(", ")}"))
+  }
+
+  if @max_degree is some(degree) { clauses.push(("degree", "up to degree {degree}")) }
+  clauses
+}
+
+// The file of standing orders, in which they may stand in any sequence.
+pub fn Rulebook.text(self, edit rng: Rng) -> Text {
+  var orders: List<Text> = ["order seats \"X\"\nseats {@seats}"]
+  if @quorum is some(quorum) { orders.push("order quorum \"X\"\nquorum {quorum}") }
+  for (topic, clause) in @general.clauses() {
+    orders.push("order every.{topic} \"X\"\nevery motion\n{clause}")
+  }
+
+  for kind in @kinds {
+    for (topic, clause) in kind.clauses() {
+      orders.push("order {kind.name}.{topic} \"X\"\nmotion {kind.name}\n{clause}")
+    }
+  }
+
+  rng.shuffle(edit orders)
+  "chamber \"Test\"\n{orders.join("\n")}"
+}
