@@ -94,7 +94,10 @@ fn write_motions_in_order(edit page: Page, standing: StandingOrders, house: Cham
 fn write_shelf(edit page: Page, house: Chamber) {
   if not house.shelf.is_empty() { page.heading("Business set aside") }
   for shelved in house.shelf {
-    page.line("{phrases.item(shelved.business)} is {phrases.until(shelved)}:")
-    for question in shelved.business.questions { page.wording(phrases.question(question)) }
+    page.line("{phrases.item(shelved.business)} is {phrases.until(shelved)}.")
+    for question in shelved.business.questions {
+      page.detail("Motion {question.number} reads:")
+      page.wording(phrases.question(question))
+    }
   }
 }

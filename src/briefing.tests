@@ -55,6 +55,7 @@ test "business that's set aside is listed, with the motion that can take it up" 
   sitting.carry("table")
   expect brief(sitting).contains("Motions now in order: main, take-up, privilege, recess, adjourn.")
   expect brief(sitting).cut_text("Business set aside").1?.contains("inserting “month”") == true
+  expect brief(sitting).contains("  Motion 1 reads:\n      Pay £500.\n  Motion 2 reads:\n")
 }
 
 test "without a quorum, the chamber can only adjourn" {

@@ -1,12 +1,18 @@
 // Holds long random sittings under drawn orders, in both the program and the model.
 import random { Rng }
+import ./briefing
 import ./business { Business }
-import ./chamber { Chamber, Impossible }
-import ./model { Act, Change, Count, Form, Model, Pending, date, spell }
+import ./chamber { Chamber }
+import ./minutes
+import ./model { Act, Change, Count, Form, Model, Pending, Ruling, date, spell }
 import ./orders_reader
-import ./phrases
+import ./page { Page }
+import ./printed { CitedText }
+import ./proceedings { Step }
+import ./record
 import ./rulebook { Kind, pick }
 import ./rulings { Refusal }
+import ./statements
 import ./trial { Trial }
 import ./words
 
@@ -104,14 +110,10 @@ fn draw_act(edit rng: Rng, state: Model) -> Act {
   }
 }
 
-fn chosen(change: Change) -> Text {
-  if change.which is some(which) { ["1st ", "2nd ", "3rd "][which - 1] } else { "" }
-}
-
 fn details(motion: Pending) -> Text {
   new = if motion.words.is_empty() { "" } else { "\"{spell(motion.words)}\"" }
   change = motion.change else return new
-  quote = "{chosen(change)}\"{spell(change.quote)}\""
+  quote = "{change.chosen()}\"{spell(change.quote)}\""
   match change.form {
     :strike => "strike {quote}{if new.is_empty() { "" } else { ", insert {new}" }}"
     :before | :after => "insert {new} {change.form.name} {quote}"
@@ -156,24 +158,37 @@ fn model_summary(stack: [Pending]) -> Summary {
   stack.map(each => (each.number, spell(each.words), each.closed_by))
 }
 
+fn agrees(given: CitedText, expected: Ruling) -> Bool {
+  given.text.contains(expected.says) and given.cites == Set.of(expected.cites).keys()
+}
+
 fn play_in_both(edit sitting: Trial, edit state: Model, act: Act) {
-  line = record_line(act)
   expected = state.play(act)
-  sitting.play(line) catch e {
-    match e {
-      Refusal { reason, authority } => {
-        said = "{phrases.reason(reason)}."
-        expect expected is :refused(grounds)
-          and grounds.any(ground => said.contains(ground.says) and authority == ground.cites)
-      }
-      Impossible(_) => expect expected is :impossible
-      else => panic("couldn't read {line}")
+  event = record.read_event(statements.split(record_line(act)).remove(0), sitting.standing)
+  step = Step.allowed(sitting.house.apply(sitting.standing, event)) catch e {
+    Refusal(refusal) = e else {
+      expect expected is :impossible
+      return
     }
 
+    Step.refused(event, refusal, 1)
+  }
+
+  var page = Page()
+  minutes.write(edit page, sitting.standing, [step])
+  rulings = printed.rulings(page)
+  if step is :refused(_, _, _) {
+    expect expected is :refused(grounds)
+      and rulings is [given]
+      and grounds.any(each => agrees(given, each))
+    if act is :moves(motion, _, _) { expect printed.wordings(page) == [motion.question()] }
     return
   }
 
   expect expected is :allowed
+  expect printed.wordings(page) == state.wordings
+  expect rulings.size == state.rulings.size
+  for at, given in rulings { expect agrees(given, state.rulings[at]) }
 }
 
 test "under any orders, long sittings agree with the model" (seed: u64) {
@@ -186,5 +201,9 @@ test "under any orders, long sittings agree with the model" (seed: u64) {
     expect summary(house.floor) == model_summary(state.stack)
     expect house.shelf.map(each => summary([each.business]))
       == state.shelf.map(each => model_summary(each.stack))
+
+    var page = Page()
+    briefing.write(edit page, sitting.standing, house)
+    expect printed.wordings(page) == state.briefing()
   }
 }

@@ -1,6 +1,7 @@
 // The clerk reads out printed text, so these tests follow wording from the record to the page.
 import random { Rng }
 import ./amendment
+import ./printed
 import ./trial { Trial }
 import ./words
 
@@ -19,14 +20,12 @@ fn draw_text(edit rng: Rng, max_pieces: Int) -> Text {
 
 fn in_quotes(text: Str) -> Text { "\"{text.replace("\\", "\\\\").replace("\"", "\\\"")}\"" }
 
-// Plays an event, and returns the last wording in its minutes, with the lines run together.
+// Plays an event, and returns the last wording in its minutes.
 fn read_out(edit sitting: Trial, event: Str) -> Text {
   entries = sitting.play(event)
   var page = Page()
   write(edit page, sitting.standing, [Step.allowed(entries)])
-  blocks = page.text.lines().chunks_by(line => line.starts_with("      "))
-  block = blocks.last_where(lines => lines[0].starts_with("      ")) else panic("none is set out")
-  block.map(line => line.trim_prefix("      ")).join(" ")
+  printed.wordings(page).last() else panic("none is set out")
 }
 
 // Some words of a text as a member would quote them, and where they are in that text.

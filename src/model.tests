@@ -1,6 +1,6 @@
 // A plain model of a sitting under any rulebook, which calls none of the program's code. It has one
 // flat stack, and only looks for an amendment's place when it needs it.
-import ./rulebook { Kind, Rulebook }
+import ./rulebook { Kind, Majority, Rulebook }
 
 pub type Form = strike | before | after | add | substitute
 pub data Change { form: Form, quote: List<Text>, which: Int? }
@@ -42,12 +42,36 @@ pub data Model {
   year: Int = 2027,
   sittings: Int = 0,
   motions: Int = 0,
+
+  // These are what the minutes of the last event should have, if it was allowed.
+  wordings: List<Text> = [],
+  rulings: List<Ruling> = [],
 }
 
 pub fn spell(words: [Text]) -> Text {
   var text = words.join(" ").replace("( ", "(")
   for mark in [",", ".", ")"] { text = text.replace(" {mark}", mark) }
   text
+}
+
+pub fn Change.chosen(self) -> Text {
+  if @which is some(which) { ["1st ", "2nd ", "3rd "][which - 1] } else { "" }
+}
+
+// The question as the chair should put it.
+pub fn Pending.question(self) -> Text {
+  words = spell(@words)
+  change = @change else return "Do {@kind.name}{if @kind.has_blank { ": {words}" } else { "" }}!"
+  quote = "{if change.which is none { "" } else { "the " }}{change.chosen()}“{spell(change.quote)}”"
+  how = match change.form {
+    :strike if words.is_empty() => "striking {quote}"
+    :strike => "striking {quote} and inserting “{words}”"
+    :before | :after => "inserting “{words}” {change.form.name} {quote}"
+    :add => "adding “{words}” at the end"
+    :substitute => "substituting “{words}”"
+  }
+
+  "That {@of.map(number => "motion {number}") else "the wording"} be amended by {how}."
 }
 
 // Every sitting is on the 9th of January.
@@ -187,6 +211,10 @@ fn Model.move(edit self, moved: Pending, mover: Str, seconder: Text?) -> Outcome
 
   @motions += 1
   @stack.push(motion)
+  var cites: List<Text> = ["{kind.name}.effect", "{kind.name}.rank"]
+  if motion.of is not none { cites.push("{kind.name}.applies") }
+  @wordings.push(motion.question())
+  @rulings.push(Ruling { says: "In order.", cites })
   :allowed
 }
 
@@ -203,6 +231,35 @@ fn Model.speak(self, member: Str) -> Outcome {
   }
 
   if grounds.is_empty() { :allowed } else { :refused(grounds) }
+}
+
+fn Count.text(self) -> Text {
+  var text = "{@ayes} for, {@noes} against"
+  if @abstaining > 0 { text.add(", {@abstaining} abstaining") }
+  if @is_chair_for == true { text.add(", and the chair's casting vote for") }
+  if @is_chair_for == false { text.add(", and the chair's casting vote against") }
+  text
+}
+
+fn Majority.is_met(self, ayes: Int, whole: Int) -> Bool {
+  margin = ayes * @denominator - whole * @numerator
+  ayes > 0 and (margin > 0 or (margin == 0 and @bound == "at least"))
+}
+
+// What the majority is a share of, unless that's the votes cast.
+fn Model.whole(self, majority: Majority) -> Int? {
+  match majority.base {
+    "the seats" => @book.seats
+    "those present" => @present.size
+    else => none
+  }
+}
+
+fn Model.requirement(self, majority: Majority) -> Text {
+  whole = @whole(majority) else return majority.text()
+  var fewest = 0
+  while not majority.is_met(fewest, whole) { fewest += 1 }
+  "{majority.text()}, which is {fewest} of {whole}"
 }
 
 fn Model.vote(edit self, counted: Count?, on: Int?) -> Outcome {
@@ -224,39 +281,65 @@ fn Model.vote(edit self, counted: Count?, on: Int?) -> Outcome {
   }
 
   if not grounds.is_empty() { return :refused(grounds) }
-  whole = match majority.base {
-    "the seats" => @book.seats
-    "those present" => @present.size
-    else => count.ayes + count.noes
-  }
+  has_majority = majority.is_met(count.ayes, @whole(majority) else (count.ayes + count.noes))
+  is_carried = count.is_chair_for else has_majority
+  @wordings.push(top.question())
+  verdict = if is_carried { "Carried" } else { "Lost" }
+  figures = counted.map(each => each.text()) else "no objection"
+  @rulings.push(Ruling {
+    says: "{verdict}: {figures}. It needed {@requirement(majority)}.",
+    cites: if is_for_chair { [majority_order, casting_order] } else { [majority_order] },
+  })
 
-  margin = count.ayes * majority.denominator - whole * majority.numerator
-  has_majority = count.ayes > 0 and (margin > 0 or (margin == 0 and majority.bound == "at least"))
   @stack.pop()
-  if count.is_chair_for else has_majority { @carry_out(top) }
+  if is_carried { @carry_out(top) }
   :allowed
 }
 
 fn Model.carry_out(edit self, motion: Pending) {
+  order = "{motion.kind.name}.effect"
   match motion.kind.does {
-    :resolve | :nothing => {}
+    :nothing => {}
+    :resolve => @rulings.push(ruling("Motion {motion.number} was adopted", order))
     :amend => {
       at = @at(motion.of)
       change = motion.change else panic("every amendment has one")
       @stack[at].words = amended(@stack[at].words, change, motion.words) else panic("it's lost")
+      @wordings.push(@stack[at].question())
     }
-    :postpone | :defer | :shelve =>
+    :postpone | :defer | :shelve => {
       @shelf.push(SetAside { stack: @stack.split_off(@start()), by: motion, sitting: @sittings })
-    :take_up => @bring_back(@find_shelved(motion) else panic("it's still set aside"))
-    :close => for edit each in @stack[@at(motion.of)..] {
-      each.closed_by = "{motion.kind.name}.effect"
+      says = match motion.kind.does {
+        :postpone => "was postponed until {spell(motion.words)}."
+        :defer => "was postponed to the next sitting."
+        else => "was set aside by motion {motion.number} "
+      }
+
+      @rulings.push(ruling(says, order))
     }
-    :drop => @stack.truncate(@at(motion.of))
+    :take_up => @bring_back(@find_shelved(motion) else panic("it's still set aside"), order)
+    :close => {
+      for edit each in @stack[@at(motion.of)..] { each.closed_by = order }
+      @rulings.push(ruling("Debate was closed on {listed(@stack[@at(motion.of)..])}.", order))
+    }
+    :drop => {
+      dropped = @stack.split_off(@at(motion.of))
+      @rulings.push(ruling("No decision will be taken on {listed(dropped)}.", order))
+    }
     :adjourn => @close()
   }
 }
 
-fn Model.bring_back(edit self, at: Int) { @stack.append(@shelf.remove(at).stack) }
+fn listed(motions: [Pending]) -> Text {
+  motions.map(each => "motion {each.number} ({each.kind.name} motion)").join(" and ")
+}
+
+fn Model.bring_back(edit self, at: Int, order: Str) {
+  returned = @shelf.remove(at).stack
+  @rulings.push(ruling("returned as it was left", order))
+  @wordings += returned.map(each => each.question())
+  @stack += returned
+}
 
 fn Model.close(edit self) {
   var kept = List<Pending>(), is_kept = false
@@ -301,10 +384,27 @@ fn Model.decide(edit self, act: Act) -> Outcome {
 }
 
 pub fn Model.play(edit self, act: Act) -> Outcome {
+  @wordings.clear()
+  @rulings.clear()
   outcome = @decide(act)
   if @is_open and @stack.is_empty() and @has_quorum() {
-    if @shelf.find_where(each => @is_due(each)) is some(at) { @bring_back(at) }
+    if @shelf.find_where(each => @is_due(each)) is some(at) {
+      @bring_back(at, "{@shelf[at].by.kind.name}.effect")
+    }
   }
 
   outcome
+}
+
+// The wordings that the chair should be given: the pending question, what an amendment would leave,
+// the questions beneath, and those that are set aside.
+pub fn Model.briefing(self) -> List<Text> {
+  var wordings = @stack.reversed().map(each => each.question())
+  if @is_open and @stack.last() is some(top) and top.change is not none {
+    var future = copy self
+    future.carry_out(top)
+    wordings.insert(1, future.stack[@at(top.of)].question())
+  }
+
+  wordings + @shelf.flat_map(item => item.stack.map(each => each.question()))
 }
