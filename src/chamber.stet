@@ -4,7 +4,7 @@ import ./business { Business, Question }
 import ./orders { OrderNumber, StandingOrders, Until }
 import ./promises
 import ./record { Event, Member, Proposal, Vote }
-import ./rulings
+import ./rulings { Refusal }
 import ./shelf { Return, Shelved }
 import ./voting { House, Tally }
 
@@ -55,9 +55,15 @@ pub fn Chamber.apply(edit self, standing: StandingOrders, event: Event) -> List<
   // An event that's ruled out of order changes nothing.
   claim if fails { identical(self, old self) }
 
+  // The ruling cites the order that it rests on.
+  claim if fails Refusal(refusal) {
+    promises.is_rightly_cited(old self, standing, event, refusal)
+  }
+
   // A motion is only admitted if it has precedence, and then it's pending just as it was moved.
   claim if succeeds and event is :moves(proposal) {
     promises.is_rightly_admitted(old self, self, proposal)
+      and promises.is_supported(old self, standing, proposal)
       and promises.only_adds_question(old self, self)
   }
 

@@ -3,9 +3,9 @@
 import time { Date }
 import ./business { Business, Question }
 import ./chamber { Chamber, Decision, Entry }
-import ./orders { OrderNumber, StandingOrders, Until }
+import ./orders { Motion, OrderNumber, StandingOrders, Until }
 import ./record { Event, Proposal, Vote }
-import ./rulings
+import ./rulings { Refusal }
 import ./shelf { Shelved }
 import ./voting { House, Tally }
 
@@ -16,6 +16,15 @@ pub spec fn is_rightly_admitted(was: Chamber, now: Chamber, proposal: Proposal) 
   rulings.is_as_moved(question, proposal, was)
     and now.motions_admitted == question.number
     and rulings.has_precedence(question.motion, question.subject, was.floor)
+}
+
+// The motion had the quorum and the seconder that the orders ask of it.
+pub spec fn is_supported(was: Chamber, standing: StandingOrders, proposal: Proposal) -> Bool {
+  is_seconded =
+    proposal.seconder is some(member) and member != proposal.mover and was.present.has(member)
+  was.present.has(proposal.mover)
+    and (has_quorum(was, standing) or proposal.motion.needs_no_quorum is not none)
+    and (is_seconded or proposal.motion.needs_seconder is none)
 }
 
 // The new question is on top of its subject's business, or is business of its own. Nothing else
@@ -297,5 +306,60 @@ pub spec fn leaves_nothing_due(now: Chamber, standing: StandingOrders) -> Bool {
       :after_sitting(sitting) => now.sittings_opened <= sitting
       :when_taken_up => true
     }
+  }
+}
+
+// A refusal cites the order that lays down the rule it rests on, and no other.
+pub spec fn is_rightly_cited(
+  was: Chamber,
+  standing: StandingOrders,
+  event: Event,
+  refusal: Refusal,
+) -> Bool {
+  if refusal.reason is :no_quorum(_, _) {
+    return not has_quorum(was, standing) and cites(refusal, standing.quorum?.order)
+  }
+
+  if event is :moves(proposal) { return cites_rule_for_motion(was, proposal.motion, refusal) }
+  item = was.floor.last() else return false
+  question = item.questions.last() else return false
+  motion = question.motion
+  match (event, refusal.reason) {
+    (:speaks(_), :not_debatable(_)) => cites(refusal, motion.bars_debate)
+    (:speaks(_), :debate_closed(_)) => cites(refusal, question.debate_closed_by)
+    (:votes(_), :needs_casting_vote) => cites(refusal, motion.has_casting_vote?.order)
+    (:votes(_), :no_casting_vote) => match motion.has_casting_vote {
+      some(rule) if motion.threshold.value.is_simple_majority() => cites(refusal, rule.order)
+      else => cites(refusal, motion.threshold.order)
+    }
+    else => false
+  }
+}
+
+spec fn cites(refusal: Refusal, order: OrderNumber?) -> Bool {
+  refusal.authority is [cited] and cited == order
+}
+
+spec fn cites_rule_for_motion(was: Chamber, motion: Motion, refusal: Refusal) -> Bool {
+  match refusal.reason {
+    :outranked(pending) => refusal.authority == [motion.rank.order, pending.motion.rank.order]
+      and pending.motion.rank.value >= motion.rank.value
+      and any item in was.floor { item.questions.has(pending) }
+    :nothing_to_apply_to(_) => cites(refusal, motion.applies_to?.order)
+    :too_deep(_) => cites(refusal, motion.max_degree?.order)
+    :debate_closed(_) => cites(refusal, motion.barred_by_closure)
+    :no_seconder | :seconded_by_mover => cites(refusal, motion.needs_seconder)
+
+    // The second is the postponement's own order, which differs if this is an amendment to it.
+    :no_later_date => refusal.authority is [first, _] and first == motion.effect.order
+
+    // These follow from what the motion would do.
+    :already_being_amended(_)
+      | :unplaced(_, _)
+      | :changes_nothing(_)
+      | :leaves_no_words(_)
+      | :business_pending(_)
+      | :not_set_aside(_) => cites(refusal, motion.effect.order)
+    :no_quorum(_, _) | :not_debatable(_) | :needs_casting_vote | :no_casting_vote => false
   }
 }
