@@ -205,5 +205,7 @@ test "under any orders, long sittings agree with the model" (seed: u64) {
     var page = Page()
     briefing.write(edit page, sitting.standing, house)
     expect printed.wordings(page) == state.briefing()
+    in_order = state.book.kinds.filter(kind => state.is_in_order(kind)).map(kind => copy kind.name)
+    expect printed.motions_in_order(page) == Set.of(in_order)
   }
 }

@@ -408,3 +408,18 @@ pub fn Model.briefing(self) -> List<Text> {
 
   wordings + @shelf.flat_map(item => item.stack.map(each => each.question()))
 }
+
+// Whether a motion of this kind could be admitted, with the right words and a seconder.
+pub fn Model.is_in_order(self, kind: Kind) -> Bool {
+  var motion = Pending { kind, words: [], of: @subject_for(kind)?.number }
+  if not @is_open or (motion.of is none) != kind.applies_to.is_empty() { return false }
+  if kind.does is :amend {
+    motion.change = Change { form: :add, quote: [], which: none }
+  }
+
+  if kind.does is :take_up and not @shelf.any(item => kind.takes_from.has(item.by.kind.name)) {
+    return false
+  }
+
+  @quorum_grounds(kind).is_empty() and @pending_grounds(motion).is_empty()
+}

@@ -25,3 +25,8 @@ pub fn rulings(page: Page) -> List<CitedText> {
     CitedText { text, cites: numbers.split(',').map(number => copy number.trim()) }
   })
 }
+
+pub fn motions_in_order(page: Page) -> Set<Text> {
+  listed = page.text.cut_text("Motions now in order:").1 else return Set()
+  Set.of(listed.cut('.').0.split(',').map(name => copy name.trim()).filter(name => name != "none"))
+}
