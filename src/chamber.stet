@@ -67,6 +67,9 @@ pub fn Chamber.apply(edit self, standing: StandingOrders, event: Event) -> List<
       and promises.only_adds_question(old self, self)
   }
 
+  // No number is given twice, since a vote or a motion to take up names its business by one.
+  claim if event is not :moves(_) { @motions_admitted == old @motions_admitted }
+
   // Comings, goings and speeches change no business, and nor does the opening of a sitting.
   claim if succeeds and event is :opens(_, _) | :arrives(_) | :leaves(_) | :speaks(_) {
     promises.is_left_with(self, standing, old @floor, old @shelf)

@@ -12,7 +12,8 @@ import ./voting { House, Tally }
 // The motion had precedence, and is now the pending question, in the words that were moved. If
 // it's an amendment, it strikes just the words that its mover named, in the question it applies to.
 pub spec fn is_rightly_admitted(was: Chamber, now: Chamber, proposal: Proposal) -> Bool {
-  question = now.pending() else return false
+  item = now.floor.last() else return false
+  question = item.questions.last() else return false
   rulings.is_as_moved(question, proposal, was)
     and now.motions_admitted == question.number
     and rulings.has_precedence(question.motion, question.subject, was.floor)
