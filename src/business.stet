@@ -82,7 +82,11 @@ pub proof fn amending_spares_the_printed_text(was: [Question], now: [Question]) 
   (some(subject), some(change)) = (top.subject, top.change) else return
   wording = was[subject.position].words
   (before, after) = (wording[..change.span.at], wording[change.span.at + change.span.struck.size..])
+
+  // The old wording and the new are made of the same two outer phrases.
   words.prints_in_three(wording, before, change.span.struck, after)
+
+  // Only the middle one differs.
   words.prints_in_three(now[subject.position].words, before, top.words, after)
 }
 

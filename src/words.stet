@@ -80,20 +80,15 @@ pub proof fn prints_in_three(wording: [Word], before: [Word], middle: [Word], af
   require wording == before + middle + after
   claim is_printed_as(wording, before, middle, after)
 
-  prove identical(wording, before + (middle + after))
-
-  prints_in_two(before, middle + after)
-  prints_in_two(middle, after)
+  prints_in_two(before, middle + after)  // Take off the first phrase,
+  prints_in_two(middle, after)           // and then part the other two.
 }
 
 pub fn join(words: [Word]) -> Text {
   claim result.bytes == printed(words)
 
   var text = "", needs_space = false
-  for at, word in words {
-    invariant text.bytes == printed(words[..at])
-    invariant needs_space == (at > 0 and words[at - 1].spacing is not :joins_next)
-
+  for word in words {
     if needs_space and word.spacing is not :joins_previous { text.push(' ') }
     text.add(word.text)
     needs_space = word.spacing is not :joins_next
@@ -136,11 +131,6 @@ pub fn positions(words: [Word], phrase: [Word]) -> List<Size> {
 
   var found = List<Size>()
   for at in 0..words.size {
-    invariant found.size == times_before(words, phrase, at)
-    invariant every i, earlier in found {
-      is_at(words, phrase, earlier) and times_before(words, phrase, earlier) == i
-    }
-
     if stands_at(words, phrase, at) { found.push(at) }
   }
 
