@@ -29,18 +29,24 @@
   word, apart from an apostrophe, can be struck by itself.
 - An amendment to an amendment acts on the words that the first would insert. To spare words from a
   plain `strike`, `add` them to it.
-- An amendment is out of order if it would change nothing, would make an amendment beneath it change
-  nothing, would leave a motion with no words, or would leave a postponement without a later date.
-- Two amendments to the same question can't be pending together, whatever their ranks.
+- A straight quotation mark that's inserted by itself has a space on each side, since it could open
+  or close. At the start of a phrase and before other closing marks, as in `".`, it closes.
+- An amendment is out of order if it would change nothing that's printed, would make an amendment
+  beneath it change nothing, would leave a motion with no words, or would leave a postponement
+  without a later date.
+- An amendment can't be moved past another that's pending above its subject, whatever their ranks.
 - Only a `resolve` motion can be set aside. Business is only taken up when nothing is pending, and a
   motion to take it up can't be amended.
 - Postponed business returns at the first sitting on or after its date, once there's a quorum and
-  nothing is pending. If several items are due, the one that was set aside first returns first.
+  nothing is pending. If several items are due, the one that was set aside first returns first. It
+  only returns sooner if the orders have a motion to `take up from` the postponement.
 - A closure stays with its question, even through a postponement or an adjournment.
 - When a sitting closes, `resolve` motions stay pending with all that's on them, and the next sitting
   begins there. Other business, such as a motion to recess, lapses.
 - Nothing is carried with no vote for it, and 0 to 0 isn't a tie. `without objection` counts everyone
   present as for. Abstentions count only toward a threshold of those present or of the seats.
-- A tie that needs a casting vote, or a casting vote that isn't due, leaves the question undecided.
+- A tie that needs a casting vote, or a casting vote that isn't due, leaves the question undecided. That
+  ruling cites the order that gives or denies the casting vote. If there's none, or the motion takes
+  other than a simple majority, it cites the threshold's.
 - The casting vote is extra to the members' votes. List the chair as present if she counts toward
   the quorum.

@@ -116,21 +116,43 @@ or inside a quotation, a line may run on to lines that are indented further.
 
 ## What's proved, and what's tested
 
-These are proved of the code that applies an event, for any standing orders:
+These are proved of the code that applies an event, for any standing orders. The claims are on
+`Chamber.apply`, in the terms of [src/promises.stet](src/promises.stet).
 
-- An event that's ruled out of order changes nothing in the chamber.
-- A motion is only admitted if it outranks all that it interrupts.
-- A vote is on the pending question exactly as it stands, and is decided by that motion's threshold
-  with no rounding, or by a casting vote where the orders give one. More support never defeats a
-  motion that met its threshold.
-- A defeated motion leaves every other pending question as it was. A carried amendment replaces the
-  words that it struck, and changes nothing else that's pending. A pending amendment always matches
-  the words that it would strike.
+- An event that's ruled out of order changes nothing in the chamber, and the refusal cites the order
+  that lays down the rule it gives as its reason.
+- A motion is only admitted if it outranks all that it interrupts, and has the quorum and the
+  seconder that it needs. It's then pending as it was moved, and no other business has changed.
+- An amendment acts on just the place that its mover named, including which appearance she chose,
+  however long it's pending. If it's carried, its words go there and no other wording changes. The
+  text of those words on either side stays as it was, with its punctuation and spacing.
+- A vote is on the pending question exactly as it stands, among those whom the record has present,
+  with a quorum if it needs one. It's decided by that motion's threshold with no rounding, or by a
+  casting vote where the orders give one. More support never defeats a motion that met its threshold.
+- A defeated motion leaves every other pending question as it was, and a carried one has its own
+  effect and no other. What `next` foresees for either outcome is the state that then follows.
+- Arrivals, departures, speeches and the opening of a sitting change no pending business. When a
+  sitting closes, `resolve` motions stay pending with all that's on them.
 - Business is set aside whole, with its pending amendments, and only leaves that state by returning
-  unchanged. A sitting with a quorum is never idle while postponed business is due.
+  unchanged. It returns when it's due under the words that were carried, or when a motion that names
+  it is carried, and never otherwise. A sitting with a quorum is never idle while any is due.
 
-The rest is only tested. That includes reading the two files, choosing among words that appear
-twice, working out when business is due from a motion's words, the other grounds for a ruling, that
-good motions are admitted, which order is cited, and all that's printed. Long random sittings are
-compared with a separate model, and others are held under random standing orders. That each motion
-has what its effect needs is checked when the orders are read, and again as it takes effect.
+The proofs begin once the two files have been read and split into words, and end before a question's
+words are put in its blank and laid out on the page. Code that refused good events would also meet
+them. So these are only tested:
+
+- Reading the files, including which order each rule is credited to, and splitting text into words.
+- That good motions, speeches and votes are allowed, and that a refusal's reason is true, unless
+  that's rank or the quorum.
+- That the other rules are enforced: the limits on debate, closure, the degree of an amendment, a
+  motion's words and date, and the mistakes in a record.
+- The orders that are cited for what's allowed, and the second one that's cited for a bad date.
+- All that's printed.
+
+Long random sittings are held under drawn orders, in which each clause has an order to itself. Their
+wordings, rulings and citations are read back from the page and compared with a separate model's.
+Other drawn tests amend oddly punctuated text and check what's read out, run the example's orders
+against a smaller model, and check that no motion is lost under any orders that the reader accepts.
+
+That each motion has what its effect needs is checked when the orders are read, and again as it
+takes effect. It isn't proved that the program never panics.
