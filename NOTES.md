@@ -41,12 +41,13 @@
   nothing is pending. If several items are due, the one that was set aside first returns first. It
   only returns sooner if the orders have a motion to `take up from` the postponement.
 - A closure stays with its question, even through a postponement or an adjournment.
-- When a sitting closes, `resolve` motions stay pending with all that's on them, and the next sitting
-  begins there. Other business, such as a motion to recess, lapses.
-- Nothing is carried with no vote for it, and 0 to 0 isn't a tie. `without objection` counts everyone
-  present as for. Abstentions count only toward a threshold of those present or of the seats.
-- A tie that needs a casting vote, or a casting vote that isn't due, leaves the question undecided. That
-  ruling cites the order that gives or denies the casting vote. If there's none, or the motion takes
-  other than a simple majority, it cites the threshold's.
+- When a sitting closes, `resolve` motions stay pending with all that's on them, and the next
+  sitting begins there. Other business, such as a motion to recess, lapses.
+- Nothing is carried with no vote for it, and 0 to 0 isn't a tie. `without objection` counts
+  everyone present as for. Abstentions count only toward a threshold of those present or of the
+  seats.
+- A tie that needs a casting vote, or a casting vote that isn't due, leaves the question undecided.
+  That ruling cites the order that gives or denies the casting vote. If there's none, or the motion
+  takes other than a simple majority, it cites the threshold's.
 - The casting vote is extra to the members' votes. List the chair as present if she counts toward
   the quorum.

@@ -125,10 +125,11 @@ These are proved of the code that applies an event, for any standing orders. The
   seconder that it needs. It's then pending as it was moved, and no other business has changed.
 - An amendment acts on just the place that its mover named, including which appearance she chose,
   however long it's pending. If it's carried, its words go there and no other wording changes. The
-  text of those words on either side stays as it was, with its punctuation and spacing.
+  text on either side of that place stays as it was, with its punctuation and spacing.
 - A vote is on the pending question exactly as it stands, among those whom the record has present,
   with a quorum if it needs one. It's decided by that motion's threshold with no rounding, or by a
-  casting vote where the orders give one. More support never defeats a motion that met its threshold.
+  casting vote where the orders give one. More support never defeats a motion that met its
+  threshold.
 - A defeated motion leaves every other pending question as it was, and a carried one has its own
   effect and no other. What `next` foresees for either outcome is the state that then follows.
 - Arrivals, departures, speeches and the opening of a sitting change no pending business. When a
@@ -142,8 +143,7 @@ words are put in its blank and laid out on the page. Code that refused good even
 them. So these are only tested:
 
 - Reading the files, including which order each rule is credited to, and splitting text into words.
-- That good motions, speeches and votes are allowed, and that a refusal's reason is true, unless
-  that's rank or the quorum.
+- That good motions, speeches and votes are allowed, and that a refusal's reason is true.
 - That the other rules are enforced: the limits on debate, closure, the degree of an amendment, a
   motion's words and date, and the mistakes in a record.
 - The orders that are cited for what's allowed, and the second one that's cited for a bad date.
