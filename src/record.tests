@@ -61,3 +61,9 @@ test "mistakes" {
   expect complaint("vote 3 against, 4 for") == "expected `for`, but found `against`"
   expect complaint("vote 99999999999999999999 for, 0 against").contains("the number of votes for")
 }
+
+test "a member who's commented out isn't present" {
+  expect event("sitting 2027-01-09, present Ada, Di#, Ed") is :opens(_, present)
+    and present == ["Ada", "Di"]
+  expect event("Ada speaks# briefly") is :speaks("Ada")
+}
