@@ -43,3 +43,16 @@ test "a statement is read from left to right" {
   expect statement.count("a count") fails Mistake { .. }
   expect statement.finish() fails Mistake { .. }
 }
+
+table Piece | text: Str {
+  word      | "a"
+  number    | "12"
+  space     | " "
+  comma     | ","
+  quotation | "\"b # c\""
+}
+
+test "a comment says nothing, wherever it begins" (kept: List<Piece>, comment: List<Piece>) {
+  line = kept.map(piece => piece.text).join("")
+  expect shown("{line}#{comment.map(piece => piece.text).join("")}\nd") == shown("{line}\nd")
+}
