@@ -19,7 +19,7 @@ pub type Statement {
 }
 
 const blanks = ascii_set(" \t")
-const separators = ascii_set(" \t,\"")
+const separators = ascii_set(" \t,\"#")
 const quotation_stops = ascii_set("\"\\")
 
 pub fn split(file: [u8]) -> List<Statement> {
