@@ -15,6 +15,21 @@ test "what can't have happened is a mistake in the record" {
   expect sitting.reject("sitting 2027-01-09, present Ada, Ada") == "Ada is already present"
 }
 
+test "a member isn't counted twice because her name was typed another way" {
+  var sitting = Trial()
+  sitting.play("\"Siân Orr\" arrives")
+  again = each("Sia\u{302}n Orr", "Siân\u{a0}Orr")
+  expect sitting.reject("\"{again}\" arrives") == "Siân Orr is already present"
+}
+
+test "words that were pasted in are found by how they look" {
+  var sitting = Trial()
+  pasted = each("the\u{a0}café", "the cafe\u{301}", "the ca\u{ad}fé")
+  sitting.move("main \"Shut {pasted} and paint the café.\"")
+  sitting.carry(`amend strike 1st "the café", insert "the bar"`)
+  expect sitting.stack() == ["1 Shut the bar and paint the café."]
+}
+
 fn with_amended_amendment(added_orders: Str = "") -> Trial {
   var sitting = Trial(added_orders)
   sitting.move(`main "Pay £500 for the quay."`)
