@@ -56,3 +56,26 @@ test "a comment says nothing, wherever it begins" (kept: List<Piece>, comment: L
   line = kept.map(piece => piece.text).join("")
   expect shown("{line}#{comment.map(piece => piece.text).join("")}\nd") == shown("{line}\nd")
 }
+
+// Ways to type what a reader sees as `plain`.
+table Typing  | typed: Str | plain: Str {
+  letter      | "a"        | "a"
+  space       | " "        | " "
+  tab         | "\t"       | " "
+  no_break    | "\u{a0}"   | " "
+  em_space    | "\u{2003}" | " "
+  narrow      | "\u{202f}" | " "
+  ideographic | "\u{3000}" | " "
+  composed    | "\u{e9}"   | "\u{e9}"
+  decomposed  | "e\u{301}" | "\u{e9}"
+  soft_hyphen | "\u{ad}"   | ""
+  zero_width  | "\u{200b}" | ""
+  word_joiner | "\u{2060}" | ""
+  byte_order  | "\u{feff}" | ""
+}
+
+test "words are read as they look, however they were typed" (parts: List<Typing>) {
+  typed = parts.map(part => part.typed).join("")
+  seen = "a{parts.map(part => part.plain).join("")}a".words().list().join(" ")
+  expect shown("a{typed}a\n\"a{typed}a\"") == ["1: {seen}", "2: <{seen}>"]
+}
