@@ -5,7 +5,7 @@ import ./printed
 import ./trial { Trial }
 import ./words
 
-const word_pieces = "the|the|quay|quay|harbourmaster|£5|£5,000|4(b)|members'|___|#|—|\\|a\u{a0}b"
+const word_pieces = "the|the|quay|quay|harbourmaster|£5|£5,000|4(b)|members'|___|#|—|\\|a b"
 const mark_pieces = `, |. |,|.|...|;|?| (|(|)|[|]|"| "|“|”`
 
 fn draw_piece(edit rng: Rng) -> Text {
@@ -18,7 +18,11 @@ fn draw_text(edit rng: Rng, max_pieces: Int) -> Text {
   if drawn.is_blank() { "quay" } else { drawn.words().list().join(" ") }
 }
 
-fn in_quotes(text: Str) -> Text { "\"{text.replace("\\", "\\\\").replace("\"", "\\\"")}\"" }
+// The text as it's typed in the record, where "a b" has a no-break space.
+fn in_quotes(text: Str) -> Text {
+  typed = text.replace("a b", "a\u{a0}b").replace("\\", "\\\\").replace("\"", "\\\"")
+  "\"{typed}\""
+}
 
 // Plays an event, and returns the last wording in its minutes.
 fn read_out(edit sitting: Trial, event: Str) -> Text {

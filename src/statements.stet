@@ -4,6 +4,7 @@
 // After a comma, or inside a quotation, it may run on to lines that are indented further than its
 // first. That way a stray comma or quotation mark can't swallow the next statement.
 import scan
+import unicode
 
 // Something in a file that the clerk has to correct.
 pub data Mistake { line: Int, message: Text }
@@ -18,8 +19,8 @@ pub type Statement {
   next: Size = 0,
 }
 
-const blanks = ascii_set(" \t")
-const separators = ascii_set(" \t,\"#")
+const blanks = ascii_set(" ")
+const separators = ascii_set(" ,\"#")
 const quotation_stops = ascii_set("\"\\")
 
 pub fn split(file: [u8]) -> List<Statement> {
@@ -33,9 +34,9 @@ pub fn split(file: [u8]) -> List<Statement> {
   statements
 }
 
-fn decode_lines(file: [u8]) -> List<Str> {
-  var lines = List<Str>()
-  for bytes in (file.strip_prefix("\u{feff}") else file).split('\n') {
+fn decode_lines(file: [u8]) -> List<Text> {
+  var lines = List<Text>()
+  for bytes in file.split('\n') {
     line = lines.size + 1
     text = (bytes.strip_suffix("\r") else bytes).utf8()
       else fail Mistake { line, message: "this line isn't UTF-8 text" }
@@ -43,14 +44,30 @@ fn decode_lines(file: [u8]) -> List<Str> {
       fail Mistake { line, message: "this line has a control character in it" }
     }
 
-    lines.push(text)
+    lines.push(as_seen(text))
   }
 
   lines
 }
 
+// Names and quoted words are compared letter for letter, so what looks the same has to be spelled
+// the same, even if it was pasted from a word processor.
+fn as_seen(line: Str) -> Text {
+  var seen = ""
+  for c in line.chars {
+    if not is_invisible(c) {
+      seen.push_char(if c.is_space() { ' ' } else { c })
+    }
+  }
+
+  unicode.nfc(seen)
+}
+
+// These only say where a line may break, apart from the last, which is a byte-order mark.
+fn is_invisible(c: Char) -> Bool { c is '\u{ad}' | '\u{200b}' | '\u{2060}' | '\u{feff}' }
+
 // Reads the statement that begins on line `at`, and leaves `at` on the line after it.
-fn read_statement(lines: [Str], edit at: Int) -> Statement {
+fn read_statement(lines: [Text], edit at: Int) -> Statement {
   margin = indent(lines[at])
   var statement = Statement { line: at + 1, tokens: [], commas: Set() }
   var scanner = scan.new(lines[at])
