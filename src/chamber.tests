@@ -30,6 +30,15 @@ test "words that were pasted in are found by how they look" {
   expect sitting.stack() == ["1 Shut the bar and paint the café."]
 }
 
+test "a dash or a quotation mark doesn't hide a word from an amendment" {
+  var sitting = Trial()
+  sitting.move(`main "Mend the quay—the pier can wait—and the ‘Gull’, and paint Gull on her."`)
+  sitting.carry(`amend strike 2nd "the", insert "our"`)
+  sitting.carry(`amend strike 1st "Gull", insert "Tern"`)
+  expect sitting.stack()
+    == ["1 Mend the quay—our pier can wait—and the ‘Tern’, and paint Gull on her."]
+}
+
 fn with_amended_amendment(added_orders: Str = "") -> Trial {
   var sitting = Trial(added_orders)
   sitting.move(`main "Pay £500 for the quay."`)
