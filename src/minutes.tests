@@ -2,6 +2,7 @@
 import random { Rng }
 import ./amendment
 import ./printed
+import ./rulebook { pick }
 import ./trial { Trial }
 import ./words
 
@@ -108,4 +109,49 @@ test "the text that's read out only changes at the amended place" (seed: u64) {
   }
 
   expect read_out(edit sitting, "vote on 1 without objection") == text
+}
+
+// This text is built from known words, so that the test needn't ask the program where they are.
+const nouns: List<Text> = ["quay", "boats", "the"]
+const other_words: List<Text> = ["boats'", "boats’", "quay's", "quay’s", "quay-side", "theft"]
+const partings = " | |, |. |; |: |? |! | — | – | - |—|–|―|--|---|…|… | …|... "
+const enclosures = `||(/)|[/]|{/}|"/"|“/”|'/'|‘/’|‘/.’|“‘/’”|«/»|‹/›|¿/?|¡/!`
+
+// A text in pieces, of which each word is one.
+fn draw_prose(edit rng: Rng) -> List<Text> {
+  var pieces: List<Text> = ["Mend"]
+  for _ in 0..12 {
+    pieces.push(pick(edit rng, partings.split('|').list()))
+    if rng.below(4) == 0 {
+      pieces.push(pick(edit rng, other_words))
+      continue
+    }
+
+    (opening, closing) = pick(edit rng, enclosures.split('|').list()).cut('/')
+    phrase = List.filled_by(rng.between(1, 2), _ => pick(edit rng, nouns))
+    pieces.push(opening)
+    for at, noun in phrase {
+      pieces += if at == 0 { [noun] } else { [" ", noun] }
+    }
+
+    pieces.push(closing else "")
+  }
+
+  pieces
+}
+
+test "the appearance that's amended is the one that a reader would count to" (seed: u64) {
+  var sitting = Trial(), rng = random.new(seed)
+  var pieces = draw_prose(edit rng)
+  sitting.move("main {in_quotes(pieces.join(""))}")
+  for _ in 0..40 {
+    at = rng.below(pieces.size)
+    struck = copy pieces[at]
+    if not (nouns + other_words).has(struck) { continue }
+    which = amendment.ordinal_text(pieces[..at].count(piece => piece == struck) + 1)
+    choices = if nouns.has(struck) { nouns } else { other_words }
+    pieces[at] = pick(edit rng, choices.filter(word => word != struck))
+    sitting.move("amend strike {which} \"{struck}\", insert \"{pieces[at]}\"")
+    expect read_out(edit sitting, "vote without objection") == pieces.join("")
+  }
 }
