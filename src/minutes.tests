@@ -37,7 +37,12 @@ fn read_out(edit sitting: Trial, event: Str) -> Text {
 data Passage { quote: Text, start: Int, end: Int }
 
 fn draw_passage(edit rng: Rng, text: Str) -> Passage {
-  parts = words.split(text).map(word => word.text)
+  // The only single mark in these texts is an apostrophe, which is quoted along with its word.
+  var parts = List<Text>()
+  for word in words.split(text) {
+    if word.text == "'" { parts[parts.size - 1].add("'") } else { parts.push(word.text) }
+  }
+
   var starts = List<Int>(), at = 0
   for part in parts {
     if text[at] == ' ' { at += 1 }
@@ -140,6 +145,17 @@ fn draw_prose(edit rng: Rng) -> List<Text> {
   pieces
 }
 
+// "boats’" also appears, letter for letter, where that mark closes a quotation.
+fn times_in(pieces: [Text], word: Str) -> Int {
+  var times = 0
+  for at, piece in pieces {
+    is_quoted = piece == "boats" and pieces[at..].first_items(2).join("").starts_with(word)
+    if piece == word or is_quoted { times += 1 }
+  }
+
+  times
+}
+
 test "the appearance that's amended is the one that a reader would count to" (seed: u64) {
   var sitting = Trial(), rng = random.new(seed)
   var pieces = draw_prose(edit rng)
@@ -148,7 +164,7 @@ test "the appearance that's amended is the one that a reader would count to" (se
     at = rng.below(pieces.size)
     struck = copy pieces[at]
     if not (nouns + other_words).has(struck) { continue }
-    which = amendment.ordinal_text(pieces[..at].count(piece => piece == struck) + 1)
+    which = amendment.ordinal_text(times_in(pieces[..at], struck) + 1)
     choices = if nouns.has(struck) { nouns } else { other_words }
     pieces[at] = pick(edit rng, choices.filter(word => word != struck))
     sitting.move("amend strike {which} \"{struck}\", insert \"{pieces[at]}\"")

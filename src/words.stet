@@ -1,19 +1,22 @@
 // Wording is kept as a list of words, so that an amendment can never cut one in half: "£500" isn't
-// found in "£5000" or "£500,000". Punctuation at either end of a word counts as a word of its own.
+// found in "£5000" or "£500,000". Punctuation at either end of a word counts as a word of its own,
+// and so does a dash or an ellipsis between two.
 
-pub type Spacing = apart | joins_previous | joins_next
+pub type Spacing = apart | joins_previous | joins_next | joins_both
 pub data Word { text: Text, spacing: Spacing }
 
-fn is_opening_mark(c: Char) -> Bool { c is '(' | '[' | '"' | '“' | '«' }
+fn is_opening_mark(c: Char) -> Bool {
+  c is '(' | '[' | '{' | '"' | '\'' | '“' | '‘' | '«' | '‹' | '¿' | '¡'
+}
 
 fn is_closing_mark(c: Char) -> Bool {
-  c is '.' | ',' | ';' | ':' | '!' | '?' | ')' | ']' | '"' | '”' | '»'
+  c is '.' | ',' | ';' | ':' | '!' | '?' | ')' | ']' | '}' | '"' | '\'' | '”' | '’' | '»' | '›'
 }
 
 // A straight quotation mark may open or close. It closes if it only has marks such as a full stop
 // or a comma after it, unless they're an ellipsis.
 fn closes_quotation(run: [Char]) -> Bool {
-  run is ['"', _, ..]
+  run is ['"' | '\'', _, ..]
     and run is not [_, '.', '.', ..]
     and run[1..].all(c => is_closing_mark(c) and not is_opening_mark(c))
 }
@@ -28,11 +31,68 @@ pub fn split(text: Str) -> List<Word> {
   words
 }
 
-// Splits characters that have no space among them into opening marks, a word and closing marks.
-fn split_run(run: [Char], is_first: Bool, is_last: Bool) -> List<Word> {
-  if is_first and closes_quotation(run) {
-    return run.map(mark => Word { text: "{mark}", spacing: :joins_previous })
+// The size of the dash or the ellipsis that these characters begin with, or 0. Two or more hyphens
+// make a dash.
+fn divider_size(run: [Char]) -> Size {
+  match run {
+    ['—' | '–' | '―' | '…', ..] => 1
+    ['-', '-', ..] => run.find_where(c => c != '-') else run.size
+    else => 0
   }
+}
+
+// Cuts a run on both sides of each dash and ellipsis.
+fn divide(run: [Char]) -> List<[Char]> {
+  var parts = List<[Char]>(), start = 0
+  while start < run.size {
+    var end = start + divider_size(run[start..])
+    if end == start {
+      while end < run.size and divider_size(run[end..]) == 0 { end += 1 }
+    }
+
+    parts.push(run[start..end])
+    start = end
+  }
+
+  parts
+}
+
+// Splits characters that have no space among them. `is_first` and `is_last` say whether they begin
+// and end their phrase.
+fn split_run(run: [Char], is_first: Bool, is_last: Bool) -> List<Word> {
+  var words = List<Word>()
+  parts = divide(run)
+  for index, part in parts {
+    (has_previous, has_next) = (index > 0, index < parts.size - 1)
+    if divider_size(part) > 0 {
+      // A phrase such as "—and the pier" has to join the word that it's inserted after.
+      is_closed_up = parts.size > 1 and part is not ['…']
+      spacing =
+        joining(has_previous or (is_first and is_closed_up), has_next or (is_last and is_closed_up))
+
+      words.push(Word { text: text_of(part), spacing })
+    } else if has_previous and part.all(c => is_closing_mark(c)) {
+      words.append(marks(part, :joins_previous))
+    } else if has_next and part.all(c => is_opening_mark(c)) {
+      words.append(marks(part, :joins_next))
+    } else {
+      words.append(split_word(part, is_first and not has_previous, is_last and not has_next))
+    }
+  }
+
+  words
+}
+
+table joining(previous: Bool, next: Bool) -> Spacing {
+  false | false => :apart
+  true  | false => :joins_previous
+  false | true  => :joins_next
+  true  | true  => :joins_both
+}
+
+// Splits a word from the opening and closing marks around it.
+fn split_word(run: [Char], is_first: Bool, is_last: Bool) -> List<Word> {
+  if is_first and closes_quotation(run) { return marks(run, :joins_previous) }
 
   var start = 0, end = run.size
   while end - start > 1 and is_opening_mark(run[start]) { start += 1 }
@@ -45,18 +105,28 @@ fn split_run(run: [Char], is_first: Bool, is_last: Bool) -> List<Word> {
     else => :apart
   }
 
+  marks(run[..start], :joins_next)
+    + [Word { text: text_of(run[start..end]), spacing }]
+    + marks(run[end..], :joins_previous)
+}
+
+fn marks(run: [Char], spacing: Spacing) -> List<Word> {
+  run.map(mark => Word { text: "{mark}", spacing })
+}
+
+fn text_of(run: [Char]) -> Text {
   var text = ""
-  for c in run[start..end] { text.push_char(c) }
-  run[..start].map(mark => Word { text: "{mark}", spacing: :joins_next })
-    + [Word { text, spacing }]
-    + run[end..].map(mark => Word { text: "{mark}", spacing: :joins_previous })
+  for c in run { text.push_char(c) }
+  text
 }
 
 // What's printed between two phrases, which is one space or nothing.
 spec fn gap(before: [Word], after: [Word]) -> [u8] {
   left = before.last() else return []
   right = after.first() else return []
-  if left.spacing is :joins_next or right.spacing is :joins_previous { [] } else { [' '] }
+  is_joined =
+    left.spacing is :joins_next | :joins_both or right.spacing is :joins_previous | :joins_both
+  if is_joined { [] } else { [' '] }
 }
 
 pub spec fn printed(words: [Word]) -> [u8] {
@@ -89,9 +159,9 @@ pub fn join(words: [Word]) -> Text {
 
   var text = "", needs_space = false
   for word in words {
-    if needs_space and word.spacing is not :joins_previous { text.push(' ') }
+    if needs_space and word.spacing is not :joins_previous | :joins_both { text.push(' ') }
     text.add(word.text)
-    needs_space = word.spacing is not :joins_next
+    needs_space = word.spacing is not :joins_next | :joins_both
   }
 
   text
@@ -103,10 +173,23 @@ pub fn reads_alike(first: [Word], second: [Word]) -> Bool {
   first.size == second.size and join(first) == join(second)
 }
 
-// Whether the phrase is at this position, letter for letter, however it's spaced.
+// Whether the mark at this position belongs to the word before it, as in "the members' room". In
+// "the ‘Skerries’" the same mark closes a quotation, and only the words further back can tell.
+fn is_apostrophe(words: [Word], at: Int) -> Bool {
+  0 < at < words.size
+    and words[at].text is "'" | "’"
+    and words[at].spacing is :joins_previous
+    and (words[at - 1].text.ends_with("s") or words[at - 1].text.ends_with("S"))
+    and words[..at].last_where(word => word.text is "'" | "‘" | "’")?.spacing != Spacing.joins_next
+}
+
+// Whether the phrase is at this position, letter for letter, however it's spaced, and doesn't part
+// a word from its apostrophe.
 pub spec fn is_at(words: [Word], phrase: [Word], at: Int) -> Bool {
   at >= 0
     and at + phrase.size <= words.size
+    and not is_apostrophe(words, at)
+    and not is_apostrophe(words, at + phrase.size)
     and every i, word in phrase { words[at + i].text == word.text }
 }
 
@@ -119,6 +202,8 @@ fn stands_at(words: [Word], phrase: [Word], at: Int) -> Bool {
   claim result == is_at(words, phrase, at)
 
   0 <= at <= words.size - phrase.size
+    and not is_apostrophe(words, at)
+    and not is_apostrophe(words, at + phrase.size)
     and every i in 0..phrase.size { words[at + i].text == phrase[i].text }
 }
 

@@ -14,6 +14,23 @@ test "a phrase that begins or ends with a mark joins its neighbor" {
     == "the quay, the pier (north)"
 }
 
+test "an apostrophe is part of its word, and a closing quotation mark isn't" {
+  expect found("the members’ room", each("members", "’", "’ room")).is_empty()
+  expect found("the members’ room", "members’") == [1]
+  expect found("‘the Skerries’ boat", each("Skerries", "Skerries’ boat")) == [2]
+  expect found("'Gull' and the members' room", "members").is_empty()
+}
+
+test "a dash is spaced alike on both sides" {
+  expect join(split("quay") + split("—and pier—") + split("now")) == "quay—and pier—now"
+  expect join(split("quay") + split("— and pier —") + split("now")) == "quay — and pier — now"
+  expect join(split("quay") + split("…and pier…") + split("now")) == "quay …and pier… now"
+}
+
+test "marks stay with their word when the dash between them is struck" {
+  expect join(split(`say "—quay—"`).filter(word => word.text != "—")) == `say "quay"`
+}
+
 test "a phrase may begin by closing a quotation, or by opening one" {
   closing = each(`".`, `"!`, `", and "the pier"`, `").`)
   expect join(split(`the "quay`) + split(closing)) == `the "quay` + closing
@@ -31,6 +48,10 @@ table Piece | text: Str {
   close     | ")"
   quote     | "\""
   curly     | "”"
+  single    | "'"
+  dash      | "—"
+  hyphen    | "-"
+  ellipsis  | "…"
 }
 
 test "wording reads back as it was written, with single spaces" (pieces: List<Piece>) {
