@@ -58,3 +58,7 @@ test "wording reads back as it was written, with single spaces" (pieces: List<Pi
   text = pieces.map(piece => piece.text).join("")
   expect join(split(text)) == text.words().list().join(" ")
 }
+
+test "a bracket and a quotation mark open together" {
+  expect join(split("the") + split(`("`) + split("quay")) == `the ("quay`
+}
