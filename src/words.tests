@@ -62,3 +62,12 @@ test "wording reads back as it was written, with single spaces" (pieces: List<Pi
 test "a bracket and a quotation mark open together" {
   expect join(split("the") + split(`("`) + split("quay")) == `the ("quay`
 }
+
+test "a straight quotation mark faces the same way as the mark beside it" {
+  straight = each(`"`, "'")
+  (opens, closes) = each(("(", ")"), ("[", "]"), ("“", "”"), ("‘", "’"), ("¿", "?"))
+  (opening, closing) =
+    each((opens + straight, straight + closes), (straight + opens, closes + straight))
+  phrases = ["say", each("", "so ") + opening, "quay", closing + each("", " now")]
+  expect join(phrases.flat_map(phrase => split(phrase))) == "say {phrases[1]}quay{phrases[3]}"
+}
