@@ -21,6 +21,12 @@ fn closes_quotation(run: [Char]) -> Bool {
     and run[1..].all(c => is_closing_mark(c) and not is_opening_mark(c))
 }
 
+// It opens if it only has marks such as a bracket before it.
+fn opens_quotation(run: [Char]) -> Bool {
+  run is [_, .., '"' | '\'']
+    and run[..run.size - 1].all(c => is_opening_mark(c) and not is_closing_mark(c))
+}
+
 pub fn split(text: Str) -> List<Word> {
   var words = List<Word>()
   runs = text.words().list()
@@ -93,6 +99,7 @@ table joining(previous: Bool, next: Bool) -> Spacing {
 // Splits a word from the opening and closing marks around it.
 fn split_word(run: [Char], is_first: Bool, is_last: Bool) -> List<Word> {
   if is_first and closes_quotation(run) { return marks(run, :joins_previous) }
+  if is_last and opens_quotation(run) { return marks(run, :joins_next) }
 
   var start = 0, end = run.size
   while end - start > 1 and is_opening_mark(run[start]) { start += 1 }
