@@ -44,6 +44,12 @@ test "an amendment has to make one definite change, and leave a motion" {
     is (:leaves_no_words(1), "6")
 }
 
+test "a full stop alone isn't a motion" {
+  var sitting = with_main_motion()
+  expect sitting.refuse_motion(`amend strike "Pay £500 for the quay and the pier"`)
+    is (:leaves_no_words(1), "6")
+}
+
 test "an amendment has to change the text that's read out" {
   var sitting = Trial()
   sitting.move(`main "Pay (today) for [...] the quay."`)
