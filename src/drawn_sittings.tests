@@ -36,6 +36,7 @@ fn draw_phrase(edit rng: Rng, max_parts: Int) -> List<Text> {
 // Words that usually suit this kind of motion.
 fn draw_wording(edit rng: Rng, state: Model, kind: Kind, max_parts: Int) -> List<Text> {
   if rng.below(10) == 0 { return draw_phrase(edit rng, max_parts) }
+  if rng.below(30) == 0 { return ["."] }
   if kind.does is :postpone { return [date(state.year + rng.below(4))] }
   if kind.does is :take_up and not state.shelf.is_empty() {
     return ["{pick(edit rng, pick(edit rng, state.shelf).stack.first_items(2)).number}"]

@@ -145,8 +145,10 @@ fn Model.wording_grounds(self, motion: Pending, order: Str) -> List<Ruling> {
     return @wording_grounds(Pending { ..subject, words }, order)
   }
 
-  if motion.kind.has_blank and motion.words.is_empty() {
-    return [ruling("leave motion {motion.number} with no words", order)]
+  if motion.kind.has_blank and motion.words.all(word => word is "," | "." | "(" | ")") {
+    is_new = motion.number > @motions
+    says = if is_new { "it has no words" } else { "leave motion {motion.number} with no words" }
+    return [ruling(says, order)]
   }
 
   if motion.kind.does is :postpone and (year_in(motion.words) else 0) <= @year {
