@@ -91,14 +91,26 @@ fn Edit.outcomes(self) -> List<Text> {
     .filter(text => text == text.trim() and not text.contains("  "))
 }
 
+fn has_a_word(text: Str) -> Bool { text.char_list().any(c => c is 'a'..='z' | '0'..='9' | '_') }
+
 test "the text that's read out only changes at the amended place" (seed: u64) {
   var sitting = Trial(), rng = random.new(seed)
   var text = draw_text(edit rng, 80)
+  if not has_a_word(text) {
+    expect sitting.refuse_motion("main {in_quotes(text)}") is (:has_no_words, _)
+    text.add(" quay")
+  }
+
   expect read_out(edit sitting, "Ada moves main {in_quotes(text)}, seconded by Ben") == text
   for _ in 0..12 {
     change = draw_edit(edit rng, text)
     sitting.move("amend {change.moved}") catch Refusal { reason, .. } {
-      expect change.outcomes().has(if reason is :changes_nothing(1) { text[..] } else { "" })
+      expect match reason {
+        :changes_nothing(1) => change.outcomes().has(text)
+        :leaves_no_words(1) => not has_a_word(change.before + change.inserted + change.after)
+        else => false
+      }
+
       continue
     }
 
@@ -109,7 +121,7 @@ test "the text that's read out only changes at the amended place" (seed: u64) {
 
     amended = read_out(edit sitting, "vote without objection")
     expect change.outcomes().has(amended)
-    expect amended != text
+    expect amended != text and has_a_word(amended)
     text = amended
   }
 

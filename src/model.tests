@@ -145,21 +145,20 @@ fn Model.wording_grounds(self, motion: Pending, order: Str) -> List<Ruling> {
     return @wording_grounds(Pending { ..subject, words }, order)
   }
 
+  var grounds = List<Ruling>()
   if motion.kind.has_blank and motion.words.all(word => word is "," | "." | "(" | ")") {
     is_new = motion.number > @motions
     says = if is_new { "it has no words" } else { "leave motion {motion.number} with no words" }
-    return [ruling(says, order)]
-  }
-
-  if motion.kind.does is :postpone and (year_in(motion.words) else 0) <= @year {
-    return [Ruling { says: "a later date", cites: [order, "{motion.kind.name}.effect"] }]
+    grounds.push(ruling(says, order))
+  } else if motion.kind.does is :postpone and (year_in(motion.words) else 0) <= @year {
+    grounds.push(Ruling { says: "a later date", cites: [order, "{motion.kind.name}.effect"] })
   }
 
   if motion.kind.does is :take_up and @find_shelved(motion) is none {
-    return [ruling("names no business that's set aside", order)]
+    grounds.push(ruling("names no business that's set aside", order))
   }
 
-  []
+  grounds
 }
 
 // What stands in a motion's way, among the questions that are pending.

@@ -97,6 +97,7 @@ pub fn reason(reason: Reason) -> Text {
     :too_deep(degree) => "amendments may only be stacked {degree} deep"
     :unplaced(number, missing) => unplaced(number, missing)
     :changes_nothing(number) => "the result would be no change to motion {number}"
+    :has_no_words => "it has no words"
     :leaves_no_words(number) => "it would leave motion {number} with no words"
     :no_later_date => "a postponement has to name a later date than today, written as YYYY-MM-DD"
     :business_pending(pending) => "motion {label(pending)} has to be disposed of first"

@@ -358,6 +358,7 @@ spec fn cites_rule_for_motion(was: Chamber, motion: Motion, refusal: Refusal) ->
     :already_being_amended(_)
       | :unplaced(_, _)
       | :changes_nothing(_)
+      | :has_no_words
       | :leaves_no_words(_)
       | :business_pending(_)
       | :not_set_aside(_) => cites(refusal, motion.effect.order)

@@ -18,6 +18,7 @@ pub type Reason =
   | too_deep(max_degree: Size)
   | unplaced(Size, Unplaced)
   | changes_nothing(Size)
+  | has_no_words
   | leaves_no_words(Size)
   | no_later_date
   | business_pending(Question)
@@ -261,8 +262,9 @@ fn amended_to_the_end(item: Business, amendment: Question) -> Question {
 
 // Checks that a motion could take effect with these words, whether they were moved or amended so.
 fn check_words(house: Chamber, question: Question, order: Str) {
-  if question.motion.takes_words() and question.words.is_empty() {
-    fail refusal(:leaves_no_words(question.number), order)
+  if question.motion.takes_words() and words.says_nothing(question.words) {
+    is_new = question.number > house.motions_admitted
+    fail refusal(if is_new { :has_no_words } else { :leaves_no_words(question.number) }, order)
   }
 
   effect = question.motion.effect

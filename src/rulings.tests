@@ -48,6 +48,8 @@ test "a full stop alone isn't a motion" {
   var sitting = with_main_motion()
   expect sitting.refuse_motion(`amend strike "Pay £500 for the quay and the pier"`)
     is (:leaves_no_words(1), "6")
+  expect sitting.refuse_motion(`refer "?"`) is (:has_no_words, "7")
+  sitting.move(`refer "___"`)
 }
 
 test "an amendment has to change the text that's read out" {

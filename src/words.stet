@@ -1,6 +1,7 @@
 // Wording is kept as a list of words, so that an amendment can never cut one in half: "£500" isn't
 // found in "£5000" or "£500,000". Punctuation at either end of a word counts as a word of its own,
 // and so does a dash or an ellipsis between two.
+import unicode
 
 pub type Spacing = apart | joins_previous | joins_next | joins_both
 pub data Word { text: Text, spacing: Spacing }
@@ -172,6 +173,13 @@ pub fn join(words: [Word]) -> Text {
   }
 
   text
+}
+
+// Whether there's nothing here but marks and symbols. A blank, ___, stands for words to come.
+pub fn says_nothing(words: [Word]) -> Bool {
+  words.all(
+    word => word.text.char_list().all(c => c != '_' and unicode.is_punctuation_or_symbol(c))
+  )
 }
 
 // Whether two wordings are printed alike, as they may be though their marks were joined on from
