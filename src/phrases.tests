@@ -39,3 +39,10 @@ test "a ruling says why the quoted words can't be placed" {
     .starts_with("the 3rd “the” isn't in the words of motion 1")
   expect why_not(`amend strike "slip"`).starts_with("“slip” isn't in the words of motion 1")
 }
+
+test "a blank may be drawn longer" {
+  var sitting =
+    Trial("order X \"X\"\nmotion hear\nquestion \"That _____ be heard.\"\neffect none\nrank 1")
+  sitting.move("hear Cy")
+  expect question(sitting.house.pending() else panic("it was admitted")) == "That Cy be heard."
+}
