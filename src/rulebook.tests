@@ -35,6 +35,7 @@ pub data Kind {
   does: Does,
   rank: Int,
   has_blank: Bool,
+  blank_size: Int,
   terms: Terms,
   applies_to: List<Text> = [],
   takes_from: List<Text> = [],
@@ -89,6 +90,7 @@ fn draw_kind(edit rng: Rng, name: Str, does: Does) -> Kind {
     does,
     rank: rng.below(7),
     has_blank: name == "m0" or does is :amend | :postpone | :take_up or rng.below(2) == 0,
+    blank_size: rng.between(3, 9),
     terms: Terms { majority, switches: draw_switches(edit rng) },
     max_degree: if does is :amend and rng.below(2) == 0 { rng.between(1, 3) } else { none },
   }
@@ -155,7 +157,8 @@ fn Kind.clauses(self) -> List<(Text, Text)> {
   clauses.push(("effect", "effect {@does.clause} {@takes_from.join(", ")}"))
   clauses.push(("rank", "rank {@rank}"))
   if @does is not :amend {
-    clauses.push(("question", "question \"Do {@name}{if @has_blank { ": ___" } else { "" }}!\""))
+    blank = if @has_blank { ": {"_".repeat(@blank_size)}" } else { "" }
+    clauses.push(("question", "question \"Do {@name}{blank}!\""))
   }
 
   if not @applies_to.is_empty() {
