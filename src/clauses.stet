@@ -46,7 +46,7 @@ pub fn Clauses.read(edit self, edit clause: Statement, order: OrderNumber) {
   if clause.eat("called") {
     settle(edit @title, clause.quotation("what the minutes call it"), clause, order)
   } else if clause.eat("question") {
-    settle(edit @question, clause.quotation("the question"), clause, order)
+    settle(edit @question, read_question(edit clause), clause, order)
   } else if clause.eat("effect") {
     settle(edit @effect, read_effect(edit clause), clause, order)
   } else if clause.eat("rank") {
@@ -77,6 +77,14 @@ pub fn read_names(edit clause: Statement) -> List<Text> {
   var names: List<Text> = [clause.word("a motion's name")]
   while not clause.is_finished() { names.push(clause.word("a motion's name")) }
   names
+}
+
+// A longer line of underscores is one blank, too.
+fn read_question(edit clause: Statement) -> Text {
+  var question = clause.quotation("the question")
+  longer = "{orders.blank}_"
+  while question.contains(longer) { question = question.replace(longer, orders.blank) }
+  question
 }
 
 fn read_effect(edit clause: Statement) -> Effect {
