@@ -67,6 +67,9 @@ pub fn Chamber.apply(edit self, standing: StandingOrders, event: Event) -> List<
       and promises.only_adds_question(old self, self)
   }
 
+  // A member who's present may speak just when the pending question is open to debate.
+  claim if event is :speaks(member) { succeeds == promises.may_speak(old self, standing, member) }
+
   // No number is given twice, since a vote or a motion to take up names its business by one.
   claim if event is not :moves(_) { @motions_admitted == old @motions_admitted }
 

@@ -9,14 +9,16 @@ import ./rulings { Refusal }
 import ./shelf { Shelved }
 import ./voting { House, Tally }
 
-// The motion had precedence, and is now the pending question, in the words that were moved. If
-// it's an amendment, it strikes just the words that its mover named, in the question it applies to.
+// The motion had precedence, no closure barred it, and it's now the pending question, in the words
+// that were moved. If it's an amendment, it strikes just the words that its mover named, in the
+// question it applies to.
 pub spec fn is_rightly_admitted(was: Chamber, now: Chamber, proposal: Proposal) -> Bool {
   item = now.floor.last() else return false
   question = item.questions.last() else return false
   rulings.is_as_moved(question, proposal, was)
     and now.motions_admitted == question.number
     and rulings.has_precedence(question.motion, question.subject, was.floor)
+    and rulings.respects_closure(question.motion, question.subject, was.floor)
 }
 
 // The motion had the quorum and the seconder that the orders ask of it.
@@ -26,6 +28,17 @@ pub spec fn is_supported(was: Chamber, standing: StandingOrders, proposal: Propo
   was.present.has(proposal.mover)
     and (has_quorum(was, standing) or proposal.motion.needs_no_quorum is not none)
     and (is_seconded or proposal.motion.needs_seconder is none)
+}
+
+// The member is present, and the pending question is open to debate.
+pub spec fn may_speak(was: Chamber, standing: StandingOrders, member: Str) -> Bool {
+  item = was.floor.last() else return false
+  question = item.questions.last() else return false
+  was.is_sitting
+    and was.present.has(member)
+    and (has_quorum(was, standing) or question.motion.needs_no_quorum is not none)
+    and question.motion.bars_debate is none
+    and question.debate_closed_by is none
 }
 
 // The new question is on top of its subject's business, or is business of its own. Nothing else

@@ -62,6 +62,15 @@ pub spec fn has_precedence(motion: Motion, subject: Subject?, floor: [Business])
     }
 }
 
+// If closure bars the motion, debate is open on its subject and on every question above that.
+pub spec fn respects_closure(motion: Motion, subject: Subject?, floor: [Business]) -> Bool {
+  some(target) = subject else return true
+  item = floor.last() else return false
+  motion.barred_by_closure is none or every at in target.position..item.questions.size {
+    item.questions[at].debate_closed_by is none
+  }
+}
+
 // The motion is on the latest question that it can apply to.
 spec fn is_latest_subject(motion: Motion, subject: Subject, stack: [Question]) -> Bool {
   some(names) = motion.applies_to else return false
@@ -96,6 +105,7 @@ pub fn admit(house: Chamber, standing: StandingOrders, proposal: Proposal) -> Qu
   require (proposal.place is not none) == (proposal.motion.effect.value is :amend)
   claim if succeeds { is_as_moved(result, proposal, house) }
   claim if succeeds { has_precedence(result.motion, result.subject, house.floor) }
+  claim if succeeds { respects_closure(result.motion, result.subject, house.floor) }
   claim if succeeds {
     match house.floor.last() {
       some(item) if result.subject is not none =>
@@ -132,6 +142,7 @@ pub fn admit(house: Chamber, standing: StandingOrders, proposal: Proposal) -> Qu
 // Makes the checks that don't depend on a motion's words, and returns the question it applies to.
 pub fn check_opening(house: Chamber, standing: StandingOrders, motion: Motion) -> Subject? {
   claim if succeeds { has_precedence(motion, result, house.floor) }
+  claim if succeeds { respects_closure(motion, result, house.floor) }
   claim if succeeds and result is some(subject) {
     house.floor.last() is some(item) and is_latest_subject(motion, subject, item.questions)
   }
