@@ -93,6 +93,11 @@ pub fn Chamber.apply(edit self, standing: StandingOrders, event: Event) -> List<
     promises.is_rightly_disposed_of(old self, self, standing, put.is_carried, result[1..])
   }
 
+  // The minutes are given no resolution and no new wording, other than one that was just carried.
+  claim if succeeds {
+    every entry in result { promises.is_earned(self, result, entry) }
+  }
+
   // What the chair is told will follow a vote is what does follow.
   claim if succeeds and event is :votes(_) and result.first() is some(:decided(put)) {
     if (old self).foresee(standing, put.is_carried) returns (future, foreseen) {

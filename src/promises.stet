@@ -284,6 +284,21 @@ pub spec fn is_rightly_disposed_of(
   }
 }
 
+// A resolution is the question that was just carried. An amended question is the subject of the
+// amendment that was just carried, as it now stands.
+pub spec fn is_earned(now: Chamber, entries: [Entry], entry: Entry) -> Bool {
+  if entry is not :resolved(_) | :amended(_) { return true }
+  some(:decided(put)) = entries.first() else return false
+  put.is_carried and match entry {
+    :resolved(adopted) => put.question.motion.effect.value is :resolve and adopted == put.question
+    :amended(amended) => put.question.motion.effect.value is :amend
+      and put.question.subject is some(subject)
+      and now.floor.last() is some(item)
+      and item.questions.get(subject.position) == amended
+    else => false
+  }
+}
+
 // What was set aside either still is, or is now the business before the chamber, unchanged.
 pub spec fn keeps_shelf(was: Chamber, now: Chamber) -> Bool {
   every shelved in was.shelf {
