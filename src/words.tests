@@ -21,6 +21,12 @@ test "an apostrophe is part of its word, and a closing quotation mark isn't" {
   expect found("'Gull' and the members' room", "members").is_empty()
 }
 
+test "a straight mark that opens isn't taken for one that closes" {
+  expect found("boats 'quay' and boats' crews", "boats'") == [5]
+  mark = each(`"`, "'")
+  expect found("|yes| or |no|, and |or|".replace("|", mark), "{mark}or{mark}") == [9]
+}
+
 test "a dash is spaced alike on both sides" {
   expect join(split("quay") + split("—and pier—") + split("now")) == "quay—and pier—now"
   expect join(split("quay") + split("— and pier —") + split("now")) == "quay — and pier — now"
