@@ -54,7 +54,14 @@ fn draw_passage(edit rng: Rng, text: Str) -> Passage {
   size = rng.between(1, min(3, parts.size - first))
   var which = 1
   for earlier in 0..first {
-    if parts[earlier..earlier + size] == parts[first..first + size] { which += 1 }
+    is_same = parts[earlier..earlier + size] == parts[first..first + size] and every i in 1..size {
+      is_spaced = text[starts[first + i] - 1] == ' '
+      is_beside_straight_mark =
+        parts[first + i - 1..first + i + 1].has("\"") or parts[first + i - 1].ends_with("'")
+      not is_beside_straight_mark or is_spaced == (text[starts[earlier + i] - 1] == ' ')
+    }
+
+    if is_same { which += 1 }
   }
 
   (start, end) = (starts[first], starts[first + size - 1] + parts[first + size - 1].size)

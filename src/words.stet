@@ -132,9 +132,9 @@ fn text_of(run: [Char]) -> Text {
 spec fn gap(before: [Word], after: [Word]) -> [u8] {
   left = before.last() else return []
   right = after.first() else return []
-  is_joined =
+  is_closed_up =
     left.spacing is :joins_next | :joins_both or right.spacing is :joins_previous | :joins_both
-  if is_joined { [] } else { [' '] }
+  if is_closed_up { [] } else { [' '] }
 }
 
 pub spec fn printed(words: [Word]) -> [u8] {
@@ -198,14 +198,29 @@ fn is_apostrophe(words: [Word], at: Int) -> Bool {
     and words[..at].last_where(word => word.text is "'" | "‘" | "’")?.spacing != Spacing.joins_next
 }
 
-// Whether the phrase is at this position, letter for letter, however it's spaced, and doesn't part
-// a word from its apostrophe.
+fn is_joined(left: Word, right: Word) -> Bool {
+  left.spacing is :joins_next | :joins_both or right.spacing is :joins_previous | :joins_both
+}
+
+// Whether a phrase that has the same letters as the words at this position also means them. It
+// mustn't part a word from its apostrophe, and its straight quotation marks have to face the same
+// way, which only the spaces beside them show.
+fn is_meant(words: [Word], phrase: [Word], at: Int) -> Bool {
+  require 0 <= at <= words.size - phrase.size
+
+  if is_apostrophe(words, at) or is_apostrophe(words, at + phrase.size) { return false }
+  every i in 1..phrase.size {
+    not phrase[i - 1..i + 1].any(word => word.text is "\"" | "'")
+      or is_joined(phrase[i - 1], phrase[i]) == is_joined(words[at + i - 1], words[at + i])
+  }
+}
+
+// Whether the phrase is at this position, letter for letter.
 pub spec fn is_at(words: [Word], phrase: [Word], at: Int) -> Bool {
   at >= 0
     and at + phrase.size <= words.size
-    and not is_apostrophe(words, at)
-    and not is_apostrophe(words, at + phrase.size)
     and every i, word in phrase { words[at + i].text == word.text }
+    and is_meant(words, phrase, at)
 }
 
 // How many times the phrase begins before this position.
@@ -217,9 +232,8 @@ fn stands_at(words: [Word], phrase: [Word], at: Int) -> Bool {
   claim result == is_at(words, phrase, at)
 
   0 <= at <= words.size - phrase.size
-    and not is_apostrophe(words, at)
-    and not is_apostrophe(words, at + phrase.size)
     and every i in 0..phrase.size { words[at + i].text == phrase[i].text }
+    and is_meant(words, phrase, at)
 }
 
 // Every position at which the phrase stands, in order, including those that overlap.
