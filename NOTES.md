@@ -7,6 +7,20 @@
   from being moved again. An appeal can be minuted with `effect none`.
 - Do the standing orders change over time? The whole record is run under the orders as they are
   today, so changing them may change the rulings in earlier sittings.
+- Should a vote straight after a refused motion have to say `on`? Today it goes to the question
+  that was already pending. So if the clerk forgets an amendment's seconder, the vote that she meant
+  for it adopts the main motion. Requiring `on` there would stop the run instead.
+- Is a word inside a compound an appearance of it? Today "quay-side", "and/or", "quay's", "members'"
+  and "4(b)" are one word each, and so are "quay,the" and "quay...the", where a space is missing. So
+  `2nd "the"` doesn't count that "the". Counting them would let an amendment cut such words in two.
+- Should `barred by closure` hold for a motion that's business of its own, such as a recess? Today
+  the clause is accepted there and does nothing. It could bar the motion while the pending question
+  is closed, or be a mistake in the orders. The same goes for `ties go to the chair` on a motion
+  that takes other than a simple majority of the votes cast.
+- Are "Ada" and "ada" one member? There's no list of members, so today they're two, and both count
+  toward the quorum.
+- Which order covers unfinished and lapsed business? None can be given for it, so those lines of
+  the minutes cite none.
 
 ## Rules that must always hold
 1. A motion that's ruled out of order changes nothing.
@@ -25,12 +39,22 @@
 - A refused motion takes no number, so a vote after it with no `on` goes to the question that was
   already pending.
 - The seconder is checked last, so "it has no seconder" means that the motion is otherwise in order.
-- Case and punctuation count in quoted words, and spacing doesn't. Punctuation at either end of a
-  word, apart from an apostrophe, can be struck by itself.
+- In both files, every kind of space is read as a plain one, an accent is the same however it was
+  typed, and soft hyphens and zero-width spaces are dropped.
+- A blank in a question is three or more underscores.
+- Case and punctuation count in quoted words. Spacing only counts beside a straight quotation mark,
+  where it shows whether that opens or closes.
+- Stops, commas, brackets and quotation marks at either end of a word can be struck by themselves.
+  So can a dash (— or – or --) or an ellipsis (…), which also parts the words on either side of it.
+- A ' or ’ after a final s is part of its word, unless a single quotation is open. Then it's taken
+  to close that, even in ‘the members’ boats’.
 - An amendment to an amendment acts on the words that the first would insert. To spare words from a
   plain `strike`, `add` them to it.
 - A straight quotation mark that's inserted by itself has a space on each side, since it could open
-  or close. At the start of a phrase and before other closing marks, as in `".`, it closes.
+  or close. At the start of a phrase and before other closing marks, as in `".`, it closes. At the
+  end and after other opening marks, as in `("`, it opens.
+- A dash at either end of inserted words is spaced on the outside as it is on the inside.
+- Punctuation and symbols alone aren't words, so a motion that has nothing else is out of order.
 - An amendment is out of order if it would change nothing that's printed, would make an amendment
   beneath it change nothing, would leave a motion with no words, or would leave a postponement
   without a later date.

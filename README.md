@@ -12,8 +12,8 @@ carried, and prints draft minutes, the question now pending and the order behind
 
 - `minutes` prints it all, as in [examples/quay.minutes](examples/quay.minutes). With `--latest`, it
   leaves out the earlier sittings.
-- `next` is for use during a sitting. It prints the last ruling, the pending question, what follows
-  if that's carried or lost, and which motions are in order.
+- `next` is for use during a sitting. It prints the last event with any ruling on it, the pending
+  question, what follows if that's carried or lost, and which motions are in order.
 - `check` checks the orders, and prints their table of precedence.
 
 The record may be `-`, for standard input. Nothing is saved, so keep every sitting in one record.
@@ -111,8 +111,8 @@ Motions that are in order are numbered from 1. A vote is on the pending question
 optional, but worth writing: the run stops if motion 3 isn't that question. End a tied vote with
 `chair for` or `chair against`.
 
-In both files, `#` begins a comment, and `\"` is a quotation mark inside a quotation. After a comma
-or inside a quotation, a line may run on to lines that are indented further.
+In both files, `#` begins a comment anywhere outside a quotation, and `\"` is a quotation mark inside
+one. After a comma or inside a quotation, a line may run on to lines that are indented further.
 
 ## What's proved, and what's tested
 
@@ -121,8 +121,11 @@ These are proved of the code that applies an event, for any standing orders. The
 
 - An event that's ruled out of order changes nothing in the chamber, and the refusal cites the order
   that lays down the rule it gives as its reason.
-- A motion is only admitted if it outranks all that it interrupts, and has the quorum and the
-  seconder that it needs. It's then pending as it was moved, and no other business has changed.
+- A motion is only admitted if it outranks all that it interrupts, has the quorum and the seconder
+  that it needs, and isn't barred by a closure on the question that it applies to or on one above
+  that. It's then pending as it was moved, and no other business has changed.
+- A member who's present may speak just when the pending question is debatable, hasn't been closed,
+  and has the quorum that it needs.
 - An amendment acts on just the place that its mover named, including which appearance she chose,
   however long it's pending. If it's carried, its words go there and no other wording changes. The
   text on either side of that place stays as it was, with its punctuation and spacing.
@@ -131,7 +134,8 @@ These are proved of the code that applies an event, for any standing orders. The
   casting vote where the orders give one. More support never defeats a motion that met its
   threshold.
 - A defeated motion leaves every other pending question as it was, and a carried one has its own
-  effect and no other. What `next` foresees for either outcome is the state that then follows.
+  effect and no other. Nothing is passed to the minutes as a resolution or as an amended wording
+  unless it was just carried. What `next` foresees for either outcome is the state that then follows.
 - Arrivals, departures, speeches and the opening of a sitting change no pending business. When a
   sitting closes, `resolve` motions stay pending with all that's on them.
 - Business is set aside whole, with its pending amendments, and only leaves that state by returning
@@ -139,20 +143,23 @@ These are proved of the code that applies an event, for any standing orders. The
   it is carried, and never otherwise. A sitting with a quorum is never idle while any is due.
 
 The proofs begin once the two files have been read and split into words, and end before a question's
-words are put in its blank and laid out on the page. Code that refused good events would also meet
-them. So these are only tested:
+words are put in its blank and laid out on the page. Code that refused good motions or votes would
+also meet them. So these are only tested:
 
 - Reading the files, including which order each rule is credited to, and splitting text into words.
-- That good motions, speeches and votes are allowed, and that a refusal's reason is true.
-- That the other rules are enforced: the limits on debate, closure, the degree of an amendment, a
-  motion's words and date, and the mistakes in a record.
+- Telling an apostrophe from a quotation mark, and which way a straight mark faces. The proof that
+  an amendment acts on the chosen appearance takes those on trust.
+- That good motions and votes are allowed, and that a refusal's reason is true.
+- That the other rules are enforced: the degree of an amendment, a motion's words and date, and the
+  mistakes in a record.
 - The orders that are cited for what's allowed, and the second one that's cited for a bad date.
 - All that's printed.
 
 Long random sittings are held under drawn orders, in which each clause has an order to itself. Their
 wordings, rulings and citations are read back from the page and compared with a separate model's.
-Other drawn tests amend oddly punctuated text and check what's read out, run the example's orders
-against a smaller model, and check that no motion is lost under any orders that the reader accepts.
+Other drawn tests amend oddly punctuated text and check what's read out, count a word's appearances
+in prose as a reader would, run the example's orders against a smaller model, and check that no
+motion is lost under any orders that the reader accepts.
 
 That each motion has what its effect needs is checked when the orders are read, and again as it
 takes effect. It isn't proved that the program never panics.

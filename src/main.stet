@@ -14,7 +14,7 @@ import ./statements { Mistake }
 // Runs a chamber's sittings under its own standing orders.
 type Command =
   | minutes(orders: cli.File, record: cli.FileOrDash, MinutesOptions)  // print draft minutes
-  | next(orders: cli.File, record: cli.FileOrDash)  // print the last ruling, and what happens next
+  | next(orders: cli.File, record: cli.FileOrDash)  // print the last event, and what happens next
   | check(orders: cli.File)  // check the standing orders, and print their table of precedence
 
 data MinutesOptions {
