@@ -135,7 +135,8 @@ These are proved of the code that applies an event, for any standing orders. The
   threshold.
 - A defeated motion leaves every other pending question as it was, and a carried one has its own
   effect and no other. Nothing is passed to the minutes as a resolution or as an amended wording
-  unless it was just carried. What `next` foresees for either outcome is the state that then follows.
+  unless it was just carried. What `next` foresees for either outcome is the state that then
+  follows.
 - Arrivals, departures, speeches and the opening of a sitting change no pending business. When a
   sitting closes, `resolve` motions stay pending with all that's on them.
 - Business is set aside whole, with its pending amendments, and only leaves that state by returning
