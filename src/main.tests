@@ -3,9 +3,11 @@ import server/scenarios { CommandResult, run_command, start_command }
 
 const skerry: [u8] = embed "../examples/skerry.orders"
 
-fn with_tool(scene: fn()) {
-  scenarios.run(main, autostart: false, files: [("orders", skerry.utf8_lossy())], scene)
+fn with_orders(orders: Str, scene: fn()) {
+  scenarios.run(main, autostart: false, files: [("orders", orders)], scene)
 }
+
+fn with_tool(scene: fn()) { with_orders(skerry.utf8_lossy(), scene) }
 
 test "check lists the motions by rank" with scenarios {
   with_tool(() => {
@@ -105,5 +107,134 @@ test "a reader that goes away ends the tool with 141" with scenarios {
     process = start_command("check orders")
     process.close_output()
     expect process.wait_for_exit(1m) == 141
+  })
+}
+
+const board = """
+  chamber "Harbour Board"
+  order 1 "Voting"
+    seats 5
+    quorum 3
+    every motion
+      needs a seconder
+      carried by more than 1/2 of the votes cast
+      ties go to the chair
+  order 2 "Motions"
+    motion main
+      effect resolve
+      rank 1
+    motion amend
+      effect amend
+      rank 2
+      applies to main
+  order 3 "Closure"
+    motion close
+      question "That the question be now put."
+      effect close debate
+      rank 3
+      applies to main, amend
+      carried by at least 2/3 of the votes cast
+  order 4 "The table"
+    motion table
+      question "That the business lie on the table."
+      effect set aside
+      rank 4
+      applies to main
+  order 5 "Recess"
+    motion recess
+      question "That the Board stand in recess."
+      effect none
+      rank 5
+  order 6 "No delay after closure"
+    motion amend, close, recess
+      barred by closure
+  """
+
+const quay_moved = """
+  sitting 2027-01-09, present Ada, Ben, Cy
+  Ada moves main "That the quay be mended.", seconded by Ben
+  """
+
+const amendment_refused = "{quay_moved}\nCy moves amend, strike \"quay\", insert \"pier\""
+
+fn mistake_at(line: Int, message: Str) -> CommandResult {
+  CommandResult { exit_code: 1, stderr: "motions: -:{line}: {message}\n" }
+}
+
+fn needs_on(pending: Int) -> Text {
+  "a vote after a refused motion has to say `on`, and the question is on motion {pending}"
+}
+
+test "a vote that was meant for a refused amendment doesn't adopt the main motion" with scenarios {
+  with_orders(board, () => {
+    expect run_command("minutes orders -", input: "{amendment_refused}\nvote 2 for, 1 against")
+      == mistake_at(4, "{needs_on(1)} (line 3 was out of order: it has no seconder)")
+  })
+}
+
+test "the vote has to say `on`, whatever has come since the refusal" with scenarios {
+  input = """
+    {amendment_refused}
+    Ben speaks
+    sitting closes
+    sitting 2027-02-06, present Ada, Ben, Cy
+    Ben moves close, seconded by Ada
+    vote without objection
+    """
+  with_orders(board, () => {
+    expect run_command("next orders -", input: input)
+      == mistake_at(8, "{needs_on(2)} (line 3 was out of order: it has no seconder)")
+  })
+}
+
+test "the mistake points to the latest refused motion, and not to a refused speech" with scenarios {
+  input = """
+    {amendment_refused}
+    Cy moves table, seconded by Cy
+    Cy leaves
+    Ben speaks
+    vote without objection
+    """
+  with_orders(board, () => {
+    hint = "(line 4 was out of order: a member can't second their own motion)"
+    expect run_command("next orders -", input: input) == mistake_at(7, "{needs_on(1)} {hint}")
+
+    nothing_pending = input.replace(", seconded by Ben", "")
+    expect run_command("next orders -", input: nothing_pending) == mistake_at(
+      7,
+      "there's no question to vote on (line 4 was out of order: no question is pending for it to apply to)",
+    )
+  })
+}
+
+test "once a vote has said `on`, later ones needn't" with scenarios {
+  // A refused speech doesn't call for `on`, and nor does a vote that decides nothing.
+  between = each(
+    "Ben moves close, seconded by Ada\nvote on 2, without objection\nCy speaks",
+    "vote on 1, 1 for, 1 against\nvote 1 for, 1 against",
+  )
+  with_orders(board, () => {
+    input = "{amendment_refused}\n{between}\nvote 2 for, 1 against"
+    expect run_command("next orders -", input: input) == CommandResult {
+      stdout: """
+        The question was put on motion 1 (main motion):
+              That the quay be mended.
+          Carried: 2 for, 1 against. It needed more than 1/2 of the votes cast.
+          [Order 1]
+          Motion 1 was adopted as a resolution, in the words put. [Order 2]
+
+        The question now pending
+        ========================
+        None. The floor is clear.
+
+        Motions now in order: main, recess.
+
+        Standing orders cited
+        =====================
+        Order 1: Voting
+        Order 2: Motions
+
+        """,
+    }
   })
 }
