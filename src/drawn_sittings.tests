@@ -2,18 +2,16 @@
 import random { Rng }
 import ./briefing
 import ./business { Business }
-import ./chamber { Chamber }
 import ./minutes
 import ./model { Act, Change, Count, Form, Model, Pending, Ruling, date, spell }
+import ./orders { StandingOrders }
 import ./orders_reader
 import ./page { Page }
 import ./printed { CitedText }
-import ./proceedings { Step }
+import ./proceedings { Proceedings }
 import ./record
 import ./rulebook { Kind, pick }
-import ./rulings { Refusal }
 import ./statements
-import ./trial { Trial }
 import ./words
 
 const members: List<Text> = ["Ada", "Ben", "Cy", "Di", "Ed", "Flo", "Gus"]
@@ -163,20 +161,17 @@ fn agrees(given: CitedText, expected: Ruling) -> Bool {
   given.text.contains(expected.says) and given.cites == Set.of(expected.cites).keys()
 }
 
-fn play_in_both(edit sitting: Trial, edit state: Model, act: Act) {
+fn play_in_both(standing: StandingOrders, edit history: Proceedings, edit state: Model, act: Act) {
   expected = state.play(act)
-  event = record.read_event(statements.split(record_line(act)).remove(0), sitting.standing)
-  step = Step.allowed(sitting.house.apply(sitting.standing, event)) catch e {
-    Refusal(refusal) = e else {
-      expect expected is :impossible
-      return
-    }
-
-    Step.refused(event, refusal, 1)
+  event = record.read_event(statements.split(record_line(act)).remove(0), standing)
+  history.add(standing, event, 1) catch _ {
+    expect expected is :impossible
+    return
   }
 
+  step = history.steps.last() else panic("one was just added")
   var page = Page()
-  minutes.write(edit page, sitting.standing, [step])
+  minutes.write(edit page, standing, [step])
   rulings = printed.rulings(page)
   if step is :refused(_, _, _) {
     expect expected is :refused(grounds)
@@ -195,16 +190,17 @@ fn play_in_both(edit sitting: Trial, edit state: Model, act: Act) {
 test "under any orders, long sittings agree with the model" (seed: u64) {
   var rng = random.new(seed)
   var state = Model { book: rulebook.draw_rulebook(edit rng) }
-  var sitting = Trial { standing: orders_reader.read(state.book.text(edit rng)), house: Chamber() }
+  var history = Proceedings()
+  standing = orders_reader.read(state.book.text(edit rng))
   for _ in 0..300 {
-    play_in_both(edit sitting, edit state, draw_act(edit rng, state))
-    house = sitting.house
+    play_in_both(standing, edit history, edit state, draw_act(edit rng, state))
+    house = history.house
     expect summary(house.floor) == model_summary(state.stack)
     expect house.shelf.map(each => summary([each.business]))
       == state.shelf.map(each => model_summary(each.stack))
 
     var page = Page()
-    briefing.write(edit page, sitting.standing, house)
+    briefing.write(edit page, standing, house)
     expect printed.wordings(page) == state.briefing()
     in_order = state.book.kinds.filter(kind => state.is_in_order(kind)).map(kind => copy kind.name)
     expect printed.motions_in_order(page) == Set.of(in_order)

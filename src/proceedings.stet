@@ -10,19 +10,27 @@ pub type Step = allowed(List<Entry>) | refused(Event, Refusal, line: Int)
 
 pub data Proceedings { steps: List<Step>, house: Chamber }
 
+pub fn Proceedings.new() -> Proceedings { Proceedings { steps: [], house: Chamber.new() } }
+
 pub fn run(standing: StandingOrders, file: [u8]) -> Proceedings {
-  var house = Chamber.new(), steps = List<Step>()
+  var history = Proceedings.new()
   for statement in statements.split(file) {
-    event = record.read_event(statement, standing)
-    steps.push(Step.allowed(house.apply(standing, event)) catch e {
-      match e {
-        Refusal(refusal) => :refused(event, refusal, statement.line)
-        Impossible { message } => fail statement.mistake(message + hint(steps.last()))
-      }
-    })
+    history.add(standing, record.read_event(statement, standing), statement.line)
   }
 
-  Proceedings { steps, house }
+  history
+}
+
+// Applies the event that's on this line of the record, or fails with a Mistake.
+pub fn Proceedings.add(edit self, standing: StandingOrders, event: Event, line: Int) {
+  step = Step.allowed(@house.apply(standing, event)) catch e {
+    match e {
+      Refusal(refusal) => Step.refused(event, refusal, line)
+      Impossible { message } => fail Mistake { line, message: message + hint(@steps.last()) }
+    }
+  }
+
+  @steps.push(step)
 }
 
 // A record often goes wrong because the clerk expected the event before to be in order.
