@@ -82,7 +82,15 @@ fn draw_motion(edit rng: Rng, state: Model) -> Act {
 }
 
 fn draw_vote(edit rng: Rng, state: Model) -> Act {
-  on: Int? = if rng.below(4) > 0 { none } else { state.motions - min(state.motions, rng.below(2)) }
+  // Most votes that have to name their motion do, or little would ever be decided.
+  on: Int? = if state.refused_line is not none and rng.below(5) > 0 {
+    state.stack.last()?.number
+  } else if rng.below(4) == 0 {
+    state.motions - min(state.motions, rng.below(2))
+  } else {
+    none
+  }
+
   if rng.below(3) == 0 { return :votes(none, on) }
   ayes = rng.between(0, state.present.size)
   others = state.present.size - ayes
@@ -164,8 +172,13 @@ fn agrees(given: CitedText, expected: Ruling) -> Bool {
 fn play_in_both(standing: StandingOrders, edit history: Proceedings, edit state: Model, act: Act) {
   expected = state.play(act)
   event = record.read_event(statements.split(record_line(act)).remove(0), standing)
-  history.add(standing, event, 1) catch _ {
-    expect expected is :impossible
+  history.add(standing, event, state.line) catch mistake {
+    expect mistake.line == state.line
+    expect match expected {
+      :lacks_on(pending, line) => mistake.message.contains("motion {pending} (line {line} was out")
+      else => expected is :impossible
+    }
+
     return
   }
 

@@ -31,7 +31,11 @@ pub type Act =
 pub data Ruling { says: Text, cites: List<Text> }
 
 // A refusal lists every ground that the chair could give.
-pub type Outcome = impossible | refused(List<Ruling>) | allowed
+pub type Outcome =
+  | impossible
+  | lacks_on(pending: Int, refused_line: Int)
+  | refused(List<Ruling>)
+  | allowed
 
 pub data Model {
   book: Rulebook,
@@ -42,6 +46,8 @@ pub data Model {
   year: Int = 2027,
   sittings: Int = 0,
   motions: Int = 0,
+  line: Int = 0,
+  refused_line: Int? = none,  // This is the latest motion to be refused since the last vote.
 
   // These are what the minutes of the last event should have, if it was allowed.
   wordings: List<Text> = [],
@@ -363,6 +369,10 @@ fn Model.is_due(self, item: SetAside) -> Bool {
 }
 
 fn Model.decide(edit self, act: Act) -> Outcome {
+  if act is :votes(_, none) and @refused_line is some(line) and @stack.last() is some(top) {
+    return :lacks_on(top.number, line)
+  }
+
   if @is_open == (act is :opens(_, _)) { return :impossible }
   match act {
     :opens(year, present) => {
@@ -387,7 +397,10 @@ fn Model.decide(edit self, act: Act) -> Outcome {
 pub fn Model.play(edit self, act: Act) -> Outcome {
   @wordings.clear()
   @rulings.clear()
+  @line += 1
   outcome = @decide(act)
+  if act is :moves(_, _, _) and outcome is :refused(_) { @refused_line = @line }
+  if act is :votes(_, _) and outcome is :allowed | :refused(_) { @refused_line = none }
   if @is_open and @stack.is_empty() and @has_quorum() {
     if @shelf.find_where(each => @is_due(each)) is some(at) {
       @bring_back(at, "{@shelf[at].by.kind.name}.effect")

@@ -21,8 +21,37 @@ pub fn run(standing: StandingOrders, file: [u8]) -> Proceedings {
   history
 }
 
+spec fn is_vote(step: Step) -> Bool {
+  step is :allowed([:decided(_), ..]) | :refused(:votes(_), _, _)
+}
+
+spec fn is_refused_motion(step: Step) -> Bool { step is :refused(:moves(_), _, _) }
+
+spec fn has_refusal_since_vote(steps: [Step]) -> Bool {
+  any at, step in steps {
+    is_refused_motion(step) and every later in at + 1..steps.size { not is_vote(steps[later]) }
+  }
+}
+
 // Applies the event that's on this line of the record, or fails with a Mistake.
 pub fn Proceedings.add(edit self, standing: StandingOrders, event: Event, line: Int) {
+  // The first vote after a refused motion names the motion that it's on.
+  claim if succeeds and event is :votes(vote) and has_refusal_since_vote(old @steps) {
+    (old @house).pending() is some(question) and vote.on == question.number
+  }
+
+  // The steps are a true history of the votes and of the motions that were refused.
+  claim if succeeds {
+    @steps.last() is some(step)
+      and @steps == old @steps + [step]
+      and is_vote(step) == (event is :votes(_))
+      and is_refused_motion(step)
+        == (event is :moves(_) and @house.motions_admitted == (old @house).motions_admitted)
+  }
+
+  // A refusal is only remembered in the steps, and changes nothing in the chamber.
+  claim if succeeds and @steps.last() is some(:refused(_, _, _)) { identical(@house, old @house) }
+
   step = Step.allowed(@house.apply(standing, event)) catch e {
     match e {
       Refusal(refusal) => Step.refused(event, refusal, line)
