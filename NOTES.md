@@ -7,9 +7,6 @@
   from being moved again. An appeal can be minuted with `effect none`.
 - Do the standing orders change over time? The whole record is run under the orders as they are
   today, so changing them may change the rulings in earlier sittings.
-- Should a vote straight after a refused motion have to say `on`? Today it goes to the question
-  that was already pending. So if the clerk forgets an amendment's seconder, the vote that she meant
-  for it adopts the main motion. Requiring `on` there would stop the run instead.
 - Is a word inside a compound an appearance of it? Today "quay-side", "and/or", "quay's", "members'"
   and "4(b)" are one word each, and so are "quay,the" and "quay...the", where a space is missing. So
   `2nd "the"` doesn't count that "the". Counting them would let an amendment cut such words in two.
@@ -31,13 +28,15 @@
 5. No motion interrupts a question that it doesn't outrank.
 6. Nothing is carried without the votes that the standing orders ask for.
 7. Every ruling names the standing order that supports it.
+8. The first vote after a refused motion names the motion that it's on.
 
 ## Other rules
 - What can't have happened is a mistake in the record, and no minutes are printed: an absent member
   acting, more votes than members, more members than seats, a vote or a speech with nothing pending,
   or a sitting that opens before the last has closed or is dated before it.
-- A refused motion takes no number, so a vote after it with no `on` goes to the question that was
-  already pending.
+- A refused motion takes no number.
+- A vote that lacks its `on` is a mistake even if it would have decided nothing. The message gives
+  the pending motion's number, if there is one, and the latest refused motion's line and reason.
 - The seconder is checked last, so "it has no seconder" means that the motion is otherwise in order.
 - In both files, every kind of space is read as a plain one, an accent is the same however it was
   typed, and soft hyphens and zero-width spaces are dropped.

@@ -108,8 +108,12 @@ appear more than once, choose, as in `strike 2nd "the"`. `add` goes at the very 
 sentence write `insert "b" before "."`.
 
 Motions that are in order are numbered from 1. A vote is on the pending question, and `on 3` is
-optional, but worth writing: the run stops if motion 3 isn't that question. End a tied vote with
-`chair for` or `chair against`.
+worth writing: the run stops if motion 3 isn't that question. End a tied vote with `chair for` or
+`chair against`.
+
+After a motion is ruled out of order, the next vote has to say `on`, whatever comes between, even a
+new sitting. Otherwise it's a mistake in the record. Later votes may leave `on` out again, even if
+that one left the question undecided. A refused speech or vote doesn't call for it.
 
 In both files, `#` begins a comment anywhere outside a quotation, and `\"` is a quotation mark inside
 one. After a comma or inside a quotation, a line may run on to lines that are indented further.

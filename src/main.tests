@@ -25,7 +25,7 @@ const two_sittings = """
   sitting closes
   sitting 2027-01-16, present Ada, Ben, Cy, Di, Ed
   Ed moves main "That it rain.", seconded by Di
-  vote 2 for, 2 against, 1 abstaining, chair for
+  vote on 2, 2 for, 2 against, 1 abstaining, chair for
   """
 
 test "minutes give each ruling with its order, and then quote the orders" with scenarios {
@@ -199,7 +199,7 @@ test "the mistake points to the latest refused motion, and not to a refused spee
     hint = "(line 4 was out of order: a member can't second their own motion)"
     expect run_command("next orders -", input: input) == mistake_at(7, "{needs_on(1)} {hint}")
 
-    nothing_pending = input.replace(", seconded by Ben", "")
+    nothing_pending = input.replace(", seconded by Ben", "").replace("Ben speaks", "Di arrives")
     expect run_command("next orders -", input: nothing_pending) == mistake_at(
       7,
       "there's no question to vote on (line 4 was out of order: no question is pending for it to apply to)",

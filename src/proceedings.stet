@@ -2,7 +2,7 @@
 import ./chamber { Chamber, Entry, Impossible }
 import ./orders { StandingOrders }
 import ./phrases
-import ./record { Event }
+import ./record { Event, Vote }
 import ./rulings { Refusal }
 import ./statements { Mistake }
 
@@ -52,19 +52,45 @@ pub fn Proceedings.add(edit self, standing: StandingOrders, event: Event, line: 
   // A refusal is only remembered in the steps, and changes nothing in the chamber.
   claim if succeeds and @steps.last() is some(:refused(_, _, _)) { identical(@house, old @house) }
 
+  // A vote with no `on` may have been meant for a motion that was refused.
+  refused_motion = if event is :votes(Vote { on: none, .. }) {
+    refusal_since_vote(@steps)
+  } else {
+    none
+  }
+
+  if refused_motion is not none and @house.pending() is some(question) {
+    message = "a vote after a refused motion has to say `on`, "
+      + "and the question is on motion {question.number}"
+    fail Mistake { line, message: message + hint(refused_motion) }
+  }
+
   step = Step.allowed(@house.apply(standing, event)) catch e {
     match e {
       Refusal(refusal) => Step.refused(event, refusal, line)
-      Impossible { message } => fail Mistake { line, message: message + hint(@steps.last()) }
+      Impossible { message } => fail Mistake {
+        line,
+        message: message + hint(refused_motion else @steps.last()),
+      }
     }
   }
 
   @steps.push(step)
 }
 
-// A record often goes wrong because the clerk expected the event before to be in order.
-fn hint(previous: read Step?) -> Text {
-  some(:refused(_, refusal, line)) = previous else return ""
+// The latest motion to be refused, unless a vote has been recorded since.
+fn refusal_since_vote(steps: [Step]) -> read Step? {
+  for step in reverse steps {
+    if step is :refused(:moves(_), _, _) { return step }
+    if step is :allowed([:decided(_), ..]) | :refused(:votes(_), _, _) { return none }
+  }
+
+  none
+}
+
+// A record often goes wrong because the clerk expected an earlier event to be in order.
+fn hint(earlier: read Step?) -> Text {
+  some(:refused(_, refusal, line)) = earlier else return ""
   " (line {line} was out of order: {phrases.reason(refusal.reason)})"
 }
 
