@@ -82,6 +82,31 @@ test "nothing is moved or debated without a quorum" {
   sitting.play("Hal arrives\nAda speaks")
 }
 
+test "closure bars business of its own, and the ruling names the nearest closed question" {
+  var sitting = with_main_motion("""
+    order X "X"
+    {each("motion recess", "every motion")}
+    barred by closure
+    motion privilege
+    survives closure
+    """)
+  sitting.carry("close")
+  sitting.move(`privilege "Clear the gallery."`)
+  expect sitting.refuse_motion(`recess "an hour"`) is (:debate_closed(1), "X")
+
+  // A motion that applies to the open question doesn't touch the closed one beneath it.
+  sitting.carry("close")
+  expect sitting.refuse_motion(`recess "an hour"`) is (:debate_closed(3), "X")
+}
+
+test "quorum and rank are checked before closure" {
+  var sitting = with_main_motion("order X \"X\"\nmotion main, recess\nbarred by closure")
+  sitting.carry("close")
+  expect sitting.refuse_motion(`main "Sell it."`) is (:outranked(_), "5 5")
+  sitting.play("Ed leaves\nFlo leaves\nGus leaves")
+  expect sitting.refuse_motion(`recess "an hour"`) is (:no_quorum(4, 5), "1")
+}
+
 test "some questions aren't debated" {
   var sitting = Trial()
   sitting.move(`recess "an hour"`)
