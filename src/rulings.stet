@@ -62,13 +62,17 @@ pub spec fn has_precedence(motion: Motion, subject: Subject?, floor: [Business])
     }
 }
 
-// If closure bars the motion, debate is open on its subject and on every question above that.
+// If closure bars the motion, debate is open on its subject and on every question above that. For
+// business of its own, it's open on every question that's pending.
 pub spec fn respects_closure(motion: Motion, subject: Subject?, floor: [Business]) -> Bool {
-  some(target) = subject else return true
-  item = floor.last() else return false
-  motion.barred_by_closure is none or every at in target.position..item.questions.size {
-    item.questions[at].debate_closed_by is none
-  }
+  if motion.barred_by_closure is none { return true }
+  some(target) = subject else return every item in floor { is_open_from(item, 0) }
+  floor.last() is some(item) and is_open_from(item, target.position)
+}
+
+// Debate is open on the questions from this position up.
+pub spec fn is_open_from(item: Business, position: Size) -> Bool {
+  every at in position..item.questions.size { item.questions[at].debate_closed_by is none }
 }
 
 // The motion is on the latest question that it can apply to.
