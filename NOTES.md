@@ -10,10 +10,8 @@
 - Is a word inside a compound an appearance of it? Today "quay-side", "and/or", "quay's", "members'"
   and "4(b)" are one word each, and so are "quay,the" and "quay...the", where a space is missing. So
   `2nd "the"` doesn't count that "the". Counting them would let an amendment cut such words in two.
-- Should `barred by closure` hold for a motion that's business of its own, such as a recess? Today
-  the clause is accepted there and does nothing. It could bar the motion while the pending question
-  is closed, or be a mistake in the orders. The same goes for `ties go to the chair` on a motion
-  that takes other than a simple majority of the votes cast.
+- Should `ties go to the chair` be a mistake on a motion that takes other than a simple majority of
+  the votes cast? Today the clause is accepted there and does nothing.
 - Are "Ada" and "ada" one member? There's no list of members, so today they're two, and both count
   toward the quorum.
 - Which order covers unfinished and lapsed business? None can be given for it, so those lines of
@@ -29,6 +27,8 @@
 6. Nothing is carried without the votes that the standing orders ask for.
 7. Every ruling names the standing order that supports it.
 8. The first vote after a refused motion names the motion that it's on.
+9. No motion gets past a closure that bars it, whether it applies to a question or is business of
+   its own.
 
 ## Other rules
 - What can't have happened is a mistake in the record, and no minutes are printed: an absent member
@@ -37,6 +37,8 @@
 - A refused motion takes no number.
 - A vote that lacks its `on` is a mistake even if it would have decided nothing. The message gives
   the pending motion's number, if there is one, and the latest refused motion's line and reason.
+- Closure is checked straight after quorum and rank, and its ruling names the closed question
+  nearest the top.
 - The seconder is checked last, so "it has no seconder" means that the motion is otherwise in order.
 - In both files, every kind of space is read as a plain one, an accent is the same however it was
   typed, and soft hyphens and zero-width spaces are dropped.

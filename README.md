@@ -74,7 +74,11 @@ The rest may also go under `every motion`, and then a motion's own clause overri
 | `needs no quorum` | `needs a quorum` |
 | `not debatable` | `debatable` |
 | `ties go to the chair`, if it takes more than 1/2 of the votes cast | `no casting vote` |
-| `barred by closure`, so it can't be moved on a question whose debate is closed | `survives closure` |
+| `barred by closure` | `survives closure` |
+
+A motion that's `barred by closure` can't be moved while debate is closed on the question that it
+applies to, or on one above that. If it's business of its own, such as a recess, a closure on any
+question that's pending or waiting beneath bars it. Business that's set aside doesn't count.
 
 | Effect | When it's carried |
 |-|-|
@@ -126,8 +130,8 @@ These are proved of the code that applies an event, for any standing orders. The
 - An event that's ruled out of order changes nothing in the chamber, and the refusal cites the order
   that lays down the rule it gives as its reason.
 - A motion is only admitted if it outranks all that it interrupts, has the quorum and the seconder
-  that it needs, and isn't barred by a closure on the question that it applies to or on one above
-  that. It's then pending as it was moved, and no other business has changed.
+  that it needs, and isn't barred by a closure, whether it applies to a question or is business of
+  its own. It's then pending as it was moved, and no other business has changed.
 - A member who's present may speak just when the pending question is debatable, hasn't been closed,
   and has the quorum that it needs.
 - An amendment acts on just the place that its mover named, including which appearance she chose,

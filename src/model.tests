@@ -190,7 +190,8 @@ fn Model.pending_grounds(self, motion: Pending) -> List<Ruling> {
   // Only the nearest closed question is named, and only if quorum and rank are no obstacle.
   is_outranked = @stack[subject_at + 1..].any(other => other.kind.rank >= kind.rank)
   if @book.order_for(kind, :closure) is some(order)
-      and @stack[max(subject_at, 0)..].last_where(other => other.closed_by is not none) is some(closed)
+      and @stack[max(subject_at, 0)..].last_where(other => other.closed_by is not none)
+        is some(closed)
       and not is_outranked
       and @quorum_grounds(kind).is_empty() {
     grounds.push(ruling("debate on motion {closed.number} has been closed", order))

@@ -71,7 +71,7 @@ pub spec fn respects_closure(motion: Motion, subject: Subject?, floor: [Business
 }
 
 // Debate is open on the questions from this position up.
-pub spec fn is_open_from(item: Business, position: Size) -> Bool {
+spec fn is_open_from(item: Business, position: Size) -> Bool {
   every at in position..item.questions.size { item.questions[at].debate_closed_by is none }
 }
 
@@ -160,10 +160,9 @@ pub fn check_opening(house: Chamber, standing: StandingOrders, motion: Motion) -
     }
   }
 
-  if subject is some(target) {
-    item = house.floor[house.floor.size - 1]
-    check_closure(item, target, motion)
-    if motion.effect.value is :amend { check_amendable(item, target, motion) }
+  check_closure(house.floor, subject, motion)
+  if subject is some(target) and motion.effect.value is :amend {
+    check_amendable(house.floor[house.floor.size - 1], target, motion)
   }
 
   if motion.effect.value is :take_up(set_aside_by) {
@@ -197,9 +196,19 @@ pub fn check_debate(house: Chamber, standing: StandingOrders, question: Question
   }
 }
 
-fn check_closure(item: Business, subject: Subject, motion: Motion) {
+// A motion with a subject is barred by a closure on that or above it, and any other by a closure on
+// anything that's pending.
+fn check_closure(floor: [Business], subject: Subject?, motion: Motion) {
   some(order) = motion.barred_by_closure else return
-  for question in reverse item.questions[subject.position..] {
+  if subject is some(target) {
+    return check_open(floor[floor.size - 1].questions[target.position..], order)
+  }
+
+  for item in reverse floor { check_open(item.questions, order) }
+}
+
+fn check_open(questions: [Question], order: Str) {
+  for question in reverse questions {
     if question.debate_closed_by is not none {
       fail refusal(:debate_closed(question.number), order)
     }
