@@ -77,6 +77,20 @@ test "motions that a sitting couldn't apply" {
   expect complaint("applies to main").contains("business of its own")
 }
 
+test "a casting vote is judged by the threshold that its motion ends up with" {
+  ties = "ties go to the chair"
+  later = "order 2 \"B\"\nmotion main\ncarried by"
+  expect complaint("{ties}\n{later} more than 2/4 of the votes cast") == "nothing"
+  expect complaint("{ties}\n{later} more than 1/2 of those present")
+    == "9: ties can't go to the chair on `main`, which is carried by more than 1/2 of those present"
+
+  two_thirds = "motion b\neffect resolve\nrank 2\ncarried by at least 2/3 of the votes cast"
+  expect complaint("{two_thirds}\nmotion main, b\n{ties}")
+    .starts_with("14: ties can't go to the chair on `b`")
+  expect complaint("{two_thirds}\nevery motion\n{ties}") == "nothing"
+  expect complaint("{two_thirds}\nno casting vote") == "nothing"
+}
+
 test "motions that would strand business, or part an amendment from it" {
   table = "motion table\neffect set aside\nrank 2\nquestion \"Table it.\"\napplies to main"
   take_up = "motion take-up\nrank 1\nquestion \"Take up ___.\"\neffect take up from"
