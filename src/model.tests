@@ -281,8 +281,7 @@ fn Model.vote(edit self, counted: Count?, on: Int?) -> Outcome {
   if count.ayes + count.noes + count.abstaining > @present.size { return :impossible }
 
   (majority, majority_order) = @book.majority(top.kind)
-  is_simple =
-    ["more than 1/2 of the votes cast", "more than 2/4 of the votes cast"].has(majority.text())
+  is_simple = majority.is_simple()
   (has_casting_vote, order) = @book.setting(top.kind, :casting)
   casting_order = (if is_simple { order } else { none }) else majority_order
   is_for_chair = is_simple and has_casting_vote and count.ayes == count.noes and count.ayes > 0

@@ -1,5 +1,7 @@
 import random
 import ./rulebook
+import ./rulings
+import ./voting { House, Tally }
 
 const skerry: [u8] = embed "../examples/skerry.orders"
 
@@ -51,6 +53,27 @@ test "good orders are accepted, and each rule keeps the order that lays it down"
     expect motion.bars_debate == book.order_for(kind, :no_debate)
     expect motion.barred_by_closure == book.order_for(kind, :closure)
   }
+}
+
+test "a casting vote that's given by name either decides a tie, or is a mistake" (seed: u64) {
+  var rng = random.new(seed)
+  var book = rulebook.draw_rulebook(edit rng)
+  at = rng.below(book.kinds.size)
+  book.kinds[at].terms.switches[:casting] = true
+  kind = book.kinds[at]
+  text = book.text(edit rng)
+  standing = read(text) catch mistake {
+    expect not book.majority(kind).0.is_simple()
+    expect text.lines()[mistake.line - 2..mistake.line]
+      == ["motion {kind.name}", "ties go to the chair"]
+    return
+  }
+
+  tie = Tally { ayes: 1, noes: 1, casting: :aye }
+  expect rulings.is_carried(standing.motions[kind.name], tie, House {
+    present: 2,
+    seats: book.seats,
+  })
 }
 
 test "mistakes in the layout" {

@@ -27,6 +27,10 @@ pub data Majority { bound: Text, numerator: Int, denominator: Int, base: Text }
 
 pub fn Majority.text(self) -> Text { "{@bound} {@numerator}/{@denominator} of {@base}" }
 
+pub fn Majority.is_simple(self) -> Bool {
+  ["more than 1/2 of the votes cast", "more than 2/4 of the votes cast"].has(@text())
+}
+
 // The clauses that may be given for one motion, or for every motion.
 pub data Terms { majority: Majority?, switches: Map<Switch, Bool> }
 
@@ -132,11 +136,20 @@ pub fn draw_rulebook(edit rng: Rng) -> Rulebook {
     }
   }
 
+  // A motion may only be given a casting vote by name if it takes a simple majority.
+  majority = draw_majority(edit rng)
+  for edit kind in kinds {
+    if kind.terms.switches.get(:casting) == true
+        and not (kind.terms.majority else majority).is_simple() {
+      _ = kind.terms.switches.swap_remove(:casting)
+    }
+  }
+
   seats = rng.between(3, 6)
   Rulebook {
     seats,
     quorum: if rng.below(4) > 0 { rng.between(2, seats - 1) } else { none },
-    general: Terms { majority: draw_majority(edit rng), switches: draw_switches(edit rng) },
+    general: Terms { majority, switches: draw_switches(edit rng) },
     kinds,
   }
 }
