@@ -10,8 +10,6 @@
 - Is a word inside a compound an appearance of it? Today "quay-side", "and/or", "quay's", "members'"
   and "4(b)" are one word each, and so are "quay,the" and "quay...the", where a space is missing. So
   `2nd "the"` doesn't count that "the". Counting them would let an amendment cut such words in two.
-- Should `ties go to the chair` be a mistake on a motion that takes other than a simple majority of
-  the votes cast? Today the clause is accepted there and does nothing.
 - Are "Ada" and "ada" one member? There's no list of members, so today they're two, and both count
   toward the quorum.
 - Which order covers unfinished and lapsed business? None can be given for it, so those lines of

@@ -73,8 +73,12 @@ The rest may also go under `every motion`, and then a motion's own clause overri
 | `needs a seconder` | `needs no seconder` |
 | `needs no quorum` | `needs a quorum` |
 | `not debatable` | `debatable` |
-| `ties go to the chair`, if it takes more than 1/2 of the votes cast | `no casting vote` |
+| `ties go to the chair` | `no casting vote` |
 | `barred by closure` | `survives closure` |
+
+Ties only go to the chair on a motion that takes more than 1/2 of the votes cast. Under a named
+motion with any other threshold, that clause is a mistake. Under `every motion`, it passes over
+such motions.
 
 A motion that's `barred by closure` can't be moved while debate is closed on the question that it
 applies to, or on one above that. If it's business of its own, such as a recess, a closure on any

@@ -15,6 +15,7 @@ pub type Clauses {
   needs_seconder: Cited<Bool>? = none,
   needs_no_quorum: Cited<Bool>? = none,
   has_casting_vote: Cited<Bool>? = none,
+  ties_line: Int? = none,  // This is the line that says `ties go to the chair`.
   bars_debate: Cited<Bool>? = none,
   barred_by_closure: Cited<Bool>? = none,
 }
@@ -31,6 +32,7 @@ pub fn Clauses.read_general(edit self, edit clause: Statement, order: OrderNumbe
     settle(edit @needs_no_quorum, answer, clause, order)
   } else if eat_either(edit clause, "ties go to the chair", "no casting vote") is some(answer) {
     settle(edit @has_casting_vote, answer, clause, order)
+    if answer { @ties_line = clause.line }
   } else if eat_either(edit clause, "not debatable", "debatable") is some(answer) {
     settle(edit @bars_debate, answer, clause, order)
   } else if eat_either(edit clause, "barred by closure", "survives closure") is some(answer) {
@@ -139,14 +141,25 @@ pub fn Clauses.motion(self, name: Str, line: Int, general: Clauses) -> Motion {
     none => fail Mistake { line, message: "`{name}` has no `question`" }
   }
 
+  rank = @rank else fail Mistake { line, message: "`{name}` has no `rank`" }
+  threshold = (@threshold else general.threshold)
+    else fail Mistake { line, message: "no order says what `{name}` is `carried by`" }
+
+  // The same clause under `every motion` just passes over such a motion.
+  if @ties_line is some(ties_line) and not threshold.value.is_simple_majority() {
+    fail Mistake {
+      line: ties_line,
+      message: "ties can't go to the chair on `{name}`, which is carried by {threshold.value.text()}",
+    }
+  }
+
   Motion {
     name,
     title: @title?.value else "{name} motion",
     question,
     effect,
-    rank: @rank else fail Mistake { line, message: "`{name}` has no `rank`" },
-    threshold: (@threshold else general.threshold)
-      else fail Mistake { line, message: "no order says what `{name}` is `carried by`" },
+    rank,
+    threshold,
     applies_to: @applies_to,
     max_degree: @max_degree,
     needs_seconder: order_if_true(@needs_seconder else general.needs_seconder),

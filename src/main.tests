@@ -344,7 +344,7 @@ test "a closure on business that's set aside bars nothing" with scenarios {
 }
 
 test "check refuses a casting vote on a motion that takes two thirds" with scenarios {
-  with_orders("{board}order 7 \"Ties on closure\"\nmotion close\nties go to the chair", () => {
+  with_orders("{board}\norder 7 \"Ties on closure\"\nmotion close\nties go to the chair", () => {
     expect run_command("check orders") == CommandResult {
       exit_code: 1,
       stderr: "motions: orders:40: ties can't go to the chair on `close`, which is carried by at least 2/3 of the votes cast\n",
