@@ -351,3 +351,10 @@ test "check refuses a casting vote on a motion that takes two thirds" with scena
     }
   })
 }
+
+test "one member doesn't make up the quorum twice" with scenarios {
+  with_orders(board, () => {
+    input = "sitting 2027-01-09, present Ada, Ben\nada arrives"
+    expect run_command("minutes orders -", input: input) == mistake_at(2, "Ada is already present")
+  })
+}
