@@ -1,5 +1,6 @@
 // Holds long random sittings under drawn orders, in both the program and the model.
 import random { Rng }
+import unicode
 import ./briefing
 import ./business { Business }
 import ./minutes
@@ -14,14 +15,22 @@ import ./rulebook { Kind, pick }
 import ./statements
 import ./words
 
-const members: List<Text> = ["Ada", "Ben", "Cy", "Di", "Ed", "Flo", "Gus"]
+const members: List<Text> = ["Ada", "Ben", "Cy", "Di", "Éva", "Eva", "Gus"]
+
+// The clerk sometimes types a name in other capitals.
+fn draw_name(edit rng: Rng) -> Text {
+  name = pick(edit rng, members)
+  match rng.below(4) {
+    0 => unicode.lower(name)
+    1 => unicode.upper(name)
+    else => name
+  }
+}
 
 // This is nearly always someone who's present.
 fn draw_member(edit rng: Rng, state: Model) -> Text {
-  pick(
-    edit rng,
-    if state.present.is_empty() or rng.below(40) == 0 { members } else { state.present },
-  )
+  if not state.present.is_empty() and rng.below(40) > 0 { return pick(edit rng, state.present) }
+  draw_name(edit rng)
 }
 
 fn draw_phrase(edit rng: Rng, max_parts: Int) -> List<Text> {
@@ -103,14 +112,18 @@ fn draw_vote(edit rng: Rng, state: Model) -> Act {
 fn draw_act(edit rng: Rng, state: Model) -> Act {
   choice = rng.below(60)
   if choice == 0 or (not state.is_open and choice < 50) {
-    present = rng.sample(members, pick(edit rng, [0, 1, 2, 3, 3, 4, 4, 5, 6, 7]))
+    var present = rng.sample(members, pick(edit rng, [0, 1, 2, 3, 3, 4, 4, 5, 6, 7]))
+    if rng.below(4) == 0 {
+      present.insert(rng.between(0, present.size), draw_name(edit rng))
+    }
+
     return :opens(state.year + pick(edit rng, [-1, 0, 0, 1, 1, 1, 2]), present)
   }
 
   match choice {
     1..=2 => :closes
     3..=4 => :leaves(draw_member(edit rng, state))
-    5..=10 => :arrives(pick(edit rng, members))
+    5..=10 => :arrives(draw_name(edit rng))
     11..=14 => :speaks(draw_member(edit rng, state))
     15..=28 => draw_vote(edit rng, state)
     else => draw_motion(edit rng, state)

@@ -372,6 +372,11 @@ fn Model.is_due(self, item: SetAside) -> Bool {
   }
 }
 
+// É is the only accented letter in the names that are drawn.
+fn repeats_a_member(names: [Text]) -> Bool {
+  Set.of(names.map(name => name.replace("É", "é").lower_ascii())).size < names.size
+}
+
 fn Model.decide(edit self, act: Act) -> Outcome {
   if act is :votes(_, none) and @refused_line is some(line) and @stack.last() is some(top) {
     return :lacks_on(top.number, line)
@@ -381,12 +386,12 @@ fn Model.decide(edit self, act: Act) -> Outcome {
   match act {
     :opens(year, present) => {
       if year < @year and @sittings > 0 { return :impossible }
-      if present.size > @book.seats or Set.of(present).size < present.size { return :impossible }
+      if present.size > @book.seats or repeats_a_member(present) { return :impossible }
       self = Model { ..self, year, present, is_open: true, sittings: @sittings + 1 }
     }
     :closes => @close()
     :arrives(member) => {
-      if @present.has(member) or @present.size == @book.seats { return :impossible }
+      if repeats_a_member(@present + [member]) or @present.size == @book.seats { return :impossible }
       @present.push(member)
     }
     :leaves(member) => @present.remove(@present.find(member) else return :impossible)
