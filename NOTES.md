@@ -10,8 +10,6 @@
 - Is a word inside a compound an appearance of it? Today "quay-side", "and/or", "quay's", "members'"
   and "4(b)" are one word each, and so are "quay,the" and "quay...the", where a space is missing. So
   `2nd "the"` doesn't count that "the". Counting them would let an amendment cut such words in two.
-- Are "Ada" and "ada" one member? There's no list of members, so today they're two, and both count
-  toward the quorum.
 - Which order covers unfinished and lapsed business? None can be given for it, so those lines of
   the minutes cite none.
 
@@ -32,6 +30,9 @@
 - What can't have happened is a mistake in the record, and no minutes are printed: an absent member
   acting, more votes than members, more members than seats, a vote or a speech with nothing pending,
   or a sitting that opens before the last has closed or is dated before it.
+- Capitals are paired with small letters as Unicode does by default, so "İ" isn't the capital of
+  "i". A name that's all in capitals also stands for any that's written so: "WEISS" can't join
+  "Weiß", though "Weiss" can.
 - A refused motion takes no number.
 - A vote that lacks its `on` is a mistake even if it would have decided nothing. The message gives
   the pending motion's number, if there is one, and the latest refused motion's line and reason.

@@ -110,6 +110,9 @@ question that's pending or waiting beneath bars it. Business that's set aside do
     Di leaves
     sitting closes
 
+Names match exactly. But a name that differs only in capitals from that of a member who's present
+can't arrive or be listed as present, so that `ada` isn't counted beside `Ada`.
+
 An amendment is one of `strike "a"`, `strike "a", insert "b"`, `insert "b" after "a"`,
 `insert "b" before "a"`, `add "b"` and `substitute "b"`. It quotes whole words, exactly. If they
 appear more than once, choose, as in `strike 2nd "the"`. `add` goes at the very end, so to add to a

@@ -34,7 +34,7 @@ pub fn write(edit page: Page, standing: StandingOrders, house: Chamber) {
 
 fn write_procedure(edit page: Page, standing: StandingOrders, house: Chamber, question: Question) {
   threshold = question.motion.threshold
-  size = House { present: house.present.size, seats: standing.seats }
+  size = House { present: house.present.count(), seats: standing.seats }
   page.ruling("It needs {phrases.requirement(threshold.value, size)}.", [threshold.order])
   rulings.check_debate(house, standing, question) catch refusal {
     next = if refusal.reason is :no_quorum(_, _) {

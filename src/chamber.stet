@@ -4,6 +4,7 @@ import ./business { Business, Question }
 import ./orders { OrderNumber, StandingOrders, Until }
 import ./promises
 import ./record { Event, Member, Proposal, Vote }
+import ./roll { Roll }
 import ./rulings { Refusal }
 import ./shelf { Return, Shelved }
 import ./voting { House, Tally }
@@ -33,7 +34,7 @@ pub data Impossible { message: Text }
 pub type Chamber {
   pub readonly date: Date? = none,  // This is the latest sitting's, even once that has closed.
   pub readonly is_sitting: Bool = false,
-  pub readonly present: Set<Member> = Set(),
+  pub readonly present: Roll = Roll.new(),
   pub readonly floor: List<Business> = [],  // Each item has interrupted the one before it.
   pub readonly shelf: List<Shelved> = [],   // This is in the order that it was set aside.
   pub readonly sittings_opened: Size = 0,
@@ -47,7 +48,7 @@ pub fn Chamber.pending(self) -> read Question? { (try @floor.last()).top() }
 pub fn Chamber.today(self) -> Date { @date else panic("a sitting has opened") }
 
 pub fn Chamber.has_quorum(self, standing: StandingOrders) -> Bool {
-  @present.size >= (standing.quorum?.value else 0)
+  @present.count() >= (standing.quorum?.value else 0)
 }
 
 // Fails with a Refusal if the event is out of order.
@@ -173,7 +174,7 @@ fn Chamber.open(edit self, standing: StandingOrders, date: Date, present: [Membe
     fail Impossible { message: "this sitting is dated before the last one, on {last}" }
   }
 
-  var roll = Set<Member>()
+  var roll = Roll.new()
   for member in present {
     check_can_enter(roll, member, standing)
     roll.add(member)
@@ -186,9 +187,12 @@ fn Chamber.open(edit self, standing: StandingOrders, date: Date, present: [Membe
   [:opened(date, present)]
 }
 
-fn check_can_enter(present: Set<Member>, member: Str, standing: StandingOrders) {
-  if present.has(member) { fail Impossible { message: "{member} is already present" } }
-  if present.size >= standing.seats {
+fn check_can_enter(present: Roll, member: Str, standing: StandingOrders) {
+  if present.find(member) is some(first) {
+    fail Impossible { message: "{first} is already present" }
+  }
+
+  if present.count() >= standing.seats {
     fail Impossible { message: "there's no seat for {member}: all {standing.seats} are taken" }
   }
 }
@@ -205,7 +209,7 @@ fn Chamber.close(edit self) -> List<Entry> {
   lapsed = @floor.filter(item => not item.is_substantive())
   @floor.retain(item => item.is_substantive())
   @is_sitting = false
-  @present = Set()
+  @present = Roll.new()
   [:closed(@floor, lapsed)]
 }
 
@@ -217,11 +221,15 @@ fn Chamber.arrive(edit self, standing: StandingOrders, member: Str) -> List<Entr
 
 fn Chamber.leave(edit self, member: Str) -> List<Entry> {
   @check_present(member)
-  _ = @present.swap_remove(member)
+  @present.remove(member)
   [:left(member)]
 }
 
 fn Chamber.move(edit self, standing: StandingOrders, proposal: Proposal) -> List<Entry> {
+  claim if fails Refusal(refusal) {
+    promises.is_rightly_cited(old self, standing, :moves(proposal), refusal)
+  }
+
   @check_present(proposal.mover)
   if proposal.seconder is some(seconder) { @check_present(seconder) }
   question = rulings.admit(self, standing, proposal)
@@ -253,7 +261,7 @@ fn Chamber.count(self, standing: StandingOrders, vote: Vote) -> Decision {
     fail Impossible { message: "the question is on motion {question.number}, not motion {number}" }
   }
 
-  house = House { present: @present.size, seats: standing.seats }
+  house = House { present: @present.count(), seats: standing.seats }
   tally = vote.tally else Tally { ayes: house.present, noes: 0 }
   counted = tally.ayes + tally.noes + tally.abstentions
   if counted > house.present {

@@ -391,7 +391,10 @@ fn Model.decide(edit self, act: Act) -> Outcome {
     }
     :closes => @close()
     :arrives(member) => {
-      if repeats_a_member(@present + [member]) or @present.size == @book.seats { return :impossible }
+      if repeats_a_member(@present + [member]) or @present.size == @book.seats {
+        return :impossible
+      }
+
       @present.push(member)
     }
     :leaves(member) => @present.remove(@present.find(member) else return :impossible)

@@ -64,8 +64,8 @@ pub spec fn is_rightly_put(
   put: Decision,
 ) -> Bool {
   item = was.floor.last() else return false
-  house = House { present: was.present.size, seats: standing.seats }
-  tally = vote.tally else Tally { ayes: was.present.size, noes: 0 }
+  house = House { present: was.present.count(), seats: standing.seats }
+  tally = vote.tally else Tally { ayes: was.present.count(), noes: 0 }
   item.questions.last() == put.question
     and (vote.on is none or vote.on == put.question.number)
     and put.tally == vote.tally
@@ -77,23 +77,23 @@ pub spec fn is_rightly_put(
 
 // Those present are just those whom the record has brought in, and hasn't sent away.
 pub spec fn keeps_roll(was: Chamber, now: Chamber, event: Event) -> Bool {
-  before = was.present.size
+  before = was.present.count()
   match event {
     :opens(_, members) => now.is_sitting
-      and now.present.size == members.size
+      and now.present.count() == members.size
       and every member: Text { now.present.has(member) == members.has(member) }
-    :closes => not now.is_sitting and now.present.size == 0
-    :arrives(member) => now.is_sitting and now.present.size == before + 1 and every other: Text {
+    :closes => not now.is_sitting and now.present.count() == 0
+    :arrives(member) => now.is_sitting and now.present.count() == before + 1 and every other: Text {
       now.present.has(other) == (other == member or was.present.has(other))
     }
-    :leaves(member) => now.is_sitting and now.present.size == before - 1 and every other: Text {
+    :leaves(member) => now.is_sitting and now.present.count() == before - 1 and every other: Text {
       now.present.has(other) == (other != member and was.present.has(other))
     }
     :moves(_) | :speaks(_) => now.is_sitting and identical(now.present, was.present)
     :votes(_) => if now.is_sitting {
       identical(now.present, was.present)
     } else {
-      now.present.size == 0
+      now.present.count() == 0
     }
   }
 }
@@ -152,7 +152,7 @@ spec fn is_due(shelved: Shelved, now: Chamber) -> Bool {
 
 spec fn has_quorum(now: Chamber, standing: StandingOrders) -> Bool {
   some(quorum) = standing.quorum else return true
-  now.present.size >= quorum.value
+  now.present.count() >= quorum.value
 }
 
 // The chamber has just this business pending and set aside. But if it would be sitting idle with a
@@ -328,7 +328,7 @@ pub spec fn keeps_calendar(was: Chamber, now: Chamber, event: Event) -> Bool {
 pub spec fn leaves_nothing_due(now: Chamber, standing: StandingOrders) -> Bool {
   today = now.date else return true
   if not now.is_sitting or now.floor.size > 0 { return true }
-  if standing.quorum is some(quorum) and now.present.size < quorum.value { return true }
+  if standing.quorum is some(quorum) and now.present.count() < quorum.value { return true }
   every shelved in now.shelf {
     match shelved.returns {
       :on_date(date) => today.is_before(date)

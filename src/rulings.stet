@@ -181,7 +181,7 @@ pub fn check_opening(house: Chamber, standing: StandingOrders, motion: Motion) -
 pub fn check_quorum(house: Chamber, standing: StandingOrders, motion: Motion) {
   some(quorum) = standing.quorum else return
   if not house.has_quorum(standing) and motion.needs_no_quorum is none {
-    fail refusal(:no_quorum(house.present.size, quorum.value), quorum.order)
+    fail refusal(:no_quorum(house.present.count(), quorum.value), quorum.order)
   }
 }
 

@@ -1,5 +1,6 @@
 #!/bin/sh
-# Runs the built program on far more business, and a far longer motion, than a small chamber has.
+# Runs the built program on far more business and members, and a far longer motion, than a small
+# chamber has.
 set -eu
 
 orders=$(dirname "$0")/../examples/skerry.orders
@@ -37,3 +38,17 @@ awk -v opening="$opening" 'BEGIN {
 }' > long
 "$PROGRAM" next "$orders" long > out
 grep -q '^ *That w21 w22 ' out
+
+# 50,000 members are present, and the last of them is then entered again in other capitals.
+sed 's/seats 9/seats 60000/' "$orders" > wide
+awk 'BEGIN {
+  printf "sitting 2027-01-09, present Ada"
+  for (i = 1; i <= 25000; i++) printf ", Ben%d", i
+  print ""
+  for (i = 1; i < 25000; i++) print "Cy" i " arrives"
+  print "CY24999 arrives"
+}' > crowd
+code=0
+"$PROGRAM" next wide crowd > out 2> err || code=$?
+test "$code" = 1
+grep -q ':25001: Cy24999 is already present' err
