@@ -35,7 +35,7 @@ pub fn Roll.find(self, name: Str) -> Member? {
 }
 
 pub fn Roll.add(edit self, member: Str) {
-  require @find(member) is none
+  proved require @find(member) is none
 
   @members.add(member)
   @by_key.get_or_insert(key(member), Set()).add(member)
