@@ -1,17 +1,7 @@
 # Notes
 
 ## Open questions about the spec
-- Which procedures does the chamber have? The brief names none but amendment and postponement, so
-  the language offers a fixed set of effects, and the clerk builds her motions from those. None of
-  them reverses a ruling or a vote, suspends an order, divides a question or bars a defeated motion
-  from being moved again. An appeal can be minuted with `effect none`.
-- Do the standing orders change over time? The whole record is run under the orders as they are
-  today, so changing them may change the rulings in earlier sittings.
-- Is a word inside a compound an appearance of it? Today "quay-side", "and/or", "quay's", "members'"
-  and "4(b)" are one word each, and so are "quay,the" and "quay...the", where a space is missing. So
-  `2nd "the"` doesn't count that "the". Counting them would let an amendment cut such words in two.
-- Which order covers unfinished and lapsed business? None can be given for it, so those lines of
-  the minutes cite none.
+None.
 
 ## Rules that must always hold
 1. A motion that's ruled out of order changes nothing.
@@ -66,7 +56,8 @@
   only returns sooner if the orders have a motion to `take up from` the postponement.
 - A closure stays with its question, even through a postponement or an adjournment.
 - When a sitting closes, `resolve` motions stay pending with all that's on them, and the next
-  sitting begins there. Other business, such as a motion to recess, lapses.
+  sitting begins there. Other business, such as a motion to recess, lapses. The lines of the minutes
+  on unfinished and lapsed business aren't rulings, and cite no order.
 - Nothing is carried with no vote for it, and 0 to 0 isn't a tie. `without objection` counts
   everyone present as for. Abstentions count only toward a threshold of those present or of the
   seats.

@@ -126,13 +126,24 @@ After a motion is ruled out of order, the next vote has to say `on`, whatever co
 new sitting. Otherwise it's a mistake in the record. Later votes may leave `on` out again, even if
 that one left the question undecided. A refused speech or vote doesn't call for it.
 
-In both files, `#` begins a comment anywhere outside a quotation, and `\"` is a quotation mark inside
-one. After a comma or inside a quotation, a line may run on to lines that are indented further.
+In both files, `#` begins a comment anywhere outside a quotation, and `\"` is a quotation mark
+inside one. After a comma or inside a quotation, a line may run on to lines that are indented
+further.
+
+## Limits
+
+- The set of effects is fixed. None reverses a ruling or a vote, suspends an order, divides a
+  question or bars a defeated motion from being moved again. An appeal can be minuted with
+  `effect none`.
+- The whole record is run under the orders as they are today, so changing them may change the
+  rulings in earlier sittings.
+- A compound such as "and/or", "quay-side" or "4(b)" is one word, and so is "quay,the", where a
+  space is missing. An amendment can't quote part of one, and `2nd "the"` doesn't count that "the".
 
 ## What's proved, and what's tested
 
 These are proved of the code that applies an event, for any standing orders. The claims are on
-`Chamber.apply`, in the terms of [src/promises.stet](src/promises.stet).
+`Chamber.apply`, in the terms of [src/promises.stet](src/promises.stet), and on `Proceedings.add`.
 
 - An event that's ruled out of order changes nothing in the chamber, and the refusal cites the order
   that lays down the rule it gives as its reason.
@@ -148,6 +159,7 @@ These are proved of the code that applies an event, for any standing orders. The
   with a quorum if it needs one. It's decided by that motion's threshold with no rounding, or by a
   casting vote where the orders give one. More support never defeats a motion that met its
   threshold.
+- The first vote after a refused motion is only taken if it names the pending question.
 - A defeated motion leaves every other pending question as it was, and a carried one has its own
   effect and no other. Nothing is passed to the minutes as a resolution or as an amended wording
   unless it was just carried. What `next` foresees for either outcome is the state that then
@@ -162,12 +174,14 @@ The proofs begin once the two files have been read and split into words, and end
 words are put in its blank and laid out on the page. Code that refused good motions or votes would
 also meet them. So these are only tested:
 
-- Reading the files, including which order each rule is credited to, and splitting text into words.
+- Reading the files, including which order each rule is credited to and which casting votes are
+  mistakes, and splitting text into words.
 - Telling an apostrophe from a quotation mark, and which way a straight mark faces. The proof that
   an amendment acts on the chosen appearance takes those on trust.
-- That good motions and votes are allowed, and that a refusal's reason is true.
+- That good motions and votes are allowed, and that a refusal's reason is true, including which
+  closed question it names.
 - That the other rules are enforced: the degree of an amendment, a motion's words and date, and the
-  mistakes in a record.
+  other mistakes in a record, such as a name that's repeated in other capitals.
 - The orders that are cited for what's allowed, and the second one that's cited for a bad date.
 - All that's printed.
 
