@@ -14,7 +14,14 @@ None.
 7. Every ruling names the standing order that supports it.
 8. The first vote after a refused motion names the motion that it's on.
 9. No motion gets past a closure that bars it, whether it applies to a question or is business of
-   its own.
+   its own. An amendment whose vote is reopened isn't moved again, so a closure on its subject
+   doesn't keep it out.
+10. Reopening a vote restores the motion and its subject to their exact words when it was put, and
+    changes no other business.
+11. A vote stands until a motion to reconsider it is carried.
+12. No motion gets past a `not renewable` that bars it.
+13. Orders without `not renewable` or `effect reconsider` give the rulings and minutes that they gave
+    before there were such clauses.
 
 ## Other rules
 - What can't have happened is a mistake in the record, and no minutes are printed: an absent member
@@ -29,6 +36,16 @@ None.
 - Closure is checked straight after quorum and rank, and its ruling names the closed question
   nearest the top.
 - The seconder is checked last, so "it has no seconder" means that the motion is otherwise in order.
+- A repeat, and the six grounds for refusing a motion to reconsider, are checked just before the
+  seconder. So `reconsider "?"` is refused because it has no words.
+- `resolve` motions are compared by their whole questions, and not just their blanks. The earlier
+  one may be of another kind, and needn't be `not renewable` itself.
+- If the latest vote that a motion repeats is annulled, an earlier one that stands still bars it.
+- A motion that's reopened isn't checked as a repeat, and nor is the wording that it restores.
+- A subject that was amended and then amended back reads as the earlier vote left it.
+- A motion to reconsider that's dropped or lapses wasn't decided, and may be moved again. One that's
+  decided bars every kind of motion to reconsider that number, even after a new vote on it.
+- "Motions now in order" leaves out a `resolve` motion that has no blank while it would be a repeat.
 - In both files, every kind of space is read as a plain one, an accent is the same however it was
   typed, and soft hyphens and zero-width spaces are dropped.
 - A blank in a question is three or more underscores.
