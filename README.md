@@ -8,12 +8,14 @@ carried, and prints draft minutes, the question now pending and the order behind
 
     tmp/main minutes examples/skerry.orders examples/quay.record
     tmp/main next examples/skerry.orders examples/quay.record
+    tmp/main resolutions examples/skerry.orders examples/quay.record
     tmp/main check examples/skerry.orders
 
 - `minutes` prints it all, as in [examples/quay.minutes](examples/quay.minutes). With `--latest`, it
   leaves out the earlier sittings.
 - `next` is for use during a sitting. It prints the last event with any ruling on it, the pending
   question, what follows if that's carried or lost, and which motions are in order.
+- `resolutions` lists the resolutions whose votes stand, in the order of those votes.
 - `check` checks the orders, and prints their table of precedence.
 
 The record may be `-`, for standard input. Nothing is saved, so keep every sitting in one record.

@@ -1,6 +1,7 @@
 // The state of the chamber, and what each event does to it.
 import time { Date }
 import ./business { Business, Question }
+import ./journal { Journal, PastVote }
 import ./orders { OrderNumber, StandingOrders, Until }
 import ./promises
 import ./record { Event, Member, Proposal, Vote }
@@ -37,6 +38,7 @@ pub type Chamber {
   pub readonly present: Roll = Roll.new(),
   pub readonly floor: List<Business> = [],  // Each item has interrupted the one before it.
   pub readonly shelf: List<Shelved> = [],   // This is in the order that it was set aside.
+  pub readonly journal: Journal = Journal.new(),
   pub readonly sittings_opened: Size = 0,
   pub readonly motions_admitted: Size = 0,
 }
@@ -278,6 +280,10 @@ fn Chamber.dispose(edit self, is_carried: Bool) -> List<Entry> {
   top = @floor.size - 1
   question = copy @floor[top].top()
   order = question.motion.effect.order
+  if question.motion.effect.value is :resolve {
+    @journal.add(PastVote.new(@floor[top], @today(), is_carried))
+  }
+
   if is_carried and question.change is not none { return [:amended(@floor[top].adopt_amendment())] }
   @remove_from(@floor[top].questions.size - 1)
   if not is_carried { return [] }

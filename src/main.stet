@@ -9,12 +9,14 @@ import ./orders_reader
 import ./page { Page }
 import ./precedence_chart
 import ./proceedings { Proceedings, Step }
+import ./resolutions
 import ./statements { Mistake }
 
 // Runs a chamber's sittings under its own standing orders.
 type Command =
   | minutes(orders: cli.File, record: cli.FileOrDash, MinutesOptions)  // print draft minutes
   | next(orders: cli.File, record: cli.FileOrDash)  // print the last event, and what happens next
+  | resolutions(orders: cli.File, record: cli.FileOrDash)  // list the resolutions in force
   | check(orders: cli.File)  // check the standing orders, and print their table of precedence
 
 data MinutesOptions {
@@ -60,6 +62,10 @@ fn run(command: Command) -> Text {
       standing = load_orders(orders_file)
       history = load_record(standing, record_file)
       report_on(standing, history.steps.last_items(1), history.house)
+    }
+    :resolutions(orders_file, record_file) => {
+      standing = load_orders(orders_file)
+      resolutions.list(standing, load_record(standing, record_file).house.journal)
     }
     :check(orders_file) => precedence_chart.chart(load_orders(orders_file))
   }

@@ -358,3 +358,13 @@ test "one member doesn't make up the quorum twice" with scenarios {
     expect run_command("minutes orders -", input: input) == mistake_at(2, "Ada is already present")
   })
 }
+
+test "resolutions fails as minutes does" with scenarios {
+  with_orders(board, () => {
+    files = each("orders -", "orders missing", "missing -")
+    input = "{amendment_refused}\nvote 2 for, 1 against"
+    failure = run_command("resolutions {files}", input: input)
+    expect failure.exit_code == (if files == "orders -" { 1 } else { 2 })
+    expect failure == run_command("minutes {files}", input: input)
+  })
+}
