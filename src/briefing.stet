@@ -81,8 +81,7 @@ fn write_waiting(edit page: Page, house: Chamber) {
 fn write_motions_in_order(edit page: Page, standing: StandingOrders, house: Chamber) {
   var names = List<Text>()
   for name, motion in standing.motions {
-    _ = rulings.check_opening(house, standing, motion) catch _ { continue }
-    names.push(name)
+    if rulings.can_be_moved(house, standing, motion) { names.push(name) }
   }
 
   if not house.has_quorum(standing) { page.paragraph("There's no quorum.") }

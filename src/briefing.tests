@@ -64,3 +64,20 @@ test "without a quorum, the chamber can only adjourn" {
   expect brief(sitting).contains("It can't be debated or put: a quorum is 5")
   expect brief(sitting).ends_with("There's no quorum.\n\nMotions now in order: adjourn.\n")
 }
+
+test "a motion with no blank isn't listed while it would be a repeat" {
+  var sitting = Trial("""
+    order X "X"
+    motion censure
+    question "That the chair be censured."
+    effect resolve
+    rank 1
+    motion main, censure
+    not renewable for 1 day
+    """)
+  expect brief(sitting).contains("in order: main, privilege, recess, adjourn, censure.")
+  sitting.defeat("censure")
+  expect brief(sitting).contains("in order: main, privilege, recess, adjourn.")
+  sitting.meet_on("2027-01-10")
+  expect brief(sitting).contains("in order: main, privilege, recess, adjourn, censure.")
+}

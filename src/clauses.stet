@@ -12,6 +12,7 @@ pub type Clauses {
   threshold: Cited<Threshold>? = none,
   applies_to: Cited<List<Text>>? = none,
   max_degree: Cited<Size>? = none,
+  not_renewable_days: Cited<Size>? = none,
   needs_seconder: Cited<Bool>? = none,
   needs_no_quorum: Cited<Bool>? = none,
   has_casting_vote: Cited<Bool>? = none,
@@ -57,6 +58,13 @@ pub fn Clauses.read(edit self, edit clause: Statement, order: OrderNumber) {
     settle(edit @applies_to, read_names(edit clause), clause, order)
   } else if clause.eat("up to degree") {
     settle(edit @max_degree, clause.count("a number"), clause, order)
+  } else if clause.eat("not renewable for") {
+    days = read_days(edit clause)
+    if days == 0 {
+      fail clause.mistake("`not renewable` has to be for at least 1 day")
+    }
+
+    settle(edit @not_renewable_days, days, clause, order)
   } else if not @read_general(edit clause, order) {
     fail clause.expected("a clause about a motion, such as `rank` or `needs a seconder`")
   }
@@ -79,6 +87,12 @@ pub fn read_names(edit clause: Statement) -> List<Text> {
   var names: List<Text> = [clause.word("a motion's name")]
   while not clause.is_finished() { names.push(clause.word("a motion's name")) }
   names
+}
+
+fn read_days(edit clause: Statement) -> Size {
+  days = clause.count("a number of days")
+  if not clause.eat("day") { clause.keyword("days") }
+  days
 }
 
 // A longer line of underscores is one blank, too.
@@ -162,6 +176,7 @@ pub fn Clauses.motion(self, name: Str, line: Int, general: Clauses) -> Motion {
     threshold,
     applies_to: @applies_to,
     max_degree: @max_degree,
+    not_renewable_days: @not_renewable_days,
     needs_seconder: order_if_true(@needs_seconder else general.needs_seconder),
     needs_no_quorum: order_if_true(@needs_no_quorum else general.needs_no_quorum),
     has_casting_vote: @has_casting_vote else general.has_casting_vote,

@@ -34,6 +34,7 @@ pub data Motion {
   threshold: Cited<Threshold>,
   applies_to: Cited<List<Text>>?,  // Without this, the motion is business of its own.
   max_degree: Cited<Size>?,
+  not_renewable_days: Cited<Size>?,
   needs_seconder: OrderNumber?,
   needs_no_quorum: OrderNumber?,
   has_casting_vote: Cited<Bool>?,  // A ruling may also rest on an order that denies it.

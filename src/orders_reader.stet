@@ -119,6 +119,10 @@ fn defect(motion: Motion, motions: Map<Text, Frozen<Motion>>) -> Text? {
     if degree.value == 0 { return "could never be moved: degrees start at 1" }
   }
 
+  if motion.not_renewable_days is not none and motion.effect.value is not :resolve {
+    return "is `not renewable`, but its effect isn't `resolve`"
+  }
+
   if motion.effect.value is :set_aside(:date) | :take_up(_) and not motion.takes_words() {
     return "needs a blank, {orders.blank}, in its question"
   }

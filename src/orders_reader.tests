@@ -124,3 +124,15 @@ test "motions that would strand business, or part an amendment from it" {
   expect complaint("{table}\n{take_up} table\n{amend}, take-up").contains("can't be amended")
   expect complaint(table.replace("set aside", "postpone to a date")).contains("needs a blank")
 }
+
+test "`not renewable` takes 1 day or more, under a motion that can be repeated" {
+  days = each("1 day", "1 days", "2 day", "180 days")
+  expect complaint("not renewable for {days}") == "nothing"
+  expect complaint("not renewable for 0 days") == "9: `not renewable` has to be for at least 1 day"
+  expect complaint("not renewable for -1 days").starts_with("9: expected a number of days")
+  expect complaint("not renewable for 6 months") == "9: expected `days`, but found `months`"
+  expect complaint("not renewable for 1 day\nnot renewable for 2 days").contains("already settled")
+  expect complaint("every motion\nnot renewable for 1 day").starts_with("10: expected a clause")
+  expect complaint("motion b\neffect none\nrank 2\nquestion \"B.\"\nnot renewable for 1 day")
+    .starts_with("9: `b` is `not renewable`, but")
+}

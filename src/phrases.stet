@@ -102,6 +102,7 @@ pub fn reason(reason: Reason) -> Text {
     :no_later_date => "a postponement has to name a later date than today, written as YYYY-MM-DD"
     :business_pending(pending) => "motion {label(pending)} has to be disposed of first"
     :not_set_aside(by) => "it names no business that's set aside by `{by.join("` or `")}`"
+    :repeats(number, was_carried, date) => "it repeats motion {number}, which was {if was_carried { "carried" } else { "lost" }} on {date}"
     :no_seconder => "it has no seconder"
     :seconded_by_mover => "a member can't second their own motion"
     :not_debatable(number) => "motion {number} is decided without debate"

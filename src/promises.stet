@@ -377,6 +377,7 @@ spec fn cites_rule_for_motion(was: Chamber, motion: Motion, refusal: Refusal) ->
     :nothing_to_apply_to(_) => cites(refusal, motion.applies_to?.order)
     :too_deep(_) => cites(refusal, motion.max_degree?.order)
     :debate_closed(_) => cites(refusal, motion.barred_by_closure)
+    :repeats(_, _, _) => cites(refusal, motion.not_renewable_days?.order)
     :no_seconder | :seconded_by_mover => cites(refusal, motion.needs_seconder)
 
     // The second is the postponement's own order, which differs if this is an amendment to it.

@@ -1,10 +1,12 @@
 // Rules on whether a motion, a speech or a vote is in order. Nothing here can change the state of
 // the sitting.
+import time { Date }
 import ./amendment { Place, Unplaced }
 import ./business { Business, Change, Question, Subject }
 import ./chamber { Chamber }
 import ./orders { Motion, OrderNumber, StandingOrders }
 import ./record { Proposal }
+import ./repeats
 import ./shelf
 import ./voting { House, Tally }
 import ./words
@@ -23,6 +25,7 @@ pub type Reason =
   | no_later_date
   | business_pending(Question)
   | not_set_aside(by: List<Text>)
+  | repeats(Size, was_carried: Bool, on: Date)
   | no_seconder
   | seconded_by_mover
   | not_debatable(Size)
@@ -138,6 +141,8 @@ pub fn admit(house: Chamber, standing: StandingOrders, proposal: Proposal) -> Qu
     check_words(house, question, motion.effect.order)
   }
 
+  check_renewal(house, question)
+
   // This comes last, so that the chair only calls for a seconder if the motion is otherwise good.
   check_seconder(proposal)
   question
@@ -176,6 +181,19 @@ pub fn check_opening(house: Chamber, standing: StandingOrders, motion: Motion) -
   }
 
   subject
+}
+
+// Whether a motion of this kind could be admitted, with the right words and a seconder.
+pub fn can_be_moved(house: Chamber, standing: StandingOrders, motion: Frozen<Motion>) -> Bool {
+  _ = check_opening(house, standing, motion) catch _ { return false }
+
+  // With no blank, there are no other words to move it in.
+  if not motion.takes_words() {
+    question = Question { number: 0, motion, mover: "", seconder: none, words: [] }
+    check_renewal(house, question) catch _ { return false }
+  }
+
+  true
 }
 
 pub fn check_quorum(house: Chamber, standing: StandingOrders, motion: Motion) {
@@ -302,6 +320,15 @@ fn check_words(house: Chamber, question: Question, order: Str) {
     if shelf.find(house.shelf, question.words, set_aside_by) is none {
       fail refusal(:not_set_aside(set_aside_by), order)
     }
+  }
+}
+
+fn check_renewal(house: Chamber, question: Question) {
+  some(limit) = question.motion.not_renewable_days else return
+  position = house.journal.find_repeated(repeats.likenesses(question)) else return
+  vote = house.journal.votes[position]
+  if vote.days_old(house.today()) < limit.value {
+    fail refusal(:repeats(vote.question.number, vote.is_carried, vote.date), limit.order)
   }
 }
 

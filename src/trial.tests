@@ -2,6 +2,7 @@
 import ./chamber { Chamber, Entry, Impossible }
 import ./orders { StandingOrders }
 import ./orders_reader
+import ./phrases
 import ./record
 import ./rulings { Reason, Refusal }
 import ./statements
@@ -30,6 +31,16 @@ pub fn Trial.play(edit self, text: Str) -> ignorable List<Entry> {
 
 pub fn Trial.move(edit self, motion: Str) { @play("Ada moves {motion}, seconded by Ben") }
 
+pub fn Trial.defeat(edit self, motion: Str) {
+  @move(motion)
+  @play("vote 3 for, 4 against")
+}
+
+// Closes the sitting, and opens another with the same members.
+pub fn Trial.meet_on(edit self, date: Str) {
+  @play("sitting closes\nsitting {date}, present Ada, Ben, Cy, Di, Ed, Flo, Gus")
+}
+
 pub fn Trial.carry(edit self, motion: Str) -> ignorable List<Entry> {
   @move(motion)
   @play("vote without objection")
@@ -48,6 +59,12 @@ pub fn Trial.refuse(edit self, text: Str) -> (Reason, Text) {
 
 pub fn Trial.refuse_motion(edit self, motion: Str) -> (Reason, Text) {
   @refuse("Ada moves {motion}, seconded by Ben")
+}
+
+// Expects a motion to be refused, and gives the ruling as it's minuted.
+pub fn Trial.ruling_on(edit self, motion: Str) -> Text {
+  (reason, authority) = @refuse_motion(motion)
+  "{phrases.reason(reason)} [{authority}]"
 }
 
 // Expects a line to be impossible, and says why.
