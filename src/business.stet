@@ -118,6 +118,12 @@ pub fn Business.degree(self, position: Size) -> Int {
   degree
 }
 
+// The words that this question would amend, or none at all if it isn't an amendment.
+pub fn Business.words_amended_by(self, question: Question) -> [Word] {
+  (some(subject), some(_)) = (question.subject, question.change) else return []
+  @questions[subject.position].words
+}
+
 // If this is an amendment, returns its subject as that would be if it were carried.
 pub fn Business.as_amended(self, question: Question) -> Question? {
   change = try question.change

@@ -149,7 +149,7 @@ pub fn Chamber.foresee(self, standing: StandingOrders, is_carried: Bool) -> (Cha
   require not @floor.is_empty()
 
   var future = copy self
-  entries = future.dispose(is_carried) + future.call_due_business(standing)
+  entries = future.dispose(standing, is_carried) + future.call_due_business(standing)
   (future, entries)
 }
 
@@ -254,7 +254,7 @@ fn Chamber.speak(self, standing: StandingOrders, member: Str) -> List<Entry> {
 
 fn Chamber.vote(edit self, standing: StandingOrders, vote: Vote) -> List<Entry> {
   decision = @count(standing, vote)
-  [:decided(decision)] + @dispose(decision.is_carried)
+  [:decided(decision)] + @dispose(standing, decision.is_carried)
 }
 
 fn Chamber.count(self, standing: StandingOrders, vote: Vote) -> Decision {
@@ -276,11 +276,11 @@ fn Chamber.count(self, standing: StandingOrders, vote: Vote) -> Decision {
 }
 
 // Removes the pending question, and gives it its effect if it was carried.
-fn Chamber.dispose(edit self, is_carried: Bool) -> List<Entry> {
+fn Chamber.dispose(edit self, standing: StandingOrders, is_carried: Bool) -> List<Entry> {
   top = @floor.size - 1
   question = copy @floor[top].top()
   order = question.motion.effect.order
-  if question.motion.effect.value is :resolve {
+  if standing.remembers(question.motion) {
     @journal.add(PastVote.new(@floor[top], @today(), is_carried))
   }
 

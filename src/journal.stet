@@ -13,7 +13,9 @@ pub type PastVote {
 
 // The vote on the question that's on top of this business.
 pub fn PastVote.new(item: Business, date: Date, is_carried: Bool) -> PastVote {
-  PastVote { question: item.top(), date, is_carried, bars: repeats.likenesses(item.top()) }
+  question = item.top()
+  bars = repeats.barred_by_vote(question, item.words_amended_by(question), is_carried)
+  PastVote { question, date, is_carried, bars }
 }
 
 pub fn PastVote.days_old(self, today: Date) -> Int { Int(today.day_number()) - @date.day_number() }

@@ -50,6 +50,16 @@ pub data StandingOrders {
   motions: Map<Text, Frozen<Motion>>,
 }
 
+// Whether votes on this kind of motion have to be remembered. One on an amendment costs a copy of
+// its subject, so it's only kept under orders that can look back on it.
+pub fn StandingOrders.remembers(self, motion: Motion) -> Bool {
+  match motion.effect.value {
+    :resolve => true
+    :amend => @motions.any((_, each) => each.not_renewable_days is not none)
+    else => false
+  }
+}
+
 pub fn Motion.takes_words(self) -> Bool { @question.contains(blank) }
 
 pub fn Motion.can_apply_to(self, other: Motion) -> Bool {

@@ -119,8 +119,8 @@ fn defect(motion: Motion, motions: Map<Text, Frozen<Motion>>) -> Text? {
     if degree.value == 0 { return "could never be moved: degrees start at 1" }
   }
 
-  if motion.not_renewable_days is not none and motion.effect.value is not :resolve {
-    return "is `not renewable`, but its effect isn't `resolve`"
+  if motion.not_renewable_days is not none and motion.effect.value is not :resolve | :amend {
+    return "is `not renewable`, but its effect isn't `resolve` or `amend`"
   }
 
   if motion.effect.value is :set_aside(:date) | :take_up(_) and not motion.takes_words() {

@@ -1,8 +1,31 @@
 // What makes one motion a repeat of another. Words are compared as they're printed.
 import ./business { Question }
 import ./phrases
+import ./words { Word }
 
 // A motion repeats an earlier one if it has a likeness that the vote on that one bars.
-pub type Likeness = question(Text)
+pub type Likeness =
+  | resolution(question: Text)
+  | amendment(question: Text)  // This question names its subject.
+  | outcome(subject: Size, wording: Text)
 
-pub fn likenesses(question: Question) -> List<Likeness> { [:question(phrases.question(question))] }
+// `subject_words` are those that the question would amend, if it's an amendment.
+pub fn likenesses(question: Question, subject_words: [Word]) -> List<Likeness> {
+  (some(subject), some(change)) =
+    (question.subject, question.change) else return [:resolution(phrases.question(question))]
+  amended = change.span.replace(subject_words, question.words)
+  [:amendment(phrases.question(question)), :outcome(subject.number, words.join(amended))]
+}
+
+// A vote bars the same motion, except that a carried amendment bars going back on it.
+pub fn barred_by_vote(
+  question: Question,
+  subject_words: [Word],
+  is_carried: Bool,
+) -> List<Likeness> {
+  if is_carried and question.subject is some(subject) {
+    return [:outcome(subject.number, words.join(subject_words))]
+  }
+
+  likenesses(question, subject_words)
+}

@@ -1,6 +1,6 @@
 import ./trial { Trial }
 
-const not_renewable = "order R \"R\"\nmotion main\nnot renewable for 180 days"
+const not_renewable = "order R \"R\"\nmotion main, amend\nnot renewable for 180 days"
 const grant = `main "Pay £500 for the quay."`
 
 test "a decided motion is barred until its days have passed" {
@@ -61,4 +61,77 @@ test "an amendment may turn its subject into a repeat" {
   sitting.move(`main "Pay £5 for the quay."`)
   sitting.carry(`amend strike "£5", insert "£500"`)
   expect sitting.play("vote without objection") is [_, :resolved(_)]
+}
+
+fn with_grant_moved(added_orders: Str = not_renewable) -> Trial {
+  var sitting = Trial(added_orders)
+  sitting.move(grant)
+  sitting
+}
+
+const raise = `amend strike "£500", insert "£900"`
+
+test "a lost amendment bars any that would give the same wording" {
+  var sitting = with_grant_moved()
+  sitting.defeat(raise)
+  again = each(
+    raise,
+    `amend strike "£500 for", insert "£900 for"`,
+    `amend substitute "Pay £900 for the quay."`,
+  )
+  expect sitting.ruling_on(again) == "it repeats motion 2, which was lost on 2027-01-09 [R]"
+  sitting.meet_on("2027-07-08")
+  sitting.move(again)
+}
+
+test "once the subject has changed, it bars its own question and the wording it would have given" {
+  var sitting = with_grant_moved()
+  sitting.defeat(raise)
+  sitting.carry(`amend strike "quay", insert "pier"`)
+  expect sitting.refuse_motion(each(raise, `amend substitute "Pay £900 for the quay."`))
+    is (:repeats(2, false, _), "R")
+  sitting.move(`amend strike "£500 for", insert "£900 for"`)
+}
+
+test "a carried amendment only bars going back to the wording from just before it" {
+  var sitting = with_grant_moved()
+  sitting.carry(`amend add "Soon."`)
+  sitting.carry(`amend add "Soon."`)
+  expect sitting.refuse_motion(`amend strike 2nd "Soon."`) is (:repeats(3, true, _), "R")
+  expect sitting.refuse_motion(`amend strike "Soon. Soon."`) is (:repeats(2, true, _), "R")
+  sitting.carry(raise)
+  sitting.move(`amend strike 2nd "Soon."`)
+}
+
+test "an amendment only repeats one to the same motion" {
+  var sitting = with_grant_moved()
+  sitting.defeat(raise)
+  sitting.carry("drop")
+  sitting.move(grant)
+  sitting.move(raise)
+}
+
+test "an amended amendment is barred as it was put, and its own amendments can be repeats" {
+  var sitting = with_grant_moved()
+  sitting.defeat(raise)
+  sitting.move(`amend strike "£500", insert "£700"`)
+  sitting.carry(`amend substitute "£900"`)
+  expect sitting.refuse_motion(`amend substitute "£700"`) is (:repeats(4, true, _), "R")
+  sitting.play("vote 3 for, 4 against")
+  expect sitting.refuse_motion(raise) is (:repeats(3, false, _), "R")
+  sitting.move(`amend strike "£500", insert "£700"`)
+}
+
+test "a resolution doesn't repeat an amendment that was put in the same words" {
+  var sitting = with_grant_moved()
+  sitting.defeat(`amend add "Soon."`)
+  sitting.carry("drop")
+  sitting.move(`main "That motion 1 be amended by adding “Soon.” at the end."`)
+}
+
+test "wordings that are printed alike are the same, however they were put together" {
+  var sitting = Trial(not_renewable)
+  sitting.move(`main "Pay (today) for the quay."`)
+  sitting.defeat(`amend strike "today"`)
+  expect sitting.refuse_motion(`amend substitute "Pay () for the quay."`) is (:repeats(2, _, _), _)
 }

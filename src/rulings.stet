@@ -325,7 +325,13 @@ fn check_words(house: Chamber, question: Question, order: Str) {
 
 fn check_renewal(house: Chamber, question: Question) {
   some(limit) = question.motion.not_renewable_days else return
-  position = house.journal.find_repeated(repeats.likenesses(question)) else return
+  subject_words = if house.floor.last() is some(item) {
+    item.words_amended_by(question)
+  } else {
+    []
+  }
+
+  position = house.journal.find_repeated(repeats.likenesses(question, subject_words)) else return
   vote = house.journal.votes[position]
   if vote.days_old(house.today()) < limit.value {
     fail refusal(:repeats(vote.question.number, vote.is_carried, vote.date), limit.order)
