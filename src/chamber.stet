@@ -26,6 +26,7 @@ pub type Entry =
   | resolved(Question)
   | shelved(Shelved)
   | returned(Business, OrderNumber)
+  | annulled(Question, OrderNumber)
   | debate_closed(List<Question>, OrderNumber)
   | dropped(List<Question>, OrderNumber)
 
@@ -284,6 +285,10 @@ fn Chamber.dispose(edit self, standing: StandingOrders, is_carried: Bool) -> Lis
     @journal.add(PastVote.new(@floor[top], @today(), is_carried))
   }
 
+  if question.motion.effect.value is :reconsider(_) {
+    @journal.note_reconsidered(number_named(question))
+  }
+
   if is_carried and question.change is not none { return [:amended(@floor[top].adopt_amendment())] }
   @remove_from(@floor[top].questions.size - 1)
   if not is_carried { return [] }
@@ -297,6 +302,7 @@ fn Chamber.dispose(edit self, standing: StandingOrders, is_carried: Bool) -> Lis
         else panic("business stays set aside while a motion to take it up is pending")
       [@bring_back(position, order)]
     }
+    :reconsider(_) => [@reopen(question)]
     :close_debate => {
       position = subject_position(question)
       @floor[top].close_debate_from(position, order)
@@ -316,6 +322,21 @@ fn Chamber.dispose(edit self, standing: StandingOrders, is_carried: Bool) -> Lis
 fn subject_position(question: Question) -> Size {
   question.subject?.position
     else panic("the orders' reader gives this motion something to apply to")
+}
+
+fn number_named(question: Question) -> Int {
+  journal.number_in(question.words) else panic("other words are ruled out of order")
+}
+
+// Annuls the vote that a motion to reconsider names, and puts its question before the chamber
+// again.
+fn Chamber.reopen(edit self, by: Question) -> Entry {
+  position = @journal.find(number_named(by))
+    else panic("a vote stands while a motion to reconsider it is pending")
+  @journal.annul(position)
+  question = Question { ..@journal.votes[position].question, debate_closed_by: none }
+  @floor.push(Business.new(question))
+  :annulled(question, by.motion.effect.order)
 }
 
 // Removes the questions from this position up, in the business that's being dealt with.

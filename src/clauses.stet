@@ -13,6 +13,7 @@ pub type Clauses {
   applies_to: Cited<List<Text>>? = none,
   max_degree: Cited<Size>? = none,
   not_renewable_days: Cited<Size>? = none,
+  within_days: Cited<Size>? = none,
   needs_seconder: Cited<Bool>? = none,
   needs_no_quorum: Cited<Bool>? = none,
   has_casting_vote: Cited<Bool>? = none,
@@ -65,6 +66,8 @@ pub fn Clauses.read(edit self, edit clause: Statement, order: OrderNumber) {
     }
 
     settle(edit @not_renewable_days, days, clause, order)
+  } else if clause.eat("within") {
+    settle(edit @within_days, read_days(edit clause), clause, order)
   } else if not @read_general(edit clause, order) {
     fail clause.expected("a clause about a motion, such as `rank` or `needs a seconder`")
   }
@@ -110,13 +113,14 @@ fn read_effect(edit clause: Statement) -> Effect {
   if clause.eat("postpone to the next sitting") { return :set_aside(:next_sitting) }
   if clause.eat("set aside") { return :set_aside(:taken_up) }
   if clause.eat("take up from") { return :take_up(read_names(edit clause)) }
+  if clause.eat("reconsider") { return :reconsider(read_names(edit clause)) }
   if clause.eat("close debate") { return :close_debate }
   if clause.eat("drop") { return :drop }
   if clause.eat("adjourn") { return :adjourn }
   if clause.eat("none") { return :nothing }
   fail clause.expected(
     "`resolve`, `amend`, `postpone to a date`, `postpone to the next sitting`, `set aside`, "
-      + "`take up from`, `close debate`, `drop`, `adjourn` or `none`"
+      + "`take up from`, `reconsider`, `close debate`, `drop`, `adjourn` or `none`"
   )
 }
 
@@ -177,6 +181,7 @@ pub fn Clauses.motion(self, name: Str, line: Int, general: Clauses) -> Motion {
     applies_to: @applies_to,
     max_degree: @max_degree,
     not_renewable_days: @not_renewable_days,
+    within_days: @within_days,
     needs_seconder: order_if_true(@needs_seconder else general.needs_seconder),
     needs_no_quorum: order_if_true(@needs_no_quorum else general.needs_no_quorum),
     has_casting_vote: @has_casting_vote else general.has_casting_vote,

@@ -2,6 +2,7 @@
 import time { Date }
 import ./business { Business, Question }
 import ./repeats { Likeness }
+import ./words { Word }
 
 // The question is exactly as it was put.
 pub type PastVote {
@@ -9,6 +10,7 @@ pub type PastVote {
   pub readonly date: Date,
   pub readonly is_carried: Bool,
   pub readonly bars: List<Likeness>,
+  pub readonly is_annulled: Bool = false,
 }
 
 // The vote on the question that's on top of this business.
@@ -23,7 +25,11 @@ pub fn PastVote.days_old(self, today: Date) -> Int { Int(today.day_number()) - @
 pub type Journal {
   pub readonly votes: List<PastVote> = [],  // These are in the order that they were taken.
 
-  // These are positions in `votes`, which save searching them all.
+  // The numbers of the motions whose reconsideration has been decided, either way.
+  pub readonly reconsidered: Set<Int> = Set(),
+
+  // These are the positions of the votes that stand, which save searching them all.
+  by_number: Map<Int, Size> = Map(),
   by_likeness: Map<Likeness, List<Size>> = Map(),
 }
 
@@ -31,10 +37,29 @@ pub fn Journal.new() -> Journal { Journal {} }
 
 pub fn Journal.add(edit self, take vote: PastVote) {
   for likeness in vote.bars { @by_likeness.get_or_insert(likeness, []).push(@votes.size) }
+  @by_number[vote.question.number] = @votes.size
   @votes.push(vote)
 }
 
-// The position of the latest vote that bars any of these likenesses.
+pub fn Journal.note_reconsidered(edit self, number: Int) { @reconsidered.add(number) }
+
+pub fn Journal.annul(edit self, position: Size) {
+  @votes[position].is_annulled = true
+  vote = @votes[position]
+  @by_number.swap_remove(vote.question.number)
+  for likeness in vote.bars { @by_likeness[likeness].retain(each => each != position) }
+}
+
+// The position of the vote that stands on this motion.
+pub fn Journal.find(self, number: Int) -> Size? { @by_number.get(number) }
+
+// The position of the latest vote that stands, and that bars any of these likenesses.
 pub fn Journal.find_repeated(self, likenesses: [Likeness]) -> Size? {
   likenesses.filter_map(likeness => copy (try @by_likeness.get(likeness)).last()).max()
+}
+
+// The motion that the words of a motion to reconsider name.
+pub fn number_in(wording: [Word]) -> Int? {
+  [word] = wording else return none
+  word.text.to_int()
 }

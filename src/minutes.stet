@@ -55,12 +55,18 @@ fn write_entry(edit page: Page, standing: StandingOrders, entry: Entry) {
     :returned(item, order) => {
       page.paragraph("Business was resumed.")
       page.ruling("{phrases.item(item)} returned as it was left.", [order])
-      for question in item.questions {
-        page.detail("Motion {question.number} reads:")
-        page.wording(phrases.question(question))
-      }
+      for question in item.questions { write_reading(edit page, question) }
+    }
+    :annulled(question, order) => {
+      page.ruling("The vote on motion {phrases.label(question)} was annulled.", [order])
+      write_reading(edit page, question)
     }
   }
+}
+
+fn write_reading(edit page: Page, question: Question) {
+  page.detail("Motion {question.number} reads:")
+  page.wording(phrases.question(question))
 }
 
 fn write_motion(edit page: Page, question: Question) {

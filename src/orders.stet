@@ -14,6 +14,7 @@ pub type Effect =
   | amend
   | set_aside(Until)
   | take_up(set_aside_by: List<Text>)
+  | reconsider(kinds: List<Text>)
   | close_debate
   | drop
   | adjourn
@@ -35,6 +36,7 @@ pub data Motion {
   applies_to: Cited<List<Text>>?,  // Without this, the motion is business of its own.
   max_degree: Cited<Size>?,
   not_renewable_days: Cited<Size>?,
+  within_days: Cited<Size>?,
   needs_seconder: OrderNumber?,
   needs_no_quorum: OrderNumber?,
   has_casting_vote: Cited<Bool>?,  // A ruling may also rest on an order that denies it.

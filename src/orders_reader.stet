@@ -123,7 +123,12 @@ fn defect(motion: Motion, motions: Map<Text, Frozen<Motion>>) -> Text? {
     return "is `not renewable`, but its effect isn't `resolve` or `amend`"
   }
 
-  if motion.effect.value is :set_aside(:date) | :take_up(_) and not motion.takes_words() {
+  if motion.within_days is not none and motion.effect.value is not :reconsider(_) {
+    return "has a `within`, but its effect isn't `reconsider`"
+  }
+
+  if motion.effect.value is :set_aside(:date) | :take_up(_) | :reconsider(_)
+      and not motion.takes_words() {
     return "needs a blank, {orders.blank}, in its question"
   }
 
@@ -131,6 +136,14 @@ fn defect(motion: Motion, motions: Map<Text, Frozen<Motion>>) -> Text? {
     for name in names {
       if not (motions.get(name) is some(other) and other.effect.value is :set_aside(_)) {
         return "takes up from `{name}`, but no such motion sets business aside"
+      }
+    }
+  }
+
+  if motion.effect.value is :reconsider(names) {
+    for name in names {
+      if not (motions.get(name) is some(other) and other.effect.value is :resolve) {
+        return "reconsiders `{name}`, but no such motion has the effect `resolve`"
       }
     }
   }
@@ -145,7 +158,7 @@ fn subjects_defect(motion: Motion, motions: Map<Text, Frozen<Motion>>) -> Text? 
     return if needs_subject { "has to say what it `applies to`" } else { none }
   }
 
-  if effect is :resolve | :take_up(_) {
+  if effect is :resolve | :take_up(_) | :reconsider(_) {
     return "is business of its own, and can't apply to another"
   }
 
@@ -157,6 +170,10 @@ fn subjects_defect(motion: Motion, motions: Map<Text, Frozen<Motion>>) -> Text? 
 
     if effect is :amend and subject.effect.value is :take_up(_) {
       return "applies to `{name}`, but a motion to take up business can't be amended"
+    }
+
+    if effect is :amend and subject.effect.value is :reconsider(_) {
+      return "applies to `{name}`, but a motion to reconsider can't be amended"
     }
 
     if effect is :set_aside(_) and subject.effect.value is not :resolve {

@@ -136,3 +136,19 @@ test "`not renewable` takes 1 day or more, under a motion that can be repeated" 
   expect complaint("motion b\neffect none\nrank 2\nquestion \"B.\"\nnot renewable for 1 day")
     .starts_with("9: `b` is `not renewable`, but")
 }
+
+test "`effect reconsider` and `within` are mistakes wherever they couldn't be applied" {
+  reconsider = "motion again\nrank 2\nquestion \"Reopen ___.\"\neffect reconsider main"
+  amend = "motion amend\neffect amend\nrank 3\napplies to main"
+  expect complaint("{reconsider}\n{each("", "within 0 days", "within 1 day")}") == "nothing"
+  expect complaint("{reconsider}, {each("again", "mian")}").starts_with("9: `again` reconsiders `")
+  expect complaint(reconsider.trim_suffix("main")).starts_with("12: expected a motion's name")
+  expect complaint(reconsider.replace("___", "it")).contains("needs a blank")
+  expect complaint("{reconsider}\napplies to main").contains("business of its own")
+  expect complaint("{reconsider}\n{amend}, again").contains("can't be amended")
+  expect complaint("{reconsider}\nnot renewable for 1 day").contains("is `not renewable`, but")
+  expect complaint("{reconsider}\nwithin 30") == "13: expected `days`, but the line ends"
+  expect complaint("{reconsider}\nwithin 1 day\nwithin 2 days").contains("already settled")
+  expect complaint("{reconsider}\nevery motion\nwithin 1 day").starts_with("14: expected a clause")
+  expect complaint("within 1 day") == "6: `main` has a `within`, but its effect isn't `reconsider`"
+}

@@ -103,6 +103,9 @@ pub fn reason(reason: Reason) -> Text {
     :business_pending(pending) => "motion {label(pending)} has to be disposed of first"
     :not_set_aside(by) => "it names no business that's set aside by `{by.join("` or `")}`"
     :repeats(number, was_carried, date) => "it repeats motion {number}, which was {if was_carried { "carried" } else { "lost" }} on {date}"
+    :already_reconsidered(number) => "reconsideration of motion {number} has already been decided"
+    :no_vote_to_reopen => "it names no vote that it can reopen"
+    :too_old(number, date) => "the vote on motion {number}, on {date}, is too old to reopen"
     :no_seconder => "it has no seconder"
     :seconded_by_mover => "a member can't second their own motion"
     :not_debatable(number) => "motion {number} is decided without debate"

@@ -268,6 +268,10 @@ pub spec fn is_rightly_disposed_of(
       and replaces_current(was, now)
       and now.floor.last() is some(rest)
       and only_closes_debate(item, rest, subject.position, question.motion.effect.order)
+    :reconsider(_) => entries.first() is some(:annulled(reopened, _))
+      and now.floor.last() is some(rest)
+      and rest.questions == [reopened]
+      and now.shelf == was.shelf
     :adjourn => only_adjourns(was, now)
     :set_aside(until) => entries.first() is some(:shelved(shelved))
       and lacks_only_top(item, shelved.business)
@@ -378,6 +382,7 @@ spec fn cites_rule_for_motion(was: Chamber, motion: Motion, refusal: Refusal) ->
     :too_deep(_) => cites(refusal, motion.max_degree?.order)
     :debate_closed(_) => cites(refusal, motion.barred_by_closure)
     :repeats(_, _, _) => cites(refusal, motion.not_renewable_days?.order)
+    :too_old(_, _) => cites(refusal, motion.within_days?.order)
     :no_seconder | :seconded_by_mover => cites(refusal, motion.needs_seconder)
 
     // The second is the postponement's own order, which differs if this is an amendment to it.
@@ -390,6 +395,8 @@ spec fn cites_rule_for_motion(was: Chamber, motion: Motion, refusal: Refusal) ->
       | :has_no_words
       | :leaves_no_words(_)
       | :business_pending(_)
+      | :already_reconsidered(_)
+      | :no_vote_to_reopen
       | :not_set_aside(_) => cites(refusal, motion.effect.order)
     :no_quorum(_, _) | :not_debatable(_) | :needs_casting_vote | :no_casting_vote => false
   }

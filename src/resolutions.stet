@@ -5,7 +5,7 @@ import ./page { Page }
 import ./phrases
 
 fn is_in_force(vote: PastVote) -> Bool {
-  vote.question.motion.effect.value is :resolve and vote.is_carried
+  vote.question.motion.effect.value is :resolve and vote.is_carried and not vote.is_annulled
 }
 
 pub fn list(standing: StandingOrders, past: Journal) -> Text {

@@ -4,8 +4,10 @@ import time { Date }
 import ./amendment { Place, Unplaced }
 import ./business { Business, Change, Question, Subject }
 import ./chamber { Chamber }
+import ./journal
 import ./orders { Motion, OrderNumber, StandingOrders }
 import ./record { Proposal }
+import ./reopening
 import ./repeats
 import ./shelf
 import ./voting { House, Tally }
@@ -26,6 +28,9 @@ pub type Reason =
   | business_pending(Question)
   | not_set_aside(by: List<Text>)
   | repeats(Size, was_carried: Bool, on: Date)
+  | already_reconsidered(Int)
+  | no_vote_to_reopen
+  | too_old(Size, on: Date)
   | no_seconder
   | seconded_by_mover
   | not_debatable(Size)
@@ -142,6 +147,9 @@ pub fn admit(house: Chamber, standing: StandingOrders, proposal: Proposal) -> Qu
   }
 
   check_renewal(house, question)
+  if motion.effect.value is :reconsider(_) {
+    reopening.check(house, motion, journal.number_in(question.words))
+  }
 
   // This comes last, so that the chair only calls for a seconder if the motion is otherwise good.
   check_seconder(proposal)
@@ -186,6 +194,7 @@ pub fn check_opening(house: Chamber, standing: StandingOrders, motion: Motion) -
 // Whether a motion of this kind could be admitted, with the right words and a seconder.
 pub fn can_be_moved(house: Chamber, standing: StandingOrders, motion: Frozen<Motion>) -> Bool {
   _ = check_opening(house, standing, motion) catch _ { return false }
+  if motion.effect.value is :reconsider(_) { return reopening.has_a_vote_to_reopen(house, motion) }
 
   // With no blank, there are no other words to move it in.
   if not motion.takes_words() {

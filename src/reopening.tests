@@ -1,0 +1,127 @@
+import ./trial { Trial }
+
+const reconsideration = """
+  order R "Repeats"
+  motion main, amend
+  not renewable for 180 days
+  order E "Reconsideration"
+  motion reconsider
+  question "That the vote on motion ___ be reconsidered."
+  effect reconsider main
+  rank 9
+  order X "More"
+  """
+
+const grant = `main "Pay £500 for the quay."`
+
+fn with_grant_adopted(added_orders: Str = "") -> Trial {
+  var sitting = Trial("{reconsideration}\n{added_orders}")
+  sitting.carry(grant)
+  sitting
+}
+
+fn Trial.could_reconsider(self) -> Bool {
+  rulings.can_be_moved(@house, @standing, @standing.motions["reconsider"])
+}
+
+test "a reopened motion is pending under its own number, as it was put, and open to debate" {
+  var sitting = Trial(reconsideration)
+  sitting.move(grant)
+  sitting.carry(`amend strike "quay", insert "pier"`)
+  before = copy sitting.house.floor
+  sitting.carry("close")
+  sitting.play(each("vote 4 for, 3 against", "vote 3 for, 4 against"))
+  sitting.meet_on("2127-01-09")
+  expect sitting.carry("reconsider 1") is [_, :annulled(_, "E")]
+  expect sitting.house.floor == before
+  sitting.play("Cy speaks\nvote on 1 without objection")
+}
+
+test "a vote stands until its reconsideration is carried, and then bars no repeat" {
+  var sitting = with_grant_adopted()
+  sitting.defeat("reconsider 1")
+  expect sitting.refuse_motion(grant) is (:repeats(1, true, _), "R")
+
+  sitting = with_grant_adopted()
+  sitting.carry("reconsider 1")
+  sitting.carry("withdraw")
+  sitting.move(grant)
+}
+
+test "an earlier vote still bars a repeat once a later one is annulled" {
+  var sitting = Trial(reconsideration)
+  sitting.defeat(`privilege "Pay £500 for the quay."`)
+  sitting.move(`main "Pay £500 for the pier."`)
+  sitting.carry(`amend strike "pier", insert "quay"`)
+  sitting.play("vote without objection")
+  expect sitting.refuse_motion(grant) is (:repeats(2, true, _), "R")
+  sitting.carry("reconsider 2")
+  sitting.carry("drop")
+  expect sitting.refuse_motion(grant) is (:repeats(1, false, _), "R")
+}
+
+test "reconsideration is decided once, under whichever motion, even if there's a new vote" {
+  var sitting = with_grant_adopted("""
+    motion review
+    question "Review ___."
+    effect reconsider privilege
+    rank 9
+    """)
+  sitting.move("reconsider 1")
+  sitting.play(each("vote 3 for, 4 against", "vote 4 for, 3 against\nvote 4 for, 3 against"))
+  expect sitting.ruling_on("reconsider {each("1", "01")}")
+    == "reconsideration of motion 1 has already been decided [E]"
+  expect sitting.refuse_motion("review 1") is (:already_reconsidered(1), "X")
+  expect not sitting.could_reconsider()
+}
+
+test "a reconsideration that lapses or is withdrawn may be moved again" {
+  var sitting = with_grant_adopted("""
+    motion forget
+    question "Forget it."
+    effect drop
+    rank 10
+    applies to reconsider
+    """)
+  sitting.move("reconsider 1")
+  if each(true, false) { sitting.meet_on("2027-01-10") } else { sitting.carry("forget") }
+  expect sitting.refuse_motion(grant) is (:repeats(1, true, _), "R")
+  sitting.carry("reconsider 1")
+}
+
+test "it has to name a vote on one of its own kinds of motion" {
+  var sitting = with_grant_adopted()
+  sitting.carry(`privilege "Clear the gallery."`)
+  sitting.carry(`recess "an hour"`)
+  sitting.move(`main "Go."`)
+  sitting.carry("drop")
+  named = each("0", "2", "3", "4", "5", "6", "-1", "one", `"1 2"`, "99999999999999999999")
+  expect sitting.ruling_on("reconsider {named}") == "it names no vote that it can reopen [E]"
+  expect sitting.refuse_motion(`reconsider "?"`) is (:has_no_words, "E")
+}
+
+test "`within` counts the days between the sittings' dates, and includes the last" {
+  (days, last, late) = each((0, "2027-01-09", "2027-01-10"), (30, "2027-02-08", "2027-02-09"))
+  var sitting = with_grant_adopted("motion reconsider\nwithin {days} days")
+  sitting.meet_on(last)
+  expect sitting.could_reconsider()
+  sitting.move("reconsider 1")
+  sitting.meet_on(late)
+  expect not sitting.could_reconsider()
+
+  // This ground comes before the business that's pending, and before the seconder.
+  sitting.move(`main "Go."`)
+  expect sitting.refuse("Ada moves reconsider 1") is (:too_old(1, _), "X")
+}
+
+test "a resolution is only reopened when nothing is pending" {
+  var sitting = with_grant_adopted()
+  sitting.move(`main "Go."`)
+  sitting.move(`amend add "Now."`)
+  expect sitting.ruling_on("reconsider 1") == "motion 3 (amendment) has to be disposed of first [E]"
+  expect not sitting.could_reconsider()
+  sitting.carry("table")
+  shelf = copy sitting.house.shelf
+  sitting.carry("reconsider 1")
+  expect sitting.stack() == ["1 Pay £500 for the quay."] and sitting.house.shelf == shelf
+}
