@@ -137,6 +137,17 @@ pub fn Business.push(edit self, take question: Question) {
   @questions.push(question)
 }
 
+// Puts a decided amendment back on its subject, which is on top, and gives that its earlier words.
+pub fn Business.restore(edit self, take amendment: Question, take subject_words: List<Word>) {
+  require amendment.subject?.number == @top().number
+
+  // The subject may itself have been reopened, and stand lower in the stack than it did.
+  position = @questions.size - 1
+  amendment.subject = Subject { position, number: @top().number }
+  @questions[position].words = subject_words
+  @questions.push(amendment)
+}
+
 // Removes the questions from this position up. The first can only go with the whole business.
 pub fn Business.remove_from(edit self, position: Size) {
   require position >= 1

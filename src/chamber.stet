@@ -26,7 +26,7 @@ pub type Entry =
   | resolved(Question)
   | shelved(Shelved)
   | returned(Business, OrderNumber)
-  | annulled(Question, OrderNumber)
+  | annulled(Question, subject: Question?, OrderNumber)
   | debate_closed(List<Question>, OrderNumber)
   | dropped(List<Question>, OrderNumber)
 
@@ -334,9 +334,17 @@ fn Chamber.reopen(edit self, by: Question) -> Entry {
   position = @journal.find(number_named(by))
     else panic("a vote stands while a motion to reconsider it is pending")
   @journal.annul(position)
-  question = Question { ..@journal.votes[position].question, debate_closed_by: none }
-  @floor.push(Business.new(question))
-  :annulled(question, by.motion.effect.order)
+  vote = @journal.votes[position]
+  question = Question { ..vote.question, debate_closed_by: none }
+  order = by.motion.effect.order
+  if question.subject is none {
+    @floor.push(Business.new(question))
+    return :annulled(question, none, order)
+  }
+
+  edit item = @floor[@floor.size - 1]
+  item.restore(question, vote.subject_words)
+  :annulled(item.top(), item.questions[item.questions.size - 2], order)
 }
 
 // Removes the questions from this position up, in the business that's being dealt with.

@@ -4,9 +4,10 @@ import ./business { Business, Question }
 import ./repeats { Likeness }
 import ./words { Word }
 
-// The question is exactly as it was put.
+// The question is exactly as it was put, and so are its subject's words, if it's an amendment.
 pub type PastVote {
   pub readonly question: Question,
+  pub readonly subject_words: List<Word>,
   pub readonly date: Date,
   pub readonly is_carried: Bool,
   pub readonly bars: List<Likeness>,
@@ -16,8 +17,18 @@ pub type PastVote {
 // The vote on the question that's on top of this business.
 pub fn PastVote.new(item: Business, date: Date, is_carried: Bool) -> PastVote {
   question = item.top()
-  bars = repeats.barred_by_vote(question, item.words_amended_by(question), is_carried)
-  PastVote { question, date, is_carried, bars }
+  subject_words = item.words_amended_by(question)
+  bars = repeats.barred_by_vote(question, subject_words, is_carried)
+  PastVote { question, subject_words, date, is_carried, bars }
+}
+
+// The words of an amendment's subject as this vote left them, and as they're printed.
+pub fn PastVote.wording_left(self) -> Text {
+  if @is_carried and @question.change is some(change) {
+    return words.join(change.span.replace(@subject_words, @question.words))
+  }
+
+  words.join(@subject_words)
 }
 
 pub fn PastVote.days_old(self, today: Date) -> Int { Int(today.day_number()) - @date.day_number() }

@@ -57,7 +57,9 @@ pub data StandingOrders {
 pub fn StandingOrders.remembers(self, motion: Motion) -> Bool {
   match motion.effect.value {
     :resolve => true
-    :amend => @motions.any((_, each) => each.not_renewable_days is not none)
+    :amend => @motions.any((_, each) => {
+      each.not_renewable_days is not none or each.effect.value is :reconsider(_)
+    })
     else => false
   }
 }

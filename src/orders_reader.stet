@@ -142,8 +142,8 @@ fn defect(motion: Motion, motions: Map<Text, Frozen<Motion>>) -> Text? {
 
   if motion.effect.value is :reconsider(names) {
     for name in names {
-      if not (motions.get(name) is some(other) and other.effect.value is :resolve) {
-        return "reconsiders `{name}`, but no such motion has the effect `resolve`"
+      if not (motions.get(name) is some(other) and other.effect.value is :resolve | :amend) {
+        return "reconsiders `{name}`, but no such motion has the effect `resolve` or `amend`"
       }
     }
   }

@@ -106,6 +106,8 @@ pub fn reason(reason: Reason) -> Text {
     :already_reconsidered(number) => "reconsideration of motion {number} has already been decided"
     :no_vote_to_reopen => "it names no vote that it can reopen"
     :too_old(number, date) => "the vote on motion {number}, on {date}, is too old to reopen"
+    :not_pending(number) => "motion {number} isn't the pending question"
+    :amended_since(number) => "motion {number} has been amended since"
     :no_seconder => "it has no seconder"
     :seconded_by_mover => "a member can't second their own motion"
     :not_debatable(number) => "motion {number} is decided without debate"

@@ -268,9 +268,9 @@ pub spec fn is_rightly_disposed_of(
       and replaces_current(was, now)
       and now.floor.last() is some(rest)
       and only_closes_debate(item, rest, subject.position, question.motion.effect.order)
-    :reconsider(_) => entries.first() is some(:annulled(reopened, _))
+    :reconsider(_) => entries.first() is some(:annulled(reopened, _, _))
       and now.floor.last() is some(rest)
-      and rest.questions == [reopened]
+      and rest.questions.last() == reopened
       and now.shelf == was.shelf
     :adjourn => only_adjourns(was, now)
     :set_aside(until) => entries.first() is some(:shelved(shelved))
@@ -397,6 +397,8 @@ spec fn cites_rule_for_motion(was: Chamber, motion: Motion, refusal: Refusal) ->
       | :business_pending(_)
       | :already_reconsidered(_)
       | :no_vote_to_reopen
+      | :not_pending(_)
+      | :amended_since(_)
       | :not_set_aside(_) => cites(refusal, motion.effect.order)
     :no_quorum(_, _) | :not_debatable(_) | :needs_casting_vote | :no_casting_vote => false
   }

@@ -1,7 +1,9 @@
 // Rules on whether a motion to reconsider can reopen the vote that it names.
 import ./chamber { Chamber }
+import ./journal { PastVote }
 import ./orders { Motion }
 import ./rulings { refusal }
+import ./words
 
 // Fails with a Refusal if this motion to reconsider can't reopen the vote on the numbered motion.
 pub fn check(house: Chamber, motion: Motion, named: Int?) {
@@ -16,14 +18,32 @@ pub fn check(house: Chamber, motion: Motion, named: Int?) {
     fail refusal(:too_old(vote.question.number, vote.date), limit.order)
   }
 
-  if house.pending() is some(pending) { fail refusal(:business_pending(pending), order) }
+  check_floor(house, vote, order)
+}
+
+// A resolution returns to a clear floor, and an amendment to its subject as the vote left that.
+fn check_floor(house: Chamber, vote: PastVote, order: Str) {
+  some(subject) = vote.question.subject else {
+    if house.pending() is some(pending) { fail refusal(:business_pending(pending), order) }
+    return
+  }
+
+  pending = house.pending() else fail refusal(:not_pending(subject.number), order)
+  if pending.number != subject.number { fail refusal(:not_pending(subject.number), order) }
+  if words.join(pending.words) != vote.wording_left() {
+    fail refusal(:amended_since(subject.number), order)
+  }
 }
 
 // Whether there's any number that this motion to reconsider could name.
 pub fn has_a_vote_to_reopen(house: Chamber, motion: Motion) -> Bool {
+  pending = house.pending()
+  wording = if pending is some(question) { words.join(question.words) } else { "" }
   for vote in reverse house.journal.votes {
-    // A refusal would copy the pending question, so don't ask about a vote that it rules out.
-    if house.pending() is not none { continue }
+    // These only save time, since `check` would go over the pending question's words for each vote.
+    if vote.question.subject?.number != pending?.number { continue }
+    if vote.wording_left() != wording { continue }
+
     check(house, motion, vote.question.number) catch _ { continue }
     return true
   }

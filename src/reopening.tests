@@ -7,7 +7,7 @@ const reconsideration = """
   order E "Reconsideration"
   motion reconsider
   question "That the vote on motion ___ be reconsidered."
-  effect reconsider main
+  effect reconsider main, amend
   rank 9
   order X "More"
   """
@@ -32,7 +32,7 @@ test "a reopened motion is pending under its own number, as it was put, and open
   sitting.carry("close")
   sitting.play(each("vote 4 for, 3 against", "vote 3 for, 4 against"))
   sitting.meet_on("2127-01-09")
-  expect sitting.carry("reconsider 1") is [_, :annulled(_, "E")]
+  expect sitting.carry("reconsider 1") is [_, :annulled(_, none, "E")]
   expect sitting.house.floor == before
   sitting.play("Cy speaks\nvote on 1 without objection")
 }
@@ -124,4 +124,111 @@ test "a resolution is only reopened when nothing is pending" {
   shelf = copy sitting.house.shelf
   sitting.carry("reconsider 1")
   expect sitting.stack() == ["1 Pay £500 for the quay."] and sitting.house.shelf == shelf
+}
+
+const raise = `amend strike "£500", insert "£900"`
+
+fn with_grant_moved(added_orders: Str = "") -> Trial {
+  var sitting = Trial("{reconsideration}\n{added_orders}")
+  sitting.move(grant)
+  sitting
+}
+
+test "a reopened amendment and its subject are as they were when it was put" {
+  var sitting = with_grant_moved()
+  sitting.move(raise)
+  sitting.carry(`amend add "a year"`)
+  before = copy sitting.house.floor
+  sitting.carry("close")
+  sitting.play(each("vote 4 for, 3 against", "vote 3 for, 4 against"))
+  expect sitting.could_reconsider()
+  expect sitting.carry("reconsider 2") is [_, :annulled(_, some(_), "E")]
+  expect sitting.house.floor == before
+  sitting.play("vote on 2 without objection")
+  expect sitting.stack() == ["1 Pay £900 a year for the quay."]
+}
+
+test "a closure on the subject stays, and only keeps out a reconsideration that it bars" {
+  var sitting = with_grant_moved()
+  sitting.carry(raise)
+  sitting.carry("close")
+  sitting.carry("reconsider 2")
+  sitting.play("Cy speaks\nvote 3 for, 4 against")
+  expect sitting.refuse("Cy speaks") is (:debate_closed(1), "9")
+
+  sitting = with_grant_moved("motion reconsider\nbarred by closure")
+  sitting.carry(raise)
+  sitting.carry("close")
+  expect sitting.refuse_motion("reconsider 2") is (:debate_closed(1), "X")
+}
+
+test "an amendment is only reopened while its subject is the pending question" {
+  var sitting = with_grant_moved()
+  sitting.defeat(raise)
+  match each(0..4) {
+    0 => sitting.move(`amend add "Soon."`)
+    1 => sitting.move(`privilege "Pay £500 for the quay."`)
+    2 => sitting.carry("table")
+    else => sitting.carry("drop")
+  }
+
+  expect sitting.ruling_on("reconsider 2") == "motion 1 isn't the pending question [E]"
+  expect not sitting.could_reconsider()
+}
+
+test "amendments are undone from the latest back" {
+  var sitting = with_grant_moved()
+  sitting.carry(raise)
+  sitting.carry(`amend strike "quay", insert "pier"`)
+  expect sitting.ruling_on("reconsider 2") == "motion 1 has been amended since [E]"
+  sitting.carry("reconsider 3")
+  sitting.play("vote 3 for, 4 against")
+  sitting.carry("reconsider 2")
+  expect sitting.stack() == ["1 Pay £500 for the quay.", "2 £900"]
+}
+
+test "a subject that only reads the same gets its exact words back" {
+  var sitting = Trial(reconsideration)
+  sitting.move(`main "Pay (today) for the quay."`)
+  sitting.carry(`amend strike "today"`)
+  sitting.move(`amend strike "()"`)
+  before = copy sitting.house.floor
+  sitting.play("vote 3 for, 4 against")
+  sitting.carry(`amend add "Soon."`)
+  sitting.meet_on("2028-01-09")
+  sitting.carry(`amend substitute "Pay () for the quay."`)
+  expect sitting.house.floor[0].root().words != before[0].root().words
+  sitting.carry("reconsider 3")
+  expect sitting.house.floor == before
+}
+
+test "an amendment finds its subject, though that has come back lower in the stack" {
+  var sitting = with_grant_moved()
+  sitting.move("drop")
+  sitting.move(raise)
+  sitting.carry(`amend add "a year"`)
+  sitting.play("vote on 3 without objection\nvote on 2, 3 for, 4 against")
+  sitting.carry("reconsider 3")
+  sitting.carry("reconsider 4")
+  expect sitting.stack() == ["1 Pay £500 for the quay.", "3 £900", "4 a year"]
+  sitting.play("vote without objection\nvote without objection")
+  expect sitting.stack() == ["1 Pay £900 a year for the quay."]
+}
+
+test "an amendment to an interruption is reopened above the business that's waiting" {
+  var sitting = with_grant_moved()
+  sitting.move(`privilege "Clear the gallery."`)
+  sitting.carry(`amend add "Lock it."`)
+  sitting.carry("reconsider 3")
+  expect sitting.stack() == ["1 Pay £500 for the quay.", "2 Clear the gallery.", "3 Lock it."]
+}
+
+test "a postponement that gets back a date which has passed returns its business at once" {
+  var sitting = with_grant_moved()
+  sitting.move("postpone 2027-01-16")
+  sitting.carry(`amend substitute "2027-03-06"`)
+  sitting.meet_on("2027-02-06")
+  sitting.carry("reconsider 3")
+  sitting.play("vote 3 for, 4 against")
+  expect sitting.play("vote without objection") is [_, :shelved(_), :returned(_, _)]
 }

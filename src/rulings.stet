@@ -31,6 +31,8 @@ pub type Reason =
   | already_reconsidered(Int)
   | no_vote_to_reopen
   | too_old(Size, on: Date)
+  | not_pending(Size)
+  | amended_since(Size)
   | no_seconder
   | seconded_by_mover
   | not_debatable(Size)
