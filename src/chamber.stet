@@ -26,7 +26,7 @@ pub type Entry =
   | resolved(Question)
   | shelved(Shelved)
   | returned(Business, OrderNumber)
-  | annulled(Question, subject: Question?, OrderNumber)
+  | annulled(List<Question>, OrderNumber)  // The last is reopened, and follows any subject it has.
   | debate_closed(List<Question>, OrderNumber)
   | dropped(List<Question>, OrderNumber)
 
@@ -339,12 +339,12 @@ fn Chamber.reopen(edit self, by: Question) -> Entry {
   order = by.motion.effect.order
   if question.subject is none {
     @floor.push(Business.new(question))
-    return :annulled(question, none, order)
+    return :annulled([question], order)
   }
 
   edit item = @floor[@floor.size - 1]
-  item.restore(question, vote.subject_words)
-  :annulled(item.top(), item.questions[item.questions.size - 2], order)
+  item.restore(question, vote.subject_words.value)
+  :annulled(item.questions.last_items(2), order)
 }
 
 // Removes the questions from this position up, in the business that's being dealt with.

@@ -7,7 +7,7 @@ import ./words { Word }
 // The question is exactly as it was put, and so are its subject's words, if it's an amendment.
 pub type PastVote {
   pub readonly question: Question,
-  pub readonly subject_words: List<Word>,
+  pub readonly subject_words: Frozen<List<Word>>,
   pub readonly date: Date,
   pub readonly is_carried: Bool,
   pub readonly bars: List<Likeness>,
@@ -19,16 +19,16 @@ pub fn PastVote.new(item: Business, date: Date, is_carried: Bool) -> PastVote {
   question = item.top()
   subject_words = item.words_amended_by(question)
   bars = repeats.barred_by_vote(question, subject_words, is_carried)
-  PastVote { question, subject_words, date, is_carried, bars }
+  PastVote { question, subject_words: Frozen.of(copy subject_words), date, is_carried, bars }
 }
 
 // The words of an amendment's subject as this vote left them, and as they're printed.
 pub fn PastVote.wording_left(self) -> Text {
   if @is_carried and @question.change is some(change) {
-    return words.join(change.span.replace(@subject_words, @question.words))
+    return words.join(change.span.replace(@subject_words.value, @question.words))
   }
 
-  words.join(@subject_words)
+  words.join(@subject_words.value)
 }
 
 pub fn PastVote.days_old(self, today: Date) -> Int { Int(today.day_number()) - @date.day_number() }
@@ -47,6 +47,11 @@ pub type Journal {
 pub fn Journal.new() -> Journal { Journal {} }
 
 pub fn Journal.add(edit self, take vote: PastVote) {
+  // A run of lost amendments needs just one copy of their subject.
+  if @votes.last() is some(last) and last.subject_words == vote.subject_words {
+    vote.subject_words = last.subject_words
+  }
+
   for likeness in vote.bars { @by_likeness.get_or_insert(likeness, []).push(@votes.size) }
   @by_number[vote.question.number] = @votes.size
   @votes.push(vote)

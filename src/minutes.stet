@@ -57,10 +57,9 @@ fn write_entry(edit page: Page, standing: StandingOrders, entry: Entry) {
       page.ruling("{phrases.item(item)} returned as it was left.", [order])
       for question in item.questions { write_reading(edit page, question) }
     }
-    :annulled(question, subject, order) => {
-      page.ruling("The vote on motion {phrases.label(question)} was annulled.", [order])
-      if subject is some(restored) { write_reading(edit page, restored) }
-      write_reading(edit page, question)
+    :annulled(questions, order) => {
+      page.ruling("The vote on {phrases.list(questions.last_items(1))} was annulled.", [order])
+      for question in questions { write_reading(edit page, question) }
     }
   }
 }

@@ -268,9 +268,9 @@ pub spec fn is_rightly_disposed_of(
       and replaces_current(was, now)
       and now.floor.last() is some(rest)
       and only_closes_debate(item, rest, subject.position, question.motion.effect.order)
-    :reconsider(_) => entries.first() is some(:annulled(reopened, _, _))
+    :reconsider(_) => entries.first() is some(:annulled(reopened, _))
       and now.floor.last() is some(rest)
-      and rest.questions.last() == reopened
+      and rest.questions.last() == reopened.last()
       and now.shelf == was.shelf
     :adjourn => only_adjourns(was, now)
     :set_aside(until) => entries.first() is some(:shelved(shelved))

@@ -32,7 +32,7 @@ test "a reopened motion is pending under its own number, as it was put, and open
   sitting.carry("close")
   sitting.play(each("vote 4 for, 3 against", "vote 3 for, 4 against"))
   sitting.meet_on("2127-01-09")
-  expect sitting.carry("reconsider 1") is [_, :annulled(_, none, "E")]
+  expect sitting.carry("reconsider 1") is [_, :annulled([_], "E")]
   expect sitting.house.floor == before
   sitting.play("Cy speaks\nvote on 1 without objection")
 }
@@ -142,7 +142,7 @@ test "a reopened amendment and its subject are as they were when it was put" {
   sitting.carry("close")
   sitting.play(each("vote 4 for, 3 against", "vote 3 for, 4 against"))
   expect sitting.could_reconsider()
-  expect sitting.carry("reconsider 2") is [_, :annulled(_, some(_), "E")]
+  expect sitting.carry("reconsider 2") is [_, :annulled([_, _], "E")]
   expect sitting.house.floor == before
   sitting.play("vote on 2 without objection")
   expect sitting.stack() == ["1 Pay £900 a year for the quay."]

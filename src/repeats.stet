@@ -3,18 +3,24 @@ import ./business { Question }
 import ./phrases
 import ./words { Word }
 
+// This may be long, so the journal and its index share it.
+type Printed = Frozen<Text>
+
 // A motion repeats an earlier one if it has a likeness that the vote on that one bars.
 pub type Likeness =
-  | resolution(question: Text)
-  | amendment(question: Text)  // This question names its subject.
-  | outcome(subject: Size, wording: Text)
+  | resolution(question: Printed)
+  | amendment(question: Printed)  // This question names its subject.
+  | outcome(subject: Size, wording: Printed)
 
 // `subject_words` are those that the question would amend, if it's an amendment.
 pub fn likenesses(question: Question, subject_words: [Word]) -> List<Likeness> {
-  (some(subject), some(change)) =
-    (question.subject, question.change) else return [:resolution(phrases.question(question))]
+  (some(subject), some(change)) = (question.subject, question.change)
+    else return [:resolution(Frozen.of(phrases.question(question)))]
   amended = change.span.replace(subject_words, question.words)
-  [:amendment(phrases.question(question)), :outcome(subject.number, words.join(amended))]
+  [
+    :amendment(Frozen.of(phrases.question(question))),
+    :outcome(subject.number, Frozen.of(words.join(amended))),
+  ]
 }
 
 // A vote bars the same motion, except that a carried amendment bars going back on it.
@@ -24,7 +30,7 @@ pub fn barred_by_vote(
   is_carried: Bool,
 ) -> List<Likeness> {
   if is_carried and question.subject is some(subject) {
-    return [:outcome(subject.number, words.join(subject_words))]
+    return [:outcome(subject.number, Frozen.of(words.join(subject_words)))]
   }
 
   likenesses(question, subject_words)

@@ -52,3 +52,54 @@ code=0
 "$PROGRAM" next wide crowd > out 2> err || code=$?
 test "$code" = 1
 grep -q ':25001: Cy24999 is already present' err
+
+# Under orders that look back on votes, there are 30,000 votes on resolutions: 10,000 are adopted,
+# and then each is reconsidered and voted on again, the odd ones to be lost.
+cat "$orders" - > looking_back <<'END'
+order 15 "Decided questions"
+  motion main, amend
+    not renewable for 180 days
+  motion reconsider
+    question "That the vote on motion ___ be reconsidered."
+    effect reconsider main, amend
+    rank 9
+END
+awk -v opening="$opening" 'BEGIN {
+  print opening
+  for (i = 1; i <= 10000; i++) {
+    print "Ada moves main \"Pay 500 to boat " i ".\", seconded by Ben"
+    print "vote without objection"
+  }
+  for (i = 1; i <= 10000; i++) {
+    print "Cy moves reconsider " i ", seconded by Di"
+    print "vote without objection"
+    print (i % 2 ? "vote 2 for, 3 against" : "vote 3 for, 2 against")
+  }
+  print "Ada moves main \"Pay 500 to boat 1.\", seconded by Ben"
+}' > reopened
+"$PROGRAM" resolutions looking_back reopened > out
+test "$(grep -c 'adopted 2027-01-09' out)" = 5000
+"$PROGRAM" next looking_back reopened > out
+grep -q 'it repeats motion 1, which was lost' out
+grep -q 'Motions now in order: main, privilege, recess, adjourn\.' out
+
+# 30,000 amendments to one motion are lost, and one more makes it 50,000 words long. No vote can then
+# be reopened, which `next` has to find out without reading those words for each.
+awk -v opening="$opening" 'BEGIN {
+  print opening
+  print "Ada moves main \"Pay 0 for the quay.\", seconded by Ben"
+  for (i = 1; i <= 30000; i++) {
+    print "Cy moves amend, strike \"0\", insert \"" i "\", seconded by Di"
+    print "vote 2 for, 3 against"
+  }
+  printf "Cy moves amend, add \""
+  for (i = 1; i <= 50000; i++) printf " w%d", i
+  print "\", seconded by Di"
+  print "vote without objection"
+  print "Cy moves reconsider 30002, seconded by Di"
+  print "vote 2 for, 3 against"
+  print "Cy moves amend, strike \"0\", insert \"1\", seconded by Di"
+}' > amended
+"$PROGRAM" next looking_back amended > out
+grep -q 'it repeats motion 2, which was lost' out
+test "$(grep -c reconsider out)" = 0
