@@ -11,6 +11,7 @@ import ./page { Page }
 import ./printed { CitedText }
 import ./proceedings { Proceedings }
 import ./record
+import ./resolutions
 import ./rulebook { Kind, pick }
 import ./statements
 import ./words
@@ -49,7 +50,32 @@ fn draw_wording(edit rng: Rng, state: Model, kind: Kind, max_parts: Int) -> List
     return ["{pick(edit rng, pick(edit rng, state.shelf).stack.first_items(2)).number}"]
   }
 
+  if kind.does is :reconsider {
+    is_recent = not state.decided.is_empty() and rng.below(4) > 0
+    if not is_recent { return ["{rng.between(0, state.motions)}"] }
+    return ["{pick(edit rng, state.decided.last_items(3)).motion.number}"]
+  }
+
   draw_phrase(edit rng, max_parts)
+}
+
+// A motion that has been decided, or one that gives a wording which an amendment's vote was about.
+fn draw_renewal(edit rng: Rng, state: Model, kind: Kind) -> Pending? {
+  of = state.subject_for(kind)?.number
+  earlier = state.decided.filter(each => {
+    each.motion.kind.does == kind.does
+      and each.motion.kind.has_blank == kind.has_blank
+      and each.motion.of == of
+  })
+
+  if earlier.is_empty() or rng.below(3) > 0 { return none }
+  past = pick(edit rng, earlier)
+  wording = pick(edit rng, [past.before, past.after])
+  if wording.is_empty() or rng.below(2) == 0 {
+    return Pending { kind, words: past.motion.words, change: past.motion.change }
+  }
+
+  Pending { kind, words: wording, change: Change { form: :substitute, quote: [], which: none } }
 }
 
 fn draw_amendment(edit rng: Rng, state: Model, kind: Kind) -> Pending {
@@ -71,13 +97,16 @@ fn draw_amendment(edit rng: Rng, state: Model, kind: Kind) -> Pending {
 fn draw_motion(edit rng: Rng, state: Model) -> Act {
   // Most are of a kind that has a chance, or little would ever be stacked up.
   likely = state.book.kinds.filter(kind => match state.stack.is_empty() {
+    _ if kind.does is :reconsider => state.is_in_order(kind)
     true => kind.does is :resolve | :take_up
     false => state.subject_for(kind) is not none and (kind.does is :amend or state.motions % 2 == 0)
   })
 
   kind =
     pick(edit rng, if likely.is_empty() or rng.below(3) == 0 { state.book.kinds } else { likely })
-  motion = if kind.does is :amend {
+  motion = if draw_renewal(edit rng, state, kind) is some(renewed) {
+    renewed
+  } else if kind.does is :amend {
     draw_amendment(edit rng, state, kind)
   } else {
     Pending {
@@ -231,4 +260,7 @@ test "under any orders, long sittings agree with the model" (seed: u64) {
     in_order = state.book.kinds.filter(kind => state.is_in_order(kind)).map(kind => copy kind.name)
     expect printed.motions_in_order(page) == Set.of(in_order)
   }
+
+  listed = resolutions.list(standing, history.house.journal).lines()
+  expect listed[2..].map(line => line.trim()).join(" ") == state.resolutions()
 }

@@ -16,6 +16,16 @@ pub data Pending {
 }
 
 pub data SetAside { stack: List<Pending>, by: Pending, sitting: Int }
+
+// A vote that stands. `before` and `after` are an amendment's subject without it and with it.
+pub data Decided {
+  motion: Pending,
+  year: Int,
+  is_carried: Bool,
+  before: List<Text>,
+  after: List<Text>,
+}
+
 pub data Count { ayes: Int, noes: Int, abstaining: Int = 0, is_chair_for: Bool? = none }
 
 pub type Act =
@@ -41,6 +51,8 @@ pub data Model {
   book: Rulebook,
   stack: List<Pending> = [],
   shelf: List<SetAside> = [],
+  decided: List<Decided> = [],
+  reconsidered: List<Text> = [],
   present: List<Text> = [],
   is_open: Bool = false,
   year: Int = 2027,
@@ -67,7 +79,7 @@ pub fn Change.chosen(self) -> Text {
 // The question as the chair should put it.
 pub fn Pending.question(self) -> Text {
   words = spell(@words)
-  change = @change else return "Do {@kind.name}{if @kind.has_blank { ": {words}" } else { "" }}!"
+  change = @change else return "Do {@kind.verb}{if @kind.has_blank { ": {words}" } else { "" }}!"
   quote = "{if change.which is none { "" } else { "the " }}{change.chosen()}“{spell(change.quote)}”"
   how = match change.form {
     :strike if words.is_empty() => "striking {quote}"
@@ -204,6 +216,76 @@ fn Model.pending_grounds(self, motion: Pending) -> List<Ruling> {
   grounds
 }
 
+fn Model.days_since(self, year: Int) -> Int {
+  var days = 0
+  for each in year..@year {
+    days += if each % 4 == 0 and (each % 100 != 0 or each % 400 == 0) { 366 } else { 365 }
+  }
+
+  days
+}
+
+// The words of an amendment's subject, without it and with it.
+fn Model.before_and_after(self, motion: Pending) -> (List<Text>, List<Text>) {
+  change = motion.change else return ([], [])
+  before = @stack[@at(motion.of)].words
+  (before, amended(before, change, motion.words) else panic("it has a place"))
+}
+
+fn Model.repeats(self, motion: Pending, past: Decided) -> Bool {
+  if motion.kind.does != past.motion.kind.does or motion.of != past.motion.of { return false }
+  if motion.kind.does is :resolve { return motion.question() == past.motion.question() }
+  after = spell(@before_and_after(motion).1)
+  if past.is_carried { return after == spell(past.before) }
+  motion.question() == past.motion.question() or after == spell(past.after)
+}
+
+fn Model.repeat_ground(self, motion: Pending) -> Ruling? {
+  days = try motion.kind.not_renewable
+  past = try @decided.last_where(each => @days_since(each.year) < days and @repeats(motion, each))
+  verdict = if past.is_carried { "carried" } else { "lost" }
+  ruling(
+    "it repeats motion {past.motion.number}, which was {verdict} on {date(past.year)}.",
+    "{motion.kind.name}.renewal",
+  )
+}
+
+fn Model.find_decided(self, named: Str) -> Int? {
+  @decided.find_where(each => "{each.motion.number}" == named)
+}
+
+// The first ground on which a motion of this kind can't reconsider the one that it names.
+fn Model.reconsideration_ground(self, kind: Kind, named: Str) -> Ruling? {
+  order = "{kind.name}.effect"
+  if @reconsidered.has(named) {
+    return ruling("reconsideration of motion {named} has already been decided.", order)
+  }
+
+  no_vote = ruling("it names no vote that it can reopen.", order)
+  past = @decided[@find_decided(named) else return no_vote]
+  if not kind.reopens.has(past.motion.kind.name) { return no_vote }
+  if kind.within is some(days) and @days_since(past.year) > days {
+    says = "the vote on motion {named}, on {date(past.year)}, is too old to reopen."
+    return ruling(says, "{kind.name}.within")
+  }
+
+  some(subject) = past.motion.of
+    else return ruling("{listed([try @stack.last()])} has to be disposed of first.", order)
+
+  if @stack.last()?.number != subject {
+    return ruling("motion {subject} isn't the pending question.", order)
+  }
+
+  left = if past.is_carried { past.after } else { past.before }
+  if spell(@stack[@at(subject)].words) == spell(left) { return none }
+  ruling("motion {subject} has been amended since.", order)
+}
+
+fn Model.history_ground(self, motion: Pending) -> Ruling? {
+  if motion.kind.does is not :reconsider { return @repeat_ground(motion) }
+  @reconsideration_ground(motion.kind, spell(motion.words))
+}
+
 fn Model.move(edit self, moved: Pending, mover: Str, seconder: Text?) -> Outcome {
   if not [mover, seconder else mover].all(member => @present.has(member)) { return :impossible }
   kind = moved.kind
@@ -216,6 +298,7 @@ fn Model.move(edit self, moved: Pending, mover: Str, seconder: Text?) -> Outcome
 
   grounds += @pending_grounds(motion) + @wording_grounds(motion, "{kind.name}.effect")
   if not grounds.is_empty() { return :refused(grounds) }
+  if @history_ground(motion) is some(ground) { return :refused([ground]) }
   if @book.order_for(kind, :seconder) is some(order) {
     if seconder is none { return :refused([ruling("it has no seconder", order)]) }
     if seconder == mover { return :refused([ruling("second their own motion", order)]) }
@@ -302,6 +385,12 @@ fn Model.vote(edit self, counted: Count?, on: Int?) -> Outcome {
     cites: if is_for_chair { [majority_order, casting_order] } else { [majority_order] },
   })
 
+  if top.kind.does is :resolve | :amend {
+    (before, after) = @before_and_after(top)
+    @decided.push(Decided { motion: top, year: @year, is_carried, before, after })
+  }
+
+  if top.kind.does is :reconsider { @reconsidered.push(spell(top.words)) }
   @stack.pop()
   if is_carried { @carry_out(top) }
   :allowed
@@ -329,6 +418,18 @@ fn Model.carry_out(edit self, motion: Pending) {
       @rulings.push(ruling(says, order))
     }
     :take_up => @bring_back(@find_shelved(motion) else panic("it's still set aside"), order)
+    :reconsider => {
+      past = @decided.remove(@find_decided(spell(motion.words)) else panic("its vote stands"))
+      @rulings.push(ruling("The vote on {listed([past.motion])} was annulled.", order))
+      if past.motion.of is not none {
+        at = @at(past.motion.of)
+        @stack[at].words = past.before
+        @wordings.push(@stack[at].question())
+      }
+
+      @stack.push(Pending { ..past.motion, closed_by: none })
+      @wordings.push(past.motion.question())
+    }
     :close => {
       for edit each in @stack[@at(motion.of)..] { each.closed_by = order }
       @rulings.push(ruling("Debate was closed on {listed(@stack[@at(motion.of)..])}.", order))
@@ -447,5 +548,23 @@ pub fn Model.is_in_order(self, kind: Kind) -> Bool {
     return false
   }
 
+  if not kind.has_blank and @repeat_ground(motion) is not none { return false }
+  if kind.does is :reconsider {
+    numbers = List.filled_by(@motions, at => "{at + 1}")
+    if numbers.all(named => @reconsideration_ground(kind, named) is not none) { return false }
+  }
+
   @quorum_grounds(kind).is_empty() and @pending_grounds(motion).is_empty()
+}
+
+// The lines that list the resolutions in force, run together.
+pub fn Model.resolutions(self) -> Text {
+  adopted = @decided.filter(each => each.motion.kind.does is :resolve and each.is_carried)
+  if adopted.is_empty() { return "None." }
+  adopted
+    .map(each => {
+      label = listed([each.motion]).trim_prefix("motion ")
+      "Motion {label}, adopted {date(each.year)}: {each.motion.question()}"
+    })
+    .join(" ")
 }

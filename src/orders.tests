@@ -19,6 +19,7 @@ const effects: List<Text> = [
   "postpone to the next sitting",
   "set aside",
   "take up from ?",
+  "reconsider ?",
   "close debate",
   "drop",
   "adjourn",
@@ -53,6 +54,10 @@ fn draw_orders(edit rng: Rng) -> StandingOrders {
     effect = pick(edit rng, effects).replace("?", pick(edit rng, names))
     var added = "\norder {attempt} \"X\"\nmotion {name}\neffect {effect}\nrank {rng.below(9)}"
     added.add("\n{pick(edit rng, options)}")
+    if rng.below(6) == 0 {
+      added.add(pick(edit rng, ["\nnot renewable for 400 days", "\nwithin 400 days"]))
+    }
+
     if effect != "amend" {
       added.add("\nquestion \"{pick(edit rng, ["Do ___.", "Do it."])}\"")
     }
@@ -88,6 +93,7 @@ fn draw_line(edit rng: Rng, sitting: Trial) -> Text {
   motion = sitting.standing.motions[name]
   var choices: List<Text> = ["a b", "a", "{2027 + sitting.house.sittings_opened}-01-09"]
   if sitting.house.shelf.last() is some(last) { choices.push("{last.business.root().number}") }
+  if sitting.house.journal.votes.last() is some(last) { choices.push("{last.question.number}") }
   wording = "\"{pick(edit rng, choices)}\""
   details = if motion.effect.value is :amend {
     pick(edit rng, ["add {wording}", "strike 1st {wording}", "substitute {wording}"])
@@ -127,6 +133,10 @@ test "under any orders, every motion is pending, set aside or minuted as dispose
     }
 
     disposed.append(entries.flat_map(entry => disposed_of(entry)))
+    if entries is [_, :annulled([.., reopened], _)] {
+      disposed.remove(disposed.find(reopened.number) else panic("it had been decided"))
+    }
+
     house = sitting.house
     live = numbers(house.floor) + numbers(house.shelf.map(each => copy each.business))
     expect (live + disposed).sorted() == List.filled_by(house.motions_admitted, at => at + 1)

@@ -9,6 +9,7 @@ pub table Does | clause: Str {
   defer        | "postpone to the next sitting"
   shelve       | "set aside"
   take_up      | "take up from"
+  reconsider   | "reconsider"
   close        | "close debate"
   drop         | "drop"
   adjourn      | "adjourn"
@@ -36,6 +37,7 @@ pub data Terms { majority: Majority?, switches: Map<Switch, Bool> }
 
 pub data Kind {
   name: Text,
+  verb: Text,  // This is in its question, and several kinds may share it.
   does: Does,
   rank: Int,
   has_blank: Bool,
@@ -43,7 +45,10 @@ pub data Kind {
   terms: Terms,
   applies_to: List<Text> = [],
   takes_from: List<Text> = [],
+  reopens: List<Text> = [],
   max_degree: Int? = none,
+  not_renewable: Int? = none,
+  within: Int? = none,
 }
 
 pub data Rulebook { seats: Int, quorum: Int?, general: Terms, kinds: List<Kind> }
@@ -87,23 +92,30 @@ fn draw_switches(edit rng: Rng) -> Map<Switch, Bool> {
   switches
 }
 
+// Sittings are whole years apart, so most of these are at the very edge of some gap between two.
+fn draw_days(edit rng: Rng) -> Int { pick(edit rng, [1, 1, 365, 366, 367, 731, 732, 5000]) }
+
 fn draw_kind(edit rng: Rng, name: Str, does: Does) -> Kind {
   majority: Majority? = if rng.below(3) == 0 { draw_majority(edit rng) } else { none }
   Kind {
     name,
+    verb: if rng.below(2) == 0 { name } else { "it" },
     does,
     rank: rng.below(7),
-    has_blank: name == "m0" or does is :amend | :postpone | :take_up or rng.below(2) == 0,
+    has_blank: name == "m0"
+      or does is :amend | :postpone | :take_up | :reconsider
+      or rng.below(2) == 0,
     blank_size: rng.between(3, 9),
     terms: Terms { majority, switches: draw_switches(edit rng) },
     max_degree: if does is :amend and rng.below(2) == 0 { rng.between(1, 3) } else { none },
+    within: if does is :reconsider and rng.below(3) > 0 { draw_days(edit rng) - 1 } else { none },
   }
 }
 
 fn can_apply(does: Does, to: Kind) -> Bool {
   match does {
-    :resolve | :take_up => false
-    :amend => to.has_blank and to.does is not :take_up
+    :resolve | :take_up | :reconsider => false
+    :amend => to.has_blank and to.does is not :take_up | :reconsider
     :postpone | :defer | :shelve => to.does is :resolve
     :close | :drop | :adjourn | :nothing => true
   }
@@ -119,16 +131,25 @@ fn draw_names(edit rng: Rng, kinds: [Kind]) -> List<Text> {
   names
 }
 
-// There's a motion with each effect, and a few more.
+// There's a motion with each effect, and a few more. But some orders have no reconsideration, and
+// some let every motion be renewed.
 pub fn draw_rulebook(edit rng: Rng) -> Rulebook {
   var kinds = List<Kind>()
   for at, does in Does.all[..] + [Does.resolve, :amend, pick(edit rng, Does.all)] {
     kinds.push(draw_kind(edit rng, "m{at}", does))
   }
 
+  if rng.below(4) == 0 { kinds.retain(kind => kind.does is not :reconsider) }
+  bars_repeats = rng.below(3) > 0
   drawn = copy kinds
   for edit kind in kinds {
-    if kind.does is :take_up {
+    if bars_repeats and kind.does is :resolve | :amend and rng.below(4) > 0 {
+      kind.not_renewable = draw_days(edit rng)
+    }
+
+    if kind.does is :reconsider {
+      kind.reopens = draw_names(edit rng, drawn.filter(each => each.does is :resolve | :amend))
+    } else if kind.does is :take_up {
       sources = drawn.filter(each => each.does is :postpone | :defer | :shelve)
       kind.takes_from = draw_names(edit rng, sources.reversed())
     } else if kind.does is not :adjourn | :nothing or rng.below(2) == 0 {
@@ -167,11 +188,11 @@ fn Terms.clauses(self) -> List<(Text, Text)> {
 
 fn Kind.clauses(self) -> List<(Text, Text)> {
   var clauses = @terms.clauses()
-  clauses.push(("effect", "effect {@does.clause} {@takes_from.join(", ")}"))
+  clauses.push(("effect", "effect {@does.clause} {(@takes_from + @reopens).join(", ")}"))
   clauses.push(("rank", "rank {@rank}"))
   if @does is not :amend {
     blank = if @has_blank { ": {"_".repeat(@blank_size)}" } else { "" }
-    clauses.push(("question", "question \"Do {@name}{blank}!\""))
+    clauses.push(("question", "question \"Do {@verb}{blank}!\""))
   }
 
   if not @applies_to.is_empty() {
@@ -179,6 +200,8 @@ fn Kind.clauses(self) -> List<(Text, Text)> {
   }
 
   if @max_degree is some(degree) { clauses.push(("degree", "up to degree {degree}")) }
+  if @not_renewable is some(days) { clauses.push(("renewal", "not renewable for {days} days")) }
+  if @within is some(days) { clauses.push(("within", "within {days} days")) }
   clauses
 }
 
