@@ -44,6 +44,15 @@ pub spec fn can_stand(question: Question, stack: [Question], at: Int) -> Bool {
     and every between in subject.position + 1..at { stack[between].change is none }
 }
 
+// Whether the question could stand on a subject with these words, if it has one.
+pub spec fn suits(question: Question, subject_words: [Word]) -> Bool {
+  if (question.change is not none) != (question.motion.effect.value is :amend) { return false }
+  some(change) = question.change else return true
+  question.subject is not none
+    and change.span.fits(subject_words)
+    and change.place.names(change.span, subject_words)
+}
+
 // The amendment on top of `was` is gone, and its words are in place of those that it struck. Every
 // other word and every other question is as it was.
 pub spec fn is_amended(was: [Question], now: [Question]) -> Bool {
@@ -140,6 +149,7 @@ pub fn Business.push(edit self, take question: Question) {
 // Puts a decided amendment back on its subject, which is on top, and gives that its earlier words.
 pub fn Business.restore(edit self, take amendment: Question, take subject_words: List<Word>) {
   require amendment.subject?.number == @top().number
+  proved require suits(amendment, subject_words)
 
   // The subject may itself have been reopened, and stand lower in the stack than it did.
   position = @questions.size - 1

@@ -4,6 +4,7 @@ import ./business { Business, Question }
 import ./journal { Journal, PastVote }
 import ./orders { OrderNumber, StandingOrders, Until }
 import ./promises
+import ./repeats
 import ./record { Event, Member, Proposal, Vote }
 import ./roll { Roll }
 import ./rulings { Refusal }
@@ -69,6 +70,41 @@ pub fn Chamber.apply(edit self, standing: StandingOrders, event: Event) -> List<
     promises.is_rightly_admitted(old self, self, proposal)
       and promises.is_supported(old self, standing, proposal)
       and promises.only_adds_question(old self, self)
+  }
+
+  // No motion gets past a `not renewable` that bars it.
+  claim if succeeds
+      and event is :moves(proposal)
+      and proposal.motion.not_renewable_days is not none {
+    @floor.last() is some(item)
+      and promises.repeats_nothing(
+        old self,
+        proposal.motion,
+        repeats.likenesses(item.top(), item.words_amended_by(item.top())),
+      )
+  }
+
+  // However repeats are recognized, a resolution that's been decided can't just be moved again.
+  claim if succeeds and event is :moves(proposal) and proposal.motion.effect.value is :resolve {
+    every vote in (old @journal).votes {
+      not (promises.is_binding(vote, old self, proposal.motion)
+        and promises.is_word_for_word(vote.question, proposal))
+    }
+  }
+
+  // A motion to reconsider is only admitted if it names a vote that it can reopen.
+  claim if succeeds and event is :moves(_) {
+    @pending() is some(question) and promises.may_reconsider(old self, question)
+  }
+
+  // A vote stands until a motion to reconsider it is carried.
+  claim if succeeds { promises.keeps_votes(old self, self, result) }
+
+  // The journal is a true record of the votes.
+  claim if event is not :votes(_) { identical(@journal, old @journal) }
+  claim if succeeds and event is :votes(_) and result.first() is some(:decided(put)) {
+    promises.records_vote(old self, self, standing, put)
+      and promises.records_reconsideration(old self, self, put)
   }
 
   // A member who's present may speak just when the pending question is open to debate.
@@ -302,7 +338,7 @@ fn Chamber.dispose(edit self, standing: StandingOrders, is_carried: Bool) -> Lis
         else panic("business stays set aside while a motion to take it up is pending")
       [@bring_back(position, order)]
     }
-    :reconsider(_) => [@reopen(question)]
+    :reconsider(_) => [@reopen(top, question)]
     :close_debate => {
       position = subject_position(question)
       @floor[top].close_debate_from(position, order)
@@ -330,11 +366,14 @@ fn number_named(question: Question) -> Int {
 
 // Annuls the vote that a motion to reconsider names, and puts its question before the chamber
 // again.
-fn Chamber.reopen(edit self, by: Question) -> Entry {
-  position = @journal.find(number_named(by))
+fn Chamber.reopen(edit self, position: Size, by: Question) -> Entry {
+  // A motion to reconsider is business of its own, so none of that is left.
+  require position == @floor.size
+
+  at = @journal.find(number_named(by))
     else panic("a vote stands while a motion to reconsider it is pending")
-  @journal.annul(position)
-  vote = @journal.votes[position]
+  @journal.annul(at)
+  vote = @journal.votes[at]
   question = Question { ..vote.question, debate_closed_by: none }
   order = by.motion.effect.order
   if question.subject is none {

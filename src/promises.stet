@@ -3,11 +3,14 @@
 import time { Date }
 import ./business { Business, Question }
 import ./chamber { Chamber, Decision, Entry }
+import ./journal { PastVote }
 import ./orders { Motion, OrderNumber, StandingOrders, Until }
 import ./record { Event, Proposal, Vote }
+import ./repeats { Likeness }
 import ./rulings { Refusal }
 import ./shelf { Shelved }
 import ./voting { House, Tally }
+import ./words
 
 // The motion had precedence, no closure barred it, and it's now the pending question, in the words
 // that were moved. If it's an amendment, it strikes just the words that its mover named, in the
@@ -240,6 +243,49 @@ pub spec fn takes_up(question: Question, shelved: Shelved) -> Bool {
     and word.text.to_int() == root.number
 }
 
+spec fn names(question: Question, number: Int) -> Bool {
+  question.motion.effect.value is :reconsider(_)
+    and question.words is [word]
+    and word.text.to_int() == number
+}
+
+// The vote stands, and the question is a motion to reconsider it.
+spec fn reconsiders(question: Question, vote: PastVote) -> Bool {
+  not vote.is_annulled and names(question, vote.question.number)
+}
+
+// `now` is the floor `was` with the vote's question on top, as it was put but open to debate. Its
+// subject, if it has one, is just beneath it, in the words that it had then. They're both read out.
+spec fn only_restores(
+  vote: PastVote,
+  was: [Business],
+  now: [Business],
+  read_out: [Question],
+) -> Bool {
+  item = now.last() else return false
+  top = item.questions.last() else return false
+  if top != (Question { ..vote.question, subject: top.subject, debate_closed_by: none }) {
+    return false
+  }
+
+  some(subject) = vote.question.subject
+    else return top.subject is none
+      and item.questions == [top]
+      and now == was + [item]
+      and read_out == [top]
+
+  before = was.last() else return false
+  at = before.questions.size - 1
+  restored = Question { ..before.questions[at], words: vote.subject_words.value }
+  restored.number == subject.number
+    and top.subject is some(placed)
+    and placed.position == at
+    and placed.number == subject.number
+    and item.questions == before.questions[..at] + [restored, top]
+    and now == was[..was.size - 1] + [item]
+    and read_out == [restored, top]
+}
+
 // The pending question is gone, and if it was carried it has had its effect. All other business,
 // whether it's pending or set aside, is as it was. `entries` is what's minuted after the vote.
 pub spec fn is_rightly_disposed_of(
@@ -268,10 +314,14 @@ pub spec fn is_rightly_disposed_of(
       and replaces_current(was, now)
       and now.floor.last() is some(rest)
       and only_closes_debate(item, rest, subject.position, question.motion.effect.order)
-    :reconsider(_) => entries.first() is some(:annulled(reopened, _))
-      and now.floor.last() is some(rest)
-      and rest.questions.last() == reopened.last()
+    :reconsider(_) => top == 0
       and now.shelf == was.shelf
+      and entries.first() is some(:annulled(read_out, _))
+      and any at, vote in was.journal.votes {
+        reconsiders(question, vote)
+          and journal.annuls(was.journal.votes, now.journal.votes, at)
+          and only_restores(vote, was.floor[..was.floor.size - 1], now.floor, read_out)
+      }
     :adjourn => only_adjourns(was, now)
     :set_aside(until) => entries.first() is some(:shelved(shelved))
       and lacks_only_top(item, shelved.business)
@@ -300,6 +350,107 @@ pub spec fn is_earned(now: Chamber, entries: [Entry], entry: Entry) -> Bool {
       and now.floor.last() is some(item)
       and item.questions.get(subject.position) == amended
     else => false
+  }
+}
+
+spec fn days_since(vote: PastVote, now: Chamber) -> Int {
+  today = now.date else return 0
+  Int(today.day_number()) - vote.date.day_number()
+}
+
+// The vote stands, and was taken within the days for which this motion isn't renewable.
+pub spec fn is_binding(vote: PastVote, was: Chamber, motion: Motion) -> Bool {
+  motion.not_renewable_days is some(limit)
+    and not vote.is_annulled
+    and days_since(vote, was) < limit.value
+}
+
+pub spec fn repeats_nothing(was: Chamber, motion: Motion, likenesses: [Likeness]) -> Bool {
+  every vote in was.journal.votes {
+    not (is_binding(vote, was, motion) and journal.bars_any(vote, likenesses))
+  }
+}
+
+// The question was business of its own, of the same kind and in the very same words.
+pub spec fn is_word_for_word(question: Question, proposal: Proposal) -> Bool {
+  question.subject is none
+    and question.motion == proposal.motion
+    and question.words == proposal.words
+}
+
+// Nothing is pending, or else the vote's subject is, and reads as the vote left it.
+spec fn has_place_for(vote: PastVote, was: Chamber) -> Bool {
+  some(subject) = vote.question.subject else return was.floor.size == 0
+  item = was.floor.last() else return false
+  pending = item.questions.last() else return false
+  before = vote.subject_words.value
+  left = match vote.question.change {
+    some(change) if vote.is_carried => before[..change.span.at]
+      + vote.question.words
+      + before[change.span.at + change.span.struck.size..]
+    else => before
+  }
+
+  pending.number == subject.number and words.printed(pending.words) == words.printed(left)
+}
+
+// If this is a motion to reconsider, none of the six grounds for refusing it holds.
+pub spec fn may_reconsider(was: Chamber, question: Question) -> Bool {
+  :reconsider(kinds) = question.motion.effect.value else return true
+  any vote in was.journal.votes {
+    reconsiders(question, vote)
+      and not was.journal.reconsidered.has(vote.question.number)
+      and kinds.has(vote.question.motion.name)
+      and not (question.motion.within_days is some(limit) and days_since(vote, was) > limit.value)
+      and has_place_for(vote, was)
+  }
+}
+
+// Every earlier vote is as it was, unless a motion to reconsider it has just been carried.
+pub spec fn keeps_votes(was: Chamber, now: Chamber, entries: [Entry]) -> Bool {
+  every at, vote in was.journal.votes {
+    now.journal.votes.get(at) == vote
+      or (entries.first() is some(:decided(put))
+        and put.is_carried
+        and reconsiders(put.question, vote))
+  }
+}
+
+spec fn may_be_looked_back_on(motion: Motion, standing: StandingOrders) -> Bool {
+  motion.effect.value is :resolve
+    or (motion.effect.value is :amend and any _, other in standing.motions {
+      other.not_renewable_days is not none or other.effect.value is :reconsider(_)
+    })
+}
+
+// The journal gains the vote on the pending question if it may be needed, and otherwise nothing.
+pub spec fn records_vote(
+  was: Chamber,
+  now: Chamber,
+  standing: StandingOrders,
+  put: Decision,
+) -> Bool {
+  (before, after) = (was.journal.votes, now.journal.votes)
+  if not may_be_looked_back_on(put.question.motion, standing) { return after.size == before.size }
+  vote = after.last() else return false
+  item = was.floor.last() else return false
+  after.size == before.size + 1
+    and vote.question == put.question
+    and vote.is_carried == put.is_carried
+    and vote.date == was.date
+    and not vote.is_annulled
+    and match put.question.subject {
+      some(subject) if put.question.change is not none =>
+        item.questions.get(subject.position)?.words == vote.subject_words.value
+      else => true
+    }
+}
+
+// A motion's reconsideration counts as decided once it's been put, whichever way the vote went.
+pub spec fn records_reconsideration(was: Chamber, now: Chamber, put: Decision) -> Bool {
+  every number: Int {
+    now.journal.reconsidered.has(number)
+      == (was.journal.reconsidered.has(number) or names(put.question, number))
   }
 }
 
