@@ -29,14 +29,7 @@ pub fn LikenessIndex.add(edit self, likenesses: [Likeness], position: Size) {
     @has(other, at) == ((old self).has(other, at) or (likenesses.has(other) and at == position))
   }
 
-  for done, likeness in likenesses {
-    invariant every other: Likeness, at: Int {
-      @has(other, at)
-        == ((old self).has(other, at) or (likenesses[..done].has(other) and at == position))
-    }
-
-    @add_one(likeness, position)
-  }
+  for likeness in likenesses { @add_one(likeness, position) }
 }
 
 fn LikenessIndex.remove_one(edit self, likeness: Likeness, position: Size) {
@@ -53,14 +46,7 @@ pub fn LikenessIndex.remove(edit self, likenesses: [Likeness], position: Size) {
       == ((old self).has(other, at) and not (likenesses.has(other) and at == position))
   }
 
-  for done, likeness in likenesses {
-    invariant every other: Likeness, at: Int {
-      @has(other, at)
-        == ((old self).has(other, at) and not (likenesses[..done].has(other) and at == position))
-    }
-
-    @remove_one(likeness, position)
-  }
+  for likeness in likenesses { @remove_one(likeness, position) }
 }
 
 pub fn LikenessIndex.latest(self, likeness: Likeness) -> Size? {
