@@ -71,7 +71,8 @@ None.
 - Postponed business returns at the first sitting on or after its date, once there's a quorum and
   nothing is pending. If several items are due, the one that was set aside first returns first. It
   only returns sooner if the orders have a motion to `take up from` the postponement.
-- A closure stays with its question, even through a postponement or an adjournment.
+- A closure stays with its question, even through a postponement or an adjournment, until that's
+  decided.
 - When a sitting closes, `resolve` motions stay pending with all that's on them, and the next
   sitting begins there. Other business, such as a motion to recess, lapses. The lines of the minutes
   on unfinished and lapsed business aren't rulings, and cite no order.

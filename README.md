@@ -66,6 +66,8 @@ needs an effect, a rank and a threshold.
 | `question "… ___ …"` | The question that the chair puts. The mover fills the blank, and amendments change only that part. A `resolve` motion is all blank by default, and an amendment words its own. |
 | `called "amendment"` | Its name in the minutes. |
 | `up to degree 2` | How deep amendments may be stacked. Without it there's no limit. |
+| `not renewable for 180 days` | A `resolve` or `amend` motion can't repeat one that was decided fewer than that many days before. It takes 1 or more. |
+| `within 30 days` | How old a vote a motion to reconsider can reopen. It takes 0 or more. Without it there's no limit. |
 
 The rest may also go under `every motion`, and then a motion's own clause overrides them.
 
@@ -93,10 +95,49 @@ question that's pending or waiting beneath bars it. Business that's set aside do
 | `postpone to a date`, `postpone to the next sitting` | The business is set aside with all that's pending on it, and returns by itself. |
 | `set aside` | The same, but it waits to be taken up, as from the table or a committee. |
 | `take up from table, refer` | Business that one of those motions set aside returns. The blank is its number. |
+| `reconsider main, amend` | The vote on one of those `resolve` or `amend` motions is annulled, and it's the pending question again. The blank is its number. |
 | `close debate` | Debate ends on the question that it applies to, and on those above it. |
 | `drop` | Those questions go without a decision, as when one is withdrawn. |
 | `adjourn` | The sitting closes. |
 | `none` | It's only minuted, as for a recess. |
+
+### Repeats and reconsideration
+
+These orders, added to those above, keep a decided question decided unless the chamber reopens it:
+
+    order 4 "Repeats"
+      motion main, amend
+        not renewable for 180 days
+
+    order 5 "Reconsideration"
+      motion reconsider
+        question "That the vote on motion ___ be reconsidered."
+        effect reconsider main, amend
+        rank 4
+        within 30 days
+
+Days are counted between the sittings' dates, and either clause may say `day`. Words are compared as
+they're printed. A motion that was dropped or lapsed wasn't decided, and an annulled vote bars
+nothing.
+
+- A `resolve` motion repeats any `resolve` motion that was put in the same words, carried or lost.
+- An amendment repeats a lost amendment to the same motion if its question is the one put then, or
+  if it would give the wording that one would have given. It repeats a carried one if it would
+  restore the wording from just before that vote. It may turn its subject into a repeat.
+
+A motion to reconsider, as in `Cy moves reconsider 2`, is business of its own, and can't be amended.
+It's refused for the first of these:
+
+1. Reconsideration of that motion has already been decided, either way.
+2. It names no vote that it can reopen.
+3. The vote is too old.
+4. It names a `resolve` motion, and something is pending.
+5. It names an amendment whose subject isn't the pending question.
+6. It names an amendment whose subject no longer reads as that vote left it.
+
+If it's carried, the motion comes back under its own number, in the words put, with any closure on
+it lifted. A carried amendment's change is undone, and a closure on its subject stays. Earlier
+minutes don't change. `next` lists the motion to reconsider just when some number would be in order.
 
 ## The record
 
@@ -134,9 +175,10 @@ further.
 
 ## Limits
 
-- The set of effects is fixed. None reverses a ruling or a vote, suspends an order, divides a
-  question or bars a defeated motion from being moved again. An appeal can be minuted with
-  `effect none`.
+- The set of effects is fixed. None reverses a ruling, suspends an order or divides a question. An
+  appeal can be minuted with `effect none`.
+- A repeat in other words is left to the chair. So is which side the mover of a motion to reconsider
+  voted on.
 - The whole record is run under the orders as they are today, so changing them may change the
   rulings in earlier sittings.
 - A compound such as "and/or", "quay-side" or "4(b)" is one word, and so is "quay,the", where a
@@ -171,6 +213,14 @@ These are proved of the code that applies an event, for any standing orders. The
 - Business is set aside whole, with its pending amendments, and only leaves that state by returning
   unchanged. It returns when it's due under the words that were carried, or when a motion that names
   it is carried, and never otherwise. A sitting with a quorum is never idle while any is due.
+- Each vote on a `resolve` motion is remembered with its date, its outcome and the words put. So is
+  each on an amendment, with its subject's words, under orders that bar repeats or reconsider. A
+  vote stands until a motion to reconsider it is carried.
+- A `not renewable` motion isn't admitted if it's recognized as a repeat of any vote that stands and
+  is within its days. A `resolve` motion of the same kind, word for word, is always recognized.
+- A motion to reconsider is only admitted if none of the six grounds holds. If it's carried, just
+  that vote is annulled, and its motion is pending again as it was put, with any closure lifted. An
+  amendment's subject gets back the exact words that it had then, and no other business changes.
 
 The proofs begin once the two files have been read and split into words, and end before a question's
 words are put in its blank and laid out on the page. Code that refused good motions or votes would
@@ -180,12 +230,13 @@ also meet them. So these are only tested:
   mistakes, and splitting text into words.
 - Telling an apostrophe from a quotation mark, and which way a straight mark faces. The proof that
   an amendment acts on the chosen appearance takes those on trust.
+- Recognizing the other repeats: amendments, and resolutions that are only printed alike.
 - That good motions and votes are allowed, and that a refusal's reason is true, including which
-  closed question it names.
+  closed question or earlier vote it names, and which of the six grounds comes first.
 - That the other rules are enforced: the degree of an amendment, a motion's words and date, and the
   other mistakes in a record, such as a name that's repeated in other capitals.
 - The orders that are cited for what's allowed, and the second one that's cited for a bad date.
-- All that's printed.
+- All that's printed, including the list of resolutions and the motions now in order.
 
 Long random sittings are held under drawn orders, in which each clause has an order to itself. Their
 wordings, rulings and citations are read back from the page and compared with a separate model's.
@@ -194,4 +245,5 @@ in prose as a reader would, run the example's orders against a smaller model, an
 motion is lost under any orders that the reader accepts.
 
 That each motion has what its effect needs is checked when the orders are read, and again as it
-takes effect. It isn't proved that the program never panics.
+takes effect. That a vote can still be reopened when its reconsideration is carried is checked then
+too. It isn't proved that the program never panics.
