@@ -20,8 +20,8 @@ None.
     changes no other business.
 11. A vote stands until a motion to reconsider it is carried.
 12. No motion gets past a `not renewable` that bars it.
-13. Orders without `not renewable` or `effect reconsider` give the rulings and minutes that they gave
-    before there were such clauses.
+13. Orders without `not renewable` or `effect reconsider` give the rulings and minutes that they
+    gave before there were such clauses.
 
 ## Other rules
 - What can't have happened is a mistake in the record, and no minutes are printed: an absent member

@@ -83,8 +83,8 @@ test "$(grep -c 'adopted 2027-01-09' out)" = 5000
 grep -q 'it repeats motion 1, which was lost' out
 grep -q 'Motions now in order: main, privilege, recess, adjourn\.' out
 
-# 30,000 amendments to one motion are lost, and one more makes it 50,000 words long. No vote can then
-# be reopened, which `next` has to find out without reading those words for each.
+# 30,000 amendments to one motion are lost, and one more makes it 50,000 words long. No vote can
+# then be reopened, which `next` has to find out without reading those words for each.
 awk -v opening="$opening" 'BEGIN {
   print opening
   print "Ada moves main \"Pay 0 for the quay.\", seconded by Ben"
