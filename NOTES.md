@@ -1,7 +1,15 @@
 # Notes
 
 ## Open questions about the spec
-None.
+1. May a mover correct her motion into a repeat? The ticket on corrections gives four reasons for
+   refusing one, and this isn't among them. But she could then move a barred motion with a slip in
+   it and mend the slip, against rule 12. So it's refused, as a repeat.
+2. May she correct the words that a pending amendment names? That isn't among the four either, but
+   the amendment would then change words that its mover never named, against rule 4. So the
+   amendment has to be decided first.
+3. Should a correction wait while a motion to reconsider an amendment is pending? It doesn't, since
+   no rule is broken. But if that motion is carried, rule 10 brings back the earlier words, slip and
+   all, and she has to correct it again.
 
 ## Rules that must always hold
 1. A motion that's ruled out of order changes nothing.
@@ -22,6 +30,9 @@ None.
 12. No motion gets past a `not renewable` that bars it.
 13. Orders without `not renewable` or `effect reconsider` give the rulings and minutes that they
     gave before there were such clauses.
+14. Only its mover can correct a motion, and the minutes show every correction.
+15. A refused correction changes nothing.
+16. Records without corrections give the output that they gave before there were corrections.
 
 ## Other rules
 - What can't have happened is a mistake in the record, and no minutes are printed: an absent member
@@ -65,6 +76,19 @@ None.
 - An amendment is out of order if it would change nothing that's printed, would make an amendment
   beneath it change nothing, would leave a motion with no words, or would leave a postponement
   without a later date.
+- After the ticket's four reasons, a correction is refused if it would disturb an amendment that's
+  pending on the motion, then if the pending amendments could leave the motion with no words, and
+  then if it would make the motion a repeat. The last cites the order with `not renewable`, and the
+  others the one with `mover may correct`.
+- A correction disturbs an amendment if the words that it quotes would pick out no one place, if its
+  `2nd` or the like would count to another appearance or to one among the words changed, or if it
+  would become a repeat. One that's only left with nothing to change stays pending.
+- A pending `add` or `substitute` acts on the words as they've been corrected.
+- A correction to a motion with no blank changes nothing, and is refused.
+- A correction isn't an amendment, so a `not renewable` on amendments doesn't stop it from making a
+  change that was lost, or undoing one that was carried. But once it's made, an earlier amendment
+  can't be reconsidered: the motion "has been amended since".
+- The message for an unknown act in the record only offers `corrects` if the orders allow any.
 - An amendment can't be moved past another that's pending above its subject, whatever their ranks.
 - Only a `resolve` motion can be set aside. Business is only taken up when nothing is pending, and a
   motion to take it up can't be amended.
