@@ -14,6 +14,7 @@ pub type Clauses {
   max_degree: Cited<Size>? = none,
   not_renewable_days: Cited<Size>? = none,
   within_days: Cited<Size>? = none,
+  mover_may_correct: Cited<Bool>? = none,
   needs_seconder: Cited<Bool>? = none,
   needs_no_quorum: Cited<Bool>? = none,
   has_casting_vote: Cited<Bool>? = none,
@@ -68,6 +69,8 @@ pub fn Clauses.read(edit self, edit clause: Statement, order: OrderNumber) {
     settle(edit @not_renewable_days, days, clause, order)
   } else if clause.eat("within") {
     settle(edit @within_days, read_days(edit clause), clause, order)
+  } else if clause.eat("mover may correct") {
+    settle(edit @mover_may_correct, true, clause, order)
   } else if not @read_general(edit clause, order) {
     fail clause.expected("a clause about a motion, such as `rank` or `needs a seconder`")
   }
@@ -182,6 +185,7 @@ pub fn Clauses.motion(self, name: Str, line: Int, general: Clauses) -> Motion {
     max_degree: @max_degree,
     not_renewable_days: @not_renewable_days,
     within_days: @within_days,
+    mover_may_correct: order_if_true(@mover_may_correct),
     needs_seconder: order_if_true(@needs_seconder else general.needs_seconder),
     needs_no_quorum: order_if_true(@needs_no_quorum else general.needs_no_quorum),
     has_casting_vote: @has_casting_vote else general.has_casting_vote,

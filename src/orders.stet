@@ -37,6 +37,7 @@ pub data Motion {
   max_degree: Cited<Size>?,
   not_renewable_days: Cited<Size>?,
   within_days: Cited<Size>?,
+  mover_may_correct: OrderNumber?,
   needs_seconder: OrderNumber?,
   needs_no_quorum: OrderNumber?,
   has_casting_vote: Cited<Bool>?,  // A ruling may also rest on an order that denies it.

@@ -127,6 +127,10 @@ fn defect(motion: Motion, motions: Map<Text, Frozen<Motion>>) -> Text? {
     return "has a `within`, but its effect isn't `reconsider`"
   }
 
+  if motion.mover_may_correct is not none and motion.effect.value is not :resolve {
+    return "has `mover may correct`, but its effect isn't `resolve`"
+  }
+
   if motion.effect.value is :set_aside(:date) | :take_up(_) | :reconsider(_)
       and not motion.takes_words() {
     return "needs a blank, {orders.blank}, in its question"

@@ -152,3 +152,15 @@ test "`effect reconsider` and `within` are mistakes wherever they couldn't be ap
   expect complaint("{reconsider}\nevery motion\nwithin 1 day").starts_with("14: expected a clause")
   expect complaint("within 1 day") == "6: `main` has a `within`, but its effect isn't `reconsider`"
 }
+
+test "`mover may correct` only goes under a `resolve` motion" {
+  clause = "mover may correct"
+  expect read("{preamble}\norder 2 \"B\"\nmotion main\n{clause}").motions["main"].mover_may_correct
+    == "2"
+  expect read(preamble).motions["main"].mover_may_correct is none
+  expect complaint("{clause}\n{clause}") == "10: order 1 has already settled this"
+  expect complaint("every motion\n{clause}").starts_with("10: expected a clause that suits")
+  expect complaint("order 2 \"B\"\n{clause}").starts_with("10: expected `says`")
+  expect complaint("motion amend\neffect amend\nrank 2\napplies to main\n{clause}")
+    == "9: `amend` has `mover may correct`, but its effect isn't `resolve`"
+}
