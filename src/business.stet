@@ -111,6 +111,10 @@ pub fn Business.top(self) -> read Question { @questions[@questions.size - 1] }
 
 pub fn Business.is_substantive(self) -> Bool { @root().motion.effect.value is :resolve }
 
+pub fn Business.find(self, number: Size) -> Size? {
+  @questions.find_where(question => question.number == number)
+}
+
 // The position of the latest question that this motion can apply to.
 pub fn Business.find_subject(self, motion: Motion) -> Size? {
   @questions.find_last_where(question => motion.can_apply_to(question.motion))
@@ -138,6 +142,23 @@ pub fn Business.as_amended(self, question: Question) -> Question? {
   change = try question.change
   subject = @questions[(try question.subject).position]
   Question { ..subject, words: change.span.replace(subject.words, question.words) }
+}
+
+// A correction would take away the place that this pending amendment names.
+pub data Disturbed { amendment: Size }
+
+// The business with these words in place of a span of the motion that began it.
+pub fn Business.as_corrected(self, span: Span, inserted: [Word]) -> Business {
+  require span.fits(@root().words)
+
+  if @questions.first_where(each => each.change is not none and each.subject?.position == 0)
+      is some(pending) {
+    fail Disturbed { amendment: pending.number }
+  }
+
+  var questions = copy @questions
+  questions[0].words = span.replace(@root().words, inserted)
+  Business { questions }
 }
 
 pub fn Business.push(edit self, take question: Question) {

@@ -1,11 +1,12 @@
 // The state of the chamber, and what each event does to it.
 import time { Date }
 import ./business { Business, Question }
+import ./corrections
 import ./journal { Journal, PastVote }
 import ./orders { OrderNumber, StandingOrders, Until }
 import ./promises
 import ./repeats
-import ./record { Event, Member, Proposal, Vote }
+import ./record { Correction, Event, Member, Proposal, Vote }
 import ./roll { Roll }
 import ./rulings { Refusal }
 import ./shelf { Return, Shelved }
@@ -21,6 +22,7 @@ pub type Entry =
   | arrived(Member)
   | left(Member)
   | admitted(Question)
+  | corrected(Correction, now: Question)
   | spoke(Member, on: Size)
   | decided(Decision)
   | amended(Question)
@@ -174,6 +176,7 @@ pub fn Chamber.apply(edit self, standing: StandingOrders, event: Event) -> List<
     :arrives(member) => @arrive(standing, member)
     :leaves(member) => @leave(member)
     :moves(proposal) => @move(standing, proposal)
+    :corrects(correction) => @correct(standing, correction)
     :speaks(member) => @speak(standing, member)
     :votes(vote) => @vote(standing, vote)
   }
@@ -280,6 +283,17 @@ fn Chamber.move(edit self, standing: StandingOrders, proposal: Proposal) -> List
 
   @motions_admitted = question.number
   [:admitted(question)]
+}
+
+fn Chamber.correct(edit self, standing: StandingOrders, correction: Correction) -> List<Entry> {
+  @check_present(correction.member)
+  number = correction.number
+  at = @floor.find_where(item => item.find(number) is not none) else fail Impossible {
+    message: "motion {number} isn't the pending question, or waiting beneath it",
+  }
+
+  @floor[at] = corrections.admit(self, standing, @floor[at], correction)
+  [:corrected(correction, @floor[at].root())]
 }
 
 fn Chamber.speak(self, standing: StandingOrders, member: Str) -> List<Entry> {

@@ -5,7 +5,7 @@ import ./orders { OrderNumber, StandingOrders }
 import ./page { Page }
 import ./phrases
 import ./proceedings { Step }
-import ./record { Event }
+import ./record { Correction, Event }
 import ./rulings { Refusal }
 
 pub fn write(edit page: Page, standing: StandingOrders, steps: [Step]) {
@@ -34,12 +34,10 @@ fn write_entry(edit page: Page, standing: StandingOrders, entry: Entry) {
     :arrived(member) => page.paragraph("{member} arrived.")
     :left(member) => page.paragraph("{member} left.")
     :admitted(question) => write_motion(edit page, question)
+    :corrected(correction, question) => write_correction(edit page, correction, question)
     :spoke(member, number) => page.paragraph("{member} spoke on motion {number}.")
     :decided(decision) => write_decision(edit page, decision)
-    :amended(question) => {
-      page.detail("Motion {question.number} now reads:")
-      page.wording(phrases.question(question))
-    }
+    :amended(question) => write_new_reading(edit page, question)
     :resolved(question) => page.ruling(
       "Motion {question.number} was adopted as a resolution, in the words put.",
       [question.motion.effect.order],
@@ -69,12 +67,25 @@ fn write_reading(edit page: Page, question: Question) {
   page.wording(phrases.question(question))
 }
 
+fn write_new_reading(edit page: Page, question: Question) {
+  page.detail("Motion {question.number} now reads:")
+  page.wording(phrases.question(question))
+}
+
 fn write_motion(edit page: Page, question: Question) {
   on = if question.subject is some(subject) { " on motion {subject.number}" } else { "" }
   seconded = if question.seconder is some(member) { ", seconded by {member}" } else { "" }
   page.paragraph("{question.mover} moved motion {phrases.label(question)}{on}{seconded}:")
   page.wording(phrases.question(question))
   page.ruling("In order.", rulings.authority_for(question.motion))
+}
+
+fn write_correction(edit page: Page, correction: Correction, question: Question) {
+  order = question.motion.mover_may_correct else panic("other corrections are ruled out of order")
+  change = phrases.edit_phrase(correction.place, correction.words)
+  page.paragraph("{correction.member} corrected motion {phrases.label(question)} by {change}.")
+  page.ruling("In order.", [order])
+  write_new_reading(edit page, question)
 }
 
 fn write_decision(edit page: Page, decision: Decision) {
@@ -98,6 +109,12 @@ fn write_refusal(edit page: Page, event: Event, refusal: Refusal) {
     :moves(proposal) => {
       page.paragraph("{proposal.mover} offered the following {proposal.motion.title}:")
       page.wording(phrases.proposal(proposal))
+    }
+    :corrects(correction) => {
+      change = phrases.edit_phrase(correction.place, correction.words)
+      page.paragraph(
+        "{correction.member} sought to correct motion {correction.number} by {change}."
+      )
     }
     :speaks(member) => page.paragraph("{member} sought to speak.")
     :votes(vote) => {

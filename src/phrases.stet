@@ -28,7 +28,7 @@ fn filled(motion: Motion, wording: [Word]) -> Text {
   motion.question.replace(orders.blank, words.join(wording))
 }
 
-fn edit_phrase(place: Place, inserted: [Word]) -> Text {
+pub fn edit_phrase(place: Place, inserted: [Word]) -> Text {
   new = quoted(inserted)
   match place {
     :instead_of(quote) if inserted.is_empty() => "striking {chosen(quote)}"
@@ -108,6 +108,8 @@ pub fn reason(reason: Reason) -> Text {
     :too_old(number, date) => "the vote on motion {number}, on {date}, is too old to reopen"
     :not_pending(number) => "motion {number} isn't the pending question"
     :amended_since(number) => "motion {number} has been amended since"
+    :not_correctable(number) => "motion {number} can't be corrected"
+    :not_its_mover(number) => "only its mover may correct motion {number}"
     :no_seconder => "it has no seconder"
     :seconded_by_mover => "a member can't second their own motion"
     :not_debatable(number) => "motion {number} is decided without debate"

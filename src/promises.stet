@@ -92,7 +92,7 @@ pub spec fn keeps_roll(was: Chamber, now: Chamber, event: Event) -> Bool {
     :leaves(member) => now.is_sitting and now.present.count() == before - 1 and every other: Text {
       now.present.has(other) == (other != member and was.present.has(other))
     }
-    :moves(_) | :speaks(_) => now.is_sitting and identical(now.present, was.present)
+    :moves(_) | :corrects(_) | :speaks(_) => now.is_sitting and identical(now.present, was.present)
     :votes(_) => if now.is_sitting {
       identical(now.present, was.present)
     } else {
@@ -551,6 +551,11 @@ spec fn cites_rule_for_motion(was: Chamber, motion: Motion, refusal: Refusal) ->
       | :not_pending(_)
       | :amended_since(_)
       | :not_set_aside(_) => cites(refusal, motion.effect.order)
-    :no_quorum(_, _) | :not_debatable(_) | :needs_casting_vote | :no_casting_vote => false
+    :no_quorum(_, _)
+      | :not_correctable(_)
+      | :not_its_mover(_)
+      | :not_debatable(_)
+      | :needs_casting_vote
+      | :no_casting_vote => false
   }
 }

@@ -17,6 +17,9 @@ pub data Proposal {
   place: Place?,
 }
 
+// A member's change to the numbered motion. Its place and words are given as an amendment's are.
+pub data Correction { member: Member, number: Size, place: Place, words: List<Word> }
+
 // `on` is the motion that the clerk believes is being put. With no tally, nobody objected.
 pub data Vote { on: Size?, tally: Tally? }
 
@@ -26,6 +29,7 @@ pub type Event =
   | arrives(Member)
   | leaves(Member)
   | moves(Proposal)
+  | corrects(Correction)
   | speaks(Member)
   | votes(Vote)
 
@@ -87,8 +91,11 @@ fn read_act(edit line: Statement, standing: StandingOrders) -> Event {
   if line.eat("arrives") { return :arrives(member) }
   if line.eat("leaves") { return :leaves(member) }
   if line.eat("speaks") { return :speaks(member) }
+  if line.eat("corrects") { return :corrects(read_correction(edit line, member)) }
   if not line.eat("moves") {
-    fail line.expected("`moves`, `speaks`, `arrives` or `leaves`")
+    can_correct = standing.motions.any((_, each) => each.mover_may_correct is not none)
+    corrects = if can_correct { "`corrects`, " } else { "" }
+    fail line.expected("`moves`, {corrects}`speaks`, `arrives` or `leaves`")
   }
 
   motion = line.eat_parsed(name => copy standing.motions.get(name))
@@ -106,6 +113,12 @@ fn read_act(edit line: Statement, standing: StandingOrders) -> Event {
 
   if line.eat("seconded by") { proposal.seconder = read_member(edit line) }
   :moves(proposal)
+}
+
+fn read_correction(edit line: Statement, take member: Member) -> Correction {
+  number = line.count("a motion's number")
+  (place, inserted) = read_change(edit line)
+  Correction { member, number, place, words: inserted }
 }
 
 fn read_change(edit line: Statement) -> (Place, List<Word>) {

@@ -67,3 +67,26 @@ test "a member who's commented out isn't present" {
     and present == ["Ada", "Di"]
   expect event("Ada speaks# briefly") is :speaks("Ada")
 }
+
+test "a correction has a number and a change, and no seconder" {
+  expect event(`Ada corrects 3, strike 2nd "a", insert "b"`) == :corrects(Correction {
+    member: "Ada",
+    number: 3,
+    place: :instead_of(quote("a", 2)),
+    words: words.split("b"),
+  })
+
+  expect complaint(`Ada corrects strike "a"`) == "expected a motion's number, but found `strike`"
+  expect complaint("Ada corrects 1").starts_with("expected `strike`, `insert`")
+  expect complaint(`Ada corrects 1, add "a", seconded by Ben`).starts_with("expected the end")
+}
+
+test "`corrects` is only suggested under orders that allow it" {
+  expect complaint("Ada sings")
+    == "expected `moves`, `speaks`, `arrives` or `leaves`, but found `sings`"
+  standing = orders_reader.read(concat([skerry, "motion main\nmover may correct"]))
+  expect read_event(statements.split("Ada sings").remove(0), standing) fails statements.Mistake {
+    message: "expected `moves`, `corrects`, `speaks`, `arrives` or `leaves`, but found `sings`",
+    ..,
+  }
+}

@@ -33,6 +33,8 @@ pub type Reason =
   | too_old(Size, on: Date)
   | not_pending(Size)
   | amended_since(Size)
+  | not_correctable(Size)
+  | not_its_mover(Size)
   | no_seconder
   | seconded_by_mover
   | not_debatable(Size)

@@ -1,0 +1,41 @@
+// Rules on whether a member can correct the words of a motion.
+import ./business { Business }
+import ./chamber { Chamber }
+import ./orders { StandingOrders }
+import ./record { Correction }
+import ./rulings { refusal }
+import ./words
+
+// Returns the business that has the motion as the correction leaves it, or fails with a Refusal.
+pub fn admit(
+  house: Chamber,
+  standing: StandingOrders,
+  item: Business,
+  correction: Correction,
+) -> Business {
+  position = item.find(correction.number) else panic("the motion is in this business")
+  question = item.questions[position]
+  number = question.number
+  rulings.check_quorum(house, standing, question.motion)
+  order = question.motion.mover_may_correct
+    else fail refusal(:not_correctable(number), question.motion.effect.order)
+  if correction.member != question.mover { fail refusal(:not_its_mover(number), order) }
+  if position > 0 {
+    panic("the orders' reader only lets a `resolve` motion be corrected")
+  }
+
+  span = correction.place.find(question.words) catch unplaced {
+    fail refusal(:unplaced(number, unplaced), order)
+  }
+
+  // With no blank, there's nowhere for new words to go.
+  wording = span.replace(question.words, correction.words)
+  if words.reads_alike(wording, question.words) or not question.motion.takes_words() {
+    fail refusal(:changes_nothing(number), order)
+  }
+
+  if words.says_nothing(wording) { fail refusal(:leaves_no_words(number), order) }
+  item.as_corrected(span, correction.words) catch disturbed {
+    fail refusal(:already_being_amended(disturbed.amendment), order)
+  }
+}
