@@ -80,9 +80,10 @@
   pending on the motion, then if the pending amendments could leave the motion with no words, and
   then if it would make the motion a repeat. The last cites the order with `not renewable`, and the
   others the one with `mover may correct`.
-- A correction disturbs an amendment if the words that it quotes would pick out no one place, if its
-  `2nd` or the like would count to another appearance or to one among the words changed, or if it
-  would become a repeat. One that's only left with nothing to change stays pending.
+- A correction disturbs an amendment if the words that the amendment quotes would pick out no one
+  place or another appearance, or if it would become a repeat. If the correction strikes those words
+  and puts them back, they have to be as many words from the start, or from the end, as they were.
+  An amendment that's only left with nothing to change stays pending.
 - A pending `add` or `substitute` acts on the words as they've been corrected.
 - A correction to a motion with no blank changes nothing, and is refused.
 - A correction isn't an amendment, so a `not renewable` on amendments doesn't stop it from making a

@@ -85,6 +85,33 @@ pub fn Place.find(self, wording: [Word]) -> Span {
   }
 }
 
+// Finds the place again once `inserted` has replaced `changed` in the wording. `span` is where it
+// was. Returns none if the quoted words would then pick out no one place, or a different one.
+pub fn Place.follow(self, span: Span, wording: [Word], changed: Span, inserted: [Word]) -> Span? {
+  require changed.fits(wording)
+
+  found = @find(changed.replace(wording, inserted)) catch _ { return none }
+  (start, size) = match self {
+    :instead_of(quote) | :before(quote) => (Int(span.at), quote.words.size)
+    :after(quote) => (span.at - quote.words.size, quote.words.size)
+    :at_end | :whole => return found
+  }
+
+  shift = found.at - span.at
+  growth = inserted.size - changed.struck.size
+  is_same = if start < changed.at {
+    shift == 0
+  } else if start + size > changed.at + changed.struck.size {
+    shift == growth
+  } else {
+    // The quoted words were struck, so they have to be put back as far from one end as they were.
+    (shift == 0 or shift == growth)
+      and changed.at <= start + shift <= changed.at + inserted.size - size
+  }
+
+  if is_same { found } else { none }
+}
+
 fn Quote.find(self, wording: [Word]) -> Size {
   found = words.positions(wording, @words)
   match @which {

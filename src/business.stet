@@ -120,6 +120,11 @@ pub fn Business.find_subject(self, motion: Motion) -> Size? {
   @questions.find_last_where(question => motion.can_apply_to(question.motion))
 }
 
+// There's at most one, since no amendment can come between another and its subject.
+pub fn Business.find_amendment_to_root(self) -> Size? {
+  @questions.find_where(each => each.change is not none and each.subject?.position == 0)
+}
+
 // How many amendments deep a question is: 1 for an amendment, 2 for an amendment to that.
 pub fn Business.degree(self, position: Size) -> Int {
   var degree = 0, at = position
@@ -147,17 +152,20 @@ pub fn Business.as_amended(self, question: Question) -> Question? {
 // A correction would take away the place that this pending amendment names.
 pub data Disturbed { amendment: Size }
 
-// The business with these words in place of a span of the motion that began it.
+// The business with these words in place of a span of the motion that began it. An amendment to
+// that motion keeps to the place that it names.
 pub fn Business.as_corrected(self, span: Span, inserted: [Word]) -> Business {
   require span.fits(@root().words)
 
-  if @questions.first_where(each => each.change is not none and each.subject?.position == 0)
-      is some(pending) {
-    fail Disturbed { amendment: pending.number }
+  wording = @root().words
+  var questions = copy @questions
+  questions[0].words = span.replace(wording, inserted)
+  if @find_amendment_to_root() is some(at) and @questions[at].change is some(change) {
+    found = change.place.follow(change.span, wording, span, inserted)
+      else fail Disturbed { amendment: @questions[at].number }
+    questions[at].change = Change { place: change.place, span: found }
   }
 
-  var questions = copy @questions
-  questions[0].words = span.replace(@root().words, inserted)
   Business { questions }
 }
 

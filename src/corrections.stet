@@ -1,5 +1,5 @@
 // Rules on whether a member can correct the words of a motion.
-import ./business { Business }
+import ./business { Business, Question }
 import ./chamber { Chamber }
 import ./orders { StandingOrders }
 import ./record { Correction }
@@ -35,7 +35,20 @@ pub fn admit(
   }
 
   if words.says_nothing(wording) { fail refusal(:leaves_no_words(number), order) }
-  item.as_corrected(span, correction.words) catch disturbed {
+  corrected = item.as_corrected(span, correction.words) catch disturbed {
     fail refusal(:already_being_amended(disturbed.amendment), order)
   }
+
+  if corrected.questions[1..].any(each => leaves_root_no_words(corrected, each)) {
+    fail refusal(:leaves_no_words(number), order)
+  }
+
+  corrected
+}
+
+// Whether carrying this question, and the amendments beneath it, would leave the first no words.
+fn leaves_root_no_words(item: Business, question: Question) -> Bool {
+  var current = copy question
+  while item.as_amended(current) is some(amended) { current = amended }
+  current.subject is none and words.says_nothing(current.words)
 }

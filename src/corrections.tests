@@ -107,3 +107,75 @@ test "the words that a pending amendment names aren't corrected from under it" {
   expect sitting.ruling_at(mend) == "motion 2, an amendment, has to be decided first [C]"
   sitting.play("vote 3 for, 4 against\n{mend}")
 }
+
+// Corrects a motion beneath an amendment, and gives its words once that's carried.
+fn amended_after(text: Str, amendment: Str, change: Str) -> Text {
+  var sitting = with_motion(text)
+  sitting.move("amend {amendment}")
+  sitting.play("Ada corrects 1, {change}\nvote without objection")
+  words.join(sitting.house.floor[0].root().words)
+}
+
+test "a pending amendment keeps its place when words are corrected on either side of it" {
+  text = "Pay pay £5 for the the quay."
+  raise = `strike "£5", insert "£7"`
+  expect amended_after(text, raise, `strike "pay"`) == "Pay £7 for the the quay."
+  expect amended_after(text, raise, `insert "me" before "£5"`) == "Pay pay me £7 for the the quay."
+  expect amended_after(text, raise, `insert "now" after "£5"`) == "Pay pay £7 now for the the quay."
+  expect amended_after(text, `insert "new" after 2nd "the"`, `strike "pay"`)
+    == "Pay £5 for the the new quay."
+  expect amended_after(text, `insert "all" before 1st "the"`, `strike 2nd "the"`)
+    == "Pay pay £5 for all the quay."
+}
+
+test "it keeps its place when the correction puts its words back as they stood" {
+  raise = `strike "£5", insert "£7"`
+  change = each(`substitute "Pay £5 today."`, `strike "pay £5 todya", insert "£5 today"`)
+  expect amended_after("Pay pay £5 todya.", raise, change) == "Pay £7 today."
+  expect amended_after("Pya £5 to day.", raise, `substitute "Pay £5 today."`) == "Pay £7 today."
+}
+
+test "a pending `add` or `substitute` acts on the corrected words, even if that changes nothing" {
+  expect amended_after("Pay £5", `add "now"`, `add "to Di"`) == "Pay £5 to Di now"
+  expect amended_after("Pay pay £5.", `substitute "Go."`, `strike "pay"`) == "Go."
+  expect amended_after("Og.", `substitute "Go."`, `substitute "Go."`) == "Go."
+}
+
+test "a correction can't make a pending amendment ambiguous, or send it to another place" {
+  (amendment, change) = each(
+    (`strike "£5"`, `strike "£6", insert "£5"`),
+    (`strike "£5"`, `substitute "Pay the the cook £6 and the crew £5."`),
+    (`strike 2nd "the"`, `strike 1st "the"`),
+    (`strike 1st "the"`, `strike 1st "the"`),
+    (`insert "new" after 3rd "the"`, `insert "the mate and" after "and"`),
+    (`insert "all" before 3rd "the"`, `strike 1st "the"`),
+  )
+  var sitting = with_motion("Pay the the cook £5 and the crew £6.")
+  sitting.move("amend {amendment}")
+  sitting.move("postpone 2027-02-06")
+  expect sitting.refuse("Ada corrects 1, {change}") is (:already_being_amended(2), "C")
+}
+
+test "amendments that are stacked on a corrected motion come back with it, and take effect" {
+  var sitting = with_motion("Pay pay £5.")
+  sitting.move(`amend strike "£5", insert "£7 a year"`)
+  sitting.move(`amend strike "year", insert "month"`)
+  sitting.move("postpone 2027-02-06")
+  sitting.move(`amend substitute "2027-03-06"`)
+  sitting.play("Ada corrects 1, strike \"pay\"\nvote without objection\nvote without objection")
+  sitting.meet_on("2027-03-06")
+  sitting.play("vote without objection\nvote without objection")
+  expect sitting.stack() == ["1 Pay £7 a month."]
+}
+
+test "a correction can't leave pending amendments to strike the last of the words" {
+  var sitting = with_motion("Go now.")
+  if each(true, false) {
+    sitting.move(`amend strike "Go"`)
+  } else {
+    sitting.move(`amend strike "Go", insert "Run"`)
+    sitting.move(`amend strike "Run"`)
+  }
+
+  expect sitting.refuse(`Ada corrects 1, strike "now"`) is (:leaves_no_words(1), "C")
+}
