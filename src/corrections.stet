@@ -39,11 +39,26 @@ pub fn admit(
     fail refusal(:already_being_amended(disturbed.amendment), order)
   }
 
+  if item.find_amendment_to_root() is some(at)
+      and is_barred(house, corrected, at)
+      and not is_barred(house, item, at) {
+    fail refusal(:already_being_amended(item.questions[at].number), order)
+  }
+
   if corrected.questions[1..].any(each => leaves_root_no_words(corrected, each)) {
     fail refusal(:leaves_no_words(number), order)
   }
 
+  // Otherwise a barred motion could be moved with a slip in it, and then put right.
+  rulings.check_renewal(house, corrected.root(), [])
   corrected
+}
+
+// Whether the question at this position would be refused as a repeat, if it were moved now.
+fn is_barred(house: Chamber, item: Business, position: Size) -> Bool {
+  question = item.questions[position]
+  rulings.check_renewal(house, question, item.words_amended_by(question)) catch _ { return true }
+  false
 }
 
 // Whether carrying this question, and the amendments beneath it, would leave the first no words.

@@ -179,3 +179,81 @@ test "a correction can't leave pending amendments to strike the last of the word
 
   expect sitting.refuse(`Ada corrects 1, strike "now"`) is (:leaves_no_words(1), "C")
 }
+
+const looking_back = """
+  order R "Repeats"
+  motion main, amend
+  not renewable for 180 days
+  order E "Reconsideration"
+  motion reconsider
+  question "That the vote on motion ___ be reconsidered."
+  effect reconsider main, amend
+  rank 9
+  """
+
+test "a motion can't be corrected into a repeat until the bar has run out" {
+  var sitting = with_motion("Mend the harbour light.", looking_back)
+  (verdict, count) = each(("carried", "4 for, 3 against"), ("lost", "3 for, 4 against"))
+  sitting.play("vote {count}")
+  sitting.move("main \"{slip}\"")
+  line = mend.replace("1", "2")
+  sitting.meet_on("2027-07-07")
+  expect sitting.ruling_at(line) == "it repeats motion 1, which was {verdict} on 2027-01-09 [R]"
+  sitting.meet_on("2027-07-08")
+  sitting.play(line)
+}
+
+test "a renewable motion may be corrected into a repeat" {
+  var sitting = with_motion("Mend the harbour light.")
+  sitting.play("vote without objection")
+  sitting.move("main \"{slip}\"")
+  sitting.play(mend.replace("1", "2"))
+}
+
+test "a correction can't turn a pending amendment into a repeat" {
+  var sitting = with_motion("Mend the harbour light.", looking_back)
+  sitting.defeat(`amend strike "light", insert "wall"`)
+  sitting.play(`Ada corrects 1, strike "harbour", insert "harbuor"`)
+  sitting.move(`amend strike "light.", insert "wall."`)
+  expect sitting.refuse(mend) is (:already_being_amended(3), "C")
+}
+
+test "an amendment that was amended into a repeat doesn't hold up a correction" {
+  var sitting = with_motion(slip, looking_back)
+  sitting.defeat(`amend add "Now."`)
+  sitting.move(`amend add "Soon."`)
+  sitting.carry(`amend strike "Soon", insert "Now"`)
+  sitting.play(mend)
+}
+
+test "a correction isn't barred as a repeat of an amendment" {
+  var sitting = with_motion(slip, looking_back)
+  sitting.defeat(`amend strike "harbuor", insert "harbour"`)
+  sitting.play(mend)
+}
+
+test "a resolution is reopened as it was corrected, and is still its mover's to correct" {
+  var sitting = with_motion(slip, looking_back)
+  sitting.play("{mend}\nvote without objection")
+  sitting.play("Cy moves reconsider 1, seconded by Ben\nvote without objection")
+  expect sitting.stack() == ["1 Mend the harbour light."]
+  expect sitting.refuse(`Cy corrects 1, add "Now."`) is (:not_its_mover(1), "C")
+  sitting.play(`Ada corrects 1, add "Now."`)
+}
+
+test "an amendment isn't reconsidered once its subject has been corrected" {
+  var sitting = with_motion(slip, looking_back)
+  sitting.carry(`amend strike "light", insert "wall"`)
+  sitting.play(mend)
+  expect sitting.refuse_motion("reconsider 2") is (:amended_since(1), "E")
+}
+
+test "reopening restores the exact words, though they were corrected while it was being decided" {
+  var sitting = with_motion(slip, looking_back)
+  sitting.move(`amend strike "light", insert "wall"`)
+  before = copy sitting.house.floor
+  sitting.play("vote without objection")
+  sitting.move("reconsider 2")
+  sitting.play("Ada corrects 1, strike \"harbuor\"\nvote without objection")
+  expect sitting.house.floor == before
+}

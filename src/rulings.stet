@@ -11,7 +11,7 @@ import ./reopening
 import ./repeats
 import ./shelf
 import ./voting { House, Tally }
-import ./words
+import ./words { Word }
 
 // A Size here is a motion's number, unless it's labeled.
 pub type Reason =
@@ -150,7 +150,13 @@ pub fn admit(house: Chamber, standing: StandingOrders, proposal: Proposal) -> Qu
     check_words(house, question, motion.effect.order)
   }
 
-  check_renewal(house, question)
+  subject_words = if house.floor.last() is some(item) {
+    item.words_amended_by(question)
+  } else {
+    []
+  }
+
+  check_renewal(house, question, subject_words)
   if motion.effect.value is :reconsider(_) {
     reopening.check(house, motion, journal.number_in(question.words))
   }
@@ -203,7 +209,7 @@ pub fn can_be_moved(house: Chamber, standing: StandingOrders, motion: Frozen<Mot
   // With no blank, there are no other words to move it in.
   if not motion.takes_words() {
     question = Question { number: 0, motion, mover: "", seconder: none, words: [] }
-    check_renewal(house, question) catch _ { return false }
+    check_renewal(house, question, []) catch _ { return false }
   }
 
   true
@@ -336,14 +342,9 @@ fn check_words(house: Chamber, question: Question, order: Str) {
   }
 }
 
-fn check_renewal(house: Chamber, question: Question) {
+// `subject_words` are those that the question would amend, if it's an amendment.
+pub fn check_renewal(house: Chamber, question: Question, subject_words: [Word]) {
   some(limit) = question.motion.not_renewable_days else return
-  subject_words = if house.floor.last() is some(item) {
-    item.words_amended_by(question)
-  } else {
-    []
-  }
-
   position = house.journal.find_repeated(repeats.likenesses(question, subject_words)) else return
   vote = house.journal.votes[position]
   if vote.days_old(house.today()) < limit.value {
