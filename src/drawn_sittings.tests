@@ -78,8 +78,7 @@ fn draw_renewal(edit rng: Rng, state: Model, kind: Kind) -> Pending? {
   Pending { kind, words: wording, change: Change { form: :substitute, quote: [], which: none } }
 }
 
-fn draw_amendment(edit rng: Rng, state: Model, kind: Kind) -> Pending {
-  subject = state.subject_for(kind) else Pending { kind, words: [] }
+fn draw_change(edit rng: Rng, state: Model, subject: Pending) -> (Change, List<Text>) {
   is_quoted = not subject.words.is_empty() and rng.below(8) > 0
   source = if is_quoted { copy subject.words } else { draw_phrase(edit rng, 1) }
   quote = copy source[rng.below(source.size)..].first_items(rng.between(1, 3))
@@ -91,7 +90,38 @@ fn draw_amendment(edit rng: Rng, state: Model, kind: Kind) -> Pending {
     else => draw_wording(edit rng, state, subject.kind, 2)
   }
 
-  Pending { kind, words: new, change: Change { form, quote, which } }
+  (Change { form, quote, which }, new)
+}
+
+fn draw_amendment(edit rng: Rng, state: Model, kind: Kind) -> Pending {
+  subject = state.subject_for(kind) else Pending { kind, words: [] }
+  (change, new) = draw_change(edit rng, state, subject)
+  Pending { kind, words: new, change }
+}
+
+// Most are by the mover of a `resolve` motion, and some give a wording that a vote was about.
+fn draw_correction(edit rng: Rng, state: Model) -> Act {
+  likely = state.stack.filter(each => each.kind.does is :resolve)
+  motion = if not likely.is_empty() and rng.below(6) > 0 {
+    pick(edit rng, likely)
+  } else {
+    number = rng.between(max(state.motions - 3, 0), state.motions + 1)
+    state.stack.first_where(each => each.number == number)
+      else Pending { kind: state.book.kinds[0], words: [], number }
+  }
+
+  is_by_mover = state.present.has(motion.mover) and rng.below(8) > 0
+  member = if is_by_mover { copy motion.mover } else { draw_member(edit rng, state) }
+  earlier = state.decided
+    .flat_map(each => [each.motion.words, each.before])
+    .filter(wording => not wording.is_empty())
+  if not earlier.is_empty() and rng.below(4) == 0 {
+    whole = Change { form: :substitute, quote: [], which: none }
+    return :corrects(member, motion.number, whole, pick(edit rng, earlier))
+  }
+
+  (change, new) = draw_change(edit rng, state, motion)
+  :corrects(member, motion.number, change, new)
 }
 
 fn draw_motion(edit rng: Rng, state: Model) -> Act {
@@ -139,8 +169,8 @@ fn draw_vote(edit rng: Rng, state: Model) -> Act {
 }
 
 fn draw_act(edit rng: Rng, state: Model) -> Act {
-  choice = rng.below(60)
-  if choice == 0 or (not state.is_open and choice < 50) {
+  choice = rng.below(70)
+  if choice == 0 or (not state.is_open and choice < 60) {
     var present = rng.sample(members, pick(edit rng, [0, 1, 2, 3, 3, 4, 4, 5, 6, 7]))
     if rng.below(4) == 0 {
       present.insert(rng.between(0, present.size), draw_name(edit rng))
@@ -155,13 +185,14 @@ fn draw_act(edit rng: Rng, state: Model) -> Act {
     5..=10 => :arrives(draw_name(edit rng))
     11..=14 => :speaks(draw_member(edit rng, state))
     15..=28 => draw_vote(edit rng, state)
+    29..=38 => draw_correction(edit rng, state)
     else => draw_motion(edit rng, state)
   }
 }
 
-fn details(motion: Pending) -> Text {
-  new = if motion.words.is_empty() { "" } else { "\"{spell(motion.words)}\"" }
-  change = motion.change else return new
+fn details(wording: [Text], form: Change?) -> Text {
+  new = if wording.is_empty() { "" } else { "\"{spell(wording)}\"" }
+  change = form else return new
   quote = "{change.chosen()}\"{spell(change.quote)}\""
   match change.form {
     :strike => "strike {quote}{if new.is_empty() { "" } else { ", insert {new}" }}"
@@ -187,8 +218,10 @@ fn record_line(act: Act) -> Text {
     :arrives(member) => "{member} arrives"
     :leaves(member) => "{member} leaves"
     :speaks(member) => "{member} speaks"
-    :moves(motion, mover, seconder) => "{mover} moves {motion.kind.name} {details(motion)}"
-      + (seconder.map(member => ", seconded by {member}") else "")
+    :moves(motion, mover, seconder) =>
+      "{mover} moves {motion.kind.name} {details(motion.words, motion.change)}"
+        + (seconder.map(member => ", seconded by {member}") else "")
+    :corrects(member, number, change, new) => "{member} corrects {number}, {details(new, change)}"
     :votes(count, on) => "vote {on.map(number => "on {number}, ") else ""}"
       + (count.map(each => count_text(each)) else "without objection")
   }
@@ -247,7 +280,7 @@ test "under any orders, long sittings agree with the model" (seed: u64) {
   var state = Model { book: rulebook.draw_rulebook(edit rng) }
   var history = Proceedings()
   standing = orders_reader.read(state.book.text(edit rng))
-  for _ in 0..300 {
+  for _ in 0..350 {
     play_in_both(standing, edit history, edit state, draw_act(edit rng, state))
     house = history.house
     expect summary(house.floor) == model_summary(state.stack)

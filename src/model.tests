@@ -13,6 +13,7 @@ pub data Pending {
   number: Int = 0,
   of: Int? = none,
   closed_by: Text? = none,
+  mover: Text = "",
 }
 
 pub data SetAside { stack: List<Pending>, by: Pending, sitting: Int }
@@ -35,6 +36,7 @@ pub type Act =
   | leaves(Text)
   | speaks(Text)
   | moves(Pending, mover: Text, seconder: Text?)
+  | corrects(Text, number: Int, Change, new: List<Text>)
   | votes(Count?, on: Int?)
 
 // Some words of a ruling, and the orders that it cites.
@@ -80,16 +82,19 @@ pub fn Change.chosen(self) -> Text {
 pub fn Pending.question(self) -> Text {
   words = spell(@words)
   change = @change else return "Do {@kind.verb}{if @kind.has_blank { ": {words}" } else { "" }}!"
-  quote = "{if change.which is none { "" } else { "the " }}{change.chosen()}“{spell(change.quote)}”"
-  how = match change.form {
+  subject = @of.map(number => "motion {number}") else "the wording"
+  "That {subject} be amended by {change.phrase(words)}."
+}
+
+fn Change.phrase(self, words: Str) -> Text {
+  quote = "{if @which is none { "" } else { "the " }}{@chosen()}“{spell(@quote)}”"
+  match @form {
     :strike if words.is_empty() => "striking {quote}"
     :strike => "striking {quote} and inserting “{words}”"
-    :before | :after => "inserting “{words}” {change.form.name} {quote}"
+    :before | :after => "inserting “{words}” {@form.name} {quote}"
     :add => "adding “{words}” at the end"
     :substitute => "substituting “{words}”"
   }
-
-  "That {@of.map(number => "motion {number}") else "the wording"} be amended by {how}."
 }
 
 // Every sitting is on the 9th of January.
@@ -102,17 +107,23 @@ fn year_in(words: [Text]) -> Int? {
 
 fn ruling(says: Str, order: Str) -> Ruling { Ruling { says, cites: [order] } }
 
+fn quoted_at(words: [Text], change: Change) -> Int? {
+  var found = List<Int>()
+  for at in 0..words.size {
+    if words[at..].first_items(change.quote.size) == change.quote { found.push(at) }
+  }
+
+  if change.which is none and found.size > 1 { return none }
+  found.get((change.which else 1) - 1)
+}
+
+fn has_no_words(words: [Text]) -> Bool { words.all(word => word is "," | "." | "(" | ")") }
+
 fn amended(words: [Text], change: Change, new: [Text]) -> List<Text>? {
   if change.form is :add { return words + new }
   if change.form is :substitute { return new }
   size = change.quote.size
-  var found = List<Int>()
-  for at in 0..words.size {
-    if words[at..].first_items(size) == change.quote { found.push(at) }
-  }
-
-  if change.which is none and found.size > 1 { return none }
-  at = try found.get((change.which else 1) - 1)
+  at = try quoted_at(words, change)
   middle = match change.form {
     :before => new + change.quote
     :after => change.quote + new
@@ -164,7 +175,7 @@ fn Model.wording_grounds(self, motion: Pending, order: Str) -> List<Ruling> {
   }
 
   var grounds = List<Ruling>()
-  if motion.kind.has_blank and motion.words.all(word => word is "," | "." | "(" | ")") {
+  if motion.kind.has_blank and has_no_words(motion.words) {
     is_new = motion.number > @motions
     says = if is_new { "it has no words" } else { "leave motion {motion.number} with no words" }
     grounds.push(ruling(says, order))
@@ -289,7 +300,7 @@ fn Model.history_ground(self, motion: Pending) -> Ruling? {
 fn Model.move(edit self, moved: Pending, mover: Str, seconder: Text?) -> Outcome {
   if not [mover, seconder else mover].all(member => @present.has(member)) { return :impossible }
   kind = moved.kind
-  motion = Pending { ..moved, number: @motions + 1, of: @subject_for(kind)?.number }
+  motion = Pending { ..moved, number: @motions + 1, of: @subject_for(kind)?.number, mover }
   var grounds = @quorum_grounds(kind)
   if motion.of is none and not kind.applies_to.is_empty() {
     says = if @stack.is_empty() { "no question is pending" } else { "it doesn't apply to" }
@@ -310,6 +321,92 @@ fn Model.move(edit self, moved: Pending, mover: Str, seconder: Text?) -> Outcome
   if motion.of is not none { cites.push("{kind.name}.applies") }
   @wordings.push(motion.question())
   @rulings.push(Ruling { says: "In order.", cites })
+  :allowed
+}
+
+// Whether the words that an amendment quotes are still the same ones after a correction. To tell,
+// the correction is also made to a copy in which each word is replaced by its position.
+fn keeps_place(pending: Change, words: [Text], change: Change, new: [Text]) -> Bool {
+  if pending.form is :add | :substitute { return true }
+  corrected = amended(words, change, new) else panic("it has a place")
+  was = quoted_at(words, pending) else panic("it has a place")
+  now = quoted_at(corrected, pending) else return false
+  size = pending.quote.size
+
+  tags = List.filled_by(words.size, at => "{at}")
+  quote = tags[quoted_at(words, change) else 0..].first_items(change.quote.size)
+  traced = amended(tags, Change { ..change, quote, which: none }, new.map(_ => "new"))
+    else panic("each tag appears once")
+  if traced.find(tags[was]) is some(first) { return first == now }
+  if traced.find(tags[was + size - 1]) is some(last) { return last == now + size - 1 }
+  traced[now..now + size].all(tag => tag == "new")
+    and (now == was or corrected.size - now == words.size - was)
+}
+
+// Whether carrying this motion and the amendments beneath it would leave the numbered one no words.
+fn Model.would_empty(self, motion: Pending, number: Int) -> Bool {
+  if motion.change is none {
+    return motion.number == number and has_no_words(motion.words)
+  }
+
+  @would_empty(Pending { ..@stack[@at(motion.of)], words: @before_and_after(motion).1 }, number)
+}
+
+// The first ground for refusing a correction.
+fn Model.correction_ground(
+  self,
+  member: Str,
+  motion: Pending,
+  change: Change,
+  new: [Text],
+) -> Ruling? {
+  (kind, number) = (motion.kind, motion.number)
+  if @quorum_grounds(kind) is [ground] { return ground }
+  if not kind.may_correct {
+    return ruling("motion {number} can't be corrected.", "{kind.name}.effect")
+  }
+
+  order = "{kind.name}.correction"
+  if member != motion.mover {
+    return ruling("only its mover may correct motion {number}.", order)
+  }
+
+  words = amended(motion.words, change, new)
+    else return ruling("of motion {number} that are open to amendment", order)
+  if words == motion.words or not kind.has_blank {
+    return ruling("no change to motion {number}.", order)
+  }
+
+  no_words = ruling("leave motion {number} with no words.", order)
+  if has_no_words(words) { return no_words }
+
+  var future = copy self
+  future.stack[@at(number)].words = words
+  for other in @stack {
+    if other.of != number { continue }
+    pending = other.change else continue
+    if not keeps_place(pending, motion.words, change, new)
+        or (@repeat_ground(other) is none and future.repeat_ground(other) is not none) {
+      return ruling("motion {other.number}, an amendment, has to be decided first.", order)
+    }
+  }
+
+  if @stack.any(other => future.would_empty(other, number)) { return no_words }
+  @repeat_ground(Pending { ..motion, words })
+}
+
+fn Model.correct(edit self, member: Str, number: Int, change: Change, new: [Text]) -> Outcome {
+  at = @stack.find_where(each => each.number == number) else return :impossible
+  if not @present.has(member) { return :impossible }
+  if @correction_ground(member, @stack[at], change, new) is some(ground) {
+    return :refused([ground])
+  }
+
+  edit motion = @stack[at]
+  motion.words = amended(motion.words, change, new) else panic("it has a place")
+  says = "{member} corrected {listed([motion])} by {change.phrase(spell(new))}. In order."
+  @rulings.push(ruling(says, "{motion.kind.name}.correction"))
+  @wordings.push(motion.question())
   :allowed
 }
 
@@ -501,6 +598,7 @@ fn Model.decide(edit self, act: Act) -> Outcome {
     :leaves(member) => @present.remove(@present.find(member) else return :impossible)
     :speaks(member) => return @speak(member)
     :moves(motion, mover, seconder) => return @move(motion, mover, seconder)
+    :corrects(member, number, change, new) => return @correct(member, number, change, new)
     :votes(count, on) => return @vote(count, on)
   }
 

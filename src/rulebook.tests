@@ -49,6 +49,7 @@ pub data Kind {
   max_degree: Int? = none,
   not_renewable: Int? = none,
   within: Int? = none,
+  may_correct: Bool = false,
 }
 
 pub data Rulebook { seats: Int, quorum: Int?, general: Terms, kinds: List<Kind> }
@@ -109,6 +110,7 @@ fn draw_kind(edit rng: Rng, name: Str, does: Does) -> Kind {
     terms: Terms { majority, switches: draw_switches(edit rng) },
     max_degree: if does is :amend and rng.below(2) == 0 { rng.between(1, 3) } else { none },
     within: if does is :reconsider and rng.below(3) > 0 { draw_days(edit rng) - 1 } else { none },
+    may_correct: does is :resolve and rng.below(4) > 0,
   }
 }
 
@@ -202,6 +204,7 @@ fn Kind.clauses(self) -> List<(Text, Text)> {
   if @max_degree is some(degree) { clauses.push(("degree", "up to degree {degree}")) }
   if @not_renewable is some(days) { clauses.push(("renewal", "not renewable for {days} days")) }
   if @within is some(days) { clauses.push(("within", "within {days} days")) }
+  if @may_correct { clauses.push(("correction", "mover may correct")) }
   clauses
 }
 
