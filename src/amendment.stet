@@ -85,10 +85,27 @@ pub fn Place.find(self, wording: [Word]) -> Span {
   }
 }
 
+// The place was at `was`, and is at `now` once `changed` has given way to `inserted`. Quoted words
+// stay where they are if the change is after them, and move along with the rest if it's before.
+pub spec fn Place.is_kept(self, was: Span, now: Span, changed: Span, inserted: [Word]) -> Bool {
+  (start, end) = match self {
+    :instead_of(quote) | :before(quote) => (Int(was.at), was.at + quote.words.size)
+    :after(quote) => (was.at - quote.words.size, Int(was.at))
+    :at_end | :whole => return true
+  }
+
+  stays = now.at == was.at
+  moves = now.at == was.at + inserted.size - changed.struck.size
+  if start < end <= changed.at { return stays }
+  if changed.at + changed.struck.size <= start < end { return moves }
+  stays or moves
+}
+
 // Finds the place again once `inserted` has replaced `changed` in the wording. `span` is where it
 // was. Returns none if the quoted words would then pick out no one place, or a different one.
 pub fn Place.follow(self, span: Span, wording: [Word], changed: Span, inserted: [Word]) -> Span? {
   require changed.fits(wording)
+  claim if result is some(found) { @is_kept(span, found, changed, inserted) }
 
   found = @find(changed.replace(wording, inserted)) catch _ { return none }
   (start, size) = match self {

@@ -70,6 +70,28 @@ pub spec fn is_amended(was: [Question], now: [Question]) -> Bool {
     and every at in 0..now.size { at == subject.position or now[at] == was[at] }
 }
 
+// The first question has these words in place of the span. Every other word is as it was, and so is
+// every other question, except that an amendment to the first has kept up with its place.
+pub spec fn is_corrected(was: [Question], now: [Question], span: Span, inserted: [Word]) -> Bool {
+  if not (0 < was.size and now.size == was.size) { return false }
+  wording = was[0].words
+  end = span.at + span.struck.size
+  end <= wording.size
+    and wording[span.at..end] == span.struck
+    and now[0].words == wording[..span.at] + inserted + wording[end..]
+    and now[0] == Question { ..was[0], words: now[0].words }
+    and every at in 1..was.size { keeps_place(was[at], now[at], span, inserted) }
+}
+
+spec fn keeps_place(was: Question, now: Question, span: Span, inserted: [Word]) -> Bool {
+  some(before) = was.change else return now == was
+  if was.subject?.position != 0 { return now == was }
+  now == Question { ..was, change: now.change }
+    and now.change is some(after)
+    and after.place == before.place
+    and before.place.is_kept(before.span, after.span, span, inserted)
+}
+
 // The text on either side of the amended place is printed as it was, to the last mark and space.
 spec fn prints_the_rest_alike(was: [Question], now: [Question]) -> Bool {
   top = was.last() else return false
@@ -156,6 +178,7 @@ pub data Disturbed { amendment: Size }
 // that motion keeps to the place that it names.
 pub fn Business.as_corrected(self, span: Span, inserted: [Word]) -> Business {
   require span.fits(@root().words)
+  claim if succeeds { is_corrected(@questions, result.questions, span, inserted) }
 
   wording = @root().words
   var questions = copy @questions

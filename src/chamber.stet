@@ -94,6 +94,21 @@ pub fn Chamber.apply(edit self, standing: StandingOrders, event: Event) -> List<
     }
   }
 
+  // Only its mover can correct a motion. Just the words that she names change, and it's minuted.
+  claim if succeeds and event is :corrects(correction) {
+    promises.is_rightly_corrected(old self, self, standing, correction, result)
+  }
+
+  // The minutes are given no correction that wasn't made.
+  claim if succeeds and event is not :corrects(_) {
+    every entry in result { entry is not :corrected(_, _) }
+  }
+
+  // A correction doesn't get a motion past a `not renewable` that bars it.
+  claim if succeeds and result.first() is some(:corrected(_, question)) {
+    promises.repeats_nothing(old self, question.motion, repeats.likenesses(question, []))
+  }
+
   // A motion to reconsider is only admitted if it names a vote that it can reopen.
   claim if succeeds and event is :moves(_) {
     @pending() is some(question) and promises.may_reconsider(old self, question)
@@ -135,7 +150,8 @@ pub fn Chamber.apply(edit self, standing: StandingOrders, event: Event) -> List<
     promises.is_rightly_disposed_of(old self, self, standing, put.is_carried, result[1..])
   }
 
-  // The minutes are given no resolution and no new wording, other than one that was just carried.
+  // The minutes are given no resolution and no amended wording, other than one that was just
+  // carried.
   claim if succeeds {
     every entry in result { promises.is_earned(self, result, entry) }
   }

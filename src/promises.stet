@@ -1,11 +1,12 @@
 // The terms in which `Chamber.apply` states the rules. `was` is the chamber before an event, and
 // `now` is the chamber after it.
 import time { Date }
+import ./amendment { Span }
 import ./business { Business, Question }
 import ./chamber { Chamber, Decision, Entry }
 import ./journal { PastVote }
 import ./orders { Motion, OrderNumber, StandingOrders, Until }
-import ./record { Event, Proposal, Vote }
+import ./record { Correction, Event, Proposal, Vote }
 import ./repeats { Likeness }
 import ./rulings { Refusal }
 import ./shelf { Shelved }
@@ -42,6 +43,48 @@ pub spec fn may_speak(was: Chamber, standing: StandingOrders, member: Str) -> Bo
     and (has_quorum(was, standing) or question.motion.needs_no_quorum is not none)
     and question.motion.bars_debate is none
     and question.debate_closed_by is none
+}
+
+// The member is present and moved this motion, which has the clause and the quorum that it needs.
+spec fn may_correct(
+  was: Chamber,
+  standing: StandingOrders,
+  member: Str,
+  question: Question,
+) -> Bool {
+  was.present.has(member)
+    and member == question.mover
+    and question.motion.mover_may_correct is not none
+    and (has_quorum(was, standing) or question.motion.needs_no_quorum is not none)
+}
+
+// The new words are at just the place that the member named, in the motion that she named.
+pub spec fn is_as_corrected(before: Business, after: Business, correction: Correction) -> Bool {
+  before.questions[0].number == correction.number and any span: Span {
+    correction.place.names(span, before.questions[0].words)
+      and business.is_corrected(before.questions, after.questions, span, correction.words)
+  }
+}
+
+// A motion has been corrected by its own mover, and no other business has changed. The minutes are
+// given the correction, and the motion as it now stands.
+pub spec fn is_rightly_corrected(
+  was: Chamber,
+  now: Chamber,
+  standing: StandingOrders,
+  correction: Correction,
+  entries: [Entry],
+) -> Bool {
+  [:corrected(minuted, read_out)] = entries else return false
+  minuted == correction
+    and now.shelf == was.shelf
+    and now.floor.size == was.floor.size
+    and any at, item in was.floor {
+      may_correct(was, standing, correction.member, item.questions[0])
+        and is_as_corrected(item, now.floor[at], correction)
+        and read_out == now.floor[at].questions[0]
+        and every other in 0..was.floor.size { other == at or now.floor[other] == was.floor[other] }
+    }
 }
 
 // The new question is on top of its subject's business, or is business of its own. Nothing else
@@ -505,6 +548,14 @@ pub spec fn is_rightly_cited(
   }
 
   if event is :moves(proposal) { return cites_rule_for_motion(was, proposal.motion, refusal) }
+  if event is :corrects(correction) {
+    return any item in was.floor {
+      any question in item.questions {
+        question.number == correction.number and cites_rule_for_correction(question.motion, refusal)
+      }
+    }
+  }
+
   item = was.floor.last() else return false
   question = item.questions.last() else return false
   motion = question.motion
@@ -522,6 +573,19 @@ pub spec fn is_rightly_cited(
 
 spec fn cites(refusal: Refusal, order: OrderNumber?) -> Bool {
   refusal.authority is [cited] and cited == order
+}
+
+spec fn cites_rule_for_correction(motion: Motion, refusal: Refusal) -> Bool {
+  match refusal.reason {
+    :not_correctable(_) => motion.mover_may_correct is none and cites(refusal, motion.effect.order)
+    :not_its_mover(_)
+      | :unplaced(_, _)
+      | :changes_nothing(_)
+      | :leaves_no_words(_)
+      | :already_being_amended(_) => cites(refusal, motion.mover_may_correct)
+    :repeats(_, _, _) => cites(refusal, motion.not_renewable_days?.order)
+    else => false
+  }
 }
 
 spec fn cites_rule_for_motion(was: Chamber, motion: Motion, refusal: Refusal) -> Bool {
