@@ -103,3 +103,31 @@ awk -v opening="$opening" 'BEGIN {
 "$PROGRAM" next looking_back amended > out
 grep -q 'it repeats motion 2, which was lost' out
 test "$(grep -c reconsider out)" = 0
+
+# A motion is corrected 30,000 times beneath an amendment, which is then carried.
+cat looking_back - > correcting <<'END'
+order 16 "Slips"
+  motion main
+    mover may correct
+END
+awk -v opening="$opening" 'BEGIN {
+  print opening
+  print "Ada moves main \"Pay boat 0 for the quay.\", seconded by Ben"
+  print "Cy moves amend, strike \"quay\", insert \"pier\", seconded by Di"
+  for (i = 1; i <= 30000; i++) print "Ada corrects 1, strike \"" i - 1 "\", insert \"" i "\""
+  print "vote without objection"
+}' > corrected
+"$PROGRAM" minutes correcting corrected > out
+test "$(grep -c '^Ada corrected motion 1' out)" = 30000
+grep -q 'Pay boat 30000 for the pier\.' out
+
+# The motion of 50,000 words is corrected 20 times, beneath an amendment to its last word.
+awk 'BEGIN {
+  print "Cy moves amend, strike \"w49999\", insert \"end\", seconded by Di"
+  for (i = 21; i <= 40; i++) print "Ada corrects 1, strike \"w" i "\""
+  print "vote without objection"
+}' | cat long - > long_corrected
+"$PROGRAM" next correcting long_corrected > out
+grep -q '^ *That w41 w42 ' out
+grep -q ' end$' out
+test "$(grep -c 'w49999$' out)" = 0
