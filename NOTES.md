@@ -87,8 +87,10 @@
 - A pending `add` or `substitute` acts on the words as they've been corrected.
 - A correction to a motion with no blank changes nothing, and is refused.
 - A correction isn't an amendment, so a `not renewable` on amendments doesn't stop it from making a
-  change that was lost, or undoing one that was carried. But once it's made, an earlier amendment
-  can't be reconsidered: the motion "has been amended since".
+  change that was lost, or undoing one that was carried. But while it stands, an earlier amendment
+  to the motion can't be reconsidered: the motion "has been amended since".
+- An amendment to an amendment may still be reopened after a correction, and isn't checked again for
+  whether it would leave the motion with no words.
 - The message for an unknown act in the record only offers `corrects` if the orders allow any.
 - An amendment can't be moved past another that's pending above its subject, whatever their ranks.
 - Only a `resolve` motion can be set aside. Business is only taken up when nothing is pending, and a

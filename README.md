@@ -68,6 +68,7 @@ needs an effect, a rank and a threshold.
 | `up to degree 2` | How deep amendments may be stacked. Without it there's no limit. |
 | `not renewable for 180 days` | A `resolve` or `amend` motion can't repeat one that was decided fewer than that many days before. It takes 1 or more. |
 | `within 30 days` | How old a vote a motion to reconsider can reopen. It takes 0 or more. Without it there's no limit. |
+| `mover may correct` | The mover of a `resolve` motion may correct its words, with no seconder or vote. |
 
 The rest may also go under `every motion`, and then a motion's own clause overrides them.
 
@@ -167,11 +168,36 @@ worth writing: the run stops if motion 3 isn't that question. End a tied vote wi
 
 After a motion is ruled out of order, the next vote has to say `on`, whatever comes between, even a
 new sitting. Otherwise it's a mistake in the record. Later votes may leave `on` out again, even if
-that one left the question undecided. A refused speech or vote doesn't call for it.
+that one left the question undecided. A refused speech, correction or vote doesn't call for it.
 
 In both files, `#` begins a comment anywhere outside a quotation, and `\"` is a quotation mark
 inside one. After a comma or inside a quotation, a line may run on to lines that are indented
 further.
+
+### Corrections
+
+If a motion's kind has `mover may correct`, its mover can put a slip right:
+
+    Ada corrects 1, strike "harbuor", insert "harbour"
+
+Any of an amendment's forms may follow the number. The motion has to be the pending question or
+waiting beneath others, so business that's set aside has to return first. The words change at once,
+and the minutes show the correction and how the motion now reads. Earlier minutes don't change. A
+correction takes no number, seconder or vote, and neither rank nor closure bars it. It's refused for
+the first of these:
+
+1. The motion needs a quorum, and there's none.
+2. Its kind lacks the clause.
+3. The member isn't its mover.
+4. The quoted words pick out no one place, nothing would change, or no words would be left.
+5. An amendment to the motion is pending, and would lose the place that it names or become a repeat.
+   That has to be decided first.
+6. The pending amendments would leave the corrected motion with no words.
+7. The motion is `not renewable`, and would become a repeat.
+
+Otherwise a pending amendment keeps to its place in the corrected words. Reopening an amendment
+brings back its subject's earlier words, so it undoes a correction that was made while the motion to
+reconsider was pending.
 
 ## Limits
 
@@ -179,6 +205,7 @@ further.
   appeal can be minuted with `effect none`.
 - A repeat in other words is left to the chair. So is which side the mover of a motion to reconsider
   voted on.
+- Whether a correction only mends a slip is left to the chair.
 - The whole record is run under the orders as they are today, so changing them may change the
   rulings in earlier sittings.
 - A compound such as "and/or", "quay-side" or "4(b)" is one word, and so is "quay,the", where a
@@ -221,6 +248,12 @@ These are proved of the code that applies an event, for any standing orders. The
 - A motion to reconsider is only admitted if none of the six grounds holds. If it's carried, just
   that vote is annulled, and its motion is pending again as it was put, with any closure lifted. An
   amendment's subject gets back the exact words that it had then, and no other business changes.
+- A motion is only corrected by its own mover, who's present, under a `mover may correct` and with
+  the quorum that it needs. Just the words that she names change, and no other business does. Every
+  correction is passed to the minutes with the motion as it then stands, and none that wasn't made.
+- Through a correction, a pending amendment keeps its own words and the words that it quotes. If the
+  correction is wholly before or after those, it stays on that very appearance of them.
+- A `not renewable` motion isn't corrected into words that are recognized as a barred repeat.
 
 The proofs begin once the two files have been read and split into words, and end before a question's
 words are put in its blank and laid out on the page. Code that refused good motions or votes would
@@ -233,6 +266,9 @@ also meet them. So these are only tested:
 - Recognizing the other repeats: amendments, and resolutions that are only printed alike.
 - That good motions and votes are allowed, and that a refusal's reason is true, including which
   closed question or earlier vote it names, and which of the six grounds comes first.
+- That good corrections are allowed, and which reason a refused one is given. That one is refused if
+  it would change nothing, leave no words or make a pending amendment a repeat. Where an amendment
+  stands after a correction that strikes the words it quotes and puts them back.
 - That the other rules are enforced: the degree of an amendment, a motion's words and date, and the
   other mistakes in a record, such as a name that's repeated in other capitals.
 - The orders that are cited for what's allowed, and the second one that's cited for a bad date.
@@ -246,4 +282,5 @@ motion is lost under any orders that the reader accepts.
 
 That each motion has what its effect needs is checked when the orders are read, and again as it
 takes effect. That a vote can still be reopened when its reconsideration is carried is checked then
-too. It isn't proved that the program never panics.
+too. That only a `resolve` motion has `mover may correct` is checked when the orders are read. It
+isn't proved that the program never panics.
