@@ -213,74 +213,91 @@ reconsider was pending.
 
 ## What's proved, and what's tested
 
-These are proved of the code that applies an event, for any standing orders. The claims are on
-`Chamber.apply`, in the terms of [src/promises.stet](src/promises.stet), and on `Proceedings.add`.
+These are proved of the code that applies one event, for any standing orders. Most of the claims are
+on `Chamber.apply`, in the terms of [src/promises.stet](src/promises.stet).
 
-- An event that's ruled out of order changes nothing in the chamber, and the refusal cites the order
-  that lays down the rule it gives as its reason.
+Rulings:
+
+- An event that's ruled out of order changes nothing, and the refusal cites the order behind the
+  reason that it gives.
 - A motion is only admitted if it outranks all that it interrupts, has the quorum and the seconder
-  that it needs, and isn't barred by a closure, whether it applies to a question or is business of
-  its own. It's then pending as it was moved, and no other business has changed.
+  that it needs, and isn't barred by a closure. It's then pending as it was moved, and no other
+  business has changed.
 - A member who's present may speak just when the pending question is debatable, hasn't been closed,
   and has the quorum that it needs.
-- An amendment acts on just the place that its mover named, including which appearance she chose,
-  however long it's pending. If it's carried, its words go there and no other wording changes. The
-  text on either side of that place stays as it was, with its punctuation and spacing.
+- Arrivals, departures, speeches and the opening of a sitting change no pending business. When a
+  sitting closes, `resolve` motions stay pending with all that's on them.
+
+Votes:
+
 - A vote is on the pending question exactly as it stands, among those whom the record has present,
   with a quorum if it needs one. It's decided by that motion's threshold with no rounding, or by a
   casting vote where the orders give one. More support never defeats a motion that met its
   threshold.
 - The first vote after a refused motion is only taken if it names the pending question.
 - A defeated motion leaves every other pending question as it was, and a carried one has its own
-  effect and no other. Nothing is passed to the minutes as a resolution or as an amended wording
-  unless it was just carried. What `next` foresees for either outcome is the state that then
-  follows.
-- Arrivals, departures, speeches and the opening of a sitting change no pending business. When a
-  sitting closes, `resolve` motions stay pending with all that's on them.
-- Business is set aside whole, with its pending amendments, and only leaves that state by returning
-  unchanged. It returns when it's due under the words that were carried, or when a motion that names
-  it is carried, and never otherwise. A sitting with a quorum is never idle while any is due.
-- Each vote on a `resolve` motion is remembered with its date, its outcome and the words put. So is
-  each on an amendment, with its subject's words, under orders that bar repeats or reconsider. A
-  vote stands until a motion to reconsider it is carried.
-- A `not renewable` motion isn't admitted if it's recognized as a repeat of any vote that stands and
-  is within its days. A `resolve` motion of the same kind, word for word, is always recognized.
-- A motion to reconsider is only admitted if none of the six grounds holds. If it's carried, just
-  that vote is annulled, and its motion is pending again as it was put, with any closure lifted. An
-  amendment's subject gets back the exact words that it had then, and no other business changes.
+  effect and no other. Only a motion that's carried becomes a resolution or amends another.
+- What follows a vote is what was worked out for `next` to forecast.
+
+Amendments and corrections:
+
+- A carried amendment changes only the place that it names, however long it was pending. The text on
+  either side stays as it was. Which place that is depends on how the text is split into words,
+  which is only tested. So check the new wording that's read out, above all after `2nd` or `3rd`.
 - A motion is only corrected by its own mover, who's present, under a `mover may correct` and with
-  the quorum that it needs. Just the words that she names change, and no other business does. Every
-  correction is passed to the minutes with the motion as it then stands, and none that wasn't made.
-- Through a correction, a pending amendment keeps its own words and the words that it quotes. If the
-  correction is wholly before or after those, it stays on that very appearance of them.
-- A `not renewable` motion isn't corrected into words that are recognized as a barred repeat.
+  the quorum that it needs. Only the place that she names changes, and no other business does. Each
+  correction that's made yields one entry for the minutes, and nothing else yields such an entry.
+- A correction doesn't change a pending amendment's own words, or those that it quotes. If the
+  correction is wholly before or after the quoted words, the amendment stays on that appearance of
+  them.
 
-The proofs begin once the two files have been read and split into words, and end before a question's
-words are put in its blank and laid out on the page. Code that refused good motions or votes would
-also meet them. So these are only tested:
+Business that's set aside:
 
-- Reading the files, including which order each rule is credited to and which casting votes are
-  mistakes, and splitting text into words.
-- Telling an apostrophe from a quotation mark, and which way a straight mark faces. The proof that
-  an amendment acts on the chosen appearance takes those on trust.
-- Recognizing the other repeats: amendments, and resolutions that are only printed alike.
-- That good motions and votes are allowed, and that a refusal's reason is true, including which
-  closed question or earlier vote it names, and which of the six grounds comes first.
-- That good corrections are allowed, and which reason a refused one is given. That one is refused if
-  it would change nothing, leave no words or make a pending amendment a repeat. Where an amendment
-  stands after a correction that strikes the words it quotes and puts them back.
-- That the other rules are enforced: the degree of an amendment, a motion's words and date, and the
-  other mistakes in a record, such as a name that's repeated in other capitals.
+- It's set aside whole, with its pending amendments, and comes back unchanged.
+- It only returns once it's due under the postponement that was carried, or when a motion to take it
+  up is carried. A sitting with a quorum is never idle while any is due.
+
+Repeats and reconsideration:
+
+- Each vote on a `resolve` motion is remembered with its date, its outcome and the words put. So is
+  each vote on an amendment, under orders that bar repeats or allow reconsideration.
+- A vote is only annulled when a motion to reconsider it is carried. That doesn't protect a carried
+  amendment's words, which a correction can still change.
+- A `not renewable` motion can't be moved in, or corrected into, words that are recognized as a
+  repeat of a vote that stands and is within its days. A `resolve` motion of the same kind that's
+  moved again word for word is always recognized. Recognizing any other repeat is only tested.
+- A motion to reconsider is only admitted if none of the six grounds for refusing it holds. If it's
+  carried, just that vote is annulled, and its motion is pending again as it was put, with any
+  closure lifted. An amendment's subject gets back the exact words that it had then, and no other
+  business changes.
+
+These are only tested:
+
+- Reading the two files, including which order each rule is credited to, and the mistakes that they
+  may have, such as a name that's repeated in other capitals.
+- Splitting text into words, telling an apostrophe from a quotation mark, and whether a space goes
+  on either side of the words that were changed. [REVIEWS.md](REVIEWS.md) has cases where the wrong
+  word is amended.
+- That each event in the record is applied, and that what comes of it reaches the minutes. So it's
+  tested, and not proved, that the minutes show every correction.
+- All that's printed, including a question with its blank filled, the list of resolutions and the
+  motions now in order.
+- That good motions, votes and corrections are allowed. Code that refused them would still meet the
+  proofs.
+- That a refusal's reason is true, and is the first that applies.
+- The rules that aren't listed above, such as an amendment's degree, a postponement's date, and the
+  refusal of a change that would change nothing or leave no words.
+- What becomes of a pending amendment when a correction overlaps the words that it quotes, or would
+  make it a repeat.
 - The orders that are cited for what's allowed, and the second one that's cited for a bad date.
-- All that's printed, including the list of resolutions and the motions now in order.
 
-Long random sittings are held under drawn orders, in which each clause has an order to itself. Their
-wordings, rulings and citations are read back from the page and compared with a separate model's.
-Other drawn tests amend oddly punctuated text and check what's read out, count a word's appearances
-in prose as a reader would, run the example's orders against a smaller model, and check that no
-motion is lost under any orders that the reader accepts.
+Long random sittings are held under random orders, in which each clause has an order to itself.
+Their wordings, rulings and citations are read back from the page and compared with a separate
+model's. Other random tests amend oddly punctuated text and check what's read out, count a word's
+appearances in prose as a reader would, run the example's orders against a smaller model, and check
+that no motion is lost under any orders that `check` accepts.
 
-That each motion has what its effect needs is checked when the orders are read, and again as it
-takes effect. That a vote can still be reopened when its reconsideration is carried is checked then
-too. That only a `resolve` motion has `mover may correct` is checked when the orders are read. It
-isn't proved that the program never panics.
+A few things are checked as the program runs. That each motion has what its effect needs is checked
+when the orders are read, and again as it takes effect. That a vote can still be reopened is checked
+when the motion to reconsider it is carried. That only a `resolve` motion has `mover may correct` is
+checked when the orders are read. It isn't proved that the program never panics.
