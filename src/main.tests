@@ -1175,3 +1175,124 @@ test "the table of precedence doesn't mention corrections" with scenarios {
     expect chart.exit_code == 0 and run_command("check orders") == chart
   })
 }
+
+const referring_board = """
+  chamber "Harbour Board"
+  order 1 "Voting"
+    seats 5
+    quorum 3
+    every motion
+      needs a seconder
+      carried by more than 1/2 of the votes cast
+  order 2 "Motions"
+    motion main
+      effect resolve
+      rank 1
+    motion amend
+      effect amend
+      rank 2
+      applies to main, amend, refer
+  order 3 "Committees"
+    motion refer
+      question "That the business be referred to ___."
+      effect set aside
+      rank 3
+      applies to main
+    motion report
+      question "That the report on motion ___ be received."
+      effect take up from refer
+      rank 1
+  order 4 "Repeats"
+    motion main
+      not renewable for 180 days
+  order 5 "Reconsideration"
+    motion reconsider
+      question "That the vote on motion ___ be reconsidered."
+      effect reconsider main, amend
+      rank 4
+  order 6 "Slips"
+    motion main
+      mover may correct
+  """
+
+test "a payment that's set aside isn't moved again, however long it has waited" with scenarios {
+  input = """
+    sitting 2027-01-09, present Ada, Ben, Cy
+    Ada moves main "That £500 be paid.", seconded by Ben
+    Ben moves refer "the clerk", seconded by Cy
+    vote without objection
+    sitting closes
+    sitting 2027-09-04, present Ada, Ben, Cy
+    Ada moves main "That £500 be paid.", seconded by Ben
+    """
+  with_orders(referring_board, () => {
+    expect run_command("next orders -", input: input) == CommandResult {
+      stdout: """
+        Ada offered the following main motion:
+              That £500 be paid.
+          Out of order: it repeats motion 1, which hasn't been decided. [Order 4]
+
+        The question now pending
+        ========================
+        None. The floor is clear.
+
+        Motions now in order: main, report.
+
+        Business set aside
+        ==================
+        Motion 1 (main motion) is set aside by motion 2 (refer motion) until it's taken
+        up.
+          Motion 1 reads:
+              That £500 be paid.
+
+        Standing orders cited
+        =====================
+        Order 4: Repeats
+
+        """,
+    }
+  })
+}
+
+test "a motion isn't corrected into the words of one that's set aside" with scenarios {
+  input = """
+    sitting 2027-01-09, present Ada, Ben, Cy
+    Ada moves main "That £500 be paid.", seconded by Ben
+    Ben moves refer "the clerk", seconded by Cy
+    vote without objection
+    Ada moves main "That £500 be payd.", seconded by Ben
+    Ada corrects 3, strike "payd", insert "paid"
+    """
+  with_orders(referring_board, () => {
+    expect run_command("next orders -", input: input) == CommandResult {
+      stdout: """
+        Ada sought to correct motion 3 by striking “payd” and inserting “paid”.
+          Out of order: it repeats motion 1, which hasn't been decided. [Order 4]
+
+        The question now pending
+        ========================
+        Motion 3 (main motion), moved by Ada:
+              That £500 be payd.
+          It needs more than 1/2 of the votes cast. [Order 1]
+          It's open to debate.
+          If it's carried, the floor will be clear.
+          If it's lost, the floor will be clear.
+
+        Motions now in order: amend, refer.
+
+        Business set aside
+        ==================
+        Motion 1 (main motion) is set aside by motion 2 (refer motion) until it's taken
+        up.
+          Motion 1 reads:
+              That £500 be paid.
+
+        Standing orders cited
+        =====================
+        Order 1: Voting
+        Order 4: Repeats
+
+        """,
+    }
+  })
+}

@@ -48,11 +48,44 @@ test "a vote on any kind of resolution counts, and the latest is named" {
   sitting.move(`main "£500"`)
 }
 
-test "a motion that was dropped or set aside wasn't decided" {
+test "a motion that was dropped wasn't decided, and no longer awaits a decision" {
   var sitting = Trial(not_renewable)
   sitting.move(grant)
-  sitting.carry(each("drop", "withdraw", "table"))
+  sitting.carry(each("drop", "withdraw"))
   sitting.move(grant)
+}
+
+test "a motion that's set aside bars its words, however old it is" {
+  var sitting = Trial(not_renewable)
+  sitting.move(grant)
+  sitting.carry(each("table", `refer "the clerk"`, "postpone 2099-01-01"))
+  sitting.meet_on(each("2027-01-09", "2098-01-01"))
+  expect sitting.ruling_on(grant) == "it repeats motion 1, which hasn't been decided [R]"
+}
+
+test "so does one of any kind that's pending or waiting, in the words that it has now" {
+  var sitting = Trial("order R \"R\"\nmotion privilege\nnot renewable for 1 day")
+  sitting.move(`main "Pay £5."`)
+  sitting.carry(`amend strike "£5", insert "£7"`)
+  if each(true, false) { sitting.move("drop") }
+  expect sitting.ruling_on(`privilege "Pay £7."`)
+    == "it repeats motion 1, which hasn't been decided [R]"
+  sitting.move(`privilege "Pay £5."`)
+}
+
+test "the lowest undecided motion is named, unless a vote also bars the words" {
+  var sitting = Trial(not_renewable)
+  sitting.move(grant)
+  sitting.carry("table")
+  sitting.move(`privilege "Pay £500 for the quay."`)
+  sitting.carry(`refer "the clerk"`)
+  sitting.carry("take-up 1")
+  sitting.carry("table")
+  expect sitting.ruling_on(grant) == "it repeats motion 1, which hasn't been decided [R]"
+  sitting.defeat(`privilege "Pay £500 for the quay."`)
+  expect sitting.ruling_on(grant) == "it repeats motion 7, which was lost on 2027-01-09 [R]"
+  sitting.meet_on("2028-01-09")
+  expect sitting.ruling_on(grant) == "it repeats motion 1, which hasn't been decided [R]"
 }
 
 test "an amendment may turn its subject into a repeat" {
