@@ -109,6 +109,15 @@ pub fn Chamber.apply(edit self, standing: StandingOrders, event: Event) -> List<
     promises.repeats_nothing(old self, question.motion, repeats.likenesses(question, []))
   }
 
+  // A `not renewable` motion isn't moved in, or corrected into, words that await a decision.
+  claim if succeeds and event is :moves(_) {
+    @pending() is some(question) and promises.repeats_nothing_undecided(old self, question)
+  }
+
+  claim if succeeds and result.first() is some(:corrected(_, question)) {
+    promises.repeats_nothing_undecided(old self, question)
+  }
+
   // A motion to reconsider is only admitted if it names a vote that it can reopen.
   claim if succeeds and event is :moves(_) {
     @pending() is some(question) and promises.may_reconsider(old self, question)

@@ -78,6 +78,13 @@ fn draw_renewal(edit rng: Rng, state: Model, kind: Kind) -> Pending? {
   Pending { kind, words: wording, change: Change { form: :substitute, quote: [], which: none } }
 }
 
+// The words of a `resolve` motion that awaits a decision, now and then.
+fn draw_undecided(edit rng: Rng, state: Model) -> List<Text>? {
+  undecided = state.undecided().filter(each => each.kind.has_blank)
+  if undecided.is_empty() or rng.below(5) > 0 { return none }
+  pick(edit rng, undecided).words
+}
+
 fn draw_change(edit rng: Rng, state: Model, subject: Pending) -> (Change, List<Text>) {
   is_quoted = not subject.words.is_empty() and rng.below(8) > 0
   source = if is_quoted { copy subject.words } else { draw_phrase(edit rng, 1) }
@@ -99,7 +106,7 @@ fn draw_amendment(edit rng: Rng, state: Model, kind: Kind) -> Pending {
   Pending { kind, words: new, change }
 }
 
-// Most are by the mover of a `resolve` motion, and some give a wording that a vote was about.
+// Most are by the mover of a `resolve` motion, and some give a wording that another has had.
 fn draw_correction(edit rng: Rng, state: Model) -> Act {
   likely = state.stack.filter(each => each.kind.does is :resolve)
   motion = if not likely.is_empty() and rng.below(6) > 0 {
@@ -115,8 +122,12 @@ fn draw_correction(edit rng: Rng, state: Model) -> Act {
   earlier = state.decided
     .flat_map(each => [each.motion.words, each.before])
     .filter(wording => not wording.is_empty())
+  whole = Change { form: :substitute, quote: [], which: none }
+  if draw_undecided(edit rng, state) is some(wording) and wording != motion.words {
+    return :corrects(member, motion.number, whole, wording)
+  }
+
   if not earlier.is_empty() and rng.below(4) == 0 {
-    whole = Change { form: :substitute, quote: [], which: none }
     return :corrects(member, motion.number, whole, pick(edit rng, earlier))
   }
 
@@ -138,6 +149,10 @@ fn draw_motion(edit rng: Rng, state: Model) -> Act {
     renewed
   } else if kind.does is :amend {
     draw_amendment(edit rng, state, kind)
+  } else if kind.does is :resolve
+      and kind.has_blank
+      and draw_undecided(edit rng, state) is some(wording) {
+    Pending { kind, words: wording }
   } else {
     Pending {
       kind,

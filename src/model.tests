@@ -253,12 +253,24 @@ fn Model.repeats(self, motion: Pending, past: Decided) -> Bool {
 
 fn Model.repeat_ground(self, motion: Pending) -> Ruling? {
   days = try motion.kind.not_renewable
-  past = try @decided.last_where(each => @days_since(each.year) < days and @repeats(motion, each))
+  order = "{motion.kind.name}.renewal"
+  past = @decided.last_where(each => @days_since(each.year) < days and @repeats(motion, each))
+    else return ruling("it repeats motion {try @twin(motion)}, which hasn't been decided.", order)
   verdict = if past.is_carried { "carried" } else { "lost" }
-  ruling(
-    "it repeats motion {past.motion.number}, which was {verdict} on {date(past.year)}.",
-    "{motion.kind.name}.renewal",
-  )
+  ruling("it repeats motion {past.motion.number}, which was {verdict} on {date(past.year)}.", order)
+}
+
+// The `resolve` motions that are pending, waiting or set aside.
+pub fn Model.undecided(self) -> List<Pending> {
+  (@stack + @shelf.flat_map(item => copy item.stack)).filter(each => each.kind.does is :resolve)
+}
+
+fn Model.twin(self, motion: Pending) -> Int? {
+  if motion.kind.does is not :resolve { return none }
+  @undecided()
+    .filter(each => each.number != motion.number and each.question() == motion.question())
+    .map(each => each.number)
+    .min()
 }
 
 fn Model.find_decided(self, named: Str) -> Int? {

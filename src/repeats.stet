@@ -12,10 +12,14 @@ pub type Likeness =
   | amendment(question: Printed)  // This question names its subject.
   | outcome(subject: Size, wording: Printed)
 
+pub fn of_resolution(question: Question) -> Likeness {
+  :resolution(Frozen.of(phrases.question(question)))
+}
+
 // `subject_words` are those that the question would amend, if it's an amendment.
 pub fn likenesses(question: Question, subject_words: [Word]) -> List<Likeness> {
-  (some(subject), some(change)) = (question.subject, question.change)
-    else return [:resolution(Frozen.of(phrases.question(question)))]
+  (some(subject), some(change)) =
+    (question.subject, question.change) else return [of_resolution(question)]
   amended = change.span.replace(subject_words, question.words)
   [
     :amendment(Frozen.of(phrases.question(question))),
