@@ -27,7 +27,8 @@
 10. Reopening a vote restores the motion and its subject to their exact words when it was put, and
     changes no other business.
 11. A vote stands until a motion to reconsider it is carried.
-12. No motion gets past a `not renewable` that bars it.
+12. No motion gets past a `not renewable` that bars it. No `not renewable` motion is moved in, or
+    corrected into, the words of another that awaits a decision.
 13. Orders without `not renewable` or `effect reconsider` give the rulings and minutes that they
     gave before there were such clauses.
 14. Only its mover can correct a motion, and the minutes show every correction.

@@ -122,6 +122,8 @@ they're printed. A motion that was dropped or lapsed wasn't decided, and an annu
 nothing.
 
 - A `resolve` motion repeats any `resolve` motion that was put in the same words, carried or lost.
+  It also repeats one in those words that's pending, waiting or set aside, however old. The ruling
+  names a vote if one bars it, and otherwise the undecided motion with the lowest number.
 - An amendment repeats a lost amendment to the same motion if its question is the one put then, or
   if it would give the wording that one would have given. It repeats a carried one if it would
   restore the wording from just before that vote. It may turn its subject into a repeat.
@@ -205,6 +207,8 @@ reconsider was pending.
   appeal can be minuted with `effect none`.
 - A repeat in other words is left to the chair. So is which side the mover of a motion to reconsider
   voted on.
+- Amending a motion into a repeat is left to the chair, even if the other motion is still set aside.
+  Both can then be adopted.
 - Whether a correction only mends a slip is left to the chair.
 - The whole record is run under the orders as they are today, so changing them may change the
   rulings in earlier sittings.

@@ -440,7 +440,7 @@ fn Chamber.set_aside(edit self, position: Size, by: Question, until: Until) -> E
     :taken_up => :when_taken_up
   }
 
-  shelved = Shelved { business: @floor.remove(position), by, returns }
+  shelved = Shelved.new(@floor.remove(position), by, returns)
   @shelf.push(shelved)
   :shelved(shelved)
 }

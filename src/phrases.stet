@@ -103,6 +103,7 @@ pub fn reason(reason: Reason) -> Text {
     :business_pending(pending) => "motion {label(pending)} has to be disposed of first"
     :not_set_aside(by) => "it names no business that's set aside by `{by.join("` or `")}`"
     :repeats(number, was_carried, date) => "it repeats motion {number}, which was {if was_carried { "carried" } else { "lost" }} on {date}"
+    :repeats_undecided(number) => "it repeats motion {number}, which hasn't been decided"
     :already_reconsidered(number) => "reconsideration of motion {number} has already been decided"
     :no_vote_to_reopen => "it names no vote that it can reopen"
     :too_old(number, date) => "the vote on motion {number}, on {date}, is too old to reopen"

@@ -604,7 +604,7 @@ spec fn cites_rule_for_correction(motion: Motion, refusal: Refusal) -> Bool {
       | :changes_nothing(_)
       | :leaves_no_words(_)
       | :already_being_amended(_) => cites(refusal, motion.mover_may_correct)
-    :repeats(_, _, _) => cites(refusal, motion.not_renewable_days?.order)
+    :repeats(_, _, _) | :repeats_undecided(_) => cites(refusal, motion.not_renewable_days?.order)
     else => false
   }
 }
@@ -617,7 +617,7 @@ spec fn cites_rule_for_motion(was: Chamber, motion: Motion, refusal: Refusal) ->
     :nothing_to_apply_to(_) => cites(refusal, motion.applies_to?.order)
     :too_deep(_) => cites(refusal, motion.max_degree?.order)
     :debate_closed(_) => cites(refusal, motion.barred_by_closure)
-    :repeats(_, _, _) => cites(refusal, motion.not_renewable_days?.order)
+    :repeats(_, _, _) | :repeats_undecided(_) => cites(refusal, motion.not_renewable_days?.order)
     :too_old(_, _) => cites(refusal, motion.within_days?.order)
     :no_seconder | :seconded_by_mover => cites(refusal, motion.needs_seconder)
 

@@ -28,6 +28,7 @@ pub type Reason =
   | business_pending(Question)
   | not_set_aside(by: List<Text>)
   | repeats(Size, was_carried: Bool, on: Date)
+  | repeats_undecided(Size)
   | already_reconsidered(Int)
   | no_vote_to_reopen
   | too_old(Size, on: Date)
@@ -345,11 +346,37 @@ fn check_words(house: Chamber, question: Question, order: Str) {
 // `subject_words` are those that the question would amend, if it's an amendment.
 pub fn check_renewal(house: Chamber, question: Question, subject_words: [Word]) {
   some(limit) = question.motion.not_renewable_days else return
-  position = house.journal.find_repeated(repeats.likenesses(question, subject_words)) else return
-  vote = house.journal.votes[position]
-  if vote.days_old(house.today()) < limit.value {
-    fail refusal(:repeats(vote.question.number, vote.is_carried, vote.date), limit.order)
+  if house.journal.find_repeated(repeats.likenesses(question, subject_words)) is some(position) {
+    vote = house.journal.votes[position]
+    if vote.days_old(house.today()) < limit.value {
+      fail refusal(:repeats(vote.question.number, vote.is_carried, vote.date), limit.order)
+    }
   }
+
+  if question.motion.effect.value is :resolve
+      and undecided_twins(house, question).min() is some(number) {
+    fail refusal(:repeats_undecided(number), limit.order)
+  }
+}
+
+// The numbers of the other `resolve` motions in these words that are pending, waiting or set aside.
+fn undecided_twins(house: Chamber, question: Question) -> List<Size> {
+  likeness = repeats.of_resolution(question)
+  var numbers = List<Size>()
+  for item in house.floor {
+    other = item.root()
+    if item.is_substantive()
+        and other.number != question.number
+        and repeats.of_resolution(other) == likeness {
+      numbers.push(other.number)
+    }
+  }
+
+  for shelved in house.shelf {
+    if shelved.bars == likeness { numbers.push(shelved.business.root().number) }
+  }
+
+  numbers
 }
 
 // The chair only decides an even vote, where the orders say so and a simple majority would do.

@@ -1,13 +1,26 @@
 // Business that has been set aside, and when it comes back.
 import time { Date }
 import ./business { Business, Question }
+import ./repeats { Likeness }
 import ./words { Word }
 
 // Sittings are counted from 1.
 pub type Return = on_date(Date) | after_sitting(Size) | when_taken_up
 
 // `by` is the motion that set it aside.
-pub data Shelved { business: Business, by: Question, returns: Return }
+pub type Shelved {
+  pub readonly business: Business,
+  pub readonly by: Question,
+  pub readonly returns: Return,
+  // This saves printing all that's set aside whenever a motion is moved.
+  pub readonly bars: Likeness,
+}
+  claim @bars == repeats.of_resolution(@business.root())
+
+pub fn Shelved.new(take business: Business, take by: Question, returns: Return) -> Shelved {
+  bars = repeats.of_resolution(business.root())
+  Shelved { business, by, returns, bars }
+}
 
 pub fn Shelved.is_due(self, today: Date, sitting: Size) -> Bool {
   match @returns {

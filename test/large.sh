@@ -53,8 +53,6 @@ code=0
 test "$code" = 1
 grep -q ':25001: Cy24999 is already present' err
 
-# Under orders that look back on votes, there are 30,000 votes on resolutions: 10,000 are adopted,
-# and then each is reconsidered and voted on again, the odd ones to be lost.
 cat "$orders" - > looking_back <<'END'
 order 15 "Decided questions"
   motion main, amend
@@ -64,6 +62,16 @@ order 15 "Decided questions"
     effect reconsider main, amend
     rank 9
 END
+
+# Under orders that bar repeats, each of the 10,000 motions is compared with all that were postponed
+# before it, and then the last is moved again.
+sed '/^sitting closes/,$d' many > repeated
+echo 'Ada moves main "Pay 500 to boat 10000.", seconded by Ben' >> repeated
+"$PROGRAM" next looking_back repeated > out
+grep -q "it repeats motion 29998, which hasn't been decided" out
+
+# Under orders that look back on votes, there are 30,000 votes on resolutions: 10,000 are adopted,
+# and then each is reconsidered and voted on again, the odd ones to be lost.
 awk -v opening="$opening" 'BEGIN {
   print opening
   for (i = 1; i <= 10000; i++) {
