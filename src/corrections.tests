@@ -248,12 +248,41 @@ test "an amendment isn't reconsidered once its subject has been corrected" {
   expect sitting.refuse_motion("reconsider 2") is (:amended_since(1), "E")
 }
 
-test "reopening restores the exact words, though they were corrected while it was being decided" {
+const held_up = "motion 3 (reconsider motion) has to be disposed of first [C]"
+
+test "a correction waits while an amendment to the motion may be reopened, and then it lasts" {
   var sitting = with_motion(slip, looking_back)
   sitting.move(`amend strike "light", insert "wall"`)
   before = copy sitting.house.floor
-  sitting.play("vote without objection")
+  sitting.play("vote {each("4 for, 3 against", "3 for, 4 against")}")
   sitting.move("reconsider 2")
-  sitting.play("Ada corrects 1, strike \"harbuor\"\nvote without objection")
+  expect sitting.ruling_at(mend) == held_up
+  sitting.move("adjourn")
+  expect sitting.ruling_at(mend) == held_up
+  sitting.play("vote 3 for, 4 against\nvote without objection")
   expect sitting.house.floor == before
+  sitting.play("{mend}\nvote without objection")
+  expect sitting.stack() == ["1 Mend the harbour wall."]
+}
+
+test "that reason comes after those about its words, and before a repeat" {
+  var sitting = with_motion(slip, looking_back)
+  sitting.defeat(`amend add "Now."`)
+  sitting.move("reconsider 2")
+  expect sitting.refuse(`Ada corrects 1, strike "pier"`) is (:unplaced(1, _), "C")
+  expect sitting.refuse(`Ada corrects 1, substitute "?"`) is (:leaves_no_words(1), "C")
+  sitting.play("vote 3 for, 4 against\nvote without objection")
+  sitting.move(`main "Mend the light."`)
+  sitting.defeat(`amend add "Now."`)
+  sitting.move("reconsider 5")
+  expect sitting.refuse("Ada corrects 4, substitute \"{slip}\"") is (:business_pending(_), "C")
+}
+
+test "reconsidering an amendment to some other motion doesn't hold it up, or undo it" {
+  var sitting = with_motion(slip, looking_back)
+  sitting.move(each(`amend add "Do it now."`, `refer "the clerk now"`, `privilege "Go now."`))
+  sitting.carry(`amend strike "now", insert "soon"`)
+  sitting.move("reconsider 3")
+  sitting.play("{mend}\nvote without objection")
+  expect sitting.stack()[0] == "1 Mend the harbour light."
 }

@@ -1296,3 +1296,44 @@ test "a motion isn't corrected into the words of one that's set aside" with scen
     }
   })
 }
+
+test "a correction waits for a motion to reconsider an amendment" with scenarios {
+  input = """
+    sitting 2027-01-09, present Ada, Ben, Cy
+    Ada moves main "That the harbuor light and the quay be mended.", seconded by Ben
+    Ben moves amend, strike "quay", insert "pier", seconded by Cy
+    vote without objection
+    Ben moves reconsider 2, seconded by Cy
+    Ada corrects 1, strike "harbuor", insert "harbour"
+    """
+  with_orders(referring_board, () => {
+    expect run_command("next orders -", input: input) == CommandResult {
+      stdout: """
+        Ada sought to correct motion 1 by striking “harbuor” and inserting “harbour”.
+          Out of order: motion 3 (reconsider motion) has to be disposed of first.
+          [Order 6]
+
+        The question now pending
+        ========================
+        Motion 3 (reconsider motion), moved by Ben:
+              That the vote on motion 2 be reconsidered.
+          It needs more than 1/2 of the votes cast. [Order 1]
+          It's open to debate.
+          If it's carried, the next question is on motion 2 (amend motion).
+          If it's lost, the next question is on motion 1 (main motion).
+
+        Waiting beneath it, nearest first:
+          Motion 1 (main motion):
+              That the harbuor light and the pier be mended.
+
+        Motions now in order: none.
+
+        Standing orders cited
+        =====================
+        Order 1: Voting
+        Order 6: Slips
+
+        """,
+    }
+  })
+}
