@@ -11,6 +11,7 @@ import ./roll { Roll }
 import ./rulings { Refusal }
 import ./shelf { Return, Shelved }
 import ./voting { House, Tally }
+import ./words
 
 // The question exactly as it was put. With no tally, nobody objected to it.
 pub data Decision { question: Question, tally: Tally?, house: House, is_carried: Bool }
@@ -116,6 +117,13 @@ pub fn Chamber.apply(edit self, standing: StandingOrders, event: Event) -> List<
 
   claim if succeeds and result.first() is some(:corrected(_, question)) {
     promises.repeats_nothing_undecided(old self, question)
+  }
+
+  // No correction is made that a pending or waiting motion to reconsider would undo.
+  claim if succeeds and event is :corrects(correction) {
+    every item in old @floor {
+      not promises.would_restore(old self, item.questions[0], correction.number)
+    }
   }
 
   // A motion to reconsider is only admitted if it names a vote that it can reopen.
@@ -421,6 +429,10 @@ fn Chamber.reopen(edit self, position: Size, by: Question) -> Entry {
   }
 
   edit item = @floor[@floor.size - 1]
+  if words.join(item.top().words) != vote.wording_left() {
+    panic("nothing changes an amendment's subject while a motion to reconsider it is pending")
+  }
+
   item.restore(question, vote.subject_words.value)
   :annulled(item.questions.last_items(2), order)
 }

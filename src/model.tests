@@ -391,6 +391,13 @@ fn Model.correction_ground(
 
   no_words = ruling("leave motion {number} with no words.", order)
   if has_no_words(words) { return no_words }
+  for other in @stack {
+    if other.kind.does is :reconsider
+        and @find_decided(spell(other.words)) is some(at)
+        and @decided[at].motion.of == number {
+      return ruling("{listed([other])} has to be disposed of first.", order)
+    }
+  }
 
   var future = copy self
   future.stack[@at(number)].words = words

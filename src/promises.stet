@@ -470,6 +470,16 @@ pub spec fn may_reconsider(was: Chamber, question: Question) -> Bool {
   }
 }
 
+// If this motion were carried, it would give the numbered one back some earlier words.
+pub spec fn would_restore(was: Chamber, question: Question, number: Size) -> Bool {
+  question.motion.effect.value is :reconsider(_)
+    and question.words is [word]
+    and word.text.to_int() is some(named)
+    and was.journal.find(named) is some(at)
+    and was.journal.votes.get(at) is some(vote)
+    and vote.question.subject?.number == number
+}
+
 // Every earlier vote is as it was, unless a motion to reconsider it has just been carried.
 pub spec fn keeps_votes(was: Chamber, now: Chamber, entries: [Entry]) -> Bool {
   every at, vote in was.journal.votes {
