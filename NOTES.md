@@ -1,15 +1,10 @@
 # Notes
 
 ## Open questions about the spec
-1. May a mover correct her motion into a repeat? The ticket on corrections gives four reasons for
-   refusing one, and this isn't among them. But she could then move a barred motion with a slip in
-   it and mend the slip, against rule 12. So it's refused, as a repeat.
-2. May she correct the words that a pending amendment names? That isn't among the four either, but
-   the amendment would then change words that its mover never named, against rule 4. So the
-   amendment has to be decided first.
-3. Should a correction wait while a motion to reconsider an amendment is pending? It doesn't, since
-   no rule is broken. But if that motion is carried, rule 10 brings back the earlier words, slip and
-   all, and she has to correct it again.
+1. Does reopening undo a correction that only put back an amendment's own words? Say that amendment 2
+   makes "quay" into "pier", a later change makes it "peir", and the mover corrects that to "pier".
+   The motion reads as the vote on 2 left it, so that may be reopened, as it could before, and "quay"
+   comes back. We take that to undo the amendment, and not the correction.
 
 ## Rules that must always hold
 1. A motion that's ruled out of order changes nothing.
@@ -25,7 +20,7 @@
    its own. An amendment whose vote is reopened isn't moved again, so a closure on its subject
    doesn't keep it out.
 10. Reopening a vote restores the motion and its subject to their exact words when it was put, and
-    changes no other business.
+    changes no other business. It never undoes a correction.
 11. A vote stands until a motion to reconsider it is carried.
 12. No motion gets past a `not renewable` that bars it. No `not renewable` motion is moved in, or
     corrected into, the words of another that awaits a decision.
@@ -77,10 +72,10 @@
 - An amendment is out of order if it would change nothing that's printed, would make an amendment
   beneath it change nothing, would leave a motion with no words, or would leave a postponement
   without a later date.
-- After the ticket's four reasons, a correction is refused if it would disturb an amendment that's
-  pending on the motion, then if the pending amendments could leave the motion with no words, and
-  then if it would make the motion a repeat. The last cites the order with `not renewable`, and the
-  others the one with `mover may correct`.
+- A correction that's refused as a repeat cites the order with `not renewable`. README.md's third to
+  seventh reasons cite the one with `mover may correct`.
+- A motion to reconsider an amendment to an amendment doesn't hold up a correction, since it can't
+  bring back the corrected motion's words.
 - A correction disturbs an amendment if the words that the amendment quotes would pick out no one
   place or another appearance, or if it would become a repeat. If the correction strikes those words
   and puts them back, they have to be as many words from the start, or from the end, as they were.

@@ -192,14 +192,14 @@ the first of these:
 2. Its kind lacks the clause.
 3. The member isn't its mover.
 4. The quoted words pick out no one place, nothing would change, or no words would be left.
-5. An amendment to the motion is pending, and would lose the place that it names or become a repeat.
+5. A motion to reconsider an amendment to it is pending or waiting. That has to be disposed of
+   first, since it would bring back the earlier words.
+6. An amendment to the motion is pending, and would lose the place that it names or become a repeat.
    That has to be decided first.
-6. The pending amendments would leave the corrected motion with no words.
-7. The motion is `not renewable`, and would become a repeat.
+7. The pending amendments would leave the corrected motion with no words.
+8. The motion is `not renewable`, and would become a repeat.
 
-Otherwise a pending amendment keeps to its place in the corrected words. Reopening an amendment
-brings back its subject's earlier words, so it undoes a correction that was made while the motion to
-reconsider was pending.
+Otherwise a pending amendment keeps to its place in the corrected words.
 
 ## Limits
 

@@ -3,6 +3,7 @@ import ./business { Business, Question }
 import ./chamber { Chamber }
 import ./orders { StandingOrders }
 import ./record { Correction }
+import ./reopening
 import ./rulings { refusal }
 import ./words
 
@@ -35,6 +36,12 @@ pub fn admit(
   }
 
   if words.says_nothing(wording) { fail refusal(:leaves_no_words(number), order) }
+
+  // Reopening an amendment brings back its subject's earlier words, slip and all.
+  if reopening.find_pending(house, number) is some(pending) {
+    fail refusal(:business_pending(pending), order)
+  }
+
   corrected = item.as_corrected(span, correction.words) catch disturbed {
     fail refusal(:already_being_amended(disturbed.amendment), order)
   }

@@ -613,6 +613,7 @@ spec fn cites_rule_for_correction(motion: Motion, refusal: Refusal) -> Bool {
       | :unplaced(_, _)
       | :changes_nothing(_)
       | :leaves_no_words(_)
+      | :business_pending(_)
       | :already_being_amended(_) => cites(refusal, motion.mover_may_correct)
     :repeats(_, _, _) | :repeats_undecided(_) => cites(refusal, motion.not_renewable_days?.order)
     else => false

@@ -1,4 +1,5 @@
 // Rules on whether a motion to reconsider can reopen the vote that it names.
+import ./business { Question }
 import ./chamber { Chamber }
 import ./journal { PastVote }
 import ./orders { Motion }
@@ -33,6 +34,18 @@ fn check_floor(house: Chamber, vote: PastVote, order: Str) {
   if words.join(pending.words) != vote.wording_left() {
     fail refusal(:amended_since(subject.number), order)
   }
+}
+
+// The motion that's pending or waiting, if any, to reconsider an amendment to the numbered one.
+pub fn find_pending(house: Chamber, subject: Size) -> read Question? {
+  (try house.floor.first_where(item => would_reopen_amendment(house, item.root(), subject))).root()
+}
+
+fn would_reopen_amendment(house: Chamber, question: Question, subject: Size) -> Bool {
+  question.motion.effect.value is :reconsider(_)
+    and journal.number_in(question.words) is some(number)
+    and house.journal.find(number) is some(position)
+    and house.journal.votes[position].question.subject?.number == subject
 }
 
 // Whether there's any number that this motion to reconsider could name.
