@@ -203,3 +203,73 @@ test "adjournment needs no quorum, keeps unfinished business and lets a recess l
   expect sitting.carry("adjourn") is [_, :closed([_], [_])]
   expect not sitting.house.is_sitting and sitting.house.floor == before
 }
+
+// Moves a `grant` motion, which has this question, and which may be amended and corrected.
+fn with_grant(question: Str, blank: Str) -> Trial {
+  var sitting = Trial("""
+    order G "Grants"
+    motion grant
+    question "{question}"
+    effect resolve
+    rank 1
+    mover may correct
+    motion alter
+    effect amend
+    rank 2
+    applies to grant, alter
+    """)
+  sitting.move("grant \"{blank}\"")
+  sitting
+}
+
+const for_the_year = "That the Board pay ___ for the year."
+
+test "an ordinal counts in the whole question, in an amendment or a correction" {
+  var sitting = with_grant(for_the_year, "the cook and the crew")
+  (which, result) = each(("2nd", "1 a cook and the crew"), ("3rd", "1 the cook and a crew"))
+  change = "strike {which} \"the\", insert \"a\""
+  if each(true, false) {
+    sitting.carry("alter {change}")
+  } else {
+    sitting.play("Ada corrects 1, {change}")
+  }
+
+  expect sitting.stack() == [result]
+}
+
+test "an appearance that isn't wholly in the blank is counted, and can't be named" {
+  var sitting = with_grant(for_the_year, "the cook and pay the crew for")
+  quote = each(`1st "the"`, `4th "the"`, `5th "the"`, `1st "pay the"`, `1st "for for"`, `1st "."`)
+  change = each("strike {quote}", "insert \"x\" after {quote}", "insert \"x\" before {quote}")
+  expect sitting.refuse_motion("alter {change}") is (:unplaced(1, _), "G")
+  expect sitting.refuse("Ada corrects 1, {change}") is (:unplaced(1, _), "G")
+  sitting.carry(`alter strike 2nd "pay the"`)
+  expect sitting.stack() == ["1 the cook and crew for"]
+}
+
+test "words with no ordinal are sought in the blank, and an amendment's own words count alone" {
+  var sitting = with_grant(for_the_year, "the cook")
+  sitting.move(`alter strike "the", insert "the mate and the"`)
+  sitting.carry(`alter strike 1st "the", insert "a"`)
+  sitting.play("vote without objection")
+  expect sitting.stack() == ["1 a mate and the cook"]
+}
+
+test "a word that the blank only finishes or begins is counted as it's heard" {
+  var sitting = with_grant("That £___% be paid.", "5 or £5 or 5 or 5% or 5")
+  expect sitting.refuse_motion("alter strike {each(`1st "£5"`, `2nd "5"`, `2nd "5%"`)}")
+    is (:unplaced(1, _), "G")
+  sitting.carry(`alter strike 2nd "£5", insert "£6"`)
+  sitting.carry(`alter strike 1st "5", insert "7"`)
+  sitting.carry(`alter strike 1st "5%", insert "8%"`)
+  expect sitting.stack() == ["1 5 or £6 or 7 or 8% or 5"]
+}
+
+test "a pending amendment keeps its count among the fixed words through a correction" {
+  var sitting = with_grant(for_the_year, "the cok and the crew")
+  sitting.move(`alter strike 2nd "the", insert "a"`)
+  expect sitting.refuse(`Ada corrects 1, insert "the mate," before 2nd "the"`)
+    is (:already_being_amended(2), "G")
+  sitting.play("Ada corrects 1, strike \"cok\", insert \"cook\"\nvote without objection")
+  expect sitting.stack() == ["1 a cook and the crew"]
+}

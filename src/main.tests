@@ -1337,3 +1337,70 @@ test "a correction waits for a motion to reconsider an amendment" with scenarios
     }
   })
 }
+
+test "an ordinal counts the question's fixed words, which stay as they are" with scenarios {
+  input = """
+    sitting 2027-01-09, present Ada, Ben, Cy
+    Ada moves main "That £500 be paid.", seconded by Ben
+    Ben moves refer "the clerk and the treasurer", seconded by Cy
+    Ben moves amend, strike 1st "the", insert "our", seconded by Cy
+    Ben moves amend, strike 2nd "the", insert "a deputy", seconded by Cy
+    vote on 3, without objection
+    """
+  with_orders(referring_board, () => {
+    expect run_command("minutes orders -", input: input) == CommandResult {
+      stdout: """
+        Harbour Board: draft minutes of 2027-01-09
+        ==========================================
+        Present: Ada, Ben, Cy.
+
+        Ada moved motion 1 (main motion), seconded by Ben:
+              That £500 be paid.
+          In order. [Order 2]
+
+        Ben moved motion 2 (refer motion) on motion 1, seconded by Cy:
+              That the business be referred to the clerk and the treasurer.
+          In order. [Order 3]
+
+        Ben offered the following amend motion:
+              That the wording be amended by striking the 1st “the” and inserting “our”.
+          Out of order: the 1st “the” isn't in the words of motion 2 that are open to
+          amendment. [Order 2]
+
+        Ben moved motion 3 (amend motion) on motion 2, seconded by Cy:
+              That motion 2 be amended by striking the 2nd “the” and inserting “a
+              deputy”.
+          In order. [Order 2]
+
+        The question was put on motion 3 (amend motion):
+              That motion 2 be amended by striking the 2nd “the” and inserting “a
+              deputy”.
+          Carried: no objection. It needed more than 1/2 of the votes cast. [Order 1]
+          Motion 2 now reads:
+              That the business be referred to a deputy clerk and the treasurer.
+
+        The question now pending
+        ========================
+        Motion 2 (refer motion), moved by Ben:
+              That the business be referred to a deputy clerk and the treasurer.
+          It needs more than 1/2 of the votes cast. [Order 1]
+          It's open to debate.
+          If it's carried, the floor will be clear.
+          If it's lost, the next question is on motion 1 (main motion).
+
+        Waiting beneath it, nearest first:
+          Motion 1 (main motion):
+              That £500 be paid.
+
+        Motions now in order: amend, reconsider.
+
+        Standing orders cited
+        =====================
+        Order 1: Voting
+        Order 2: Motions
+        Order 3: Committees
+
+        """,
+    }
+  })
+}
