@@ -175,18 +175,58 @@ fn times_in(pieces: [Text], word: Str) -> Int {
   times
 }
 
+// A change that names the word at this position as a reader would, and the word that replaces it.
+fn draw_swap(edit rng: Rng, pieces: [Text], at: Int) -> (Text, Text) {
+  struck = pieces[at]
+  which = amendment.ordinal_text(times_in(pieces[..at], struck) + 1)
+  choices = if nouns.has(struck) { nouns } else { other_words }
+  new = pick(edit rng, choices.filter(word => word != struck))
+  ("strike {which} \"{struck}\", insert \"{new}\"", new)
+}
+
 test "the appearance that's amended is the one that a reader would count to" (seed: u64) {
   var sitting = Trial(), rng = random.new(seed)
   var pieces = draw_prose(edit rng)
   sitting.move("main {in_quotes(pieces.join(""))}")
   for _ in 0..40 {
     at = rng.below(pieces.size)
-    struck = copy pieces[at]
-    if not (nouns + other_words).has(struck) { continue }
-    which = amendment.ordinal_text(times_in(pieces[..at], struck) + 1)
-    choices = if nouns.has(struck) { nouns } else { other_words }
-    pieces[at] = pick(edit rng, choices.filter(word => word != struck))
-    sitting.move("amend strike {which} \"{struck}\", insert \"{pieces[at]}\"")
+    if not (nouns + other_words).has(pieces[at]) { continue }
+    (change, new) = draw_swap(edit rng, pieces, at)
+    pieces[at] = new
+    sitting.move("amend {change}")
     expect read_out(edit sitting, "vote without objection") == pieces.join("")
+  }
+}
+
+test "it's counted to in the whole question, wherever the blank is" (seed: u64) {
+  var rng = random.new(seed)
+  var pieces = draw_prose(edit rng)
+  word_positions =
+    List.filled_by(pieces.size, at => at).filter(at => (nouns + other_words).has(pieces[at]))
+  ends = rng.sample(word_positions, 2).sorted()
+  (start, end) = (ends[0], ends[1] + 1)
+  question = "{pieces[..start].join("")}___{pieces[end..].join("")}"
+  var sitting =
+    Trial("order Q \"Q\"\nmotion main\nquestion {in_quotes(question)}\nmover may correct")
+  sitting.move("main {in_quotes(pieces[start..end].join(""))}")
+  for at in word_positions {
+    (change, new) = draw_swap(edit rng, pieces, at)
+    is_correction = rng.below(2) == 0
+    line = if is_correction {
+      "Ada corrects 1, {change}"
+    } else {
+      "Ada moves amend {change}, seconded by Ben"
+    }
+
+    if not (start <= at < end) {
+      expect sitting.refuse(line) is (:unplaced(1, _), _)
+      continue
+    }
+
+    pieces[at] = new
+    expect read_out(
+      edit sitting,
+      if is_correction { line } else { "{line}\nvote without objection" },
+    ) == pieces.join("")
   }
 }

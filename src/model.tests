@@ -81,7 +81,7 @@ pub fn Change.chosen(self) -> Text {
 // The question as the chair should put it.
 pub fn Pending.question(self) -> Text {
   words = spell(@words)
-  change = @change else return "Do {@kind.verb}{if @kind.has_blank { ": {words}" } else { "" }}!"
+  change = @change else return @kind.question(words)
   subject = @of.map(number => "motion {number}") else "the wording"
   "That {subject} be amended by {change.phrase(words)}."
 }
@@ -107,30 +107,33 @@ fn year_in(words: [Text]) -> Int? {
 
 fn ruling(says: Str, order: Str) -> Ruling { Ruling { says, cites: [order] } }
 
-fn quoted_at(words: [Text], change: Change) -> Int? {
+fn Pending.quoted_at(self, change: Change) -> Int? {
+  lead = if change.which is none { List<Text>() } else { copy @kind.lead }
+  heard = lead + @words
   var found = List<Int>()
-  for at in 0..words.size {
-    if words[at..].first_items(change.quote.size) == change.quote { found.push(at) }
+  for at in 0..heard.size {
+    if heard[at..].first_items(change.quote.size) == change.quote { found.push(at - lead.size) }
   }
 
   if change.which is none and found.size > 1 { return none }
-  found.get((change.which else 1) - 1)
+  at = try found.get((change.which else 1) - 1)
+  if at < 0 { none } else { at }
 }
 
 fn has_no_words(words: [Text]) -> Bool { words.all(word => word is "," | "." | "(" | ")") }
 
-fn amended(words: [Text], change: Change, new: [Text]) -> List<Text>? {
-  if change.form is :add { return words + new }
+fn Pending.amended(self, change: Change, new: [Text]) -> List<Text>? {
+  if change.form is :add { return @words + new }
   if change.form is :substitute { return new }
   size = change.quote.size
-  at = try quoted_at(words, change)
+  at = try @quoted_at(change)
   middle = match change.form {
     :before => new + change.quote
     :after => change.quote + new
     else => copy new
   }
 
-  words[..at] + middle + words[at + size..]
+  @words[..at] + middle + @words[at + size..]
 }
 
 fn Model.at(self, number: Int?) -> Int {
@@ -165,7 +168,7 @@ fn Model.find_shelved(self, motion: Pending) -> Int? {
 fn Model.wording_grounds(self, motion: Pending, order: Str) -> List<Ruling> {
   if motion.change is some(change) {
     subject = @stack[@at(motion.of)]
-    words = amended(subject.words, change, motion.words)
+    words = subject.amended(change, motion.words)
       else return [ruling("of motion {subject.number} that are open to amendment", order)]
     if words == subject.words {
       return [ruling("no change to motion {subject.number}.", order)]
@@ -239,8 +242,8 @@ fn Model.days_since(self, year: Int) -> Int {
 // The words of an amendment's subject, without it and with it.
 fn Model.before_and_after(self, motion: Pending) -> (List<Text>, List<Text>) {
   change = motion.change else return ([], [])
-  before = @stack[@at(motion.of)].words
-  (before, amended(before, change, motion.words) else panic("it has a place"))
+  subject = @stack[@at(motion.of)]
+  (subject.words, subject.amended(change, motion.words) else panic("it has a place"))
 }
 
 fn Model.repeats(self, motion: Pending, past: Decided) -> Bool {
@@ -338,21 +341,23 @@ fn Model.move(edit self, moved: Pending, mover: Str, seconder: Text?) -> Outcome
 
 // Whether the words that an amendment quotes are still the same ones after a correction. To tell,
 // the correction is also made to a copy in which each word is replaced by its position.
-fn keeps_place(pending: Change, words: [Text], change: Change, new: [Text]) -> Bool {
+fn keeps_place(pending: Change, motion: Pending, change: Change, new: [Text]) -> Bool {
   if pending.form is :add | :substitute { return true }
-  corrected = amended(words, change, new) else panic("it has a place")
-  was = quoted_at(words, pending) else panic("it has a place")
-  now = quoted_at(corrected, pending) else return false
+  corrected = motion.amended(change, new) else panic("it has a place")
+  was = motion.quoted_at(pending) else panic("it has a place")
+  now = Pending { ..motion, words: corrected }.quoted_at(pending) else return false
   size = pending.quote.size
 
-  tags = List.filled_by(words.size, at => "{at}")
-  quote = tags[quoted_at(words, change) else 0..].first_items(change.quote.size)
-  traced = amended(tags, Change { ..change, quote, which: none }, new.map(_ => "new"))
-    else panic("each tag appears once")
+  tags = List.filled_by(motion.words.size, at => "{at}")
+  quote = tags[motion.quoted_at(change) else 0..].first_items(change.quote.size)
+  traced = Pending { ..motion, words: tags }.amended(
+    Change { ..change, quote, which: none },
+    new.map(_ => "new"),
+  ) else panic("each tag appears once")
   if traced.find(tags[was]) is some(first) { return first == now }
   if traced.find(tags[was + size - 1]) is some(last) { return last == now + size - 1 }
   traced[now..now + size].all(tag => tag == "new")
-    and (now == was or corrected.size - now == words.size - was)
+    and (now == was or corrected.size - now == motion.words.size - was)
 }
 
 // Whether carrying this motion and the amendments beneath it would leave the numbered one no words.
@@ -383,7 +388,7 @@ fn Model.correction_ground(
     return ruling("only its mover may correct motion {number}.", order)
   }
 
-  words = amended(motion.words, change, new)
+  words = motion.amended(change, new)
     else return ruling("of motion {number} that are open to amendment", order)
   if words == motion.words or not kind.has_blank {
     return ruling("no change to motion {number}.", order)
@@ -404,7 +409,7 @@ fn Model.correction_ground(
   for other in @stack {
     if other.of != number { continue }
     pending = other.change else continue
-    if not keeps_place(pending, motion.words, change, new)
+    if not keeps_place(pending, motion, change, new)
         or (@repeat_ground(other) is none and future.repeat_ground(other) is not none) {
       return ruling("motion {other.number}, an amendment, has to be decided first.", order)
     }
@@ -422,7 +427,7 @@ fn Model.correct(edit self, member: Str, number: Int, change: Change, new: [Text
   }
 
   edit motion = @stack[at]
-  motion.words = amended(motion.words, change, new) else panic("it has a place")
+  motion.words = motion.amended(change, new) else panic("it has a place")
   says = "{member} corrected {listed([motion])} by {change.phrase(spell(new))}. In order."
   @rulings.push(ruling(says, "{motion.kind.name}.correction"))
   @wordings.push(motion.question())
@@ -520,7 +525,7 @@ fn Model.carry_out(edit self, motion: Pending) {
     :amend => {
       at = @at(motion.of)
       change = motion.change else panic("every amendment has one")
-      @stack[at].words = amended(@stack[at].words, change, motion.words) else panic("it's lost")
+      @stack[at].words = @stack[at].amended(change, motion.words) else panic("it's lost")
       @wordings.push(@stack[at].question())
     }
     :postpone | :defer | :shelve => {

@@ -42,6 +42,7 @@ pub data Kind {
   rank: Int,
   has_blank: Bool,
   blank_size: Int,
+  lead: List<Text>,  // These fixed words come just before the blank, and members may quote them.
   terms: Terms,
   applies_to: List<Text> = [],
   takes_from: List<Text> = [],
@@ -50,6 +51,10 @@ pub data Kind {
   not_renewable: Int? = none,
   within: Int? = none,
   may_correct: Bool = false,
+}
+
+pub fn Kind.question(self, blank: Str) -> Text {
+  if @has_blank { "Do {@verb}: {(@lead + [blank]).join(" ")}!" } else { "Do {@verb}!" }
 }
 
 pub data Rulebook { seats: Int, quorum: Int?, general: Terms, kinds: List<Kind> }
@@ -96,6 +101,8 @@ fn draw_switches(edit rng: Rng) -> Map<Switch, Bool> {
 // Sittings are whole years apart, so most of these are at the very edge of some gap between two.
 fn draw_days(edit rng: Rng) -> Int { pick(edit rng, [1, 1, 365, 366, 367, 731, 732, 5000]) }
 
+const leads: List<List<Text>> = [[], [], ["a"], ["a", "b"]]
+
 fn draw_kind(edit rng: Rng, name: Str, does: Does) -> Kind {
   majority: Majority? = if rng.below(3) == 0 { draw_majority(edit rng) } else { none }
   Kind {
@@ -107,6 +114,7 @@ fn draw_kind(edit rng: Rng, name: Str, does: Does) -> Kind {
       or does is :amend | :postpone | :take_up | :reconsider
       or rng.below(2) == 0,
     blank_size: rng.between(3, 9),
+    lead: if does is :amend { [] } else { pick(edit rng, leads) },
     terms: Terms { majority, switches: draw_switches(edit rng) },
     max_degree: if does is :amend and rng.below(2) == 0 { rng.between(1, 3) } else { none },
     within: if does is :reconsider and rng.below(3) > 0 { draw_days(edit rng) - 1 } else { none },
@@ -193,8 +201,7 @@ fn Kind.clauses(self) -> List<(Text, Text)> {
   clauses.push(("effect", "effect {@does.clause} {(@takes_from + @reopens).join(", ")}"))
   clauses.push(("rank", "rank {@rank}"))
   if @does is not :amend {
-    blank = if @has_blank { ": {"_".repeat(@blank_size)}" } else { "" }
-    clauses.push(("question", "question \"Do {@verb}{blank}!\""))
+    clauses.push(("question", "question \"{@question("_".repeat(@blank_size))}\""))
   }
 
   if not @applies_to.is_empty() {
