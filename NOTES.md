@@ -29,6 +29,7 @@
 14. Only its mover can correct a motion, and the minutes show every correction.
 15. A refused correction changes nothing.
 16. Records without corrections give the output that they gave before there were corrections.
+17. An ordinal counts the words that the chamber hears, as README.md sets out.
 
 ## Other rules
 - What can't have happened is a mistake in the record, and no minutes are printed: an absent member
@@ -56,6 +57,8 @@
 - In both files, every kind of space is read as a plain one, an accent is the same however it was
   typed, and soft hyphens and zero-width spaces are dropped.
 - A blank in a question is three or more underscores.
+- If "£___" is filled with "500", the chamber hears one word, "£500". An ordinal counts it as that,
+  and can't name it, since it isn't wholly in the blank. `strike "500"` still can.
 - Case and punctuation count in quoted words. Spacing only counts beside a straight quotation mark,
   where it shows whether that opens or closes.
 - Stops, commas, brackets and quotation marks at either end of a word can be struck by themselves.

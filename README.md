@@ -164,6 +164,12 @@ An amendment is one of `strike "a"`, `strike "a", insert "b"`, `insert "b" after
 appear more than once, choose, as in `strike 2nd "the"`. `add` goes at the very end, so to add to a
 sentence write `insert "b" before "."`.
 
+An ordinal counts in the whole question as it's read out, fixed words and all, though only the blank
+can change. In "That the business be referred to the clerk.", the one before "clerk" is `2nd "the"`.
+An appearance that isn't wholly in the blank is refused, as not being in the words that are open to
+amendment. Quoted words with no ordinal are sought in the blank alone. An amendment to an amendment
+counts only in the words that the first would insert. A correction counts as an amendment does.
+
 Motions that are in order are numbered from 1. A vote is on the pending question, and `on 3` is
 worth writing: the run stops if motion 3 isn't that question. End a tied vote with `chair for` or
 `chair against`.

@@ -1,4 +1,5 @@
 // Finds the place that an amendment names in some wording, and makes the change there.
+import ./frame { Frame }
 import ./words { Word }
 
 pub type Ordinal = Int where it >= 1
@@ -24,7 +25,7 @@ pub type Place = instead_of(Quote) | after(Quote) | before(Quote) | at_end | who
 // The place once it's found: the words that give way, which may be none, and where they begin.
 pub data Span { at: Size, struck: List<Word> }
 
-// The quoted words don't pick out one place. They appear `count` times.
+// The quoted words don't pick out one place in the blank. `count` is how often they were found.
 pub data Unplaced { quote: Quote, count: Size }
 
 pub fn Span.fits(self, wording: [Word]) -> Bool {
@@ -37,49 +38,58 @@ pub fn Span.replace(self, wording: [Word], inserted: [Word]) -> List<Word> {
   wording[..@at] + inserted + wording[@at + @struck.size..]
 }
 
-// The quoted words are here, and this is either their only appearance or the one that was chosen.
-spec fn Quote.is_at(self, wording: [Word], at: Int) -> Bool {
-  words.is_at(wording, @words, at) and match @which {
-    some(which) => words.times_before(wording, @words, at) == which - 1
-    none => words.times_before(wording, @words, wording.size) == 1
-  }
+// The quoted words are here in the blank. This is either their only appearance in it, or the one
+// that was chosen, counting in the whole question.
+spec fn Quote.is_at(self, frame: Frame, wording: [Word], at: Int) -> Bool {
+  some(which) = @which
+    else return words.is_at(wording, @words, at)
+      and words.times_before(wording, @words, wording.size) == 1
+  (heard, heard_at) = (frame.around(wording), frame.before.size + at)
+  words.is_spelled_at(wording, @words, at)
+    and words.is_at(heard, @words, heard_at)
+    and words.times_before(heard, @words, heard_at) == which - 1
 }
 
 // What gives way is just what the mover named, and an insertion is beside the words she quoted.
-pub spec fn Place.names(self, span: Span, wording: [Word]) -> Bool {
+pub spec fn Place.names(self, span: Span, frame: Frame, wording: [Word]) -> Bool {
   match self {
-    :instead_of(quote) => span.struck.size == quote.words.size and quote.is_at(wording, span.at)
-    :after(quote) => span.struck.is_empty() and quote.is_at(wording, span.at - quote.words.size)
-    :before(quote) => span.struck.is_empty() and quote.is_at(wording, span.at)
+    :instead_of(quote) =>
+      span.struck.size == quote.words.size and quote.is_at(frame, wording, span.at)
+    :after(quote) =>
+      span.struck.is_empty() and quote.is_at(frame, wording, span.at - quote.words.size)
+    :before(quote) => span.struck.is_empty() and quote.is_at(frame, wording, span.at)
     :at_end => span.struck.is_empty() and span.at == wording.size
     :whole => span.at == 0 and span.struck == wording
   }
 }
 
-// Whether the quoted words appear just once, or often enough for the one that was chosen.
-spec fn Quote.is_in(self, wording: [Word]) -> Bool {
-  times = words.times_before(wording, @words, wording.size)
-  if @which is some(which) { times >= which } else { times == 1 }
+// Whether the quoted words appear just once in the blank, or the one that was chosen is in it.
+spec fn Quote.is_in(self, frame: Frame, wording: [Word]) -> Bool {
+  if @which is none {
+    return words.times_before(wording, @words, wording.size) == 1
+  }
+
+  any at in 0..=wording.size { @is_at(frame, wording, at) }
 }
 
-pub spec fn Place.is_in(self, wording: [Word]) -> Bool {
+pub spec fn Place.is_in(self, frame: Frame, wording: [Word]) -> Bool {
   match self {
-    :instead_of(quote) | :after(quote) | :before(quote) => quote.is_in(wording)
+    :instead_of(quote) | :after(quote) | :before(quote) => quote.is_in(frame, wording)
     :at_end | :whole => true
   }
 }
 
-pub fn Place.find(self, wording: [Word]) -> Span {
-  claim succeeds == @is_in(wording)
-  claim if succeeds { result.fits(wording) and @names(result, wording) }
+pub fn Place.find(self, frame: Frame, wording: [Word]) -> Span {
+  claim succeeds == @is_in(frame, wording)
+  claim if succeeds { result.fits(wording) and @names(result, frame, wording) }
 
   match self {
     :instead_of(quote) => {
-      at = quote.find(wording)
+      at = quote.find(frame, wording)
       Span { at, struck: wording[at..at + quote.words.size] }
     }
-    :after(quote) => Span { at: quote.find(wording) + quote.words.size, struck: [] }
-    :before(quote) => Span { at: quote.find(wording), struck: [] }
+    :after(quote) => Span { at: quote.find(frame, wording) + quote.words.size, struck: [] }
+    :before(quote) => Span { at: quote.find(frame, wording), struck: [] }
     :at_end => Span { at: wording.size, struck: [] }
     :whole => Span { at: 0, struck: wording }
   }
@@ -103,11 +113,18 @@ pub spec fn Place.is_kept(self, was: Span, now: Span, changed: Span, inserted: [
 
 // Finds the place again once `inserted` has replaced `changed` in the wording. `span` is where it
 // was. Returns none if the quoted words would then pick out no one place, or a different one.
-pub fn Place.follow(self, span: Span, wording: [Word], changed: Span, inserted: [Word]) -> Span? {
+pub fn Place.follow(
+  self,
+  span: Span,
+  frame: Frame,
+  wording: [Word],
+  changed: Span,
+  inserted: [Word],
+) -> Span? {
   require changed.fits(wording)
   claim if result is some(found) { @is_kept(span, found, changed, inserted) }
 
-  found = @find(changed.replace(wording, inserted)) catch _ { return none }
+  found = @find(frame, changed.replace(wording, inserted)) catch _ { return none }
   (start, size) = match self {
     :instead_of(quote) | :before(quote) => (Int(span.at), quote.words.size)
     :after(quote) => (span.at - quote.words.size, quote.words.size)
@@ -129,11 +146,17 @@ pub fn Place.follow(self, span: Span, wording: [Word], changed: Span, inserted: 
   if is_same { found } else { none }
 }
 
-fn Quote.find(self, wording: [Word]) -> Size {
-  found = words.positions(wording, @words)
-  match @which {
-    some(which) if which <= found.size => found[which - 1]
-    none if found.size == 1 => found[0]
-    else => fail Unplaced { quote: self, count: found.size }
+fn Quote.find(self, frame: Frame, wording: [Word]) -> Size {
+  some(which) = @which else {
+    found = words.positions(wording, @words)
+    if found.size == 1 { return found[0] }
+    fail Unplaced { quote: self, count: found.size }
   }
+
+  heard = words.positions(frame.around(wording), @words)
+  if heard.get(which - 1) is some(at) and words.spells(wording, @words, at - frame.before.size) {
+    return at - frame.before.size
+  }
+
+  fail Unplaced { quote: self, count: heard.size }
 }

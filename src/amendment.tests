@@ -1,10 +1,12 @@
+import ./orders
+
 const motion = "That the quay and the pier be repaired."
 
 fn quote(text: Str, which: Ordinal? = none) -> Quote { Quote { words: words.split(text), which } }
 
 fn amended(place: Place, inserted: Str) -> Text {
   wording = words.split(motion)
-  words.join(place.find(wording).replace(wording, words.split(inserted)))
+  words.join(place.find(Frame(orders.blank), wording).replace(wording, words.split(inserted)))
 }
 
 test "each kind of place" {

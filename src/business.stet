@@ -1,5 +1,6 @@
 // One item of business: the motion that began it, and the motions that have been stacked on that.
 import ./amendment { Place, Span }
+import ./frame { Frame }
 import ./orders { Motion, OrderNumber }
 import ./record { Member }
 import ./words { Word }
@@ -7,7 +8,8 @@ import ./words { Word }
 // The question that a motion applies to: where it is in the stack, and its number in the minutes.
 pub data Subject { position: Size, number: Size }
 
-pub data Change { place: Place, span: Span }
+// The frame is its subject's.
+pub data Change { place: Place, frame: Frozen<Frame>, span: Span }
 
 // A motion that's before the chamber. `words` is the part that an amendment can change, which for
 // an amendment is what it would put into its subject.
@@ -40,7 +42,8 @@ pub spec fn can_stand(question: Question, stack: [Question], at: Int) -> Bool {
   if subject.number != stack[subject.position].number { return false }
   some(change) = question.change else return true
   change.span.fits(stack[subject.position].words)
-    and change.place.names(change.span, stack[subject.position].words)
+    and change.frame == stack[subject.position].motion.frame
+    and change.place.names(change.span, change.frame, stack[subject.position].words)
     and every between in subject.position + 1..at { stack[between].change is none }
 }
 
@@ -50,7 +53,7 @@ pub spec fn suits(question: Question, subject_words: [Word]) -> Bool {
   some(change) = question.change else return true
   question.subject is not none
     and change.span.fits(subject_words)
-    and change.place.names(change.span, subject_words)
+    and change.place.names(change.span, change.frame, subject_words)
 }
 
 // The amendment on top of `was` is gone, and its words are in place of those that it struck. Every
@@ -184,9 +187,9 @@ pub fn Business.as_corrected(self, span: Span, inserted: [Word]) -> Business {
   var questions = copy @questions
   questions[0].words = span.replace(wording, inserted)
   if @find_amendment_to_root() is some(at) and @questions[at].change is some(change) {
-    found = change.place.follow(change.span, wording, span, inserted)
+    found = change.place.follow(change.span, change.frame, wording, span, inserted)
       else fail Disturbed { amendment: @questions[at].number }
-    questions[at].change = Change { place: change.place, span: found }
+    questions[at].change = Change { ..change, span: found }
   }
 
   Business { questions }
@@ -201,6 +204,7 @@ pub fn Business.push(edit self, take question: Question) {
 // Puts a decided amendment back on its subject, which is on top, and gives that its earlier words.
 pub fn Business.restore(edit self, take amendment: Question, take subject_words: List<Word>) {
   require amendment.subject?.number == @top().number
+  require amendment.change?.frame == @top().motion.frame
   proved require suits(amendment, subject_words)
 
   // The subject may itself have been reopened, and stand lower in the stack than it did.

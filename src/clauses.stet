@@ -1,4 +1,5 @@
 // Reads the clauses that describe a motion, and makes a motion of them.
+import ./frame { Frame }
 import ./orders { Cited, Effect, Motion, OrderNumber }
 import ./statements { Mistake, Statement }
 import ./voting { Base, Bound, Fraction, Threshold }
@@ -178,6 +179,7 @@ pub fn Clauses.motion(self, name: Str, line: Int, general: Clauses) -> Motion {
     name,
     title: @title?.value else "{name} motion",
     question,
+    frame: Frozen.of(Frame(question)),
     effect,
     rank,
     threshold,

@@ -25,7 +25,7 @@ pub fn admit(
     panic("the orders' reader only lets a `resolve` motion be corrected")
   }
 
-  span = correction.place.find(question.words) catch unplaced {
+  span = correction.place.find(question.motion.frame, question.words) catch unplaced {
     fail refusal(:unplaced(number, unplaced), order)
   }
 

@@ -1,5 +1,6 @@
 // A chamber's standing orders. Each rule keeps the number of the order that lays it down, so that a
 // ruling can cite it.
+import ./frame { Frame }
 import ./voting { Threshold }
 
 // Such as "12" or "4(b)".
@@ -30,6 +31,7 @@ pub data Motion {
   name: Text,
   title: Text,
   question: Text,
+  frame: Frozen<Frame>,  // An amendment's has no words, so only those that it would insert count.
   effect: Cited<Effect>,
   rank: Cited<Size>,
   threshold: Cited<Threshold>,

@@ -60,8 +60,9 @@ spec fn may_correct(
 
 // The new words are at just the place that the member named, in the motion that she named.
 pub spec fn is_as_corrected(before: Business, after: Business, correction: Correction) -> Bool {
-  before.questions[0].number == correction.number and any span: Span {
-    correction.place.names(span, before.questions[0].words)
+  question = before.questions[0]
+  question.number == correction.number and any span: Span {
+    correction.place.names(span, question.motion.frame, question.words)
       and business.is_corrected(before.questions, after.questions, span, correction.words)
   }
 }

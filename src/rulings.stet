@@ -114,7 +114,11 @@ spec fn is_placed_as_moved(question: Question, proposal: Proposal, floor: [Busin
   some(place) = proposal.place else return question.change is none
   question.change is some(change)
     and change.place == place
-    and place.names(change.span, item.questions[subject.position].words)
+    and place.names(
+      change.span,
+      item.questions[subject.position].motion.frame,
+      item.questions[subject.position].words,
+    )
 }
 
 // Returns the question that the proposal puts before the chamber, or fails with a Refusal.
@@ -299,11 +303,12 @@ fn check_amendable(item: Business, subject: Subject, motion: Motion) {
 }
 
 fn place_amendment(item: Business, subject: Subject, motion: Motion, place: Place) -> Change {
-  span = place.find(item.questions[subject.position].words) catch unplaced {
+  target = item.questions[subject.position]
+  span = place.find(target.motion.frame, target.words) catch unplaced {
     fail refusal(:unplaced(subject.number, unplaced), motion.effect.order)
   }
 
-  Change { place, span }
+  Change { place, frame: target.motion.frame, span }
 }
 
 // Follows an amendment down through the amendments beneath it, as if all were carried, and returns

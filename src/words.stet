@@ -216,11 +216,14 @@ fn is_meant(words: [Word], phrase: [Word], at: Int) -> Bool {
 }
 
 // Whether the phrase is at this position, letter for letter.
-pub spec fn is_at(words: [Word], phrase: [Word], at: Int) -> Bool {
+pub spec fn is_spelled_at(words: [Word], phrase: [Word], at: Int) -> Bool {
   at >= 0
     and at + phrase.size <= words.size
     and every i, word in phrase { words[at + i].text == word.text }
-    and is_meant(words, phrase, at)
+}
+
+pub spec fn is_at(words: [Word], phrase: [Word], at: Int) -> Bool {
+  is_spelled_at(words, phrase, at) and is_meant(words, phrase, at)
 }
 
 // How many times the phrase begins before this position.
@@ -228,12 +231,11 @@ pub spec fn times_before(words: [Word], phrase: [Word], end: Int) -> Int {
   range_list(0, end).count(at => is_at(words, phrase, at))
 }
 
-fn stands_at(words: [Word], phrase: [Word], at: Int) -> Bool {
-  claim result == is_at(words, phrase, at)
+pub fn spells(words: [Word], phrase: [Word], at: Int) -> Bool {
+  claim result == is_spelled_at(words, phrase, at)
 
   0 <= at <= words.size - phrase.size
     and every i in 0..phrase.size { words[at + i].text == phrase[i].text }
-    and is_meant(words, phrase, at)
 }
 
 // Every position at which the phrase stands, in order, including those that overlap.
@@ -245,7 +247,7 @@ pub fn positions(words: [Word], phrase: [Word]) -> List<Size> {
 
   var found = List<Size>()
   for at in 0..words.size {
-    if stands_at(words, phrase, at) { found.push(at) }
+    if spells(words, phrase, at) and is_meant(words, phrase, at) { found.push(at) }
   }
 
   found
