@@ -273,3 +273,28 @@ test "a pending amendment keeps its count among the fixed words through a correc
   sitting.play("Ada corrects 1, strike \"cok\", insert \"cook\"\nvote without objection")
   expect sitting.stack() == ["1 a cook and the crew"]
 }
+
+test "a pasted apostrophe and a typed one are found as one mark, and printed as they were" {
+  var sitting = Trial()
+  sitting.move(`main "Mend the Board’s boat, the Board's quay and the Board's pier."`)
+  quote = each("Board's", "Board’s")
+  expect sitting.refuse_motion("amend strike \"{quote}\"") is (:unplaced(1, _), _)
+  sitting.carry("amend strike 2nd \"{quote}\", insert \"town's\"")
+  sitting.carry("amend insert \"old\" after 1st \"{quote}\"")
+  expect sitting.stack() == ["1 Mend the Board’s old boat, the town's quay and the Board's pier."]
+}
+
+test "changing one apostrophe to the other is a change" {
+  var sitting = with_grant("___", "Mend the Board’s boat.")
+  quote = each("Board's", "Board’s")
+  expect sitting.refuse_motion("alter strike \"{quote}\", insert \"Board’s\"")
+    is (:changes_nothing(1), _)
+  change = "strike \"{quote}\", insert \"Board's\""
+  if each(true, false) {
+    sitting.carry("alter {change}")
+  } else {
+    sitting.play("Ada corrects 1, {change}")
+  }
+
+  expect sitting.stack() == ["1 Mend the Board's boat."]
+}

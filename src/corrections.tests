@@ -286,3 +286,10 @@ test "reconsidering an amendment to some other motion doesn't hold it up, or und
   sitting.play("{mend}\nvote without objection")
   expect sitting.stack()[0] == "1 Mend the harbour light."
 }
+
+test "a correction that only changes an apostrophe isn't undone by a reopening" {
+  var sitting = with_motion("Mend the Board's light.", looking_back)
+  sitting.carry(`amend strike "light", insert "wall"`)
+  sitting.play(`Ada corrects 1, strike "Board's", insert "Board’s"`)
+  expect sitting.refuse_motion("reconsider 2") is (:amended_since(1), "E")
+}

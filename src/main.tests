@@ -1404,3 +1404,32 @@ test "an ordinal counts the question's fixed words, which stay as they are" with
     }
   })
 }
+
+test "a lost motion isn't moved again with the other apostrophe" with scenarios {
+  input = """
+    sitting 2027-01-09, present Ada, Ben, Cy
+    Ada moves main "That the Board’s boat be sold.", seconded by Ben
+    vote 1 for, 2 against
+    Ada moves main "That the Board's boat be sold.", seconded by Ben
+    """
+  with_orders(referring_board, () => {
+    expect run_command("next orders -", input: input) == CommandResult {
+      stdout: """
+        Ada offered the following main motion:
+              That the Board's boat be sold.
+          Out of order: it repeats motion 1, which was lost on 2027-01-09. [Order 4]
+
+        The question now pending
+        ========================
+        None. The floor is clear.
+
+        Motions now in order: main, reconsider.
+
+        Standing orders cited
+        =====================
+        Order 4: Repeats
+
+        """,
+    }
+  })
+}

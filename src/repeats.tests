@@ -168,3 +168,18 @@ test "wordings that are printed alike are the same, however they were put togeth
   sitting.defeat(`amend strike "today"`)
   expect sitting.refuse_motion(`amend substitute "Pay () for the quay."`) is (:repeats(2, _, _), _)
 }
+
+test "the other apostrophe doesn't make a motion or an amendment new" {
+  (first, second) = each(("crew's", "crew’s"), ("crews’", "crews'"))
+  var sitting = Trial(not_renewable)
+  sitting.move("main \"Pay the {first} cook.\"")
+  sitting.defeat("amend add \"Pay the {first} boy.\"")
+  expect sitting.refuse_motion("amend add \"Pay the {second} boy.\"")
+    is (:repeats(2, false, _), "R")
+  sitting.carry("amend strike \"{first}\"")
+  expect sitting.refuse_motion("amend insert \"{second}\" after \"the\"")
+    is (:repeats(3, true, _), "R")
+  sitting.carry("amend substitute \"Pay the {first} mate.\"")
+  sitting.carry("table")
+  expect sitting.refuse_motion("main \"Pay the {second} mate.\"") is (:repeats_undecided(1), "R")
+}
