@@ -35,10 +35,18 @@ fn draw_member(edit rng: Rng, state: Model) -> Text {
 }
 
 fn draw_phrase(edit rng: Rng, max_parts: Int) -> List<Text> {
-  parts: List<Text> = ["a", "a", "b", "b", "A", "ab", "a ,", "b .", "( a )", "( b ) ,"]
+  parts: List<Text> = [
+    "a", "a", "b", "b", "A", "ab", "a's", "a’s", "a ,", "b .", "( a )", "( b ) ,",
+  ]
   List
     .filled_by(rng.between(1, max_parts), _ => pick(edit rng, parts))
     .flat_map(part => part.words().map(word => copy word))
+}
+
+// The same words, as another member might type them.
+fn retype(edit rng: Rng, wording: [Text]) -> List<Text> {
+  (from, to) = pick(edit rng, [("'", "'"), ("'", "’"), ("’", "'")])
+  wording.map(word => word.replace(from, to))
 }
 
 // Words that usually suit this kind of motion.
@@ -70,9 +78,9 @@ fn draw_renewal(edit rng: Rng, state: Model, kind: Kind) -> Pending? {
 
   if earlier.is_empty() or rng.below(3) > 0 { return none }
   past = pick(edit rng, earlier)
-  wording = pick(edit rng, [past.before, past.after])
+  wording = retype(edit rng, pick(edit rng, [past.before, past.after]))
   if wording.is_empty() or rng.below(2) == 0 {
-    return Pending { kind, words: past.motion.words, change: past.motion.change }
+    return Pending { kind, words: retype(edit rng, past.motion.words), change: past.motion.change }
   }
 
   Pending { kind, words: wording, change: Change { form: :substitute, quote: [], which: none } }
@@ -82,12 +90,12 @@ fn draw_renewal(edit rng: Rng, state: Model, kind: Kind) -> Pending? {
 fn draw_undecided(edit rng: Rng, state: Model) -> List<Text>? {
   undecided = state.undecided().filter(each => each.kind.has_blank)
   if undecided.is_empty() or rng.below(5) > 0 { return none }
-  pick(edit rng, undecided).words
+  retype(edit rng, pick(edit rng, undecided).words)
 }
 
 fn draw_change(edit rng: Rng, state: Model, subject: Pending) -> (Change, List<Text>) {
   is_quoted = not subject.words.is_empty() and rng.below(8) > 0
-  source = if is_quoted { copy subject.words } else { draw_phrase(edit rng, 1) }
+  source = if is_quoted { retype(edit rng, subject.words) } else { draw_phrase(edit rng, 1) }
   quote = copy source[rng.below(source.size)..].first_items(rng.between(1, 3))
   form = pick(edit rng, Form.all[..] + [Form.strike, :strike])
   which: Int? = if rng.below(2) == 0 { none } else { pick(edit rng, [1, 1, 2, 2, 3]) }
@@ -128,7 +136,7 @@ fn draw_correction(edit rng: Rng, state: Model) -> Act {
   }
 
   if not earlier.is_empty() and rng.below(4) == 0 {
-    return :corrects(member, motion.number, whole, pick(edit rng, earlier))
+    return :corrects(member, motion.number, whole, retype(edit rng, pick(edit rng, earlier)))
   }
 
   (change, new) = draw_change(edit rng, state, motion)

@@ -164,8 +164,11 @@ fn draw_prose(edit rng: Rng) -> List<Text> {
   pieces
 }
 
-// "boats’" also appears, letter for letter, where that mark closes a quotation.
-fn times_in(pieces: [Text], word: Str) -> Int {
+// A reader takes ’ and ' for one mark. "boats'" also appears, letter for letter, where that mark
+// closes a quotation.
+fn times_in(text: [Text], quoted: Str) -> Int {
+  pieces = text.map(piece => piece.replace("’", "'"))
+  word = quoted.replace("’", "'")
   var times = 0
   for at, piece in pieces {
     is_quoted = piece == "boats" and pieces[at..].first_items(2).join("").starts_with(word)

@@ -74,6 +74,10 @@ pub fn spell(words: [Text]) -> Text {
   text
 }
 
+fn sounds_alike(first: Str, second: Str) -> Bool {
+  first.replace("'", "’") == second.replace("'", "’")
+}
+
 pub fn Change.chosen(self) -> Text {
   if @which is some(which) { ["1st ", "2nd ", "3rd "][which - 1] } else { "" }
 }
@@ -112,7 +116,9 @@ fn Pending.quoted_at(self, change: Change) -> Int? {
   heard = lead + @words
   var found = List<Int>()
   for at in 0..heard.size {
-    if heard[at..].first_items(change.quote.size) == change.quote { found.push(at - lead.size) }
+    if sounds_alike(heard[at..].first_items(change.quote.size).join(" "), change.quote.join(" ")) {
+      found.push(at - lead.size)
+    }
   }
 
   if change.which is none and found.size > 1 { return none }
@@ -128,8 +134,8 @@ fn Pending.amended(self, change: Change, new: [Text]) -> List<Text>? {
   size = change.quote.size
   at = try @quoted_at(change)
   middle = match change.form {
-    :before => new + change.quote
-    :after => change.quote + new
+    :before => new + @words[at..at + size]
+    :after => @words[at..at + size] + new
     else => copy new
   }
 
@@ -248,10 +254,11 @@ fn Model.before_and_after(self, motion: Pending) -> (List<Text>, List<Text>) {
 
 fn Model.repeats(self, motion: Pending, past: Decided) -> Bool {
   if motion.kind.does != past.motion.kind.does or motion.of != past.motion.of { return false }
-  if motion.kind.does is :resolve { return motion.question() == past.motion.question() }
+  is_same_question = sounds_alike(motion.question(), past.motion.question())
+  if motion.kind.does is :resolve { return is_same_question }
   after = spell(@before_and_after(motion).1)
-  if past.is_carried { return after == spell(past.before) }
-  motion.question() == past.motion.question() or after == spell(past.after)
+  if past.is_carried { return sounds_alike(after, spell(past.before)) }
+  is_same_question or sounds_alike(after, spell(past.after))
 }
 
 fn Model.repeat_ground(self, motion: Pending) -> Ruling? {
@@ -271,7 +278,9 @@ pub fn Model.undecided(self) -> List<Pending> {
 fn Model.twin(self, motion: Pending) -> Int? {
   if motion.kind.does is not :resolve { return none }
   @undecided()
-    .filter(each => each.number != motion.number and each.question() == motion.question())
+    .filter(
+      each => each.number != motion.number and sounds_alike(each.question(), motion.question())
+    )
     .map(each => each.number)
     .min()
 }
