@@ -50,7 +50,10 @@
   one may be of another kind, and needn't be `not renewable` itself.
 - If the latest vote that a motion repeats is annulled, an earlier one that stands still bars it.
 - A motion that's reopened isn't checked as a repeat, and nor is the wording that it restores.
-- A subject that was amended and then amended back reads as the earlier vote left it.
+- A subject that was amended and then amended back reads as the earlier vote left it. One in which '
+  has become ’ doesn't.
+- Once an amendment that only changes ' to ’ is decided, a `not renewable` bars others that only do
+  that, since all those wordings count as one.
 - A motion to reconsider that's dropped or lapses wasn't decided, and may be moved again. One that's
   decided bars every kind of motion to reconsider that number, even after a new vote on it.
 - "Motions now in order" leaves out a `resolve` motion that has no blank while it would be a repeat.
@@ -59,8 +62,8 @@
 - A blank in a question is three or more underscores.
 - If "£___" is filled with "500", the chamber hears one word, "£500". An ordinal counts it as that,
   and can't name it, since it isn't wholly in the blank. `strike "500"` still can.
-- Case and punctuation count in quoted words. Spacing only counts beside a straight quotation mark,
-  where it shows whether that opens or closes.
+- Case and punctuation count in quoted words. Spacing only counts beside a straight quotation mark
+  or a ’, where it shows whether that opens or closes.
 - Stops, commas, brackets and quotation marks at either end of a word can be struck by themselves.
   So can a dash (— or – or --) or an ellipsis (…), which also parts the words on either side of it.
 - A ' or ’ after a final s is part of its word, unless a single quotation is open. Then it's taken

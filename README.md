@@ -118,7 +118,7 @@ These orders, added to those above, keep a decided question decided unless the c
         within 30 days
 
 Days are counted between the sittings' dates, and either clause may say `day`. Words are compared as
-they're printed. A motion that was dropped or lapsed wasn't decided, and an annulled vote bars
+they're printed, but for ' and ’. A motion that was dropped or lapsed wasn't decided, and an annulled vote bars
 nothing.
 
 - A `resolve` motion repeats any `resolve` motion that was put in the same words, carried or lost.
@@ -163,6 +163,9 @@ An amendment is one of `strike "a"`, `strike "a", insert "b"`, `insert "b" after
 `insert "b" before "a"`, `add "b"` and `substitute "b"`. It quotes whole words, exactly. If they
 appear more than once, choose, as in `strike 2nd "the"`. `add` goes at the very end, so to add to a
 sentence write `insert "b" before "."`.
+
+In finding quoted words and in judging repeats, ' and ’ are one mark. Each is still printed as it was
+typed, so changing one to the other is a change.
 
 An ordinal counts in the whole question as it's read out, fixed words and all, though only the blank
 can change. In "That the business be referred to the clerk.", the one before "clerk" is `2nd "the"`.

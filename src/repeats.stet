@@ -1,10 +1,13 @@
-// What makes one motion a repeat of another. Words are compared as they're printed.
+// What makes one motion a repeat of another. Words are compared as they're printed, except that '
+// and ’ are one mark.
 import ./business { Question }
 import ./phrases
 import ./words { Word }
 
 // This may be long, so the journal and its index share it.
 type Printed = Frozen<Text>
+
+fn compared(text: Str) -> Printed { Frozen.of(words.with_plain_apostrophes(text)) }
 
 // A motion repeats an earlier one if it has a likeness that the vote on that one bars.
 pub type Likeness =
@@ -13,7 +16,7 @@ pub type Likeness =
   | outcome(subject: Size, wording: Printed)
 
 pub fn of_resolution(question: Question) -> Likeness {
-  :resolution(Frozen.of(phrases.question(question)))
+  :resolution(compared(phrases.question(question)))
 }
 
 // `subject_words` are those that the question would amend, if it's an amendment.
@@ -22,8 +25,8 @@ pub fn likenesses(question: Question, subject_words: [Word]) -> List<Likeness> {
     (question.subject, question.change) else return [of_resolution(question)]
   amended = change.span.replace(subject_words, question.words)
   [
-    :amendment(Frozen.of(phrases.question(question))),
-    :outcome(subject.number, Frozen.of(words.join(amended))),
+    :amendment(compared(phrases.question(question))),
+    :outcome(subject.number, compared(words.join(amended))),
   ]
 }
 
@@ -34,7 +37,7 @@ pub fn barred_by_vote(
   is_carried: Bool,
 ) -> List<Likeness> {
   if is_carried and question.subject is some(subject) {
-    return [:outcome(subject.number, Frozen.of(words.join(subject_words)))]
+    return [:outcome(subject.number, compared(words.join(subject_words)))]
   }
 
   likenesses(question, subject_words)

@@ -188,6 +188,16 @@ pub fn reads_alike(first: [Word], second: [Word]) -> Bool {
   first.size == second.size and join(first) == join(second)
 }
 
+// Pasted text has ’ where typed text has ', and the chamber hears no difference.
+pub fn with_plain_apostrophes(text: Str) -> Text { text.replace("’", "'") }
+
+// Few words have an apostrophe, and the rest needn't be copied.
+fn is_same(word: Word, quoted: Word) -> Bool {
+  word.text == quoted.text
+    or ((quoted.text.has('\'') or quoted.text.contains("’"))
+      and with_plain_apostrophes(word.text) == with_plain_apostrophes(quoted.text))
+}
+
 // Whether the mark at this position belongs to the word before it, as in "the members' room". In
 // "the ‘Skerries’" the same mark closes a quotation, and only the words further back can tell.
 fn is_apostrophe(words: [Word], at: Int) -> Bool {
@@ -204,13 +214,13 @@ fn is_joined(left: Word, right: Word) -> Bool {
 
 // Whether a phrase that has the same letters as the words at this position also means them. It
 // mustn't part a word from its apostrophe, and its straight quotation marks have to face the same
-// way, which only the spaces beside them show.
+// way, which only the spaces beside them show. That goes for ’ too, which may stand for one.
 fn is_meant(words: [Word], phrase: [Word], at: Int) -> Bool {
   require 0 <= at <= words.size - phrase.size
 
   if is_apostrophe(words, at) or is_apostrophe(words, at + phrase.size) { return false }
   every i in 1..phrase.size {
-    not phrase[i - 1..i + 1].any(word => word.text is "\"" | "'")
+    not phrase[i - 1..i + 1].any(word => word.text is "\"" | "'" | "’")
       or is_joined(phrase[i - 1], phrase[i]) == is_joined(words[at + i - 1], words[at + i])
   }
 }
@@ -219,7 +229,7 @@ fn is_meant(words: [Word], phrase: [Word], at: Int) -> Bool {
 pub spec fn is_spelled_at(words: [Word], phrase: [Word], at: Int) -> Bool {
   at >= 0
     and at + phrase.size <= words.size
-    and every i, word in phrase { words[at + i].text == word.text }
+    and every i, word in phrase { is_same(words[at + i], word) }
 }
 
 pub spec fn is_at(words: [Word], phrase: [Word], at: Int) -> Bool {
@@ -235,7 +245,7 @@ pub fn spells(words: [Word], phrase: [Word], at: Int) -> Bool {
   claim result == is_spelled_at(words, phrase, at)
 
   0 <= at <= words.size - phrase.size
-    and every i in 0..phrase.size { words[at + i].text == phrase[i].text }
+    and every i in 0..phrase.size { is_same(words[at + i], phrase[i]) }
 }
 
 // Every position at which the phrase stands, in order, including those that overlap.

@@ -22,7 +22,7 @@ test "an apostrophe is part of its word, and a closing quotation mark isn't" {
 }
 
 test "a straight mark that opens isn't taken for one that closes" {
-  expect found("boats 'quay' and boats' crews", "boats'") == [5]
+  expect found("boats 'quay' and boats' crews", each("boats'", "boats’")) == [5]
   mark = each(`"`, "'")
   expect found("|yes| or |no|, and |or|".replace("|", mark), "{mark}or{mark}") == [9]
 }
