@@ -1433,3 +1433,30 @@ test "a lost motion isn't moved again with the other apostrophe" with scenarios 
     }
   })
 }
+
+test "neither a pasted apostrophe nor three full stops throws the count out" with scenarios {
+  input = """
+    sitting 2027-01-09, present Ada, Ben, Cy
+    Ada moves main "That the Board’s boat, the Board's quay and the Board's pier be mended.", seconded by Ben
+    Ben moves amend, strike 2nd "Board's", insert "town's", seconded by Cy
+    vote without objection
+    vote without objection
+    Ada moves main "That the sign read “...the sea provides”, and the Board mend the quay.", seconded by Ben
+    Ben moves amend, strike 3rd "the", insert "a", seconded by Cy
+    vote without objection
+    vote without objection
+    """
+  with_orders(referring_board, () => {
+    expect run_command("resolutions orders -", input: input) == CommandResult {
+      stdout: """
+        Harbour Board: resolutions in force
+        ===================================
+        Motion 1 (main motion), adopted 2027-01-09:
+              That the Board’s boat, the town's quay and the Board's pier be mended.
+        Motion 3 (main motion), adopted 2027-01-09:
+              That the sign read “...the sea provides”, and a Board mend the quay.
+
+        """,
+    }
+  })
+}

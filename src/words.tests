@@ -77,3 +77,39 @@ test "a straight quotation mark faces the same way as the mark beside it" {
   phrases = ["say", each("", "so ") + opening, "quay", closing + each("", " now")]
   expect join(phrases.flat_map(phrase => split(phrase))) == "say {phrases[1]}quay{phrases[3]}"
 }
+
+test "a word is found whatever stops or quotation marks are at its ends" {
+  typed = each(
+    "...the",
+    "so...the",
+    "the...so",
+    "....the",
+    "..the",
+    ",the",
+    "„the“",
+    "»the«",
+    "“the“",
+    "’the’",
+    "「the」",
+  )
+  expect found("on {typed} quay, the pier", "the").size == 2
+}
+
+test "a decimal point isn't a stop" {
+  expect found("pay .5 or 1.5 or 5", "5") == [5]
+  expect found("pay...5", "5").size == 1
+}
+
+test "an apostrophe that begins a word is found however it's typed, and opens no quotation" {
+  expect found("class of {each("'", "’")}98", each("'98", "’98")) == [2]
+  expect found("the class of ’98 and the members’ room", "members").is_empty()
+  expect found(each("‘the ’98 boats’", "’boats’", "‚boats’"), "boats").size == 1
+}
+
+test "three full stops are only found together, however they came together" {
+  wording = each(split("wait... now."), split("wait.") + split(".") + split(". now."))
+  expect positions(wording, split("...")) == [1]
+  expect positions(wording, split(".")) == [5]
+  expect positions(wording, split(each("..", "wait.", ". now"))).is_empty()
+  expect (found("wait....", "..."), found("wait....", ".")) == ([1], [4])
+}
