@@ -1,6 +1,7 @@
 // The clerk reads out printed text, so these tests follow wording from the record to the page.
 import random { Rng }
 import ./amendment
+import ./phrases
 import ./printed
 import ./rulebook { pick }
 import ./trial { Trial }
@@ -138,8 +139,8 @@ test "the text that's read out only changes at the amended place" (seed: u64) {
 // This text is built from known words, so that the test needn't ask the program where they are.
 const nouns: List<Text> = ["quay", "boats", "the"]
 const other_words: List<Text> = ["boats'", "boats’", "quay's", "quay’s", "quay-side", "theft"]
-const partings = " | |, |. |; |: |? |! | — | – | - |—|–|―|--|---|…|… | …|... "
-const enclosures = `||(/)|[/]|{/}|"/"|“/”|'/'|‘/’|‘/.’|“‘/’”|«/»|‹/›|¿/?|¡/!`
+const partings = " | |, |. |; |: |? |! | — | – | - |—|–|―|--|---|…|… | …|... |...| ...|...."
+const enclosures = `||(/)|[/]|{/}|"/"|“/”|'/'|‘/’|‘/.’|“‘/’”|«/»|‹/›|¿/?|¡/!|„/“|‚/‘|»/«|”/”|“.../”`
 
 // A text in pieces, of which each word is one.
 fn draw_prose(edit rng: Rng) -> List<Text> {
@@ -231,5 +232,32 @@ test "it's counted to in the whole question, wherever the blank is" (seed: u64) 
       edit sitting,
       if is_correction { line } else { "{line}\nvote without objection" },
     ) == pieces.join("")
+  }
+}
+
+// Moves a motion and an amendment to it, and gives its new words or the reason that's refused.
+fn outcome(text: Str, change: Str) -> Text {
+  var sitting = Trial()
+  sitting.move("main {in_quotes(text)}")
+  sitting.move("amend {change}") catch Refusal { reason, .. } { return phrases.reason(reason) }
+  read_out(edit sitting, "vote without objection")
+}
+
+test "three full stops are amended just as … is" (seed: u64) {
+  var rng = random.new(seed)
+
+  // A stop beside three others would be read with them, and not after them.
+  text = draw_prose(edit rng).join("").replace("...", "…").replace(".…", "…")
+  for _ in 0..10 {
+    quote = "{amendment.ordinal_text(rng.between(1, 2))} \"{pick(edit rng, ["…", ".", "the", "…the", "quay…"])}\""
+    new = "\"{pick(edit rng, ["…", "…so", "so…", "… so", "so …so", "so"])}\""
+    change = pick(edit rng, [
+      "strike {quote}",
+      "strike {quote}, insert {new}",
+      "insert {new} before {quote}",
+      "insert {new} after {quote}",
+    ])
+    expect outcome(text.replace("…", "..."), change.replace("…", "..."))
+      == outcome(text, change).replace("…", "...")
   }
 }

@@ -1,3 +1,6 @@
+import random
+import ./rulebook { pick }
+
 fn found(text: Str, phrase: Str) -> List<Size> { positions(split(text), split(phrase)) }
 
 test "only whole words are found" {
@@ -112,4 +115,15 @@ test "three full stops are only found together, however they came together" {
   expect positions(wording, split(".")) == [5]
   expect positions(wording, split(each("..", "wait.", ". now"))).is_empty()
   expect (found("wait....", "..."), found("wait....", ".")) == ([1], [4])
+}
+
+const stops_and_quotation_marks = ".,;:!?¿¡…\"'“”„\u{201f}‘’‚\u{201b}«»‹›"
+
+test "a word is counted once, with any run of those marks at either end" (seed: u64) {
+  var rng = random.new(seed)
+  choices = stops_and_quotation_marks.char_list() + ['.'; 8]
+  ends = List.filled_by(2, _ => text_of(List.filled_by(rng.below(6), _ => pick(edit rng, choices))))
+  text = "the {ends[0]}quay{ends[1]} and quay"
+  expect found(text, "quay").size == 2
+  expect join(split(text)) == text
 }
