@@ -65,9 +65,13 @@
 - Case and punctuation count in quoted words. Spacing only counts beside a straight quotation mark
   or a ’, where it shows whether that opens or closes.
 - Stops, commas, brackets and quotation marks at either end of a word can be struck by themselves.
-  So can a dash (— or – or --) or an ellipsis (…), which also parts the words on either side of it.
+  So can a dash (— or – or --) or an ellipsis (… or ...), which also parts the words on either side
+  of it. The point in ".5" is part of the number.
+- A longer run of full stops is taken three at a time, so "...." is an ellipsis and a stop. Quoting
+  … doesn't find ..., and nor are they the same in judging repeats.
 - A ' or ’ after a final s is part of its word, unless a single quotation is open. Then it's taken
-  to close that, even in ‘the members’ boats’.
+  to close that, even in ‘the members’ boats’. A ’ before a word, as in ’98, opens no quotation,
+  unless that very word has one after it too.
 - An amendment to an amendment acts on the words that the first would insert. To spare words from a
   plain `strike`, `add` them to it.
 - A straight quotation mark that's inserted by itself has a space on each side, since it could open

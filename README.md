@@ -167,6 +167,10 @@ sentence write `insert "b" before "."`.
 In finding quoted words and in judging repeats, ' and ’ are one mark. Each is still printed as it was
 typed, so changing one to the other is a change.
 
+A word is counted whatever stops or quotation marks are at its ends. Three full stops are an
+ellipsis, just as … is: they part the words on either side, and are quoted whole. They're printed as
+they were typed.
+
 An ordinal counts in the whole question as it's read out, fixed words and all, though only the blank
 can change. In "That the business be referred to the clerk.", the one before "clerk" is `2nd "the"`.
 An appearance that isn't wholly in the blank is refused, as not being in the words that are open to

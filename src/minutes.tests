@@ -37,6 +37,15 @@ fn read_out(edit sitting: Trial, event: Str) -> Text {
 // Some words of a text as a member would quote them, and where they are in that text.
 data Passage { quote: Text, start: Int, end: Int }
 
+fn is_inside_three_stops(text: Str, at: Int) -> Bool {
+  behind = (at - text[..at].trim_end_chars(".").size) % 3
+  behind > 0 and text[at - behind..].starts_with("...")
+}
+
+fn follows_point(text: Str, at: Int) -> Bool {
+  text[at].is_digit() and (at - text[..at].trim_end_chars(".").size) % 3 != 0
+}
+
 fn draw_passage(edit rng: Rng, text: Str) -> Passage {
   // The only single mark in these texts is an apostrophe, which is quoted along with its word.
   var parts = List<Text>()
@@ -51,18 +60,25 @@ fn draw_passage(edit rng: Rng, text: Str) -> Passage {
     at += part.size
   }
 
-  first = rng.below(parts.size)
-  size = rng.between(1, min(3, parts.size - first))
+  // An ellipsis is quoted whole, and so is a number that begins with its decimal point.
+  is_cut =
+    starts.map(start => is_inside_three_stops(text, start) or follows_point(text, start)) + [false]
+  var first = rng.below(parts.size)
+  while is_cut[first] { first -= 1 }
+  var size = rng.between(1, min(3, parts.size - first))
+  while is_cut[first + size] { size += 1 }
+
   var which = 1
   for earlier in 0..first {
     is_same = parts[earlier..earlier + size] == parts[first..first + size] and every i in 1..size {
       is_spaced = text[starts[first + i] - 1] == ' '
       is_beside_straight_mark =
         parts[first + i - 1..first + i + 1].has("\"") or parts[first + i - 1].ends_with("'")
-      not is_beside_straight_mark or is_spaced == (text[starts[earlier + i] - 1] == ' ')
+      follows_point(text, starts[first + i]) == follows_point(text, starts[earlier + i])
+        and (not is_beside_straight_mark or is_spaced == (text[starts[earlier + i] - 1] == ' '))
     }
 
-    if is_same { which += 1 }
+    if is_same and not is_cut[earlier] and not is_cut[earlier + size] { which += 1 }
   }
 
   (start, end) = (starts[first], starts[first + size - 1] + parts[first + size - 1].size)

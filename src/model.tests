@@ -111,12 +111,19 @@ fn year_in(words: [Text]) -> Int? {
 
 fn ruling(says: Str, order: Str) -> Ruling { Ruling { says, cites: [order] } }
 
+fn cuts_ellipsis(words: [Text], at: Int) -> Bool {
+  run = words[..at].find_last_where(word => word != ".").map(last => last + 1) else 0
+  behind = (at - run) % 3
+  behind > 0 and words[at - behind..].first_items(3).join("") == "..."
+}
+
 fn Pending.quoted_at(self, change: Change) -> Int? {
   lead = if change.which is none { List<Text>() } else { copy @kind.lead }
   heard = lead + @words
   var found = List<Int>()
-  for at in 0..heard.size {
-    if sounds_alike(heard[at..].first_items(change.quote.size).join(" "), change.quote.join(" ")) {
+  for at in 0..heard.size - change.quote.size + 1 {
+    if cuts_ellipsis(heard, at) or cuts_ellipsis(heard, at + change.quote.size) { continue }
+    if sounds_alike(heard[at..at + change.quote.size].join(" "), change.quote.join(" ")) {
       found.push(at - lead.size)
     }
   }

@@ -1,21 +1,28 @@
 // Wording is kept as a list of words, so that an amendment can never cut one in half: "£500" isn't
 // found in "£5000" or "£500,000". Punctuation at either end of a word counts as a word of its own,
-// and so does a dash or an ellipsis between two.
+// and so does a dash or an ellipsis between two. Each stop of "..." or ".5" is kept as a word too,
+// since amendments can bring such things together, but they're only found whole.
 import unicode
 
 pub type Spacing = apart | joins_previous | joins_next | joins_both
 pub data Word { text: Text, spacing: Spacing }
 
 fn is_opening_mark(c: Char) -> Bool {
-  c is '(' | '[' | '{' | '"' | '\'' | '“' | '‘' | '«' | '‹' | '¿' | '¡'
+  c is '(' | '[' | '{' | '"' | '\'' | '“' | '‘' | '„' | '‚' | '«' | '‹' | '¿' | '¡'
 }
 
 fn is_closing_mark(c: Char) -> Bool {
   c is '.' | ',' | ';' | ':' | '!' | '?' | ')' | ']' | '}' | '"' | '\'' | '”' | '’' | '»' | '›'
 }
 
+// Any of these may be at either end of a word, since languages and typists face them different
+// ways.
+fn is_mark(c: Char) -> Bool {
+  is_opening_mark(c) or is_closing_mark(c) or c is '\u{201b}' | '\u{201f}' | '「'..='』'
+}
+
 // A straight quotation mark may open or close. It closes if it only has marks such as a full stop
-// or a comma after it, unless they're an ellipsis.
+// or a comma after it, unless they begin with two stops.
 fn closes_quotation(run: [Char]) -> Bool {
   run is ['"' | '\'', _, ..]
     and run is not [_, '.', '.', ..]
@@ -43,6 +50,7 @@ pub fn split(text: Str) -> List<Word> {
 fn divider_size(run: [Char]) -> Size {
   match run {
     ['—' | '–' | '―' | '…', ..] => 1
+    ['.', '.', '.', ..] => 3
     ['-', '-', ..] => run.find_where(c => c != '-') else run.size
     else => 0
   }
@@ -73,11 +81,11 @@ fn split_run(run: [Char], is_first: Bool, is_last: Bool) -> List<Word> {
     (has_previous, has_next) = (index > 0, index < parts.size - 1)
     if divider_size(part) > 0 {
       // A phrase such as "—and the pier" has to join the word that it's inserted after.
-      is_closed_up = parts.size > 1 and part is not ['…']
+      is_closed_up = parts.size > 1 and part is not ['…'] | ['.', ..]
       spacing =
         joining(has_previous or (is_first and is_closed_up), has_next or (is_last and is_closed_up))
 
-      words.push(Word { text: text_of(part), spacing })
+      words.append(divider(part, spacing))
     } else if has_previous and part.all(c => is_closing_mark(c)) {
       words.append(marks(part, :joins_previous))
     } else if has_next and part.all(c => is_opening_mark(c)) {
@@ -90,6 +98,14 @@ fn split_run(run: [Char], is_first: Bool, is_last: Bool) -> List<Word> {
   words
 }
 
+// Of three full stops, only the first may be joined on both sides. Either of the others could be
+// left behind by an amendment, and would then run two words together.
+fn divider(part: [Char], spacing: Spacing) -> List<Word> {
+  if part[0] != '.' { return [Word { text: text_of(part), spacing }] }
+  rest: Spacing = if spacing is :joins_next | :joins_both { :joins_next } else { :joins_previous }
+  marks(part[..1], spacing) + marks(part[1..], rest)
+}
+
 table joining(previous: Bool, next: Bool) -> Spacing {
   false | false => :apart
   true  | false => :joins_previous
@@ -97,14 +113,12 @@ table joining(previous: Bool, next: Bool) -> Spacing {
   true  | true  => :joins_both
 }
 
-// Splits a word from the opening and closing marks around it.
+// Splits a word from the marks around it.
 fn split_word(run: [Char], is_first: Bool, is_last: Bool) -> List<Word> {
   if is_first and closes_quotation(run) { return marks(run, :joins_previous) }
   if is_last and opens_quotation(run) { return marks(run, :joins_next) }
 
-  var start = 0, end = run.size
-  while end - start > 1 and is_opening_mark(run[start]) { start += 1 }
-  while end - start > 1 and is_closing_mark(run[end - 1]) { end -= 1 }
+  (start, end) = inside_marks(run)
 
   // A phrase such as ", and the pier" has to join the word that it's inserted after.
   spacing: Spacing = match run[start..end] {
@@ -116,6 +130,17 @@ fn split_word(run: [Char], is_first: Bool, is_last: Bool) -> List<Word> {
   marks(run[..start], :joins_next)
     + [Word { text: text_of(run[start..end]), spacing }]
     + marks(run[end..], :joins_previous)
+}
+
+// Where the word in this run begins and ends. Among marks alone, one that follows any opening marks
+// stands for the word.
+fn inside_marks(run: [Char]) -> (Int, Int) {
+  some(first) = run.find_where(c => not is_mark(c)) else {
+    at = run.find_where(c => not is_opening_mark(c)) else (run.size - 1)
+    return (at, at + 1)
+  }
+
+  (first, (run.find_last_where(c => not is_mark(c)) else first) + 1)
 }
 
 fn marks(run: [Char], spacing: Spacing) -> List<Word> {
@@ -205,23 +230,64 @@ fn is_apostrophe(words: [Word], at: Int) -> Bool {
     and words[at].text is "'" | "’"
     and words[at].spacing is :joins_previous
     and (words[at - 1].text.ends_with("s") or words[at - 1].text.ends_with("S"))
-    and words[..at].last_where(word => word.text is "'" | "‘" | "’")?.spacing != Spacing.joins_next
+    and not is_in_single_quotation(words[..at])
+}
+
+// Whether the last of these words is. A ’ before some earlier word is an apostrophe, as in "’98".
+fn is_in_single_quotation(words: [Word]) -> Bool {
+  for at, word in reverse words {
+    is_opening = word.spacing is :joins_next
+    if word.text == "’" and is_opening and at < words.size - 2 { continue }
+    if word.text is "'" | "‘" | "’" | "‚" { return is_opening }
+  }
+
+  false
+}
+
+// Whether this position is inside an ellipsis. A longer run of full stops is taken three at a time.
+fn is_in_ellipsis(words: [Word], at: Int) -> Bool {
+  var first = at
+  while are_two_stops(words, first - 1) { first -= 1 }
+  start = at - (at - first) % 3
+  start < at and are_two_stops(words, start) and are_two_stops(words, start + 1)
+}
+
+// Whether this position is between the point and the digits of a number such as ".5".
+fn is_in_decimal(words: [Word], at: Int) -> Bool {
+  0 < at < words.size
+    and words[at - 1].text == "."
+    and words[at].text.get(0) is some('0'..='9')
+    and is_joined(words[at - 1], words[at])
+    and not is_in_ellipsis(words, at - 1)
+}
+
+fn are_two_stops(words: [Word], at: Int) -> Bool {
+  0 <= at < words.size - 1
+    and words[at].text == "."
+    and words[at + 1].text == "."
+    and is_joined(words[at], words[at + 1])
 }
 
 fn is_joined(left: Word, right: Word) -> Bool {
   left.spacing is :joins_next | :joins_both or right.spacing is :joins_previous | :joins_both
 }
 
-// Whether a phrase that has the same letters as the words at this position also means them. It
-// mustn't part a word from its apostrophe, and its straight quotation marks have to face the same
-// way, which only the spaces beside them show. That goes for ’ too, which may stand for one.
+// Whether quoted words can't begin or end at this position.
+fn is_uncuttable(words: [Word], at: Int) -> Bool {
+  is_apostrophe(words, at) or is_in_ellipsis(words, at) or is_in_decimal(words, at)
+}
+
+// Whether a phrase that has the same letters as the words at this position also means them. Only
+// spacing tells a decimal point from a full stop, or shows which way a straight quotation mark
+// faces. That goes for ’ too, which may stand for one.
 fn is_meant(words: [Word], phrase: [Word], at: Int) -> Bool {
   require 0 <= at <= words.size - phrase.size
 
-  if is_apostrophe(words, at) or is_apostrophe(words, at + phrase.size) { return false }
+  if is_uncuttable(words, at) or is_uncuttable(words, at + phrase.size) { return false }
   every i in 1..phrase.size {
-    not phrase[i - 1..i + 1].any(word => word.text is "\"" | "'" | "’")
-      or is_joined(phrase[i - 1], phrase[i]) == is_joined(words[at + i - 1], words[at + i])
+    is_in_decimal(phrase, i) == is_in_decimal(words, at + i)
+      and (not phrase[i - 1..i + 1].any(word => word.text is "\"" | "'" | "’")
+        or is_joined(phrase[i - 1], phrase[i]) == is_joined(words[at + i - 1], words[at + i]))
   }
 }
 

@@ -99,7 +99,8 @@ test "a word is found whatever stops or quotation marks are at its ends" {
 }
 
 test "a decimal point isn't a stop" {
-  expect found("pay .5 or 1.5 or 5", "5") == [5]
+  expect found("pay .5 or 1.5 or 5", "5") == [6]
+  expect found("pay .5 now. 5 are", ".5") == [1]
   expect found("pay...5", "5").size == 1
 }
 
@@ -126,4 +127,10 @@ test "a word is counted once, with any run of those marks at either end" (seed: 
   text = "the {ends[0]}quay{ends[1]} and quay"
   expect found(text, "quay").size == 2
   expect join(split(text)) == text
+}
+
+test "the stops that an amendment can leave behind don't run two words together" {
+  wording = split("the{each(".", "..")}") + split("quay...pier")[1..]
+  expect join(wording[..1] + wording[4..]).starts_with("the .")
+  expect found("the......“pier”", each(".", "..")).is_empty()
 }
