@@ -1460,3 +1460,25 @@ test "neither a pasted apostrophe nor three full stops throws the count out" wit
     }
   })
 }
+
+test "a straight quotation mark that's struck and put back still closes its quotation"
+    with scenarios {
+  input = """
+    sitting 2027-01-09, present Ada, Ben, Cy
+    Ada moves main "That the boat be named \\"Tern\\" today.", seconded by Ben
+    Ben moves amend, strike "\\" today", insert "\\" tomorrow", seconded by Cy
+    vote without objection
+    vote without objection
+    """
+  with_orders(referring_board, () => {
+    expect run_command("resolutions orders -", input: input) == CommandResult {
+      stdout: """
+        Harbour Board: resolutions in force
+        ===================================
+        Motion 1 (main motion), adopted 2027-01-09:
+              That the boat be named "Tern" tomorrow.
+
+        """,
+    }
+  })
+}
