@@ -277,3 +277,36 @@ test "three full stops are amended just as … is" (seed: u64) {
       == outcome(text, change).replace("…", "...")
   }
 }
+
+test "a passage that's put back with one word changed is otherwise printed as it was" (seed: u64) {
+  var rng = random.new(seed)
+
+  // Each word is different, and each straight quotation mark is a piece by itself.
+  quotations: List<Text> = [
+    `"|_|"`,
+    `'|_|'`,
+    `"|_|.|"`,
+    `(|"|_|"|)`,
+    `'|"|_|"|'`,
+    `"|...|_|?|"`,
+    "_",
+  ]
+  var pieces: List<Text> = ["Mend"]
+  for at in 0..6 {
+    pieces.push(pick(edit rng, partings.split('|').list()))
+    pieces += pick(edit rng, quotations).split('|').map(piece => piece.replace("_", "w{at}"))
+  }
+
+  text = pieces.join("")
+  word = "w{rng.below(6)}"
+  at = pieces.find(word) else panic("each was added")
+  ends =
+    List.filled_by(pieces.size, end => end).filter(end => end == at or pieces[end] is `"` | "'")
+  (start, end) =
+    (pick(edit rng, ends.filter(end => end <= at)), pick(edit rng, ends.filter(end => end >= at)))
+  passage = pieces[start..end + 1].join("")
+  expect outcome(
+    text,
+    "strike {in_quotes(passage)}, insert {in_quotes(passage.replace(word, "new"))}",
+  ) == text.replace(word, "new")
+}
