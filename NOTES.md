@@ -77,6 +77,8 @@
 - A straight quotation mark that's inserted by itself has a space on each side, since it could open
   or close. At the start of a phrase and before other closing marks, as in `".`, it closes. At the
   end and after other opening marks, as in `("`, it opens.
+- But one that's struck and put back at the same end keeps the spacing that it had, unless the new
+  words show that it faces the other way, as when `named "` gives way to `named "Gull"`.
 - A dash at either end of inserted words is spaced on the outside as it is on the inside.
 - Punctuation and symbols alone aren't words, so a motion that has nothing else is out of order.
 - An amendment is out of order if it would change nothing that's printed, would make an amendment

@@ -35,7 +35,7 @@ pub fn Span.fits(self, wording: [Word]) -> Bool {
 pub fn Span.replace(self, wording: [Word], inserted: [Word]) -> List<Word> {
   require @fits(wording)
 
-  wording[..@at] + inserted + wording[@at + @struck.size..]
+  wording[..@at] + words.in_place_of(@struck, inserted) + wording[@at + @struck.size..]
 }
 
 // The quoted words are here in the blank. This is either their only appearance in it, or the one

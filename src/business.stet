@@ -67,7 +67,10 @@ pub spec fn is_amended(was: [Question], now: [Question]) -> Bool {
   end = change.span.at + change.span.struck.size
   end <= wording.size
     and wording[change.span.at..end] == change.span.struck
-    and now[subject.position].words == wording[..change.span.at] + top.words + wording[end..]
+    and now[subject.position].words
+      == wording[..change.span.at]
+        + words.in_place_of(change.span.struck, top.words)
+        + wording[end..]
     and now[subject.position]
       == Question { ..was[subject.position], words: now[subject.position].words }
     and every at in 0..now.size { at == subject.position or now[at] == was[at] }
@@ -81,7 +84,8 @@ pub spec fn is_corrected(was: [Question], now: [Question], span: Span, inserted:
   end = span.at + span.struck.size
   end <= wording.size
     and wording[span.at..end] == span.struck
-    and now[0].words == wording[..span.at] + inserted + wording[end..]
+    and now[0].words
+      == wording[..span.at] + words.in_place_of(span.struck, inserted) + wording[end..]
     and now[0] == Question { ..was[0], words: now[0].words }
     and every at in 1..was.size { keeps_place(was[at], now[at], span, inserted) }
 }
@@ -104,8 +108,10 @@ spec fn prints_the_rest_alike(was: [Question], now: [Question]) -> Bool {
   end = change.span.at + change.span.struck.size
   if end > wording.size { return false }
   (before, after) = (wording[..change.span.at], wording[end..])
+  middle = words.in_place_of(change.span.struck, top.words)
   words.is_printed_as(wording, before, change.span.struck, after)
-    and words.is_printed_as(now[subject.position].words, before, top.words, after)
+    and words.is_printed_as(now[subject.position].words, before, middle, after)
+    and words.printed(middle) == words.printed(top.words)
 }
 
 pub proof fn amending_spares_the_printed_text(was: [Question], now: [Question]) {
@@ -121,7 +127,8 @@ pub proof fn amending_spares_the_printed_text(was: [Question], now: [Question]) 
   words.prints_in_three(wording, before, change.span.struck, after)
 
   // Only the middle one differs.
-  words.prints_in_three(now[subject.position].words, before, top.words, after)
+  middle = words.in_place_of(change.span.struck, top.words)
+  words.prints_in_three(now[subject.position].words, before, middle, after)
 }
 
 pub fn Business.new(take question: Question) -> Business {

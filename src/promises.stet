@@ -451,7 +451,7 @@ spec fn has_place_for(vote: PastVote, was: Chamber) -> Bool {
   before = vote.subject_words.value
   left = match vote.question.change {
     some(change) if vote.is_carried => before[..change.span.at]
-      + vote.question.words
+      + words.in_place_of(change.span.struck, vote.question.words)
       + before[change.span.at + change.span.struck.size..]
     else => before
   }

@@ -223,6 +223,43 @@ fn is_same(word: Word, quoted: Word) -> Bool {
       and with_plain_apostrophes(word.text) == with_plain_apostrophes(quoted.text))
 }
 
+// The phrase as it stands where these words were struck. By itself it can't show which way a
+// straight quotation mark at one end faces, so one that's put back at the same end keeps its
+// spacing.
+pub fn in_place_of(struck: [Word], phrase: [Word]) -> List<Word> {
+  claim result.size == phrase.size and printed(result) == printed(phrase)
+
+  var placed = copy phrase
+  keep_spacing(edit placed, struck, :end)
+  keep_spacing(edit placed, struck, :start)
+  placed
+}
+
+type Side = start | end
+
+// The position of the word that's this far in from one side.
+fn Side.position(self, words: [Word], depth: Int) -> Int {
+  if self is :start { depth } else { words.size - 1 - depth }
+}
+
+// The marks next to it may have to take their old spacing too. If the phrase still wouldn't be
+// printed as it was typed, its mark faces the other way, and isn't the one that was struck.
+fn keep_spacing(edit phrase: List<Word>, struck: [Word], side: Side) {
+  claim phrase.size == (old phrase).size and printed(phrase) == printed(old phrase)
+
+  if phrase.get(side.position(phrase, 0))?.text is not some("\"" | "'") { return }
+  var respaced = copy phrase
+  for depth in 0..min(phrase.size, struck.size) {
+    (at, was) = (side.position(phrase, depth), struck[side.position(struck, depth)])
+    if not (is_same(was, phrase[at]) and says_nothing([was])) { return }
+    respaced[at].spacing = was.spacing
+    if reads_alike(respaced, phrase) {
+      phrase = respaced
+      return
+    }
+  }
+}
+
 // Whether the mark at this position belongs to the word before it, as in "the members' room". In
 // "the ‘Skerries’" the same mark closes a quotation, and only the words further back can tell.
 fn is_apostrophe(words: [Word], at: Int) -> Bool {

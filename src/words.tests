@@ -118,6 +118,11 @@ test "three full stops are only found together, however they came together" {
   expect (found("wait....", "..."), found("wait....", ".")) == ([1], [4])
 }
 
+test "the marks beside one that's put back may keep their spacing too" {
+  wording = split("so....'yes'")
+  expect join(in_place_of(wording[..6], split("now....'")) + wording[6..]) == "now....'yes'"
+}
+
 const stops_and_quotation_marks = ".,;:!?¿¡…\"'“”„\u{201f}‘’‚\u{201b}«»‹›"
 
 test "a word is counted once, with any run of those marks at either end" (seed: u64) {
