@@ -1482,3 +1482,46 @@ test "a straight quotation mark that's struck and put back still closes its quot
     }
   })
 }
+
+test "the last word isn't struck from a substitute" with scenarios {
+  input = """
+    sitting 2027-01-09, present Ada, Ben, Cy
+    Ada moves main "That the quay be mended.", seconded by Ben
+    Ben moves amend, strike "quay", insert "pier", seconded by Cy
+    Ben moves amend, substitute "wall", seconded by Cy
+    Ben moves amend, strike "wall", seconded by Cy
+    """
+  with_orders(referring_board, () => {
+    expect run_command("next orders -", input: input) == CommandResult {
+      stdout: """
+        Ben offered the following amend motion:
+              That the wording be amended by striking “wall”.
+          Out of order: it would leave motion 3 with no words. [Order 2]
+
+        The question now pending
+        ========================
+        Motion 3 (amend motion), moved by Ben:
+              That motion 2 be amended by substituting “wall”.
+          It needs more than 1/2 of the votes cast. [Order 1]
+          It's open to debate.
+          If it's carried, motion 2 will read:
+              That motion 1 be amended by striking “quay” and inserting “wall”.
+          Carried or lost, the next question is on motion 2 (amend motion).
+
+        Waiting beneath it, nearest first:
+          Motion 2 (amend motion):
+              That motion 1 be amended by striking “quay” and inserting “pier”.
+          Motion 1 (main motion):
+              That the quay be mended.
+
+        Motions now in order: amend, refer.
+
+        Standing orders cited
+        =====================
+        Order 1: Voting
+        Order 2: Motions
+
+        """,
+    }
+  })
+}

@@ -112,3 +112,39 @@ test "some questions aren't debated" {
   sitting.move(`recess "an hour"`)
   expect sitting.refuse("Cy speaks") is (:not_debatable(1), "13")
 }
+
+// Motion 3 would substitute these words for those that motion 2 would insert.
+fn with_substitute(text: Str) -> Trial {
+  var sitting = with_main_motion("""
+    order X "X"
+    motion alter
+    effect amend
+    rank 3
+    applies to amend, alter
+    """)
+  sitting.move(`amend strike "quay", insert "slip"`)
+  sitting.move("amend substitute \"{text}\"")
+  sitting
+}
+
+test "a substitute isn't left with no words, by its own amendment or by one to that" {
+  var sitting = with_substitute("wall")
+  expect sitting.ruling_on(`alter strike "wall"`) == "it would leave motion 3 with no words [X]"
+  sitting.move(`alter strike "wall", insert "steps"`)
+  expect sitting.refuse_motion(`alter strike "steps"`) is (:leaves_no_words(3), "X")
+}
+
+test "any other reason for refusing that is given first" {
+  var sitting = with_substitute("wall")
+  expect sitting.refuse_motion(`amend strike "wall"`) is (:too_deep(2), _)
+  expect sitting.refuse(`Ada moves alter strike "wall"`) is (:no_seconder, _)
+  sitting = with_main_motion()
+  sitting.move(`amend substitute "Go."`)
+  expect sitting.refuse_motion(`amend strike "Go."`) is (:leaves_no_words(1), "6")
+}
+
+test "it may be left with just a mark, as it might have been moved" {
+  var sitting = with_substitute("wall,")
+  sitting.carry(`alter strike "wall"`)
+  expect sitting.stack()[2] == "3 ,"
+}
