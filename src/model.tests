@@ -328,6 +328,13 @@ fn Model.history_ground(self, motion: Pending) -> Ruling? {
   @reconsideration_ground(motion.kind, spell(motion.words))
 }
 
+// The nearest `substitute` that would have nothing to put in, if this motion were carried.
+fn Model.emptied_substitute(self, motion: Pending) -> Int? {
+  change = try motion.change
+  if change.form is :substitute and motion.words.is_empty() { return motion.number }
+  @emptied_substitute(Pending { ..@stack[@at(motion.of)], words: @before_and_after(motion).1 })
+}
+
 fn Model.move(edit self, moved: Pending, mover: Str, seconder: Text?) -> Outcome {
   if not [mover, seconder else mover].all(member => @present.has(member)) { return :impossible }
   kind = moved.kind
@@ -344,6 +351,10 @@ fn Model.move(edit self, moved: Pending, mover: Str, seconder: Text?) -> Outcome
   if @book.order_for(kind, :seconder) is some(order) {
     if seconder is none { return :refused([ruling("it has no seconder", order)]) }
     if seconder == mover { return :refused([ruling("second their own motion", order)]) }
+  }
+
+  if @emptied_substitute(motion) is some(number) {
+    return :refused([ruling("leave motion {number} with no words", "{kind.name}.effect")])
   }
 
   @motions += 1

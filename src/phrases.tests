@@ -46,3 +46,24 @@ test "a blank may be drawn longer" {
   sitting.move("hear Cy")
   expect question(sitting.house.pending() else panic("it was admitted")) == "That Cy be heard."
 }
+
+test "however amendments are stacked and carried, no question quotes nothing" {
+  var sitting = Trial("order X \"X\"\nmotion alter\neffect amend\nrank 3\napplies to main, alter")
+  sitting.move(`main "Mend w0 now."`)
+  for depth in 0..4 {
+    (last, new) = ("\"w{depth}\"", "\"w{depth + 1}\"")
+    change = each(
+      "strike {last}",
+      "strike {last}, insert {new}",
+      "insert {new} after {last}",
+      "add {new}",
+      "substitute {new}",
+    )
+    sitting.move("alter {change}") catch _ { break }
+  }
+
+  while sitting.house.pending() is some(pending) {
+    expect not question(pending).contains("“”")
+    sitting.play("vote without objection")
+  }
+}
