@@ -43,7 +43,9 @@
   the pending motion's number, if there is one, and the latest refused motion's line and reason.
 - Closure is checked straight after quorum and rank, and its ruling names the closed question
   nearest the top.
-- The seconder is checked last, so "it has no seconder" means that the motion is otherwise in order.
+- The seconder is checked last but one, so "it has no seconder" nearly always means that the motion
+  is otherwise in order. Last of all, an amendment is refused if it would leave a `substitute`
+  beneath it with nothing to put in. A mark is enough, as it is when the `substitute` is moved.
 - A repeat, and the six grounds for refusing a motion to reconsider, are checked just before the
   seconder. So `reconsider "?"` is refused because it has no words.
 - `resolve` motions are compared by their whole questions, and not just their blanks. The earlier

@@ -146,15 +146,15 @@ pub fn admit(house: Chamber, standing: StandingOrders, proposal: Proposal) -> Qu
     subject,
   }
 
+  var amended = List<Question>()
   if proposal.place is some(place) {
     target = subject else panic("the orders' reader gives every amendment something to apply to")
     item = house.floor[house.floor.size - 1]
     question.change = place_amendment(item, target, motion, place)
-    check_words(house, amended_to_the_end(item, question), motion.effect.order)
-  } else {
-    check_words(house, question, motion.effect.order)
+    amended = amended_to_the_end(item, question)
   }
 
+  check_words(house, amended.last() else question, motion.effect.order)
   subject_words = if house.floor.last() is some(item) {
     item.words_amended_by(question)
   } else {
@@ -166,8 +166,9 @@ pub fn admit(house: Chamber, standing: StandingOrders, proposal: Proposal) -> Qu
     reopening.check(house, motion, journal.number_in(question.words))
   }
 
-  // This comes last, so that the chair only calls for a seconder if the motion is otherwise good.
+  // This comes late, so that the chair seldom calls for a seconder to a motion that's no good.
   check_seconder(proposal)
+  check_substitutes(amended, motion.effect.order)
   question
 }
 
@@ -312,19 +313,28 @@ fn place_amendment(item: Business, subject: Subject, motion: Motion, place: Plac
 }
 
 // Follows an amendment down through the amendments beneath it, as if all were carried, and returns
-// the motion at the bottom as they would leave it. Each of them has to go on making a difference.
-fn amended_to_the_end(item: Business, amendment: Question) -> Question {
-  var current = copy amendment
-  while item.as_amended(current) is some(amended) {
+// each question as they would leave it, nearest first. Each has to go on making a difference.
+fn amended_to_the_end(item: Business, amendment: Question) -> List<Question> {
+  var questions = List<Question>()
+  loop {
+    current = questions.last() else amendment
+    amended = item.as_amended(current) else return questions
     subject = current.subject else panic("every amendment has a subject")
     if words.reads_alike(amended.words, item.questions[subject.position].words) {
       fail refusal(:changes_nothing(amended.number), amendment.motion.effect.order)
     }
 
-    current = amended
+    questions.push(amended)
   }
+}
 
-  current
+// A `strike` may have nothing to insert, and any other form but this would then change nothing.
+fn check_substitutes(amended: [Question], order: Str) {
+  for question in amended {
+    if question.change?.place == Place.whole and question.words.is_empty() {
+      fail refusal(:leaves_no_words(question.number), order)
+    }
+  }
 }
 
 // Checks that a motion could take effect with these words, whether they were moved or amended so.
