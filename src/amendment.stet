@@ -69,7 +69,7 @@ spec fn Quote.is_in(self, frame: Frame, wording: [Word]) -> Bool {
     return words.times_before(wording, @words, wording.size) == 1
   }
 
-  any at in 0..=wording.size { @is_at(frame, wording, at) }
+  any at in 0..wording.size + frame.after.size { @is_at(frame, wording, at) }
 }
 
 pub spec fn Place.is_in(self, frame: Frame, wording: [Word]) -> Bool {

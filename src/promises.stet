@@ -415,25 +415,25 @@ pub spec fn repeats_nothing(was: Chamber, motion: Motion, likenesses: [Likeness]
   }
 }
 
-// If this is a `not renewable` resolution, no other that's pending, waiting or set aside has its
-// words.
 pub spec fn repeats_nothing_undecided(was: Chamber, question: Question) -> Bool {
-  if question.motion.not_renewable_days is none or question.motion.effect.value is not :resolve {
-    return true
-  }
+  question.motion.not_renewable_days is none
+    or question.motion.effect.value is not :resolve
+    or has_no_twin(was, question)
+}
 
+// No other resolution that's pending, waiting or set aside has this one's words.
+pub spec fn has_no_twin(was: Chamber, question: Question) -> Bool {
   (every item in was.floor { not is_twin(item.questions[0], question) })
     and every shelved in was.shelf { not is_twin(shelved.business.questions[0], question) }
 }
 
 // The other is a second resolution, which is recognized as the same or is so word for word.
 spec fn is_twin(other: Question, question: Question) -> Bool {
+  is_copy =
+    other.motion == question.motion and other.words == question.words and question.change is none
   other.number != question.number
     and other.motion.effect.value is :resolve
-    and (repeats.of_resolution(other) == repeats.of_resolution(question)
-      or (other.motion == question.motion
-        and other.words == question.words
-        and other.change is none))
+    and (is_copy or repeats.of_resolution(other) == repeats.of_resolution(question))
 }
 
 // The question was business of its own, of the same kind and in the very same words.

@@ -6,6 +6,7 @@ import ./business { Business, Change, Question, Subject }
 import ./chamber { Chamber }
 import ./journal
 import ./orders { Motion, OrderNumber, StandingOrders }
+import ./promises
 import ./record { Proposal }
 import ./reopening
 import ./repeats
@@ -376,6 +377,8 @@ pub fn check_renewal(house: Chamber, question: Question, subject_words: [Word]) 
 
 // The numbers of the other `resolve` motions in these words that are pending, waiting or set aside.
 fn undecided_twins(house: Chamber, question: Question) -> List<Size> {
+  claim if result.is_empty() { promises.has_no_twin(house, question) }
+
   likeness = repeats.of_resolution(question)
   var numbers = List<Size>()
   for item in house.floor {

@@ -358,6 +358,10 @@ pub fn positions(words: [Word], phrase: [Word]) -> List<Size> {
     is_at(words, phrase, at) and times_before(words, phrase, at) == i
   }
 
+  claim every at in 0..words.size {
+    if is_at(words, phrase, at) { result.get(times_before(words, phrase, at)) == at }
+  }
+
   var found = List<Size>()
   for at in 0..words.size {
     if spells(words, phrase, at) and is_meant(words, phrase, at) { found.push(at) }
