@@ -70,7 +70,7 @@
   So can a dash (— or – or --) or an ellipsis (… or ...), which also parts the words on either side
   of it. The point in ".5" is part of the number.
 - A longer run of full stops is taken three at a time, so "...." is an ellipsis and a stop. Quoting
-  … doesn't find ..., and nor are they the same in judging repeats.
+  ... finds neither … nor three stops with spaces among them, and they differ in judging repeats.
 - A ' or ’ after a final s is part of its word, unless a single quotation is open. Then it's taken
   to close that, even in ‘the members’ boats’. A ’ before a word, as in ’98, opens no quotation,
   unless that very word has one after it too.

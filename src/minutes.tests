@@ -74,7 +74,7 @@ fn draw_passage(edit rng: Rng, text: Str) -> Passage {
       is_spaced = text[starts[first + i] - 1] == ' '
       is_beside_straight_mark =
         parts[first + i - 1..first + i + 1].has("\"") or parts[first + i - 1].ends_with("'")
-      follows_point(text, starts[first + i]) == follows_point(text, starts[earlier + i])
+      is_cut[first + i] == is_cut[earlier + i]
         and (not is_beside_straight_mark or is_spaced == (text[starts[earlier + i] - 1] == ' '))
     }
 

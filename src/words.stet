@@ -216,11 +216,15 @@ pub fn reads_alike(first: [Word], second: [Word]) -> Bool {
 // Pasted text has ’ where typed text has ', and the chamber hears no difference.
 pub fn with_plain_apostrophes(text: Str) -> Text { text.replace("’", "'") }
 
-// Few words have an apostrophe, and the rest needn't be copied.
+// This is asked of every word in a motion, so it copies neither.
 fn is_same(word: Word, quoted: Word) -> Bool {
-  word.text == quoted.text
-    or ((quoted.text.has('\'') or quoted.text.contains("’"))
-      and with_plain_apostrophes(word.text) == with_plain_apostrophes(quoted.text))
+  var rest = quoted.text.chars
+  for c in word.text.chars {
+    other = rest.next() else return false
+    if c != other and (c, other) is not ('\'', '’') | ('’', '\'') { return false }
+  }
+
+  rest.next() is none
 }
 
 // The phrase as it stands where these words were struck. By itself it can't show which way a
@@ -281,50 +285,45 @@ fn is_in_single_quotation(words: [Word]) -> Bool {
   false
 }
 
-// Whether this position is inside an ellipsis. A longer run of full stops is taken three at a time.
-fn is_in_ellipsis(words: [Word], at: Int) -> Bool {
-  var first = at
-  while are_two_stops(words, first - 1) { first -= 1 }
-  start = at - (at - first) % 3
-  start < at and are_two_stops(words, start) and are_two_stops(words, start + 1)
+// For each position, and for the end, whether it's inside an ellipsis or after the point of ".5". A
+// longer run of full stops is taken three at a time.
+fn bonds(words: [Word]) -> List<Bool> {
+  var is_bound = List.filled(words.size + 1, false), at = 0
+  while at + 1 < words.size {
+    if is_joined_stop(words, at) and is_joined_stop(words, at + 1) and words[at + 2].text == "." {
+      is_bound[at + 1] = true
+      is_bound[at + 2] = true
+      at += 3
+    } else {
+      is_bound[at + 1] = is_joined_stop(words, at) and words[at + 1].text.get(0) is some('0'..='9')
+      at += 1
+    }
+  }
+
+  is_bound
 }
 
-// Whether this position is between the point and the digits of a number such as ".5".
-fn is_in_decimal(words: [Word], at: Int) -> Bool {
-  0 < at < words.size
-    and words[at - 1].text == "."
-    and words[at].text.get(0) is some('0'..='9')
-    and is_joined(words[at - 1], words[at])
-    and not is_in_ellipsis(words, at - 1)
-}
-
-fn are_two_stops(words: [Word], at: Int) -> Bool {
-  0 <= at < words.size - 1
-    and words[at].text == "."
-    and words[at + 1].text == "."
-    and is_joined(words[at], words[at + 1])
+// Whether there's a full stop here, with the next word joined to it.
+fn is_joined_stop(words: [Word], at: Int) -> Bool {
+  words[at].text == "." and words.get(at + 1) is some(next) and is_joined(words[at], next)
 }
 
 fn is_joined(left: Word, right: Word) -> Bool {
   left.spacing is :joins_next | :joins_both or right.spacing is :joins_previous | :joins_both
 }
 
-// Whether quoted words can't begin or end at this position.
-fn is_uncuttable(words: [Word], at: Int) -> Bool {
-  is_apostrophe(words, at) or is_in_ellipsis(words, at) or is_in_decimal(words, at)
-}
-
-// Whether a phrase that has the same letters as the words at this position also means them. Only
-// spacing tells a decimal point from a full stop, or shows which way a straight quotation mark
-// faces. That goes for ’ too, which may stand for one.
-fn is_meant(words: [Word], phrase: [Word], at: Int) -> Bool {
+// Whether a phrase that has the same letters as the words at this position also means them. It
+// mustn't part a word from its apostrophe, and its stops have to be bound as theirs are. Its
+// straight quotation marks have to face the same way, which only the spaces beside them show. That
+// goes for ’ too, which may stand for one.
+fn is_meant(words: [Word], is_bound: [Bool], phrase: [Word], at: Int) -> Bool {
   require 0 <= at <= words.size - phrase.size
 
-  if is_uncuttable(words, at) or is_uncuttable(words, at + phrase.size) { return false }
+  if is_apostrophe(words, at) or is_apostrophe(words, at + phrase.size) { return false }
+  if is_bound[at..at + phrase.size + 1] != bonds(phrase) { return false }
   every i in 1..phrase.size {
-    is_in_decimal(phrase, i) == is_in_decimal(words, at + i)
-      and (not phrase[i - 1..i + 1].any(word => word.text is "\"" | "'" | "’")
-        or is_joined(phrase[i - 1], phrase[i]) == is_joined(words[at + i - 1], words[at + i]))
+    not phrase[i - 1..i + 1].any(word => word.text is "\"" | "'" | "’")
+      or is_joined(phrase[i - 1], phrase[i]) == is_joined(words[at + i - 1], words[at + i])
   }
 }
 
@@ -336,7 +335,7 @@ pub spec fn is_spelled_at(words: [Word], phrase: [Word], at: Int) -> Bool {
 }
 
 pub spec fn is_at(words: [Word], phrase: [Word], at: Int) -> Bool {
-  is_spelled_at(words, phrase, at) and is_meant(words, phrase, at)
+  is_spelled_at(words, phrase, at) and is_meant(words, bonds(words), phrase, at)
 }
 
 // How many times the phrase begins before this position.
@@ -362,9 +361,10 @@ pub fn positions(words: [Word], phrase: [Word]) -> List<Size> {
     if is_at(words, phrase, at) { result.get(times_before(words, phrase, at)) == at }
   }
 
+  is_bound = bonds(words)
   var found = List<Size>()
   for at in 0..words.size {
-    if spells(words, phrase, at) and is_meant(words, phrase, at) { found.push(at) }
+    if spells(words, phrase, at) and is_meant(words, is_bound, phrase, at) { found.push(at) }
   }
 
   found

@@ -115,6 +115,7 @@ test "three full stops are only found together, however they came together" {
   expect positions(wording, split("...")) == [1]
   expect positions(wording, split(".")) == [5]
   expect positions(wording, split(each("..", "wait.", ". now"))).is_empty()
+  expect found("wait . . . now", "...").is_empty()
   expect (found("wait....", "..."), found("wait....", ".")) == ([1], [4])
 }
 

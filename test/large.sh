@@ -139,3 +139,14 @@ awk 'BEGIN {
 grep -q '^ *That w41 w42 ' out
 grep -q ' end$' out
 test "$(grep -c 'w49999$' out)" = 0
+
+# A stop is sought in a run of 200,000, and the first of the two that are in no ellipsis is struck.
+awk -v opening="$opening" 'BEGIN {
+  print opening
+  printf "Ada moves main \"Wait"
+  for (i = 1; i <= 200000; i++) printf "."
+  print "\", seconded by Ben"
+  print "Cy moves amend, strike 1st \".\", insert \"so\", seconded by Di"
+}' > stops
+"$PROGRAM" next "$orders" stops > out
+grep -q '\.so\.$' out
