@@ -271,11 +271,12 @@ fn is_apostrophe(words: [Word], at: Int) -> Bool {
     and words[at].text is "'" | "’"
     and words[at].spacing is :joins_previous
     and (words[at - 1].text.ends_with("s") or words[at - 1].text.ends_with("S"))
-    and not is_in_single_quotation(words[..at])
+    and not has_open_single_quotation(words[..at])
 }
 
-// Whether the last of these words is. A ’ before some earlier word is an apostrophe, as in "’98".
-fn is_in_single_quotation(words: [Word]) -> Bool {
+// Whether a single quotation is open after these words. A ’ only opens one if it's straight before
+// the last of them, and is otherwise an apostrophe, as in "’98".
+fn has_open_single_quotation(words: [Word]) -> Bool {
   for at, word in reverse words {
     is_opening = word.spacing is :joins_next
     if word.text == "’" and is_opening and at < words.size - 2 { continue }
@@ -327,7 +328,7 @@ fn is_meant(words: [Word], is_bound: [Bool], phrase: [Word], at: Int) -> Bool {
   }
 }
 
-// Whether the phrase is at this position, letter for letter.
+// Whether the phrase is at this position, letter for letter, with ' and ’ as one.
 pub spec fn is_spelled_at(words: [Word], phrase: [Word], at: Int) -> Bool {
   at >= 0
     and at + phrase.size <= words.size
