@@ -1,10 +1,13 @@
 # Notes
 
 ## Open questions about the spec
-1. Does reopening undo a correction that only put back an amendment's own words? Say that amendment 2
-   makes "quay" into "pier", a later change makes it "peir", and the mover corrects that to "pier".
-   The motion reads as the vote on 2 left it, so that may be reopened, as it could before, and "quay"
-   comes back. We take that to undo the amendment, and not the correction.
+1. May an amendment be reopened after a correction that only put back that amendment's own words?
+   Say that amendment 2 mends "harbuor", a later change spoils it again, and the mover corrects it.
+   The motion reads as the vote on 2 left it, so that can be reopened, and "harbuor" comes back with
+   amendment 2 pending. We take that to undo the amendment and not the correction, so it's allowed.
+2. Should a typed '98 open a quotation? It does, and a pasted ’98 doesn't, as before. So after '98,
+   "members' room" counts as an appearance of "members". Reading it the other way would miscount a
+   quotation such as '20 boats'.
 
 ## Rules that must always hold
 1. A motion that's ruled out of order changes nothing.
@@ -25,11 +28,14 @@
 12. No motion gets past a `not renewable` that bars it. No `not renewable` motion is moved in, or
     corrected into, the words of another that awaits a decision.
 13. Orders without `not renewable` or `effect reconsider` give the rulings and minutes that they
-    gave before there were such clauses.
+    gave before there were such clauses, except as rule 18 says.
 14. Only its mover can correct a motion, and the minutes show every correction.
 15. A refused correction changes nothing.
-16. Records without corrections give the output that they gave before there were corrections.
+16. Records without corrections give the output that they gave before there were corrections,
+    except as rule 18 says.
 17. An ordinal counts the words that the chamber hears, as README.md sets out.
+18. Rules 13 and 16 give way to rules 12 and 17, and to those on apostrophes, the marks at a word's
+    ends, a straight quotation mark that's put back, and a `substitute` that's left with no words.
 
 ## Other rules
 - What can't have happened is a mistake in the record, and no minutes are printed: an absent member
@@ -70,7 +76,7 @@
   So can a dash (— or – or --) or an ellipsis (… or ...), which also parts the words on either side
   of it. The point in ".5" is part of the number.
 - A longer run of full stops is taken three at a time, so "...." is an ellipsis and a stop. Quoting
-  ... finds neither … nor three stops with spaces among them, and they differ in judging repeats.
+  "..." finds neither "…" nor ". . .", and they differ in judging repeats too.
 - A ' or ’ after a final s is part of its word, unless a single quotation is open. Then it's taken
   to close that, even in ‘the members’ boats’. A ’ before a word, as in ’98, opens no quotation,
   unless that very word has one after it too.

@@ -118,8 +118,8 @@ These orders, added to those above, keep a decided question decided unless the c
         within 30 days
 
 Days are counted between the sittings' dates, and either clause may say `day`. Words are compared as
-they're printed, but for ' and ’. A motion that was dropped or lapsed wasn't decided, and an annulled vote bars
-nothing.
+they're printed, but for ' and ’. A motion that was dropped or lapsed wasn't decided, and an
+annulled vote bars nothing.
 
 - A `resolve` motion repeats any `resolve` motion that was put in the same words, carried or lost.
   It also repeats one in those words that's pending, waiting or set aside, however old. The ruling
@@ -164,8 +164,8 @@ An amendment is one of `strike "a"`, `strike "a", insert "b"`, `insert "b" after
 appear more than once, choose, as in `strike 2nd "the"`. `add` goes at the very end, so to add to a
 sentence write `insert "b" before "."`.
 
-In finding quoted words and in judging repeats, ' and ’ are one mark. Each is still printed as it was
-typed, so changing one to the other is a change.
+In finding quoted words and in judging repeats, ' and ’ are one mark. Each is still printed as it
+was typed, so changing one to the other is a change.
 
 A word is counted whatever stops or quotation marks are at its ends. Three full stops are an
 ellipsis, just as … is: they part the words on either side, and are quoted whole. They're printed as
@@ -259,8 +259,10 @@ Votes:
 Amendments and corrections:
 
 - A carried amendment changes only the place that it names, however long it was pending. The text on
-  either side stays as it was. Which place that is depends on how the text is split into words,
-  which is only tested. So check the new wording that's read out, above all after `2nd` or `3rd`.
+  either side stays as it was, and the new words are printed as they were typed. An ordinal is
+  counted over the question's fixed words and its blank together, and only the blank changes. Which
+  place that is depends on how the text is split into words and compared, which is only tested. So
+  check the new wording that's read out, above all after `2nd` or `3rd`.
 - A motion is only corrected by its own mover, who's present, under a `mover may correct` and with
   the quorum that it needs. Only the place that she names changes, and no other business does. Each
   correction that's made yields one entry for the minutes, and nothing else yields such an entry.
@@ -283,6 +285,11 @@ Repeats and reconsideration:
 - A `not renewable` motion can't be moved in, or corrected into, words that are recognized as a
   repeat of a vote that stands and is within its days. A `resolve` motion of the same kind that's
   moved again word for word is always recognized. Recognizing any other repeat is only tested.
+- Nor can a `not renewable` `resolve` motion be moved in, or corrected into, words that are
+  recognized as those of another that's pending, waiting or set aside. One of the same kind, word
+  for word, is always recognized.
+- No correction is made while a motion to reconsider an amendment to that motion is pending or
+  waiting. That the vote which it names is always found is only tested.
 - A motion to reconsider is only admitted if none of the six grounds for refusing it holds. If it's
   carried, just that vote is annulled, and its motion is pending again as it was put, with any
   closure lifted. An amendment's subject gets back the exact words that it had then, and no other
@@ -292,9 +299,10 @@ These are only tested:
 
 - Reading the two files, including which order each rule is credited to, and the mistakes that they
   may have, such as a name that's repeated in other capitals.
-- Splitting text into words, telling an apostrophe from a quotation mark, and whether a space goes
-  on either side of the words that were changed. [REVIEWS.md](REVIEWS.md) has cases where the wrong
-  word is amended.
+- Splitting a question into words, taking ' and ’ as one, telling an apostrophe from a quotation
+  mark, and whether a space goes on either side of the words that were changed.
+  [REVIEWS.md](REVIEWS.md) has two cases where the wrong word is still amended: a possessive after
+  '98, and the bracket in "4(b)".
 - That each event in the record is applied, and that what comes of it reaches the minutes. So it's
   tested, and not proved, that the minutes show every correction.
 - All that's printed, including a question with its blank filled, the list of resolutions and the
@@ -311,10 +319,12 @@ These are only tested:
 Long random sittings are held under random orders, in which each clause has an order to itself.
 Their wordings, rulings and citations are read back from the page and compared with a separate
 model's. Other random tests amend oddly punctuated text and check what's read out, count a word's
-appearances in prose as a reader would, run the example's orders against a smaller model, and check
-that no motion is lost under any orders that `check` accepts.
+appearances in prose as a reader would, wherever the blank is, run the example's orders against a
+smaller model, and check that no motion is lost under any orders that `check` accepts.
 
 A few things are checked as the program runs. That each motion has what its effect needs is checked
 when the orders are read, and again as it takes effect. That a vote can still be reopened is checked
-when the motion to reconsider it is carried. That only a `resolve` motion has `mover may correct` is
-checked when the orders are read. It isn't proved that the program never panics.
+when the motion to reconsider it is carried, and so is that an amendment's subject still reads as
+that vote left it, so that no correction is lost. That only a `resolve` motion has
+`mover may correct` is checked when the orders are read. It isn't proved that the program never
+panics.
