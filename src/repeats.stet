@@ -1,13 +1,14 @@
 // What makes one motion a repeat of another. Words are compared as they're printed, except that '
 // and ’ are one mark.
 import ./business { Question }
+import ./marks
 import ./phrases
 import ./words { Word }
 
 // This may be long, so the journal and its index share it.
 type Printed = Frozen<Text>
 
-fn compared(text: Str) -> Printed { Frozen.of(words.with_plain_apostrophes(text)) }
+fn compared(text: Str) -> Printed { Frozen.of(marks.with_plain_apostrophes(text)) }
 
 // A motion repeats an earlier one if it has a likeness that the vote on that one bars.
 pub type Likeness =

@@ -3,36 +3,31 @@
 // and so does a dash or an ellipsis between two. Each stop of "..." or ".5" is kept as a word too,
 // since amendments can bring such things together, but they're only found whole.
 import unicode
+import ./marks
 
 pub type Spacing = apart | joins_previous | joins_next | joins_both
 pub data Word { text: Text, spacing: Spacing }
 
-fn is_opening_mark(c: Char) -> Bool {
-  c is '(' | '[' | '{' | '"' | '\'' | '“' | '‘' | '„' | '‚' | '«' | '‹' | '¿' | '¡'
-}
-
-fn is_closing_mark(c: Char) -> Bool {
-  c is '.' | ',' | ';' | ':' | '!' | '?' | ')' | ']' | '}' | '"' | '\'' | '”' | '’' | '»' | '›'
-}
-
-// Any of these may be at either end of a word, since languages and typists face them different
-// ways.
-fn is_mark(c: Char) -> Bool {
-  is_opening_mark(c) or is_closing_mark(c) or c is '\u{201b}' | '\u{201f}' | '「'..='』'
+// Whether the word is just one mark, of this kind.
+fn Word.is_mark(self, is_of_kind: fn(Char) -> Bool) -> Bool {
+  var rest = @text.chars
+  rest.next() is some(c) and is_of_kind(c) and rest.next() is none
 }
 
 // A straight quotation mark may open or close. It closes if it only has marks such as a full stop
 // or a comma after it, unless they begin with two stops.
 fn closes_quotation(run: [Char]) -> Bool {
-  run is ['"' | '\'', _, ..]
+  run is [first, _, ..]
+    and marks.is_straight(first)
     and run is not [_, '.', '.', ..]
-    and run[1..].all(c => is_closing_mark(c) and not is_opening_mark(c))
+    and run[1..].all(c => marks.only_closes(c))
 }
 
 // It opens if it only has marks such as a bracket before it.
 fn opens_quotation(run: [Char]) -> Bool {
-  run is [_, .., '"' | '\'']
-    and run[..run.size - 1].all(c => is_opening_mark(c) and not is_closing_mark(c))
+  run is [_, .., last]
+    and marks.is_straight(last)
+    and run[..run.size - 1].all(c => marks.only_opens(c))
 }
 
 pub fn split(text: Str) -> List<Word> {
@@ -86,10 +81,10 @@ fn split_run(run: [Char], is_first: Bool, is_last: Bool) -> List<Word> {
         joining(has_previous or (is_first and is_closed_up), has_next or (is_last and is_closed_up))
 
       words.append(divider(part, spacing))
-    } else if has_previous and part.all(c => is_closing_mark(c)) {
-      words.append(marks(part, :joins_previous))
-    } else if has_next and part.all(c => is_opening_mark(c)) {
-      words.append(marks(part, :joins_next))
+    } else if has_previous and part.all(c => marks.can_close(c)) {
+      words.append(each_mark(part, :joins_previous))
+    } else if has_next and part.all(c => marks.can_open(c)) {
+      words.append(each_mark(part, :joins_next))
     } else {
       words.append(split_word(part, is_first and not has_previous, is_last and not has_next))
     }
@@ -103,7 +98,7 @@ fn split_run(run: [Char], is_first: Bool, is_last: Bool) -> List<Word> {
 fn divider(part: [Char], spacing: Spacing) -> List<Word> {
   if part[0] != '.' { return [Word { text: text_of(part), spacing }] }
   rest: Spacing = if spacing is :joins_next | :joins_both { :joins_next } else { :joins_previous }
-  marks(part[..1], spacing) + marks(part[1..], rest)
+  each_mark(part[..1], spacing) + each_mark(part[1..], rest)
 }
 
 table joining(previous: Bool, next: Bool) -> Spacing {
@@ -115,35 +110,35 @@ table joining(previous: Bool, next: Bool) -> Spacing {
 
 // Splits a word from the marks around it.
 fn split_word(run: [Char], is_first: Bool, is_last: Bool) -> List<Word> {
-  if is_first and closes_quotation(run) { return marks(run, :joins_previous) }
-  if is_last and opens_quotation(run) { return marks(run, :joins_next) }
+  if is_first and closes_quotation(run) { return each_mark(run, :joins_previous) }
+  if is_last and opens_quotation(run) { return each_mark(run, :joins_next) }
 
   (start, end) = inside_marks(run)
 
   // A phrase such as ", and the pier" has to join the word that it's inserted after.
   spacing: Spacing = match run[start..end] {
-    [mark] if is_first and is_closing_mark(mark) and not is_opening_mark(mark) => :joins_previous
-    [mark] if is_last and is_opening_mark(mark) and not is_closing_mark(mark) => :joins_next
+    [mark] if is_first and marks.only_closes(mark) => :joins_previous
+    [mark] if is_last and marks.only_opens(mark) => :joins_next
     else => :apart
   }
 
-  marks(run[..start], :joins_next)
+  each_mark(run[..start], :joins_next)
     + [Word { text: text_of(run[start..end]), spacing }]
-    + marks(run[end..], :joins_previous)
+    + each_mark(run[end..], :joins_previous)
 }
 
 // Where the word in this run begins and ends. Among marks alone, one that follows any opening marks
 // stands for the word.
 fn inside_marks(run: [Char]) -> (Int, Int) {
-  some(first) = run.find_where(c => not is_mark(c)) else {
-    at = run.find_where(c => not is_opening_mark(c)) else (run.size - 1)
+  some(first) = run.find_where(c => not marks.is_mark(c)) else {
+    at = run.find_where(c => not marks.can_open(c)) else (run.size - 1)
     return (at, at + 1)
   }
 
-  (first, (run.find_last_where(c => not is_mark(c)) else first) + 1)
+  (first, (run.find_last_where(c => not marks.is_mark(c)) else first) + 1)
 }
 
-fn marks(run: [Char], spacing: Spacing) -> List<Word> {
+fn each_mark(run: [Char], spacing: Spacing) -> List<Word> {
   run.map(mark => Word { text: "{mark}", spacing })
 }
 
@@ -213,15 +208,12 @@ pub fn reads_alike(first: [Word], second: [Word]) -> Bool {
   first.size == second.size and join(first) == join(second)
 }
 
-// Pasted text has ’ where typed text has ', and the chamber hears no difference.
-pub fn with_plain_apostrophes(text: Str) -> Text { text.replace("’", "'") }
-
 // This is asked of every word in a motion, so it copies neither.
 fn is_same(word: Word, quoted: Word) -> Bool {
   var rest = quoted.text.chars
   for c in word.text.chars {
     other = rest.next() else return false
-    if c != other and (c, other) is not ('\'', '’') | ('’', '\'') { return false }
+    if c != other and not (marks.is_apostrophe(c) and marks.is_apostrophe(other)) { return false }
   }
 
   rest.next() is none
@@ -251,7 +243,8 @@ fn Side.position(self, words: [Word], depth: Int) -> Int {
 fn keep_spacing(edit phrase: List<Word>, struck: [Word], side: Side) {
   claim phrase.size == (old phrase).size and printed(phrase) == printed(old phrase)
 
-  if phrase.get(side.position(phrase, 0))?.text is not some("\"" | "'") { return }
+  outermost = phrase.get(side.position(phrase, 0)) else return
+  if not outermost.is_mark(marks.is_straight) { return }
   var respaced = copy phrase
   for depth in 0..min(phrase.size, struck.size) {
     (at, was) = (side.position(phrase, depth), struck[side.position(struck, depth)])
@@ -268,7 +261,7 @@ fn keep_spacing(edit phrase: List<Word>, struck: [Word], side: Side) {
 // "the ‘Skerries’" the same mark closes a quotation, and only the words further back can tell.
 fn is_apostrophe(words: [Word], at: Int) -> Bool {
   0 < at < words.size
-    and words[at].text is "'" | "’"
+    and words[at].is_mark(marks.is_apostrophe)
     and words[at].spacing is :joins_previous
     and (words[at - 1].text.ends_with("s") or words[at - 1].text.ends_with("S"))
     and not has_open_single_quotation(words[..at])
@@ -280,7 +273,7 @@ fn has_open_single_quotation(words: [Word]) -> Bool {
   for at, word in reverse words {
     is_opening = word.spacing is :joins_next
     if word.text == "’" and is_opening and at < words.size - 2 { continue }
-    if word.text is "'" | "‘" | "’" | "‚" { return is_opening }
+    if word.is_mark(marks.is_single_quotation_mark) { return is_opening }
   }
 
   false
@@ -315,15 +308,14 @@ fn is_joined(left: Word, right: Word) -> Bool {
 
 // Whether a phrase that has the same letters as the words at this position also means them. It
 // mustn't part a word from its apostrophe, and its stops have to be bound as theirs are. Its
-// straight quotation marks have to face the same way, which only the spaces beside them show. That
-// goes for ’ too, which may stand for one.
+// quotation marks have to face the same way.
 fn is_meant(words: [Word], is_bound: [Bool], phrase: [Word], at: Int) -> Bool {
   require 0 <= at <= words.size - phrase.size
 
   if is_apostrophe(words, at) or is_apostrophe(words, at + phrase.size) { return false }
   if is_bound[at..at + phrase.size + 1] != bonds(phrase) { return false }
   every i in 1..phrase.size {
-    not phrase[i - 1..i + 1].any(word => word.text is "\"" | "'" | "’")
+    not phrase[i - 1..i + 1].any(word => word.is_mark(marks.is_faced_by_spacing))
       or is_joined(phrase[i - 1], phrase[i]) == is_joined(words[at + i - 1], words[at + i])
   }
 }
