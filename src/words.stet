@@ -1,8 +1,8 @@
 // Wording is kept as a list of words, so that an amendment can never cut one in half: "£500" isn't
 // found in "£5000" or "£500,000". Punctuation at either end of a word counts as a word of its own,
-// and so does a dash or an ellipsis between two. Each stop of "..." or ".5" is kept as a word too,
-// since amendments can bring such things together, but they're only found whole.
+// and so does a dash or an ellipsis between two.
 import unicode
+import ./ellipsis
 import ./marks
 
 pub type Spacing = apart | joins_previous | joins_next | joins_both
@@ -40,28 +40,40 @@ pub fn split(text: Str) -> List<Word> {
   words
 }
 
-// The size of the dash or the ellipsis that these characters begin with, or 0. Two or more hyphens
-// make a dash.
-fn divider_size(run: [Char]) -> Size {
+// What parts two words though there's no space between them.
+type Divider = dash | ellipsis_mark | three_stops
+
+// Some characters that are all one divider, or have none among them.
+data Part { chars: [Char], divider: Divider? }
+
+// The divider that these characters begin with. Two or more hyphens make a dash.
+fn first_divider(run: [Char]) -> Part? {
   match run {
-    ['—' | '–' | '―' | '…', ..] => 1
-    ['.', '.', '.', ..] => 3
-    ['-', '-', ..] => run.find_where(c => c != '-') else run.size
-    else => 0
+    ['—' | '–' | '―', ..] => Part { chars: run[..1], divider: :dash }
+    ['-', '-', ..] => Part {
+      chars: run[..run.find_where(c => c != '-') else run.size],
+      divider: :dash,
+    }
+    ['…', ..] => Part { chars: run[..1], divider: :ellipsis_mark }
+    _ if ellipsis.begins(run) => Part { chars: run[..ellipsis.size], divider: :three_stops }
+    else => none
   }
 }
 
-// Cuts a run on both sides of each dash and ellipsis.
-fn divide(run: [Char]) -> List<[Char]> {
-  var parts = List<[Char]>(), start = 0
-  while start < run.size {
-    var end = start + divider_size(run[start..])
-    if end == start {
-      while end < run.size and divider_size(run[end..]) == 0 { end += 1 }
-    }
+// The characters up to the first divider.
+fn undivided(run: [Char]) -> Part {
+  var end = 0
+  while end < run.size and first_divider(run[end..]) is none { end += 1 }
+  Part { chars: run[..end], divider: none }
+}
 
-    parts.push(run[start..end])
-    start = end
+// Cuts a run on both sides of each divider.
+fn divide(run: [Char]) -> List<Part> {
+  var parts = List<Part>(), start = 0
+  while start < run.size {
+    part = first_divider(run[start..]) else undivided(run[start..])
+    parts.push(part)
+    start += part.chars.size
   }
 
   parts
@@ -74,31 +86,26 @@ fn split_run(run: [Char], is_first: Bool, is_last: Bool) -> List<Word> {
   parts = divide(run)
   for index, part in parts {
     (has_previous, has_next) = (index > 0, index < parts.size - 1)
-    if divider_size(part) > 0 {
-      // A phrase such as "—and the pier" has to join the word that it's inserted after.
-      is_closed_up = parts.size > 1 and part is not ['…'] | ['.', ..]
-      spacing =
-        joining(has_previous or (is_first and is_closed_up), has_next or (is_last and is_closed_up))
-
-      words.append(divider(part, spacing))
-    } else if has_previous and part.all(c => marks.can_close(c)) {
-      words.append(each_mark(part, :joins_previous))
-    } else if has_next and part.all(c => marks.can_open(c)) {
-      words.append(each_mark(part, :joins_next))
-    } else {
-      words.append(split_word(part, is_first and not has_previous, is_last and not has_next))
+    chars = part.chars
+    match part.divider {
+      some(:dash) => {
+        // A phrase such as "—and the pier" has to join the word that it's inserted after.
+        spacing =
+          joining(has_previous or (is_first and has_next), has_next or (is_last and has_previous))
+        words.push(Word { text: text_of(chars), spacing })
+      }
+      some(:ellipsis_mark) =>
+        words.push(Word { text: text_of(chars), spacing: joining(has_previous, has_next) })
+      some(:three_stops) => words.append(ellipsis.as_words(joining(has_previous, has_next)))
+      none if has_previous and chars.all(marks.can_close) =>
+        words.append(each_mark(chars, :joins_previous))
+      none if has_next and chars.all(marks.can_open) => words.append(each_mark(chars, :joins_next))
+      none =>
+        words.append(split_word(chars, is_first and not has_previous, is_last and not has_next))
     }
   }
 
   words
-}
-
-// Of three full stops, only the first may be joined on both sides. Either of the others could be
-// left behind by an amendment, and would then run two words together.
-fn divider(part: [Char], spacing: Spacing) -> List<Word> {
-  if part[0] != '.' { return [Word { text: text_of(part), spacing }] }
-  rest: Spacing = if spacing is :joins_next | :joins_both { :joins_next } else { :joins_previous }
-  each_mark(part[..1], spacing) + each_mark(part[1..], rest)
 }
 
 table joining(previous: Bool, next: Bool) -> Spacing {
@@ -284,12 +291,11 @@ fn has_open_single_quotation(words: [Word]) -> Bool {
 fn bonds(words: [Word]) -> List<Bool> {
   var is_bound = List.filled(words.size + 1, false), at = 0
   while at + 1 < words.size {
-    if is_joined_stop(words, at) and is_joined_stop(words, at + 1) and words[at + 2].text == "." {
-      is_bound[at + 1] = true
-      is_bound[at + 2] = true
-      at += 3
+    if ellipsis.is_at(words, at) {
+      for inside in at + 1..at + ellipsis.size { is_bound[inside] = true }
+      at += ellipsis.size
     } else {
-      is_bound[at + 1] = is_joined_stop(words, at) and words[at + 1].text.get(0) is some('0'..='9')
+      is_bound[at + 1] = is_decimal_point(words[at], words[at + 1])
       at += 1
     }
   }
@@ -297,12 +303,11 @@ fn bonds(words: [Word]) -> List<Bool> {
   is_bound
 }
 
-// Whether there's a full stop here, with the next word joined to it.
-fn is_joined_stop(words: [Word], at: Int) -> Bool {
-  words[at].text == "." and words.get(at + 1) is some(next) and is_joined(words[at], next)
+fn is_decimal_point(word: Word, next: Word) -> Bool {
+  word.text == "." and is_joined(word, next) and next.text.get(0) is some('0'..='9')
 }
 
-fn is_joined(left: Word, right: Word) -> Bool {
+pub fn is_joined(left: Word, right: Word) -> Bool {
   left.spacing is :joins_next | :joins_both or right.spacing is :joins_previous | :joins_both
 }
 
