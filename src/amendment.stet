@@ -154,7 +154,8 @@ fn Quote.find(self, frame: Frame, wording: [Word]) -> Size {
   }
 
   heard = words.positions(frame.around(wording), @words)
-  if heard.get(which - 1) is some(at) and words.spells(wording, @words, at - frame.before.size) {
+  if heard.get(which - 1) is some(at)
+      and words.has_letters_at(wording, @words, at - frame.before.size) {
     return at - frame.before.size
   }
 

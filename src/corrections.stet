@@ -31,7 +31,7 @@ pub fn admit(
 
   // With no blank, there's nowhere for new words to go.
   wording = span.replace(question.words, correction.words)
-  if words.reads_alike(wording, question.words) or not question.motion.takes_words() {
+  if words.are_printed_alike(wording, question.words) or not question.motion.takes_words() {
     fail refusal(:changes_nothing(number), order)
   }
 

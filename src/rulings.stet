@@ -321,7 +321,7 @@ fn amended_to_the_end(item: Business, amendment: Question) -> List<Question> {
     current = questions.last() else amendment
     amended = item.as_amended(current) else return questions
     subject = current.subject else panic("every amendment has a subject")
-    if words.reads_alike(amended.words, item.questions[subject.position].words) {
+    if words.are_printed_alike(amended.words, item.questions[subject.position].words) {
       fail refusal(:changes_nothing(amended.number), amendment.motion.effect.order)
     }
 

@@ -189,14 +189,18 @@ pub proof fn prints_in_three(wording: [Word], before: [Word], middle: [Word], af
   prints_in_two(middle, after)           // and then part the other two.
 }
 
+// Whether these neighbors are printed with no space between them.
+pub fn is_joined(left: Word, right: Word) -> Bool {
+  left.spacing is :joins_next | :joins_both or right.spacing is :joins_previous | :joins_both
+}
+
 pub fn join(words: [Word]) -> Text {
   claim result.bytes == printed(words)
 
-  var text = "", needs_space = false
-  for word in words {
-    if needs_space and word.spacing is not :joins_previous | :joins_both { text.push(' ') }
+  var text = ""
+  for at, word in words {
+    if at > 0 and not is_joined(words[at - 1], word) { text.push(' ') }
     text.add(word.text)
-    needs_space = word.spacing is not :joins_next | :joins_both
   }
 
   text
@@ -209,14 +213,15 @@ pub fn says_nothing(words: [Word]) -> Bool {
   )
 }
 
-// Whether two wordings are printed alike, as they may be though their marks were joined on from
-// different sides.
-pub fn reads_alike(first: [Word], second: [Word]) -> Bool {
+// Whether two wordings have as many words and give the very same text, as they may though their
+// marks were joined on from different sides. Here ' and ’ differ.
+pub fn are_printed_alike(first: [Word], second: [Word]) -> Bool {
   first.size == second.size and join(first) == join(second)
 }
 
-// This is asked of every word in a motion, so it copies neither.
-fn is_same(word: Word, quoted: Word) -> Bool {
+// Whether two words have the same letters, with ' and ’ as one, however they're spaced. This is
+// asked of every word in a motion, so it copies neither.
+fn has_same_letters(word: Word, quoted: Word) -> Bool {
   var rest = quoted.text.chars
   for c in word.text.chars {
     other = rest.next() else return false
@@ -255,9 +260,9 @@ fn keep_spacing(edit phrase: List<Word>, struck: [Word], side: Side) {
   var respaced = copy phrase
   for depth in 0..min(phrase.size, struck.size) {
     (at, was) = (side.position(phrase, depth), struck[side.position(struck, depth)])
-    if not (is_same(was, phrase[at]) and says_nothing([was])) { return }
+    if not (has_same_letters(was, phrase[at]) and says_nothing([was])) { return }
     respaced[at].spacing = was.spacing
-    if reads_alike(respaced, phrase) {
+    if are_printed_alike(respaced, phrase) {
       phrase = respaced
       return
     }
@@ -307,14 +312,10 @@ fn is_decimal_point(word: Word, next: Word) -> Bool {
   word.text == "." and is_joined(word, next) and next.text.get(0) is some('0'..='9')
 }
 
-pub fn is_joined(left: Word, right: Word) -> Bool {
-  left.spacing is :joins_next | :joins_both or right.spacing is :joins_previous | :joins_both
-}
-
-// Whether a phrase that has the same letters as the words at this position also means them. It
-// mustn't part a word from its apostrophe, and its stops have to be bound as theirs are. Its
+// Whether the marks at this position do the same jobs as the phrase's, which has the same letters.
+// It mustn't part a word from its apostrophe, its stops have to be bound as these are, and its
 // quotation marks have to face the same way.
-fn is_meant(words: [Word], is_bound: [Bool], phrase: [Word], at: Int) -> Bool {
+fn has_same_punctuation_at(words: [Word], is_bound: [Bool], phrase: [Word], at: Int) -> Bool {
   require 0 <= at <= words.size - phrase.size
 
   if is_apostrophe(words, at) or is_apostrophe(words, at + phrase.size) { return false }
@@ -329,11 +330,11 @@ fn is_meant(words: [Word], is_bound: [Bool], phrase: [Word], at: Int) -> Bool {
 pub spec fn is_spelled_at(words: [Word], phrase: [Word], at: Int) -> Bool {
   at >= 0
     and at + phrase.size <= words.size
-    and every i, word in phrase { is_same(words[at + i], word) }
+    and every i, word in phrase { has_same_letters(words[at + i], word) }
 }
 
 pub spec fn is_at(words: [Word], phrase: [Word], at: Int) -> Bool {
-  is_spelled_at(words, phrase, at) and is_meant(words, bonds(words), phrase, at)
+  is_spelled_at(words, phrase, at) and has_same_punctuation_at(words, bonds(words), phrase, at)
 }
 
 // How many times the phrase begins before this position.
@@ -341,11 +342,13 @@ pub spec fn times_before(words: [Word], phrase: [Word], end: Int) -> Int {
   range_list(0, end).count(at => is_at(words, phrase, at))
 }
 
-pub fn spells(words: [Word], phrase: [Word], at: Int) -> Bool {
+// Whether the phrase's letters are at this position. It may still not be a place that the phrase
+// names, which `positions` decides.
+pub fn has_letters_at(words: [Word], phrase: [Word], at: Int) -> Bool {
   claim result == is_spelled_at(words, phrase, at)
 
   0 <= at <= words.size - phrase.size
-    and every i in 0..phrase.size { is_same(words[at + i], phrase[i]) }
+    and every i in 0..phrase.size { has_same_letters(words[at + i], phrase[i]) }
 }
 
 // Every position at which the phrase stands, in order, including those that overlap.
@@ -362,7 +365,9 @@ pub fn positions(words: [Word], phrase: [Word]) -> List<Size> {
   is_bound = bonds(words)
   var found = List<Size>()
   for at in 0..words.size {
-    if spells(words, phrase, at) and is_meant(words, is_bound, phrase, at) { found.push(at) }
+    if has_letters_at(words, phrase, at) and has_same_punctuation_at(words, is_bound, phrase, at) {
+      found.push(at)
+    }
   }
 
   found
