@@ -1,12 +1,15 @@
 import ./orders
+import ./splitting
 
 const motion = "That the quay and the pier be repaired."
 
-fn quote(text: Str, which: Ordinal? = none) -> Quote { Quote { words: words.split(text), which } }
+fn quote(text: Str, which: Ordinal? = none) -> Quote {
+  Quote { words: splitting.split(text), which }
+}
 
 fn amended(place: Place, inserted: Str) -> Text {
-  wording = words.split(motion)
-  words.join(place.find(Frame(orders.blank), wording).replace(wording, words.split(inserted)))
+  wording = splitting.split(motion)
+  words.join(place.find(Frame(orders.blank), wording).replace(wording, splitting.split(inserted)))
 }
 
 test "each kind of place" {

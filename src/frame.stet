@@ -1,12 +1,13 @@
 // The fixed words of a question, which the chamber hears on either side of its blank.
 import ./orders
+import ./splitting
 import ./words { Word }
 
 // In "£___" or "___%", the blank is only part of a word, and `prefix` and `suffix` are the rest.
 pub data Frame { before: List<Word>, prefix: Text, suffix: Text, after: List<Word> }
 
 pub fn Frame.new(question: Str) -> Frame {
-  fixed = words.split(question)
+  fixed = splitting.split(question)
   for at, word in fixed {
     if word.text.cut_text(orders.blank) is (prefix, some(suffix)) {
       return Frame { before: fixed[..at], prefix, suffix, after: fixed[at + 1..] }

@@ -1,5 +1,7 @@
+import ./splitting
+
 fn heard(question: Str, blank: Str) -> List<Text> {
-  Frame(question).around(words.split(blank)).map(word => copy word.text)
+  Frame(question).around(splitting.split(blank)).map(word => copy word.text)
 }
 
 test "a question is heard as the words that it's printed in" {

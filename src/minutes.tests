@@ -4,8 +4,8 @@ import ./amendment
 import ./phrases
 import ./printed
 import ./rulebook { pick }
+import ./splitting
 import ./trial { Trial }
-import ./words
 
 const word_pieces = "the|the|quay|quay|harbourmaster|£5|£5,000|4(b)|members'|___|#|—|\\|a b"
 const mark_pieces = `, |. |,|.|...|;|?| (|(|)|[|]|"| "|“|”`
@@ -49,7 +49,7 @@ fn follows_point(text: Str, at: Int) -> Bool {
 fn draw_passage(edit rng: Rng, text: Str) -> Passage {
   // The only single mark in these texts is an apostrophe, which is quoted along with its word.
   var parts = List<Text>()
-  for word in words.split(text) {
+  for word in splitting.split(text) {
     if word.text == "'" { parts[parts.size - 1].add("'") } else { parts.push(word.text) }
   }
 

@@ -2,6 +2,7 @@
 import time { Date }
 import ./amendment { Ordinal, Place, Quote }
 import ./orders { Motion, StandingOrders }
+import ./splitting
 import ./statements { Statement }
 import ./voting { Side, Tally }
 import ./words { Word }
@@ -108,7 +109,7 @@ fn read_act(edit line: Statement, standing: StandingOrders) -> Event {
   } else if motion.takes_words() {
     wanted = "the words for \"{motion.question}\""
     if line.eat("seconded by") { fail line.mistake("expected {wanted} before the seconder") }
-    proposal.words = words.split(line.word_or_quotation(wanted))
+    proposal.words = splitting.split(line.word_or_quotation(wanted))
   }
 
   if line.eat("seconded by") { proposal.seconder = read_member(edit line) }
@@ -139,7 +140,7 @@ fn read_change(edit line: Statement) -> (Place, List<Word>) {
   fail line.expected("`after` or `before`")
 }
 
-fn read_words(edit line: Statement) -> List<Word> { words.split(line.quotation("words")) }
+fn read_words(edit line: Statement) -> List<Word> { splitting.split(line.quotation("words")) }
 
 fn read_quote(edit line: Statement) -> Quote {
   which = line.eat_parsed(parse_ordinal)

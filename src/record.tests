@@ -1,4 +1,5 @@
 import ./orders_reader
+import ./splitting
 
 const skerry: [u8] = embed "../examples/skerry.orders"
 
@@ -11,7 +12,9 @@ fn change(text: Str) -> (Place?, Text) {
   (proposal.place, words.join(proposal.words))
 }
 
-fn quote(text: Str, which: Ordinal? = none) -> Quote { Quote { words: words.split(text), which } }
+fn quote(text: Str, which: Ordinal? = none) -> Quote {
+  Quote { words: splitting.split(text), which }
+}
 
 fn complaint(text: Str) -> Text {
   _ = event(text) catch mistake { return mistake.message }
@@ -73,7 +76,7 @@ test "a correction has a number and a change, and no seconder" {
     member: "Ada",
     number: 3,
     place: :instead_of(quote("a", 2)),
-    words: words.split("b"),
+    words: splitting.split("b"),
   })
 
   expect complaint(`Ada corrects strike "a"`) == "expected a motion's number, but found `strike`"

@@ -1,5 +1,6 @@
 import random
 import ./rulebook { pick }
+import ./splitting { split }
 
 fn found(text: Str, phrase: Str) -> List<Size> { positions(split(text), split(phrase)) }
 
@@ -10,11 +11,6 @@ test "only whole words are found" {
   expect found("(the quay)", "the quay") == [1]
   expect found("very very very", "very very") == [0, 1]
   expect found("short", "short of words").is_empty()
-}
-
-test "a phrase that begins or ends with a mark joins its neighbor" {
-  expect join(split("the quay") + split(", the pier (") + split("north") + split(")"))
-    == "the quay, the pier (north)"
 }
 
 test "an apostrophe is part of its word, and a closing quotation mark isn't" {
@@ -28,57 +24,6 @@ test "a straight mark that opens isn't taken for one that closes" {
   expect found("boats 'quay' and boats' crews", each("boats'", "boats’")) == [5]
   mark = each(`"`, "'")
   expect found("|yes| or |no|, and |or|".replace("|", mark), "{mark}or{mark}") == [9]
-}
-
-test "a dash is spaced alike on both sides" {
-  expect join(split("quay") + split("—and pier—") + split("now")) == "quay—and pier—now"
-  expect join(split("quay") + split("— and pier —") + split("now")) == "quay — and pier — now"
-  expect join(split("quay") + split("…and pier…") + split("now")) == "quay …and pier… now"
-}
-
-test "marks stay with their word when the dash between them is struck" {
-  expect join(split(`say "—quay—"`).filter(word => word.text != "—")) == `say "quay"`
-}
-
-test "a phrase may begin by closing a quotation, or by opening one" {
-  closing = each(`".`, `"!`, `", and "the pier"`, `").`)
-  expect join(split(`the "quay`) + split(closing)) == `the "quay` + closing
-  opening = each(`"the pier"`, `"... and the pier"`, `"?"`)
-  expect join(split("say") + split(opening)) == "say {opening}"
-}
-
-table Piece | text: Str {
-  word      | "quay"
-  money     | "£5"
-  space     | " "
-  tab       | "\t"
-  comma     | ","
-  open      | "("
-  close     | ")"
-  quote     | "\""
-  curly     | "”"
-  single    | "'"
-  dash      | "—"
-  hyphen    | "-"
-  ellipsis  | "…"
-}
-
-test "wording reads back as it was written, with single spaces" (pieces: List<Piece>) {
-  text = pieces.map(piece => piece.text).join("")
-  expect join(split(text)) == text.words().list().join(" ")
-}
-
-test "a bracket and a quotation mark open together" {
-  expect join(split("the") + split(`("`) + split("quay")) == `the ("quay`
-}
-
-test "a straight quotation mark faces the same way as the mark beside it" {
-  straight = each(`"`, "'")
-  (opens, closes) = each(("(", ")"), ("[", "]"), ("“", "”"), ("‘", "’"), ("¿", "?"))
-  (opening, closing) =
-    each((opens + straight, straight + closes), (straight + opens, closes + straight))
-  phrases = ["say", each("", "so ") + opening, "quay", closing + each("", " now")]
-  expect join(phrases.flat_map(phrase => split(phrase))) == "say {phrases[1]}quay{phrases[3]}"
 }
 
 test "a word is found whatever stops or quotation marks are at its ends" {
@@ -129,7 +74,8 @@ const stops_and_quotation_marks = ".,;:!?¿¡…\"'“”„\u{201f}‘’‚\u{
 test "a word is counted once, with any run of those marks at either end" (seed: u64) {
   var rng = random.new(seed)
   choices = stops_and_quotation_marks.char_list() + ['.'; 8]
-  ends = List.filled_by(2, _ => text_of(List.filled_by(rng.below(6), _ => pick(edit rng, choices))))
+  ends =
+    List.filled_by(2, _ => List.filled_by(rng.below(6), _ => "{pick(edit rng, choices)}").join(""))
   text = "the {ends[0]}quay{ends[1]} and quay"
   expect found(text, "quay").size == 2
   expect join(split(text)) == text
