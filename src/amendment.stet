@@ -1,5 +1,7 @@
 // Finds the place that an amendment names in some wording, and makes the change there.
+import ./finding
 import ./frame { Frame }
+import ./respacing
 import ./words { Word }
 
 pub type Ordinal = Int where it >= 1
@@ -35,19 +37,19 @@ pub fn Span.fits(self, wording: [Word]) -> Bool {
 pub fn Span.replace(self, wording: [Word], inserted: [Word]) -> List<Word> {
   require @fits(wording)
 
-  wording[..@at] + words.in_place_of(@struck, inserted) + wording[@at + @struck.size..]
+  wording[..@at] + respacing.in_place_of(@struck, inserted) + wording[@at + @struck.size..]
 }
 
 // The quoted words are here in the blank. This is either their only appearance in it, or the one
 // that was chosen, counting in the whole question.
 spec fn Quote.is_at(self, frame: Frame, wording: [Word], at: Int) -> Bool {
   some(which) = @which
-    else return words.is_at(wording, @words, at)
-      and words.times_before(wording, @words, wording.size) == 1
+    else return finding.is_at(wording, @words, at)
+      and finding.times_before(wording, @words, wording.size) == 1
   (heard, heard_at) = (frame.around(wording), frame.before.size + at)
-  words.is_spelled_at(wording, @words, at)
-    and words.is_at(heard, @words, heard_at)
-    and words.times_before(heard, @words, heard_at) == which - 1
+  finding.is_spelled_at(wording, @words, at)
+    and finding.is_at(heard, @words, heard_at)
+    and finding.times_before(heard, @words, heard_at) == which - 1
 }
 
 // What gives way is just what the mover named, and an insertion is beside the words she quoted.
@@ -66,7 +68,7 @@ pub spec fn Place.names(self, span: Span, frame: Frame, wording: [Word]) -> Bool
 // Whether the quoted words appear just once in the blank, or the one that was chosen is in it.
 spec fn Quote.is_in(self, frame: Frame, wording: [Word]) -> Bool {
   if @which is none {
-    return words.times_before(wording, @words, wording.size) == 1
+    return finding.times_before(wording, @words, wording.size) == 1
   }
 
   any at in 0..wording.size + frame.after.size { @is_at(frame, wording, at) }
@@ -148,14 +150,14 @@ pub fn Place.follow(
 
 fn Quote.find(self, frame: Frame, wording: [Word]) -> Size {
   some(which) = @which else {
-    found = words.positions(wording, @words)
+    found = finding.positions(wording, @words)
     if found.size == 1 { return found[0] }
     fail Unplaced { quote: self, count: found.size }
   }
 
-  heard = words.positions(frame.around(wording), @words)
+  heard = finding.positions(frame.around(wording), @words)
   if heard.get(which - 1) is some(at)
-      and words.has_letters_at(wording, @words, at - frame.before.size) {
+      and finding.has_letters_at(wording, @words, at - frame.before.size) {
     return at - frame.before.size
   }
 

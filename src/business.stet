@@ -3,6 +3,7 @@ import ./amendment { Place, Span }
 import ./frame { Frame }
 import ./orders { Motion, OrderNumber }
 import ./record { Member }
+import ./respacing
 import ./words { Word }
 
 // The question that a motion applies to: where it is in the stack, and its number in the minutes.
@@ -69,7 +70,7 @@ pub spec fn is_amended(was: [Question], now: [Question]) -> Bool {
     and wording[change.span.at..end] == change.span.struck
     and now[subject.position].words
       == wording[..change.span.at]
-        + words.in_place_of(change.span.struck, top.words)
+        + respacing.in_place_of(change.span.struck, top.words)
         + wording[end..]
     and now[subject.position]
       == Question { ..was[subject.position], words: now[subject.position].words }
@@ -85,7 +86,7 @@ pub spec fn is_corrected(was: [Question], now: [Question], span: Span, inserted:
   end <= wording.size
     and wording[span.at..end] == span.struck
     and now[0].words
-      == wording[..span.at] + words.in_place_of(span.struck, inserted) + wording[end..]
+      == wording[..span.at] + respacing.in_place_of(span.struck, inserted) + wording[end..]
     and now[0] == Question { ..was[0], words: now[0].words }
     and every at in 1..was.size { keeps_place(was[at], now[at], span, inserted) }
 }
@@ -108,7 +109,7 @@ spec fn prints_the_rest_alike(was: [Question], now: [Question]) -> Bool {
   end = change.span.at + change.span.struck.size
   if end > wording.size { return false }
   (before, after) = (wording[..change.span.at], wording[end..])
-  middle = words.in_place_of(change.span.struck, top.words)
+  middle = respacing.in_place_of(change.span.struck, top.words)
   words.is_printed_as(wording, before, change.span.struck, after)
     and words.is_printed_as(now[subject.position].words, before, middle, after)
     and words.printed(middle) == words.printed(top.words)
@@ -127,7 +128,7 @@ pub proof fn amending_spares_the_printed_text(was: [Question], now: [Question]) 
   words.prints_in_three(wording, before, change.span.struck, after)
 
   // Only the middle one differs.
-  middle = words.in_place_of(change.span.struck, top.words)
+  middle = respacing.in_place_of(change.span.struck, top.words)
   words.prints_in_three(now[subject.position].words, before, middle, after)
 }
 

@@ -8,6 +8,7 @@ import ./journal { PastVote }
 import ./orders { Motion, OrderNumber, StandingOrders, Until }
 import ./record { Correction, Event, Proposal, Vote }
 import ./repeats { Likeness }
+import ./respacing
 import ./rulings { Refusal }
 import ./shelf { Shelved }
 import ./voting { House, Tally }
@@ -451,7 +452,7 @@ spec fn has_place_for(vote: PastVote, was: Chamber) -> Bool {
   before = vote.subject_words.value
   left = match vote.question.change {
     some(change) if vote.is_carried => before[..change.span.at]
-      + words.in_place_of(change.span.struck, vote.question.words)
+      + respacing.in_place_of(change.span.struck, vote.question.words)
       + before[change.span.at + change.span.struck.size..]
     else => before
   }

@@ -1,6 +1,7 @@
 import random
 import ./rulebook { pick }
 import ./splitting { split }
+import ./words { join }
 
 fn found(text: Str, phrase: Str) -> List<Size> { positions(split(text), split(phrase)) }
 
@@ -62,11 +63,6 @@ test "three full stops are only found together, however they came together" {
   expect positions(wording, split(each("..", "wait.", ". now"))).is_empty()
   expect found("wait . . . now", "...").is_empty()
   expect (found("wait....", "..."), found("wait....", ".")) == ([1], [4])
-}
-
-test "the marks beside one that's put back may keep their spacing too" {
-  wording = split("so....'yes'")
-  expect join(in_place_of(wording[..6], split("now....'")) + wording[6..]) == "now....'yes'"
 }
 
 const stops_and_quotation_marks = ".,;:!?¿¡…\"'“”„\u{201f}‘’‚\u{201b}«»‹›"
