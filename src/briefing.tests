@@ -2,7 +2,7 @@ import ./trial { Trial }
 
 fn brief(sitting: Trial) -> Text {
   var page = Page()
-  write(edit page, sitting.standing, sitting.house)
+  write(edit page, sitting.standing, sitting.chamber)
   page.text
 }
 

@@ -5,16 +5,16 @@ import ./corrections
 import ./journal { Journal, PastVote }
 import ./orders { OrderNumber, StandingOrders, Until }
 import ./promises
-import ./repeats
 import ./record { Correction, Event, Member, Proposal, Vote }
+import ./repeats
 import ./roll { Roll }
 import ./rulings { Refusal }
 import ./shelf { Return, Shelved }
-import ./voting { House, Tally }
+import ./voting { Headcount, Tally }
 import ./words
 
 // The question exactly as it was put. With no tally, nobody objected to it.
-pub data Decision { question: Question, tally: Tally?, house: House, is_carried: Bool }
+pub data Decision { question: Question, tally: Tally?, headcount: Headcount, is_carried: Bool }
 
 // Something for the minutes.
 pub type Entry =
@@ -347,16 +347,16 @@ fn Chamber.count(self, standing: StandingOrders, vote: Vote) -> Decision {
     fail Impossible { message: "the question is on motion {question.number}, not motion {number}" }
   }
 
-  house = House { present: @present.count(), seats: standing.seats }
-  tally = vote.tally else Tally { ayes: house.present, noes: 0 }
+  headcount = Headcount { present: @present.count(), seats: standing.seats }
+  tally = vote.tally else Tally { ayes: headcount.present, noes: 0 }
   counted = tally.ayes + tally.noes + tally.abstentions
-  if counted > house.present {
-    fail Impossible { message: "{counted} are counted, but only {house.present} are present" }
+  if counted > headcount.present {
+    fail Impossible { message: "{counted} are counted, but only {headcount.present} are present" }
   }
 
   rulings.check_quorum(self, standing, question.motion)
-  is_carried = rulings.is_carried(question.motion, tally, house)
-  Decision { question, tally: vote.tally, house, is_carried }
+  is_carried = rulings.is_carried(question.motion, tally, headcount)
+  Decision { question, tally: vote.tally, headcount, is_carried }
 }
 
 // Removes the pending question, and gives it its effect if it was carried.

@@ -107,14 +107,14 @@ test "each vote is on the wording that the votes before it left" {
 
 test "interrupted business is where it was when the interruption ends" {
   var sitting = with_amended_amendment()
-  before = copy sitting.house.floor
+  before = copy sitting.chamber.floor
   sitting.move(`privilege "Clear the gallery."`)
   sitting.move(`amend add "Lock it."`)
   sitting.play("vote without objection")
 
   // This needs five of the nine seats.
   expect not decision(sitting.play("vote 4 for, 0 against")).is_carried
-  expect sitting.house.floor == before
+  expect sitting.chamber.floor == before
 }
 
 test "a tie waits for the chair, who has no vote otherwise" {
@@ -197,11 +197,11 @@ test "an amendment reaches past a motion that it outranks" {
 
 test "adjournment needs no quorum, keeps unfinished business and lets a recess lapse" {
   var sitting = with_amended_amendment()
-  before = copy sitting.house.floor
+  before = copy sitting.chamber.floor
   sitting.move(`recess "an hour"`)
   sitting.play("Ed leaves\nFlo leaves\nGus leaves")
   expect sitting.carry("adjourn") is [_, :closed([_], [_])]
-  expect not sitting.house.is_sitting and sitting.house.floor == before
+  expect not sitting.chamber.is_sitting and sitting.chamber.floor == before
 }
 
 // Moves a `grant` motion, which has this question, and which may be amended and corrected.

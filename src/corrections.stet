@@ -9,7 +9,7 @@ import ./words
 
 // Returns the business that has the motion as the correction leaves it, or fails with a Refusal.
 pub fn admit(
-  house: Chamber,
+  chamber: Chamber,
   standing: StandingOrders,
   item: Business,
   correction: Correction,
@@ -17,7 +17,7 @@ pub fn admit(
   position = item.find(correction.number) else panic("the motion is in this business")
   question = item.questions[position]
   number = question.number
-  rulings.check_quorum(house, standing, question.motion)
+  rulings.check_quorum(chamber, standing, question.motion)
   order = question.motion.mover_may_correct
     else fail refusal(:not_correctable(number), question.motion.effect.order)
   if correction.member != question.mover { fail refusal(:not_its_mover(number), order) }
@@ -38,7 +38,7 @@ pub fn admit(
   if words.says_nothing(wording) { fail refusal(:leaves_no_words(number), order) }
 
   // Reopening an amendment brings back its subject's earlier words, slip and all.
-  if reopening.find_pending(house, number) is some(pending) {
+  if reopening.find_pending(chamber, number) is some(pending) {
     fail refusal(:business_pending(pending), order)
   }
 
@@ -47,8 +47,8 @@ pub fn admit(
   }
 
   if item.find_amendment_to_root() is some(at)
-      and is_barred(house, corrected, at)
-      and not is_barred(house, item, at) {
+      and is_barred(chamber, corrected, at)
+      and not is_barred(chamber, item, at) {
     fail refusal(:already_being_amended(item.questions[at].number), order)
   }
 
@@ -57,14 +57,14 @@ pub fn admit(
   }
 
   // Otherwise a barred motion could be moved with a slip in it, and then put right.
-  rulings.check_renewal(house, corrected.root(), [])
+  rulings.check_renewal(chamber, corrected.root(), [])
   corrected
 }
 
 // Whether the question at this position would be refused as a repeat, if it were moved now.
-fn is_barred(house: Chamber, item: Business, position: Size) -> Bool {
+fn is_barred(chamber: Chamber, item: Business, position: Size) -> Bool {
   question = item.questions[position]
-  rulings.check_renewal(house, question, item.words_amended_by(question)) catch _ { return true }
+  rulings.check_renewal(chamber, question, item.words_amended_by(question)) catch _ { return true }
   false
 }
 

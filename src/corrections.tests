@@ -113,7 +113,7 @@ fn amended_after(text: Str, amendment: Str, change: Str) -> Text {
   var sitting = with_motion(text)
   sitting.move("amend {amendment}")
   sitting.play("Ada corrects 1, {change}\nvote without objection")
-  words.join(sitting.house.floor[0].root().words)
+  words.join(sitting.chamber.floor[0].root().words)
 }
 
 test "a pending amendment keeps its place when words are corrected on either side of it" {
@@ -253,14 +253,14 @@ const held_up = "motion 3 (reconsider motion) has to be disposed of first [C]"
 test "a correction waits while an amendment to the motion may be reopened, and then it lasts" {
   var sitting = with_motion(slip, looking_back)
   sitting.move(`amend strike "light", insert "wall"`)
-  before = copy sitting.house.floor
+  before = copy sitting.chamber.floor
   sitting.play("vote {each("4 for, 3 against", "3 for, 4 against")}")
   sitting.move("reconsider 2")
   expect sitting.ruling_at(mend) == held_up
   sitting.move("adjourn")
   expect sitting.ruling_at(mend) == held_up
   sitting.play("vote 3 for, 4 against\nvote without objection")
-  expect sitting.house.floor == before
+  expect sitting.chamber.floor == before
   sitting.play("{mend}\nvote without objection")
   expect sitting.stack() == ["1 Mend the harbour wall."]
 }

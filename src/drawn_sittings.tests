@@ -305,18 +305,18 @@ test "under any orders, long sittings agree with the model" (seed: u64) {
   standing = orders_reader.read(state.book.text(edit rng))
   for _ in 0..350 {
     play_in_both(standing, edit history, edit state, draw_act(edit rng, state))
-    house = history.house
-    expect summary(house.floor) == model_summary(state.stack)
-    expect house.shelf.map(each => summary([each.business]))
+    chamber = history.chamber
+    expect summary(chamber.floor) == model_summary(state.stack)
+    expect chamber.shelf.map(each => summary([each.business]))
       == state.shelf.map(each => model_summary(each.stack))
 
     var page = Page()
-    briefing.write(edit page, standing, house)
+    briefing.write(edit page, standing, chamber)
     expect printed.wordings(page) == state.briefing()
     in_order = state.book.kinds.filter(kind => state.is_in_order(kind)).map(kind => copy kind.name)
     expect printed.motions_in_order(page) == Set.of(in_order)
   }
 
-  listed = resolutions.list(standing, history.house.journal).lines()
+  listed = resolutions.list(standing, history.chamber.journal).lines()
   expect listed[2..].map(line => line.trim()).join(" ") == state.resolutions()
 }

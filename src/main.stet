@@ -42,10 +42,10 @@ fn load_record(standing: StandingOrders, file: cli.FileOrDash) -> Proceedings {
 }
 
 // Gives the minutes of the chosen steps, the question now pending, and the orders that they cite.
-fn report_on(standing: StandingOrders, steps: [Step], house: Chamber) -> Text {
+fn report_on(standing: StandingOrders, steps: [Step], chamber: Chamber) -> Text {
   var page = Page()
   minutes.write(edit page, standing, steps)
-  briefing.write(edit page, standing, house)
+  briefing.write(edit page, standing, chamber)
   page.quote_cited_orders(standing)
   page.text
 }
@@ -56,16 +56,16 @@ fn run(command: Command) -> Text {
       standing = load_orders(orders_file)
       history = load_record(standing, record_file)
       steps = if options.latest { history.latest_sitting() } else { history.steps[..] }
-      report_on(standing, steps, history.house)
+      report_on(standing, steps, history.chamber)
     }
     :next(orders_file, record_file) => {
       standing = load_orders(orders_file)
       history = load_record(standing, record_file)
-      report_on(standing, history.steps.last_items(1), history.house)
+      report_on(standing, history.steps.last_items(1), history.chamber)
     }
     :resolutions(orders_file, record_file) => {
       standing = load_orders(orders_file)
-      resolutions.list(standing, load_record(standing, record_file).house.journal)
+      resolutions.list(standing, load_record(standing, record_file).chamber.journal)
     }
     :check(orders_file) => precedence_chart.chart(load_orders(orders_file))
   }

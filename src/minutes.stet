@@ -99,7 +99,7 @@ fn write_decision(edit page: Page, decision: Decision) {
   }
 
   verdict = if decision.is_carried { "Carried" } else { "Lost" }
-  needed = phrases.requirement(motion.threshold.value, decision.house)
+  needed = phrases.requirement(motion.threshold.value, decision.headcount)
   page.ruling("{verdict}: {phrases.tally(decision.tally)}. It needed {needed}.", authority)
 }
 

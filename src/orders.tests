@@ -77,8 +77,8 @@ fn draw_orders(edit rng: Rng) -> StandingOrders {
 }
 
 fn draw_line(edit rng: Rng, sitting: Trial) -> Text {
-  if not sitting.house.is_sitting {
-    return "sitting {2026 + sitting.house.sittings_opened}-01-09, present Ada, Ben"
+  if not sitting.chamber.is_sitting {
+    return "sitting {2026 + sitting.chamber.sittings_opened}-01-09, present Ada, Ben"
   }
 
   choice = rng.below(40)
@@ -91,9 +91,9 @@ fn draw_line(edit rng: Rng, sitting: Trial) -> Text {
 
   name = pick(edit rng, sitting.standing.motions.keys())
   motion = sitting.standing.motions[name]
-  var choices: List<Text> = ["a b", "a", "{2027 + sitting.house.sittings_opened}-01-09"]
-  if sitting.house.shelf.last() is some(last) { choices.push("{last.business.root().number}") }
-  if sitting.house.journal.votes.last() is some(last) { choices.push("{last.question.number}") }
+  var choices: List<Text> = ["a b", "a", "{2027 + sitting.chamber.sittings_opened}-01-09"]
+  if sitting.chamber.shelf.last() is some(last) { choices.push("{last.business.root().number}") }
+  if sitting.chamber.journal.votes.last() is some(last) { choices.push("{last.question.number}") }
   wording = "\"{pick(edit rng, choices)}\""
   details = if motion.effect.value is :amend {
     pick(edit rng, ["add {wording}", "strike 1st {wording}", "substitute {wording}"])
@@ -121,7 +121,7 @@ fn disposed_of(entry: Entry) -> List<Size> {
 
 test "under any orders, every motion is pending, set aside or minuted as disposed of" (seed: u64) {
   var rng = random.new(seed), disposed = List<Size>()
-  var sitting = Trial { standing: draw_orders(edit rng), house: Chamber.new() }
+  var sitting = Trial { standing: draw_orders(edit rng), chamber: Chamber.new() }
   for _ in 0..150 {
     line = draw_line(edit rng, sitting)
     entries = sitting.play(line) catch e {
@@ -137,12 +137,12 @@ test "under any orders, every motion is pending, set aside or minuted as dispose
       disposed.remove(disposed.find(reopened.number) else panic("it had been decided"))
     }
 
-    house = sitting.house
-    live = numbers(house.floor) + numbers(house.shelf.map(each => copy each.business))
-    expect (live + disposed).sorted() == List.filled_by(house.motions_admitted, at => at + 1)
+    chamber = sitting.chamber
+    live = numbers(chamber.floor) + numbers(chamber.shelf.map(each => copy each.business))
+    expect (live + disposed).sorted() == List.filled_by(chamber.motions_admitted, at => at + 1)
 
     var page = Page()
     minutes.write(edit page, sitting.standing, [Step.allowed(entries)])
-    briefing.write(edit page, sitting.standing, house)
+    briefing.write(edit page, sitting.standing, chamber)
   }
 }

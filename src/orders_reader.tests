@@ -1,7 +1,7 @@
 import random
 import ./rulebook
 import ./rulings
-import ./voting { House, Tally }
+import ./voting { Headcount, Tally }
 
 const skerry: [u8] = embed "../examples/skerry.orders"
 
@@ -70,7 +70,7 @@ test "a casting vote that's given by name either decides a tie, or is a mistake"
   }
 
   tie = Tally { ayes: 1, noes: 1, casting: :aye }
-  expect rulings.is_carried(standing.motions[kind.name], tie, House {
+  expect rulings.is_carried(standing.motions[kind.name], tie, Headcount {
     present: 2,
     seats: book.seats,
   })

@@ -5,7 +5,7 @@ import ./orders { Motion }
 import ./record { Proposal }
 import ./rulings { Reason }
 import ./shelf { Shelved }
-import ./voting { House, Tally, Threshold }
+import ./voting { Headcount, Tally, Threshold }
 import ./words { Word }
 
 pub fn label(question: Question) -> Text { "{question.number} ({question.motion.title})" }
@@ -77,11 +77,11 @@ pub fn tally(tally: Tally?) -> Text {
   text
 }
 
-pub fn requirement(threshold: Threshold, house: House) -> Text {
+pub fn requirement(threshold: Threshold, headcount: Headcount) -> Text {
   out_of = match threshold.base {
     :votes => return threshold.text()
-    :present => house.present
-    :seats => house.seats
+    :present => headcount.present
+    :seats => headcount.seats
   }
 
   "{threshold.text()}, which is {threshold.ayes_needed(out_of)} of {out_of}"

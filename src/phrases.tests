@@ -9,7 +9,7 @@ fn with_main_motion() -> Trial {
 fn put(motion: Str) -> Text {
   var sitting = with_main_motion()
   sitting.move(motion)
-  question(sitting.house.pending() else panic("it was admitted"))
+  question(sitting.chamber.pending() else panic("it was admitted"))
 }
 
 fn why_not(motion: Str) -> Text {
@@ -44,7 +44,7 @@ test "a blank may be drawn longer" {
   var sitting =
     Trial("order X \"X\"\nmotion hear\nquestion \"That _____ be heard.\"\neffect none\nrank 1")
   sitting.move("hear Cy")
-  expect question(sitting.house.pending() else panic("it was admitted")) == "That Cy be heard."
+  expect question(sitting.chamber.pending() else panic("it was admitted")) == "That Cy be heard."
 }
 
 test "however amendments are stacked and carried, no question quotes nothing" {
@@ -62,7 +62,7 @@ test "however amendments are stacked and carried, no question quotes nothing" {
     sitting.move("alter {change}") catch _ { break }
   }
 
-  while sitting.house.pending() is some(pending) {
+  while sitting.chamber.pending() is some(pending) {
     expect not question(pending).contains("“”")
     sitting.play("vote without objection")
   }

@@ -8,9 +8,9 @@ import ./statements { Mistake }
 
 pub type Step = allowed(List<Entry>) | refused(Event, Refusal, line: Int)
 
-pub data Proceedings { steps: List<Step>, house: Chamber }
+pub data Proceedings { steps: List<Step>, chamber: Chamber }
 
-pub fn Proceedings.new() -> Proceedings { Proceedings { steps: [], house: Chamber.new() } }
+pub fn Proceedings.new() -> Proceedings { Proceedings { steps: [], chamber: Chamber.new() } }
 
 pub fn run(standing: StandingOrders, file: [u8]) -> Proceedings {
   var history = Proceedings.new()
@@ -37,7 +37,7 @@ spec fn has_refusal_since_vote(steps: [Step]) -> Bool {
 pub fn Proceedings.add(edit self, standing: StandingOrders, event: Event, line: Int) {
   // The first vote after a refused motion names the motion that it's on.
   claim if succeeds and event is :votes(vote) and has_refusal_since_vote(old @steps) {
-    (old @house).pending() is some(question) and vote.on == question.number
+    (old @chamber).pending() is some(question) and vote.on == question.number
   }
 
   // The steps are a true history of the votes and of the motions that were refused.
@@ -46,11 +46,13 @@ pub fn Proceedings.add(edit self, standing: StandingOrders, event: Event, line: 
       and @steps == old @steps + [step]
       and is_vote(step) == (event is :votes(_))
       and is_refused_motion(step)
-        == (event is :moves(_) and @house.motions_admitted == (old @house).motions_admitted)
+        == (event is :moves(_) and @chamber.motions_admitted == (old @chamber).motions_admitted)
   }
 
   // A refusal is only remembered in the steps, and changes nothing in the chamber.
-  claim if succeeds and @steps.last() is some(:refused(_, _, _)) { identical(@house, old @house) }
+  claim if succeeds and @steps.last() is some(:refused(_, _, _)) {
+    identical(@chamber, old @chamber)
+  }
 
   // A vote with no `on` may have been meant for a motion that was refused.
   refused_motion = if event is :votes(Vote { on: none, .. }) {
@@ -59,13 +61,13 @@ pub fn Proceedings.add(edit self, standing: StandingOrders, event: Event, line: 
     none
   }
 
-  if refused_motion is not none and @house.pending() is some(question) {
+  if refused_motion is not none and @chamber.pending() is some(question) {
     message = "a vote after a refused motion has to say `on`, "
       + "and the question is on motion {question.number}"
     fail Mistake { line, message: message + hint(refused_motion) }
   }
 
-  step = Step.allowed(@house.apply(standing, event)) catch e {
+  step = Step.allowed(@chamber.apply(standing, event)) catch e {
     match e {
       Refusal(refusal) => Step.refused(event, refusal, line)
       Impossible { message } => fail Mistake {

@@ -157,6 +157,6 @@ test "long sittings agree with the model" (seed: u64) {
 
     model.call_postponed()
     expect sitting.stack() == model.stack.map(each => "{each.number} {each.words.join(" ")}")
-    expect sitting.house.shelf.size == model.tabled.size + model.postponed.size
+    expect sitting.chamber.shelf.size == model.tabled.size + model.postponed.size
   }
 }

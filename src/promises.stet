@@ -11,7 +11,7 @@ import ./repeats { Likeness }
 import ./respacing
 import ./rulings { Refusal }
 import ./shelf { Shelved }
-import ./voting { House, Tally }
+import ./voting { Headcount, Tally }
 import ./words
 
 // The motion had precedence, no closure barred it, and it's now the pending question, in the words
@@ -112,15 +112,15 @@ pub spec fn is_rightly_put(
   put: Decision,
 ) -> Bool {
   item = was.floor.last() else return false
-  house = House { present: was.present.count(), seats: standing.seats }
+  headcount = Headcount { present: was.present.count(), seats: standing.seats }
   tally = vote.tally else Tally { ayes: was.present.count(), noes: 0 }
   item.questions.last() == put.question
     and (vote.on is none or vote.on == put.question.number)
     and put.tally == vote.tally
-    and put.house == house
-    and tally.ayes + tally.noes + tally.abstentions <= house.present
+    and put.headcount == headcount
+    and tally.ayes + tally.noes + tally.abstentions <= headcount.present
     and (has_quorum(was, standing) or put.question.motion.needs_no_quorum is not none)
-    and rulings.is_rightly_decided(put.question.motion, tally, house, put.is_carried)
+    and rulings.is_rightly_decided(put.question.motion, tally, headcount, put.is_carried)
 }
 
 // Those present are just those whom the record has brought in, and hasn't sent away.

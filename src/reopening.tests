@@ -21,19 +21,19 @@ fn with_grant_adopted(added_orders: Str = "") -> Trial {
 }
 
 fn Trial.could_reconsider(self) -> Bool {
-  rulings.can_be_moved(@house, @standing, @standing.motions["reconsider"])
+  rulings.can_be_moved(@chamber, @standing, @standing.motions["reconsider"])
 }
 
 test "a reopened motion is pending under its own number, as it was put, and open to debate" {
   var sitting = Trial(reconsideration)
   sitting.move(grant)
   sitting.carry(`amend strike "quay", insert "pier"`)
-  before = copy sitting.house.floor
+  before = copy sitting.chamber.floor
   sitting.carry("close")
   sitting.play(each("vote 4 for, 3 against", "vote 3 for, 4 against"))
   sitting.meet_on("2127-01-09")
   expect sitting.carry("reconsider 1") is [_, :annulled([_], "E")]
-  expect sitting.house.floor == before
+  expect sitting.chamber.floor == before
   sitting.play("Cy speaks\nvote on 1 without objection")
 }
 
@@ -121,9 +121,9 @@ test "a resolution is only reopened when nothing is pending" {
   expect sitting.ruling_on("reconsider 1") == "motion 3 (amendment) has to be disposed of first [E]"
   expect not sitting.could_reconsider()
   sitting.carry("table")
-  shelf = copy sitting.house.shelf
+  shelf = copy sitting.chamber.shelf
   sitting.carry("reconsider 1")
-  expect sitting.stack() == ["1 Pay £500 for the quay."] and sitting.house.shelf == shelf
+  expect sitting.stack() == ["1 Pay £500 for the quay."] and sitting.chamber.shelf == shelf
 }
 
 const raise = `amend strike "£500", insert "£900"`
@@ -138,12 +138,12 @@ test "a reopened amendment and its subject are as they were when it was put" {
   var sitting = with_grant_moved()
   sitting.move(raise)
   sitting.carry(`amend add "a year"`)
-  before = copy sitting.house.floor
+  before = copy sitting.chamber.floor
   sitting.carry("close")
   sitting.play(each("vote 4 for, 3 against", "vote 3 for, 4 against"))
   expect sitting.could_reconsider()
   expect sitting.carry("reconsider 2") is [_, :annulled([_, _], "E")]
-  expect sitting.house.floor == before
+  expect sitting.chamber.floor == before
   sitting.play("vote on 2 without objection")
   expect sitting.stack() == ["1 Pay £900 a year for the quay."]
 }
@@ -192,14 +192,14 @@ test "a subject that only reads the same gets its exact words back" {
   sitting.move(`main "Pay (today) for the quay."`)
   sitting.carry(`amend strike "today"`)
   sitting.move(`amend strike "()"`)
-  before = copy sitting.house.floor
+  before = copy sitting.chamber.floor
   sitting.play("vote 3 for, 4 against")
   sitting.carry(`amend add "Soon."`)
   sitting.meet_on("2028-01-09")
   sitting.carry(`amend substitute "Pay () for the quay."`)
-  expect sitting.house.floor[0].root().words != before[0].root().words
+  expect sitting.chamber.floor[0].root().words != before[0].root().words
   sitting.carry("reconsider 3")
-  expect sitting.house.floor == before
+  expect sitting.chamber.floor == before
 }
 
 test "an amendment finds its subject, though that has come back lower in the stack" {

@@ -8,7 +8,7 @@ test "resolutions are listed in the order of their votes, in the words that were
   sitting.carry(`recess "an hour"`)
   sitting.play("sitting closes\nsitting 2027-01-23, present Ada, Ben, Cy, Di, Ed")
   sitting.play("vote without objection")
-  expect list(sitting.standing, sitting.house.journal) == """
+  expect list(sitting.standing, sitting.chamber.journal) == """
     Assembly of Skerry Island: resolutions in force
     ===============================================
     Motion 3 (motion of privilege), adopted 2027-01-09:
@@ -25,5 +25,5 @@ test "a motion that's lost, dropped, set aside or still pending isn't a resoluti
   sitting.play("vote 3 for, 4 against")
   sitting.move(`main "Pay £600."`)
   sitting.carry(each("drop", "table", "close"))
-  expect list(sitting.standing, sitting.house.journal).ends_with("=\nNone.\n")
+  expect list(sitting.standing, sitting.chamber.journal).ends_with("=\nNone.\n")
 }

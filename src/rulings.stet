@@ -11,7 +11,7 @@ import ./record { Proposal }
 import ./reopening
 import ./repeats
 import ./shelf
-import ./voting { House, Tally }
+import ./voting { Headcount, Tally }
 import ./words { Word }
 
 // A Size here is a motion's number, unless it's labeled.
@@ -98,14 +98,14 @@ spec fn is_latest_subject(motion: Motion, subject: Subject, stack: [Question]) -
 }
 
 // The question is what its mover proposed, under the next number.
-pub spec fn is_as_moved(question: Question, proposal: Proposal, house: Chamber) -> Bool {
-  question.number == house.motions_admitted + 1
+pub spec fn is_as_moved(question: Question, proposal: Proposal, chamber: Chamber) -> Bool {
+  question.number == chamber.motions_admitted + 1
     and question.motion == proposal.motion
     and question.mover == proposal.mover
     and question.seconder == proposal.seconder
     and question.words == proposal.words
     and question.debate_closed_by is none
-    and is_placed_as_moved(question, proposal, house.floor)
+    and is_placed_as_moved(question, proposal, chamber.floor)
 }
 
 spec fn is_placed_as_moved(question: Question, proposal: Proposal, floor: [Business]) -> Bool {
@@ -123,13 +123,16 @@ spec fn is_placed_as_moved(question: Question, proposal: Proposal, floor: [Busin
 }
 
 // Returns the question that the proposal puts before the chamber, or fails with a Refusal.
-pub fn admit(house: Chamber, standing: StandingOrders, proposal: Proposal) -> Question {
+pub fn admit(chamber: Chamber, standing: StandingOrders, proposal: Proposal) -> Question {
   require (proposal.place is not none) == (proposal.motion.effect.value is :amend)
-  claim if succeeds { is_as_moved(result, proposal, house) }
-  claim if succeeds { has_precedence(result.motion, result.subject, house.floor) }
-  claim if succeeds { respects_closure(result.motion, result.subject, house.floor) }
+  claim if succeeds { is_as_moved(result, proposal, chamber) }
+  claim if succeeds { has_precedence(result.motion, result.subject, chamber.floor) }
   claim if succeeds {
-    match house.floor.last() {
+    respects_closure(result.motion, result.subject, chamber.floor)
+  }
+
+  claim if succeeds {
+    match chamber.floor.last() {
       some(item) if result.subject is not none =>
         business.can_stand(result, item.questions, item.questions.size)
       else => business.can_stand(result, [], 0)
@@ -137,9 +140,9 @@ pub fn admit(house: Chamber, standing: StandingOrders, proposal: Proposal) -> Qu
   }
 
   motion = proposal.motion
-  subject = check_opening(house, standing, motion)
+  subject = check_opening(chamber, standing, motion)
   var question = Question {
-    number: house.motions_admitted + 1,
+    number: chamber.motions_admitted + 1,
     motion,
     mover: proposal.mover,
     seconder: proposal.seconder,
@@ -150,21 +153,21 @@ pub fn admit(house: Chamber, standing: StandingOrders, proposal: Proposal) -> Qu
   var amended = List<Question>()
   if proposal.place is some(place) {
     target = subject else panic("the orders' reader gives every amendment something to apply to")
-    item = house.floor[house.floor.size - 1]
+    item = chamber.floor[chamber.floor.size - 1]
     question.change = place_amendment(item, target, motion, place)
     amended = amended_to_the_end(item, question)
   }
 
-  check_words(house, amended.last() else question, motion.effect.order)
-  subject_words = if house.floor.last() is some(item) {
+  check_words(chamber, amended.last() else question, motion.effect.order)
+  subject_words = if chamber.floor.last() is some(item) {
     item.words_amended_by(question)
   } else {
     []
   }
 
-  check_renewal(house, question, subject_words)
+  check_renewal(chamber, question, subject_words)
   if motion.effect.value is :reconsider(_) {
-    reopening.check(house, motion, journal.number_in(question.words))
+    reopening.check(chamber, motion, journal.number_in(question.words))
   }
 
   // This comes late, so that the chair seldom calls for a seconder to a motion that's no good.
@@ -174,33 +177,33 @@ pub fn admit(house: Chamber, standing: StandingOrders, proposal: Proposal) -> Qu
 }
 
 // Makes the checks that don't depend on a motion's words, and returns the question it applies to.
-pub fn check_opening(house: Chamber, standing: StandingOrders, motion: Motion) -> Subject? {
-  claim if succeeds { has_precedence(motion, result, house.floor) }
-  claim if succeeds { respects_closure(motion, result, house.floor) }
+pub fn check_opening(chamber: Chamber, standing: StandingOrders, motion: Motion) -> Subject? {
+  claim if succeeds { has_precedence(motion, result, chamber.floor) }
+  claim if succeeds { respects_closure(motion, result, chamber.floor) }
   claim if succeeds and result is some(subject) {
-    house.floor.last() is some(item) and is_latest_subject(motion, subject, item.questions)
+    chamber.floor.last() is some(item) and is_latest_subject(motion, subject, item.questions)
   }
 
-  check_quorum(house, standing, motion)
-  subject = find_subject(house.floor, motion)
-  if obstacle(house.floor, subject, motion.rank.value) is some(pending) {
+  check_quorum(chamber, standing, motion)
+  subject = find_subject(chamber.floor, motion)
+  if obstacle(chamber.floor, subject, motion.rank.value) is some(pending) {
     fail Refusal {
       reason: :outranked(pending),
       authority: [motion.rank.order, pending.motion.rank.order],
     }
   }
 
-  check_closure(house.floor, subject, motion)
+  check_closure(chamber.floor, subject, motion)
   if subject is some(target) and motion.effect.value is :amend {
-    check_amendable(house.floor[house.floor.size - 1], target, motion)
+    check_amendable(chamber.floor[chamber.floor.size - 1], target, motion)
   }
 
   if motion.effect.value is :take_up(set_aside_by) {
     order = motion.effect.order
 
     // With the floor clear, nothing else can bring the business back while this is pending.
-    if house.pending() is some(pending) { fail refusal(:business_pending(pending), order) }
-    if not house.shelf.any(each => set_aside_by.has(each.by.motion.name)) {
+    if chamber.pending() is some(pending) { fail refusal(:business_pending(pending), order) }
+    if not chamber.shelf.any(each => set_aside_by.has(each.by.motion.name)) {
       fail refusal(:not_set_aside(set_aside_by), order)
     }
   }
@@ -209,28 +212,30 @@ pub fn check_opening(house: Chamber, standing: StandingOrders, motion: Motion) -
 }
 
 // Whether a motion of this kind could be admitted, with the right words and a seconder.
-pub fn can_be_moved(house: Chamber, standing: StandingOrders, motion: Frozen<Motion>) -> Bool {
-  _ = check_opening(house, standing, motion) catch _ { return false }
-  if motion.effect.value is :reconsider(_) { return reopening.has_a_vote_to_reopen(house, motion) }
+pub fn can_be_moved(chamber: Chamber, standing: StandingOrders, motion: Frozen<Motion>) -> Bool {
+  _ = check_opening(chamber, standing, motion) catch _ { return false }
+  if motion.effect.value is :reconsider(_) {
+    return reopening.has_a_vote_to_reopen(chamber, motion)
+  }
 
   // With no blank, there are no other words to move it in.
   if not motion.takes_words() {
     question = Question { number: 0, motion, mover: "", seconder: none, words: [] }
-    check_renewal(house, question, []) catch _ { return false }
+    check_renewal(chamber, question, []) catch _ { return false }
   }
 
   true
 }
 
-pub fn check_quorum(house: Chamber, standing: StandingOrders, motion: Motion) {
+pub fn check_quorum(chamber: Chamber, standing: StandingOrders, motion: Motion) {
   some(quorum) = standing.quorum else return
-  if not house.has_quorum(standing) and motion.needs_no_quorum is none {
-    fail refusal(:no_quorum(house.present.count(), quorum.value), quorum.order)
+  if not chamber.has_quorum(standing) and motion.needs_no_quorum is none {
+    fail refusal(:no_quorum(chamber.present.count(), quorum.value), quorum.order)
   }
 }
 
-pub fn check_debate(house: Chamber, standing: StandingOrders, question: Question) {
-  check_quorum(house, standing, question.motion)
+pub fn check_debate(chamber: Chamber, standing: StandingOrders, question: Question) {
+  check_quorum(chamber, standing, question.motion)
   if question.motion.bars_debate is some(order) {
     fail refusal(:not_debatable(question.number), order)
   }
@@ -339,49 +344,49 @@ fn check_substitutes(amended: [Question], order: Str) {
 }
 
 // Checks that a motion could take effect with these words, whether they were moved or amended so.
-fn check_words(house: Chamber, question: Question, order: Str) {
+fn check_words(chamber: Chamber, question: Question, order: Str) {
   if question.motion.takes_words() and words.says_nothing(question.words) {
-    is_new = question.number > house.motions_admitted
+    is_new = question.number > chamber.motions_admitted
     fail refusal(if is_new { :has_no_words } else { :leaves_no_words(question.number) }, order)
   }
 
   effect = question.motion.effect
   if effect.value is :set_aside(:date) {
-    if not (shelf.date_in(question.words) is some(date) and date.is_after(house.today())) {
+    if not (shelf.date_in(question.words) is some(date) and date.is_after(chamber.today())) {
       fail Refusal { reason: :no_later_date, authority: [order, effect.order] }
     }
   }
 
   if effect.value is :take_up(set_aside_by) {
-    if shelf.find(house.shelf, question.words, set_aside_by) is none {
+    if shelf.find(chamber.shelf, question.words, set_aside_by) is none {
       fail refusal(:not_set_aside(set_aside_by), order)
     }
   }
 }
 
 // `subject_words` are those that the question would amend, if it's an amendment.
-pub fn check_renewal(house: Chamber, question: Question, subject_words: [Word]) {
+pub fn check_renewal(chamber: Chamber, question: Question, subject_words: [Word]) {
   some(limit) = question.motion.not_renewable_days else return
-  if house.journal.find_repeated(repeats.likenesses(question, subject_words)) is some(position) {
-    vote = house.journal.votes[position]
-    if vote.days_old(house.today()) < limit.value {
+  if chamber.journal.find_repeated(repeats.likenesses(question, subject_words)) is some(position) {
+    vote = chamber.journal.votes[position]
+    if vote.days_old(chamber.today()) < limit.value {
       fail refusal(:repeats(vote.question.number, vote.is_carried, vote.date), limit.order)
     }
   }
 
   if question.motion.effect.value is :resolve
-      and undecided_twins(house, question).min() is some(number) {
+      and undecided_twins(chamber, question).min() is some(number) {
     fail refusal(:repeats_undecided(number), limit.order)
   }
 }
 
 // The numbers of the other `resolve` motions in these words that are pending, waiting or set aside.
-fn undecided_twins(house: Chamber, question: Question) -> List<Size> {
-  claim if result.is_empty() { promises.has_no_twin(house, question) }
+fn undecided_twins(chamber: Chamber, question: Question) -> List<Size> {
+  claim if result.is_empty() { promises.has_no_twin(chamber, question) }
 
   likeness = repeats.of_resolution(question)
   var numbers = List<Size>()
-  for item in house.floor {
+  for item in chamber.floor {
     other = item.root()
     if item.is_substantive()
         and other.number != question.number
@@ -390,7 +395,7 @@ fn undecided_twins(house: Chamber, question: Question) -> List<Size> {
     }
   }
 
-  for shelved in house.shelf {
+  for shelved in chamber.shelf {
     if shelved.bars == likeness { numbers.push(shelved.business.root().number) }
   }
 
@@ -398,7 +403,12 @@ fn undecided_twins(house: Chamber, question: Question) -> List<Size> {
 }
 
 // The chair only decides an even vote, where the orders say so and a simple majority would do.
-pub spec fn is_rightly_decided(motion: Motion, tally: Tally, house: House, carried: Bool) -> Bool {
+pub spec fn is_rightly_decided(
+  motion: Motion,
+  tally: Tally,
+  headcount: Headcount,
+  carried: Bool,
+) -> Bool {
   rule = motion.threshold.value
   is_for_chair = motion.has_casting_vote?.value == true
     and tally.ayes == tally.noes
@@ -408,16 +418,16 @@ pub spec fn is_rightly_decided(motion: Motion, tally: Tally, house: House, carri
     and rule.share.denominator == 2 * rule.share.numerator
   match tally.casting {
     some(side) => is_for_chair and carried == (side is :aye)
-    none => not is_for_chair and carried == voting.meets(rule, tally, house)
+    none => not is_for_chair and carried == voting.meets(rule, tally, headcount)
   }
 }
 
 // Says whether the tally carries the motion, or fails with a Refusal if it can't decide it.
-pub fn is_carried(motion: Motion, tally: Tally, house: House) -> Bool {
-  claim if succeeds { is_rightly_decided(motion, tally, house, result) }
+pub fn is_carried(motion: Motion, tally: Tally, headcount: Headcount) -> Bool {
+  claim if succeeds { is_rightly_decided(motion, tally, headcount, result) }
   claim if fails {
-    not is_rightly_decided(motion, tally, house, true)
-      and not is_rightly_decided(motion, tally, house, false)
+    not is_rightly_decided(motion, tally, headcount, true)
+      and not is_rightly_decided(motion, tally, headcount, false)
   }
 
   threshold = motion.threshold
@@ -431,5 +441,5 @@ pub fn is_carried(motion: Motion, tally: Tally, house: House) -> Bool {
   }
 
   if tally.casting is not none { fail refusal(:no_casting_vote, threshold.order) }
-  threshold.value.is_met(tally, house)
+  threshold.value.is_met(tally, headcount)
 }

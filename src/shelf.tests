@@ -14,12 +14,12 @@ fn Trial.meet(edit self, date: Str, present: Str = "Ada, Ben, Cy, Di, Ed") {
 
 test "postponed business returns intact at the first sitting on or after its date" {
   var sitting = with_amendments()
-  before = copy sitting.house.floor
+  before = copy sitting.chamber.floor
   sitting.carry("postpone 2027-02-06")
   sitting.meet("2027-02-05")
   expect sitting.stack().is_empty()
   sitting.meet(each("2027-02-06", "9999-12-31"))
-  expect sitting.house.floor == before and sitting.house.shelf.is_empty()
+  expect sitting.chamber.floor == before and sitting.chamber.shelf.is_empty()
 }
 
 test "it waits for a quorum, for unfinished business, and for what was postponed before it" {
@@ -53,7 +53,7 @@ test "a postponement names a later date, however it's amended" {
   sitting.move(`amend substitute "2027-03-06"`)
   expect sitting.refuse_motion(`amend substitute "2026-03-06"`) is (:no_later_date, "6 8")
   sitting.play("vote without objection\nvote without objection")
-  expect sitting.house.shelf[0].returns is :on_date(date) and "{date}" == "2027-03-06"
+  expect sitting.chamber.shelf[0].returns is :on_date(date) and "{date}" == "2027-03-06"
 }
 
 test "business may be postponed to the next sitting, even on the same day" {
@@ -74,13 +74,13 @@ test "business may be postponed to the next sitting, even on the same day" {
 test "tabled business waits until the right motion takes it up" {
   var sitting = with_amendments()
   sitting.move("postpone 2027-02-06")
-  before = copy sitting.house.floor
+  before = copy sitting.chamber.floor
   sitting.carry("table")
   sitting.meet("2030-01-01")
   expect sitting.refuse_motion("report 1") is (:not_set_aside(_), "7")
   expect sitting.refuse_motion("take-up 2") is (:not_set_aside(_), "10")
   sitting.carry("take-up 1")
-  expect sitting.house.floor == before
+  expect sitting.chamber.floor == before
 
   // The date of the postponement has passed, so carrying it only brings the business back.
   sitting.play("vote without objection")
@@ -102,9 +102,9 @@ test "business is only taken up when the floor is clear, whatever the motion's r
 
 test "setting an interruption aside leaves the business beneath it pending" {
   var sitting = with_amendments()
-  before = copy sitting.house.floor
+  before = copy sitting.chamber.floor
   sitting.move(`privilege "Clear the gallery."`)
   expect sitting.refuse_motion("table") is (:nothing_to_apply_to(some(_)), "10")
   sitting.carry(`refer "the House Committee"`)
-  expect sitting.house.floor == before and sitting.house.shelf[0].business.root().number == 4
+  expect sitting.chamber.floor == before and sitting.chamber.shelf[0].business.root().number == 4
 }

@@ -10,12 +10,12 @@ import ./words
 
 pub const skerry: [u8] = embed "../examples/skerry.orders"
 
-pub data Trial { standing: StandingOrders, house: Chamber }
+pub data Trial { standing: StandingOrders, chamber: Chamber }
 
 // Opens a sitting of seven members under the example's orders, with any that are added to them.
 pub fn Trial.new(added_orders: Str = "") -> Trial {
   standing = orders_reader.read(concat([skerry, added_orders]))
-  var trial = Trial { standing, house: Chamber.new() }
+  var trial = Trial { standing, chamber: Chamber.new() }
   trial.play("sitting 2027-01-09, present Ada, Ben, Cy, Di, Ed, Flo, Gus")
   trial
 }
@@ -23,7 +23,7 @@ pub fn Trial.new(added_orders: Str = "") -> Trial {
 pub fn Trial.play(edit self, text: Str) -> ignorable List<Entry> {
   var entries = List<Entry>()
   for line in statements.split(text) {
-    entries.append(@house.apply(@standing, record.read_event(line, @standing)))
+    entries.append(@chamber.apply(@standing, record.read_event(line, @standing)))
   }
 
   entries
@@ -48,9 +48,9 @@ pub fn Trial.carry(edit self, motion: Str) -> ignorable List<Entry> {
 
 // Expects a line to be refused and to change nothing. Returns why, and under which orders.
 pub fn Trial.refuse(edit self, text: Str) -> (Reason, Text) {
-  before = copy @house
+  before = copy @chamber
   @play(text) catch Refusal { reason, authority } {
-    expect @house == before
+    expect @chamber == before
     return (reason, authority.join(" "))
   }
 
@@ -75,7 +75,7 @@ pub fn Trial.reject(edit self, text: Str) -> Text {
 
 // The number and words of each pending question, from the bottom of the stack.
 pub fn Trial.stack(self) -> List<Text> {
-  @house.floor.flat_map(
+  @chamber.floor.flat_map(
     item => item.questions.map(each => "{each.number} {words.join(each.words)}")
   )
 }

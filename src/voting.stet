@@ -13,7 +13,10 @@ pub table Base | phrase: Str {
 
 pub data Fraction { numerator: Size, denominator: Size } where 1 <= numerator <= denominator
 pub data Threshold { bound: Bound, share: Fraction, base: Base }
-pub data House { present: Size, seats: Size }
+
+// What a threshold may be a share of, besides the votes cast.
+pub data Headcount { present: Size, seats: Size }
+
 pub type Side = aye | no
 
 // `casting` is the chair's casting vote, which isn't among the ayes or the noes.
@@ -29,11 +32,11 @@ spec fn reaches(threshold: Threshold, ayes: Int, out_of: Int) -> Bool {
   ayes > 0 and (got > asked or (got == asked and threshold.bound is :at_least))
 }
 
-pub spec fn meets(threshold: Threshold, tally: Tally, house: House) -> Bool {
+pub spec fn meets(threshold: Threshold, tally: Tally, headcount: Headcount) -> Bool {
   match threshold.base {
     :votes => reaches(threshold, tally.ayes, tally.ayes + tally.noes)
-    :present => reaches(threshold, tally.ayes, house.present)
-    :seats => reaches(threshold, tally.ayes, house.seats)
+    :present => reaches(threshold, tally.ayes, headcount.present)
+    :seats => reaches(threshold, tally.ayes, headcount.seats)
   }
 }
 
@@ -49,22 +52,27 @@ pub fn Threshold.ayes_needed(self, out_of: Int) -> Int {
   })
 }
 
-pub fn Threshold.is_met(self, tally: Tally, house: House) -> Bool {
-  claim result == meets(self, tally, house)
+pub fn Threshold.is_met(self, tally: Tally, headcount: Headcount) -> Bool {
+  claim result == meets(self, tally, headcount)
 
   out_of = match @base {
     :votes => tally.ayes + tally.noes
-    :present => house.present
-    :seats => house.seats
+    :present => headcount.present
+    :seats => headcount.seats
   }
 
   tally.ayes >= @ayes_needed(out_of)
 }
 
 // A member can't defeat a motion by coming over to its side.
-pub proof fn support_never_hurts(threshold: Threshold, was: Tally, now: Tally, house: House) {
+pub proof fn support_never_hurts(
+  threshold: Threshold,
+  was: Tally,
+  now: Tally,
+  headcount: Headcount,
+) {
   require now.ayes >= was.ayes and now.noes <= was.noes
-  claim if threshold.is_met(was, house) { threshold.is_met(now, house) }
+  claim if threshold.is_met(was, headcount) { threshold.is_met(now, headcount) }
 }
 
 // A tie only leaves a question open if it takes a simple majority of the votes cast.

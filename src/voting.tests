@@ -1,4 +1,4 @@
-const house = House { present: 8, seats: 12 }
+const headcount = Headcount { present: 8, seats: 12 }
 
 fn carries(bound: Bound, share: (Size, Size), base: Base, ayes: Size, noes: Size) -> Bool {
   threshold = Threshold {
@@ -7,7 +7,7 @@ fn carries(bound: Bound, share: (Size, Size), base: Base, ayes: Size, noes: Size
     base,
   }
 
-  threshold.is_met(Tally { ayes, noes }, house)
+  threshold.is_met(Tally { ayes, noes }, headcount)
 }
 
 test "exactly on the line is enough for `at least`, and not for `more than`" {
