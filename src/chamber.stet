@@ -408,7 +408,7 @@ fn subject_position(question: Question) -> Size {
 }
 
 fn number_named(question: Question) -> Int {
-  journal.number_in(question.words) else panic("other words are ruled out of order")
+  words.number_in(question.words) else panic("other words are ruled out of order")
 }
 
 // Annuls the vote that a motion to reconsider names, and puts its question before the chamber

@@ -113,9 +113,3 @@ pub fn Journal.find_repeated(self, likenesses: [Likeness]) -> Size? {
 
   likenesses.filter_map(likeness => @by_likeness.latest(likeness)).max()
 }
-
-// The motion that the words of a motion to reconsider name.
-pub fn number_in(wording: [Word]) -> Int? {
-  [word] = wording else return none
-  word.text.to_int()
-}

@@ -45,7 +45,7 @@ pub fn find_pending(chamber: Chamber, subject: Size) -> read Question? {
 
 fn would_reopen_amendment(chamber: Chamber, question: Question, subject: Size) -> Bool {
   question.motion.effect.value is :reconsider(_)
-    and journal.number_in(question.words) is some(number)
+    and words.number_in(question.words) is some(number)
     and chamber.journal.find(number) is some(position)
     and chamber.journal.votes[position].question.subject?.number == subject
 }

@@ -167,7 +167,7 @@ pub fn admit(chamber: Chamber, standing: StandingOrders, proposal: Proposal) -> 
 
   check_renewal(chamber, question, subject_words)
   if motion.effect.value is :reconsider(_) {
-    reopening.check(chamber, motion, journal.number_in(question.words))
+    reopening.check(chamber, motion, words.number_in(question.words))
   }
 
   // This comes late, so that the chair seldom calls for a seconder to a motion that's no good.

@@ -38,8 +38,7 @@ pub fn date_in(wording: [Word]) -> Date? {
 
 // Finds the business that the words name by its number, if one of these motions set it aside.
 pub fn find(shelf: [Shelved], wording: [Word], set_aside_by: [Text]) -> Size? {
-  [word] = wording else return none
-  number = try word.text.to_int()
+  number = try words.number_in(wording)
   shelf.find_where(each => {
     each.business.root().number == number and set_aside_by.has(each.by.motion.name)
   })

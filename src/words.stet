@@ -88,3 +88,9 @@ pub fn has_same_letters(word: Word, quoted: Word) -> Bool {
 
   rest.next() is none
 }
+
+// The number that these words give, as when a motion to reconsider or to take up names another.
+pub fn number_in(words: [Word]) -> Int? {
+  [word] = words else return none
+  word.text.to_int()
+}
