@@ -6,6 +6,7 @@ import ./business { Business, Question }
 import ./chamber { Chamber, Decision, Entry }
 import ./journal { PastVote }
 import ./orders { Motion, OrderNumber, StandingOrders, Until }
+import ./precedence
 import ./record { Correction, Event, Proposal, Vote }
 import ./repeats { Likeness }
 import ./respacing
@@ -22,8 +23,8 @@ pub spec fn is_rightly_admitted(was: Chamber, now: Chamber, proposal: Proposal) 
   question = item.questions.last() else return false
   rulings.is_as_moved(question, proposal, was)
     and now.motions_admitted == question.number
-    and rulings.has_precedence(question.motion, question.subject, was.floor)
-    and rulings.respects_closure(question.motion, question.subject, was.floor)
+    and precedence.has_precedence(question.motion, question.subject, was.floor)
+    and precedence.respects_closure(question.motion, question.subject, was.floor)
 }
 
 // The motion had the quorum and the seconder that the orders ask of it.

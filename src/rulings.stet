@@ -6,6 +6,7 @@ import ./business { Business, Change, Question, Subject }
 import ./chamber { Chamber }
 import ./journal
 import ./orders { Motion, OrderNumber, StandingOrders }
+import ./precedence
 import ./promises
 import ./record { Proposal }
 import ./reopening
@@ -58,45 +59,6 @@ pub fn authority_for(motion: Motion) -> Authority {
   cited
 }
 
-// A motion with a subject is one that can apply to it, and outranks every question above it. Any
-// other motion outranks every question that's pending.
-pub spec fn has_precedence(motion: Motion, subject: Subject?, floor: [Business]) -> Bool {
-  some(target) = subject
-    else return motion.applies_to is none and every item in floor {
-      every pending in item.questions { pending.motion.rank.value < motion.rank.value }
-    }
-
-  item = floor.last() else return false
-  stack = item.questions
-  target.position < stack.size
-    and motion.applies_to is some(names)
-    and names.value.has(stack[target.position].motion.name)
-    and every at in target.position + 1..stack.size {
-      stack[at].motion.rank.value < motion.rank.value
-    }
-}
-
-// If closure bars the motion, debate is open on its subject and on every question above that. For
-// business of its own, it's open on every question that's pending.
-pub spec fn respects_closure(motion: Motion, subject: Subject?, floor: [Business]) -> Bool {
-  if motion.barred_by_closure is none { return true }
-  some(target) = subject else return every item in floor { is_open_from(item, 0) }
-  floor.last() is some(item) and is_open_from(item, target.position)
-}
-
-// Debate is open on the questions from this position up.
-spec fn is_open_from(item: Business, position: Size) -> Bool {
-  every at in position..item.questions.size { item.questions[at].debate_closed_by is none }
-}
-
-// The motion is on the latest question that it can apply to.
-spec fn is_latest_subject(motion: Motion, subject: Subject, stack: [Question]) -> Bool {
-  some(names) = motion.applies_to else return false
-  subject.position < stack.size
-    and subject.number == stack[subject.position].number
-    and every at in subject.position + 1..stack.size { not names.value.has(stack[at].motion.name) }
-}
-
 // The question is what its mover proposed, under the next number.
 pub spec fn is_as_moved(question: Question, proposal: Proposal, chamber: Chamber) -> Bool {
   question.number == chamber.motions_admitted + 1
@@ -111,7 +73,7 @@ pub spec fn is_as_moved(question: Question, proposal: Proposal, chamber: Chamber
 spec fn is_placed_as_moved(question: Question, proposal: Proposal, floor: [Business]) -> Bool {
   some(subject) = question.subject else return question.change is none and proposal.place is none
   item = floor.last() else return false
-  if not is_latest_subject(proposal.motion, subject, item.questions) { return false }
+  if not precedence.is_latest_subject(proposal.motion, subject, item.questions) { return false }
   some(place) = proposal.place else return question.change is none
   question.change is some(change)
     and change.place == place
@@ -126,9 +88,12 @@ spec fn is_placed_as_moved(question: Question, proposal: Proposal, floor: [Busin
 pub fn admit(chamber: Chamber, standing: StandingOrders, proposal: Proposal) -> Question {
   require (proposal.place is not none) == (proposal.motion.effect.value is :amend)
   claim if succeeds { is_as_moved(result, proposal, chamber) }
-  claim if succeeds { has_precedence(result.motion, result.subject, chamber.floor) }
   claim if succeeds {
-    respects_closure(result.motion, result.subject, chamber.floor)
+    precedence.has_precedence(result.motion, result.subject, chamber.floor)
+  }
+
+  claim if succeeds {
+    precedence.respects_closure(result.motion, result.subject, chamber.floor)
   }
 
   claim if succeeds {
@@ -178,22 +143,17 @@ pub fn admit(chamber: Chamber, standing: StandingOrders, proposal: Proposal) -> 
 
 // Makes the checks that don't depend on a motion's words, and returns the question it applies to.
 pub fn check_opening(chamber: Chamber, standing: StandingOrders, motion: Motion) -> Subject? {
-  claim if succeeds { has_precedence(motion, result, chamber.floor) }
-  claim if succeeds { respects_closure(motion, result, chamber.floor) }
+  claim if succeeds { precedence.has_precedence(motion, result, chamber.floor) }
+  claim if succeeds { precedence.respects_closure(motion, result, chamber.floor) }
   claim if succeeds and result is some(subject) {
-    chamber.floor.last() is some(item) and is_latest_subject(motion, subject, item.questions)
+    chamber.floor.last() is some(item)
+      and precedence.is_latest_subject(motion, subject, item.questions)
   }
 
   check_quorum(chamber, standing, motion)
-  subject = find_subject(chamber.floor, motion)
-  if obstacle(chamber.floor, subject, motion.rank.value) is some(pending) {
-    fail Refusal {
-      reason: :outranked(pending),
-      authority: [motion.rank.order, pending.motion.rank.order],
-    }
-  }
-
-  check_closure(chamber.floor, subject, motion)
+  subject = precedence.find_subject(chamber.floor, motion)
+  precedence.check_rank(chamber.floor, subject, motion)
+  precedence.check_closure(chamber.floor, subject, motion)
   if subject is some(target) and motion.effect.value is :amend {
     check_amendable(chamber.floor[chamber.floor.size - 1], target, motion)
   }
@@ -245,56 +205,10 @@ pub fn check_debate(chamber: Chamber, standing: StandingOrders, question: Questi
   }
 }
 
-// A motion with a subject is barred by a closure on that or above it, and any other by a closure on
-// anything that's pending.
-fn check_closure(floor: [Business], subject: Subject?, motion: Motion) {
-  some(order) = motion.barred_by_closure else return
-  if subject is some(target) {
-    return check_open(floor[floor.size - 1].questions[target.position..], order)
-  }
-
-  for item in reverse floor { check_open(item.questions, order) }
-}
-
-fn check_open(questions: [Question], order: Str) {
-  for question in reverse questions {
-    if question.debate_closed_by is not none {
-      fail refusal(:debate_closed(question.number), order)
-    }
-  }
-}
-
 fn check_seconder(proposal: Proposal) {
   some(order) = proposal.motion.needs_seconder else return
   seconder = proposal.seconder else fail refusal(:no_seconder, order)
   if seconder == proposal.mover { fail refusal(:seconded_by_mover, order) }
-}
-
-// A motion can only apply to a question in the business that's being dealt with, and not to
-// business which that has interrupted.
-fn find_subject(floor: [Business], motion: Motion) -> Subject? {
-  names = try motion.applies_to
-  item = floor.last() else fail refusal(:nothing_to_apply_to(none), names.order)
-  position =
-    item.find_subject(motion) else fail refusal(:nothing_to_apply_to(item.top()), names.order)
-  Subject { position, number: item.questions[position].number }
-}
-
-// Finds a pending question that a motion would interrupt and doesn't outrank. A motion with a
-// subject interrupts the questions above its subject, and any other interrupts them all.
-fn obstacle(floor: [Business], subject: Subject?, rank: Size) -> Question? {
-  if subject is some(target) {
-    above = floor[floor.size - 1].questions[target.position + 1..]
-    return above.last_where(question => question.motion.rank.value >= rank)
-  }
-
-  for item in reverse floor {
-    if item.questions.last_where(question => question.motion.rank.value >= rank) is some(found) {
-      return found
-    }
-  }
-
-  none
 }
 
 fn check_amendable(item: Business, subject: Subject, motion: Motion) {
