@@ -4,6 +4,7 @@ import ./chamber { Chamber }
 import ./orders { StandingOrders }
 import ./record { Correction }
 import ./reopening
+import ./repeats
 import ./rulings { refusal }
 import ./words
 
@@ -57,14 +58,13 @@ pub fn admit(
   }
 
   // Otherwise a barred motion could be moved with a slip in it, and then put right.
-  rulings.check_renewal(chamber, corrected.root(), [])
+  repeats.check_resolution(chamber, question.motion, corrected.root().words, own_number: number)
   corrected
 }
 
-// Whether the question at this position would be refused as a repeat, if it were moved now.
+// Whether the amendment at this position would be refused as a repeat, if it were moved now.
 fn is_barred(chamber: Chamber, item: Business, position: Size) -> Bool {
-  question = item.questions[position]
-  rulings.check_renewal(chamber, question, item.words_amended_by(question)) catch _ { return true }
+  repeats.check_amendment(chamber, item, item.questions[position]) catch _ { return true }
   false
 }
 

@@ -24,7 +24,7 @@ pub fn proposal(proposal: Proposal) -> Text {
   "That the wording be amended by {edit_phrase(place, proposal.words)}."
 }
 
-fn filled(motion: Motion, wording: [Word]) -> Text {
+pub fn filled(motion: Motion, wording: [Word]) -> Text {
   motion.question.replace(orders.blank, words.join(wording))
 }
 

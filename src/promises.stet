@@ -13,7 +13,7 @@ import ./respacing
 import ./rulings { Refusal }
 import ./shelf { Shelved }
 import ./voting { Headcount, Tally }
-import ./words
+import ./words { Word }
 
 // The motion had precedence, no closure barred it, and it's now the pending question, in the words
 // that were moved. If it's an amendment, it strikes just the words that its mover named, in the
@@ -420,22 +420,24 @@ pub spec fn repeats_nothing(was: Chamber, motion: Motion, likenesses: [Likeness]
 pub spec fn repeats_nothing_undecided(was: Chamber, question: Question) -> Bool {
   question.motion.not_renewable_days is none
     or question.motion.effect.value is not :resolve
-    or has_no_twin(was, question)
+    or has_no_twin(was, question.motion, question.words, question.number)
 }
 
-// No other resolution that's pending, waiting or set aside has this one's words.
-pub spec fn has_no_twin(was: Chamber, question: Question) -> Bool {
-  (every item in was.floor { not is_twin(item.questions[0], question) })
-    and every shelved in was.shelf { not is_twin(shelved.business.questions[0], question) }
+// No other resolution that's pending, waiting or set aside has these words.
+pub spec fn has_no_twin(was: Chamber, motion: Motion, wording: [Word], own_number: Size?) -> Bool {
+  (every item in was.floor { not is_twin(item.questions[0], motion, wording, own_number) })
+    and every shelved in was.shelf {
+      not is_twin(shelved.business.questions[0], motion, wording, own_number)
+    }
 }
 
 // The other is a second resolution, which is recognized as the same or is so word for word.
-spec fn is_twin(other: Question, question: Question) -> Bool {
-  is_copy =
-    other.motion == question.motion and other.words == question.words and question.change is none
-  other.number != question.number
+spec fn is_twin(other: Question, motion: Motion, wording: [Word], own_number: Size?) -> Bool {
+  is_copy = other.motion == motion and other.words == wording
+  other.number != own_number
     and other.motion.effect.value is :resolve
-    and (is_copy or repeats.of_resolution(other) == repeats.of_resolution(question))
+    and (is_copy
+      or repeats.of_resolution(other.motion, other.words) == repeats.of_resolution(motion, wording))
 }
 
 // The question was business of its own, of the same kind and in the very same words.

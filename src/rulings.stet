@@ -124,13 +124,12 @@ pub fn admit(chamber: Chamber, standing: StandingOrders, proposal: Proposal) -> 
   }
 
   check_words(chamber, amended.last() else question, motion.effect.order)
-  subject_words = if chamber.floor.last() is some(item) {
-    item.words_amended_by(question)
+  if question.change is none {
+    repeats.check_resolution(chamber, motion, question.words)
   } else {
-    []
+    repeats.check_amendment(chamber, chamber.floor[chamber.floor.size - 1], question)
   }
 
-  check_renewal(chamber, question, subject_words)
   if motion.effect.value is :reconsider(_) {
     reopening.check(chamber, motion, words.number_in(question.words))
   }
@@ -172,7 +171,7 @@ pub fn check_opening(chamber: Chamber, standing: StandingOrders, motion: Motion)
 }
 
 // Whether a motion of this kind could be admitted, with the right words and a seconder.
-pub fn can_be_moved(chamber: Chamber, standing: StandingOrders, motion: Frozen<Motion>) -> Bool {
+pub fn can_be_moved(chamber: Chamber, standing: StandingOrders, motion: Motion) -> Bool {
   _ = check_opening(chamber, standing, motion) catch _ { return false }
   if motion.effect.value is :reconsider(_) {
     return reopening.has_a_vote_to_reopen(chamber, motion)
@@ -180,8 +179,7 @@ pub fn can_be_moved(chamber: Chamber, standing: StandingOrders, motion: Frozen<M
 
   // With no blank, there are no other words to move it in.
   if not motion.takes_words() {
-    question = Question { number: 0, motion, mover: "", seconder: none, words: [] }
-    check_renewal(chamber, question, []) catch _ { return false }
+    repeats.check_resolution(chamber, motion, []) catch _ { return false }
   }
 
   true
@@ -276,44 +274,6 @@ fn check_words(chamber: Chamber, question: Question, order: Str) {
       fail refusal(:not_set_aside(set_aside_by), order)
     }
   }
-}
-
-// `subject_words` are those that the question would amend, if it's an amendment.
-pub fn check_renewal(chamber: Chamber, question: Question, subject_words: [Word]) {
-  some(limit) = question.motion.not_renewable_days else return
-  if chamber.journal.find_repeated(repeats.likenesses(question, subject_words)) is some(position) {
-    vote = chamber.journal.votes[position]
-    if vote.days_old(chamber.today()) < limit.value {
-      fail refusal(:repeats(vote.question.number, vote.is_carried, vote.date), limit.order)
-    }
-  }
-
-  if question.motion.effect.value is :resolve
-      and undecided_twins(chamber, question).min() is some(number) {
-    fail refusal(:repeats_undecided(number), limit.order)
-  }
-}
-
-// The numbers of the other `resolve` motions in these words that are pending, waiting or set aside.
-fn undecided_twins(chamber: Chamber, question: Question) -> List<Size> {
-  claim if result.is_empty() { promises.has_no_twin(chamber, question) }
-
-  likeness = repeats.of_resolution(question)
-  var numbers = List<Size>()
-  for item in chamber.floor {
-    other = item.root()
-    if item.is_substantive()
-        and other.number != question.number
-        and repeats.of_resolution(other) == likeness {
-      numbers.push(other.number)
-    }
-  }
-
-  for shelved in chamber.shelf {
-    if shelved.bars == likeness { numbers.push(shelved.business.root().number) }
-  }
-
-  numbers
 }
 
 // The chair only decides an even vote, where the orders say so and a simple majority would do.

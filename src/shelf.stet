@@ -15,10 +15,10 @@ pub type Shelved {
   // This saves printing all that's set aside whenever a motion is moved.
   pub readonly bars: Likeness,
 }
-  claim @bars == repeats.of_resolution(@business.root())
+  claim @bars == repeats.of_resolution(@business.root().motion, @business.root().words)
 
 pub fn Shelved.new(take business: Business, take by: Question, returns: Return) -> Shelved {
-  bars = repeats.of_resolution(business.root())
+  bars = repeats.of_resolution(business.root().motion, business.root().words)
   Shelved { business, by, returns, bars }
 }
 
