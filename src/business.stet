@@ -48,13 +48,14 @@ pub spec fn can_stand(question: Question, stack: [Question], at: Int) -> Bool {
     and every between in subject.position + 1..at { stack[between].change is none }
 }
 
-// Whether the question could stand on a subject with these words, if it has one.
-pub spec fn suits(question: Question, subject_words: [Word]) -> Bool {
+// Whether the question could stand on a subject with these words, which an amendment has to have.
+pub spec fn suits(question: Question, subject_words: [Word]?) -> Bool {
   if (question.change is not none) != (question.motion.effect.value is :amend) { return false }
   some(change) = question.change else return true
   question.subject is not none
-    and change.span.fits(subject_words)
-    and change.place.names(change.span, change.frame, subject_words)
+    and subject_words is some(wording)
+    and change.span.fits(wording)
+    and change.place.names(change.span, change.frame, wording)
 }
 
 // The amendment on top of `was` is gone, and its words are in place of those that it struck. Every
@@ -169,10 +170,10 @@ pub fn Business.degree(self, position: Size) -> Int {
   degree
 }
 
-// The words that this question would amend, or none at all if it isn't an amendment.
-pub fn Business.words_amended_by(self, question: Question) -> [Word] {
-  (some(subject), some(_)) = (question.subject, question.change) else return []
-  @questions[subject.position].words
+// The words that this question would amend, if it's an amendment.
+pub fn Business.words_amended_by(self, question: Question) -> [Word]? {
+  if question.change is none { return none }
+  @questions[(try question.subject).position].words[..]
 }
 
 // If this is an amendment, returns its subject as that would be if it were carried.

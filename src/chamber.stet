@@ -107,7 +107,7 @@ pub fn Chamber.apply(edit self, standing: StandingOrders, event: Event) -> List<
 
   // A correction doesn't get a motion past a `not renewable` that bars it.
   claim if succeeds and result.first() is some(:corrected(_, question)) {
-    promises.repeats_nothing(old self, question.motion, repeats.likenesses(question, []))
+    promises.repeats_nothing(old self, question.motion, repeats.likenesses(question, none))
   }
 
   // A `not renewable` motion isn't moved in, or corrected into, words that await a decision.
@@ -433,7 +433,8 @@ fn Chamber.reopen(edit self, position: Size, by: Question) -> Entry {
     panic("nothing changes an amendment's subject while a motion to reconsider it is pending")
   }
 
-  item.restore(question, vote.subject_words.value)
+  earlier = vote.subject_words else panic("a vote on an amendment keeps its subject's words")
+  item.restore(question, earlier.value)
   :annulled(item.questions.last_items(2), order)
 }
 

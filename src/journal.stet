@@ -8,30 +8,32 @@ import ./words { Word }
 // The question is exactly as it was put, and so are its subject's words, if it's an amendment.
 pub type PastVote {
   pub readonly question: Question,
-  pub readonly subject_words: Frozen<List<Word>>,
+  pub readonly subject_words: Frozen<List<Word>>?,
   pub readonly date: Date,
   pub readonly is_carried: Bool,
   pub readonly bars: List<Likeness>,
   pub readonly is_annulled: Bool = false,
 }
-  claim business.suits(@question, @subject_words.value)
-  claim @bars == repeats.barred_by_vote(@question, @subject_words.value, @is_carried)
+  claim business.suits(@question, @subject_words?.value)
+  claim @bars == repeats.barred_by_vote(@question, @subject_words?.value, @is_carried)
 
 // The vote on the question that's on top of this business.
 pub fn PastVote.new(item: Business, date: Date, is_carried: Bool) -> PastVote {
   question = item.top()
   subject_words = item.words_amended_by(question)
   bars = repeats.barred_by_vote(question, subject_words, is_carried)
-  PastVote { question, subject_words: Frozen.of(copy subject_words), date, is_carried, bars }
+  kept = subject_words.map(wording => Frozen.of(copy wording))
+  PastVote { question, subject_words: kept, date, is_carried, bars }
 }
 
-// The words of an amendment's subject as this vote left them, and as they're printed.
-pub fn PastVote.wording_left(self) -> Text {
+// If the vote was on an amendment, its subject's words as the vote left them, as they're printed.
+pub fn PastVote.wording_left(self) -> Text? {
+  before = try @subject_words
   if @is_carried and @question.change is some(change) {
-    return words.join(change.span.replace(@subject_words.value, @question.words))
+    return words.join(change.span.replace(before.value, @question.words))
   }
 
-  words.join(@subject_words.value)
+  words.join(before.value)
 }
 
 pub fn PastVote.days_old(self, today: Date) -> Int { Int(today.day_number()) - @date.day_number() }

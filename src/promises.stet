@@ -321,8 +321,9 @@ spec fn only_restores(
       and read_out == [top]
 
   before = was.last() else return false
+  earlier = vote.subject_words else return false
   at = before.questions.size - 1
-  restored = Question { ..before.questions[at], words: vote.subject_words.value }
+  restored = Question { ..before.questions[at], words: earlier.value }
   restored.number == subject.number
     and top.subject is some(placed)
     and placed.position == at
@@ -452,7 +453,7 @@ spec fn has_place_for(vote: PastVote, was: Chamber) -> Bool {
   some(subject) = vote.question.subject else return was.floor.size == 0
   item = was.floor.last() else return false
   pending = item.questions.last() else return false
-  before = vote.subject_words.value
+  before = vote.subject_words?.value else return false
   left = match vote.question.change {
     some(change) if vote.is_carried => before[..change.span.at]
       + respacing.in_place_of(change.span.struck, vote.question.words)
@@ -519,8 +520,8 @@ pub spec fn records_vote(
     and vote.date == was.date
     and not vote.is_annulled
     and match put.question.subject {
-      some(subject) if put.question.change is not none =>
-        item.questions.get(subject.position)?.words == vote.subject_words.value
+      some(subject) if put.question.change is not none => vote.subject_words is some(kept)
+        and item.questions.get(subject.position)?.words == kept.value
       else => true
     }
 }

@@ -53,7 +53,7 @@ fn would_reopen_amendment(chamber: Chamber, question: Question, subject: Size) -
 // Whether there's any number that this motion to reconsider could name.
 pub fn has_a_vote_to_reopen(chamber: Chamber, motion: Motion) -> Bool {
   pending = chamber.pending()
-  wording = if pending is some(question) { words.join(question.words) } else { "" }
+  wording = pending.map(question => words.join(question.words))
   for vote in reverse chamber.journal.votes {
     // These only save time, since `check` would go over the pending question's words for each vote.
     if vote.question.subject?.number != pending?.number { continue }

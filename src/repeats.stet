@@ -24,11 +24,11 @@ pub fn of_resolution(motion: Motion, wording: [Word]) -> Likeness {
   :resolution(compared(phrases.filled(motion, wording)))
 }
 
-// `subject_words` are those that the question would amend, if it's an amendment.
-pub fn likenesses(question: Question, subject_words: [Word]) -> List<Likeness> {
-  (some(subject), some(change)) =
-    (question.subject, question.change) else return [of_resolution(question.motion, question.words)]
-  amended = change.span.replace(subject_words, question.words)
+// An amendment comes with the words that it would amend.
+pub fn likenesses(question: Question, subject_words: [Word]?) -> List<Likeness> {
+  (some(subject), some(change), some(wording)) = (question.subject, question.change, subject_words)
+    else return [of_resolution(question.motion, question.words)]
+  amended = change.span.replace(wording, question.words)
   [
     :amendment(compared(phrases.question(question))),
     :outcome(subject.number, compared(words.join(amended))),
@@ -38,11 +38,11 @@ pub fn likenesses(question: Question, subject_words: [Word]) -> List<Likeness> {
 // A vote bars the same motion, except that a carried amendment bars going back on it.
 pub fn barred_by_vote(
   question: Question,
-  subject_words: [Word],
+  subject_words: [Word]?,
   is_carried: Bool,
 ) -> List<Likeness> {
-  if is_carried and question.subject is some(subject) {
-    return [:outcome(subject.number, compared(words.join(subject_words)))]
+  if is_carried and question.subject is some(subject) and subject_words is some(wording) {
+    return [:outcome(subject.number, compared(words.join(wording)))]
   }
 
   likenesses(question, subject_words)
