@@ -1,6 +1,7 @@
 // Rules on whether a motion, a speech or a vote is in order. Nothing here can change the state of
 // the sitting.
 import time { Date }
+import ./amending
 import ./amendment { Place, Unplaced }
 import ./business { Business, Change, Question, Subject }
 import ./chamber { Chamber }
@@ -119,8 +120,8 @@ pub fn admit(chamber: Chamber, standing: StandingOrders, proposal: Proposal) -> 
   if proposal.place is some(place) {
     target = subject else panic("the orders' reader gives every amendment something to apply to")
     item = chamber.floor[chamber.floor.size - 1]
-    question.change = place_amendment(item, target, motion, place)
-    amended = amended_to_the_end(item, question)
+    question.change = amending.find_change(item, target, motion, place)
+    amended = amending.amended_to_the_end(item, question)
   }
 
   check_words(chamber, amended.last() else question, motion.effect.order)
@@ -136,7 +137,7 @@ pub fn admit(chamber: Chamber, standing: StandingOrders, proposal: Proposal) -> 
 
   // This comes late, so that the chair seldom calls for a seconder to a motion that's no good.
   check_seconder(proposal)
-  check_substitutes(amended, motion.effect.order)
+  amending.check_no_substitute_is_emptied(amended, motion.effect.order)
   question
 }
 
@@ -154,7 +155,7 @@ pub fn check_opening(chamber: Chamber, standing: StandingOrders, motion: Motion)
   precedence.check_rank(chamber.floor, subject, motion)
   precedence.check_closure(chamber.floor, subject, motion)
   if subject is some(target) and motion.effect.value is :amend {
-    check_amendable(chamber.floor[chamber.floor.size - 1], target, motion)
+    amending.check_amendable(chamber.floor[chamber.floor.size - 1], target, motion)
   }
 
   if motion.effect.value is :take_up(set_aside_by) {
@@ -207,52 +208,6 @@ fn check_seconder(proposal: Proposal) {
   some(order) = proposal.motion.needs_seconder else return
   seconder = proposal.seconder else fail refusal(:no_seconder, order)
   if seconder == proposal.mover { fail refusal(:seconded_by_mover, order) }
-}
-
-fn check_amendable(item: Business, subject: Subject, motion: Motion) {
-  // Carrying a second amendment to the same words would move them from under the first.
-  if item.questions[subject.position + 1..].last_where(each => each.change is not none)
-      is some(rival) {
-    fail refusal(:already_being_amended(rival.number), motion.effect.order)
-  }
-
-  if motion.max_degree is some(limit) and item.degree(subject.position) >= limit.value {
-    fail refusal(:too_deep(limit.value), limit.order)
-  }
-}
-
-fn place_amendment(item: Business, subject: Subject, motion: Motion, place: Place) -> Change {
-  target = item.questions[subject.position]
-  span = place.find(target.motion.frame, target.words) catch unplaced {
-    fail refusal(:unplaced(subject.number, unplaced), motion.effect.order)
-  }
-
-  Change { place, frame: target.motion.frame, span }
-}
-
-// Follows an amendment down through the amendments beneath it, as if all were carried, and returns
-// each question as they would leave it, nearest first. Each has to go on making a difference.
-fn amended_to_the_end(item: Business, amendment: Question) -> List<Question> {
-  var questions = List<Question>()
-  loop {
-    current = questions.last() else amendment
-    amended = item.as_amended(current) else return questions
-    subject = current.subject else panic("every amendment has a subject")
-    if words.are_printed_alike(amended.words, item.questions[subject.position].words) {
-      fail refusal(:changes_nothing(amended.number), amendment.motion.effect.order)
-    }
-
-    questions.push(amended)
-  }
-}
-
-// A `strike` may have nothing to insert, and any other form but this would then change nothing.
-fn check_substitutes(amended: [Question], order: Str) {
-  for question in amended {
-    if question.change?.place == Place.whole and question.words.is_empty() {
-      fail refusal(:leaves_no_words(question.number), order)
-    }
-  }
 }
 
 // Checks that a motion could take effect with these words, whether they were moved or amended so.
