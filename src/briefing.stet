@@ -1,4 +1,5 @@
 // Tells the chair where things stand, and what happens next.
+import ./admission
 import ./business { Question }
 import ./chamber { Chamber }
 import ./orders { StandingOrders }
@@ -86,7 +87,7 @@ fn write_waiting(edit page: Page, chamber: Chamber) {
 fn write_motions_in_order(edit page: Page, standing: StandingOrders, chamber: Chamber) {
   var names = List<Text>()
   for name, motion in standing.motions {
-    if rulings.can_be_moved(chamber, standing, motion) { names.push(name) }
+    if admission.can_be_moved(chamber, standing, motion) { names.push(name) }
   }
 
   if not chamber.has_quorum(standing) { page.paragraph("There's no quorum.") }

@@ -1,5 +1,6 @@
 // The state of the chamber, and what each event does to it.
 import time { Date }
+import ./admission
 import ./business { Business, Question }
 import ./corrections
 import ./journal { Journal, PastVote }
@@ -307,7 +308,7 @@ fn Chamber.move(edit self, standing: StandingOrders, proposal: Proposal) -> List
 
   @check_present(proposal.mover)
   if proposal.seconder is some(seconder) { @check_present(seconder) }
-  question = rulings.admit(self, standing, proposal)
+  question = admission.admit(self, standing, proposal)
   if question.subject is none {
     @floor.push(Business.new(question))
   } else {

@@ -1,4 +1,5 @@
 // Writes the draft minutes.
+import ./admission
 import ./business { Question }
 import ./chamber { Decision, Entry }
 import ./orders { OrderNumber, StandingOrders }
@@ -77,7 +78,7 @@ fn write_motion(edit page: Page, question: Question) {
   seconded = if question.seconder is some(member) { ", seconded by {member}" } else { "" }
   page.paragraph("{question.mover} moved motion {phrases.label(question)}{on}{seconded}:")
   page.wording(phrases.question(question))
-  page.ruling("In order.", rulings.authority_for(question.motion))
+  page.ruling("In order.", admission.authority_for(question.motion))
 }
 
 fn write_correction(edit page: Page, correction: Correction, question: Question) {

@@ -1,6 +1,7 @@
 // The terms in which `Chamber.apply` states the rules. `was` is the chamber before an event, and
 // `now` is the chamber after it.
 import time { Date }
+import ./admission
 import ./amendment { Span }
 import ./business { Business, Question }
 import ./chamber { Chamber, Decision, Entry }
@@ -21,7 +22,7 @@ import ./words { Word }
 pub spec fn is_rightly_admitted(was: Chamber, now: Chamber, proposal: Proposal) -> Bool {
   item = now.floor.last() else return false
   question = item.questions.last() else return false
-  rulings.is_as_moved(question, proposal, was)
+  admission.is_as_moved(question, proposal, was)
     and now.motions_admitted == question.number
     and precedence.has_precedence(question.motion, question.subject, was.floor)
     and precedence.respects_closure(question.motion, question.subject, was.floor)

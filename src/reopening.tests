@@ -1,3 +1,4 @@
+import ./admission
 import ./trial { Trial }
 
 const reconsideration = """
@@ -21,7 +22,7 @@ fn with_grant_adopted(added_orders: Str = "") -> Trial {
 }
 
 fn Trial.could_reconsider(self) -> Bool {
-  rulings.can_be_moved(@chamber, @standing, @standing.motions["reconsider"])
+  admission.can_be_moved(@chamber, @standing, @standing.motions["reconsider"])
 }
 
 test "a reopened motion is pending under its own number, as it was put, and open to debate" {
