@@ -163,7 +163,8 @@ pub fn Chamber.apply(edit self, standing: StandingOrders, event: Event) -> List<
   // Quorums and thresholds are worked out from a true roll.
   claim if succeeds { promises.keeps_roll(old self, self, event) }
 
-  // A vote has the effect that the orders give its motion, and no other.
+  // A vote has the effect that the orders give its motion, and no other. So a defeat changes no
+  // wording, an amendment only what it names, and a postponement none.
   claim if succeeds and event is :votes(_) and result.first() is some(:decided(put)) {
     promises.is_rightly_disposed_of(old self, self, standing, put.is_carried, result[1..])
   }
@@ -178,19 +179,6 @@ pub fn Chamber.apply(edit self, standing: StandingOrders, event: Event) -> List<
   claim if succeeds and event is :votes(_) and result.first() is some(:decided(put)) {
     if (old self).foresee(standing, put.is_carried) returns (future, foreseen) {
       identical(future, self) and foreseen == result[1..]
-    }
-  }
-
-  // A defeat changes no wording, an amendment only what it names, and a postponement none.
-  claim if succeeds and event is :votes(_) and result.first() is some(:decided(put)) {
-    if not put.is_carried {
-      promises.is_untouched_by_defeat(old self, self)
-    } else if put.question.change is not none {
-      promises.is_amended(old self, self)
-    } else if put.question.motion.effect.value is :set_aside(_) {
-      promises.is_set_aside_whole(old self, self)
-    } else {
-      true
     }
   }
 

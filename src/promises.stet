@@ -164,32 +164,12 @@ pub spec fn lacks_only_top(was: Business, now: Business) -> Bool {
   now.questions == was.questions[..was.questions.size - 1]
 }
 
-pub spec fn is_untouched_by_defeat(was: Chamber, now: Chamber) -> Bool {
-  item = was.floor.last() else return false
-  if not keeps_interrupted(was, now) { return false }
-
-  // If that clears the floor, postponed business may take its place.
-  if item.questions.size == 1 {
-    return was.floor.size == 1 or now.floor.size == was.floor.size - 1
-  }
-
-  now.floor.size == was.floor.size and lacks_only_top(item, now.floor[now.floor.size - 1])
-}
-
 pub spec fn is_amended(was: Chamber, now: Chamber) -> Bool {
   before = was.floor.last() else return false
   after = now.floor.last() else return false
   now.floor.size == was.floor.size
     and keeps_interrupted(was, now)
     and business.is_amended(before.questions, after.questions)
-}
-
-// All of the business is on the shelf, less the motion that put it there. If its date has already
-// passed, it may be straight back on the floor.
-pub spec fn is_set_aside_whole(was: Chamber, now: Chamber) -> Bool {
-  item = was.floor.last() else return false
-  (now.shelf.last() is some(shelved) and lacks_only_top(item, shelved.business))
-    or (now.floor.last() is some(returned) and lacks_only_top(item, returned))
 }
 
 spec fn is_due(shelved: Shelved, now: Chamber) -> Bool {
@@ -562,16 +542,8 @@ pub spec fn keeps_calendar(was: Chamber, now: Chamber, event: Event) -> Bool {
 
 // A chamber that's sitting with a quorum is never idle while postponed business is due.
 pub spec fn leaves_nothing_due(now: Chamber, standing: StandingOrders) -> Bool {
-  today = now.date else return true
-  if not now.is_sitting or now.floor.size > 0 { return true }
-  if standing.quorum is some(quorum) and now.present.count() < quorum.value { return true }
-  every shelved in now.shelf {
-    match shelved.returns {
-      :on_date(date) => today.is_before(date)
-      :after_sitting(sitting) => now.sittings_opened <= sitting
-      :when_taken_up => true
-    }
-  }
+  is_idle = now.is_sitting and now.floor.size == 0 and has_quorum(now, standing)
+  not is_idle or every shelved in now.shelf { not is_due(shelved, now) }
 }
 
 // A refusal cites the order that lays down the rule it rests on, and no other.
