@@ -59,8 +59,11 @@ pub fn Chamber.has_quorum(self, standing: StandingOrders) -> Bool {
   @present.count() >= (standing.quorum?.value else 0)
 }
 
-// Fails with a Refusal if the event is out of order.
+// Fails with a Refusal if the event is out of order. The claims are the chamber's rules, by
+// subject.
 pub fn Chamber.apply(edit self, standing: StandingOrders, event: Event) -> List<Entry> {
+  // ---- Refusals ----
+
   // An event that's ruled out of order changes nothing.
   claim if fails { identical(self, old self) }
 
@@ -69,12 +72,97 @@ pub fn Chamber.apply(edit self, standing: StandingOrders, event: Event) -> List<
     promises.is_rightly_cited(old self, standing, event, refusal)
   }
 
+  // ---- Sittings and speeches ----
+
+  // Quorums and thresholds are worked out from a true roll, and days from a true calendar.
+  claim if succeeds { promises.keeps_roll(old self, self, event) }
+  claim if succeeds { promises.keeps_calendar(old self, self, event) }
+
+  // A member who's present may speak just when the pending question is open to debate.
+  claim if event is :speaks(member) { succeeds == promises.may_speak(old self, standing, member) }
+
+  // Comings, goings and speeches change no business, and nor does the opening of a sitting.
+  claim if succeeds and event is :opens(_, _) | :arrives(_) | :leaves(_) | :speaks(_) {
+    promises.is_left_with(self, standing, old @floor, old @shelf)
+  }
+
+  claim if succeeds and event is :closes { promises.only_lapses(old self, self) }
+
+  // ---- Motions ----
+
   // A motion is only admitted if it has precedence, and then it's pending just as it was moved.
   claim if succeeds and event is :moves(proposal) {
     promises.is_rightly_admitted(old self, self, proposal)
       and promises.is_supported(old self, standing, proposal)
       and promises.only_adds_question(old self, self)
   }
+
+  // No number is given twice, since a vote or a motion to take up names its business by one.
+  claim if event is not :moves(_) { @motions_admitted == old @motions_admitted }
+
+  // ---- Votes ----
+
+  // A vote is on the exact wording then pending, and is decided by that motion's threshold.
+  claim if succeeds and event is :votes(vote) {
+    result.first() is some(:decided(put)) and promises.is_rightly_put(old self, standing, vote, put)
+  }
+
+  // A vote has the effect that the orders give its motion, and no other. So a defeat changes no
+  // wording, an amendment only what it names, and a postponement none.
+  claim if succeeds and event is :votes(_) and result.first() is some(:decided(put)) {
+    promises.is_rightly_disposed_of(old self, self, standing, put.is_carried, result[1..])
+  }
+
+  // The minutes are given no resolution and no amended wording, other than one that was just
+  // carried.
+  claim if succeeds {
+    every entry in result { promises.is_earned(self, result, entry) }
+  }
+
+  // What the chair is told will follow a vote is what does follow.
+  claim if succeeds and event is :votes(_) and result.first() is some(:decided(put)) {
+    if (old self).foresee(standing, put.is_carried) returns (future, foreseen) {
+      identical(future, self) and foreseen == result[1..]
+    }
+  }
+
+  // ---- Corrections ----
+
+  // Only its mover can correct a motion. Just the words that she names change, and it's minuted.
+  claim if succeeds and event is :corrects(correction) {
+    promises.is_rightly_corrected(old self, self, standing, correction, result)
+  }
+
+  // The minutes are given no correction that wasn't made.
+  claim if succeeds and event is not :corrects(_) {
+    every entry in result { entry is not :corrected(_, _) }
+  }
+
+  // A correction doesn't get a motion past a `not renewable`, whether a vote bars its new words or
+  // they await a decision.
+  claim if succeeds and result.first() is some(:corrected(_, question)) {
+    promises.repeats_nothing(old self, question.motion, repeats.likenesses(question, none))
+  }
+
+  claim if succeeds and result.first() is some(:corrected(_, question)) {
+    promises.repeats_nothing_undecided(old self, question)
+  }
+
+  // No correction is made that a pending or waiting motion to reconsider would undo.
+  claim if succeeds and event is :corrects(correction) {
+    every item in old @floor {
+      not promises.would_restore(old self, item.questions[0], correction.number)
+    }
+  }
+
+  // ---- Business that's set aside ----
+
+  // It's never lost or altered, and comes back when it's due and no sooner.
+  claim promises.keeps_shelf(old self, self)
+  claim if succeeds { promises.leaves_nothing_due(self, standing) }
+  claim if succeeds { promises.returns_nothing_early(old self, self, result) }
+
+  // ---- Repeats ----
 
   // No motion gets past a `not renewable` that bars it.
   claim if succeeds
@@ -96,44 +184,12 @@ pub fn Chamber.apply(edit self, standing: StandingOrders, event: Event) -> List<
     }
   }
 
-  // Only its mover can correct a motion. Just the words that she names change, and it's minuted.
-  claim if succeeds and event is :corrects(correction) {
-    promises.is_rightly_corrected(old self, self, standing, correction, result)
-  }
-
-  // The minutes are given no correction that wasn't made.
-  claim if succeeds and event is not :corrects(_) {
-    every entry in result { entry is not :corrected(_, _) }
-  }
-
-  // A correction doesn't get a motion past a `not renewable` that bars it.
-  claim if succeeds and result.first() is some(:corrected(_, question)) {
-    promises.repeats_nothing(old self, question.motion, repeats.likenesses(question, none))
-  }
-
-  // A `not renewable` motion isn't moved in, or corrected into, words that await a decision.
+  // A `not renewable` motion isn't moved in words that await a decision.
   claim if succeeds and event is :moves(_) {
     @pending() is some(question) and promises.repeats_nothing_undecided(old self, question)
   }
 
-  claim if succeeds and result.first() is some(:corrected(_, question)) {
-    promises.repeats_nothing_undecided(old self, question)
-  }
-
-  // No correction is made that a pending or waiting motion to reconsider would undo.
-  claim if succeeds and event is :corrects(correction) {
-    every item in old @floor {
-      not promises.would_restore(old self, item.questions[0], correction.number)
-    }
-  }
-
-  // A motion to reconsider is only admitted if it names a vote that it can reopen.
-  claim if succeeds and event is :moves(_) {
-    @pending() is some(question) and promises.may_reconsider(old self, question)
-  }
-
-  // A vote stands until a motion to reconsider it is carried.
-  claim if succeeds { promises.keeps_votes(old self, self, result) }
+  // ---- Past votes and reconsideration ----
 
   // The journal is a true record of the votes.
   claim if event is not :votes(_) { identical(@journal, old @journal) }
@@ -142,51 +198,13 @@ pub fn Chamber.apply(edit self, standing: StandingOrders, event: Event) -> List<
       and promises.records_reconsideration(old self, self, put)
   }
 
-  // A member who's present may speak just when the pending question is open to debate.
-  claim if event is :speaks(member) { succeeds == promises.may_speak(old self, standing, member) }
+  // A vote stands until a motion to reconsider it is carried.
+  claim if succeeds { promises.keeps_votes(old self, self, result) }
 
-  // No number is given twice, since a vote or a motion to take up names its business by one.
-  claim if event is not :moves(_) { @motions_admitted == old @motions_admitted }
-
-  // Comings, goings and speeches change no business, and nor does the opening of a sitting.
-  claim if succeeds and event is :opens(_, _) | :arrives(_) | :leaves(_) | :speaks(_) {
-    promises.is_left_with(self, standing, old @floor, old @shelf)
+  // A motion to reconsider is only admitted if it names a vote that it can reopen.
+  claim if succeeds and event is :moves(_) {
+    @pending() is some(question) and promises.may_reconsider(old self, question)
   }
-
-  claim if succeeds and event is :closes { promises.only_lapses(old self, self) }
-
-  // A vote is on the exact wording then pending, and is decided by that motion's threshold.
-  claim if succeeds and event is :votes(vote) {
-    result.first() is some(:decided(put)) and promises.is_rightly_put(old self, standing, vote, put)
-  }
-
-  // Quorums and thresholds are worked out from a true roll.
-  claim if succeeds { promises.keeps_roll(old self, self, event) }
-
-  // A vote has the effect that the orders give its motion, and no other. So a defeat changes no
-  // wording, an amendment only what it names, and a postponement none.
-  claim if succeeds and event is :votes(_) and result.first() is some(:decided(put)) {
-    promises.is_rightly_disposed_of(old self, self, standing, put.is_carried, result[1..])
-  }
-
-  // The minutes are given no resolution and no amended wording, other than one that was just
-  // carried.
-  claim if succeeds {
-    every entry in result { promises.is_earned(self, result, entry) }
-  }
-
-  // What the chair is told will follow a vote is what does follow.
-  claim if succeeds and event is :votes(_) and result.first() is some(:decided(put)) {
-    if (old self).foresee(standing, put.is_carried) returns (future, foreseen) {
-      identical(future, self) and foreseen == result[1..]
-    }
-  }
-
-  // Business that's set aside is never lost or altered, and comes back when it's due and no sooner.
-  claim promises.keeps_shelf(old self, self)
-  claim if succeeds { promises.leaves_nothing_due(self, standing) }
-  claim if succeeds { promises.returns_nothing_early(old self, self, result) }
-  claim if succeeds { promises.keeps_calendar(old self, self, event) }
 
   if not @is_sitting and event is not :opens(_, _) {
     fail Impossible { message: "no sitting is open" }
@@ -290,6 +308,8 @@ fn Chamber.leave(edit self, member: Str) -> List<Entry> {
 }
 
 fn Chamber.move(edit self, standing: StandingOrders, proposal: Proposal) -> List<Entry> {
+  // This is a step toward the same claim on `apply`. A motion has so many grounds for refusal that
+  // the prover can't find that proof unless it's given these by themselves.
   claim if fails Refusal(refusal) {
     promises.is_rightly_cited(old self, standing, :moves(proposal), refusal)
   }
