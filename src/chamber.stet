@@ -59,8 +59,7 @@ pub fn Chamber.has_quorum(self, standing: StandingOrders) -> Bool {
   @present.count() >= (standing.quorum?.value else 0)
 }
 
-// Fails with a Refusal if the event is out of order. The claims are the chamber's rules, by
-// subject.
+// Fails with a Refusal if the event is out of order.
 pub fn Chamber.apply(edit self, standing: StandingOrders, event: Event) -> List<Entry> {
   // ---- Refusals ----
 
@@ -165,15 +164,8 @@ pub fn Chamber.apply(edit self, standing: StandingOrders, event: Event) -> List<
   // ---- Repeats ----
 
   // No motion gets past a `not renewable` that bars it.
-  claim if succeeds
-      and event is :moves(proposal)
-      and proposal.motion.not_renewable_days is not none {
-    @floor.last() is some(item)
-      and promises.repeats_nothing(
-        old self,
-        proposal.motion,
-        repeats.likenesses(item.top(), item.words_amended_by(item.top())),
-      )
+  claim if succeeds and event is :moves(proposal) {
+    promises.pending_repeats_no_vote(old self, self, proposal.motion)
   }
 
   // However repeats are recognized, a resolution that's been decided can't just be moved again.
@@ -308,10 +300,14 @@ fn Chamber.leave(edit self, member: Str) -> List<Entry> {
 }
 
 fn Chamber.move(edit self, standing: StandingOrders, proposal: Proposal) -> List<Entry> {
-  // This is a step toward the same claim on `apply`. A motion has so many grounds for refusal that
-  // the prover can't find that proof unless it's given these by themselves.
+  // These two are steps toward the same claims on `apply`. The prover doesn't find those proofs
+  // while it has every other kind of event to consider as well.
   claim if fails Refusal(refusal) {
     promises.is_rightly_cited(old self, standing, :moves(proposal), refusal)
+  }
+
+  claim if succeeds {
+    promises.pending_repeats_no_vote(old self, self, proposal.motion)
   }
 
   @check_present(proposal.mover)

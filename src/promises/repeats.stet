@@ -1,6 +1,13 @@
 // What a `not renewable` motion mustn't repeat.
 part of promises
 
+// If this kind of motion is `not renewable`, no vote bars the question that's now pending.
+pub spec fn pending_repeats_no_vote(was: Chamber, now: Chamber, motion: Motion) -> Bool {
+  if motion.not_renewable_days is none { return true }
+  item = now.floor.last() else return false
+  repeats_nothing(was, motion, repeats.likenesses(item.top(), item.words_amended_by(item.top())))
+}
+
 pub spec fn repeats_nothing(was: Chamber, motion: Motion, likenesses: [Likeness]) -> Bool {
   every vote in was.journal.votes {
     not (is_binding(vote, was, motion) and journal.bars_any(vote, likenesses))
