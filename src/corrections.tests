@@ -1,8 +1,9 @@
 import ./phrases
+import ./sample_orders { looking_back, slips_order }
 import ./trial { Trial }
 
 fn with_motion(text: Str, added_orders: Str = "") -> Trial {
-  var sitting = Trial("order C \"Slips\"\nmotion main\nmover may correct\n{added_orders}")
+  var sitting = Trial("{slips_order("C")}\n{added_orders}")
   sitting.move("main \"{text}\"")
   sitting
 }
@@ -179,17 +180,6 @@ test "a correction can't leave pending amendments to strike the last of the word
 
   expect sitting.refuse(`Ada corrects 1, strike "now"`) is (:leaves_no_words(1), "C")
 }
-
-const looking_back = """
-  order R "Repeats"
-  motion main, amend
-  not renewable for 180 days
-  order E "Reconsideration"
-  motion reconsider
-  question "That the vote on motion ___ be reconsidered."
-  effect reconsider main, amend
-  rank 9
-  """
 
 test "a motion can't be corrected into a repeat until the bar has run out" {
   var sitting = with_motion("Mend the harbour light.", looking_back)

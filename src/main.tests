@@ -1,7 +1,6 @@
 // These tests run the real main on a simulated machine.
 import server/scenarios { CommandResult, run_command, start_command }
-
-const skerry: [u8] = embed "../examples/skerry.orders"
+import ./sample_orders { skerry }
 
 fn with_orders(orders: Str, scene: fn()) {
   scenarios.run(main, autostart: false, files: [("orders", orders)], scene)

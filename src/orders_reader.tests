@@ -1,9 +1,8 @@
 import random
 import ./rulebook
 import ./rulings
+import ./sample_orders { skerry }
 import ./voting { Headcount, Tally }
-
-const skerry: [u8] = embed "../examples/skerry.orders"
 
 const preamble = """
   chamber "Test"

@@ -1,7 +1,6 @@
 import ./orders_reader
+import ./sample_orders { skerry }
 import ./splitting
-
-const skerry: [u8] = embed "../examples/skerry.orders"
 
 fn event(text: Str) -> Event {
   read_event(statements.split(text).remove(0), orders_reader.read(skerry))

@@ -1,22 +1,14 @@
 import ./admission
+import ./sample_orders { looking_back }
 import ./trial { Trial }
 
-const reconsideration = """
-  order R "Repeats"
-  motion main, amend
-  not renewable for 180 days
-  order E "Reconsideration"
-  motion reconsider
-  question "That the vote on motion ___ be reconsidered."
-  effect reconsider main, amend
-  rank 9
-  order X "More"
-  """
+// A test's own clauses go under order X.
+fn looking_back_with(clauses: Str) -> Text { "{looking_back}\norder X \"More\"\n{clauses}" }
 
 const grant = `main "Pay £500 for the quay."`
 
 fn with_grant_adopted(added_orders: Str = "") -> Trial {
-  var sitting = Trial("{reconsideration}\n{added_orders}")
+  var sitting = Trial(looking_back_with(added_orders))
   sitting.carry(grant)
   sitting
 }
@@ -26,7 +18,7 @@ fn Trial.could_reconsider(self) -> Bool {
 }
 
 test "a reopened motion is pending under its own number, as it was put, and open to debate" {
-  var sitting = Trial(reconsideration)
+  var sitting = Trial(looking_back)
   sitting.move(grant)
   sitting.carry(`amend strike "quay", insert "pier"`)
   before = copy sitting.chamber.floor
@@ -50,7 +42,7 @@ test "a vote stands until its reconsideration is carried, and then bars no repea
 }
 
 test "an earlier vote still bars a repeat once a later one is annulled" {
-  var sitting = Trial(reconsideration)
+  var sitting = Trial(looking_back)
   sitting.defeat(`privilege "Pay £500 for the quay."`)
   sitting.move(`main "Pay £500 for the pier."`)
   sitting.carry(`amend strike "pier", insert "quay"`)
@@ -130,7 +122,7 @@ test "a resolution is only reopened when nothing is pending" {
 const raise = `amend strike "£500", insert "£900"`
 
 fn with_grant_moved(added_orders: Str = "") -> Trial {
-  var sitting = Trial("{reconsideration}\n{added_orders}")
+  var sitting = Trial(looking_back_with(added_orders))
   sitting.move(grant)
   sitting
 }
@@ -189,7 +181,7 @@ test "amendments are undone from the latest back" {
 }
 
 test "a subject that only reads the same gets its exact words back" {
-  var sitting = Trial(reconsideration)
+  var sitting = Trial(looking_back)
   sitting.move(`main "Pay (today) for the quay."`)
   sitting.carry(`amend strike "today"`)
   sitting.move(`amend strike "()"`)

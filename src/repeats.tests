@@ -1,6 +1,7 @@
+import ./sample_orders { repeats_order }
 import ./trial { Trial }
 
-const not_renewable = "order R \"R\"\nmotion main, amend\nnot renewable for 180 days"
+const not_renewable = repeats_order("R")
 const grant = `main "Pay £500 for the quay."`
 
 test "a decided motion is barred until its days have passed" {

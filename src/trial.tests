@@ -5,10 +5,9 @@ import ./orders_reader
 import ./phrases
 import ./record
 import ./rulings { Reason, Refusal }
+import ./sample_orders { skerry }
 import ./statements
 import ./words
-
-pub const skerry: [u8] = embed "../examples/skerry.orders"
 
 pub data Trial { standing: StandingOrders, chamber: Chamber }
 
