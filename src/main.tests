@@ -1,6 +1,9 @@
 // These tests run the real main on a simulated machine.
 import server/scenarios { CommandResult, run_command, start_command }
-import ./sample_orders { skerry }
+import ./end_to_end/boards {
+  closing_board, correcting_board, deciding_board, plain_board, referring_board,
+}
+import ./sample_orders { skerry, slips_order }
 
 fn with_orders(orders: Str, scene: fn()) {
   scenarios.run(main, autostart: false, files: [("orders", orders)], scene)
@@ -109,46 +112,6 @@ test "a reader that goes away ends the tool with 141" with scenarios {
   })
 }
 
-const board = """
-  chamber "Harbour Board"
-  order 1 "Voting"
-    seats 5
-    quorum 3
-    every motion
-      needs a seconder
-      carried by more than 1/2 of the votes cast
-      ties go to the chair
-  order 2 "Motions"
-    motion main
-      effect resolve
-      rank 1
-    motion amend
-      effect amend
-      rank 2
-      applies to main
-  order 3 "Closure"
-    motion close
-      question "That the question be now put."
-      effect close debate
-      rank 3
-      applies to main, amend
-      carried by at least 2/3 of the votes cast
-  order 4 "The table"
-    motion table
-      question "That the business lie on the table."
-      effect set aside
-      rank 4
-      applies to main
-  order 5 "Recess"
-    motion recess
-      question "That the Board stand in recess."
-      effect none
-      rank 5
-  order 6 "No delay after closure"
-    motion amend, close, recess
-      barred by closure
-  """
-
 const quay_moved = """
   sitting 2027-01-09, present Ada, Ben, Cy
   Ada moves main "That the quay be mended.", seconded by Ben
@@ -165,7 +128,7 @@ fn needs_on(pending: Int) -> Text {
 }
 
 test "a vote that was meant for a refused amendment doesn't adopt the main motion" with scenarios {
-  with_orders(board, () => {
+  with_orders(closing_board, () => {
     expect run_command("minutes orders -", input: "{amendment_refused}\nvote 2 for, 1 against")
       == mistake_at(4, "{needs_on(1)} (line 3 was out of order: it has no seconder)")
   })
@@ -180,7 +143,7 @@ test "the vote has to say `on`, whatever has come since the refusal" with scenar
     Ben moves close, seconded by Ada
     vote without objection
     """
-  with_orders(board, () => {
+  with_orders(closing_board, () => {
     expect run_command("next orders -", input: input)
       == mistake_at(8, "{needs_on(2)} (line 3 was out of order: it has no seconder)")
   })
@@ -194,7 +157,7 @@ test "the mistake points to the latest refused motion, and not to a refused spee
     Ben speaks
     vote without objection
     """
-  with_orders(board, () => {
+  with_orders(closing_board, () => {
     hint = "(line 4 was out of order: a member can't second their own motion)"
     expect run_command("next orders -", input: input) == mistake_at(7, "{needs_on(1)} {hint}")
 
@@ -212,7 +175,7 @@ test "once a vote has said `on`, later ones needn't" with scenarios {
     "Ben moves close, seconded by Ada\nvote on 2, without objection\nCy speaks",
     "vote on 1, 1 for, 1 against\nvote 1 for, 1 against",
   )
-  with_orders(board, () => {
+  with_orders(closing_board, () => {
     input = "{amendment_refused}\n{between}\nvote 2 for, 1 against"
     expect run_command("next orders -", input: input) == CommandResult {
       stdout: """
@@ -243,7 +206,7 @@ const table_moved = "{debate_closed}\nBen moves table, seconded by Cy"
 const recess = "Cy moves recess, seconded by Ben"
 
 test "a recess that's barred by closure is out of order once debate is closed" with scenarios {
-  with_orders(board, () => {
+  with_orders(closing_board, () => {
     expect run_command("next orders -", input: "{debate_closed}\n{recess}") == CommandResult {
       stdout: """
         Cy offered the following recess motion:
@@ -273,7 +236,7 @@ test "a recess that's barred by closure is out of order once debate is closed" w
 }
 
 test "a closure bars a recess from beneath the pending question" with scenarios {
-  with_orders(board, () => {
+  with_orders(closing_board, () => {
     expect run_command("next orders -", input: "{table_moved}\n{recess}") == CommandResult {
       stdout: """
         Cy offered the following recess motion:
@@ -306,7 +269,7 @@ test "a closure bars a recess from beneath the pending question" with scenarios 
 }
 
 test "a closure on business that's set aside bars nothing" with scenarios {
-  with_orders(board, () => {
+  with_orders(closing_board, () => {
     input = "{table_moved}\nvote 2 for, 1 against\n{recess}"
     expect run_command("next orders -", input: input) == CommandResult {
       stdout: """
@@ -343,23 +306,26 @@ test "a closure on business that's set aside bars nothing" with scenarios {
 }
 
 test "check refuses a casting vote on a motion that takes two thirds" with scenarios {
-  with_orders("{board}\norder 7 \"Ties on closure\"\nmotion close\nties go to the chair", () => {
-    expect run_command("check orders") == CommandResult {
-      exit_code: 1,
-      stderr: "motions: orders:40: ties can't go to the chair on `close`, which is carried by at least 2/3 of the votes cast\n",
-    }
-  })
+  with_orders(
+    "{closing_board}\norder 7 \"Ties on closure\"\nmotion close\nties go to the chair",
+    () => {
+      expect run_command("check orders") == CommandResult {
+        exit_code: 1,
+        stderr: "motions: orders:40: ties can't go to the chair on `close`, which is carried by at least 2/3 of the votes cast\n",
+      }
+    },
+  )
 }
 
 test "one member doesn't make up the quorum twice" with scenarios {
-  with_orders(board, () => {
+  with_orders(closing_board, () => {
     input = "sitting 2027-01-09, present Ada, Ben\nada arrives"
     expect run_command("minutes orders -", input: input) == mistake_at(2, "Ada is already present")
   })
 }
 
 test "resolutions fails as minutes does" with scenarios {
-  with_orders(board, () => {
+  with_orders(closing_board, () => {
     files = each("orders -", "orders missing", "missing -")
     input = "{amendment_refused}\nvote 2 for, 1 against"
     failure = run_command("resolutions {files}", input: input)
@@ -367,49 +333,6 @@ test "resolutions fails as minutes does" with scenarios {
     expect failure == run_command("minutes {files}", input: input)
   })
 }
-
-const deciding_board = """
-  chamber "Harbour Board"
-  order 1 "Voting"
-    seats 5
-    quorum 3
-    every motion
-      needs a seconder
-      carried by more than 1/2 of the votes cast
-  order 2 "Motions"
-    motion main
-      effect resolve
-      rank 1
-    motion amend
-      effect amend
-      rank 2
-      applies to main, amend
-  order 3 "Closure"
-    motion close
-      question "That the question be now put."
-      effect close debate
-      rank 3
-      applies to main, amend
-    motion amend, close
-      barred by closure
-  order 4 "Postponement"
-    motion postpone
-      question "That the business be postponed until ___."
-      effect postpone to a date
-      rank 4
-      applies to main
-  order 5 "Repeats"
-    motion main, amend
-      not renewable for 180 days
-  order 6 "Reconsideration"
-    motion reconsider
-      question "That the vote on motion ___ be reconsidered."
-      effect reconsider main, amend
-      rank 5
-  order 7 "Time to reconsider"
-    motion reconsider
-      within 30 days
-  """
 
 test "a grant that's been decided isn't moved again for 180 days" with scenarios {
   input = """
@@ -848,41 +771,6 @@ test "check refuses orders that would reconsider a postponement" with scenarios 
   })
 }
 
-const plain_board = """
-  chamber "Harbour Board"
-  order 1 "Voting"
-    seats 5
-    quorum 3
-    every motion
-      needs a seconder
-      carried by more than 1/2 of the votes cast
-  order 2 "Motions"
-    motion main
-      effect resolve
-      rank 1
-    motion amend
-      effect amend
-      rank 2
-      applies to main, amend
-  order 3 "Closure"
-    motion close
-      question "That the question be now put."
-      effect close debate
-      rank 3
-      applies to main, amend
-    motion amend, close
-      barred by closure
-  order 4 "Postponement"
-    motion postpone
-      question "That the business be postponed until ___."
-      effect postpone to a date
-      rank 4
-      applies to main
-  """
-
-const slips = "order 5 \"Slips\"\n  motion main\n    mover may correct"
-const correcting_board = "{plain_board}\n{slips}"
-
 test "a correction is minuted, even after closure, and the vote is on the corrected words"
     with scenarios {
   input = """
@@ -1159,7 +1047,7 @@ test "correcting a motion that's been decided is a mistake in the record" with s
 }
 
 test "check refuses orders that would let a postponement be corrected" with scenarios {
-  with_orders("{plain_board}\n{slips.replace("main", "postpone")}", () => {
+  with_orders("{plain_board}\n{slips_order("5", "postpone")}", () => {
     expect run_command("check orders") == CommandResult {
       exit_code: 1,
       stderr: "motions: orders:25: `postpone` has `mover may correct`, but its effect isn't `resolve`\n",
@@ -1174,45 +1062,6 @@ test "the table of precedence doesn't mention corrections" with scenarios {
     expect chart.exit_code == 0 and run_command("check orders") == chart
   })
 }
-
-const referring_board = """
-  chamber "Harbour Board"
-  order 1 "Voting"
-    seats 5
-    quorum 3
-    every motion
-      needs a seconder
-      carried by more than 1/2 of the votes cast
-  order 2 "Motions"
-    motion main
-      effect resolve
-      rank 1
-    motion amend
-      effect amend
-      rank 2
-      applies to main, amend, refer
-  order 3 "Committees"
-    motion refer
-      question "That the business be referred to ___."
-      effect set aside
-      rank 3
-      applies to main
-    motion report
-      question "That the report on motion ___ be received."
-      effect take up from refer
-      rank 1
-  order 4 "Repeats"
-    motion main
-      not renewable for 180 days
-  order 5 "Reconsideration"
-    motion reconsider
-      question "That the vote on motion ___ be reconsidered."
-      effect reconsider main, amend
-      rank 4
-  order 6 "Slips"
-    motion main
-      mover may correct
-  """
 
 test "a payment that's set aside isn't moved again, however long it has waited" with scenarios {
   input = """
