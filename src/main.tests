@@ -1,23 +1,18 @@
 // These tests run the real main on a simulated machine.
 import server/scenarios { CommandResult, run_command, start_command }
 import ./end_to_end/boards {
-  closing_board, correcting_board, deciding_board, plain_board, referring_board,
+  amendment_refused, closing_board, correcting_board, deciding_board, plain_board, referring_board,
 }
 import ./sample_orders { skerry, slips_order }
 
-fn with_orders(orders: Str, scene: fn()) {
+pub fn with_orders(orders: Str, scene: fn()) {
   scenarios.run(main, autostart: false, files: [("orders", orders)], scene)
 }
 
-fn with_tool(scene: fn()) { with_orders(skerry.utf8_lossy(), scene) }
+pub fn with_tool(scene: fn()) { with_orders(skerry.utf8_lossy(), scene) }
 
-test "check lists the motions by rank" with scenarios {
-  with_tool(() => {
-    lines = run_command("check orders").stdout.lines().map(line => line.words().list().join(" "))
-    expect lines[0] == "Assembly of Skerry Island: 9 seats, a quorum of 5"
-    expect lines.has("9 recess yes no more than 1/2 of the votes cast -")
-    expect lines.last() == "1 take-up yes no more than 1/2 of the votes cast -"
-  })
+pub fn mistake_at(line: Int, message: Str) -> CommandResult {
+  CommandResult { exit_code: 1, stderr: "motions: -:{line}: {message}\n" }
 }
 
 const two_sittings = """
@@ -109,218 +104,6 @@ test "a reader that goes away ends the tool with 141" with scenarios {
     process = start_command("check orders")
     process.close_output()
     expect process.wait_for_exit(1m) == 141
-  })
-}
-
-const quay_moved = """
-  sitting 2027-01-09, present Ada, Ben, Cy
-  Ada moves main "That the quay be mended.", seconded by Ben
-  """
-
-const amendment_refused = "{quay_moved}\nCy moves amend, strike \"quay\", insert \"pier\""
-
-fn mistake_at(line: Int, message: Str) -> CommandResult {
-  CommandResult { exit_code: 1, stderr: "motions: -:{line}: {message}\n" }
-}
-
-fn needs_on(pending: Int) -> Text {
-  "a vote after a refused motion has to say `on`, and the question is on motion {pending}"
-}
-
-test "a vote that was meant for a refused amendment doesn't adopt the main motion" with scenarios {
-  with_orders(closing_board, () => {
-    expect run_command("minutes orders -", input: "{amendment_refused}\nvote 2 for, 1 against")
-      == mistake_at(4, "{needs_on(1)} (line 3 was out of order: it has no seconder)")
-  })
-}
-
-test "the vote has to say `on`, whatever has come since the refusal" with scenarios {
-  input = """
-    {amendment_refused}
-    Ben speaks
-    sitting closes
-    sitting 2027-02-06, present Ada, Ben, Cy
-    Ben moves close, seconded by Ada
-    vote without objection
-    """
-  with_orders(closing_board, () => {
-    expect run_command("next orders -", input: input)
-      == mistake_at(8, "{needs_on(2)} (line 3 was out of order: it has no seconder)")
-  })
-}
-
-test "the mistake points to the latest refused motion, and not to a refused speech" with scenarios {
-  input = """
-    {amendment_refused}
-    Cy moves table, seconded by Cy
-    Cy leaves
-    Ben speaks
-    vote without objection
-    """
-  with_orders(closing_board, () => {
-    hint = "(line 4 was out of order: a member can't second their own motion)"
-    expect run_command("next orders -", input: input) == mistake_at(7, "{needs_on(1)} {hint}")
-
-    nothing_pending = input.replace(", seconded by Ben", "").replace("Ben speaks", "Di arrives")
-    expect run_command("next orders -", input: nothing_pending) == mistake_at(
-      7,
-      "there's no question to vote on (line 4 was out of order: no question is pending for it to apply to)",
-    )
-  })
-}
-
-test "once a vote has said `on`, later ones needn't" with scenarios {
-  // A refused speech doesn't call for `on`, and nor does a vote that decides nothing.
-  between = each(
-    "Ben moves close, seconded by Ada\nvote on 2, without objection\nCy speaks",
-    "vote on 1, 1 for, 1 against\nvote 1 for, 1 against",
-  )
-  with_orders(closing_board, () => {
-    input = "{amendment_refused}\n{between}\nvote 2 for, 1 against"
-    expect run_command("next orders -", input: input) == CommandResult {
-      stdout: """
-        The question was put on motion 1 (main motion):
-              That the quay be mended.
-          Carried: 2 for, 1 against. It needed more than 1/2 of the votes cast.
-          [Order 1]
-          Motion 1 was adopted as a resolution, in the words put. [Order 2]
-
-        The question now pending
-        ========================
-        None. The floor is clear.
-
-        Motions now in order: main, recess.
-
-        Standing orders cited
-        =====================
-        Order 1: Voting
-        Order 2: Motions
-
-        """,
-    }
-  })
-}
-
-const debate_closed = "{quay_moved}\nBen moves close, seconded by Ada\nvote without objection"
-const table_moved = "{debate_closed}\nBen moves table, seconded by Cy"
-const recess = "Cy moves recess, seconded by Ben"
-
-test "a recess that's barred by closure is out of order once debate is closed" with scenarios {
-  with_orders(closing_board, () => {
-    expect run_command("next orders -", input: "{debate_closed}\n{recess}") == CommandResult {
-      stdout: """
-        Cy offered the following recess motion:
-              That the Board stand in recess.
-          Out of order: debate on motion 1 has been closed. [Order 6]
-
-        The question now pending
-        ========================
-        Motion 1 (main motion), moved by Ada:
-              That the quay be mended.
-          It needs more than 1/2 of the votes cast. [Order 1]
-          Put it at once: debate on motion 1 has been closed. [Order 3]
-          If it's carried, the floor will be clear.
-          If it's lost, the floor will be clear.
-
-        Motions now in order: table.
-
-        Standing orders cited
-        =====================
-        Order 1: Voting
-        Order 3: Closure
-        Order 6: No delay after closure
-
-        """,
-    }
-  })
-}
-
-test "a closure bars a recess from beneath the pending question" with scenarios {
-  with_orders(closing_board, () => {
-    expect run_command("next orders -", input: "{table_moved}\n{recess}") == CommandResult {
-      stdout: """
-        Cy offered the following recess motion:
-              That the Board stand in recess.
-          Out of order: debate on motion 1 has been closed. [Order 6]
-
-        The question now pending
-        ========================
-        Motion 3 (table motion), moved by Ben:
-              That the business lie on the table.
-          It needs more than 1/2 of the votes cast. [Order 1]
-          It's open to debate.
-          If it's carried, the floor will be clear.
-          If it's lost, the next question is on motion 1 (main motion).
-
-        Waiting beneath it, nearest first:
-          Motion 1 (main motion):
-              That the quay be mended.
-
-        Motions now in order: none.
-
-        Standing orders cited
-        =====================
-        Order 1: Voting
-        Order 6: No delay after closure
-
-        """,
-    }
-  })
-}
-
-test "a closure on business that's set aside bars nothing" with scenarios {
-  with_orders(closing_board, () => {
-    input = "{table_moved}\nvote 2 for, 1 against\n{recess}"
-    expect run_command("next orders -", input: input) == CommandResult {
-      stdout: """
-        Cy moved motion 4 (recess motion), seconded by Ben:
-              That the Board stand in recess.
-          In order. [Order 5]
-
-        The question now pending
-        ========================
-        Motion 4 (recess motion), moved by Cy:
-              That the Board stand in recess.
-          It needs more than 1/2 of the votes cast. [Order 1]
-          It's open to debate.
-          If it's carried, the floor will be clear.
-          If it's lost, the floor will be clear.
-
-        Motions now in order: none.
-
-        Business set aside
-        ==================
-        Motion 1 (main motion) is set aside by motion 3 (table motion) until it's taken
-        up.
-          Motion 1 reads:
-              That the quay be mended.
-
-        Standing orders cited
-        =====================
-        Order 1: Voting
-        Order 5: Recess
-
-        """,
-    }
-  })
-}
-
-test "check refuses a casting vote on a motion that takes two thirds" with scenarios {
-  with_orders(
-    "{closing_board}\norder 7 \"Ties on closure\"\nmotion close\nties go to the chair",
-    () => {
-      expect run_command("check orders") == CommandResult {
-        exit_code: 1,
-        stderr: "motions: orders:40: ties can't go to the chair on `close`, which is carried by at least 2/3 of the votes cast\n",
-      }
-    },
-  )
-}
-
-test "one member doesn't make up the quorum twice" with scenarios {
-  with_orders(closing_board, () => {
-    input = "sitting 2027-01-09, present Ada, Ben\nada arrives"
-    expect run_command("minutes orders -", input: input) == mistake_at(2, "Ada is already present")
   })
 }
 
@@ -762,15 +545,6 @@ test "a resolution whose vote was annulled isn't listed" with scenarios {
   })
 }
 
-test "check refuses orders that would reconsider a postponement" with scenarios {
-  with_orders(deciding_board.replace("reconsider main, amend", "reconsider main, postpone"), () => {
-    expect run_command("check orders") == CommandResult {
-      exit_code: 1,
-      stderr: "motions: orders:34: `reconsider` reconsiders `postpone`, but no such motion has the effect `resolve` or `amend`\n",
-    }
-  })
-}
-
 test "a correction is minuted, even after closure, and the vote is on the corrected words"
     with scenarios {
   input = """
@@ -1043,23 +817,6 @@ test "correcting a motion that's been decided is a mistake in the record" with s
   with_orders(correcting_board, () => {
     expect run_command("minutes orders -", input: input)
       == mistake_at(4, "motion 1 isn't the pending question, or waiting beneath it")
-  })
-}
-
-test "check refuses orders that would let a postponement be corrected" with scenarios {
-  with_orders("{plain_board}\n{slips_order("5", "postpone")}", () => {
-    expect run_command("check orders") == CommandResult {
-      exit_code: 1,
-      stderr: "motions: orders:25: `postpone` has `mover may correct`, but its effect isn't `resolve`\n",
-    }
-  })
-}
-
-test "the table of precedence doesn't mention corrections" with scenarios {
-  with_orders(plain_board, () => {
-    chart = run_command("check orders")
-    scenarios.write_file("orders", correcting_board)
-    expect chart.exit_code == 0 and run_command("check orders") == chart
   })
 }
 

@@ -94,3 +94,11 @@ pub const referring_board = """
   {reconsideration_order("5")}
   {slips_order("6")}
   """
+
+// Records for tests to go on from.
+pub const quay_moved = """
+  sitting 2027-01-09, present Ada, Ben, Cy
+  Ada moves main "That the quay be mended.", seconded by Ben
+  """
+
+pub const amendment_refused = "{quay_moved}\nCy moves amend, strike \"quay\", insert \"pier\""
