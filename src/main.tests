@@ -1,10 +1,8 @@
 // These tests run the real main on a simulated machine, to try its commands and exit codes. Those
 // in end_to_end/ run it in the same way, with a file for each subject.
 import server/scenarios { CommandResult, run_command, start_command }
-import ./end_to_end/boards {
-  amendment_refused, closing_board, correcting_board, deciding_board, plain_board, referring_board,
-}
-import ./sample_orders { skerry, slips_order }
+import ./end_to_end/boards { amendment_refused, closing_board }
+import ./sample_orders { skerry }
 
 pub fn with_orders(orders: Str, scene: fn()) {
   scenarios.run(main, autostart: false, files: [("orders", orders)], scene)

@@ -1,7 +1,7 @@
 // Amendments, and the words that they change.
 import server/scenarios { CommandResult, run_command }
 import ../main { with_orders }
-import ./boards { referring_board }
+import ./boards { busy_board, referring_board }
 
 test "an ordinal counts the question's fixed words, which stay as they are" with scenarios {
   input = """
@@ -156,6 +156,84 @@ test "the last word isn't struck from a substitute" with scenarios {
         =====================
         Order 1: Voting
         Order 2: Motions
+
+        """,
+    }
+  })
+}
+
+test "changes find their words among apostrophes, stops, dashes and a part-filled blank"
+    with scenarios {
+  input = """
+    sitting 2027-01-09, present Ada, Ben, Cy, Di
+    Ada moves main "That the members' dues...now .5 of a share—be paid by members.", seconded by Ben
+    Ada corrects 1, strike "5", insert "6"
+    Ada corrects 1, insert "in May" before "."
+    Ada corrects 1, strike "members", insert "all"
+    Ada corrects 1, strike "...", insert "—"
+    vote without objection
+    Ada moves grant "500 and then £500", seconded by Ben
+    Cy moves amend, strike 1st "£500", insert "£600", seconded by Ben
+    Cy moves amend, strike 2nd "£500", insert "£700", seconded by Ben
+    vote on 3, without objection
+    Cy moves amend, strike "500", insert "400", seconded by Ben
+    vote without objection
+    Cy moves amend, add "a year", seconded by Ben
+    vote without objection
+    vote without objection
+    """
+  with_orders(busy_board, () => {
+    expect run_command("resolutions orders -", input: input) == CommandResult {
+      stdout: """
+        Harbour Board: resolutions in force
+        ===================================
+        Motion 1 (main motion), adopted 2027-01-09:
+              That the members' dues — now .5 of a share—be paid by all in May.
+        Motion 2 (grant motion), adopted 2027-01-09:
+              That £400 and then £700 a year be paid.
+
+        """,
+    }
+  })
+}
+
+test "a fault in the seconder is given before an emptied substitute" with scenarios {
+  input = """
+    sitting 2027-01-09, present Ada, Ben, Cy, Di
+    Ada moves main "That £500 be paid for the quay.", seconded by Ben
+    Cy moves amend, strike "quay", insert "pier", seconded by Ben
+    Di moves amend, substitute "wall", seconded by Ben
+    Ada moves amend, strike "wall", seconded by Ada
+    """
+  with_orders(busy_board, () => {
+    expect run_command("next orders -", input: input) == CommandResult {
+      stdout: """
+        Ada offered the following amendment:
+              That the wording be amended by striking “wall”.
+          Out of order: a member can't second their own motion. [Order 1]
+
+        The question now pending
+        ========================
+        Motion 3 (amendment), moved by Di:
+              That motion 2 be amended by substituting “wall”.
+          It needs more than 1/2 of the votes cast. [Order 1]
+          It's open to debate.
+          If it's carried, motion 2 will read:
+              That motion 1 be amended by striking “quay” and inserting “wall”.
+          Carried or lost, the next question is on motion 2 (amendment).
+
+        Waiting beneath it, nearest first:
+          Motion 2 (amendment):
+              That motion 1 be amended by striking “quay” and inserting “pier”.
+          Motion 1 (main motion):
+              That £500 be paid for the quay.
+
+        Motions now in order: amend, postpone, defer, recess, adjourn.
+
+        Standing orders cited
+        =====================
+        Order 1: Voting
+          Three of the five members are a quorum, and a majority decides.
 
         """,
     }

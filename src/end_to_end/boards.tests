@@ -95,6 +95,69 @@ pub const referring_board = """
   {slips_order("6")}
   """
 
+// This one stands apart from the rest. It has a motion for most effects, and each kind of
+// threshold.
+pub const busy_board = """
+  chamber "Harbour Board"
+  order 1 "Voting"
+    says "Three of the five members are a quorum, and a majority decides."
+    seats 5
+    quorum 3
+    every motion
+      needs a seconder
+      carried by more than 1/2 of the votes cast
+  order 2 "Casting vote"
+    every motion
+      ties go to the chair
+  order 3 "Motions"
+    motion main
+      effect resolve
+      rank 1
+      mover may correct
+  order 4 "Amendments"
+    motion amend
+      called "amendment"
+      effect amend
+      rank 3
+      applies to main, grant, amend
+  order 5 "Postponement"
+    motion postpone
+      question "That the business be postponed until ___."
+      effect postpone to a date
+      rank 4
+      applies to main
+    motion defer
+      question "That the business wait for the next sitting."
+      effect postpone to the next sitting
+      rank 5
+      applies to main
+  order 6 "Grants"
+    motion grant
+      question "That £___ be paid."
+      effect resolve
+      rank 1
+      carried by at least 2/3 of the seats
+  order 7 "Next business"
+    motion drop
+      question "That the Board pass to the next business."
+      effect drop
+      rank 2
+      applies to main
+      carried by more than 1/2 of those present
+  order 8 "Recess and adjournment"
+    motion recess
+      question "That the Board stand in recess."
+      effect none
+      rank 6
+    motion adjourn
+      question "That the Board do now adjourn."
+      effect adjourn
+      rank 7
+      needs no seconder
+      needs no quorum
+      not debatable
+  """
+
 // Records for tests to go on from.
 pub const quay_moved = """
   sitting 2027-01-09, present Ada, Ben, Cy

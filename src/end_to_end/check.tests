@@ -2,7 +2,7 @@
 import server/scenarios { CommandResult, run_command }
 import ../main { with_orders, with_tool }
 import ../sample_orders { slips_order }
-import ./boards { closing_board, correcting_board, deciding_board, plain_board }
+import ./boards { busy_board, closing_board, correcting_board, deciding_board, plain_board }
 
 test "check lists the motions by rank" with scenarios {
   with_tool(() => {
@@ -47,6 +47,27 @@ test "check refuses orders that would let a postponement be corrected" with scen
     expect run_command("check orders") == CommandResult {
       exit_code: 1,
       stderr: "motions: orders:25: `postpone` has `mover may correct`, but its effect isn't `resolve`\n",
+    }
+  })
+}
+
+test "the table of precedence gives each motion's terms, highest rank first" with scenarios {
+  with_orders(busy_board, () => {
+    expect run_command("check orders") == CommandResult {
+      stdout: """
+        Harbour Board: 5 seats, a quorum of 3
+
+        Rank  Motion    Seconder  Debate  Carried by                       Applies to
+           7  adjourn   no        no      more than 1/2 of the votes cast  -
+           6  recess    yes       yes     more than 1/2 of the votes cast  -
+           5  defer     yes       yes     more than 1/2 of the votes cast  main
+           4  postpone  yes       yes     more than 1/2 of the votes cast  main
+           3  amend     yes       yes     more than 1/2 of the votes cast  main, grant, amend
+           2  drop      yes       yes     more than 1/2 of those present   main
+           1  main      yes       yes     more than 1/2 of the votes cast  -
+           1  grant     yes       yes     at least 2/3 of the seats        -
+
+        """,
     }
   })
 }

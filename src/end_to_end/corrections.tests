@@ -1,7 +1,7 @@
 // A mover's corrections.
 import server/scenarios { CommandResult, run_command }
 import ../main { mistake_at, with_orders }
-import ./boards { correcting_board, plain_board, referring_board }
+import ./boards { busy_board, correcting_board, plain_board, referring_board }
 
 test "a correction is minuted, even after closure, and the vote is on the corrected words"
     with scenarios {
@@ -359,5 +359,45 @@ test "correcting a motion that's been decided is a mistake in the record" with s
   with_orders(correcting_board, () => {
     expect run_command("minutes orders -", input: input)
       == mistake_at(4, "motion 1 isn't the pending question, or waiting beneath it")
+  })
+}
+
+test "a correction doesn't shift the appearance that a pending amendment counts to" with scenarios {
+  input = """
+    sitting 2027-01-09, present Ada, Ben, Cy, Di
+    Ada moves main "That the cook and the crew be paid.", seconded by Ben
+    Cy moves amend, insert "whole" after 2nd "the", seconded by Ben
+    Ada corrects 1, insert "the mate," after "That"
+    """
+  with_orders(busy_board, () => {
+    expect run_command("next orders -", input: input) == CommandResult {
+      stdout: """
+        Ada sought to correct motion 1 by inserting “the mate,” after “That”.
+          Out of order: motion 2, an amendment, has to be decided first. [Order 3]
+
+        The question now pending
+        ========================
+        Motion 2 (amendment), moved by Cy:
+              That motion 1 be amended by inserting “whole” after the 2nd “the”.
+          It needs more than 1/2 of the votes cast. [Order 1]
+          It's open to debate.
+          If it's carried, motion 1 will read:
+              That the cook and the whole crew be paid.
+          Carried or lost, the next question is on motion 1 (main motion).
+
+        Waiting beneath it, nearest first:
+          Motion 1 (main motion):
+              That the cook and the crew be paid.
+
+        Motions now in order: amend, postpone, defer, recess, adjourn.
+
+        Standing orders cited
+        =====================
+        Order 1: Voting
+          Three of the five members are a quorum, and a majority decides.
+        Order 3: Motions
+
+        """,
+    }
   })
 }

@@ -1,7 +1,7 @@
 // Votes, and when one has to say `on`.
 import server/scenarios { CommandResult, run_command }
 import ../main { mistake_at, with_orders }
-import ./boards { amendment_refused, closing_board }
+import ./boards { amendment_refused, busy_board, closing_board }
 
 fn needs_on(pending: Int) -> Text {
   "a vote after a refused motion has to say `on`, and the question is on motion {pending}"
@@ -75,6 +75,86 @@ test "once a vote has said `on`, later ones needn't" with scenarios {
         =====================
         Order 1: Voting
         Order 2: Motions
+
+        """,
+    }
+  })
+}
+
+test "each threshold is minuted, and the chair only decides a tie on a simple majority"
+    with scenarios {
+  input = """
+    sitting 2027-01-09, present Ada, Ben, Cy, Di
+    Ada moves main "That £500 be paid for the quay.", seconded by Ben
+    Cy moves drop, seconded by Ben
+    vote 2 for, 0 against, 2 abstaining
+    vote 2 for, 2 against
+    vote 3 for, 1 against, chair against
+    vote 2 for, 2 against, chair against
+    Ada moves grant 400, seconded by Ben
+    vote 2 for, 2 against, chair for
+    vote 3 for, 1 against
+    """
+  with_orders(busy_board, () => {
+    expect run_command("minutes orders -", input: input) == CommandResult {
+      stdout: """
+        Harbour Board: draft minutes of 2027-01-09
+        ==========================================
+        Present: Ada, Ben, Cy, Di.
+
+        Ada moved motion 1 (main motion), seconded by Ben:
+              That £500 be paid for the quay.
+          In order. [Order 3]
+
+        Cy moved motion 2 (drop motion) on motion 1, seconded by Ben:
+              That the Board pass to the next business.
+          In order. [Order 7]
+
+        The question was put on motion 2 (drop motion):
+              That the Board pass to the next business.
+          Lost: 2 for, 0 against, 2 abstaining. It needed more than 1/2 of those
+          present, which is 3 of 4. [Order 7]
+
+        A vote was reported: 2 for, 2 against.
+          The question stays undecided: the votes are equal, so the chair has to give a
+          casting vote. [Order 2]
+
+        A vote was reported: 3 for, 1 against, and the chair's casting vote against.
+          The question stays undecided: the chair has no casting vote on this count.
+          [Order 2]
+
+        The question was put on motion 1 (main motion):
+              That £500 be paid for the quay.
+          Lost: 2 for, 2 against, and the chair's casting vote against. It needed more
+          than 1/2 of the votes cast. [Orders 1, 2]
+
+        Ada moved motion 3 (grant motion), seconded by Ben:
+              That £400 be paid.
+          In order. [Order 6]
+
+        A vote was reported: 2 for, 2 against, and the chair's casting vote for.
+          The question stays undecided: the chair has no casting vote on this count.
+          [Order 6]
+
+        The question was put on motion 3 (grant motion):
+              That £400 be paid.
+          Lost: 3 for, 1 against. It needed at least 2/3 of the seats, which is 4 of 5.
+          [Order 6]
+
+        The question now pending
+        ========================
+        None. The floor is clear.
+
+        Motions now in order: main, grant, recess, adjourn.
+
+        Standing orders cited
+        =====================
+        Order 1: Voting
+          Three of the five members are a quorum, and a majority decides.
+        Order 2: Casting vote
+        Order 3: Motions
+        Order 6: Grants
+        Order 7: Next business
 
         """,
     }
