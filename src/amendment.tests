@@ -3,7 +3,7 @@ import ./splitting
 
 const motion = "That the quay and the pier be repaired."
 
-fn quote(text: Str, which: Ordinal? = none) -> Quote {
+pub fn quote(text: Str, which: Ordinal? = none) -> Quote {
   Quote { words: splitting.split(text), which }
 }
 

@@ -1,17 +1,9 @@
-import ./trial { Trial }
+import ./trial { Trial, with_amended_amendment }
 
 fn brief(sitting: Trial) -> Text {
   var page = Page()
   write(edit page, sitting.standing, sitting.chamber)
   page.text
-}
-
-fn with_amended_amendment() -> Trial {
-  var sitting = Trial()
-  sitting.move(`main "Pay £500."`)
-  sitting.move(`amend strike "£500", insert "£700 a year"`)
-  sitting.move(`amend strike "year", insert "month"`)
-  sitting
 }
 
 test "an amendment to an amendment" {
@@ -30,7 +22,7 @@ test "an amendment to an amendment" {
       Motion 2 (amendment):
           That motion 1 be amended by striking “£500” and inserting “£700 a year”.
       Motion 1 (main motion):
-          Pay £500.
+          Pay £500 for the quay.
 
     Motions now in order: refer, postpone, close, table, withdraw, privilege,
     recess, adjourn.
@@ -55,7 +47,8 @@ test "business that's set aside is listed, with the motion that can take it up" 
   sitting.carry("table")
   expect brief(sitting).contains("Motions now in order: main, take-up, privilege, recess, adjourn.")
   expect brief(sitting).cut_text("Business set aside").1?.contains("inserting “month”") == true
-  expect brief(sitting).contains("  Motion 1 reads:\n      Pay £500.\n  Motion 2 reads:\n")
+  expect brief(sitting)
+    .contains("  Motion 1 reads:\n      Pay £500 for the quay.\n  Motion 2 reads:\n")
 }
 
 test "without a quorum, the chamber can only adjourn" {

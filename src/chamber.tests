@@ -1,5 +1,5 @@
 import unicode
-import ./trial { Trial }
+import ./trial { Trial, with_amended_amendment }
 import ./words
 
 test "what can't have happened is a mistake in the record" {
@@ -74,14 +74,6 @@ test "a dash or a quotation mark doesn't hide a word from an amendment" {
   sitting.carry(`amend strike 1st "Gull", insert "Tern"`)
   expect sitting.stack()
     == ["1 Mend the quay—our pier can wait—and the ‘Tern’, and paint Gull on her."]
-}
-
-fn with_amended_amendment(added_orders: Str = "") -> Trial {
-  var sitting = Trial(added_orders)
-  sitting.move(`main "Pay £500 for the quay."`)
-  sitting.move(`amend strike "£500", insert "£700 a year"`)
-  sitting.move(`amend strike "year", insert "month"`)
-  sitting
 }
 
 fn decision(entries: [Entry]) -> Decision {

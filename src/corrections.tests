@@ -1,17 +1,8 @@
-import ./phrases
 import ./sample_orders { looking_back, slips_order }
-import ./trial { Trial }
+import ./trial { Trial, with_main_motion }
 
-fn with_motion(text: Str, added_orders: Str = "") -> Trial {
-  var sitting = Trial("{slips_order("C")}\n{added_orders}")
-  sitting.move("main \"{text}\"")
-  sitting
-}
-
-// Expects a line to be refused, and gives the ruling as it's minuted.
-fn Trial.ruling_at(edit self, line: Str) -> Text {
-  (reason, authority) = @refuse(line)
-  "{phrases.reason(reason)} [{authority}]"
+fn with_correctable(text: Str, added_orders: Str = "") -> Trial {
+  with_main_motion(text, "{slips_order("C")}\n{added_orders}")
 }
 
 const slip = "Mend the harbuor light."
@@ -26,7 +17,7 @@ test "a correction takes any of an amendment's forms, and no number" {
     (`add "Now."`, "Mend the harbuor light. Now."),
     (`substitute "Mend it."`, "Mend it."),
   )
-  var sitting = with_motion(slip)
+  var sitting = with_correctable(slip)
   expect sitting.play("Ada corrects 1, {change}") is [:corrected(_, read_out)]
     and words.join(read_out.words) == result
   sitting.move("drop")
@@ -34,7 +25,7 @@ test "a correction takes any of an amendment's forms, and no number" {
 }
 
 test "neither rank nor closure bars it, and the closure stays" {
-  var sitting = with_motion(slip, "motion main\nbarred by closure")
+  var sitting = with_correctable(slip, "motion main\nbarred by closure")
   sitting.carry("close")
   sitting.move(`privilege "Clear the gallery."`)
   sitting.move(`amend add "Lock it."`)
@@ -45,7 +36,7 @@ test "neither rank nor closure bars it, and the closure stays" {
 }
 
 test "it has to name a motion that's before the chamber, and come from a member who's present" {
-  var sitting = with_motion(slip)
+  var sitting = with_correctable(slip)
   expect sitting.reject(mend.replace("Ada", "ada")) == "ada isn't present"
   number = each(0, 2)
   expect sitting.reject(mend.replace("1", "{number}"))
@@ -55,12 +46,12 @@ test "it has to name a motion that's before the chamber, and come from a member 
 }
 
 test "it's refused for want of a quorum, then of the clause, and then of its mover" {
-  var sitting = with_motion(slip)
+  var sitting = with_correctable(slip)
   sitting.move(`privilege "Clear the gallery."`)
   sitting.move("adjourn")
-  expect sitting.ruling_at(`Ben corrects 1, strike "x"`)
+  expect sitting.ruling_on(`Ben corrects 1, strike "x"`)
     == "only its mover may correct motion 1 [C]"
-  expect sitting.ruling_at(`Ben corrects 2, strike "x"`) == "motion 2 can't be corrected [12]"
+  expect sitting.ruling_on(`Ben corrects 2, strike "x"`) == "motion 2 can't be corrected [12]"
 
   // It's the corrected motion's own need of a quorum that counts, and adjournment has none.
   sitting.play("Ed leaves\nFlo leaves\nGus leaves")
@@ -69,7 +60,7 @@ test "it's refused for want of a quorum, then of the clause, and then of its mov
 }
 
 test "a motion that needs no quorum is corrected without one" {
-  var sitting = with_motion(slip, "motion main\nneeds no quorum")
+  var sitting = with_correctable(slip, "motion main\nneeds no quorum")
   sitting.play("Ed leaves\nFlo leaves\nGus leaves\n{mend}")
 }
 
@@ -82,7 +73,7 @@ test "its words are refused for the reason that an amendment would get" {
     `strike "Mend the light on the quay"`,
     `substitute "?"`,
   )
-  var sitting = with_motion("Mend the light on the quay.")
+  var sitting = with_correctable("Mend the light on the quay.")
   (reason, _) = sitting.refuse_motion("amend {change}")
   expect sitting.refuse("Ada corrects 1, {change}") == (reason, "C")
 }
@@ -103,15 +94,15 @@ test "a motion with no blank has no words to correct" {
 }
 
 test "the words that a pending amendment names aren't corrected from under it" {
-  var sitting = with_motion(slip)
+  var sitting = with_correctable(slip)
   sitting.move(each(`amend strike "harbuor light"`, `amend insert "old" before "harbuor"`))
-  expect sitting.ruling_at(mend) == "motion 2, an amendment, has to be decided first [C]"
+  expect sitting.ruling_on(mend) == "motion 2, an amendment, has to be decided first [C]"
   sitting.play("vote 3 for, 4 against\n{mend}")
 }
 
 // Corrects a motion beneath an amendment, and gives its words once that's carried.
 fn amended_after(text: Str, amendment: Str, change: Str) -> Text {
-  var sitting = with_motion(text)
+  var sitting = with_correctable(text)
   sitting.move("amend {amendment}")
   sitting.play("Ada corrects 1, {change}\nvote without objection")
   words.join(sitting.chamber.floor[0].root().words)
@@ -151,14 +142,14 @@ test "a correction can't make a pending amendment ambiguous, or send it to anoth
     (`insert "new" after 3rd "the"`, `insert "the mate and" after "and"`),
     (`insert "all" before 3rd "the"`, `strike 1st "the"`),
   )
-  var sitting = with_motion("Pay the the cook £5 and the crew £6.")
+  var sitting = with_correctable("Pay the the cook £5 and the crew £6.")
   sitting.move("amend {amendment}")
   sitting.move("postpone 2027-02-06")
   expect sitting.refuse("Ada corrects 1, {change}") is (:already_being_amended(2), "C")
 }
 
 test "amendments that are stacked on a corrected motion come back with it, and take effect" {
-  var sitting = with_motion("Pay pay £5.")
+  var sitting = with_correctable("Pay pay £5.")
   sitting.move(`amend strike "£5", insert "£7 a year"`)
   sitting.move(`amend strike "year", insert "month"`)
   sitting.move("postpone 2027-02-06")
@@ -170,7 +161,7 @@ test "amendments that are stacked on a corrected motion come back with it, and t
 }
 
 test "a correction can't leave pending amendments to strike the last of the words" {
-  var sitting = with_motion("Go now.")
+  var sitting = with_correctable("Go now.")
   if each(true, false) {
     sitting.move(`amend strike "Go"`)
   } else {
@@ -182,26 +173,26 @@ test "a correction can't leave pending amendments to strike the last of the word
 }
 
 test "a motion can't be corrected into a repeat until the bar has run out" {
-  var sitting = with_motion("Mend the harbour light.", looking_back)
+  var sitting = with_correctable("Mend the harbour light.", looking_back)
   (verdict, count) = each(("carried", "4 for, 3 against"), ("lost", "3 for, 4 against"))
   sitting.play("vote {count}")
   sitting.move("main \"{slip}\"")
   line = mend.replace("1", "2")
   sitting.meet_on("2027-07-07")
-  expect sitting.ruling_at(line) == "it repeats motion 1, which was {verdict} on 2027-01-09 [R]"
+  expect sitting.ruling_on(line) == "it repeats motion 1, which was {verdict} on 2027-01-09 [R]"
   sitting.meet_on("2027-07-08")
   sitting.play(line)
 }
 
 test "a renewable motion may be corrected into a repeat" {
-  var sitting = with_motion("Mend the harbour light.")
+  var sitting = with_correctable("Mend the harbour light.")
   sitting.play("vote without objection")
   sitting.move("main \"{slip}\"")
   sitting.play(mend.replace("1", "2"))
 }
 
 test "a correction can't turn a pending amendment into a repeat" {
-  var sitting = with_motion("Mend the harbour light.", looking_back)
+  var sitting = with_correctable("Mend the harbour light.", looking_back)
   sitting.defeat(`amend strike "light", insert "wall"`)
   sitting.play(`Ada corrects 1, strike "harbour", insert "harbuor"`)
   sitting.move(`amend strike "light.", insert "wall."`)
@@ -209,7 +200,7 @@ test "a correction can't turn a pending amendment into a repeat" {
 }
 
 test "an amendment that was amended into a repeat doesn't hold up a correction" {
-  var sitting = with_motion(slip, looking_back)
+  var sitting = with_correctable(slip, looking_back)
   sitting.defeat(`amend add "Now."`)
   sitting.move(`amend add "Soon."`)
   sitting.carry(`amend strike "Soon", insert "Now"`)
@@ -217,13 +208,13 @@ test "an amendment that was amended into a repeat doesn't hold up a correction" 
 }
 
 test "a correction isn't barred as a repeat of an amendment" {
-  var sitting = with_motion(slip, looking_back)
+  var sitting = with_correctable(slip, looking_back)
   sitting.defeat(`amend strike "harbuor", insert "harbour"`)
   sitting.play(mend)
 }
 
 test "a resolution is reopened as it was corrected, and is still its mover's to correct" {
-  var sitting = with_motion(slip, looking_back)
+  var sitting = with_correctable(slip, looking_back)
   sitting.play("{mend}\nvote without objection")
   sitting.play("Cy moves reconsider 1, seconded by Ben\nvote without objection")
   expect sitting.stack() == ["1 Mend the harbour light."]
@@ -232,7 +223,7 @@ test "a resolution is reopened as it was corrected, and is still its mover's to 
 }
 
 test "an amendment isn't reconsidered once its subject has been corrected" {
-  var sitting = with_motion(slip, looking_back)
+  var sitting = with_correctable(slip, looking_back)
   sitting.carry(`amend strike "light", insert "wall"`)
   sitting.play(mend)
   expect sitting.refuse_motion("reconsider 2") is (:amended_since(1), "E")
@@ -241,14 +232,14 @@ test "an amendment isn't reconsidered once its subject has been corrected" {
 const held_up = "motion 3 (reconsider motion) has to be disposed of first [C]"
 
 test "a correction waits while an amendment to the motion may be reopened, and then it lasts" {
-  var sitting = with_motion(slip, looking_back)
+  var sitting = with_correctable(slip, looking_back)
   sitting.move(`amend strike "light", insert "wall"`)
   before = copy sitting.chamber.floor
   sitting.play("vote {each("4 for, 3 against", "3 for, 4 against")}")
   sitting.move("reconsider 2")
-  expect sitting.ruling_at(mend) == held_up
+  expect sitting.ruling_on(mend) == held_up
   sitting.move("adjourn")
-  expect sitting.ruling_at(mend) == held_up
+  expect sitting.ruling_on(mend) == held_up
   sitting.play("vote 3 for, 4 against\nvote without objection")
   expect sitting.chamber.floor == before
   sitting.play("{mend}\nvote without objection")
@@ -256,7 +247,7 @@ test "a correction waits while an amendment to the motion may be reopened, and t
 }
 
 test "that reason comes after those about its words, and before a repeat" {
-  var sitting = with_motion(slip, looking_back)
+  var sitting = with_correctable(slip, looking_back)
   sitting.defeat(`amend add "Now."`)
   sitting.move("reconsider 2")
   expect sitting.refuse(`Ada corrects 1, strike "pier"`) is (:unplaced(1, _), "C")
@@ -269,7 +260,7 @@ test "that reason comes after those about its words, and before a repeat" {
 }
 
 test "reconsidering an amendment to some other motion doesn't hold it up, or undo it" {
-  var sitting = with_motion(slip, looking_back)
+  var sitting = with_correctable(slip, looking_back)
   sitting.move(each(`amend add "Do it now."`, `refer "the clerk now"`, `privilege "Go now."`))
   sitting.carry(`amend strike "now", insert "soon"`)
   sitting.move("reconsider 3")
@@ -278,7 +269,7 @@ test "reconsidering an amendment to some other motion doesn't hold it up, or und
 }
 
 test "a correction that only changes an apostrophe isn't undone by a reopening" {
-  var sitting = with_motion("Mend the Board's light.", looking_back)
+  var sitting = with_correctable("Mend the Board's light.", looking_back)
   sitting.carry(`amend strike "light", insert "wall"`)
   sitting.play(`Ada corrects 1, strike "Board's", insert "Board’s"`)
   expect sitting.refuse_motion("reconsider 2") is (:amended_since(1), "E")

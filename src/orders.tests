@@ -8,6 +8,7 @@ import ./minutes
 import ./orders_reader
 import ./page { Page }
 import ./proceedings { Step }
+import ./rulebook { pick }
 import ./rulings { Refusal }
 import ./trial { Trial }
 
@@ -32,8 +33,6 @@ const options: List<Text> = [
   "barred by closure",
   "ties go to the chair",
 ]
-
-fn pick(edit rng: Rng, choices: [Text]) -> Text { choices[rng.below(choices.size)] }
 
 fn draw_orders(edit rng: Rng) -> StandingOrders {
   var names: List<Text> = ["main"]

@@ -1,19 +1,15 @@
-import ./trial { Trial }
+import ./trial { Trial, with_main_motion }
 
-fn with_main_motion() -> Trial {
-  var sitting = Trial()
-  sitting.move(`main "Mend the quay and the pier."`)
-  sitting
-}
+const mend = "Mend the quay and the pier."
 
 fn put(motion: Str) -> Text {
-  var sitting = with_main_motion()
+  var sitting = with_main_motion(mend)
   sitting.move(motion)
   question(sitting.chamber.pending() else panic("it was admitted"))
 }
 
 fn why_not(motion: Str) -> Text {
-  var sitting = with_main_motion()
+  var sitting = with_main_motion(mend)
   reason(sitting.refuse_motion(motion).0)
 }
 

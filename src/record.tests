@@ -1,3 +1,4 @@
+import ./amendment { quote }
 import ./orders_reader
 import ./sample_orders { skerry }
 import ./splitting
@@ -9,10 +10,6 @@ fn event(text: Str) -> Event {
 fn change(text: Str) -> (Place?, Text) {
   :moves(proposal) = event("Ada moves amend {text}") else panic("it isn't a motion")
   (proposal.place, words.join(proposal.words))
-}
-
-fn quote(text: Str, which: Ordinal? = none) -> Quote {
-  Quote { words: splitting.split(text), which }
 }
 
 fn complaint(text: Str) -> Text {

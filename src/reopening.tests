@@ -1,11 +1,9 @@
 import ./admission
 import ./sample_orders { looking_back }
-import ./trial { Trial }
+import ./trial { Trial, grant, raise, with_grant_moved }
 
 // A test's own clauses go under order X.
 fn looking_back_with(clauses: Str) -> Text { "{looking_back}\norder X \"More\"\n{clauses}" }
-
-const grant = `main "Pay £500 for the quay."`
 
 fn with_grant_adopted(added_orders: Str = "") -> Trial {
   var sitting = Trial(looking_back_with(added_orders))
@@ -62,7 +60,7 @@ test "reconsideration is decided once, under whichever motion, even if there's a
     """)
   sitting.move("reconsider 1")
   sitting.play(each("vote 3 for, 4 against", "vote 4 for, 3 against\nvote 4 for, 3 against"))
-  expect sitting.ruling_on("reconsider {each("1", "01")}")
+  expect sitting.ruling_on_motion("reconsider {each("1", "01")}")
     == "reconsideration of motion 1 has already been decided [E]"
   expect sitting.refuse_motion("review 1") is (:already_reconsidered(1), "X")
   expect not sitting.could_reconsider()
@@ -89,7 +87,7 @@ test "it has to name a vote on one of its own kinds of motion" {
   sitting.move(`main "Go."`)
   sitting.carry("drop")
   named = each("0", "2", "3", "4", "5", "6", "-1", "one", `"1 2"`, "99999999999999999999")
-  expect sitting.ruling_on("reconsider {named}") == "it names no vote that it can reopen [E]"
+  expect sitting.ruling_on_motion("reconsider {named}") == "it names no vote that it can reopen [E]"
   expect sitting.refuse_motion(`reconsider "?"`) is (:has_no_words, "E")
 }
 
@@ -111,7 +109,8 @@ test "a resolution is only reopened when nothing is pending" {
   var sitting = with_grant_adopted()
   sitting.move(`main "Go."`)
   sitting.move(`amend add "Now."`)
-  expect sitting.ruling_on("reconsider 1") == "motion 3 (amendment) has to be disposed of first [E]"
+  expect sitting.ruling_on_motion("reconsider 1")
+    == "motion 3 (amendment) has to be disposed of first [E]"
   expect not sitting.could_reconsider()
   sitting.carry("table")
   shelf = copy sitting.chamber.shelf
@@ -119,16 +118,8 @@ test "a resolution is only reopened when nothing is pending" {
   expect sitting.stack() == ["1 Pay £500 for the quay."] and sitting.chamber.shelf == shelf
 }
 
-const raise = `amend strike "£500", insert "£900"`
-
-fn with_grant_moved(added_orders: Str = "") -> Trial {
-  var sitting = Trial(looking_back_with(added_orders))
-  sitting.move(grant)
-  sitting
-}
-
 test "a reopened amendment and its subject are as they were when it was put" {
-  var sitting = with_grant_moved()
+  var sitting = with_grant_moved(looking_back)
   sitting.move(raise)
   sitting.carry(`amend add "a year"`)
   before = copy sitting.chamber.floor
@@ -142,21 +133,21 @@ test "a reopened amendment and its subject are as they were when it was put" {
 }
 
 test "a closure on the subject stays, and only keeps out a reconsideration that it bars" {
-  var sitting = with_grant_moved()
+  var sitting = with_grant_moved(looking_back)
   sitting.carry(raise)
   sitting.carry("close")
   sitting.carry("reconsider 2")
   sitting.play("Cy speaks\nvote 3 for, 4 against")
   expect sitting.refuse("Cy speaks") is (:debate_closed(1), "9")
 
-  sitting = with_grant_moved("motion reconsider\nbarred by closure")
+  sitting = with_grant_moved(looking_back_with("motion reconsider\nbarred by closure"))
   sitting.carry(raise)
   sitting.carry("close")
   expect sitting.refuse_motion("reconsider 2") is (:debate_closed(1), "X")
 }
 
 test "an amendment is only reopened while its subject is the pending question" {
-  var sitting = with_grant_moved()
+  var sitting = with_grant_moved(looking_back)
   sitting.defeat(raise)
   match each(0..4) {
     0 => sitting.move(`amend add "Soon."`)
@@ -165,15 +156,15 @@ test "an amendment is only reopened while its subject is the pending question" {
     else => sitting.carry("drop")
   }
 
-  expect sitting.ruling_on("reconsider 2") == "motion 1 isn't the pending question [E]"
+  expect sitting.ruling_on_motion("reconsider 2") == "motion 1 isn't the pending question [E]"
   expect not sitting.could_reconsider()
 }
 
 test "amendments are undone from the latest back" {
-  var sitting = with_grant_moved()
+  var sitting = with_grant_moved(looking_back)
   sitting.carry(raise)
   sitting.carry(`amend strike "quay", insert "pier"`)
-  expect sitting.ruling_on("reconsider 2") == "motion 1 has been amended since [E]"
+  expect sitting.ruling_on_motion("reconsider 2") == "motion 1 has been amended since [E]"
   sitting.carry("reconsider 3")
   sitting.play("vote 3 for, 4 against")
   sitting.carry("reconsider 2")
@@ -196,7 +187,7 @@ test "a subject that only reads the same gets its exact words back" {
 }
 
 test "an amendment finds its subject, though that has come back lower in the stack" {
-  var sitting = with_grant_moved()
+  var sitting = with_grant_moved(looking_back)
   sitting.move("drop")
   sitting.move(raise)
   sitting.carry(`amend add "a year"`)
@@ -209,7 +200,7 @@ test "an amendment finds its subject, though that has come back lower in the sta
 }
 
 test "an amendment to an interruption is reopened above the business that's waiting" {
-  var sitting = with_grant_moved()
+  var sitting = with_grant_moved(looking_back)
   sitting.move(`privilege "Clear the gallery."`)
   sitting.carry(`amend add "Lock it."`)
   sitting.carry("reconsider 3")
@@ -217,7 +208,7 @@ test "an amendment to an interruption is reopened above the business that's wait
 }
 
 test "a postponement that gets back a date which has passed returns its business at once" {
-  var sitting = with_grant_moved()
+  var sitting = with_grant_moved(looking_back)
   sitting.move("postpone 2027-01-16")
   sitting.carry(`amend substitute "2027-03-06"`)
   sitting.meet_on("2027-02-06")

@@ -1,17 +1,16 @@
 import ./sample_orders { repeats_order }
-import ./trial { Trial }
+import ./trial { Trial, grant, raise, with_grant_moved }
 
 const not_renewable = repeats_order("R")
-const grant = `main "Pay £500 for the quay."`
 
 test "a decided motion is barred until its days have passed" {
   var sitting = Trial(not_renewable)
   verdict = each("carried", "lost")
   if verdict == "carried" { sitting.carry(grant) } else { sitting.defeat(grant) }
   ruling = "it repeats motion 1, which was {verdict} on 2027-01-09 [R]"
-  expect sitting.ruling_on(grant) == ruling
+  expect sitting.ruling_on_motion(grant) == ruling
   sitting.meet_on("2027-07-07")
-  expect sitting.ruling_on(grant) == ruling
+  expect sitting.ruling_on_motion(grant) == ruling
   sitting.meet_on(each("2027-07-08", "9999-12-31"))
   sitting.move(grant)
 }
@@ -31,7 +30,8 @@ test "the days run from the vote, and it's the words put that count" {
   sitting.meet_on("2028-02-28")
   sitting.play("vote without objection")
   sitting.meet_on("2028-08-25")
-  expect sitting.ruling_on(grant) == "it repeats motion 1, which was carried on 2028-02-28 [R]"
+  expect sitting.ruling_on_motion(grant)
+    == "it repeats motion 1, which was carried on 2028-02-28 [R]"
   sitting.move(`main "Pay £5 for the quay."`)
 }
 
@@ -45,7 +45,8 @@ test "a vote on any kind of resolution counts, and the latest is named" {
     """)
   sitting.defeat(grant)
   sitting.carry(`grant "£500"`)
-  expect sitting.ruling_on(grant) == "it repeats motion 2, which was carried on 2027-01-09 [R]"
+  expect sitting.ruling_on_motion(grant)
+    == "it repeats motion 2, which was carried on 2027-01-09 [R]"
   sitting.move(`main "£500"`)
 }
 
@@ -61,7 +62,7 @@ test "a motion that's set aside bars its words, however old it is" {
   sitting.move(grant)
   sitting.carry(each("table", `refer "the clerk"`, "postpone 2099-01-01"))
   sitting.meet_on(each("2027-01-09", "2098-01-01"))
-  expect sitting.ruling_on(grant) == "it repeats motion 1, which hasn't been decided [R]"
+  expect sitting.ruling_on_motion(grant) == "it repeats motion 1, which hasn't been decided [R]"
 }
 
 test "so does one of any kind that's pending or waiting, in the words that it has now" {
@@ -69,7 +70,7 @@ test "so does one of any kind that's pending or waiting, in the words that it ha
   sitting.move(`main "Pay £5."`)
   sitting.carry(`amend strike "£5", insert "£7"`)
   if each(true, false) { sitting.move("drop") }
-  expect sitting.ruling_on(`privilege "Pay £7."`)
+  expect sitting.ruling_on_motion(`privilege "Pay £7."`)
     == "it repeats motion 1, which hasn't been decided [R]"
   sitting.move(`privilege "Pay £5."`)
 }
@@ -82,11 +83,11 @@ test "the lowest undecided motion is named, unless a vote also bars the words" {
   sitting.carry(`refer "the clerk"`)
   sitting.carry("take-up 1")
   sitting.carry("table")
-  expect sitting.ruling_on(grant) == "it repeats motion 1, which hasn't been decided [R]"
+  expect sitting.ruling_on_motion(grant) == "it repeats motion 1, which hasn't been decided [R]"
   sitting.defeat(`privilege "Pay £500 for the quay."`)
-  expect sitting.ruling_on(grant) == "it repeats motion 7, which was lost on 2027-01-09 [R]"
+  expect sitting.ruling_on_motion(grant) == "it repeats motion 7, which was lost on 2027-01-09 [R]"
   sitting.meet_on("2028-01-09")
-  expect sitting.ruling_on(grant) == "it repeats motion 1, which hasn't been decided [R]"
+  expect sitting.ruling_on_motion(grant) == "it repeats motion 1, which hasn't been decided [R]"
 }
 
 test "an amendment may turn its subject into a repeat" {
@@ -97,29 +98,21 @@ test "an amendment may turn its subject into a repeat" {
   expect sitting.play("vote without objection") is [_, :resolved(_)]
 }
 
-fn with_grant_moved(added_orders: Str = not_renewable) -> Trial {
-  var sitting = Trial(added_orders)
-  sitting.move(grant)
-  sitting
-}
-
-const raise = `amend strike "£500", insert "£900"`
-
 test "a lost amendment bars any that would give the same wording" {
-  var sitting = with_grant_moved()
+  var sitting = with_grant_moved(not_renewable)
   sitting.defeat(raise)
   again = each(
     raise,
     `amend strike "£500 for", insert "£900 for"`,
     `amend substitute "Pay £900 for the quay."`,
   )
-  expect sitting.ruling_on(again) == "it repeats motion 2, which was lost on 2027-01-09 [R]"
+  expect sitting.ruling_on_motion(again) == "it repeats motion 2, which was lost on 2027-01-09 [R]"
   sitting.meet_on("2027-07-08")
   sitting.move(again)
 }
 
 test "once the subject has changed, it bars its own question and the wording it would have given" {
-  var sitting = with_grant_moved()
+  var sitting = with_grant_moved(not_renewable)
   sitting.defeat(raise)
   sitting.carry(`amend strike "quay", insert "pier"`)
   expect sitting.refuse_motion(each(raise, `amend substitute "Pay £900 for the quay."`))
@@ -128,7 +121,7 @@ test "once the subject has changed, it bars its own question and the wording it 
 }
 
 test "a carried amendment only bars going back to the wording from just before it" {
-  var sitting = with_grant_moved()
+  var sitting = with_grant_moved(not_renewable)
   sitting.carry(`amend add "Soon."`)
   sitting.carry(`amend add "Soon."`)
   expect sitting.refuse_motion(`amend strike 2nd "Soon."`) is (:repeats(3, true, _), "R")
@@ -138,7 +131,7 @@ test "a carried amendment only bars going back to the wording from just before i
 }
 
 test "an amendment only repeats one to the same motion" {
-  var sitting = with_grant_moved()
+  var sitting = with_grant_moved(not_renewable)
   sitting.defeat(raise)
   sitting.carry("drop")
   sitting.move(grant)
@@ -146,7 +139,7 @@ test "an amendment only repeats one to the same motion" {
 }
 
 test "an amended amendment is barred as it was put, and its own amendments can be repeats" {
-  var sitting = with_grant_moved()
+  var sitting = with_grant_moved(not_renewable)
   sitting.defeat(raise)
   sitting.move(`amend strike "£500", insert "£700"`)
   sitting.carry(`amend substitute "£900"`)
@@ -157,7 +150,7 @@ test "an amended amendment is barred as it was put, and its own amendments can b
 }
 
 test "a resolution doesn't repeat an amendment that was put in the same words" {
-  var sitting = with_grant_moved()
+  var sitting = with_grant_moved(not_renewable)
   sitting.defeat(`amend add "Soon."`)
   sitting.carry("drop")
   sitting.move(`main "That motion 1 be amended by adding “Soon.” at the end."`)

@@ -1,13 +1,9 @@
-import ./trial { Trial }
+import ./trial { Trial, with_main_motion }
 
-fn with_main_motion(added_orders: Str = "") -> Trial {
-  var sitting = Trial(added_orders)
-  sitting.move(`main "Pay £500 for the quay and the pier."`)
-  sitting
-}
+const quay_and_pier = "Pay £500 for the quay and the pier."
 
 test "a motion interrupts only what it outranks" {
-  var sitting = with_main_motion()
+  var sitting = with_main_motion(quay_and_pier)
   expect sitting.refuse_motion(`main "Sell it."`) is (:outranked(pending), "5 5")
     and pending.number == 1
   sitting.move(`recess "ten minutes"`)
@@ -25,7 +21,7 @@ test "an amendment needs something to amend" {
 }
 
 test "an amendment may be amended, but only as deep as the orders allow" {
-  var sitting = with_main_motion()
+  var sitting = with_main_motion(quay_and_pier)
   sitting.move(`amend strike "£500", insert "£700 a year"`)
 
   // Those words are in the main motion, and not in the amendment.
@@ -36,7 +32,7 @@ test "an amendment may be amended, but only as deep as the orders allow" {
 }
 
 test "an amendment has to make one definite change, and leave a motion" {
-  var sitting = with_main_motion()
+  var sitting = with_main_motion(quay_and_pier)
   expect sitting.refuse_motion(`amend strike "the"`)
     is (:unplaced(1, Unplaced { count: 2, .. }), "6")
   expect sitting.refuse_motion(`amend strike "quay", insert "quay"`) is (:changes_nothing(1), "6")
@@ -45,7 +41,7 @@ test "an amendment has to make one definite change, and leave a motion" {
 }
 
 test "a full stop alone isn't a motion" {
-  var sitting = with_main_motion()
+  var sitting = with_main_motion(quay_and_pier)
   expect sitting.refuse_motion(`amend strike "Pay £500 for the quay and the pier"`)
     is (:leaves_no_words(1), "6")
   expect sitting.refuse_motion(`refer "?"`) is (:has_no_words, "7")
@@ -62,8 +58,10 @@ test "an amendment has to change the text that's read out" {
 }
 
 test "two amendments to the same words can't be pending, whatever their ranks" {
-  var sitting =
-    with_main_motion("order X \"X\"\nmotion alter\neffect amend\nrank 4\napplies to main")
+  var sitting = with_main_motion(
+    quay_and_pier,
+    "order X \"X\"\nmotion alter\neffect amend\nrank 4\napplies to main",
+  )
   sitting.move(`amend strike "and the pier"`)
   expect sitting.refuse_motion(`alter strike "Pay"`) is (:already_being_amended(2), "X")
 }
@@ -75,7 +73,7 @@ test "a motion needs another member to second it" {
 }
 
 test "nothing is moved or debated without a quorum" {
-  var sitting = with_main_motion()
+  var sitting = with_main_motion(quay_and_pier)
   sitting.play("Gus leaves\nFlo leaves\nAda speaks\nEd leaves")
   expect sitting.refuse("Ada speaks") is (:no_quorum(4, 5), "1")
   expect sitting.refuse_motion(`amend add "Soon."`) is (:no_quorum(4, 5), "1")
@@ -83,7 +81,7 @@ test "nothing is moved or debated without a quorum" {
 }
 
 test "closure bars business of its own, and the ruling names the nearest closed question" {
-  var sitting = with_main_motion("""
+  var sitting = with_main_motion(quay_and_pier, """
     order X "X"
     {each("motion recess", "every motion")}
     barred by closure
@@ -100,7 +98,8 @@ test "closure bars business of its own, and the ruling names the nearest closed 
 }
 
 test "quorum and rank are checked before closure" {
-  var sitting = with_main_motion("order X \"X\"\nmotion main, recess\nbarred by closure")
+  var sitting =
+    with_main_motion(quay_and_pier, "order X \"X\"\nmotion main, recess\nbarred by closure")
   sitting.carry("close")
   expect sitting.refuse_motion(`main "Sell it."`) is (:outranked(_), "5 5")
   sitting.play("Ed leaves\nFlo leaves\nGus leaves")
@@ -115,7 +114,7 @@ test "some questions aren't debated" {
 
 // Motion 3 would substitute these words for those that motion 2 would insert.
 fn with_substitute(text: Str) -> Trial {
-  var sitting = with_main_motion("""
+  var sitting = with_main_motion(quay_and_pier, """
     order X "X"
     motion alter
     effect amend
@@ -129,7 +128,8 @@ fn with_substitute(text: Str) -> Trial {
 
 test "a substitute isn't left with no words, by its own amendment or by one to that" {
   var sitting = with_substitute("wall")
-  expect sitting.ruling_on(`alter strike "wall"`) == "it would leave motion 3 with no words [X]"
+  expect sitting.ruling_on_motion(`alter strike "wall"`)
+    == "it would leave motion 3 with no words [X]"
   sitting.move(`alter strike "wall", insert "steps"`)
   expect sitting.refuse_motion(`alter strike "steps"`) is (:leaves_no_words(3), "X")
 }
@@ -138,7 +138,7 @@ test "any other reason for refusing that is given first" {
   var sitting = with_substitute("wall")
   expect sitting.refuse_motion(`amend strike "wall"`) is (:too_deep(2), _)
   expect sitting.refuse(`Ada moves alter strike "wall"`) is (:no_seconder, _)
-  sitting = with_main_motion()
+  sitting = with_main_motion(quay_and_pier)
   sitting.move(`amend substitute "Go."`)
   expect sitting.refuse_motion(`amend strike "Go."`) is (:leaves_no_words(1), "6")
 }

@@ -1,24 +1,14 @@
-import ./trial { Trial }
+import ./trial { Trial, with_amended_amendment }
 
-fn with_amendments(added_orders: Str = "") -> Trial {
-  var sitting = Trial(added_orders)
-  sitting.move(`main "Pay £500."`)
-  sitting.move(`amend strike "£500", insert "£700 a year"`)
-  sitting.move(`amend strike "year", insert "month"`)
-  sitting
-}
-
-fn Trial.meet(edit self, date: Str, present: Str = "Ada, Ben, Cy, Di, Ed") {
-  @play("sitting closes\nsitting {date}, present {present}")
-}
+const bare_quorum = "Ada, Ben, Cy, Di, Ed"
 
 test "postponed business returns intact at the first sitting on or after its date" {
-  var sitting = with_amendments()
+  var sitting = with_amended_amendment()
   before = copy sitting.chamber.floor
   sitting.carry("postpone 2027-02-06")
-  sitting.meet("2027-02-05")
+  sitting.meet_on("2027-02-05", bare_quorum)
   expect sitting.stack().is_empty()
-  sitting.meet(each("2027-02-06", "9999-12-31"))
+  sitting.meet_on(each("2027-02-06", "9999-12-31"), bare_quorum)
   expect sitting.chamber.floor == before and sitting.chamber.shelf.is_empty()
 }
 
@@ -29,23 +19,23 @@ test "it waits for a quorum, for unfinished business, and for what was postponed
     sitting.carry("postpone 2027-02-06")
   }
 
-  sitting.meet("2027-01-10")
+  sitting.meet_on("2027-01-10", bare_quorum)
   sitting.move(`main "Unfinished."`)
-  sitting.meet("2027-02-06")
+  sitting.meet_on("2027-02-06", bare_quorum)
   expect sitting.stack() == ["5 Unfinished."]
   sitting.play("vote without objection")
   expect sitting.stack() == ["1 First."]
   sitting.carry("postpone 2027-03-06")
   expect sitting.stack() == ["3 Second."]
   sitting.play("vote without objection")
-  sitting.meet("2027-03-06", "Ada, Ben, Cy, Di")
+  sitting.meet_on("2027-03-06", "Ada, Ben, Cy, Di")
   expect sitting.stack().is_empty()
   sitting.play("Ed arrives")
   expect sitting.stack() == ["1 First."]
 }
 
 test "a postponement names a later date, however it's amended" {
-  var sitting = with_amendments()
+  var sitting = with_amended_amendment()
   expect sitting.refuse_motion("postpone {each("2027-01-09", "2027-02-30", "May")}")
     is (:no_later_date, "8 8")
   sitting.move("postpone 2027-02-06")
@@ -57,7 +47,7 @@ test "a postponement names a later date, however it's amended" {
 }
 
 test "business may be postponed to the next sitting, even on the same day" {
-  var sitting = with_amendments("""
+  var sitting = with_amended_amendment("""
     order X "X"
     motion defer
     question "That it wait."
@@ -67,16 +57,16 @@ test "business may be postponed to the next sitting, even on the same day" {
     """)
   sitting.carry("defer")
   expect sitting.stack().is_empty()
-  sitting.meet("2027-01-09")
+  sitting.meet_on("2027-01-09", bare_quorum)
   expect sitting.stack().size == 3
 }
 
 test "tabled business waits until the right motion takes it up" {
-  var sitting = with_amendments()
+  var sitting = with_amended_amendment()
   sitting.move("postpone 2027-02-06")
   before = copy sitting.chamber.floor
   sitting.carry("table")
-  sitting.meet("2030-01-01")
+  sitting.meet_on("2030-01-01", bare_quorum)
   expect sitting.refuse_motion("report 1") is (:not_set_aside(_), "7")
   expect sitting.refuse_motion("take-up 2") is (:not_set_aside(_), "10")
   sitting.carry("take-up 1")
@@ -84,11 +74,11 @@ test "tabled business waits until the right motion takes it up" {
 
   // The date of the postponement has passed, so carrying it only brings the business back.
   sitting.play("vote without objection")
-  expect sitting.stack() == ["1 Pay £500.", "2 £700 a year", "3 month"]
+  expect sitting.stack() == ["1 Pay £500 for the quay.", "2 £700 a year", "3 month"]
 }
 
 test "business is only taken up when the floor is clear, whatever the motion's rank" {
-  var sitting = with_amendments("""
+  var sitting = with_amended_amendment("""
     order X "X"
     motion recall
     question "Recall ___."
@@ -101,7 +91,7 @@ test "business is only taken up when the floor is clear, whatever the motion's r
 }
 
 test "setting an interruption aside leaves the business beneath it pending" {
-  var sitting = with_amendments()
+  var sitting = with_amended_amendment()
   before = copy sitting.chamber.floor
   sitting.move(`privilege "Clear the gallery."`)
   expect sitting.refuse_motion("table") is (:nothing_to_apply_to(some(_)), "10")
