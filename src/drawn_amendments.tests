@@ -1,9 +1,14 @@
-// The clerk reads out printed text, so these tests follow wording from the record to the page.
+// Amends drawn texts. The clerk reads out printed text, so these tests follow each wording from the
+// record to the page.
 import random { Rng }
 import ./amendment
+import ./minutes
+import ./page { Page }
 import ./phrases
 import ./printed
+import ./proceedings { Step }
 import ./rulebook { pick }
+import ./rulings { Refusal }
 import ./splitting
 import ./trial { Trial }
 
@@ -30,7 +35,7 @@ fn in_quotes(text: Str) -> Text {
 fn read_out(edit sitting: Trial, event: Str) -> Text {
   entries = sitting.play(event)
   var page = Page()
-  write(edit page, sitting.standing, [Step.allowed(entries)])
+  minutes.write(edit page, sitting.standing, [Step.allowed(entries)])
   printed.wordings(page).last() else panic("none is set out")
 }
 

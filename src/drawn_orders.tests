@@ -5,6 +5,7 @@ import ./briefing
 import ./business { Business }
 import ./chamber { Chamber, Entry, Impossible }
 import ./minutes
+import ./orders { StandingOrders }
 import ./orders_reader
 import ./page { Page }
 import ./proceedings { Step }
