@@ -1,6 +1,7 @@
 import random
 import ./rulebook { pick }
 import ./splitting { split }
+import ./trial { Trial }
 import ./words { join }
 
 fn found(text: Str, phrase: Str) -> List<Size> { positions(split(text), split(phrase)) }
@@ -81,4 +82,31 @@ test "the stops that an amendment can leave behind don't run two words together"
   wording = split("the{each(".", "..")}") + split("quay...pier")[1..]
   expect join(wording[..1] + wording[4..]).starts_with("the .")
   expect found("the......“pier”", each(".", "..")).is_empty()
+}
+
+test "words that were pasted in are found by how they look" {
+  var sitting = Trial()
+  pasted = each("the\u{a0}café", "the cafe\u{301}", "the ca\u{ad}fé")
+  sitting.move("main \"Shut {pasted} and paint the café.\"")
+  sitting.carry(`amend strike 1st "the café", insert "the bar"`)
+  expect sitting.stack() == ["1 Shut the bar and paint the café."]
+}
+
+test "a dash or a quotation mark doesn't hide a word from an amendment" {
+  var sitting = Trial()
+  sitting.move(`main "Mend the quay—the pier can wait—and the ‘Gull’, and paint Gull on her."`)
+  sitting.carry(`amend strike 2nd "the", insert "our"`)
+  sitting.carry(`amend strike 1st "Gull", insert "Tern"`)
+  expect sitting.stack()
+    == ["1 Mend the quay—our pier can wait—and the ‘Tern’, and paint Gull on her."]
+}
+
+test "a pasted apostrophe and a typed one are found as one mark, and printed as they were" {
+  var sitting = Trial()
+  sitting.move(`main "Mend the Board’s boat, the Board's quay and the Board's pier."`)
+  quote = each("Board's", "Board’s")
+  expect sitting.refuse_motion("amend strike \"{quote}\"") is (:unplaced(1, _), _)
+  sitting.carry("amend strike 2nd \"{quote}\", insert \"town's\"")
+  sitting.carry("amend insert \"old\" after 1st \"{quote}\"")
+  expect sitting.stack() == ["1 Mend the Board’s old boat, the town's quay and the Board's pier."]
 }

@@ -105,3 +105,21 @@ pub fn with_amended_amendment(added_orders: Str = "") -> Trial {
   sitting.move(`amend strike "year", insert "month"`)
   sitting
 }
+
+// Moves a motion that has this question. It may be corrected, and amended by `alter`.
+pub fn with_question(question: Str, blank: Str) -> Trial {
+  var sitting = Trial("""
+    order G "Grants"
+    motion grant
+    question "{question}"
+    effect resolve
+    rank 1
+    mover may correct
+    motion alter
+    effect amend
+    rank 2
+    applies to grant, alter
+    """)
+  sitting.move("grant \"{blank}\"")
+  sitting
+}
