@@ -89,6 +89,7 @@ pub fn with_main_motion(text: Str, added_orders: Str = "") -> Trial {
   sitting
 }
 
+pub const quay_and_pier = "Pay £500 for the quay and the pier."
 pub const grant = `main "Pay £500 for the quay."`
 pub const raise = `amend strike "£500", insert "£900"`
 
