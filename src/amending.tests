@@ -53,7 +53,7 @@ fn with_substitute(text: Str) -> Trial {
   sitting
 }
 
-test "a substitute isn't left with no words, by its own amendment or by one to that" {
+test "a substitute isn't left with no words, by an amendment to it or by one above that" {
   var sitting = with_substitute("wall")
   expect sitting.ruling_on_motion(`alter strike "wall"`)
     == "it would leave motion 3 with no words [X]"
@@ -61,7 +61,7 @@ test "a substitute isn't left with no words, by its own amendment or by one to t
   expect sitting.refuse_motion(`alter strike "steps"`) is (:leaves_no_words(3), "X")
 }
 
-test "any other reason for refusing that is given first" {
+test "an emptied substitute is only given as the reason if there's no other" {
   var sitting = with_substitute("wall")
   expect sitting.refuse_motion(`amend strike "wall"`) is (:too_deep(2), _)
   expect sitting.refuse(`Ada moves alter strike "wall"`) is (:no_seconder, _)
@@ -70,7 +70,7 @@ test "any other reason for refusing that is given first" {
   expect sitting.refuse_motion(`amend strike "Go."`) is (:leaves_no_words(1), "6")
 }
 
-test "it may be left with just a mark, as it might have been moved" {
+test "a substitute may be left with just a mark, as it might have been moved" {
   var sitting = with_substitute("wall,")
   sitting.carry(`alter strike "wall"`)
   expect sitting.stack()[2] == "3 ,"

@@ -12,7 +12,7 @@ fn amended(place: Place, inserted: Str) -> Text {
   words.join(place.find(Frame(orders.blank), wording).replace(wording, splitting.split(inserted)))
 }
 
-test "each kind of place" {
+test "each kind of place changes the words that it names" {
   expect amended(:instead_of(quote("repaired")), "sold") == "That the quay and the pier be sold."
   expect amended(:instead_of(quote("and the pier")), "") == "That the quay be repaired."
   expect amended(:after(quote("quay")), ", the slip")

@@ -6,7 +6,7 @@ fn brief(sitting: Trial) -> Text {
   page.text
 }
 
-test "an amendment to an amendment" {
+test "the briefing on an amendment to an amendment forecasts it, and lists what's beneath" {
   expect brief(with_amended_amendment()) == """
     The question now pending
     ========================

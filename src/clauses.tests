@@ -26,7 +26,7 @@ test "a motion takes the general rules, and cites their order" {
   expect main.bars_debate is none
 }
 
-test "its own clauses come before the general rules" {
+test "a motion's own clauses come before the general rules" {
   main = motion("effect resolve\nrank 1\nneeds no seconder\ncarried by at least 2/3 of the seats")
   expect main.needs_seconder is none
   expect main.threshold.order == "2" and main.threshold.value.text() == "at least 2/3 of the seats"

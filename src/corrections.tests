@@ -24,7 +24,7 @@ test "a correction takes any of an amendment's forms, and no number" {
   expect sitting.stack() == ["1 {result}", "2 "]
 }
 
-test "neither rank nor closure bars it, and the closure stays" {
+test "neither rank nor closure bars a correction, and the closure stays" {
   var sitting = with_correctable(slip, "motion main\nbarred by closure")
   sitting.carry("close")
   sitting.move(`privilege "Clear the gallery."`)
@@ -35,7 +35,7 @@ test "neither rank nor closure bars it, and the closure stays" {
   expect sitting.refuse("Cy speaks") is (:debate_closed(1), "9")
 }
 
-test "it has to name a motion that's before the chamber, and come from a member who's present" {
+test "a correction names a motion that's before the chamber, and comes from a member present" {
   var sitting = with_correctable(slip)
   expect sitting.reject(mend.replace("Ada", "ada")) == "ada isn't present"
   number = each(0, 2)
@@ -45,7 +45,7 @@ test "it has to name a motion that's before the chamber, and come from a member 
   expect sitting.reject(mend) == "motion 1 isn't the pending question, or waiting beneath it"
 }
 
-test "it's refused for want of a quorum, then of the clause, and then of its mover" {
+test "a correction is refused for want of a quorum, then of the clause, and then of the mover" {
   var sitting = with_correctable(slip)
   sitting.move(`privilege "Clear the gallery."`)
   sitting.move("adjourn")
@@ -64,7 +64,7 @@ test "a motion that needs no quorum is corrected without one" {
   sitting.play("Ed leaves\nFlo leaves\nGus leaves\n{mend}")
 }
 
-test "its words are refused for the reason that an amendment would get" {
+test "a correction's words are refused for the reason that an amendment would get" {
   change = each(
     `strike "pier"`,
     `strike "the"`,
@@ -120,7 +120,7 @@ test "a pending amendment keeps its place when words are corrected on either sid
     == "Pay pay £5 for all the quay."
 }
 
-test "it keeps its place when the correction puts its words back as they stood" {
+test "a pending amendment keeps its place when a correction puts its words back as they stood" {
   raise = `strike "£5", insert "£7"`
   change = each(`substitute "Pay £5 today."`, `strike "pay £5 todya", insert "£5 today"`)
   expect amended_after("Pay pay £5 todya.", raise, change) == "Pay £7 today."
@@ -246,7 +246,7 @@ test "a correction waits while an amendment to the motion may be reopened, and t
   expect sitting.stack() == ["1 Mend the harbour wall."]
 }
 
-test "that reason comes after those about its words, and before a repeat" {
+test "a correction is refused for its words, then for a pending reconsideration, then as a repeat" {
   var sitting = with_correctable(slip, looking_back)
   sitting.defeat(`amend add "Now."`)
   sitting.move("reconsider 2")
@@ -259,7 +259,7 @@ test "that reason comes after those about its words, and before a repeat" {
   expect sitting.refuse("Ada corrects 4, substitute \"{slip}\"") is (:business_pending(_), "C")
 }
 
-test "reconsidering an amendment to some other motion doesn't hold it up, or undo it" {
+test "reconsidering an amendment to some other motion doesn't hold up a correction, or undo it" {
   var sitting = with_correctable(slip, looking_back)
   sitting.move(each(`amend add "Do it now."`, `refer "the clerk now"`, `privilege "Go now."`))
   sitting.carry(`amend strike "now", insert "soon"`)

@@ -223,7 +223,7 @@ test "the appearance that's amended is the one that a reader would count to" (se
   }
 }
 
-test "it's counted to in the whole question, wherever the blank is" (seed: u64) {
+test "an appearance is counted to in the whole question, wherever the blank is" (seed: u64) {
   var rng = random.new(seed)
   var pieces = draw_prose(edit rng)
   word_positions =

@@ -68,7 +68,7 @@ test "three full stops are only found together, however they came together" {
 
 const stops_and_quotation_marks = ".,;:!?¿¡…\"'“”„\u{201f}‘’‚\u{201b}«»‹›"
 
-test "a word is counted once, with any run of those marks at either end" (seed: u64) {
+test "a word is counted once, with any run of stops and quotation marks at either end" (seed: u64) {
   var rng = random.new(seed)
   choices = stops_and_quotation_marks.char_list() + ['.'; 8]
   ends =

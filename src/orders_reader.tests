@@ -75,7 +75,7 @@ test "a casting vote that's given by name either decides a tie, or is a mistake"
   })
 }
 
-test "mistakes in the layout" {
+test "a mistake in the layout of the orders is reported with its line" {
   expect read("") fails Mistake { line: 1, .. }
   expect read("chamber \"A\"\nseats 3") fails Mistake { line: 2, .. }
   expect read("chamber \"A\"\norder 1 \"B\"") fails Mistake { line: 1, .. }
@@ -87,7 +87,7 @@ test "mistakes in the layout" {
   expect complaint("quorum 6") == "9: the quorum is more than the number of seats"
 }
 
-test "motions that a sitting couldn't apply" {
+test "orders are refused if a sitting couldn't apply one of their motions" {
   amend = "motion amend\neffect amend\nrank 2"
   expect complaint("{amend}\napplies to main") == "nothing"
   expect complaint(amend) == "9: `amend` has to say what it `applies to`"
@@ -113,7 +113,7 @@ test "a casting vote is judged by the threshold that its motion ends up with" {
   expect complaint("{two_thirds}\nno casting vote") == "nothing"
 }
 
-test "motions that would strand business, or part an amendment from it" {
+test "orders are refused if a motion would strand business, or part an amendment from it" {
   table = "motion table\neffect set aside\nrank 2\nquestion \"Table it.\"\napplies to main"
   take_up = "motion take-up\nrank 1\nquestion \"Take up ___.\"\neffect take up from"
   amend = "motion amend\neffect amend\nrank 2\napplies to main"

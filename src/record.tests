@@ -17,7 +17,7 @@ fn complaint(text: Str) -> Text {
   "nothing"
 }
 
-test "attendance" {
+test "a sitting's opening and close, and a member's leaving, are read from the record" {
   expect event("sitting 2027-01-09, present Ada, \"Ben Orr\"") is :opens(date, present)
     and "{date}" == "2027-01-09"
     and present == ["Ada", "Ben Orr"]
@@ -25,14 +25,14 @@ test "attendance" {
   expect event("sitting closes") is :closes
 }
 
-test "a motion with its words and its seconder" {
+test "a motion is read with its words and its seconder" {
   expect event("Ada moves main \"That it be so.\",\n seconded by Ben") is :moves(proposal)
     and proposal.mover == "Ada"
     and proposal.seconder == "Ben"
     and words.join(proposal.words) == "That it be so."
 }
 
-test "each form of amendment" {
+test "each form of amendment is read from the record" {
   expect change(`strike "a"`) == (:instead_of(quote("a")), "")
   expect change(`strike 2nd "a", insert "b"`) == (:instead_of(quote("a", 2)), "b")
   expect change(`insert "b" after "a"`) == (:after(quote("a")), "b")
@@ -41,13 +41,13 @@ test "each form of amendment" {
   expect change(`substitute "b"`) == (:whole, "b")
 }
 
-test "each form of vote" {
+test "each form of vote is read from the record" {
   expect event("vote without objection") is :votes(Vote { on: none, tally: none })
   expect event("vote on 3, 4 for, 4 against, 1 abstaining, chair against") is :votes(vote)
     and vote == Vote { on: 3, tally: Tally { ayes: 4, noes: 4, abstentions: 1, casting: :no } }
 }
 
-test "mistakes" {
+test "a line of the record that can't be read says what was expected" {
   expect complaint("Ada moves mian").starts_with("expected one of the chamber's motions (main, ")
   expect complaint("Ada moves main, seconded by Ben").ends_with("before the seconder")
   expect complaint("Ada moves main \" \"") == "there are no words between the quotation marks"

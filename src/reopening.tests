@@ -80,7 +80,7 @@ test "a reconsideration that lapses or is withdrawn may be moved again" {
   sitting.carry("reconsider 1")
 }
 
-test "it has to name a vote on one of its own kinds of motion" {
+test "a motion to reconsider has to name a vote on a kind of motion that it can reopen" {
   var sitting = with_grant_adopted()
   sitting.carry(`privilege "Clear the gallery."`)
   sitting.carry(`recess "an hour"`)
@@ -160,7 +160,7 @@ test "an amendment is only reopened while its subject is the pending question" {
   expect not sitting.could_reconsider()
 }
 
-test "amendments are undone from the latest back" {
+test "amendments are reopened from the latest back" {
   var sitting = with_grant_moved(looking_back)
   sitting.carry(raise)
   sitting.carry(`amend strike "quay", insert "pier"`)
@@ -171,7 +171,7 @@ test "amendments are undone from the latest back" {
   expect sitting.stack() == ["1 Pay £500 for the quay.", "2 £900"]
 }
 
-test "a subject that only reads the same gets its exact words back" {
+test "reopening an amendment gives a subject that only reads the same its exact words back" {
   var sitting = Trial(looking_back)
   sitting.move(`main "Pay (today) for the quay."`)
   sitting.carry(`amend strike "today"`)
@@ -186,7 +186,7 @@ test "a subject that only reads the same gets its exact words back" {
   expect sitting.chamber.floor == before
 }
 
-test "an amendment finds its subject, though that has come back lower in the stack" {
+test "a reopened amendment finds its subject, though that has come back lower in the stack" {
   var sitting = with_grant_moved(looking_back)
   sitting.move("drop")
   sitting.move(raise)

@@ -23,7 +23,7 @@ test "a repeat is checked after rank, and before the seconder" {
   expect sitting.refuse_motion(grant) is (:outranked(_), _)
 }
 
-test "the days run from the vote, and it's the words put that count" {
+test "the bar on a repeat runs from the vote, and it's the words put that count" {
   var sitting = Trial(not_renewable)
   sitting.move(`main "Pay £5 for the quay."`)
   sitting.carry(`amend strike "£5", insert "£500"`)
@@ -35,7 +35,7 @@ test "the days run from the vote, and it's the words put that count" {
   sitting.move(`main "Pay £5 for the quay."`)
 }
 
-test "a vote on any kind of resolution counts, and the latest is named" {
+test "a vote on any kind of resolution bars a repeat, and the latest is named" {
   var sitting = Trial("""
     {not_renewable}
     motion grant
@@ -65,7 +65,7 @@ test "a motion that's set aside bars its words, however old it is" {
   expect sitting.ruling_on_motion(grant) == "it repeats motion 1, which hasn't been decided [R]"
 }
 
-test "so does one of any kind that's pending or waiting, in the words that it has now" {
+test "a resolution of any kind that's pending or waiting bars the words that it has now" {
   var sitting = Trial("order R \"R\"\nmotion privilege\nnot renewable for 1 day")
   sitting.move(`main "Pay £5."`)
   sitting.carry(`amend strike "£5", insert "£7"`)
@@ -75,7 +75,7 @@ test "so does one of any kind that's pending or waiting, in the words that it ha
   sitting.move(`privilege "Pay £5."`)
 }
 
-test "the lowest undecided motion is named, unless a vote also bars the words" {
+test "a repeat's ruling names the lowest undecided motion, unless a vote also bars the words" {
   var sitting = Trial(not_renewable)
   sitting.move(grant)
   sitting.carry("table")
@@ -111,7 +111,7 @@ test "a lost amendment bars any that would give the same wording" {
   sitting.move(again)
 }
 
-test "once the subject has changed, it bars its own question and the wording it would have given" {
+test "after its subject changes, a lost amendment bars its question and the wording it offered" {
   var sitting = with_grant_moved(not_renewable)
   sitting.defeat(raise)
   sitting.carry(`amend strike "quay", insert "pier"`)

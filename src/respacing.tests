@@ -2,7 +2,7 @@ import ./splitting { split }
 import ./trial { with_question }
 import ./words { join }
 
-test "the marks beside one that's put back may keep their spacing too" {
+test "the marks beside a straight mark that's put back may keep their spacing too" {
   wording = split("so....'yes'")
   expect join(in_place_of(wording[..6], split("now....'")) + wording[6..]) == "now....'yes'"
 }
@@ -27,7 +27,7 @@ test "a straight mark keeps its spacing if it's put back at the same end, facing
   expect sitting.stack() == ["1 {result.replace("|", mark)}"]
 }
 
-test "so it does if a second amendment puts it back, and putting back just that is no change" {
+test "a straight mark put back alone is no change, and keeps its spacing via a second amendment" {
   var sitting = with_question("___", "Name her 'Tern' today.")
   expect sitting.refuse_motion("alter strike {each("1st", "2nd")} \"'\", insert \"'\"")
     is (:changes_nothing(1), _)

@@ -30,7 +30,7 @@ test "names that differ in more than capitals are two members" {
   sitting.play("{first} arrives\n{second} arrives")
 }
 
-test "capitals count everywhere else, and a member who has left keeps nobody out" {
+test "a member acts only under her exact name, and one who has left keeps nobody out" {
   var sitting = Trial()
   line = each(
     "ada leaves",

@@ -12,7 +12,7 @@ test "postponed business returns intact at the first sitting on or after its dat
   expect sitting.chamber.floor == before and sitting.chamber.shelf.is_empty()
 }
 
-test "it waits for a quorum, for unfinished business, and for what was postponed before it" {
+test "postponed business waits for a quorum, for unfinished business, and for its turn" {
   var sitting = Trial()
   for name in ["First.", "Second."] {
     sitting.move("main \"{name}\"")

@@ -134,7 +134,7 @@ fn try_motion(edit sitting: Trial, edit model: Model, edit rng: Rng) {
   }
 }
 
-test "long sittings agree with the model" (seed: u64) {
+test "under the example's orders, long sittings agree with the smaller model" (seed: u64) {
   var sitting = Trial(), model = Model {}, rng = random.new(seed)
   for _ in 0..200 {
     choice = rng.below(20)

@@ -10,7 +10,7 @@ fn carries(bound: Bound, share: (Size, Size), base: Base, ayes: Size, noes: Size
   threshold.is_met(Tally { ayes, noes }, headcount)
 }
 
-test "exactly on the line is enough for `at least`, and not for `more than`" {
+test "a vote exactly on the threshold is enough for `at least`, and not for `more than`" {
   expect not carries(:more_than, (1, 2), :votes, 4, 4)
   expect carries(:more_than, (1, 2), :votes, 4, 3)
   expect carries(:at_least, (2, 3), :votes, 4, 2)
@@ -30,7 +30,7 @@ test "nothing is carried if nobody votes for it" {
   expect not carries(each(Bound.all), (2, 3), each(Base.all), 0, 0)
 }
 
-test "the largest numbers don't overflow" {
+test "the largest counts and fractions don't overflow a threshold" {
   large = 1 << 56
   expect carries(:at_least, (large - 1, large), :votes, large - 1, 1)
   expect not carries(:more_than, (large - 1, large), :votes, large - 1, 1)

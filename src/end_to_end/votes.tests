@@ -14,7 +14,7 @@ test "a vote that was meant for a refused amendment doesn't adopt the main motio
   })
 }
 
-test "the vote has to say `on`, whatever has come since the refusal" with scenarios {
+test "a vote after a refused motion has to say `on`, whatever has come between" with scenarios {
   input = """
     {amendment_refused}
     Ben speaks
@@ -29,7 +29,8 @@ test "the vote has to say `on`, whatever has come since the refusal" with scenar
   })
 }
 
-test "the mistake points to the latest refused motion, and not to a refused speech" with scenarios {
+test "a missing `on` points to the latest refused motion, and not to a refused speech"
+    with scenarios {
   input = """
     {amendment_refused}
     Cy moves table, seconded by Cy
