@@ -97,8 +97,8 @@
 
 ### Repeats and reconsideration
 - `resolve` motions are compared by their whole questions, and not just their blanks. The earlier
-  one needn't be `not renewable` itself. If its vote is annulled, an earlier vote that stands still
-  bars the words.
+  one needn't be `not renewable` itself.
+- If the latest vote that a motion repeats is annulled, an earlier one that stands still bars it.
 - "Motions now in order" leaves out a `resolve` motion that has no blank while it would be a repeat.
 - Once an amendment that only changes ' to ’ is decided, a `not renewable` bars others that only do
   that, since all those wordings count as one.

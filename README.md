@@ -1,18 +1,62 @@
 # Motions on the Table
 
-`motions` runs a chamber's sittings under its own standing orders. The clerk writes the orders once,
-and adds a line to a record for each event. It rules on each, applies the amendments that are
-carried, and prints draft minutes, the question now pending and the order behind each ruling.
+`motions` is a command for the clerk of a small legislature. It tells her what happens next in a
+sitting, and drafts the minutes. She writes the chamber's standing orders in one file, and adds a
+line to a record for each event. The program rules on each event, applies the amendments that are
+carried, and names the standing order behind each ruling.
 
-    stet build    # writes the program to tmp/main
+## A first example
+
+Build the program with `stet build`, which writes it to tmp/main. Then run this from the project's
+top. Ada moves a payment, Cy moves to raise it, and the chamber votes on Cy's amendment.
+
+```sh
+tmp/main next examples/skerry.orders - <<'END'
+sitting 2027-01-09, present Ada, Ben, Cy, Di, Ed
+Ada moves main "That £500 be paid for the quay.", seconded by Ben
+Cy moves amend, strike "£500", insert "£700", seconded by Di
+vote 3 for, 2 against
+END
+```
+
+It prints the result of the vote, and what the chair has to put next:
+
+```text
+The question was put on motion 2 (amendment):
+      That motion 1 be amended by striking “£500” and inserting “£700”.
+  Carried: 3 for, 2 against. It needed more than 1/2 of the votes cast.
+  [Order 3]
+  Motion 1 now reads:
+      That £700 be paid for the quay.
+
+The question now pending
+========================
+Motion 1 (main motion), moved by Ada:
+      That £700 be paid for the quay.
+  It needs more than 1/2 of the votes cast. [Order 3]
+  It's open to debate.
+  If it's carried, the floor will be clear.
+  If it's lost, the floor will be clear.
+
+Motions now in order: amend, refer, postpone, close, drop, table, withdraw,
+privilege, recess, adjourn.
+
+Standing orders cited
+=====================
+Order 3: Voting
+  Unless these orders ask for more, a question is decided by a majority of the
+  votes cast.
+```
+
+## Commands
 
     tmp/main minutes examples/skerry.orders examples/quay.record
     tmp/main next examples/skerry.orders examples/quay.record
     tmp/main resolutions examples/skerry.orders examples/quay.record
     tmp/main check examples/skerry.orders
 
-- `minutes` prints it all, as in [examples/quay.minutes](examples/quay.minutes). With `--latest`, it
-  leaves out the earlier sittings.
+- `minutes` prints the draft minutes of the whole record and the question now pending, as in
+  [examples/quay.minutes](examples/quay.minutes). With `--latest`, it leaves out earlier sittings.
 - `next` is for use during a sitting. It prints the last event with any ruling on it, the pending
   question, what follows if that's carried or lost, and which motions are in order.
 - `resolutions` lists the resolutions whose votes stand, in the order of those votes.
@@ -22,10 +66,21 @@ The record may be `-`, for standard input. Nothing is saved, so keep every sitti
 The exit code is 0 even if something was out of order. It's 1 for a mistake in a file, which is
 reported with its line, 2 for a bad command line or an unreadable file, and 3 if output was lost.
 
+## What you can rely on
+
+It's proved that an event which is out of order changes nothing, and that postponed business comes
+back with its amendments intact. It's proved that each vote is on the exact wording then pending,
+and that a defeated amendment leaves that wording alone.
+
+Reading the two files, finding the words that an amendment quotes and printing the minutes are only
+tested. So check the new wording when it's read out. [Limits](#limits) lists what's known to
+surprise, and [What's proved, and what's tested](#whats-proved-and-whats-tested) has the details.
+
 ## Standing orders
 
 Every rule stands under a numbered order, which is the one that rulings cite.
-[examples/skerry.orders](examples/skerry.orders) is a full set, and this is a small one:
+[examples/skerry.orders](examples/skerry.orders) has the usual motions, but no orders on repeats,
+reconsideration or corrections. This is a smaller set:
 
     chamber "Harbour Board"
 
@@ -102,9 +157,47 @@ question that's pending or waiting beneath bars it. Business that's set aside do
 | `adjourn` | The sitting closes. |
 | `none` | It's only minuted, as for a recess. |
 
-### Repeats and reconsideration
+## The record
 
-These orders, added to those above, keep a decided question decided unless the chamber reopens it:
+The record has one line for each event, in the order that they happened:
+
+    sitting 2027-01-09, present Ada, Ben, "Cy Orr"
+    Di arrives
+    Ada moves main "That £500 be paid for the quay and the pier.", seconded by Ben
+    Ben speaks
+    Di moves amend, strike "£500", insert "£700 a year", seconded by "Cy Orr"
+    Ben moves amend, strike "year", insert "month", seconded by Ada
+    vote on 3, 1 for, 2 against, 1 abstaining
+    Ada moves postpone 2027-02-06, seconded by Ben
+    vote without objection
+    Di leaves
+    sitting closes
+
+Names match exactly. But a name that differs only in capitals from that of a member who's present
+can't arrive or be listed as present, so that `ada` isn't counted beside `Ada`.
+
+An amendment is one of `strike "a"`, `strike "a", insert "b"`, `insert "b" after "a"`,
+`insert "b" before "a"`, `add "b"` and `substitute "b"`. It quotes whole words, exactly. If they
+appear more than once, choose, as in `strike 2nd "the"`. `add` and `substitute` act on the blank
+alone, and leave the question's fixed words. `add` goes at the very end of the blank, so to add to a
+sentence write `insert "b" before "."`.
+
+Motions that are in order are numbered from 1. A vote is on the pending question, and `on 3` is
+worth writing: the run stops if motion 3 isn't that question. End a tied vote with `chair for` or
+`chair against`.
+
+After a motion is ruled out of order, the next vote has to say `on`, whatever comes between, even a
+new sitting. Otherwise it's a mistake in the record. Later votes may leave `on` out again, even if
+that one left the question undecided. A refused speech, correction or vote doesn't call for it.
+
+In both files, `#` begins a comment anywhere outside a quotation. Inside a quotation, `\"` is a
+quotation mark and `\\` is one backslash. After a comma or inside a quotation, a line may run on to
+lines that are indented further.
+
+## Repeats and reconsideration
+
+Added to the Harbour Board's orders above, these keep a decided question decided unless the chamber
+reopens it:
 
     order 4 "Repeats"
       motion main, amend
@@ -142,54 +235,7 @@ If it's carried, the motion comes back under its own number, in the words put, w
 it lifted. A carried amendment's change is undone, and a closure on its subject stays. Earlier
 minutes don't change. `next` lists the motion to reconsider just when some number would be in order.
 
-## The record
-
-    sitting 2027-01-09, present Ada, Ben, "Cy Orr"
-    Di arrives
-    Ada moves main "That £500 be paid for the quay and the pier.", seconded by Ben
-    Ben speaks
-    Di moves amend, strike "£500", insert "£700 a year", seconded by "Cy Orr"
-    Ben moves amend, strike "year", insert "month", seconded by Ada
-    vote on 3, 1 for, 2 against, 1 abstaining
-    Ada moves postpone 2027-02-06, seconded by Ben
-    vote without objection
-    Di leaves
-    sitting closes
-
-Names match exactly. But a name that differs only in capitals from that of a member who's present
-can't arrive or be listed as present, so that `ada` isn't counted beside `Ada`.
-
-An amendment is one of `strike "a"`, `strike "a", insert "b"`, `insert "b" after "a"`,
-`insert "b" before "a"`, `add "b"` and `substitute "b"`. It quotes whole words, exactly. If they
-appear more than once, choose, as in `strike 2nd "the"`. `add` goes at the very end, so to add to a
-sentence write `insert "b" before "."`.
-
-In finding quoted words and in judging repeats, ' and ’ are one mark. Each is still printed as it
-was typed, so changing one to the other is a change.
-
-A word is counted whatever stops or quotation marks are at its ends. Three full stops are an
-ellipsis, just as … is: they part the words on either side, and are quoted whole. They're printed as
-they were typed.
-
-An ordinal counts in the whole question as it's read out, fixed words and all, though only the blank
-can change. In "That the business be referred to the clerk.", the one before "clerk" is `2nd "the"`.
-An appearance that isn't wholly in the blank is refused, as not being in the words that are open to
-amendment. Quoted words with no ordinal are sought in the blank alone. An amendment to an amendment
-counts only in the words that the first would insert. A correction counts as an amendment does.
-
-Motions that are in order are numbered from 1. A vote is on the pending question, and `on 3` is
-worth writing: the run stops if motion 3 isn't that question. End a tied vote with `chair for` or
-`chair against`.
-
-After a motion is ruled out of order, the next vote has to say `on`, whatever comes between, even a
-new sitting. Otherwise it's a mistake in the record. Later votes may leave `on` out again, even if
-that one left the question undecided. A refused speech, correction or vote doesn't call for it.
-
-In both files, `#` begins a comment anywhere outside a quotation, and `\"` is a quotation mark
-inside one. After a comma or inside a quotation, a line may run on to lines that are indented
-further.
-
-### Corrections
+## Corrections
 
 If a motion's kind has `mover may correct`, its mover can put a slip right:
 
@@ -214,6 +260,21 @@ the first of these:
 
 Otherwise a pending amendment keeps to its place in the corrected words.
 
+## How quoted words are found
+
+In finding quoted words and in judging repeats, ' and ’ are one mark. Each is still printed as it
+was typed, so changing one to the other is a change.
+
+A word is counted whatever stops or quotation marks are at its ends. Three full stops are an
+ellipsis, just as … is: they part the words on either side, and are quoted whole. They're printed as
+they were typed.
+
+An ordinal counts in the whole question as it's read out, fixed words and all, though only the blank
+can change. In "That the business be referred to the clerk.", the one before "clerk" is `2nd "the"`.
+An appearance that isn't wholly in the blank is refused, as not being in the words that are open to
+amendment. Quoted words with no ordinal are sought in the blank alone. An amendment to an amendment
+counts only in the words that the first would insert. A correction counts as an amendment does.
+
 ## Limits
 
 - The set of effects is fixed. None reverses a ruling, suspends an order or divides a question. An
@@ -222,18 +283,26 @@ Otherwise a pending amendment keeps to its place in the corrected words.
   voted on.
 - Amending a motion into a repeat is left to the chair, even if the other motion is still set aside.
   Both can then be adopted.
-- Whether a correction only mends a slip is left to the chair.
+- Whether a correction only mends a slip is left to the chair, so one can undo a carried amendment.
+- Reopening an amendment to an amendment after a correction can leave a motion with no words.
+- A vote after an undecided tie is still on that question, and needn't say `on`.
+- O'Neil and O’Neil are two members. Only straight quotation marks hold a name together, so
+  `“Orr, Ada”` is two members as well.
 - The whole record is run under the orders as they are today, so changing them may change the
   rulings in earlier sittings.
-- A compound such as "and/or", "quay-side" or "4(b)" is one word, and so is "quay,the", where a
-  space is missing. An amendment can't quote part of one, and `2nd "the"` doesn't count that "the".
+- A compound such as "and/or" or "quay-side" is one word, and so is "quay,the", where a space is
+  missing. An amendment can't quote part of one, and `2nd "the"` doesn't count that "the".
+- The last bracket of "4(b)" can be quoted apart from the rest, and "£5 000" is two words.
+- A typed '98 is taken to open a quotation. After it, "members' room" counts as an appearance of
+  "members".
 
 ## What's proved, and what's tested
 
-These are proved of the code that applies one event, for any standing orders. Most of the claims are
-on `Chamber.apply`, in the terms of [src/promises.stet](src/promises.stet).
+`stet prove --thorough` checks the proofs, and `stet test --thorough --scripts` runs the tests. The
+proofs are about the code that applies one event, and hold under any standing orders. Most of the
+claims are on `Chamber.apply`, in terms that [src/promises/](src/promises) defines.
 
-Rulings:
+### Proved of rulings
 
 - An event that's ruled out of order changes nothing, and the refusal cites the order behind the
   reason that it gives.
@@ -245,7 +314,7 @@ Rulings:
 - Arrivals, departures, speeches and the opening of a sitting change no pending business. When a
   sitting closes, `resolve` motions stay pending with all that's on them.
 
-Votes:
+### Proved of votes
 
 - A vote is on the pending question exactly as it stands, among those whom the record has present,
   with a quorum if it needs one. It's decided by that motion's threshold with no rounding, or by a
@@ -256,7 +325,7 @@ Votes:
   effect and no other. Only a motion that's carried becomes a resolution or amends another.
 - What follows a vote is what was worked out for `next` to forecast.
 
-Amendments and corrections:
+### Proved of amendments and corrections
 
 - A carried amendment changes only the place that it names, however long it was pending. The text on
   either side stays as it was, and the new words are printed as they were typed. An ordinal is
@@ -270,13 +339,13 @@ Amendments and corrections:
   correction is wholly before or after the quoted words, the amendment stays on that appearance of
   them.
 
-Business that's set aside:
+### Proved of business that's set aside
 
-- It's set aside whole, with its pending amendments, and comes back unchanged.
+- Business is set aside whole, with its pending amendments, and comes back unchanged.
 - It only returns once it's due under the postponement that was carried, or when a motion to take it
   up is carried. A sitting with a quorum is never idle while any is due.
 
-Repeats and reconsideration:
+### Proved of repeats and reconsideration
 
 - Each vote on a `resolve` motion is remembered with its date, its outcome and the words put. So is
   each vote on an amendment, under orders that bar repeats or allow reconsideration.
@@ -295,26 +364,26 @@ Repeats and reconsideration:
   closure lifted. An amendment's subject gets back the exact words that it had then, and no other
   business changes.
 
-These are only tested:
+### Only tested
 
-- Reading the two files, including which order each rule is credited to, and the mistakes that they
-  may have, such as a name that's repeated in other capitals.
-- Splitting a question into words, taking ' and ’ as one, telling an apostrophe from a quotation
-  mark, and whether a space goes on either side of the words that were changed.
-  [REVIEWS.md](REVIEWS.md) has two cases where the wrong word is still amended: a possessive after
-  '98, and the bracket in "4(b)".
-- That each event in the record is applied, and that what comes of it reaches the minutes. So it's
-  tested, and not proved, that the minutes show every correction.
-- All that's printed, including a question with its blank filled, the list of resolutions and the
-  motions now in order.
-- That good motions, votes and corrections are allowed. Code that refused them would still meet the
-  proofs.
-- That a refusal's reason is true, and is the first that applies.
-- The rules that aren't listed above, such as an amendment's degree, a postponement's date, and the
-  refusal of a change that would change nothing or leave no words.
-- What becomes of a pending amendment when a correction overlaps the words that it quotes, or would
-  make it a repeat.
-- The orders that are cited for what's allowed, and the second one that's cited for a bad date.
+- Reading the two files is only tested. That includes which order each rule is credited to, and the
+  mistakes that the files may have, such as a name that's repeated in other capitals.
+- Splitting a question into words is only tested. So are taking ' and ’ as one, telling an
+  apostrophe from a quotation mark, and whether a space goes on either side of the words that were
+  changed. [Limits](#limits) has the known cases in which the wrong word can be amended.
+- Tests check that each event in the record is applied, and that what comes of it reaches the
+  minutes. So it isn't proved that the minutes show every correction.
+- All that's printed is only tested, including a question with its blank filled, the list of
+  resolutions and the motions now in order.
+- Tests check that good motions, votes and corrections are allowed. Code that refused them would
+  still meet the proofs.
+- Tests check that a refusal's reason is true, and is the first that applies.
+- The rules that aren't listed above are only tested, such as an amendment's degree, a
+  postponement's date, and the refusal of a change that would change nothing or leave no words.
+- Tests check what becomes of a pending amendment when a correction overlaps the words that it
+  quotes, or would make it a repeat.
+- Tests check which orders are cited for what's allowed, and the second one that's cited for a bad
+  date.
 
 Long random sittings are held under random orders, in which each clause has an order to itself.
 Their wordings, rulings and citations are read back from the page and compared with a separate
@@ -322,9 +391,24 @@ model's. Other random tests amend oddly punctuated text and check what's read ou
 appearances in prose as a reader would, wherever the blank is, run the example's orders against a
 smaller model, and check that no motion is lost under any orders that `check` accepts.
 
-A few things are checked as the program runs. That each motion has what its effect needs is checked
-when the orders are read, and again as it takes effect. That a vote can still be reopened is checked
-when the motion to reconsider it is carried, and so is that an amendment's subject still reads as
-that vote left it, so that no correction is lost. That only a `resolve` motion has
-`mover may correct` is checked when the orders are read. It isn't proved that the program never
+### Checked as the program runs
+
+The program checks that each motion has what its effect needs when it reads the orders, and again as
+the motion takes effect. It also checks in the orders that only a `resolve` motion has `mover may
+correct`. When a motion to reconsider is carried, it checks that the vote can still be reopened, and
+that an amendment's subject still reads as that vote left it. It isn't proved that the program never
 panics.
+
+## Finding your way in the code
+
+- orders_reader.stet and record.stet read the two files, and chamber.stet applies each event.
+- admission.stet rules on a motion, with help from precedence.stet, amending.stet, repeats.stet and
+  reopening.stet. corrections.stet rules on a correction, and rulings.stet on a speech or a vote.
+- splitting.stet turns text into words, finding.stet finds those that are quoted, and words.stet
+  prints them.
+- minutes.stet and briefing.stet write what the clerk reads.
+- A module's tests are beside it. Those in src/end_to_end/ run the whole command, with a file for
+  each subject, and the drawn_ files hold the long random tests. trial.tests and sample_orders.tests
+  have the helpers that they share.
+
+[NOTES.md](NOTES.md) has the rules that must always hold, and the finer ones that aren't given here.

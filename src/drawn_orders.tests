@@ -3,7 +3,7 @@
 import random { Rng }
 import ./briefing
 import ./business { Business }
-import ./chamber { Chamber, Entry, Impossible }
+import ./chamber { Chamber, Entry }
 import ./minutes
 import ./orders { StandingOrders }
 import ./orders_reader

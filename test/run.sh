@@ -26,6 +26,15 @@ expect_text out '9 seats, a quorum of 5'
 expect_exit 0 "$PROGRAM" minutes "$examples/skerry.orders" "$examples/quay.record"
 diff "$examples/quay.minutes" out
 
+# README.md's first example prints what it shows.
+readme_block() { sed -n "/^\`\`\`$1/,/^\`\`\`\$/p" "$examples/../README.md" | sed '1d;$d'; }
+mkdir tmp
+ln -s "$PROGRAM" tmp/main
+cp -R "$examples" examples
+readme_block sh > example
+expect_exit 0 sh example
+readme_block text | diff - out
+
 echo 'Ada speaks' > early
 expect_exit 1 "$PROGRAM" next "$examples/skerry.orders" - < early
 expect_text err '1: no sitting is open'
